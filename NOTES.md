@@ -1,0 +1,61 @@
+# Notes
+
+## Open questions for the owner
+- **Who rolls a patch back?** We took it to be the borrower, before they return the device. So a device that comes back still patched is on an unexpected version, until the keeper records that it's been put right.
+- **May a keeper approve their own permanent patch?** For now they may, since a lab may have only one keeper. It's still a separate step, and the history names who took it.
+- **May anyone sign up?** We assumed not, since the catalog shows which old versions the county runs. Keepers invite testers.
+- **Do holidays count as days for restoring?** For now they do. Only Saturdays and Sundays are skipped.
+
+## Rules that must always hold
+Who may see and do what:
+- A visitor sees nothing but the forms for signing in.
+- A tester sees every device, calendar and booking, and can book a device.
+- A tester can change or cancel only their own bookings, and can't book in someone else's name.
+- Only a keeper checks a device out or in, records its state, approves or declines a patch, or changes the inventory. A keeper can also book, and can change or cancel anyone's booking.
+- Only a keeper sees how many office machines run a version. A tester can tell only that some do.
+- Nobody reads anyone else's messages.
+- An admin is a keeper who can also give out roles.
+
+Bookings:
+- A device's loans and restore periods never overlap, even when two people book at once.
+- Every loan is followed by time for restoring the device.
+- A device is never checked out to two people.
+- A permanent patch needs a keeper's approval whenever it would spoil a later booking, or use up the last device that matches a version still in service.
+- Nobody is handed a device that's recorded as being on a different version from the one they booked.
+- When a device won't be on the version that someone booked, they're warned and offered substitutes.
+- A booking is never erased, and one that has ended never changes.
+
+## Other rules that a user would notice
+Booking:
+- Loans are in whole days, by the lab's time zone. One lasts up to 28 days, and starts between today and a year from now.
+- Each model takes 1 to 5 working days to restore. Changing that number leaves the days that are already held alone.
+- A booking is for the version that the device is expected to be on at its start. If that changes while the tester is checking their answers, the booking is refused.
+- A patch has to install a different version from the one that the device starts on.
+- Versions and asset tags are kept in capitals, without stray spaces, so "24h2" is "24H2".
+- Once a device is collected, only the return date can change.
+
+Expected versions:
+- A device is expected to stay on its last recorded version until a confirmed permanent patch changes it. During a loan, the calendar shows the version that the patch installs.
+- A booking that's waiting for approval holds its days, but doesn't change what's expected. Nor does one that was never collected.
+
+Approval:
+- A patch spoils a later booking if that booking would get its version without the patch, and wouldn't with it. That includes the tester's own bookings, and those waiting for approval.
+- A version is in service while at least one office machine runs it.
+- Another device only counts as a match if it's working, is expected on that version when the loan starts, and isn't booked to leave that version later, unless a keeper has approved its leaving as the last one.
+- An approval covers just the reasons that the keeper was shown. If a new reason arises, even for a confirmed booking, the device can't be checked out until that's approved too.
+- Changing a booking takes away its approval. Declining one cancels it, and needs a reason.
+
+At the desk:
+- A device can be collected on any day of its booking. A booking that's never collected stays on the keeper's list until someone cancels or moves it.
+- The restore period starts the day after the device really comes back, whether that's early or late.
+- A device that's in repair or retired can't be booked or collected. Its bookings stay, with a warning.
+
+Overdue loans:
+- A loan is overdue from the day after its return date. Its borrower can't make or move a booking until they return it or extend it, which they can if the days are free.
+- An overdue device is treated as coming back today. Nobody can book the days that it would then need, and those who already have are warned.
+- When it comes back, a booking in the way of its restore period starts later. If none of its days are left, it loses its place, and its borrower is offered substitutes.
+
+Substitutes and messages:
+- A substitute is a working device of the same model that's expected on the version that was booked. It's offered for the same days, or else for the first free run of as many days in the four weeks after.
+- A borrower gets a message, on the site and by email, when a new warning arises or someone else approves, declines, cancels or moves their booking.
+- The sample lab can only be loaded while the inventory is empty. Its testers have no accounts.
