@@ -1,8 +1,10 @@
 // What the server saves, and the rules that it follows. Rows are held in memory, and each change is
 // synced to a log on disk before the reply is sent.
+import tzdata
 import server/members
 import server/saved_state
 import server/store
+import ../share/days { Day }
 import ./equipment { Device }
 import ./roles { Role }
 
@@ -14,9 +16,15 @@ pub type State {
   // By user id. Show these to others, and not email addresses.
   pub names: store.Table<Text, UserName> = store.Table(),
   pub devices: store.Table<Text, Device> = store.Table(),  // by asset tag
+  pub time_zone: Text = "UTC",
 }
 
 pub State is store.Tables
+
+pub fn State.day_at(self, moment: Moment) -> Day {
+  zone = tzdata.load(@time_zone) else panic("the zone was checked as the server started")
+  zone.to_local(moment).date.day_number()
+}
 
 pub const database = saved_state.Database<State>.new()
 
@@ -39,7 +47,7 @@ pub State is saved_state.Stored {
   // This runs after every change, whichever mutation, job or sign-up made it. If a rule is broken,
   // nothing is saved.
   fn rules(before: State, after: State, edit tx: saved_state.Tx) {
-    State { names, devices: _ } = after
+    State { names, devices: _, time_zone: _ } = after
 
     only_own_name = names.all_changes(before.names, (member_id, _, _) => member_id == tx.user_id)
     tx.guard_rule(

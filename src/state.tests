@@ -1,5 +1,6 @@
 // These tests break each rule in `State.rules` on purpose. The mutations never do, so nothing else
 // would notice if a rule were weakened or removed.
+import ../share/days { date_of, march }
 
 // Returns whether the rules let `user_id` make this edit.
 fn is_allowed(user_id: Str, role: Int = 0, make_edit: fn(edit State)) -> Bool {
@@ -14,4 +15,10 @@ test "only a keeper can set someone else's name" {
   expect is_allowed("ann", current => current.names.put("ann", "Ann"))
   expect not is_allowed("bo", current => current.names.put("ann", "Ann"))
   expect is_allowed("bo", Role.keeper.rank(), current => current.names.put("ann", "Ann"))
+}
+
+test "a day begins at the lab's own midnight" {
+  early = date_of(march(2)).start_of_day() + 3h
+  expect State {}.day_at(early) == march(2)
+  expect State { time_zone: "America/Chicago" }.day_at(early) == march(1)
 }

@@ -1,0 +1,55 @@
+// Whole days, which are all that the lab counts in, and how they're written.
+import time
+
+// The number of days since January 1, 1970, so that days can be added and compared plainly.
+pub type Day = Int
+
+pub fn date_of(day: Day) -> time.Date { time.Date.from_day_number(day) }
+
+// January 1, 1970 was a Thursday, so this counts from 0 for Monday.
+fn weekday(day: Day) -> Int { (day + 3).floor_mod(7) }
+
+pub fn is_weekend(day: Day) -> Bool { weekday(day) >= 5 }
+
+// Returns the last of the `count` working days that follow `day`.
+pub fn add_working_days(day: Day, count: Size) -> Day {
+  claim result >= day + count
+  claim count == 0 or not is_weekend(result)
+
+  var last = day
+  for done in 0..count {
+    invariant last >= day + done and (done == 0 or not is_weekend(last))
+
+    last += match weekday(last) {
+      4 => 3
+      5 => 2
+      else => 1
+    }
+  }
+
+  last
+}
+
+pub const weekday_names: [Str; 7] = ["Mon", "Tue", "Wed", "Thu", "Fri", "Sat", "Sun"]
+
+// As in "Mar 1".
+pub fn short_text(day: Day) -> Text {
+  date = date_of(day)
+  "{time.month_names[date.month - 1].first_bytes(3)} {date.day}"
+}
+
+// As in "Mon, Mar 1".
+pub fn day_text(day: Day) -> Text { "{weekday_names[weekday(day)]}, {short_text(day)}" }
+
+// As in "Mon, Mar 1, 2027".
+pub fn full_text(day: Day) -> Text { "{day_text(day)}, {date_of(day).year}" }
+
+// As in "Mar 1 to Mar 3".
+pub fn range_text(first: Day, last: Day) -> Text {
+  if first == last { short_text(first) } else { "{short_text(first)} to {short_text(last)}" }
+}
+
+// As in "March 2027".
+pub fn month_text(month: time.YearMonth) -> Text {
+  "{time.month_names[month.month - 1]} {month.year}"
+}
