@@ -1,11 +1,45 @@
 // What the lab owns. A form shows the message that follows each `where`.
+import ../share/days { Day }
+
+pub type Name = Text
+  where not it.is_blank() and it.char_count() <= 80, "Enter a name of up to 80 characters."
 
 pub type Tag = Text
   where 1 <= it.size <= 16 and it.bytes.all(c => c is 'A'..='Z' | 'a'..='z' | '0'..='9' | '-'),
     "Enter an asset tag of up to 16 letters, digits and hyphens, such as LT-101."
 
 pub type Version = Text
-  where not it.is_blank() and it.char_count() <= 24, "Enter a version of up to 24 characters."
+  where not it.is_blank() and it.size <= 24 and it.bytes.all(c => c is ' '..='~'),
+    "Enter a version of up to 24 plain characters, such as 23H2 or 5.7.1."
 
-// `version` is the one that a keeper last saw on it.
-pub data Device { key tag: Tag, version: Version }
+// Versions are compared as text, so each one that's typed goes through this.
+pub fn tidy_version(typed: Version) -> Version {
+  typed.upper_ascii().split(' ').list().filter(word => not word.is_empty()).join(" ")
+}
+
+pub type Kind = laptop | printer | router
+pub type RestoreDays = Int where 1 <= it <= 5, "Enter from 1 to 5 working days."
+
+// `software` is what the model's versions are of, such as "Windows 11".
+pub data ModelDetails { name: Name, kind: Kind, software: Name, restore_days: RestoreDays }
+
+pub data Patch { name: Name, installs: Version }
+
+// `patches` are offered to testers, who may also name one of their own.
+pub data Model { key id: Text, details: ModelDetails, patches: List<Patch> = [] }
+
+pub type Condition = working | in_repair | retired
+
+// A device was on `version` until the day before `replaced_on`.
+pub data PastVersion { version: Version, replaced_on: Day }
+
+pub data Device {
+  key tag: Tag,
+  model_id: Text,
+  added_on: Day,
+  version: Version,  // the one that a keeper last saw on it
+  condition: Condition = :working,
+  past_versions: List<PastVersion> = [],  // oldest first
+}
+
+expect tidy_version(" 24h2   sp1 ") == "24H2 SP1"

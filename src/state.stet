@@ -5,7 +5,7 @@ import server/members
 import server/saved_state
 import server/store
 import ../share/days { Day }
-import ./equipment { Device }
+import ./equipment { Device, Model }
 import ./roles { Role }
 
 // A form shows the message that follows each `where`.
@@ -15,11 +15,22 @@ pub type UserName = Text
 pub type State {
   // By user id. Show these to others, and not email addresses.
   pub names: store.Table<Text, UserName> = store.Table(),
-  pub devices: store.Table<Text, Device> = store.Table(),  // by asset tag
+  pub models: store.Table<Text, Model> = store.Table(),                                   // by id
+  pub devices: store.Table<Text, Device, store.InMemory, DeviceIndexes> = store.Table(),  // by tag
   pub time_zone: Text = "UTC",
 }
 
 pub State is store.Tables
+
+pub data DeviceIndexes { model: store.Index<Text> }
+
+pub DeviceIndexes is store.Indexes<Text, Device> {
+  fn add_keys(edit self, _tag: Text, device: Device) { @model.add(device.model_id) }
+}
+
+pub fn State.sorted_models(self) -> List<Model> {
+  @models.all().values().sorted_by(model => (Int(model.details.kind), model.details.name[..]))
+}
 
 pub fn State.day_at(self, moment: Moment) -> Day {
   zone = tzdata.load(@time_zone) else panic("the zone was checked as the server started")
@@ -47,12 +58,16 @@ pub State is saved_state.Stored {
   // This runs after every change, whichever mutation, job or sign-up made it. If a rule is broken,
   // nothing is saved.
   fn rules(before: State, after: State, edit tx: saved_state.Tx) {
-    State { names, devices: _, time_zone: _ } = after
+    State { names, models, devices, time_zone: _ } = after
+    is_keeper = tx.role >= Role.keeper.rank()
 
     only_own_name = names.all_changes(before.names, (member_id, _, _) => member_id == tx.user_id)
-    tx.guard_rule(
-      "only a keeper can set someone else's name",
-      only_own_name or tx.role >= Role.keeper.rank(),
-    )
+    tx.guard_rule("only a keeper can set someone else's name", is_keeper or only_own_name)
+
+    same_inventory = models.all_changes(before.models, (_, _, _) => false)
+      and devices.all_changes(before.devices, (_, _, _) => false)
+    kept_inventory =
+      tx.keeps_rule("only a keeper changes the inventory", is_keeper or same_inventory)
+    proved require kept_inventory
   }
 }

@@ -1,6 +1,7 @@
 // These tests break each rule in `State.rules` on purpose. The mutations never do, so nothing else
 // would notice if a rule were weakened or removed.
 import ../share/days { date_of, march }
+import ./test_lab { latitude }
 
 // Returns whether the rules let `user_id` make this edit.
 fn is_allowed(user_id: Str, role: Int = 0, make_edit: fn(edit State)) -> Bool {
@@ -21,4 +22,12 @@ test "a day begins at the lab's own midnight" {
   early = date_of(march(2)).start_of_day() + 3h
   expect State {}.day_at(early) == march(2)
   expect State { time_zone: "America/Chicago" }.day_at(early) == march(1)
+}
+
+test "only a keeper changes the inventory" {
+  (role, laptop) = (each(Role.tester, Role.keeper), Model { id: "m", details: latitude })
+  device = Device { tag: "L9", model_id: "m", added_on: 0, version: "V1" }
+  is_keeper = role is :keeper
+  expect is_allowed("ann", role.rank(), db => db.models.put("m2", laptop)) == is_keeper
+  expect is_allowed("ann", role.rank(), db => db.devices.put("L9", device)) == is_keeper
 }

@@ -1,0 +1,28 @@
+// The small lab that scenes are set in.
+import server/scenarios { TestClient }
+import ./equipment { ModelDetails, Patch }
+import ./inventory
+import ./people { invited }
+
+pub data Lab { keeper: TestClient, model_id: Text }
+
+pub const latitude = ModelDetails {
+  name: "Latitude",
+  kind: :laptop,
+  software: "Windows",
+  restore_days: 2,
+}
+
+pub const upgrade = Patch { name: "Upgrade", installs: "V2" }
+
+// Kim keeps three laptops, which take two working days to restore. L1 and L2 are on V1, and L3 is
+// on V2.
+pub fn open_lab() -> Lab {
+  (keeper, _) = invited("kim", :keeper)
+  model_id = keeper.send(Server.inventory.add_model(latitude))
+  keeper.send(Server.inventory.add_patch(model_id, upgrade))
+  keeper.send(Server.inventory.add_device(model_id, "L1", "V1"))
+  keeper.send(Server.inventory.add_device(model_id, "L2", "V1"))
+  keeper.send(Server.inventory.add_device(model_id, "L3", "V2"))
+  Lab { keeper, model_id }
+}
