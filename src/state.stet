@@ -1,10 +1,13 @@
-// What the server saves, and the rules that it follows. Rows are held in memory, and each change is
-// synced to a log on disk before the reply is sent.
+// What the server saves. Rows are held in memory, and each change is synced to a log on disk before
+// the reply is sent.
+part rules
+
 import tzdata
 import server/members
 import server/saved_state
 import server/store
 import ../share/days { Day }
+import ./booking { Booking }
 import ./equipment { Device, Model }
 import ./roles { Role }
 
@@ -17,6 +20,7 @@ pub type State {
   pub names: store.Table<Text, UserName> = store.Table(),
   pub models: store.Table<Text, Model> = store.Table(),                                   // by id
   pub devices: store.Table<Text, Device, store.InMemory, DeviceIndexes> = store.Table(),  // by tag
+  pub bookings: store.Table<Int, Booking, store.InMemory, BookingIndexes> = store.Table(),
   pub time_zone: Text = "UTC",
 }
 
@@ -26,6 +30,15 @@ pub data DeviceIndexes { model: store.Index<Text> }
 
 pub DeviceIndexes is store.Indexes<Text, Device> {
   fn add_keys(edit self, _tag: Text, device: Device) { @model.add(device.model_id) }
+}
+
+pub data BookingIndexes { device: store.Index<Text>, tester: store.Index<Text> }
+
+pub BookingIndexes is store.Indexes<Int, Booking> {
+  fn add_keys(edit self, _number: Int, booking: Booking) {
+    @device.add(booking.tag)
+    @tester.add(booking.tester_id)
+  }
 }
 
 pub fn State.sorted_models(self) -> List<Model> {
@@ -48,26 +61,4 @@ pub const store_options: saved_state.Options = saved_state.Options {
     // the rest, so say that in your README.
     top_role: Role.admin.rank(),
   },
-}
-
-pub State is saved_state.Stored {
-  keeps_members = true
-  keeps_jobs = true
-  staff_role = Role.keeper.rank()  // The lowest rank for an export that takes `Staff`.
-
-  // This runs after every change, whichever mutation, job or sign-up made it. If a rule is broken,
-  // nothing is saved.
-  fn rules(before: State, after: State, edit tx: saved_state.Tx) {
-    State { names, models, devices, time_zone: _ } = after
-    is_keeper = tx.role >= Role.keeper.rank()
-
-    only_own_name = names.all_changes(before.names, (member_id, _, _) => member_id == tx.user_id)
-    tx.guard_rule("only a keeper can set someone else's name", is_keeper or only_own_name)
-
-    same_inventory = models.all_changes(before.models, (_, _, _) => false)
-      and devices.all_changes(before.devices, (_, _, _) => false)
-    kept_inventory =
-      tx.keeps_rule("only a keeper changes the inventory", is_keeper or same_inventory)
-    proved require kept_inventory
-  }
 }

@@ -1,12 +1,19 @@
 // These tests break each rule in `State.rules` on purpose. The mutations never do, so nothing else
 // would notice if a rule were weakened or removed.
 import ../share/days { date_of, march }
+import ./booking { booking_for }
 import ./test_lab { latitude }
 
-// Returns whether the rules let `user_id` make this edit.
+// Returns whether the rules let `user_id` make this edit. Ann has booking 1, of L1 for March 8
+// and 9, and has canceled booking 2.
 fn is_allowed(user_id: Str, role: Int = 0, make_edit: fn(edit State)) -> Bool {
-  before = State {}
-  var after = copy before, tx = saved_state.fake_tx(user_id, Moment.epoch(), role)
+  var before = State {}
+  before.models.insert("m", Model { id: "m", details: latitude })
+  before.devices.insert("L1", Device { tag: "L1", model_id: "m", added_on: 0, version: "V1" })
+  before.bookings.insert(1, booking_for(1, 8, 9))
+  before.bookings.insert(2, Booking { ..booking_for(2, 15, 16), stage: :canceled })
+  now = date_of(march(1)).start_of_day()
+  var after = copy before, tx = saved_state.fake_tx(user_id, now, role)
   make_edit(edit after)
   saved_state.run_rules(before, after, edit tx)
   tx.broken_rule is none  // It's an Error, whose text() is the rule's message, or else its name.
@@ -30,4 +37,28 @@ test "only a keeper changes the inventory" {
   is_keeper = role is :keeper
   expect is_allowed("ann", role.rank(), db => db.models.put("m2", laptop)) == is_keeper
   expect is_allowed("ann", role.rank(), db => db.devices.put("L9", device)) == is_keeper
+}
+
+fn may_save(user_id: Str, role: Role, booking: Booking) -> Bool {
+  is_allowed(user_id, role.rank(), db => db.bookings.put(booking.number, booking))
+}
+
+test "testers change only their own bookings" {
+  anns = booking_for(each(1, 3), 20, 21)
+  expect may_save("ann", :tester, anns) and may_save("kim", :keeper, anns)
+  expect not may_save("bo", :tester, anns)
+  expect not may_save(each("ann", "bo"), :tester, Booking {
+    ..booking_for(1, 8, 9),
+    tester_id: "bo",
+  })
+}
+
+test "no booking is erased, or changed after it ends" {
+  expect not is_allowed("kim", Role.keeper.rank(), db => db.bookings.remove(1))
+  expect not may_save("kim", :keeper, booking_for(2, 15, 16))
+}
+
+test "loans and restore periods never overlap, even for a keeper" {
+  day = each(5..=16)
+  expect may_save("kim", :keeper, booking_for(3, day, day)) == (day is not 7..=10)
 }

@@ -1,0 +1,43 @@
+// A booking, from when it's made until the device has been restored.
+import ../share/days { Day, add_working_days }
+import ./equipment { Patch, RestoreDays, Tag, Version }
+
+// The loan runs from `first` through `last`, and the device is then restored through `restored`.
+pub data Span { first: Day, last: Day, restored: Day } where first <= last and last < restored
+
+pub fn Span.new(first: Day, last: Day, restore_days: RestoreDays) -> Span {
+  require first <= last
+
+  Span { first, last, restored: add_working_days(last, restore_days) }
+}
+
+pub fn Span.overlaps(self, other: Span) -> Bool {
+  @first <= other.restored and other.first <= @restored
+}
+
+// A booking that's `displaced` has lost all of its days to a late return.
+pub table Stage | holds_days: Bool | is_open: Bool {
+  waiting       | true             | true
+  confirmed     | true             | true
+  on_loan       | true             | true
+  returned      | true             | false
+  displaced     | false            | true
+  declined      | false            | false
+  canceled      | false            | false
+}
+
+pub data Booking {
+  key number: Int,
+  revision: Int = 0,  // goes up at each save
+  tester_id: Text,
+  tag: Tag,
+  span: Span,
+  needs: Version,  // what the device has to be on when it's collected
+  patch: Patch,
+  is_permanent: Bool,
+  stage: Stage,
+}
+
+pub fn Booking.clashes_with(self, other: Booking) -> Bool {
+  @tag == other.tag and @stage.holds_days and other.stage.holds_days and @span.overlaps(other.span)
+}

@@ -1,0 +1,78 @@
+// The rules that every change has to follow, whichever mutation, job or sign-up makes it. If one is
+// broken, nothing is saved.
+part of state
+
+pub State is saved_state.Stored {
+  keeps_members = true
+  keeps_jobs = true
+  staff_role = Role.keeper.rank()  // The lowest rank for an export that takes `Staff`.
+
+  fn rules(before: State, after: State, edit tx: saved_state.Tx) {
+    State { names, models, devices, bookings, time_zone: _ } = after
+    is_keeper = tx.role >= Role.keeper.rank()
+
+    only_own_name = names.all_changes(before.names, (member_id, _, _) => member_id == tx.user_id)
+    tx.guard_rule("only a keeper can set someone else's name", is_keeper or only_own_name)
+
+    same_inventory = models.all_changes(before.models, (_, _, _) => false)
+      and devices.all_changes(before.devices, (_, _, _) => false)
+    kept_inventory =
+      tx.keeps_rule("only a keeper changes the inventory", is_keeper or same_inventory)
+    proved require kept_inventory
+
+    only_own = bookings.all_old_rows(before.bookings, booking => booking.tester_id == tx.user_id)
+      and bookings.all_new_values(
+        before.bookings,
+        booking => booking.tester_id,
+        id => id == tx.user_id,
+      )
+    kept_only_own = tx.keeps_rule("testers change only their own bookings", is_keeper or only_own)
+    proved require kept_only_own
+
+    past_is_fixed = bookings.all_changes(before.bookings, (_, was, now) => {
+      now is not none and (was is not some(earlier) or earlier.stage.is_open)
+    })
+
+    kept_past = tx.keeps_rule("no booking is erased, or changed after it ends", past_is_fixed)
+    proved require kept_past
+  }
+
+  // A new release also tests these on all the rows that it starts with.
+  fn invariants(before: State, after: State, edit checks: saved_state.Checks) {
+    all_fit = after.bookings.all_changes(before.bookings, (number, _, now) => {
+      now is not some(booking) or after.has_room_for(number, booking)
+    })
+
+    checks.guard_rule("loans and restore periods never overlap", all_fit)
+    proved require if before.is_never_double_booked() and checks.have_passed() {
+      after.is_never_double_booked()
+    }
+  }
+}
+
+// No device is lent or restored for two bookings on the same day. This is worded without the
+// helpers that the code uses, so that it doesn't share their mistakes.
+spec fn State.is_never_double_booked(self) -> Bool {
+  every one: Int {
+    every other: Int {
+      if one != other and @bookings.row(one) is some(a) and @bookings.row(other) is some(b) {
+        every day: Int {
+          not (a.tag == b.tag and takes_up(a, day) and takes_up(b, day))
+        }
+      }
+    }
+  }
+}
+
+spec fn takes_up(booking: Booking, day: Int) -> Bool {
+  booking.stage is :waiting | :confirmed | :on_loan | :returned
+    and booking.span.first <= day <= booking.span.restored
+}
+
+pub proof fn a_new_lab_is_never_double_booked() { claim State {}.is_never_double_booked() }
+
+fn State.has_room_for(self, number: Int, booking: Booking) -> Bool {
+  @bookings.all_with_key(it => it.device, booking.tag).keys().all(key => {
+    key == number or @bookings.get(key) is not some(other) or not other.clashes_with(booking)
+  })
+}
