@@ -7,7 +7,7 @@ pub type Day = Int
 pub fn date_of(day: Day) -> time.Date { time.Date.from_day_number(day) }
 
 // January 1, 1970 was a Thursday, so this counts from 0 for Monday.
-fn weekday(day: Day) -> Int { (day + 3).floor_mod(7) }
+fn weekday(day: Day) -> Int { (day.floor_mod(7) + 3) % 7 }
 
 pub fn is_weekend(day: Day) -> Bool { weekday(day) >= 5 }
 
