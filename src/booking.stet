@@ -41,3 +41,18 @@ pub data Booking {
 pub fn Booking.clashes_with(self, other: Booking) -> Bool {
   @tag == other.tag and @stage.holds_days and other.stage.holds_days and @span.overlaps(other.span)
 }
+
+pub fn Booking.is_overdue(self, today: Day) -> Bool { @stage is :on_loan and @span.last < today }
+
+// Whether it holds its days, and hasn't been collected.
+pub fn Booking.is_reserved(self) -> Bool { @stage is :waiting | :confirmed }
+
+// Whether all of its days have gone by without its being collected.
+pub fn Booking.is_missed(self, today: Day) -> Bool { @is_reserved() and @span.last < today }
+
+pub fn Booking.is_upcoming(self, today: Day) -> Bool { @is_reserved() and today <= @span.last }
+
+// Whether it's expected to leave the device on its patch's version.
+pub fn Booking.will_change_device(self, today: Day) -> Bool {
+  @is_permanent and (@stage is :on_loan or (@stage is :confirmed and today <= @span.last))
+}

@@ -15,6 +15,10 @@ pub fn booking_for(number: Int, first: Int, last: Int) -> Booking {
   }
 }
 
+pub fn permanent(booking: Booking, installs: Version = "V2") -> Booking {
+  Booking { ..booking, is_permanent: true, patch: Patch { name: "Upgrade", installs } }
+}
+
 test "a loan that ends on a Friday is restored in the next week" {
   expect Span(march(1), march(5), 2).restored == march(9)
 }
