@@ -2,7 +2,10 @@
 // test the user themselves. An export that's only for keepers takes `Staff` in place of `User`.
 import calls
 import server/backend { User }
+import ./booking { Booking }
 import ./equipment { Device, Model }
+import ./roles { Role }
+import ./schedule { Schedule }
 import ./state { State }
 
 // Everyone who is signed in sees the whole catalog.
@@ -10,4 +13,42 @@ pub fn devices(db: State, _user: User) -> List<Device> { db.devices.all().values
 
 pub fn model(db: State, id: Str) -> Model {
   db.models.get(id) else fail calls.not_found("There's no such model.")
+}
+
+pub fn device(db: State, tag: Str) -> Device {
+  db.devices.get(tag) else fail calls.not_found("There's no device with that tag.")
+}
+
+pub fn schedule(db: State, tag: Str, now: Moment) -> Schedule {
+  today = db.day_at(now)
+  db.schedule(device(db, tag), today, since: today)
+}
+
+pub fn is_keeper(user: User) -> Bool { user.role >= Role.keeper.rank() }
+
+pub fn booking(db: State, number: Int) -> Booking {
+  saved = db.bookings.get(number) else fail calls.not_found("There's no booking with that number.")
+  if saved.number != number { panic("a booking is saved under its number") }
+  saved
+}
+
+pub fn may_change(user: User, saved: Booking) -> Bool {
+  claim if result and saved.tester_id != user.id { user.role > Role.tester.rank() }
+
+  saved.stage.is_open and (saved.tester_id == user.id or is_keeper(user))
+}
+
+pub fn booking_to_change(db: State, user: User, number: Int) -> Booking {
+  saved = open_booking(db, number)
+  if not may_change(user, saved) {
+    fail calls.forbidden("You can only change your own bookings.")
+  }
+
+  saved
+}
+
+pub fn open_booking(db: State, number: Int) -> Booking {
+  saved = booking(db, number)
+  if not saved.stage.is_open { fail calls.invalid("That booking has already ended.") }
+  saved
 }

@@ -1,4 +1,5 @@
 // A booking, from when it's made until the device has been restored.
+import calls { Seen }
 import ../share/days { Day, add_working_days }
 import ./equipment { Patch, RestoreDays, Tag, Version }
 
@@ -37,6 +38,13 @@ pub data Booking {
   is_permanent: Bool,
   stage: Stage,
 }
+
+// A booking as it was when someone decided what to do about it.
+pub data Revision { key number: Int, revision: Int }
+
+pub fn Booking.as_seen(self) -> Revision { Revision { number: @number, revision: @revision } }
+
+pub fn Booking.check_seen(self, seen: Seen<Revision>) { seen.check_unchanged(@as_seen()) }
 
 pub fn Booking.clashes_with(self, other: Booking) -> Bool {
   @tag == other.tag and @stage.holds_days and other.stage.holds_days and @span.overlaps(other.span)

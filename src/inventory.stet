@@ -4,6 +4,7 @@ import unicode
 import server/backend { Staff, Tx }
 import ./access
 import ./equipment { Device, Model, ModelDetails, Patch, Tag, Version, tidy_version }
+import ./history
 import ./state { State }
 
 pub data ModelPage { details: ModelDetails, patches: List<Patch> }
@@ -79,4 +80,5 @@ export mutation add_device(
   }
 
   db.devices.insert(device.tag, device)
+  history.note(edit db, tx, device.tag, "Added to the library on {device.version}")
 }

@@ -8,7 +8,7 @@ pub State is saved_state.Stored {
   staff_role = Role.keeper.rank()  // The lowest rank for an export that takes `Staff`.
 
   fn rules(before: State, after: State, edit tx: saved_state.Tx) {
-    State { names, models, devices, bookings, time_zone: _ } = after
+    State { names, models, devices, bookings, events, time_zone: _ } = after
     is_keeper = tx.role >= Role.keeper.rank()
 
     only_own_name = names.all_changes(before.names, (member_id, _, _) => member_id == tx.user_id)
@@ -35,6 +35,8 @@ pub State is saved_state.Stored {
 
     kept_past = tx.keeps_rule("no booking is erased, or changed after it ends", past_is_fixed)
     proved require kept_past
+
+    tx.guard_rule("history is never rewritten", events.all_old_rows(before.events, _ => false))
 
     // `invariants` guards this, and here it's proved that no change needs that guard.
     if not tx.skips_proof {

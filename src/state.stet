@@ -2,6 +2,7 @@
 // the reply is sent.
 part rules
 
+import calls
 import tzdata
 import server/members
 import server/saved_state
@@ -10,6 +11,7 @@ import ../share/days { Day }
 import ./booking { Booking }
 import ./equipment { Device, Model }
 import ./roles { Role }
+import ./schedule { Schedule }
 
 // A form shows the message that follows each `where`.
 pub type UserName = Text
@@ -21,6 +23,7 @@ pub type State {
   pub models: store.Table<Text, Model> = store.Table(),                                   // by id
   pub devices: store.Table<Text, Device, store.InMemory, DeviceIndexes> = store.Table(),  // by tag
   pub bookings: store.Table<Int, Booking, store.InMemory, BookingIndexes> = store.Table(),
+  pub events: store.Table<Int, Event, store.InMemory, EventIndexes> = store.Table(),
   pub time_zone: Text = "UTC",
 }
 
@@ -39,6 +42,43 @@ pub BookingIndexes is store.Indexes<Int, Booking> {
     @device.add(booking.tag)
     @tester.add(booking.tester_id)
   }
+}
+
+pub data Event { day: Day, user_id: Text, tag: Text, booking: Int?, text: Text }
+pub data EventIndexes { device: store.Index<Text>, booking: store.Index<Int> }
+
+pub EventIndexes is store.Indexes<Int, Event> {
+  fn add_keys(edit self, _id: Int, event: Event) {
+    @device.add(event.tag)
+    if event.booking is some(number) { @booking.add(number) }
+  }
+}
+
+pub fn State.add_event(edit self, take event: Event) { @events.insert(@events.size(), event) }
+
+// Bookings are never erased, so counting them gives a number that hasn't been used.
+pub fn State.next_number(self) -> Int {
+  number = 1001 + @bookings.size()
+  if @bookings.has(number) { panic("bookings are numbered in order") }
+  number
+}
+
+// Every booking is saved here. Callers look for a clash first, so that they can say what it is.
+pub fn State.save_booking(edit self, booking: Booking) {
+  if not @has_room_for(booking.number, booking) { fail calls.invalid("Those days are taken.") }
+  revision = (@bookings.get(booking.number)?.revision else 0) + 1
+  @bookings.put(booking.number, Booking { ..booking, revision })
+}
+
+// This leaves out the bookings that were over and done with before `since`.
+pub fn State.schedule(self, device: Device, today: Day, since: Day) -> Schedule {
+  var bookings = @bookings.all_with_key(it => it.device, device.tag).values()
+  bookings.retain(it => it.stage.holds_days and (it.stage.is_open or it.span.restored >= since))
+  Schedule { device, restore_days: @model_of(device).details.restore_days, bookings, today }
+}
+
+pub fn State.model_of(self, device: Device) -> Model {
+  @models.get(device.model_id) else panic("models are never removed")
 }
 
 pub fn State.sorted_models(self) -> List<Model> {

@@ -12,6 +12,7 @@ fn is_allowed(user_id: Str, role: Int = 0, make_edit: fn(edit State)) -> Bool {
   before.devices.insert("L1", Device { tag: "L1", model_id: "m", added_on: 0, version: "V1" })
   before.bookings.insert(1, booking_for(1, 8, 9))
   before.bookings.insert(2, Booking { ..booking_for(2, 15, 16), stage: :canceled })
+  before.add_event(Event { day: 0, user_id: "ann", tag: "L1", booking: 2, text: "Canceled" })
   now = date_of(march(1)).start_of_day()
   var after = copy before, tx = saved_state.fake_tx(user_id, now, role)
   make_edit(edit after)
@@ -61,4 +62,8 @@ test "no booking is erased, or changed after it ends" {
 test "loans and restore periods never overlap, even for a keeper" {
   day = each(5..=16)
   expect may_save("kim", :keeper, booking_for(3, day, day)) == (day is not 7..=10)
+}
+
+test "history is never rewritten" {
+  expect not is_allowed("kim", Role.keeper.rank(), db => db.events.remove(0))
 }

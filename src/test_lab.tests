@@ -1,8 +1,10 @@
 // The small lab that scenes are set in.
 import server/scenarios { TestClient }
-import ./equipment { ModelDetails, Patch }
+import ../share/days { date_of, march }
+import ./equipment { ModelDetails, Patch, Tag }
 import ./inventory
 import ./people { invited }
+import ./plans { Plan }
 
 pub data Lab { keeper: TestClient, model_id: Text }
 
@@ -25,4 +27,10 @@ pub fn open_lab() -> Lab {
   keeper.send(Server.inventory.add_device(model_id, "L2", "V1"))
   keeper.send(Server.inventory.add_device(model_id, "L3", "V2"))
   Lab { keeper, model_id }
+}
+
+// A plan to try the upgrade on these days of March, and then roll it back.
+pub fn trial(tag: Tag, first: Int, last: Int) -> Plan {
+  (first_day, last_day) = (date_of(march(first)), date_of(march(last)))
+  Plan { tag, first_day, last_day, patch: upgrade, is_permanent: false }
 }

@@ -1,0 +1,74 @@
+// Making, changing and canceling a booking.
+import calls { Seen }
+import server/backend { Now, Tx, User }
+import ../share/days { range_text }
+import ./access
+import ./booking { Booking, Revision, Span }
+import ./equipment { Version }
+import ./history
+import ./plans { Plan }
+import ./state { State }
+
+// What a plan comes to, for the tester to check before they book it.
+pub data Quote { plan: Plan, needs: Version, span: Span }
+
+// `changing` is the number of the booking that the plan would replace.
+export query quote(user: User, db: State, now: Now, plan: Plan, changing: Int?) -> Quote {
+  number = changing else db.next_number()
+  if changing is not none { _ = access.booking_to_change(db, user, number) }
+  planned = plan.booking(access.schedule(db, plan.tag, now), number, user.id)
+  Quote { plan: Plan { ..plan, patch: planned.patch }, needs: planned.needs, span: planned.span }
+}
+
+// `needs` is the version that the tester was quoted. This returns the booking's number.
+export mutation book(_: User, edit db: State, edit tx: Tx, plan: Plan, needs: Version) -> Int {
+  planned = plan.booking(access.schedule(db, plan.tag, tx.now), db.next_number(), tx.user_id)
+  check_version(planned, needs)
+  db.save_booking(planned)
+  history.note_booking(edit db, tx, planned, "Booked {terms_text(planned)}")
+  planned.number
+}
+
+// This is also how a tester takes a substitute, or settles for another version.
+export mutation change(
+  user: User,
+  edit db: State,
+  edit tx: Tx,
+  seen: Seen<Revision>,
+  plan: Plan,
+  needs: Version,
+) {
+  saved = access.booking_to_change(db, user, seen.value.number)
+  saved.check_seen(seen)
+  if saved.stage is :on_loan {
+    fail calls.invalid("The device has been collected, so only the return date can change.")
+  }
+
+  planned = plan.booking(access.schedule(db, plan.tag, tx.now), saved.number, saved.tester_id)
+  check_version(planned, needs)
+  db.save_booking(planned)
+  history.note_booking(edit db, tx, planned, "Changed to {terms_text(planned)}")
+}
+
+export mutation cancel(user: User, edit db: State, edit tx: Tx, seen: Seen<Revision>) {
+  saved = access.booking_to_change(db, user, seen.value.number)
+  saved.check_seen(seen)
+  if saved.stage is :on_loan {
+    fail calls.invalid("The device has been collected. Return it to the lab desk instead.")
+  }
+
+  db.save_booking(Booking { ..saved, stage: :canceled })
+  history.note_booking(edit db, tx, saved, "Canceled")
+}
+
+fn check_version(planned: Booking, quoted: Version) {
+  if planned.needs != quoted {
+    fail calls.invalid(
+      "{planned.tag} is now expected to be on {planned.needs} then, and not {quoted}. Check your answers again."
+    )
+  }
+}
+
+fn terms_text(planned: Booking) -> Text {
+  "{planned.tag} on {planned.needs} for {range_text(planned.span.first, planned.span.last)}"
+}

@@ -1,0 +1,95 @@
+// Turns what a tester asks for into a booking, or tells them why it can't be one.
+import calls
+import time
+import ../share/days { Day, day_text, range_text }
+import ./booking { Booking, Span }
+import ./equipment { Patch, Tag, tidy_version }
+import ./schedule { Schedule }
+
+const max_loan_days = 28
+pub const max_days_ahead = 365
+
+pub data Plan {
+  tag: Tag,
+  first_day: time.Date,
+  last_day: time.Date,
+  patch: Patch,
+  is_permanent: Bool,
+}
+
+// The booking is for whichever version the device is expected to be on. If `number` is already on
+// the schedule, this replaces it.
+pub fn Plan.booking(self, schedule: Schedule, number: Int, tester_id: Str) -> Booking {
+  claim if succeeds { result.number == number and result.tester_id == tester_id }
+
+  others = schedule.without(number)
+  (first, last) = (@first_day.day_number(), @last_day.day_number())
+  check_working(others)
+  check_start(first, others.today)
+  span = free_span(others, first, last)
+  needs = others.version_on(first)
+  patch = Patch { name: @patch.name, installs: tidy_version(@patch.installs) }
+  if patch.installs == needs {
+    fail calls.invalid("{@tag} will already be on {needs} then. Choose another patch or device.")
+  }
+
+  Booking {
+    number,
+    tester_id,
+    tag: @tag,
+    span,
+    needs,
+    patch,
+    is_permanent: @is_permanent,
+    stage: :confirmed,
+  }
+}
+
+pub fn check_working(schedule: Schedule) {
+  if schedule.device.condition is not :working {
+    fail calls.invalid("{schedule.device.tag} is out of service, so it can't be lent.")
+  }
+}
+
+fn check_start(first: Day, today: Day) {
+  if first < today {
+    fail calls.invalid("The first day has already passed.", field: "first_day")
+  }
+
+  if first > today + max_days_ahead {
+    fail calls.invalid("You can book up to a year ahead.", field: "first_day")
+  }
+}
+
+// The days that such a loan would hold, if they're free.
+pub fn free_span(schedule: Schedule, first: Day, last: Day) -> Span {
+  if last < first {
+    fail calls.invalid("The return date can't be before the first day.", field: "last_day")
+  }
+
+  if last < schedule.today {
+    fail calls.invalid("The return date has already passed.", field: "last_day")
+  }
+
+  if last - first >= max_loan_days {
+    fail calls.invalid("A loan can last up to {max_loan_days} days.", field: "last_day")
+  }
+
+  span = Span(first, last, schedule.restore_days)
+  if schedule.in_the_way(span) is some(other) {
+    fail calls.invalid(clash_text(schedule, span, other))
+  }
+
+  span
+}
+
+fn clash_text(schedule: Schedule, wanted: Span, other: Booking) -> Text {
+  taken = schedule.span_of(other)
+  if other.is_overdue(schedule.today) {
+    "{other.tag} is overdue, and can't be ready before {day_text(taken.restored + 1)}."
+  } else if wanted.last < taken.first {
+    "{other.tag} is booked from {day_text(taken.first)}, which leaves too little time to restore it."
+  } else {
+    "{other.tag} is booked for {range_text(taken.first, taken.last)}, and held for restoring through {day_text(taken.restored)}."
+  }
+}
