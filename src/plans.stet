@@ -6,7 +6,7 @@ import ./booking { Booking, Span }
 import ./equipment { Patch, Tag, tidy_version }
 import ./schedule { Schedule }
 
-const max_loan_days = 28
+pub const max_loan_days = 28
 pub const max_days_ahead = 365
 
 pub data Plan {

@@ -3,7 +3,8 @@ import ../../src/catalog
 import ./layout { Layout }
 
 view SearchScreen() at "/" in Layout {
-  live listings = await Server.catalog.search()
+  live results = await Server.catalog.search("", "", none, 1)
+  live listings = @results.listings
 
   <h1>"Find a device"</h1>
   if @listings.is_empty() { <p>"The lab has no devices yet."</p> }
