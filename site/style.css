@@ -49,6 +49,17 @@ input:not([type=radio], [type=checkbox]), select, textarea { border: 2px solid v
 .field-error { font-size: 1rem; font-weight: 700 }
 :is(div, fieldset):has(> .field-error) { padding-inline-start: 0.75rem; border-inline-start: 4px solid var(--destructive) }
 
+/* Parts */
+.inset { max-width: 48rem; padding: 0.75rem 1rem; border-inline-start: 8px solid var(--input) }
+.badge { padding: 0.15rem 0.5rem; border-radius: 0; font-size: 0.875rem; font-weight: 700 }
+.filters { display: grid; grid-template-columns: repeat(auto-fit, minmax(9rem, 1fr)); gap: 1rem; padding: 1rem; background: var(--secondary) }
+.with-icon { display: flex; align-items: center; gap: 0.75rem }
+.with-icon svg { flex: none; width: 1.5rem; height: 1.5rem }
+.lines { display: grid; justify-items: start; line-height: 1.35 }
+.lines small { color: var(--muted-foreground); font-size: 0.875rem; font-weight: 400 }
+.page :is(th, td) { font-size: 1rem }
+.page thead th, .page thead th button { color: var(--foreground); font-weight: 700 }
+
 /* Signing in */
 .signed-out { visibility: hidden }
 .sign-in-again { width: 26rem; border: 0; background: none; box-shadow: none }

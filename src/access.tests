@@ -1,9 +1,15 @@
+import calls { Seen }
 import server/access_test { Customer }
-import server/scenarios { anonymous }
+import server/scenarios { TestClient, anonymous }
 import server/two_worlds
 import ./account { joined, signed_in }
+import ./booking { Revision }
+import ./equipment { ModelDetails }
 import ./main { play }
 import ./people { invited }
+import ./test_lab { latitude, trial }
+import ./inventory
+import ./bookings
 
 // This fails if a user can see or change what's another's, or use what's only for staff. It finds
 // each export by itself, so keep it when you replace the example. If the app is meant to share
@@ -14,6 +20,7 @@ test "each route keeps users apart" with scenarios {
     :shared("/_calls/account/join"),
     :shared("/_calls/reset/*"),
     :shared("/_calls/catalog/*"),
+    :shared_input("/_calls/bookings/*", "tag"),  // Any tester may book any device.
   ])
 }
 
@@ -46,6 +53,7 @@ fn set_up_users(name: Str) -> Customer {
   expect signed_out.post("/_calls/sign_out", "").status() == 204
   ((clerk, _), (leaver, leaver_id)) =
     (invited("clerk-{name}", :keeper), invited("left-{name}", :keeper))
+  use_the_lab(admin, user, name)
   Customer {
     people: [user],
     staff: [copy admin, copy clerk],  // They may see every user's data.
@@ -53,4 +61,17 @@ fn set_up_users(name: Str) -> Customer {
     refused: [(signed_out, "/_calls/account/my_name"), (clerk, only_for_admins)],
     leavers: [(leaver, admin.new_call(Server.people.set_disabled(leaver_id, true)))],
   }
+}
+
+// Sends the requests that the test can't make up by itself.
+fn use_the_lab(keeper: TestClient, tester: TestClient, name: Str) {
+  tag = name.upper_ascii()
+  model_id = keeper.send(Server.inventory.add_model(ModelDetails { ..latitude, name }))
+  keeper.send(Server.inventory.add_device(model_id, tag, "V1"))
+  number = tester.send(Server.bookings.book(trial(tag, 8, 9), "V1"))
+  _ = tester.send(Server.bookings.quote(trial(tag, 22, 23), number))
+  tester.send(
+    Server.bookings.change(Seen.of(Revision { number, revision: 1 }), trial(tag, 9, 9), "V1")
+  )
+  tester.send(Server.bookings.cancel(Seen.of(Revision { number, revision: 2 })))
 }

@@ -34,3 +34,8 @@ pub fn trial(tag: Tag, first: Int, last: Int) -> Plan {
   (first_day, last_day) = (date_of(march(first)), date_of(march(last)))
   Plan { tag, first_day, last_day, patch: upgrade, is_permanent: false }
 }
+
+// The same, but the upgrade can't be rolled back.
+pub fn for_good(tag: Tag, first: Int, last: Int) -> Plan {
+  Plan { ..trial(tag, first, last), is_permanent: true }
+}
