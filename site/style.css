@@ -57,6 +57,16 @@ input:not([type=radio], [type=checkbox]), select, textarea { border: 2px solid v
 .with-icon svg { flex: none; width: 1.5rem; height: 1.5rem }
 .lines { display: grid; justify-items: start; line-height: 1.35 }
 .lines small { color: var(--muted-foreground); font-size: 0.875rem; font-weight: 400 }
+.with-aside { display: grid; grid-template-columns: minmax(0, 1fr); gap: 2.5rem }
+.with-aside > * { display: flex; flex-direction: column; gap: 1.75rem }
+.with-aside > aside > section { padding-top: 0.75rem; border-top: 3px solid var(--primary) }
+.with-aside > aside h2 { font-size: 1.25rem }
+@media (min-width: 56rem) { .with-aside { grid-template-columns: minmax(0, 1fr) 20rem } }
+.facts > div { display: grid; grid-template-columns: minmax(7rem, 30%) minmax(0, 1fr); gap: 1rem; padding-block: 0.6rem; border-bottom: 1px solid var(--border) }
+.facts dt { color: var(--foreground); font-size: 1rem; font-weight: 700 }
+.facts dd { margin: 0; overflow-wrap: anywhere }
+.history { display: grid; gap: 0.75rem; padding: 0; list-style: none }
+.history li { margin: 0; padding-inline-start: 0.75rem; border-inline-start: 4px solid var(--border); overflow-wrap: anywhere }
 .page :is(th, td) { font-size: 1rem }
 .page thead th, .page thead th button { color: var(--foreground); font-weight: 700 }
 

@@ -32,6 +32,10 @@ pub fn booking(db: State, number: Int) -> Booking {
   saved
 }
 
+pub fn own_bookings(db: State, user: User) -> List<Booking> {
+  db.bookings.all_with_key(it => it.tester, user.id).values()
+}
+
 pub fn may_change(user: User, saved: Booking) -> Bool {
   claim if result and saved.tester_id != user.id { user.role > Role.tester.rank() }
 

@@ -1,5 +1,7 @@
 // The record of what has happened to each device and booking.
 import server/backend { Tx }
+import ../share/days { Day }
+import ./account { name_of }
 import ./booking { Booking }
 import ./state { Event, State }
 
@@ -9,4 +11,28 @@ pub fn note_booking(edit db: State, tx: Tx, about: Booking, text: Str) {
 
 pub fn note(edit db: State, tx: Tx, tag: Str, text: Str, booking: Int? = none) {
   db.add_event(Event { day: db.day_at(tx.now), user_id: tx.user_id, tag, booking, text })
+}
+
+pub data Entry { day: Day, name: Text, booking: Int?, text: Text }
+
+const max_entries = 30
+
+// These two give the latest entries, newest first.
+pub fn of_device(db: State, tag: Str) -> List<Entry> {
+  latest = db.events.all_with_key(it => it.device, tag).reversed().limit(max_entries)
+  latest.map(row => entry(db, row.value()))
+}
+
+pub fn of_booking(db: State, number: Int) -> List<Entry> {
+  latest = db.events.all_with_key(it => it.booking, number).reversed().limit(max_entries)
+  latest.map(row => Entry { ..entry(db, row.value()), booking: none })
+}
+
+fn entry(db: State, event: Event) -> Entry {
+  Entry {
+    day: event.day,
+    name: name_of(db, event.user_id),
+    booking: event.booking,
+    text: event.text,
+  }
 }

@@ -1,7 +1,7 @@
 // Turns what a tester asks for into a booking, or tells them why it can't be one.
 import calls
 import time
-import ../share/days { Day, day_text, range_text }
+import ../share/days { Day, date_of, day_text, range_text }
 import ./booking { Booking, Span }
 import ./equipment { Patch, Tag, tidy_version }
 import ./schedule { Schedule }
@@ -15,6 +15,12 @@ pub data Plan {
   last_day: time.Date,
   patch: Patch,
   is_permanent: Bool,
+}
+
+// A plan to try a booking's patch on this device, on these days.
+pub fn Plan.like(booking: Booking, tag: Tag, span: Span) -> Plan {
+  (first_day, last_day) = (date_of(span.first), date_of(span.last))
+  Plan { tag, first_day, last_day, patch: booking.patch, is_permanent: booking.is_permanent }
 }
 
 // The booking is for whichever version the device is expected to be on. If `number` is already on

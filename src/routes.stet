@@ -7,6 +7,7 @@ import ./bookings
 import ./catalog
 import ./inventory
 import ./people
+import ./records
 import ./reset
 import ./state { database }
 
@@ -24,6 +25,7 @@ pub fn add(edit router: backend.Router) {
   catalog.add_routes(edit router)
   inventory.add_routes(edit router)
   people.add_routes(edit router)
+  records.add_routes(edit router)
   reset.add_routes(edit router)
   backend.add_sign_out(edit router, database)
   router.background(() => account_mail.send_codes(database))

@@ -77,6 +77,10 @@ pub fn State.schedule(self, device: Device, today: Day, since: Day) -> Schedule 
   Schedule { device, restore_days: @model_of(device).details.restore_days, bookings, today }
 }
 
+pub fn State.device_of(self, booking: Booking) -> Device {
+  @devices.get(booking.tag) else panic("devices are never removed")
+}
+
 pub fn State.model_of(self, device: Device) -> Model {
   @models.get(device.model_id) else panic("models are never removed")
 }

@@ -1,4 +1,5 @@
 // The small lab that scenes are set in.
+import test_tabs { BrowserTab, css }
 import server/scenarios { TestClient }
 import ../share/days { date_of, march }
 import ./equipment { ModelDetails, Patch, Tag }
@@ -38,4 +39,9 @@ pub fn trial(tag: Tag, first: Int, last: Int) -> Plan {
 // The same, but the upgrade can't be rolled back.
 pub fn for_good(tag: Tag, first: Int, last: Int) -> Plan {
   Plan { ..trial(tag, first, last), is_permanent: true }
+}
+
+// The text of each row of the table that has this title.
+pub fn rows_in(tab: BrowserTab, title: Str) -> List<Text> {
+  tab.texts(css("section[aria-label='{title}'] tbody tr"))
 }

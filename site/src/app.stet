@@ -3,7 +3,9 @@
 import calls { CallError }
 import site
 import ./account_screen
+import ./booking_screen
 import ./layout { Layout }
+import ./my_bookings_screen
 import ./people_screen
 import ./reset_screens
 import ./search_screen

@@ -46,6 +46,7 @@ pub view Shell(children: view()) in Layout {
     <div class="width">
       <nav aria-label="Service">
         <NavLink section="">"Find a device"</NavLink>
+        <NavLink section="bookings">"Your bookings"</NavLink>
         if @is_keeper {
           <NavLink section="people">"People"</NavLink>
         }

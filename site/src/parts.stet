@@ -1,6 +1,8 @@
 // Small pieces that several screens use.
 import icons { Icon }
+import ../../share/days { full_text }
 import ../../src/equipment { Kind }
+import ../../src/history { Entry }
 
 // An input and its label. If what's typed is refused, Stet puts the reason after the label, inside
 // the div.
@@ -12,4 +14,24 @@ pub view KindIcon(kind: Kind) {
     :printer => <Icon name={icons.printer}/>
     :router => <Icon name={icons.router}/>
   }
+}
+
+// One row of a `<dl class="facts">`.
+pub view Fact(label: Str, children: view()) { <div><dt>{label}</dt><dd>children()</dd></div> }
+
+pub view History(entries: List<Entry>) {
+  <section class="stack">
+    <h2>"History"</h2>
+    <ol class="history">
+      for i, entry in entries key i {
+        <li>
+          <p>
+            if entry.booking is some(number) { <a href="/bookings/{number}">"B{number}"</a> ": " }
+            {entry.text}
+          </p>
+          <small class="muted">"{full_text(entry.day)}, by {entry.name}"</small>
+        </li>
+      }
+    </ol>
+  </section>
 }

@@ -1,6 +1,7 @@
 // What the page calls each of the server's cases.
 import ../../src/calendar { Use }
 import ../../src/equipment { Condition }
+import ../../src/records { Status }
 
 pub table use_label(use: Use) -> Str {
   :free           => "Free"
@@ -17,4 +18,29 @@ pub table condition_label(condition: Condition) -> Str {
   :working   => "Working"
   :in_repair => "In repair"
   :retired   => "Retired or lost"
+}
+
+pub table status_label(status: Status) -> Str {
+  :waiting   => "Needs approval"
+  :confirmed => "Confirmed"
+  :due_out   => "Due to collect"
+  :missed    => "Not collected"
+  :on_loan   => "On loan"
+  :overdue   => "Overdue"
+  :returned  => "Returned"
+  :displaced => "Lost its place"
+  :declined  => "Declined"
+  :canceled  => "Canceled"
+}
+
+pub table status_tone(status: Status) -> Literal {
+  :waiting                            => "warning"
+  :confirmed or :due_out              => "success"
+  :on_loan                            => "primary"
+  :missed or :overdue or :displaced   => "danger"
+  :returned or :declined or :canceled => "muted"
+}
+
+pub fn rollback_label(is_permanent: Bool) -> Str {
+  if is_permanent { "permanent" } else { "reversible" }
 }

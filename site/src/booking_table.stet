@@ -1,0 +1,64 @@
+// A table of bookings, which several screens show.
+import extra/data_table
+import ../../share/days { date_of, range_text }
+import ../../src/records { Status, Summary }
+import ./words { rollback_label, status_label, status_tone }
+
+// `action` draws a row's button, if it has one.
+pub view BookingTable(bookings: List<Summary>, title: Str, empty: Str, action: view(Summary)) {
+  live columns = [
+    data_table.column("reference", "Booking", width: 170, cell_class: "wrap"),
+    data_table.column("plan.tag", "Device", width: 220, cell_class: "wrap"),
+    data_table.column("plan.first_day", "Dates", width: 170),
+    data_table.column("plan.patch.name", "Patch", width: 270, cell_class: "wrap"),
+    data_table.column("status", "Status", width: 170, cell_class: "wrap"),
+    data_table.actions_column("Action", width: 115),
+  ]
+  live table = data_table.table(bookings, it => it.reference, @columns)
+
+  <section class="stack" aria-label={title}>
+    <h2>{title}</h2>
+    if bookings.is_empty() {
+      <p class="muted">{empty}</p>
+    } else {
+      <data_table.Table table={@table} label={title}>
+        view cell(booking, field) {
+          if field == "actions" { action(booking) } else { <Cell booking={booking} field={field}/> }
+        }
+      </data_table.Table>
+      if @table.page_count > 1 { <data_table.Footer table={@table}/> }
+    }
+  </section>
+}
+
+view Cell(booking: Summary, field: Str) {
+  live plan = booking.plan
+
+  <div class="lines">
+    match field {
+      "reference" => {
+        <a href="/bookings/{booking.number}"><b>{booking.reference}</b></a>
+        <small>{booking.tester}</small>
+      }
+      "plan.tag" => {
+        <a href="/devices/{@plan.tag}">{@plan.tag}</a>
+        <small>{booking.model}</small>
+      }
+      "plan.first_day" => {
+        <span>{range_text(booking.span.first, booking.span.last)}</span>
+        <small>"{@plan.first_day.year}"</small>
+      }
+      "plan.patch.name" => {
+        <span>{@plan.patch.name}</span>
+        <small>
+          "{booking.needs} to {@plan.patch.installs}, {rollback_label(@plan.is_permanent)}"
+        </small>
+      }
+      else => <StatusBadge status={booking.status}/>
+    }
+  </div>
+}
+
+pub view StatusBadge(status: Status) {
+  <span class="badge {status_tone(status)}">{status_label(status)}</span>
+}

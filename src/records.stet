@@ -1,0 +1,91 @@
+// Bookings as the page shows them. Everyone who is signed in may read any of them.
+import fields
+import server/backend { Now, User }
+import ../share/days { Day, date_of }
+import ./access
+import ./account { name_of }
+import ./booking { Booking, Revision, Span }
+import ./history { Entry }
+import ./plans { Plan }
+import ./state { State }
+
+// A booking's stage, along with what today's date adds to it.
+pub type Status =
+  | waiting
+  | confirmed
+  | due_out
+  | missed
+  | on_loan
+  | overdue
+  | returned
+  | displaced
+  | declined
+  | canceled
+
+pub data Summary {
+  key number: Int,
+  reference: Text,
+  seen: Revision,
+  status: Status,
+  tester: Text,
+  model: Text,
+  plan: Plan,
+  span: Span,
+  needs: Text,
+}
+
+pub Summary is fields.Fields
+
+pub fn summary(db: State, booking: Booking, today: Day) -> Summary {
+  Summary {
+    number: booking.number,
+    reference: "B{booking.number}",
+    seen: booking.as_seen(),
+    status: status_of(booking, today),
+    tester: name_of(db, booking.tester_id),
+    model: db.model_of(db.device_of(booking)).details.name,
+    plan: Plan.like(booking, booking.tag, booking.span),
+    span: booking.span,
+    needs: booking.needs,
+  }
+}
+
+// The earliest comes first.
+pub fn summaries(db: State, bookings: [Booking], today: Day) -> List<Summary> {
+  bookings.sorted_by(it => it.span.first).map(booking => summary(db, booking, today))
+}
+
+fn status_of(booking: Booking, today: Day) -> Status {
+  if booking.is_missed(today) { return :missed }
+  match booking.stage {
+    :waiting => :waiting
+    :confirmed => if booking.span.first <= today { :due_out } else { :confirmed }
+    :on_loan => if booking.is_overdue(today) { :overdue } else { :on_loan }
+    :returned => :returned
+    :displaced => :displaced
+    :declined => :declined
+    :canceled => :canceled
+  }
+}
+
+pub data OwnBookings { open: List<Summary>, ended: List<Summary> }
+
+export query mine(user: User, db: State, now: Now) -> OwnBookings {
+  (own, today) = (access.own_bookings(db, user), db.day_at(now))
+  OwnBookings {
+    open: summaries(db, own.filter(it => it.stage.is_open), today),
+    ended: summaries(db, own.filter(it => not it.stage.is_open), today).reversed(),
+  }
+}
+
+pub data Record { summary: Summary, today: Day, may_change: Bool, history: List<Entry> }
+
+export query one(user: User, db: State, now: Now, number: Int) -> Record {
+  (booking, today) = (access.booking(db, number), db.day_at(now))
+  Record {
+    summary: summary(db, booking, today),
+    today,
+    may_change: access.may_change(user, booking),
+    history: history.of_booking(db, number),
+  }
+}
