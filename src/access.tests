@@ -20,6 +20,7 @@ test "each route keeps users apart" with scenarios {
     :shared("/_calls/account/join"),
     :shared("/_calls/reset/*"),
     :shared("/_calls/catalog/*"),
+    :shared("/_calls/devices/*"),
     :shared("/_calls/records/one"),
     :shared_input("/_calls/bookings/*", "tag"),  // Any tester may book any device.
   ])

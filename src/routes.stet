@@ -5,6 +5,7 @@ import ./account
 import ./account_mail
 import ./bookings
 import ./catalog
+import ./devices
 import ./inventory
 import ./people
 import ./records
@@ -23,6 +24,7 @@ pub fn add(edit router: backend.Router) {
   account.add_routes(edit router)
   bookings.add_routes(edit router)
   catalog.add_routes(edit router)
+  devices.add_routes(edit router)
   inventory.add_routes(edit router)
   people.add_routes(edit router)
   records.add_routes(edit router)

@@ -14,3 +14,19 @@
 .legend { display: flex; flex-wrap: wrap; gap: 0.25rem 1.25rem; padding: 0; list-style: none; font-size: 0.875rem }
 .legend li { display: flex; align-items: center; gap: 0.4rem; margin: 0 }
 .legend span { width: 1rem; height: 1rem; border: 1px solid var(--input) }
+
+.month { display: grid; grid-template-columns: repeat(7, minmax(0, 1fr)); gap: 2px }
+.weekday { padding: 0.25rem 0.4rem; font-size: 0.875rem }
+.day { position: relative; display: flex; flex-direction: column; min-height: 5.5rem; padding: 0.3rem 0.4rem; border: 1px solid var(--border); line-height: 1.25 }
+.day b { overflow-wrap: anywhere }
+.day small { overflow: hidden; color: inherit; font-size: 0.8rem; text-overflow: ellipsis; white-space: nowrap }
+.day:not(.use-free) a { color: inherit }
+.day:is([aria-current], :has(a:hover)) { outline: 3px solid var(--foreground); outline-offset: -2px }
+
+/* The date's link covers its whole day. */
+.day a::after { content: ""; position: absolute; inset: 0 }
+
+@media (max-width: 40rem) {
+  .day { min-height: 4rem; padding: 0.15rem; font-size: 0.75rem }
+  .day small { font-size: 0.6rem }
+}

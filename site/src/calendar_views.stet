@@ -1,6 +1,8 @@
 // Drawings of a device's days.
-import ../../share/days { date_of, day_text, is_weekend }
+import time
+import ../../share/days { date_of, day_text, is_weekend, month_text, weekday_names }
 import ../../src/calendar { CalendarDay, Use }
+import ../../src/devices { Month }
 import ./words { use_label }
 
 // A row of small squares, one for each day.
@@ -27,4 +29,51 @@ pub view Legend() {
       <li><span class="use-{use.name}"></span>{use_label(use)}</li>
     }
   </ul>
+}
+
+pub view MonthCalendar(tag: Str, shown: Month, on.turn: time.YearMonth) {
+  <section class="stack" aria-label="Calendar">
+    <header class="row">
+      <h2 aria-live="polite">{month_text(shown.month)}</h2>
+      <div class="row end">
+        if shown.month.plus_months(-1) is some(previous) {
+          <button type="button" class="link" on.click={on.turn(previous)}>"Previous month"</button>
+        }
+        if shown.month.plus_months(1) is some(next) {
+          <button type="button" class="link" on.click={on.turn(next)}>"Next month"</button>
+        }
+      </div>
+    </header>
+    <p>"Each day shows the expected version. Choose a free day to start a booking then."</p>
+    <div class="month">
+      for name in weekday_names { <b class="weekday" aria-hidden="true">{name}</b> }
+      for _ in 1..shown.month.first_day().weekday() { <span></span> }
+      for day in shown.days { <DayCell tag={tag} shown={day} month={shown}/> }
+    </div>
+    <Legend/>
+  </section>
+}
+
+view DayCell(tag: Str, shown: CalendarDay, month: Month) {
+  live date = date_of(shown.day)
+  live holder = month.bookings.first_where(it => it.number == shown.booking)?.tester
+
+  <div class="day use-{shown.use.name}" aria-current={if shown.day == month.today { "date" }}>
+    if shown.booking is some(number) {
+      <a href="/bookings/{number}" aria-label="{day_text(shown.day)}: booking B{number}">
+        "{@date.day}"
+      </a>
+    } else if shown.use is :free {
+      <a href="/devices/{tag}/book?from={@date}" aria-label="Book from {day_text(shown.day)}">
+        "{@date.day}"
+      </a>
+    } else {
+      <span>"{@date.day}"</span>
+    }
+    <b>{shown.version else ""}</b>
+    if shown.use is not :unused { <small>{use_label(shown.use)}</small> }
+    if shown.use is not :restoring | :unused and @holder is some(name) {
+      <small class="wide-only">{name}</small>
+    }
+  </div>
 }
