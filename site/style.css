@@ -41,6 +41,11 @@ a:where(:not(.button)), button.link { color: var(--primary-text); text-decoratio
 /* Forms */
 .form { width: 100%; max-width: 30rem }
 .form > button { justify-self: start; align-self: start }
+.answers { max-width: 48rem }
+.pair { display: grid; grid-template-columns: 1fr 1fr; gap: 1rem }
+.form-and-calendar { display: grid; grid-template-columns: minmax(0, 1fr); gap: 2.5rem; align-items: start }
+@media (min-width: 64rem) { .form-and-calendar { grid-template-columns: 24rem minmax(0, 1fr) } }
+input[type=radio] { flex: none; width: 1.5rem; height: 1.5rem }
 label, legend { font-size: 1rem; font-weight: 700 }
 label :is(input, select, textarea, small), label:has([type=radio], [type=checkbox]) { font-weight: 400 }
 input:not([type=radio], [type=checkbox]), select, textarea { border: 2px solid var(--foreground) }

@@ -8,6 +8,7 @@ import ./device_screen
 import ./layout { Layout }
 import ./my_bookings_screen
 import ./people_screen
+import ./plan_screens
 import ./reset_screens
 import ./search_screen
 import ./sign_in { SignInForm }

@@ -52,6 +52,7 @@ view Changes(booking: Summary) {
   live decision = calls.deciding_on(booking.seen)
 
   <div class="row">
+    <a class="button" href="/bookings/{booking.number}/change">"Change booking"</a>
     <button
       class="danger"
       on.click={

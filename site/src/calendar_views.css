@@ -21,10 +21,11 @@
 .day b { overflow-wrap: anywhere }
 .day small { overflow: hidden; color: inherit; font-size: 0.8rem; text-overflow: ellipsis; white-space: nowrap }
 .day:not(.use-free) a { color: inherit }
-.day:is([aria-current], :has(a:hover)) { outline: 3px solid var(--foreground); outline-offset: -2px }
+.day:is([aria-current], :has(a:hover, button:hover)) { outline: 3px solid var(--foreground); outline-offset: -2px }
 
 /* The date's link covers its whole day. */
-.day a::after { content: ""; position: absolute; inset: 0 }
+.day button { position: static; align-self: start; min-width: 0; min-height: 0; font: inherit }
+.day :is(a, button)::after { content: ""; position: absolute; inset: 0 }
 
 @media (max-width: 40rem) {
   .day { min-height: 4rem; padding: 0.15rem; font-size: 0.75rem }

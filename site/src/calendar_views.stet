@@ -31,7 +31,7 @@ pub view Legend() {
   </ul>
 }
 
-pub view MonthCalendar(tag: Str, shown: Month, on.turn: time.YearMonth) {
+pub view MonthCalendar(shown: Month, on.turn: time.YearMonth, on.pick: time.Date) {
   <section class="stack" aria-label="Calendar">
     <header class="row">
       <h2 aria-live="polite">{month_text(shown.month)}</h2>
@@ -48,13 +48,15 @@ pub view MonthCalendar(tag: Str, shown: Month, on.turn: time.YearMonth) {
     <div class="month">
       for name in weekday_names { <b class="weekday" aria-hidden="true">{name}</b> }
       for _ in 1..shown.month.first_day().weekday() { <span></span> }
-      for day in shown.days { <DayCell tag={tag} shown={day} month={shown}/> }
+      for day in shown.days {
+        <DayCell shown={day} month={shown} on.pick={on.pick(date_of(day.day))}/>
+      }
     </div>
     <Legend/>
   </section>
 }
 
-view DayCell(tag: Str, shown: CalendarDay, month: Month) {
+view DayCell(shown: CalendarDay, month: Month, on.pick) {
   live date = date_of(shown.day)
   live holder = month.bookings.first_where(it => it.number == shown.booking)?.tester
 
@@ -64,9 +66,14 @@ view DayCell(tag: Str, shown: CalendarDay, month: Month) {
         "{@date.day}"
       </a>
     } else if shown.use is :free {
-      <a href="/devices/{tag}/book?from={@date}" aria-label="Book from {day_text(shown.day)}">
+      <button
+        type="button"
+        class="link"
+        aria-label="Start on {day_text(shown.day)}"
+        on.click={on.pick()}
+      >
         "{@date.day}"
-      </a>
+      </button>
     } else {
       <span>"{@date.day}"</span>
     }

@@ -1,4 +1,5 @@
 // One device, with its calendar, its bookings and its history.
+import router
 import time
 import ../../src/devices { DevicePage }
 import ./booking_table { BookingTable }
@@ -19,7 +20,13 @@ view DeviceScreen(tag: Text, edit month: time.YearMonth? = none) at "/devices/{t
     }
   </header>
   <div class="with-aside">
-    <div><MonthCalendar tag={tag} shown={@shown} on.turn={@month = value}/></div>
+    <div>
+      <MonthCalendar
+        shown={@shown}
+        on.turn={@month = value}
+        on.pick={router.push("/devices/{tag}/book?from={value}")}
+      />
+    </div>
     <aside><About device={@device}/></aside>
   </div>
   <BookingTable bookings={@device.bookings} title="Bookings" empty="Nobody has it booked."/>
