@@ -1,9 +1,10 @@
 // Who may see and do what. Queries and mutations get their rows from these functions, and don't
 // test the user themselves. An export that's only for keepers takes `Staff` in place of `User`.
 import calls
-import server/backend { User }
+import server/backend { Staff, User }
+import server/private_rows
 import ./booking { Booking }
-import ./equipment { Device, Model }
+import ./equipment { Device, Model, OfficeCount }
 import ./roles { Role }
 import ./schedule { Schedule }
 import ./state { State }
@@ -55,4 +56,10 @@ pub fn open_booking(db: State, number: Int) -> Booking {
   saved = booking(db, number)
   if not saved.stage.is_open { fail calls.invalid("That booking has already ended.") }
   saved
+}
+
+// Only the server can supply a `Staff`, and it does so only for a keeper.
+pub fn office_counts(db: State, _keeper: Staff, model_id: Str) -> List<OfficeCount> {
+  stored = db.offices.get(model_id) else return []
+  stored.read(private_rows.read_as(state.keepers))?.counts else []
 }

@@ -4,12 +4,13 @@ import server/scenarios { TestClient, anonymous }
 import server/two_worlds
 import ./account { joined, signed_in }
 import ./booking { Revision }
+import ./bookings
+import ./devices
 import ./equipment { ModelDetails }
+import ./inventory
 import ./main { play }
 import ./people { invited }
-import ./test_lab { latitude, trial }
-import ./inventory
-import ./bookings
+import ./test_lab { for_good, latitude, open_lab, trial }
 
 // This fails if a user can see or change what's another's, or use what's only for staff. It finds
 // each export by itself, so keep it when you replace the example. If the app is meant to share
@@ -42,6 +43,25 @@ test "only keepers can tell what a tester's email address is" with scenarios {
   })
 }
 
+test "only keepers can tell how many office machines run a version" with scenarios {
+  set_time_limit(5m)
+  two_worlds.run(play, worlds => {
+    (lab, bo) = (open_lab(), joined("bo"))
+    (few, many) = (lab.counting([("V1", 12)]), lab.counting([("V1", 470)]))
+    _ = worlds.secretly_either(
+      owner: lab.keeper,
+      outsiders: [copy bo, anonymous()],
+      () => lab.keeper.post_call(few),
+      () => lab.keeper.post_call(many),
+    )
+
+    _ = bo.send(Server.bookings.book(for_good("L1", 1, 2), "V1"))
+    _ = bo.send(Server.bookings.quote(for_good("L2", 8, 9), none))
+    _ = bo.send(Server.bookings.book(for_good("L2", 8, 9), "V1"))
+    _ = bo.send(Server.devices.month("L2", none))
+  })
+}
+
 // List what a lower role may use after `except`, so that a route that's added later is refused too.
 const only_for_admins = """
   /_calls/people/* except /_calls/people/list /_calls/people/invite /_calls/people/withdraw
@@ -59,7 +79,7 @@ fn set_up_users(name: Str) -> Customer {
   Customer {
     people: [user],
     staff: [copy admin, copy clerk],  // They may see every user's data.
-    staff_only: ["/_calls/people/*", "/_calls/inventory/*"],
+    staff_only: ["/_calls/people/*", "/_calls/inventory/*", "/_calls/coverage/*"],
     refused: [(signed_out, "/_calls/account/my_name"), (clerk, only_for_admins)],
     leavers: [(leaver, admin.new_call(Server.people.set_disabled(leaver_id, true)))],
   }

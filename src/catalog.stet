@@ -7,7 +7,7 @@ import ./access
 import ./calendar { CalendarDay }
 import ./equipment { Condition, Kind }
 import ./plans { max_days_ahead, max_loan_days }
-import ./schedule { Schedule }
+import ./schedule { Schedule, versions_of }
 import ./state { State }
 
 const strip_days = 14
@@ -63,19 +63,6 @@ export query search(
     versions: versions_of(schedules),
     listings: matching.map(schedule => listing(db, schedule, day, length)),
   }
-}
-
-// Every version that these devices are on, or are going to be.
-fn versions_of(schedules: [Schedule]) -> List<Text> {
-  var versions = List<Text>()
-  for schedule in schedules {
-    coming = schedule.bookings.filter(it => it.will_change_device(schedule.today))
-    for version in coming.map(it => copy it.patch.installs) + [schedule.device.version] {
-      if not versions.has(version) { versions.push(version) }
-    }
-  }
-
-  versions.sorted()
 }
 
 fn listing(db: State, schedule: Schedule, day: Day, length: Size) -> Listing {

@@ -28,6 +28,11 @@ pub data Patch { name: Name, installs: Version }
 // `patches` are offered to testers, who may also name one of their own.
 pub data Model { key id: Text, details: ModelDetails, patches: List<Patch> = [] }
 
+pub type MachineCount = Int where 0 <= it <= 1_000_000, "Enter a number from 0 to 1,000,000."
+
+// How many of the county's machines of one model run a version. `id` tells a form's rows apart.
+pub data OfficeCount { key id: Int, version: Version, machines: MachineCount }
+
 pub type Condition = working | in_repair | retired
 
 // A device was on `version` until the day before `replaced_on`.

@@ -5,6 +5,7 @@ import ./account
 import ./account_mail
 import ./bookings
 import ./catalog
+import ./coverage
 import ./devices
 import ./inventory
 import ./people
@@ -24,6 +25,7 @@ pub fn add(edit router: backend.Router) {
   account.add_routes(edit router)
   bookings.add_routes(edit router)
   catalog.add_routes(edit router)
+  coverage.add_routes(edit router)
   devices.add_routes(edit router)
   inventory.add_routes(edit router)
   people.add_routes(edit router)

@@ -8,7 +8,7 @@ pub State is saved_state.Stored {
   staff_role = Role.keeper.rank()  // The lowest rank for an export that takes `Staff`.
 
   fn rules(before: State, after: State, edit tx: saved_state.Tx) {
-    State { names, models, devices, bookings, events, time_zone: _ } = after
+    State { names, models, devices, bookings, events, offices, time_zone: _ } = after
     is_keeper = tx.role >= Role.keeper.rank()
 
     only_own_name = names.all_changes(before.names, (member_id, _, _) => member_id == tx.user_id)
@@ -16,6 +16,7 @@ pub State is saved_state.Stored {
 
     same_inventory = models.all_changes(before.models, (_, _, _) => false)
       and devices.all_changes(before.devices, (_, _, _) => false)
+      and offices.all_changes(before.offices, (_, _, _) => false)
     kept_inventory =
       tx.keeps_rule("only a keeper changes the inventory", is_keeper or same_inventory)
     proved require kept_inventory

@@ -67,3 +67,16 @@ pub fn Schedule.first_opening(
 
   none
 }
+
+// Every version that these devices are on, or are going to be.
+pub fn versions_of(schedules: [Schedule]) -> List<Text> {
+  var versions = List<Text>()
+  for schedule in schedules {
+    coming = schedule.bookings.filter(it => it.will_change_device(schedule.today))
+    for version in coming.map(it => copy it.patch.installs) + [schedule.device.version] {
+      if not versions.has(version) { versions.push(version) }
+    }
+  }
+
+  versions.sorted()
+}

@@ -5,11 +5,12 @@ part rules
 import calls
 import tzdata
 import server/members
+import server/private_rows { Private }
 import server/saved_state
 import server/store
 import ../share/days { Day }
 import ./booking { Booking }
-import ./equipment { Device, Model }
+import ./equipment { Device, Model, OfficeCount }
 import ./roles { Role }
 import ./schedule { Schedule }
 
@@ -24,6 +25,7 @@ pub type State {
   pub devices: store.Table<Text, Device, store.InMemory, DeviceIndexes> = store.Table(),  // by tag
   pub bookings: store.Table<Int, Booking, store.InMemory, BookingIndexes> = store.Table(),
   pub events: store.Table<Int, Event, store.InMemory, EventIndexes> = store.Table(),
+  pub offices: store.Table<Text, Private<Offices>> = store.Table(),  // by model id
   pub time_zone: Text = "UTC",
 }
 
@@ -42,6 +44,15 @@ pub BookingIndexes is store.Indexes<Int, Booking> {
     @device.add(booking.tag)
     @tester.add(booking.tester_id)
   }
+}
+
+// These say how many machines an old flaw would still work on, so they're private to the keepers.
+pub data Offices { counts: List<OfficeCount> }
+
+pub const keepers = "keepers"
+
+pub fn State.set_office_counts(edit self, model_id: Str, counts: [OfficeCount]) {
+  @offices.put(model_id, Private(keepers, Offices { counts }))
 }
 
 pub data Event { day: Day, user_id: Text, tag: Text, booking: Int?, text: Text }
@@ -75,6 +86,12 @@ pub fn State.schedule(self, device: Device, today: Day, since: Day) -> Schedule 
   var bookings = @bookings.all_with_key(it => it.device, device.tag).values()
   bookings.retain(it => it.stage.holds_days and (it.stage.is_open or it.span.restored >= since))
   Schedule { device, restore_days: @model_of(device).details.restore_days, bookings, today }
+}
+
+// The schedule of each device of a model.
+pub fn State.schedules(self, model_id: Str, today: Day) -> List<Schedule> {
+  devices = @devices.all_with_key(it => it.model, model_id).values()
+  devices.map(device => @schedule(device, today, since: today))
 }
 
 pub fn State.device_of(self, booking: Booking) -> Device {

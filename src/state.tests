@@ -38,6 +38,7 @@ test "only a keeper changes the inventory" {
   is_keeper = role is :keeper
   expect is_allowed("ann", role.rank(), db => db.models.put("m2", laptop)) == is_keeper
   expect is_allowed("ann", role.rank(), db => db.devices.put("L9", device)) == is_keeper
+  expect is_allowed("ann", role.rank(), db => db.set_office_counts("m", [])) == is_keeper
 }
 
 fn may_save(user_id: Str, role: Role, booking: Booking) -> Bool {

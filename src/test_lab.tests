@@ -1,8 +1,10 @@
 // The small lab that scenes are set in.
+import calls { Edit, ExportCall }
 import test_tabs { BrowserTab, css }
 import server/scenarios { TestClient }
 import ../share/days { date_of, march }
-import ./equipment { ModelDetails, Patch, Tag }
+import ./coverage { Census }
+import ./equipment { ModelDetails, OfficeCount, Patch, Tag }
 import ./inventory
 import ./people { invited }
 import ./plans { Plan }
@@ -29,6 +31,15 @@ pub fn open_lab() -> Lab {
   keeper.send(Server.inventory.add_device(model_id, "L3", "V2"))
   Lab { keeper, model_id }
 }
+
+pub fn Lab.counting(self, counts: [(Str, Int)]) -> ExportCall<Census> {
+  var rows = List<OfficeCount>()
+  for id, (version, machines) in counts { rows.push(OfficeCount { id, version, machines }) }
+  saved = @keeper.send(Server.coverage.census(@model_id))
+  Server.coverage.save_census(@model_id, Edit.of(saved, Census { rows }))
+}
+
+pub fn Lab.count_machines(self, counts: [(Str, Int)]) { _ = @keeper.send(@counting(counts)) }
 
 // A plan to try the upgrade on these days of March, and then roll it back.
 pub fn trial(tag: Tag, first: Int, last: Int) -> Plan {
