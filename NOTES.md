@@ -39,7 +39,7 @@ Expected versions:
 - A booking that's waiting for approval holds its days, but doesn't change what's expected. Nor does one that was never collected.
 
 Approval:
-- A patch spoils a later booking if that booking would get its version without the patch, and wouldn't with it. That includes the tester's own bookings, and those waiting for approval.
+- A patch spoils a later booking that needs any other version than the one it installs, unless another confirmed permanent patch comes between them. That includes the tester's own bookings, and those waiting for approval.
 - A version is in service while at least one office machine runs it.
 - Another device only counts as a match if it's working, is expected on that version when the loan starts, and isn't booked to leave that version later, unless a keeper has approved its leaving as the last one.
 - An approval covers just the reasons that the keeper was shown. If a new reason arises, even for a confirmed booking, the device can't be checked out until that's approved too.

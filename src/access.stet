@@ -3,6 +3,7 @@
 import calls
 import server/backend { Staff, User }
 import server/private_rows
+import ./approval { Fleet }
 import ./booking { Booking }
 import ./equipment { Device, Model, OfficeCount }
 import ./roles { Role }
@@ -23,6 +24,10 @@ pub fn device(db: State, tag: Str) -> Device {
 pub fn schedule(db: State, tag: Str, now: Moment) -> Schedule {
   today = db.day_at(now)
   db.schedule(device(db, tag), today, since: today)
+}
+
+pub fn fleet(db: State, tag: Str, now: Moment) -> Fleet {
+  db.fleet(device(db, tag).tag, db.day_at(now))
 }
 
 pub fn is_keeper(user: User) -> Bool { user.role >= Role.keeper.rank() }
@@ -62,4 +67,11 @@ pub fn open_booking(db: State, number: Int) -> Booking {
 pub fn office_counts(db: State, _keeper: Staff, model_id: Str) -> List<OfficeCount> {
   stored = db.offices.get(model_id) else return []
   stored.read(private_rows.read_as(state.keepers))?.counts else []
+}
+
+// Anyone may learn which versions offices still run, since that's why a patch may need approval.
+pub fn versions_in_service(db: State, model_id: Str) -> List<Text> {
+  stored = db.offices.get(model_id) else return []
+  offices = stored.read(private_rows.read_as(state.keepers)) else return []
+  offices.counts.filter(it => it.machines > 0).map(it => Text(it.version))
 }

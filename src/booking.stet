@@ -27,6 +27,10 @@ pub table Stage | holds_days: Bool | is_open: Bool {
   canceled      | false            | false
 }
 
+// A reason why a permanent patch needs approval: it would spoil the booking with that number, or
+// use up the last device on that version.
+pub type Concern = spoils(Int) | uses_last(Text)
+
 pub data Booking {
   key number: Int,
   revision: Int = 0,  // goes up at each save
@@ -37,6 +41,7 @@ pub data Booking {
   patch: Patch,
   is_permanent: Bool,
   stage: Stage,
+  approved: List<Concern> = [],
 }
 
 // A booking as it was when someone decided what to do about it.

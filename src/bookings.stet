@@ -3,29 +3,36 @@ import calls { Seen }
 import server/backend { Now, Tx, User }
 import ../share/days { range_text }
 import ./access
-import ./booking { Booking, Revision, Span }
+import ./booking { Booking, Concern, Revision, Span }
 import ./equipment { Version }
 import ./history
 import ./plans { Plan }
 import ./state { State }
 
 // What a plan comes to, for the tester to check before they book it.
-pub data Quote { plan: Plan, needs: Version, span: Span }
+pub data Quote { plan: Plan, needs: Version, span: Span, concerns: List<Concern> }
 
 // `changing` is the number of the booking that the plan would replace.
 export query quote(user: User, db: State, now: Now, plan: Plan, changing: Int?) -> Quote {
   number = changing else db.next_number()
   if changing is not none { _ = access.booking_to_change(db, user, number) }
-  planned = plan.booking(access.schedule(db, plan.tag, now), number, user.id)
-  Quote { plan: Plan { ..plan, patch: planned.patch }, needs: planned.needs, span: planned.span }
+  fleet = access.fleet(db, plan.tag, now)
+  planned = plan.booking(fleet, number, user.id)
+  Quote {
+    plan: Plan { ..plan, patch: planned.patch },
+    needs: planned.needs,
+    span: planned.span,
+    concerns: fleet.concerns(planned),
+  }
 }
 
 // `needs` is the version that the tester was quoted. This returns the booking's number.
 export mutation book(_: User, edit db: State, edit tx: Tx, plan: Plan, needs: Version) -> Int {
-  planned = plan.booking(access.schedule(db, plan.tag, tx.now), db.next_number(), tx.user_id)
+  planned = plan.booking(access.fleet(db, plan.tag, tx.now), db.next_number(), tx.user_id)
   check_version(planned, needs)
   db.save_booking(planned)
-  history.note_booking(edit db, tx, planned, "Booked {terms_text(planned)}")
+  verb = if planned.stage is :waiting { "Requested" } else { "Booked" }
+  history.note_booking(edit db, tx, planned, "{verb} {terms_text(planned)}")
   planned.number
 }
 
@@ -44,7 +51,7 @@ export mutation change(
     fail calls.invalid("The device has been collected, so only the return date can change.")
   }
 
-  planned = plan.booking(access.schedule(db, plan.tag, tx.now), saved.number, saved.tester_id)
+  planned = plan.booking(access.fleet(db, plan.tag, tx.now), saved.number, saved.tester_id)
   check_version(planned, needs)
   db.save_booking(planned)
   history.note_booking(edit db, tx, planned, "Changed to {terms_text(planned)}")

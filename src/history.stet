@@ -5,6 +5,8 @@ import ./account { name_of }
 import ./booking { Booking }
 import ./state { Event, State }
 
+pub type Remark = Text where it.char_count() <= 500, "Keep it to 500 characters."
+
 pub fn note_booking(edit db: State, tx: Tx, about: Booking, text: Str) {
   note(edit db, tx, about.tag, text, booking: about.number)
 }

@@ -19,7 +19,7 @@ import ./routes
 import ./state { database }
 
 // Nothing else can look inside a private row.
-claim never uses private_rows.read_as except [access.office_counts]
+claim never uses private_rows.read_as except [access.office_counts, access.versions_in_service]
 
 fn main() {
   system.private_file_modes()  // so that this machine's other users can't read what it saves

@@ -2,6 +2,7 @@
 import calls
 import time
 import ../share/days { Day, date_of, day_text, range_text }
+import ./approval { Fleet }
 import ./booking { Booking, Span }
 import ./equipment { Patch, Tag, tidy_version }
 import ./schedule { Schedule }
@@ -25,10 +26,10 @@ pub fn Plan.like(booking: Booking, tag: Tag, span: Span) -> Plan {
 
 // The booking is for whichever version the device is expected to be on. If `number` is already on
 // the schedule, this replaces it.
-pub fn Plan.booking(self, schedule: Schedule, number: Int, tester_id: Str) -> Booking {
+pub fn Plan.booking(self, fleet: Fleet, number: Int, tester_id: Str) -> Booking {
   claim if succeeds { result.number == number and result.tester_id == tester_id }
 
-  others = schedule.without(number)
+  others = fleet.own.without(number)
   (first, last) = (@first_day.day_number(), @last_day.day_number())
   check_working(others)
   check_start(first, others.today)
@@ -39,7 +40,7 @@ pub fn Plan.booking(self, schedule: Schedule, number: Int, tester_id: Str) -> Bo
     fail calls.invalid("{@tag} will already be on {needs} then. Choose another patch or device.")
   }
 
-  Booking {
+  planned = Booking {
     number,
     tester_id,
     tag: @tag,
@@ -49,6 +50,8 @@ pub fn Plan.booking(self, schedule: Schedule, number: Int, tester_id: Str) -> Bo
     is_permanent: @is_permanent,
     stage: :confirmed,
   }
+
+  if fleet.concerns(planned).is_empty() { planned } else { Booking { ..planned, stage: :waiting } }
 }
 
 pub fn check_working(schedule: Schedule) {

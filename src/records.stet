@@ -5,6 +5,7 @@ import ../share/days { Day, date_of }
 import ./access
 import ./account { name_of }
 import ./booking { Booking, Revision, Span }
+import ./decisions { Request, request_for }
 import ./history { Entry }
 import ./plans { Plan }
 import ./state { State }
@@ -41,7 +42,11 @@ pub fn summary(db: State, booking: Booking, today: Day) -> Summary {
     number: booking.number,
     reference: "B{booking.number}",
     seen: booking.as_seen(),
-    status: status_of(booking, today),
+    status: if request_for(db, booking, today) is none {
+      status_of(booking, today)
+    } else {
+      :waiting
+    },
     tester: name_of(db, booking.tester_id),
     model: db.model_of(db.device_of(booking)).details.name,
     plan: Plan.like(booking, booking.tag, booking.span),
@@ -78,7 +83,13 @@ export query mine(user: User, db: State, now: Now) -> OwnBookings {
   }
 }
 
-pub data Record { summary: Summary, today: Day, may_change: Bool, history: List<Entry> }
+pub data Record {
+  summary: Summary,
+  today: Day,
+  may_change: Bool,
+  request: Request?,
+  history: List<Entry>,
+}
 
 export query one(user: User, db: State, now: Now, number: Int) -> Record {
   (booking, today) = (access.booking(db, number), db.day_at(now))
@@ -86,6 +97,7 @@ export query one(user: User, db: State, now: Now, number: Int) -> Record {
     summary: summary(db, booking, today),
     today,
     may_change: access.may_change(user, booking),
+    request: request_for(db, booking, today),
     history: history.of_booking(db, number),
   }
 }

@@ -6,6 +6,7 @@ import ./account_mail
 import ./bookings
 import ./catalog
 import ./coverage
+import ./decisions
 import ./devices
 import ./inventory
 import ./people
@@ -26,6 +27,7 @@ pub fn add(edit router: backend.Router) {
   bookings.add_routes(edit router)
   catalog.add_routes(edit router)
   coverage.add_routes(edit router)
+  decisions.add_routes(edit router)
   devices.add_routes(edit router)
   inventory.add_routes(edit router)
   people.add_routes(edit router)

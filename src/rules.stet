@@ -37,6 +37,28 @@ pub State is saved_state.Stored {
     kept_past = tx.keeps_rule("no booking is erased, or changed after it ends", past_is_fixed)
     proved require kept_past
 
+    leaves_desk_alone = bookings.all_changes(before.bookings, (_, was, now) => {
+      now is not some(booking) or is_up_to_tester(was, booking)
+    })
+
+    kept_desk = tx.keeps_rule(
+      "only a keeper approves, checks out or checks in",
+      is_keeper or leaves_desk_alone,
+    )
+    proved require kept_desk
+
+    // A keeper's other changes may give a confirmed patch a new concern, which check-out then
+    // meets.
+    is_approved = bookings.all_changes(before.bookings, (_, was, now) => {
+      booking = now else return true
+      is_new_stage = was?.stage != booking.stage
+      is_confirming = booking.stage is :confirmed and (is_new_stage or not is_keeper)
+      is_going_out = booking.stage is :on_loan and is_new_stage
+      not (is_confirming or is_going_out) or after.is_cleared(booking, tx.now)
+    })
+
+    tx.guard_rule("no harmful patch is confirmed or checked out without approval", is_approved)
+
     tx.guard_rule("history is never rewritten", events.all_old_rows(before.events, _ => false))
 
     // `invariants` guards this, and here it's proved that no change needs that guard.
@@ -53,6 +75,21 @@ pub State is saved_state.Stored {
 
     checks.guard_rule("loans and restore periods never overlap", all_fit)
   }
+}
+
+// Whether a tester could make this change by themselves. Once they have the device, that's only
+// to its return date.
+fn is_up_to_tester(was: Booking?, now: Booking) -> Bool {
+  if was is some(loan) and loan.stage is :on_loan {
+    return now.span.first == loan.span.first
+      and now == Booking { ..loan, span: now.span, revision: now.revision }
+  }
+
+  now.stage is :canceled or (now.stage is :waiting | :confirmed and now.approved.is_empty())
+}
+
+fn State.is_cleared(self, booking: Booking, now: Moment) -> Bool {
+  @fleet(booking.tag, @day_at(now)).unapproved(booking).is_empty()
 }
 
 // No device is lent or restored for two bookings on the same day. This is worded without the

@@ -9,6 +9,8 @@ import server/private_rows { Private }
 import server/saved_state
 import server/store
 import ../share/days { Day }
+import ./access
+import ./approval { Fleet }
 import ./booking { Booking }
 import ./equipment { Device, Model, OfficeCount }
 import ./roles { Role }
@@ -92,6 +94,15 @@ pub fn State.schedule(self, device: Device, today: Day, since: Day) -> Schedule 
 pub fn State.schedules(self, model_id: Str, today: Day) -> List<Schedule> {
   devices = @devices.all_with_key(it => it.model, model_id).values()
   devices.map(device => @schedule(device, today, since: today))
+}
+
+pub fn State.fleet(self, tag: Str, today: Day) -> Fleet {
+  device = @devices.get(tag) else panic("devices are never removed")
+  Fleet {
+    own: @schedule(device, today, since: today),
+    others: @schedules(device.model_id, today).filter(it => it.device.tag != tag),
+    in_service: access.versions_in_service(self, device.model_id),
+  }
 }
 
 pub fn State.device_of(self, booking: Booking) -> Device {

@@ -1,7 +1,7 @@
 // These tests break each rule in `State.rules` on purpose. The mutations never do, so nothing else
 // would notice if a rule were weakened or removed.
 import ../share/days { date_of, march }
-import ./booking { booking_for }
+import ./booking { booking_for, permanent }
 import ./test_lab { latitude }
 
 // Returns whether the rules let `user_id` make this edit. Ann has booking 1, of L1 for March 8
@@ -67,4 +67,21 @@ test "loans and restore periods never overlap, even for a keeper" {
 
 test "history is never rewritten" {
   expect not is_allowed("kim", Role.keeper.rank(), db => db.events.remove(0))
+}
+
+test "only a keeper approves, checks out or checks in" {
+  saved = booking_for(1, 8, 9)
+  changed = each(
+    Booking { ..saved, approved: [:spoils(7)] },
+    Booking { ..saved, stage: :on_loan },
+    Booking { ..saved, stage: :returned },
+  )
+  expect may_save("kim", :keeper, changed) and not may_save("ann", :tester, changed)
+}
+
+test "no harmful patch is confirmed or checked out without approval" {
+  patch = Booking { ..permanent(booking_for(3, 1, 2)), stage: each(:confirmed, :on_loan) }
+  expect not may_save("kim", :keeper, patch) and not may_save("ann", :tester, patch)
+  expect may_save("ann", :tester, Booking { ..patch, stage: :waiting })
+  expect may_save("kim", :keeper, Booking { ..patch, approved: [:spoils(1)] })
 }

@@ -1,13 +1,17 @@
 // The small lab that scenes are set in.
-import calls { Edit, ExportCall }
+import calls { Edit, ExportCall, Seen }
 import test_tabs { BrowserTab, css }
 import server/scenarios { TestClient }
 import ../share/days { date_of, march }
+import ./booking { Revision }
+import ./bookings
 import ./coverage { Census }
-import ./equipment { ModelDetails, OfficeCount, Patch, Tag }
+import ./decisions { Request }
+import ./equipment { ModelDetails, OfficeCount, Patch, Tag, Version }
 import ./inventory
 import ./people { invited }
 import ./plans { Plan }
+import ./records { Record, Status }
 
 pub data Lab { keeper: TestClient, model_id: Text }
 
@@ -55,4 +59,16 @@ pub fn for_good(tag: Tag, first: Int, last: Int) -> Plan {
 // The text of each row of the table that has this title.
 pub fn rows_in(tab: BrowserTab, title: Str) -> List<Text> {
   tab.texts(css("section[aria-label='{title}'] tbody tr"))
+}
+
+pub fn book(tester: TestClient, plan: Plan, needs: Version = "V1") -> Int {
+  tester.send(Server.bookings.book(plan, needs))
+}
+
+pub fn Lab.record(self, number: Int) -> Record { @keeper.send(Server.records.one(number)) }
+pub fn Lab.status(self, number: Int) -> Status { @record(number).summary.status }
+pub fn Lab.seen(self, number: Int) -> Seen<Revision> { Seen.of(@record(number).summary.seen) }
+
+pub fn Lab.request(self, number: Int) -> Seen<Request> {
+  Seen.of(@record(number).request else panic("there's nothing to approve"))
 }

@@ -1,0 +1,58 @@
+// When a permanent patch needs a keeper's approval.
+import ./booking { Booking, Concern }
+import ./schedule { Schedule }
+
+// One device among the others of its model. `in_service` has the versions that offices still run.
+pub data Fleet { own: Schedule, others: List<Schedule>, in_service: List<Text> }
+
+// The reasons why this booking of the `own` device needs approval.
+pub fn Fleet.concerns(self, booking: Booking) -> List<Concern> {
+  claim if not booking.is_permanent { result.is_empty() }
+
+  // With nothing to approve, a version that offices run is left on another working device.
+  claim if booking.is_permanent and result.is_empty() and @in_service.has(booking.needs) {
+    any other in @others {
+      other.device.condition is :working
+        and other.version_on(max(booking.span.first, other.today)) == booking.needs
+    }
+  }
+
+  if not booking.is_permanent { return [] }
+  rest = @own.without(booking.number)
+  spoiled = rest.bookings.filter(later => would_spoil(rest, booking, later))
+  var concerns = spoiled.map(later => Concern.spoils(later.number))
+  if @in_service.has(booking.needs) and not @others.any(other => is_spare(other, booking)) {
+    concerns.push(:uses_last(booking.needs))
+  }
+
+  concerns
+}
+
+// The concerns that a keeper has still to approve before the device can go out.
+pub fn Fleet.unapproved(self, booking: Booking) -> List<Concern> {
+  @concerns(booking).filter(concern => not booking.approved.has(concern))
+}
+
+// A patch doesn't reach a later booking if another permanent patch comes between them.
+fn would_spoil(rest: Schedule, patch: Booking, later: Booking) -> Bool {
+  later.is_upcoming(rest.today)
+    and patch.span.first < later.span.first
+    and later.needs != patch.patch.installs
+    and not rest.bookings.any(it => {
+      it.will_change_device(rest.today) and patch.span.first < it.span.first < later.span.first
+    })
+}
+
+// Whether another device will still have the version that this patch takes away. One that's booked
+// to lose it later only counts if a keeper has agreed to its being the last.
+fn is_spare(other: Schedule, patch: Booking) -> Bool {
+  day = max(patch.span.first, other.today)
+  other.device.condition is :working
+    and other.version_on(day) == patch.needs
+    and not other.bookings.any(it => {
+      it.will_change_device(other.today)
+        and it.span.first >= day
+        and other.version_for(it) == patch.needs
+        and not it.approved.has(:uses_last(patch.needs))
+    })
+}
