@@ -69,3 +69,7 @@ pub fn Booking.is_upcoming(self, today: Day) -> Bool { @is_reserved() and today 
 pub fn Booking.will_change_device(self, today: Day) -> Bool {
   @is_permanent and (@stage is :on_loan or (@stage is :confirmed and today <= @span.last))
 }
+
+pub fn Booking.version_due_back(self) -> Version {
+  if @is_permanent { @patch.installs } else { @needs }
+}

@@ -1,11 +1,13 @@
 // Making, changing and canceling a booking.
 import calls { Seen }
+import time
 import server/backend { Now, Tx, User }
-import ../share/days { range_text }
+import ../share/days { day_text, range_text }
 import ./access
 import ./booking { Booking, Concern, Revision, Span }
 import ./equipment { Version }
 import ./history
+import ./overdue
 import ./plans { Plan }
 import ./state { State }
 
@@ -16,6 +18,7 @@ pub data Quote { plan: Plan, needs: Version, span: Span, concerns: List<Concern>
 export query quote(user: User, db: State, now: Now, plan: Plan, changing: Int?) -> Quote {
   number = changing else db.next_number()
   if changing is not none { _ = access.booking_to_change(db, user, number) }
+  if changing is none { overdue.check_none_owed(db, user.id, now) }
   fleet = access.fleet(db, plan.tag, now)
   planned = plan.booking(fleet, number, user.id)
   Quote {
@@ -28,6 +31,7 @@ export query quote(user: User, db: State, now: Now, plan: Plan, changing: Int?) 
 
 // `needs` is the version that the tester was quoted. This returns the booking's number.
 export mutation book(_: User, edit db: State, edit tx: Tx, plan: Plan, needs: Version) -> Int {
+  overdue.check_none_owed(db, tx.user_id, tx.now)
   planned = plan.booking(access.fleet(db, plan.tag, tx.now), db.next_number(), tx.user_id)
   check_version(planned, needs)
   db.save_booking(planned)
@@ -51,10 +55,28 @@ export mutation change(
     fail calls.invalid("The device has been collected, so only the return date can change.")
   }
 
+  if saved.tester_id == tx.user_id { overdue.check_none_owed(db, tx.user_id, tx.now) }
   planned = plan.booking(access.fleet(db, plan.tag, tx.now), saved.number, saved.tester_id)
   check_version(planned, needs)
   db.save_booking(planned)
   history.note_booking(edit db, tx, planned, "Changed to {terms_text(planned)}")
+}
+
+export mutation set_return(
+  user: User,
+  edit db: State,
+  edit tx: Tx,
+  seen: Seen<Revision>,
+  last_day: time.Date,
+) {
+  saved = access.booking_to_change(db, user, seen.value.number)
+  saved.check_seen(seen)
+  if saved.stage is not :on_loan { fail calls.invalid("That device isn't on loan yet.") }
+
+  others = access.schedule(db, saved.tag, tx.now).without(saved.number)
+  span = plans.free_span(others, saved.span.first, last_day.day_number())
+  db.save_booking(Booking { ..saved, span })
+  history.note_booking(edit db, tx, saved, "Return date changed to {day_text(span.last)}")
 }
 
 export mutation cancel(user: User, edit db: State, edit tx: Tx, seen: Seen<Revision>) {

@@ -7,6 +7,7 @@ import ./bookings
 import ./catalog
 import ./coverage
 import ./decisions
+import ./desk
 import ./devices
 import ./inventory
 import ./people
@@ -28,6 +29,7 @@ pub fn add(edit router: backend.Router) {
   catalog.add_routes(edit router)
   coverage.add_routes(edit router)
   decisions.add_routes(edit router)
+  desk.add_routes(edit router)
   devices.add_routes(edit router)
   inventory.add_routes(edit router)
   people.add_routes(edit router)

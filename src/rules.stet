@@ -59,6 +59,13 @@ pub State is saved_state.Stored {
 
     tx.guard_rule("no harmful patch is confirmed or checked out without approval", is_approved)
 
+    is_as_booked = bookings.all_changes(before.bookings, (_, was, now) => {
+      booking = now else return true
+      booking.stage is not :on_loan or was?.stage == booking.stage or after.can_hand_over(booking)
+    })
+
+    tx.guard_rule("a device goes to one person at a time, on the version they booked", is_as_booked)
+
     tx.guard_rule("history is never rewritten", events.all_old_rows(before.events, _ => false))
 
     // `invariants` guards this, and here it's proved that no change needs that guard.
@@ -90,6 +97,12 @@ fn is_up_to_tester(was: Booking?, now: Booking) -> Bool {
 
 fn State.is_cleared(self, booking: Booking, now: Moment) -> Bool {
   @fleet(booking.tag, @day_at(now)).unapproved(booking).is_empty()
+}
+
+fn State.can_hand_over(self, booking: Booking) -> Bool {
+  on_device = @bookings.all_with_key(it => it.device, booking.tag).values()
+  @devices.get(booking.tag)?.version == booking.needs
+    and on_device.count(it => it.stage is :on_loan) == 1
 }
 
 // No device is lent or restored for two bookings on the same day. This is worded without the

@@ -85,3 +85,12 @@ test "no harmful patch is confirmed or checked out without approval" {
   expect may_save("ann", :tester, Booking { ..patch, stage: :waiting })
   expect may_save("kim", :keeper, Booking { ..patch, approved: [:spoils(1)] })
 }
+
+test "a device goes to one person at a time, on the version they booked" {
+  loan = Booking { ..booking_for(1, 8, 9), stage: :on_loan }
+  expect not may_save("kim", :keeper, Booking { ..loan, needs: "V0" })
+  expect not is_allowed("kim", Role.keeper.rank(), db => {
+    db.bookings.put(1, loan)
+    db.bookings.put(3, Booking { ..booking_for(3, 1, 2), stage: :on_loan })
+  })
+}

@@ -7,7 +7,9 @@ import ./booking { Revision }
 import ./bookings
 import ./coverage { Census }
 import ./decisions { Request }
-import ./equipment { ModelDetails, OfficeCount, Patch, Tag, Version }
+import ./desk { Reading }
+import ./devices
+import ./equipment { Condition, ModelDetails, OfficeCount, Patch, Tag, Version }
 import ./inventory
 import ./people { invited }
 import ./plans { Plan }
@@ -72,3 +74,17 @@ pub fn Lab.seen(self, number: Int) -> Seen<Revision> { Seen.of(@record(number).s
 pub fn Lab.request(self, number: Int) -> Seen<Request> {
   Seen.of(@record(number).request else panic("there's nothing to approve"))
 }
+
+pub fn Lab.check_out(self, number: Int) { @keeper.send(Server.desk.check_out(@seen(number))) }
+
+pub fn Lab.check_in(self, number: Int, version: Version) {
+  @keeper.send(Server.desk.check_in(@seen(number), Reading { version, condition: :working }, ""))
+}
+
+pub fn Lab.record_state(self, tag: Tag, version: Version, condition: Condition = :working) {
+  saved = @keeper.send(Server.devices.one(tag))
+  was = Reading { version: saved.version, condition: saved.condition }
+  _ = @keeper.send(Server.desk.record_state(tag, Edit.of(was, Reading { version, condition }), ""))
+}
+
+pub fn pass_days(count: Int) { scenarios.move_clock(24h * count) }

@@ -1,0 +1,50 @@
+import server/scenarios
+import ./account { joined }
+import ./main { play }
+import ./test_lab { book, for_good, open_lab, pass_days, trial }
+import ./bookings
+
+with scenarios
+
+test "a device only goes out when it's due, approved, back and on the version that was booked" {
+  play(() => {
+    (lab, ann) = (open_lab(), joined("ann"))
+    (first, next) = (book(ann, trial("L1", 1, 1)), book(ann, trial("L1", 4, 12)))
+    (_, patch) = (book(ann, trial("L2", 15, 15)), book(ann, for_good("L2", 1, 2)))
+    expect lab.check_out(next) fails e
+      and e.message == "That booking doesn't start until Thu, Mar 4."
+    expect lab.check_out(patch) fails e and e.message.contains("has to be approved first")
+    expect lab.check_in(first, "V1") fails e and e.message.contains("hasn't been checked out")
+    expect ann.send(Server.desk.check_out(lab.seen(first))) fails e and e.kind is :forbidden
+
+    lab.check_out(first)
+    expect lab.record_state("L1", "V9") fails e and e.message.starts_with("L1 is on loan.")
+    expect ann.send(Server.bookings.cancel(lab.seen(first))) fails e
+      and e.message.contains("has been collected")
+    expect ann.send(Server.bookings.change(lab.seen(first), for_good("L1", 1, 1), "V1")) fails e
+      and e.message.contains("only the return date")
+
+    pass_days(3)
+    expect lab.check_out(patch) fails e and e.message.contains("can no longer be collected")
+    expect lab.check_out(next) fails e and e.message == "L1 is still out on booking B1001."
+    lab.check_in(first, "v2")
+    pass_days(5)
+    expect lab.check_out(next) fails e and e.message == "L1 is on V2, but was booked on V1."
+    lab.record_state("L1", "V1", :in_repair)
+    expect lab.check_out(next) fails e and e.message.contains("out of service")
+    expect book(ann, trial("L1", 22, 22)) fails e and e.message.contains("out of service")
+    lab.record_state("L1", "V1")
+    lab.check_out(next)
+  })
+}
+
+test "an early return frees the days after its restore period" {
+  play(() => {
+    (lab, ann) = (open_lab(), joined("ann"))
+    loan = book(ann, trial("L1", 1, 12))
+    lab.check_out(loan)
+    lab.check_in(loan, "V1")
+    expect book(ann, trial("L1", 3, 3)) fails e and e.message.contains("through Wed, Mar 3")
+    _ = book(ann, trial("L1", 4, 4))
+  })
+}

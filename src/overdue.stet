@@ -1,0 +1,39 @@
+// What happens when a device isn't back on time.
+import calls
+import server/backend { Tx }
+import ../share/days { day_text }
+import ./access
+import ./booking { Booking, Span }
+import ./history
+import ./schedule { Schedule }
+import ./state { State }
+
+// Someone who is holding up other people can't take more days until they've dealt with that.
+pub fn check_none_owed(db: State, tester_id: Str, now: Moment) {
+  (own, today) = (db.bookings.all_with_key(it => it.tester, tester_id).values(), db.day_at(now))
+  if own.first_where(it => it.is_overdue(today)) is some(loan) {
+    fail calls.invalid("Your loan of {loan.tag} is overdue. Return it or extend it first.")
+  }
+}
+
+// Clears the days that a returned loan needs. A booking that's in the way starts later, or loses
+// its place if none of its days are left.
+pub fn make_way(edit db: State, tx: Tx, others: Schedule, needed: Span) {
+  ready = needed.restored + 1
+  for listed in others.bookings {
+    booking = access.booking(db, listed.number)
+    if not booking.is_reserved() or not booking.span.overlaps(needed) { continue }
+    if ready <= booking.span.last {
+      db.save_booking(Booking { ..booking, span: Span { ..booking.span, first: ready } })
+      history.note_booking(
+        edit db,
+        tx,
+        booking,
+        "Start moved to {day_text(ready)} by a late return",
+      )
+    } else {
+      db.save_booking(Booking { ..booking, stage: :displaced })
+      history.note_booking(edit db, tx, booking, "Lost its place to a late return")
+    }
+  }
+}

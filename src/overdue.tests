@@ -1,0 +1,51 @@
+import server/scenarios
+import ../share/days { date_of, march }
+import ./account { joined }
+import ./main { play }
+import ./test_lab { book, open_lab, pass_days, trial }
+import ./bookings
+
+with scenarios
+
+test "a late return shortens or displaces just the bookings that are in its way" {
+  play(() => {
+    (lab, ann, bo) = (open_lab(), joined("ann"), joined("bo"))
+    (loan, short) = (book(ann, trial("L1", 1, 1)), book(bo, trial("L1", 8, 8)))
+    (long, far) = (book(bo, trial("L1", 11, 12)), book(bo, trial("L1", 22, 22)))
+    lab.check_out(loan)
+    pass_days(8)
+    lab.check_in(loan, "V1")
+    expect lab.record(loan).summary.span
+      == Span { first: march(1), last: march(9), restored: march(11) }
+    expect lab.status(short) is :displaced
+    expect lab.record(long).summary.plan == trial("L1", 12, 12)
+    expect lab.record(far).summary.plan == trial("L1", 22, 22)
+  })
+}
+
+test "someone with an overdue loan can't book until they extend it, into free days" {
+  play(() => {
+    (lab, ann, bo) = (open_lab(), joined("ann"), joined("bo"))
+    (loan, later) = (book(ann, trial("L1", 1, 1)), book(bo, trial("L1", 8, 8)))
+    lab.check_out(loan)
+    expect lab.status(loan) is :on_loan
+    pass_days(1)
+    expect lab.status(loan) is :overdue
+    expect book(ann, trial("L2", 3, 3)) fails e
+      and e.message.starts_with("Your loan of L1 is overdue.")
+    expect book(bo, trial("L1", 4, 4)) fails e
+      and e.message == "L1 is overdue, and can't be ready before Fri, Mar 5."
+
+    seen = lab.seen(loan)
+    expect bo.send(Server.bookings.set_return(seen, date_of(march(3)))) fails e
+      and e.kind is :forbidden
+    expect bo.send(Server.bookings.set_return(lab.seen(later), date_of(march(9)))) fails e
+      and e.message.contains("isn't on loan")
+    expect ann.send(Server.bookings.set_return(seen, date_of(march(4)))) fails e
+      and e.message.contains("too little time")
+    expect ann.send(Server.bookings.set_return(seen, date_of(march(1)))) fails e
+      and e.message.contains("already passed")
+    ann.send(Server.bookings.set_return(seen, date_of(march(3))))
+    _ = book(ann, trial("L2", 3, 3))
+  })
+}
