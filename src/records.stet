@@ -9,6 +9,7 @@ import ./decisions { Request, request_for }
 import ./history { Entry }
 import ./plans { Plan }
 import ./state { State }
+import ./warnings { Offer }
 
 // A booking's stage, along with what today's date adds to it.
 pub type Status =
@@ -33,6 +34,7 @@ pub data Summary {
   plan: Plan,
   span: Span,
   needs: Text,
+  warning: Text?,
 }
 
 pub Summary is fields.Fields
@@ -52,6 +54,7 @@ pub fn summary(db: State, booking: Booking, today: Day) -> Summary {
     plan: Plan.like(booking, booking.tag, booking.span),
     span: booking.span,
     needs: booking.needs,
+    warning: warnings.warning_for(db, booking, today).map(it => warnings.explain(it, booking)),
   }
 }
 
@@ -83,21 +86,28 @@ export query mine(user: User, db: State, now: Now) -> OwnBookings {
   }
 }
 
+// `substitutes` and `as_it_is` are only offered to someone who could take them.
 pub data Record {
   summary: Summary,
   today: Day,
   may_change: Bool,
   request: Request?,
+  substitutes: List<Offer>,
+  as_it_is: Offer?,
   history: List<Entry>,
 }
 
 export query one(user: User, db: State, now: Now, number: Int) -> Record {
   (booking, today) = (access.booking(db, number), db.day_at(now))
+  (shown, may_change) = (summary(db, booking, today), access.may_change(user, booking))
+  has_offers = may_change and shown.warning is not none
   Record {
-    summary: summary(db, booking, today),
+    summary: shown,
     today,
-    may_change: access.may_change(user, booking),
+    may_change,
     request: request_for(db, booking, today),
+    substitutes: if has_offers { warnings.substitutes(db, booking, today) } else { [] },
+    as_it_is: if has_offers { warnings.as_it_is(db, booking, today) } else { none },
     history: history.of_booking(db, number),
   }
 }

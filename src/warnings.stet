@@ -1,0 +1,84 @@
+// Why a borrower may not get what they booked, and what they could have instead. Warnings are
+// worked out afresh each time, so one goes away as soon as its cause does.
+import ../share/days { Day, day_text }
+import ./booking { Booking, Span }
+import ./plans { Plan }
+import ./schedule { Schedule }
+import ./state { State }
+
+pub type Warning = displaced | out_of_service | not_back(due: Day) | wrong_version(expected: Text)
+
+pub fn warning_on(schedule: Schedule, booking: Booking) -> Warning? {
+  // Nobody is left to find out at the desk that their device is broken or on another version.
+  claim if booking.is_upcoming(schedule.today) and result is none {
+    schedule.device.condition is :working and schedule.version_for(booking) == booking.needs
+  }
+
+  if booking.stage is :displaced { return :displaced }
+  if not booking.is_upcoming(schedule.today) { return none }
+  if schedule.device.condition is not :working { return :out_of_service }
+  if schedule.loan() is some(loan) and schedule.span_of(loan).overlaps(booking.span) {
+    return :not_back(loan.span.last)
+  }
+
+  expected = schedule.version_for(booking)
+  if expected == booking.needs { none } else { :wrong_version(expected) }
+}
+
+pub fn warning_for(db: State, booking: Booking, today: Day) -> Warning? {
+  if not booking.stage.is_open { return none }
+  warning_on(db.schedule(db.device_of(booking), today, since: today), booking)
+}
+
+pub fn explain(warning: Warning, booking: Booking) -> Text {
+  tag = booking.tag
+  match warning {
+    :displaced => "{tag} came back too late to be restored for this booking."
+    :out_of_service => "{tag} has been taken out of service."
+    :not_back(due) => "{tag} was due back on {day_text(due)}, and may not be ready in time."
+    :wrong_version(expected) =>
+      "{tag} is now expected to be on {expected}, and not {booking.needs}."
+  }
+}
+
+// Another way to try the same patch. `needs` is the version that the device will be on.
+pub data Offer { plan: Plan, needs: Text, needs_approval: Bool }
+
+const max_days_later = 28
+const max_substitutes = 4
+
+// The devices of the same model that will be on the version that was booked, soonest first.
+pub fn substitutes(db: State, booking: Booking, today: Day) -> List<Offer> {
+  earliest = max(booking.span.first, today)
+  length = booking.span.last - booking.span.first + 1
+  var offers = List<Offer>()
+  for schedule in db.schedules(db.device_of(booking).model_id, today) {
+    // Nobody knows when an overdue device will be back.
+    if schedule.loan() is some(loan) and loan.is_overdue(today) { continue }
+    free = schedule.without(booking.number)
+    span =
+      free.first_opening(earliest, earliest + max_days_later, length, booking.needs) else continue
+    plan = Plan.like(booking, schedule.device.tag, span)
+    if offer(db, booking, plan, today) is some(found) { offers.push(found) }
+  }
+
+  offers.sort_by(it => it.plan.first_day.day_number())
+  offers.truncate(min(offers.size, max_substitutes))
+  offers
+}
+
+// The same device and days, on the version that it's now expected to have.
+pub fn as_it_is(db: State, booking: Booking, today: Day) -> Offer? {
+  if warning_for(db, booking, today) is not some(:wrong_version(_)) { return none }
+  span = Span { ..booking.span, first: max(booking.span.first, today) }
+  offer(db, booking, Plan.like(booking, booking.tag, span), today)
+}
+
+// A plan is only offered if it would be accepted.
+fn offer(db: State, booking: Booking, plan: Plan, today: Day) -> Offer? {
+  planned = plan.booking(db.fleet(plan.tag, today), booking.number, booking.tester_id) catch _ {
+    return none
+  }
+
+  Offer { plan, needs: planned.needs, needs_approval: planned.stage is :waiting }
+}

@@ -1,0 +1,53 @@
+import server/scenarios
+import ./account { joined }
+import ./main { play }
+import ./test_lab { book, for_good, open_lab, pass_days, trial }
+import ./records
+
+with scenarios
+
+test "an unexpected version warns the later borrowers, until it's put right" {
+  play(() => {
+    (lab, ann, bo) = (open_lab(), joined("ann"), joined("bo"))
+    (loan, later) = (book(ann, trial("L1", 1, 2)), book(bo, trial("L1", 8, 9)))
+    lab.check_out(loan)
+    expect lab.record(later).summary.warning is none
+    lab.check_in(loan, "V1.5")
+    warned = bo.send(Server.records.one(later))
+    expect warned.summary.warning == "L1 is now expected to be on V1.5, and not V1."
+    expect warned.substitutes.map(it => it.plan) == [trial("L2", 8, 9)]
+    expect warned.as_it_is?.needs == "V1.5"
+    expect ann.send(Server.records.one(later)).substitutes.is_empty()
+
+    _ = book(ann, trial("L2", 9, 9))
+    expect lab.record(later).substitutes.map(it => it.plan) == [trial("L2", 12, 13)]
+    lab.record_state("L1", "V1")
+    expect lab.record(later).summary.warning is none
+    lab.record_state("L1", "V1", :in_repair)
+    expect lab.record(later).summary.warning == "L1 has been taken out of service."
+  })
+}
+
+test "an overdue loan warns just the borrowers whose days it has reached" {
+  play(() => {
+    (lab, ann, bo) = (open_lab(), joined("ann"), joined("bo"))
+    (next, far) = (book(bo, trial("L1", 4, 4)), book(bo, trial("L1", 15, 15)))
+    lab.check_out(book(ann, trial("L1", 1, 1)))
+    pass_days(1)
+    expect lab.record(next).summary.warning
+      == "L1 was due back on Mon, Mar 1, and may not be ready in time."
+    expect lab.record(next).substitutes.map(it => it.plan) == [trial("L2", 4, 4)]
+    expect lab.record(far).summary.warning is none
+  })
+}
+
+test "a substitute says if taking it would need approval" {
+  play(() => {
+    lab = open_lab()
+    lab.count_machines([("V1", 9)])
+    patch = book(joined("ann"), for_good("L1", 8, 9))
+    lab.record_state("L1", "V1", :retired)
+    expect lab.record(patch).substitutes
+      == [Offer { plan: for_good("L2", 8, 9), needs: "V1", needs_approval: true }]
+  })
+}
