@@ -56,6 +56,12 @@ input:not([type=radio], [type=checkbox]), select, textarea { border: 2px solid v
 
 /* Parts */
 .inset { max-width: 48rem; padding: 0.75rem 1rem; border-inline-start: 8px solid var(--input) }
+.attention { --tone: #1d5fa8; border: 4px solid var(--tone) }
+.attention.urgent { --tone: #b3261a }
+.attention > h2 { padding: 0.25rem 1rem 0.5rem; background: var(--tone); color: white; font-size: 1.125rem }
+.attention > div { --gap: 0.75rem; padding: 1rem }
+.concern { font-weight: 700 }
+.offers:empty { display: none }
 .badge { padding: 0.15rem 0.5rem; border-radius: 0; font-size: 0.875rem; font-weight: 700 }
 .filters { display: grid; grid-template-columns: repeat(auto-fit, minmax(9rem, 1fr)); gap: 1rem; padding: 1rem; background: var(--secondary) }
 .with-icon { display: flex; align-items: center; gap: 0.75rem }

@@ -1,4 +1,5 @@
 import tasks
+import test_tabs { css }
 import server/scenarios
 import ./account { joined }
 import ./bookings
@@ -60,5 +61,34 @@ test "a confirmed patch needs approval once it turns out to use the last device"
     lab.count_machines([("V2", 1)])
     expect lab.status(patch) is :waiting
     expect lab.request(patch).value.concerns == [Concern.uses_last("V2")]
+  })
+}
+
+test "a tester is told why they need approval, and the keeper decides on the page" with test_tabs {
+  play(() => {
+    (lab, ann) = (open_lab(), joined("ann"))
+    lab.count_machines([("V1", 40)])
+    _ = (book(ann, trial("L1", 15, 16)), book(ann, for_good("L2", 1, 1)))
+    tab = ann.open_tab("/devices/L1/book?from=2027-03-02&to=2027-03-03")
+    tab.click("Upgrade Installs V2")
+    tab.click("No, it's permanent")
+    tab.click("Continue")
+    expect tab.texts(css(".concern")) == [
+      "It would spoil booking B1001, which needs another version.",
+      "It would use up the last device on V1, which offices still run.",
+    ]
+    tab.click("Ask for approval")
+    expect tab.is_visible("Needs approval") and not tab.is_visible("Approve patch")
+
+    desk = lab.keeper.open_tab("/bookings/1003")
+    if each(true, false) {
+      desk.click("Approve patch")
+      expect lab.status(1003) is :confirmed and lab.record(1001).summary.warning is not none
+    } else {
+      desk.click("Decline")
+      desk.type("Why are you declining it?", "Payroll needs V1.")
+      desk.click("Decline patch")
+      expect desk.is_visible("Permanent patch declined: Payroll needs V1.")
+    }
   })
 }

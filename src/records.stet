@@ -34,6 +34,7 @@ pub data Summary {
   plan: Plan,
   span: Span,
   needs: Text,
+  due_back_on: Text,  // the version that the device should be on when it's returned
   warning: Text?,
 }
 
@@ -54,6 +55,7 @@ pub fn summary(db: State, booking: Booking, today: Day) -> Summary {
     plan: Plan.like(booking, booking.tag, booking.span),
     span: booking.span,
     needs: booking.needs,
+    due_back_on: booking.version_due_back(),
     warning: warnings.warning_for(db, booking, today).map(it => warnings.explain(it, booking)),
   }
 }

@@ -1,8 +1,9 @@
-import server/scenarios
+import test_tabs { css }
+import server/scenarios { wait }
 import ./account { joined }
 import ./main { play }
-import ./test_lab { book, for_good, open_lab, pass_days, trial }
 import ./records
+import ./test_lab { book, for_good, open_lab, pass_days, trial }
 
 with scenarios
 
@@ -49,5 +50,29 @@ test "a substitute says if taking it would need approval" {
     lab.record_state("L1", "V1", :retired)
     expect lab.record(patch).substitutes
       == [Offer { plan: for_good("L2", 8, 9), needs: "V1", needs_approval: true }]
+  })
+}
+
+test "the keeper checks in a surprise, and the next borrower takes an offer" with test_tabs {
+  play(() => {
+    (lab, ann, bo) = (open_lab(), joined("ann"), joined("bo"))
+    (loan, later) = (book(ann, trial("L1", 1, 2)), book(bo, trial("L1", 8, 9)))
+    (desk, tab) = (lab.keeper.open_tab("/bookings/{loan}"), bo.open_tab("/bookings/{later}"))
+    desk.click("Check out B1001")
+    desk.type("New return date", "2027-03-03")
+    desk.click("Save return date")
+    expect desk.is_visible("Wed, Mar 3, 2027") and desk.is_visible("It should be back on V1.")
+    desk.type("Version it's really on", "v1.5")
+    desk.type("Note (optional)", "Rollback stalled.")
+    desk.click("Check in")
+    expect desk.is_visible("Checked in on V1.5, working. It was expected on V1. Rollback stalled.")
+
+    wait(5s)
+    expect tab.texts(css(".offers li div"))
+      == ["L2 on V1 Mar 8 to Mar 9", "L1 on V1.5 Mar 8 to Mar 9"]
+    (button, tag, needs) = each(("Switch to L2", "L2", "V1"), ("Keep it on V1.5", "L1", "V1.5"))
+    tab.click(button)
+    moved = lab.record(later).summary
+    expect moved.plan == trial(tag, 8, 9) and moved.needs == needs and moved.warning is none
   })
 }

@@ -2,17 +2,22 @@
 import calls
 import widgets/dialog
 import ../../share/days { full_text }
+import ../../src/account
 import ../../src/booking { Span }
 import ../../src/bookings
 import ../../src/plans { Plan }
-import ../../src/records { Summary }
+import ../../src/records { Record, Summary }
+import ./booking_notices { ApprovalNotice, DecisionForm, WarningNotice }
 import ./booking_table { StatusBadge }
 import ./layout { Shell }
-import ./parts { Fact, History }
+import ./loan_forms { CheckInForm, CheckOutButton, ReturnDateForm }
+import ./parts { Fact, History, Notice }
 
 view BookingScreen(number: Int) at "/bookings/{number}" in Shell {
   live record = await Server.records.one(number)
+  live is_keeper = await Server.account.is_keeper()
   live booking = @record.summary
+  live is_out = @booking.status is :on_loan | :overdue
 
   <title>"Booking {@booking.reference}"</title>
   <hgroup>
@@ -21,15 +26,37 @@ view BookingScreen(number: Int) at "/bookings/{number}" in Shell {
   </hgroup>
   <div class="with-aside">
     <div>
+      <Notices record={@record} is_keeper={@is_keeper}/>
+      if @is_keeper and @is_out { <CheckInForm booking={@booking} key={number}/> }
       <dl class="facts">
         <Fact label="Status"><StatusBadge status={@booking.status}/></Fact>
         <Fact label="Borrower">{@booking.tester}</Fact>
         <PlanFacts plan={@booking.plan} span={@booking.span} needs={@booking.needs}/>
       </dl>
-      if @record.may_change { <Changes booking={@booking}/> }
+      if @record.may_change {
+        if @is_out {
+          <ReturnDateForm booking={@booking}/>
+        } else {
+          <Changes booking={@booking} is_keeper={@is_keeper}/>
+        }
+      }
     </div>
     <aside><History entries={@record.history}/></aside>
   </div>
+}
+
+view Notices(record: Record, is_keeper: Bool) {
+  if record.summary.status is :overdue {
+    <Notice title="This loan is overdue" is_urgent={true}>
+      <p>"Its borrower can't book anything else until it's returned or extended."</p>
+    </Notice>
+  }
+  if record.summary.warning is some(warning) { <WarningNotice record={record} warning={warning}/> }
+  if record.request is some(request) {
+    <ApprovalNotice concerns={request.concerns}>
+      if is_keeper { <DecisionForm request={request}/> }
+    </ApprovalNotice>
+  }
 }
 
 pub view PlanFacts(plan: Plan, span: Span, needs: Str) {
@@ -48,10 +75,13 @@ pub view PlanFacts(plan: Plan, span: Span, needs: Str) {
   </Fact>
 }
 
-view Changes(booking: Summary) {
+view Changes(booking: Summary, is_keeper: Bool) {
   live decision = calls.deciding_on(booking.seen)
 
   <div class="row">
+    if is_keeper and booking.status is :due_out {
+      <CheckOutButton booking={booking} class="primary"/>
+    }
     <a class="button" href="/bookings/{booking.number}/change">"Change booking"</a>
     <button
       class="danger"

@@ -54,7 +54,12 @@ view Cell(booking: Summary, field: Str) {
           "{booking.needs} to {@plan.patch.installs}, {rollback_label(@plan.is_permanent)}"
         </small>
       }
-      else => <StatusBadge status={booking.status}/>
+      else => {
+        <StatusBadge status={booking.status}/>
+        if booking.warning is some(warning) {
+          <a class="danger" href="/bookings/{booking.number}" data-tip={warning}>"See warning"</a>
+        }
+      }
     }
   </div>
 }

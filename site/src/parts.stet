@@ -35,3 +35,10 @@ pub view History(entries: List<Entry>) {
     </ol>
   </section>
 }
+
+pub view Notice(title: Str, is_urgent: Bool = false, children: view()) {
+  <section class="attention" class.urgent={is_urgent} aria-label={title}>
+    <h2>{title}</h2>
+    <div class="stack">children()</div>
+  </section>
+}

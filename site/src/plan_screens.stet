@@ -7,6 +7,7 @@ import ../../share/days { date_of }
 import ../../src/bookings { Quote }
 import ../../src/devices
 import ../../src/records
+import ./booking_notices { ApprovalNotice }
 import ./booking_screen { PlanFacts }
 import ./layout { Shell }
 import ./plan_form { PlanForm }
@@ -83,9 +84,12 @@ view CheckAnswers(quote: Quote, on.back) {
   <p class="inset">
     "{quote.plan.tag} is expected to be on " <b>{quote.needs}</b> " when you collect it."
   </p>
+  if not quote.concerns.is_empty() { <ApprovalNotice concerns={quote.concerns}/> }
   <dl class="facts"><PlanFacts plan={quote.plan} span={quote.span} needs={quote.needs}/></dl>
   <div class="row">
-    <button class="primary">"Confirm booking"</button>
+    <button class="primary">
+      if quote.concerns.is_empty() { "Confirm booking" } else { "Ask for approval" }
+    </button>
     <button type="button" class="link" on.click={on.back()}>"Change your answers"</button>
   </div>
 }
