@@ -76,6 +76,10 @@ input:not([type=radio], [type=checkbox]), select, textarea { border: 2px solid v
 .facts > div { display: grid; grid-template-columns: minmax(7rem, 30%) minmax(0, 1fr); gap: 1rem; padding-block: 0.6rem; border-bottom: 1px solid var(--border) }
 .facts dt { color: var(--foreground); font-size: 1rem; font-weight: 700 }
 .facts dd { margin: 0; overflow-wrap: anywhere }
+.figures { display: grid; grid-template-columns: repeat(auto-fit, minmax(9rem, 1fr)); gap: 1rem }
+.figures > div { display: flex; flex-direction: column-reverse; justify-content: start; padding: 0.75rem 1rem; background: var(--secondary) }
+.figures dt { color: var(--foreground); font-size: 1rem }
+.figures dd { margin: 0; font-size: 2.25rem; font-weight: 700; line-height: 1.2 }
 .history { display: grid; gap: 0.75rem; padding: 0; list-style: none }
 .history li { margin: 0; padding-inline-start: 0.75rem; border-inline-start: 4px solid var(--border); overflow-wrap: anywhere }
 .page :is(th, td) { font-size: 1rem }

@@ -2,9 +2,11 @@ import calls { Seen }
 import server/access_test { Customer }
 import server/scenarios { TestClient, anonymous }
 import server/two_worlds
+import ../share/days { date_of, march }
 import ./account { joined, signed_in }
 import ./booking { Revision }
 import ./bookings
+import ./desk
 import ./devices
 import ./equipment { ModelDetails }
 import ./inventory
@@ -81,7 +83,7 @@ fn set_up_users(name: Str) -> Customer {
     staff: [copy admin, copy clerk],  // They may see every user's data.
     staff_only: [
       "/_calls/people/*", "/_calls/inventory/*", "/_calls/coverage/*", "/_calls/decisions/*",
-      "/_calls/desk/*",
+      "/_calls/desk/*", "/_calls/agenda/*",
     ],
     refused: [(signed_out, "/_calls/account/my_name"), (clerk, only_for_admins)],
     leavers: [(leaver, admin.new_call(Server.people.set_disabled(leaver_id, true)))],
@@ -99,4 +101,9 @@ fn use_the_lab(keeper: TestClient, tester: TestClient, name: Str) {
     Server.bookings.change(Seen.of(Revision { number, revision: 1 }), trial(tag, 9, 9), "V1")
   )
   tester.send(Server.bookings.cancel(Seen.of(Revision { number, revision: 2 })))
+
+  loan = tester.send(Server.bookings.book(trial(tag, 1, 1), "V1"))
+  keeper.send(Server.desk.check_out(Seen.of(Revision { number: loan, revision: 1 })))
+  collected = Seen.of(Revision { number: loan, revision: 2 })
+  tester.send(Server.bookings.set_return(collected, date_of(march(2))))
 }

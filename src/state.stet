@@ -39,12 +39,19 @@ pub DeviceIndexes is store.Indexes<Text, Device> {
   fn add_keys(edit self, _tag: Text, device: Device) { @model.add(device.model_id) }
 }
 
-pub data BookingIndexes { device: store.Index<Text>, tester: store.Index<Text> }
+// `matters_through` is the last day on which a booking is of any concern to a keeper.
+pub data BookingIndexes {
+  device: store.Index<Text>,
+  tester: store.Index<Text>,
+  matters_through: store.Index<Day>,
+}
 
 pub BookingIndexes is store.Indexes<Int, Booking> {
   fn add_keys(edit self, _number: Int, booking: Booking) {
     @device.add(booking.tag)
     @tester.add(booking.tester_id)
+    if booking.stage.is_open { @matters_through.add(Int.max_value()) }
+    if booking.stage is :returned { @matters_through.add(booking.span.restored) }
   }
 }
 

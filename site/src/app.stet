@@ -4,6 +4,7 @@ import calls { CallError }
 import site
 import ./account_screen
 import ./booking_screen
+import ./desk_screen
 import ./device_screen
 import ./layout { Layout }
 import ./my_bookings_screen

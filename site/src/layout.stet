@@ -48,6 +48,7 @@ pub view Shell(children: view()) in Layout {
         <NavLink section="">"Find a device"</NavLink>
         <NavLink section="bookings">"Your bookings"</NavLink>
         if @is_keeper {
+          <NavLink section="desk">"Lab desk"</NavLink>
           <NavLink section="people">"People"</NavLink>
         }
       </nav>

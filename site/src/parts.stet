@@ -16,7 +16,7 @@ pub view KindIcon(kind: Kind) {
   }
 }
 
-// One row of a `<dl class="facts">`.
+// One entry of a `<dl>`.
 pub view Fact(label: Str, children: view()) { <div><dt>{label}</dt><dd>children()</dd></div> }
 
 pub view History(entries: List<Entry>) {
