@@ -42,6 +42,8 @@ a:where(:not(.button)), button.link { color: var(--primary-text); text-decoratio
 .form { width: 100%; max-width: 30rem }
 .form > button { justify-self: start; align-self: start }
 .answers { max-width: 48rem }
+.field-row { display: grid; grid-template-columns: 1fr 1fr auto; gap: 0.75rem; align-items: end }
+.field-row > .form-error { grid-column: 1 / -1 }
 .pair { display: grid; grid-template-columns: 1fr 1fr; gap: 1rem }
 .form-and-calendar { display: grid; grid-template-columns: minmax(0, 1fr); gap: 2.5rem; align-items: start }
 @media (min-width: 64rem) { .form-and-calendar { grid-template-columns: 24rem minmax(0, 1fr) } }

@@ -6,7 +6,9 @@ import ./account_screen
 import ./booking_screen
 import ./desk_screen
 import ./device_screen
+import ./inventory_screen
 import ./layout { Layout }
+import ./model_screens
 import ./my_bookings_screen
 import ./people_screen
 import ./plan_screens

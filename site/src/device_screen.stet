@@ -1,9 +1,11 @@
 // One device, with its calendar, its bookings and its history.
 import router
 import time
+import ../../src/account
 import ../../src/devices { DevicePage }
 import ./booking_table { BookingTable }
 import ./calendar_views { MonthCalendar }
+import ./keeper_panel { KeeperPanel }
 import ./layout { Shell }
 import ./parts { Fact, History }
 import ./words { condition_label, use_label }
@@ -11,6 +13,7 @@ import ./words { condition_label, use_label }
 view DeviceScreen(tag: Text, edit month: time.YearMonth? = none) at "/devices/{tag}" in Shell {
   live device = await Server.devices.one(tag)
   live shown = await Server.devices.month(tag, @month)
+  live is_keeper = await Server.account.is_keeper()
 
   <title>"{tag}, {@device.model.name}"</title>
   <header class="row">
@@ -27,7 +30,10 @@ view DeviceScreen(tag: Text, edit month: time.YearMonth? = none) at "/devices/{t
         on.pick={router.push("/devices/{tag}/book?from={value}")}
       />
     </div>
-    <aside><About device={@device}/></aside>
+    <aside>
+      <About device={@device}/>
+      if @is_keeper { <KeeperPanel device={@device}/> }
+    </aside>
   </div>
   <BookingTable bookings={@device.bookings} title="Bookings" empty="Nobody has it booked."/>
   <History entries={@device.history}/>

@@ -49,6 +49,7 @@ pub view Shell(children: view()) in Layout {
         <NavLink section="bookings">"Your bookings"</NavLink>
         if @is_keeper {
           <NavLink section="desk">"Lab desk"</NavLink>
+          <NavLink section="inventory">"Inventory"</NavLink>
           <NavLink section="people">"People"</NavLink>
         }
       </nav>
