@@ -57,5 +57,5 @@ Overdue loans:
 
 Substitutes and messages:
 - A substitute is a working device of the same model that's expected on the version that was booked. It's offered for the same days, or else for the first free run of as many days in the four weeks after.
-- A borrower gets a message, on the site and by email, when a new warning arises or someone else approves, declines, cancels or moves their booking.
+- A borrower gets a message, on the site and by email, when a new warning arises, their loan becomes overdue, or someone else does anything to their booking. The site shows their latest 50, and the latest 30 entries of a history.
 - The sample lab can only be loaded while the inventory is empty. Its testers have no accounts.

@@ -2,13 +2,13 @@
 // test the user themselves. An export that's only for keepers takes `Staff` in place of `User`.
 import calls
 import server/backend { Staff, User }
-import server/private_rows
+import server/private_rows { Private }
 import ./approval { Fleet }
 import ./booking { Booking }
 import ./equipment { Device, Model, OfficeCount }
 import ./roles { Role }
 import ./schedule { Schedule }
-import ./state { State }
+import ./state { Message, State }
 
 // Everyone who is signed in sees the whole catalog.
 pub fn devices(db: State, _user: User) -> List<Device> { db.devices.all().values() }
@@ -74,4 +74,11 @@ pub fn versions_in_service(db: State, model_id: Str) -> List<Text> {
   stored = db.offices.get(model_id) else return []
   offices = stored.read(private_rows.read_as(state.keepers)) else return []
   offices.counts.filter(it => it.machines > 0).map(it => Text(it.version))
+}
+
+// Returns none if the message is someone else's.
+pub fn own_message(user: User, stored: Private<Message>) -> Message? {
+  claim if result is not none { stored.owner == user.id }
+
+  copy stored.read(private_rows.read_as(user.id))
 }

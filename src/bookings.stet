@@ -36,7 +36,7 @@ export mutation book(_: User, edit db: State, edit tx: Tx, plan: Plan, needs: Ve
   check_version(planned, needs)
   db.save_booking(planned)
   verb = if planned.stage is :waiting { "Requested" } else { "Booked" }
-  history.note_booking(edit db, tx, planned, "{verb} {terms_text(planned)}")
+  history.note_booking(edit db, edit tx, planned, "{verb} {terms_text(planned)}")
   planned.number
 }
 
@@ -59,7 +59,7 @@ export mutation change(
   planned = plan.booking(access.fleet(db, plan.tag, tx.now), saved.number, saved.tester_id)
   check_version(planned, needs)
   db.save_booking(planned)
-  history.note_booking(edit db, tx, planned, "Changed to {terms_text(planned)}")
+  history.note_booking(edit db, edit tx, planned, "Changed to {terms_text(planned)}")
 }
 
 export mutation set_return(
@@ -76,7 +76,7 @@ export mutation set_return(
   others = access.schedule(db, saved.tag, tx.now).without(saved.number)
   span = plans.free_span(others, saved.span.first, last_day.day_number())
   db.save_booking(Booking { ..saved, span })
-  history.note_booking(edit db, tx, saved, "Return date changed to {day_text(span.last)}")
+  history.note_booking(edit db, edit tx, saved, "Return date changed to {day_text(span.last)}")
 }
 
 export mutation cancel(user: User, edit db: State, edit tx: Tx, seen: Seen<Revision>) {
@@ -87,7 +87,7 @@ export mutation cancel(user: User, edit db: State, edit tx: Tx, seen: Seen<Revis
   }
 
   db.save_booking(Booking { ..saved, stage: :canceled })
-  history.note_booking(edit db, tx, saved, "Canceled")
+  history.note_booking(edit db, edit tx, saved, "Canceled")
 }
 
 fn check_version(planned: Booking, quoted: Version) {

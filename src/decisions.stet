@@ -23,7 +23,7 @@ export mutation approve(_: Staff, edit db: State, edit tx: Tx, seen: Seen<Reques
   saved = booking_to_decide(db, seen, db.day_at(tx.now))
   approved = saved.approved + seen.value.concerns
   db.save_booking(Booking { ..saved, stage: :confirmed, approved })
-  history.note_booking(edit db, tx, saved, "Permanent patch approved")
+  history.note_booking(edit db, edit tx, saved, "Permanent patch approved")
 }
 
 export mutation decline(
@@ -36,7 +36,7 @@ export mutation decline(
   saved = booking_to_decide(db, seen, db.day_at(tx.now))
   if reason.is_blank() { fail calls.invalid("Tell the tester why.", field: "reason") }
   db.save_booking(Booking { ..saved, stage: :declined })
-  history.note_booking(edit db, tx, saved, "Permanent patch declined: {reason}")
+  history.note_booking(edit db, edit tx, saved, "Permanent patch declined: {reason}")
 }
 
 fn booking_to_decide(db: State, seen: Seen<Request>, today: Day) -> Booking {

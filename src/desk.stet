@@ -20,7 +20,7 @@ export mutation check_out(_: Staff, edit db: State, edit tx: Tx, seen: Seen<Revi
   check_device_is_ready(fleet.own, saved)
   span = Span { ..saved.span, first: fleet.own.today }
   db.save_booking(Booking { ..saved, stage: :on_loan, span })
-  history.note_booking(edit db, tx, saved, "Checked out on {saved.needs}")
+  history.note_booking(edit db, edit tx, saved, "Checked out on {saved.needs}")
 }
 
 fn check_is_due(fleet: Fleet, booking: Booking) {
@@ -72,13 +72,18 @@ export mutation check_in(
 
   schedule = access.schedule(db, saved.tag, tx.now)
   span = Span(saved.span.first, max(saved.span.first, schedule.today), schedule.restore_days)
-  overdue.make_way(edit db, tx, schedule.without(saved.number), span)
+  overdue.make_way(edit db, edit tx, schedule.without(saved.number), span)
   db.save_booking(Booking { ..saved, stage: :returned, span })
 
   recorded = record(edit db, schedule, found)
   expected = saved.version_due_back()
   surprise: Text = if recorded.version == expected { "" } else { " It was expected on {expected}." }
-  history.note_booking(edit db, tx, saved, "Checked in {recorded.text()}.{surprise} {note}".trim())
+  history.note_booking(
+    edit db,
+    edit tx,
+    saved,
+    "Checked in {recorded.text()}.{surprise} {note}".trim(),
+  )
 }
 
 // For when a device has been restored, repaired or retired, or isn't as it was recorded.

@@ -3,12 +3,15 @@ import server/backend { Tx }
 import ../share/days { Day }
 import ./account { name_of }
 import ./booking { Booking }
+import ./inbox
 import ./state { Event, State }
 
 pub type Remark = Text where it.char_count() <= 500, "Keep it to 500 characters."
 
-pub fn note_booking(edit db: State, tx: Tx, about: Booking, text: Str) {
+// The borrower is told too, unless it was their own doing.
+pub fn note_booking(edit db: State, edit tx: Tx, about: Booking, text: Str) {
   note(edit db, tx, about.tag, text, booking: about.number)
+  if about.tester_id != tx.user_id { inbox.tell_borrower(edit db, edit tx, about, text) }
 }
 
 pub fn note(edit db: State, tx: Tx, tag: Str, text: Str, booking: Int? = none) {

@@ -19,7 +19,11 @@ import ./routes
 import ./state { database }
 
 // Nothing else can look inside a private row.
-claim never uses private_rows.read_as except [access.office_counts, access.versions_in_service]
+claim never uses private_rows.read_as except [
+  access.office_counts,
+  access.versions_in_service,
+  access.own_message,
+]
 
 fn main() {
   system.private_file_modes()  // so that this machine's other users can't read what it saves

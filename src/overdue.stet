@@ -18,7 +18,7 @@ pub fn check_none_owed(db: State, tester_id: Str, now: Moment) {
 
 // Clears the days that a returned loan needs. A booking that's in the way starts later, or loses
 // its place if none of its days are left.
-pub fn make_way(edit db: State, tx: Tx, others: Schedule, needed: Span) {
+pub fn make_way(edit db: State, edit tx: Tx, others: Schedule, needed: Span) {
   ready = needed.restored + 1
   for listed in others.bookings {
     booking = access.booking(db, listed.number)
@@ -27,13 +27,13 @@ pub fn make_way(edit db: State, tx: Tx, others: Schedule, needed: Span) {
       db.save_booking(Booking { ..booking, span: Span { ..booking.span, first: ready } })
       history.note_booking(
         edit db,
-        tx,
+        edit tx,
         booking,
         "Start moved to {day_text(ready)} by a late return",
       )
     } else {
       db.save_booking(Booking { ..booking, stage: :displaced })
-      history.note_booking(edit db, tx, booking, "Lost its place to a late return")
+      history.note_booking(edit db, edit tx, booking, "Lost its place to a late return")
     }
   }
 }

@@ -1,6 +1,7 @@
 // The server's routes.
 import server/backend
 import server/http
+import server/jobs
 import ./account
 import ./account_mail
 import ./agenda
@@ -10,6 +11,8 @@ import ./coverage
 import ./decisions
 import ./desk
 import ./devices
+import ./inbox
+import ./inbox_mail
 import ./inventory
 import ./people
 import ./records
@@ -33,6 +36,7 @@ pub fn add(edit router: backend.Router) {
   decisions.add_routes(edit router)
   desk.add_routes(edit router)
   devices.add_routes(edit router)
+  inbox.add_routes(edit router)
   inventory.add_routes(edit router)
   people.add_routes(edit router)
   records.add_routes(edit router)
@@ -40,6 +44,8 @@ pub fn add(edit router: backend.Router) {
   backend.add_sign_out(edit router, database)
   router.background(() => account_mail.send_codes(database))
   router.background(() => account_mail.send_links(database))
+  router.background(() => inbox_mail.send_queued())
+  router.background(() => jobs.every(database, "warnings", 1h, inbox.send_all_warnings))
 }
 
 // Says who sent each request.

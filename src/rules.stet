@@ -7,8 +7,28 @@ pub State is saved_state.Stored {
   keeps_jobs = true
   staff_role = Role.keeper.rank()  // The lowest rank for an export that takes `Staff`.
 
+  // Whatever happens to a device goes in its history, so no mutation can forget to warn anyone.
+  fn add_to_change(before: State, edit after: State, edit tx: saved_state.Tx) {
+    new_events = after.events.all().from(before.events.size()).values()
+    for tag in Set.of(new_events.map(it => copy it.tag)) {
+      inbox.send_warnings(edit after, edit tx, tag)
+    }
+  }
+
   fn rules(before: State, after: State, edit tx: saved_state.Tx) {
-    State { names, models, devices, bookings, events, offices, time_zone: _ } = after
+    State {
+      names,
+      models,
+      devices,
+      bookings,
+      events,
+      offices,
+      messages: _,
+      read_through: _,
+      last_warnings: _,
+      time_zone: _,
+    } = after
+
     is_keeper = tx.role >= Role.keeper.rank()
 
     only_own_name = names.all_changes(before.names, (member_id, _, _) => member_id == tx.user_id)

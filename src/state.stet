@@ -13,6 +13,7 @@ import ./access
 import ./approval { Fleet }
 import ./booking { Booking }
 import ./equipment { Device, Model, OfficeCount }
+import ./inbox
 import ./roles { Role }
 import ./schedule { Schedule }
 
@@ -28,6 +29,9 @@ pub type State {
   pub bookings: store.Table<Int, Booking, store.InMemory, BookingIndexes> = store.Table(),
   pub events: store.Table<Int, Event, store.InMemory, EventIndexes> = store.Table(),
   pub offices: store.Table<Text, Private<Offices>> = store.Table(),  // by model id
+  pub messages: store.Table<(Text, Text), Private<Message>> = store.Table(),  // by user and id
+  pub read_through: store.Table<Text, Text> = store.Table(),  // the newest message each user read
+  pub last_warnings: store.Table<Int, Text> = store.Table(),  // by booking number
   pub time_zone: Text = "UTC",
 }
 
@@ -63,6 +67,8 @@ pub const keepers = "keepers"
 pub fn State.set_office_counts(edit self, model_id: Str, counts: [OfficeCount]) {
   @offices.put(model_id, Private(keepers, Offices { counts }))
 }
+
+pub data Message { day: Day, booking: Int, text: Text }
 
 pub data Event { day: Day, user_id: Text, tag: Text, booking: Int?, text: Text }
 pub data EventIndexes { device: store.Index<Text>, booking: store.Index<Int> }

@@ -8,6 +8,7 @@ import ./desk_screen
 import ./device_screen
 import ./inventory_screen
 import ./layout { Layout }
+import ./messages_screen
 import ./model_screens
 import ./my_bookings_screen
 import ./people_screen

@@ -1,12 +1,31 @@
-// The boxes at the top of a booking that needs someone's attention.
+// The boxes that say when a booking needs someone's attention.
 import calls
 import ../../share/days { range_text }
 import ../../src/booking { Concern }
 import ../../src/bookings
 import ../../src/decisions { Request }
-import ../../src/records { Record }
+import ../../src/records { Record, Summary }
 import ../../src/warnings { Offer }
 import ./parts { Field, Notice }
+
+// Lists whichever of these bookings are overdue or have a warning.
+pub view ProblemsNotice(own: List<Summary>) {
+  live troubled = own.filter(it => it.warning is not none or it.status is :overdue)
+
+  if @troubled.is_empty() { return }
+  <Notice title="Your bookings need attention" is_urgent={true}>
+    for shown in @troubled {
+      <p>
+        <a href="/bookings/{shown.number}">{shown.reference}</a>
+        if shown.warning is some(warning) {
+          ": {warning}"
+        } else {
+          ": {shown.plan.tag} is overdue."
+        }
+      </p>
+    }
+  </Notice>
+}
 
 pub view WarningNotice(record: Record, warning: Str) {
   live decision = calls.deciding_on(record.summary.seen)

@@ -5,6 +5,7 @@ import widgets/dialog
 import widgets/toasts
 import widgets/tooltips
 import ../../src/account
+import ../../src/inbox
 import ./sign_in { SignInAgain }
 
 // Goes around every screen, including the sign-in form.
@@ -39,6 +40,8 @@ pub view Layout(children: view()) {
 pub view Shell(children: view()) in Layout {
   live name = await Server.account.my_name()
   live is_keeper = await Server.account.is_keeper()
+  live messages = await Server.inbox.list()
+  live unread = @messages.count(it => it.is_new)
 
   task live { await Server.follow_changes() }
 
@@ -47,6 +50,9 @@ pub view Shell(children: view()) in Layout {
       <nav aria-label="Service">
         <NavLink section="">"Find a device"</NavLink>
         <NavLink section="bookings">"Your bookings"</NavLink>
+        <NavLink section="messages">
+          if @unread > 0 { "Messages ({@unread})" } else { "Messages" }
+        </NavLink>
         if @is_keeper {
           <NavLink section="desk">"Lab desk"</NavLink>
           <NavLink section="inventory">"Inventory"</NavLink>

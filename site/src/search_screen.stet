@@ -3,6 +3,8 @@ import time
 import extra/data_table
 import ../../share/days { date_of, day_text, range_text, short_text }
 import ../../src/catalog { Listing, Results }
+import ../../src/records
+import ./booking_notices { ProblemsNotice }
 import ./calendar_views { Legend, Strip }
 import ./layout { Shell }
 import ./parts { Field, KindIcon }
@@ -15,8 +17,10 @@ view SearchScreen(
   edit days: Int = 1,
 ) at "/" in Shell {
   live results = await Server.catalog.search(@model, @version, @from, @days)
+  live own = await Server.records.mine()
 
   <title>"Find a device"</title>
+  <ProblemsNotice own={@own.open}/>
   <hgroup>
     <h1>"Find a device"</h1>
     <p>"See which version each device will be running on the day that you need it."</p>

@@ -1,0 +1,44 @@
+import test_tabs { css }
+import server/scenarios { checkpoint, kill, start, wait }
+import ./account { joined }
+import ./main { play }
+import ./test_lab { book, open_lab, pass_days, trial }
+
+with scenarios
+
+test "a borrower is told of a problem once, on the site and by email" with test_tabs {
+  play(() => {
+    (lab, ann, bo) = (open_lab(), joined("ann"), joined("bo"))
+    (_, since) = (book(bo, trial("L1", 8, 9)), checkpoint())
+    lab.record_state("L1", "V1.5")
+    lab.record_state("L1", "V1.5")
+    wait(1m)
+    mails = since.outgoing_calls("MAIL bo@example.com")
+    expect mails.size == 1 and mails[0].contains("https://app.example/bookings/1001")
+    expect each(ann, lab.keeper).send(Server.inbox.list()).is_empty()
+
+    tab = bo.open_tab("/")
+    expect tab.is_visible("B1001: L1 is now expected to be on V1.5, and not V1.")
+    tab.click("Messages (1)")
+    expect tab.texts(css(".message")) == [
+      "Booking B1001: L1 is now expected to be on V1.5, and not V1. Open the booking to look for a substitute.",
+    ]
+    tab.click("Mark all as read")
+    expect not tab.is_visible("Messages (1)") and not tab.is_visible("New")
+  })
+}
+
+test "an overdue loan is chased, and the next borrower is told, with nobody signed in" {
+  play(() => {
+    (lab, ann, bo) = (open_lab(), joined("ann"), joined("bo"))
+    _ = book(bo, trial("L1", 4, 4))
+    lab.check_out(book(ann, trial("L1", 1, 1)))
+    kill()
+    start([])
+    pass_days(1)
+    wait(3h)
+    expect ann.send(Server.inbox.list()).map(it => it.text)
+      == ["L1 was due back on Mon, Mar 1. Return it or extend the loan.", "Checked out on V1"]
+    expect bo.send(Server.inbox.list()).size == 1
+  })
+}
