@@ -83,7 +83,7 @@ fn set_up_users(name: Str) -> Customer {
     staff: [copy admin, copy clerk],  // They may see every user's data.
     staff_only: [
       "/_calls/people/*", "/_calls/inventory/*", "/_calls/coverage/*", "/_calls/decisions/*",
-      "/_calls/desk/*", "/_calls/agenda/*",
+      "/_calls/desk/*", "/_calls/agenda/*", "/_calls/sample/*",
     ],
     refused: [(signed_out, "/_calls/account/my_name"), (clerk, only_for_admins)],
     leavers: [(leaver, admin.new_call(Server.people.set_disabled(leaver_id, true)))],

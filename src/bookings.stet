@@ -35,8 +35,7 @@ export mutation book(_: User, edit db: State, edit tx: Tx, plan: Plan, needs: Ve
   planned = plan.booking(access.fleet(db, plan.tag, tx.now), db.next_number(), tx.user_id)
   check_version(planned, needs)
   db.save_booking(planned)
-  verb = if planned.stage is :waiting { "Requested" } else { "Booked" }
-  history.note_booking(edit db, edit tx, planned, "{verb} {terms_text(planned)}")
+  history.note_booking(edit db, edit tx, planned, booking_text(planned))
   planned.number
 }
 
@@ -96,6 +95,11 @@ fn check_version(planned: Booking, quoted: Version) {
       "{planned.tag} is now expected to be on {planned.needs} then, and not {quoted}. Check your answers again."
     )
   }
+}
+
+pub fn booking_text(planned: Booking) -> Text {
+  verb = if planned.stage is :waiting { "Requested" } else { "Booked" }
+  "{verb} {terms_text(planned)}"
 }
 
 fn terms_text(planned: Booking) -> Text {

@@ -1,7 +1,7 @@
 // What a keeper does at the lab desk: checking devices out and in, and recording their state.
 import calls { Edit, Seen }
 import server/backend { Staff, Tx }
-import ../share/days { day_text }
+import ../share/days { Day, day_text }
 import ./access
 import ./approval { Fleet }
 import ./booking { Booking, Revision, Span }
@@ -75,15 +75,14 @@ export mutation check_in(
   overdue.make_way(edit db, edit tx, schedule.without(saved.number), span)
   db.save_booking(Booking { ..saved, stage: :returned, span })
 
-  recorded = record(edit db, schedule, found)
-  expected = saved.version_due_back()
-  surprise: Text = if recorded.version == expected { "" } else { " It was expected on {expected}." }
-  history.note_booking(
-    edit db,
-    edit tx,
-    saved,
-    "Checked in {recorded.text()}.{surprise} {note}".trim(),
-  )
+  recorded = record(edit db, schedule.device, found, schedule.today)
+  history.note_booking(edit db, edit tx, saved, "{check_in_text(saved, recorded)} {note}".trim())
+}
+
+pub fn check_in_text(loan: Booking, found: Reading) -> Text {
+  expected = loan.version_due_back()
+  surprise: Text = if found.version == expected { "" } else { " It was expected on {expected}." }
+  "Checked in {found.text()}.{surprise}"
 }
 
 // For when a device has been restored, repaired or retired, or isn't as it was recorded.
@@ -102,23 +101,15 @@ export mutation record_state(
 
   found =
     change.over(Reading { version: schedule.device.version, condition: schedule.device.condition })
-  recorded = record(edit db, schedule, found)
+  recorded = record(edit db, schedule.device, found, schedule.today)
   history.note(edit db, tx, tag, "Recorded {recorded.text()}. {note}".trim())
   recorded
 }
 
-fn record(edit db: State, schedule: Schedule, found: Reading) -> Reading {
-  var device = Device {
-    ..schedule.device,
-    version: tidy_version(found.version),
-    condition: found.condition,
-  }
-
-  if device.version != schedule.device.version {
-    device.past_versions.push(PastVersion {
-      version: schedule.device.version,
-      replaced_on: schedule.today,
-    })
+pub fn record(edit db: State, was: Device, found: Reading, day: Day) -> Reading {
+  var device = Device { ..was, version: tidy_version(found.version), condition: found.condition }
+  if device.version != was.version {
+    device.past_versions.push(PastVersion { version: was.version, replaced_on: day })
   }
 
   db.devices.put(device.tag, device)

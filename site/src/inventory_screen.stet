@@ -1,6 +1,7 @@
 // The keeper's view of how well the lab's devices stand in for the offices' machines.
 import extra/data_table
 import ../../src/coverage { ModelCoverage, VersionCoverage }
+import ../../src/sample
 import ./layout { Shell }
 import ./parts { Fact, KindIcon }
 
@@ -14,6 +15,13 @@ view InventoryScreen() at "/inventory" in Shell {
     <h1>"Inventory"</h1>
     <a class="button primary end" href="/inventory/new">"Add a model"</a>
   </header>
+  if @models.is_empty() {
+    <p class="inset">
+      "The inventory is empty. Add your first model, or try the service with an invented lab. Its devices and bookings can't be removed afterward."
+    </p>
+    <p><button on.click={await Server.sample.load()}>"Load the sample lab"</button></p>
+    return
+  }
   <dl class="figures">
     <Fact label="Working test devices">"{@versions.sum(it => it.devices.size)}"</Fact>
     <Fact label="Office machines">{@versions.sum(it => it.machines).with_commas()}</Fact>

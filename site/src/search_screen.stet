@@ -27,6 +27,7 @@ view SearchScreen(
   </hgroup>
   if @results.models.is_empty() {
     <p class="inset">"The lab has no devices yet."</p>
+    <p>"A keeper can add them, or load a sample lab, under Inventory."</p>
     return
   }
   <div class="filters" role="search">

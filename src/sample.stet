@@ -1,0 +1,80 @@
+// Loads the sample lab.
+import calls
+import server/backend { Staff, Tx }
+import ../share/days { Day }
+import ./access
+import ./booking { Booking, Span }
+import ./bookings
+import ./desk { Reading }
+import ./equipment { Device, Model, ModelDetails, OfficeCount, Patch }
+import ./sample_data { SampleLoan, SampleModel }
+import ./state { Event, State }
+
+export mutation load(_: Staff, edit db: State, edit tx: Tx) {
+  if db.models.size() > 0 {
+    fail calls.invalid("The sample lab can only be loaded while the inventory is empty.")
+  }
+
+  for model in sample_data.models { add_model(edit db, edit tx, model) }
+  for loan in sample_data.loans {
+    booking = booking_of(db, loan, tx.now)
+    db.names.put(booking.tester_id, loan.tester)
+    db.save_booking(booking)
+    play_out(edit db, tx, booking, loan.found)
+  }
+}
+
+fn add_model(edit db: State, edit tx: Tx, sample: SampleModel) {
+  (id, added_on) = (tx.new_id(), db.day_at(tx.now) - 90)
+  SampleModel { name, kind, software, restore_days, .. } = sample
+  details = ModelDetails { name, kind, software, restore_days }
+  patches = sample.patches.map(patch => Patch { name: patch.0, installs: patch.1 })
+  db.models.insert(id, Model { id, details, patches })
+
+  var counts = List<OfficeCount>()
+  for i, (version, machines) in sample.offices {
+    counts.push(OfficeCount { id: i, version, machines })
+  }
+
+  db.set_office_counts(id, counts)
+
+  for (tag, version) in sample.devices {
+    db.devices.insert(tag, Device { tag, model_id: id, added_on, version })
+    text = "Added to the library on {version}"
+    db.add_event(Event { day: added_on, user_id: tx.user_id, tag, booking: none, text })
+  }
+}
+
+fn booking_of(db: State, loan: SampleLoan, now: Moment) -> Booking {
+  schedule = access.schedule(db, loan.tag, now)
+  (first, last) = (schedule.today + loan.days.0, schedule.today + loan.days.1)
+  patches = db.model_of(schedule.device).patches
+  Booking {
+    number: db.next_number(),
+    tester_id: "sample {loan.tester}",
+    tag: loan.tag,
+    span: Span(first, last, schedule.restore_days),
+    needs: loan.versions.0,
+    patch: patches.first_where(it => it.installs == loan.versions.1) else panic("it's listed"),
+    is_permanent: loan.is_permanent,
+    stage: loan.stage,
+  }
+}
+
+// Writes the history that would have brought a booking to its stage.
+fn play_out(edit db: State, tx: Tx, booking: Booking, found: Text?) {
+  booked_on = min(booking.span.first, db.day_at(tx.now)) - 6
+  note(edit db, booking, booked_on, booking.tester_id, bookings.booking_text(booking))
+  if booking.is_reserved() { return }
+
+  note(edit db, booking, booking.span.first, tx.user_id, "Checked out on {booking.needs}")
+  if booking.stage is :on_loan { return }
+
+  reading = Reading { version: found else booking.version_due_back(), condition: :working }
+  note(edit db, booking, booking.span.last, tx.user_id, desk.check_in_text(booking, reading))
+  _ = desk.record(edit db, db.device_of(booking), reading, booking.span.last)
+}
+
+fn note(edit db: State, about: Booking, day: Day, user_id: Str, text: Str) {
+  db.add_event(Event { day, user_id, tag: about.tag, booking: about.number, text })
+}
