@@ -37,6 +37,7 @@ pub view PlanForm(
   }
 
   <div class="form-and-calendar">
+    // allow(unchecked-edit): this only asks for a quote, and saving that checks the revision.
     <form class="form" on.submit={await ask_for_quote(form)}>
       <div class="pair">
         <Field label="First day" name="first_day" type="date" value={edit @starts} required/>
