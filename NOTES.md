@@ -43,15 +43,16 @@ Approval:
 - A version is in service while at least one office machine runs it.
 - Another device only counts as a match if it's working, is expected on that version when the loan starts, and isn't booked to leave that version later, unless a keeper has approved its leaving as the last one.
 - An approval covers just the reasons that the keeper was shown. If a new reason arises, even for a confirmed booking, the device can't be checked out until that's approved too.
+- Canceling or moving a permanent patch needs no approval, even if a later booking relied on it. That borrower is warned.
 - Changing a booking takes away its approval. Declining one cancels it, and needs a reason.
 
 At the desk:
-- A device can be collected on any day of its booking. A booking that's never collected stays on the keeper's list until someone cancels or moves it.
+- A device can be collected on any day of its booking. A booking that's never collected keeps its restore period, and stays on the keeper's list, until someone cancels or moves it.
 - The restore period starts the day after the device really comes back, whether that's early or late.
 - A device that's in repair or retired can't be booked or collected. Its bookings stay, with a warning.
 
 Overdue loans:
-- A loan is overdue from the day after its return date. Its borrower can't make or move a booking until they return it or extend it, which they can if the days are free.
+- A loan is overdue from the day after its return date. Its borrower can't make or move a booking until they return it or extend it, which they can if the days are free and the loan stays within 28 days.
 - An overdue device is treated as coming back today. Nobody can book the days that it would then need, and those who already have are warned.
 - When it comes back, a booking in the way of its restore period starts later. If none of its days are left, it loses its place, and its borrower is offered substitutes.
 

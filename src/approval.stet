@@ -53,6 +53,6 @@ fn is_spare(other: Schedule, patch: Booking) -> Bool {
       it.will_change_device(other.today)
         and it.span.first >= day
         and other.version_for(it) == patch.needs
-        and not it.approved.has(:uses_last(patch.needs))
+        and not (it.span.first > day and it.approved.has(:uses_last(patch.needs)))
     })
 }

@@ -36,7 +36,7 @@ test "a device is no spare if it's broken, on another version or booked to leave
 }
 
 test "a device that's approved to be the last is a spare until it goes" {
-  day = each(2, 20)
+  day = each(2, 10, 20)
   last = Booking { ..permanent(booking_for(2, day, day)), approved: [:uses_last("V1")] }
   expect concerns_given([], [schedule_of([last], "L2")]).is_empty() == (day == 20)
 }

@@ -1,9 +1,11 @@
 import test_tabs { css }
 import server/scenarios { wait }
 import ./account { joined }
+import ./equipment { Patch }
 import ./main { play }
 import ./records
 import ./test_lab { book, for_good, open_lab, pass_days, trial }
+import ./bookings
 
 with scenarios
 
@@ -74,5 +76,17 @@ test "the keeper checks in a surprise, and the next borrower takes an offer" wit
     tab.click(button)
     moved = lab.record(later).summary
     expect moved.plan == trial(tag, 8, 9) and moved.needs == needs and moved.warning is none
+  })
+}
+
+test "canceling a permanent patch warns whoever was relying on it" {
+  play(() => {
+    (lab, ann) = (open_lab(), joined("ann"))
+    patch = book(ann, for_good("L1", 1, 2))
+    next = Plan { ..trial("L1", 8, 9), patch: Patch { name: "Next", installs: "V3" } }
+    later = book(joined("bo"), next, "V2")
+    ann.send(Server.bookings.cancel(lab.seen(patch)))
+    expect lab.record(later).summary.warning == "L1 is now expected to be on V1, and not V2."
+    expect lab.record(later).substitutes.map(it => it.plan.tag) == ["L3"]
   })
 }
