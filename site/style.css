@@ -43,6 +43,7 @@ a:where(:not(.button)), button.link { color: var(--primary-text); text-decoratio
 .form > button { justify-self: start; align-self: start }
 .answers { max-width: 48rem }
 .field-row { display: grid; grid-template-columns: 1fr 1fr auto; gap: 0.75rem; align-items: end }
+.field-row > button { align-self: end }
 .field-row > .form-error { grid-column: 1 / -1 }
 .pair { display: grid; grid-template-columns: 1fr 1fr; gap: 1rem }
 .form-and-calendar { display: grid; grid-template-columns: minmax(0, 1fr); gap: 2.5rem; align-items: start }
@@ -64,14 +65,14 @@ input:not([type=radio], [type=checkbox]), select, textarea { border: 2px solid v
 .attention > div { --gap: 0.75rem; padding: 1rem }
 .concern { font-weight: 700 }
 .offers:empty { display: none }
-.badge { padding: 0.15rem 0.5rem; border-radius: 0; font-size: 0.875rem; font-weight: 700 }
+.badge { margin: 0; padding: 0.15rem 0.5rem; border-radius: 0; font-size: 0.875rem; font-weight: 700 }
 .filters { display: grid; grid-template-columns: repeat(auto-fit, minmax(9rem, 1fr)); gap: 1rem; padding: 1rem; background: var(--secondary) }
 .with-icon { display: flex; align-items: center; gap: 0.75rem }
 .with-icon svg { flex: none; width: 1.5rem; height: 1.5rem }
 .lines { display: grid; justify-items: start; line-height: 1.35 }
 .lines small { color: var(--muted-foreground); font-size: 0.875rem; font-weight: 400 }
 .with-aside { display: grid; grid-template-columns: minmax(0, 1fr); gap: 2.5rem }
-.with-aside > * { display: flex; flex-direction: column; gap: 1.75rem }
+.with-aside > * { display: flex; flex-direction: column; gap: 2.25rem }
 .with-aside > aside > section { padding-top: 0.75rem; border-top: 3px solid var(--primary) }
 .with-aside > aside h2 { font-size: 1.25rem }
 @media (min-width: 56rem) { .with-aside { grid-template-columns: minmax(0, 1fr) 20rem } }
@@ -83,6 +84,7 @@ input:not([type=radio], [type=checkbox]), select, textarea { border: 2px solid v
 .figures dt { color: var(--foreground); font-size: 1rem }
 .figures dd { margin: 0; font-size: 2.25rem; font-weight: 700; line-height: 1.2 }
 .history { display: grid; gap: 0.75rem; padding: 0; list-style: none }
+.history p { margin: 0 }
 .history li { margin: 0; padding-inline-start: 0.75rem; border-inline-start: 4px solid var(--border); overflow-wrap: anywhere }
 .page :is(th, td) { font-size: 1rem }
 .page thead th, .page thead th button { color: var(--foreground); font-weight: 700 }

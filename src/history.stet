@@ -25,7 +25,7 @@ const max_entries = 30
 // These two give the latest entries, newest first.
 pub fn of_device(db: State, tag: Str) -> List<Entry> {
   latest = db.events.all_with_key(it => it.device, tag).reversed().limit(max_entries)
-  latest.map(row => entry(db, row.value()))
+  latest.map(row => entry(db, row.value())).sorted_by(it => -it.day)
 }
 
 pub fn of_booking(db: State, number: Int) -> List<Entry> {

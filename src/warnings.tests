@@ -70,6 +70,7 @@ test "the keeper checks in a surprise, and the next borrower takes an offer" wit
     expect desk.is_visible("Checked in on V1.5, working. It was expected on V1. Rollback stalled.")
 
     wait(5s)
+    expect tab.is_visible("At risk")
     expect tab.texts(css(".offers li div"))
       == ["L2 on V1 Mar 8 to Mar 9", "L1 on V1.5 Mar 8 to Mar 9"]
     (button, tag, needs) = each(("Switch to L2", "L2", "V1"), ("Keep it on V1.5", "L1", "V1.5"))

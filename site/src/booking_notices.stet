@@ -41,6 +41,8 @@ pub view WarningNotice(record: Record, warning: Str) {
         <p>
           "No device of this model is free on {record.summary.needs} within four weeks. The lab keeper may be able to restore one."
         </p>
+      } else {
+        <p>"You can try the same patch on one of these instead."</p>
       }
       <ul class="list offers">
         for offer in record.substitutes key offer.plan.tag {

@@ -29,7 +29,7 @@ view BookingScreen(number: Int) at "/bookings/{number}" in Shell {
       <Notices record={@record} is_keeper={@is_keeper}/>
       if @is_keeper and @is_out { <CheckInForm booking={@booking} key={number}/> }
       <dl class="facts">
-        <Fact label="Status"><StatusBadge status={@booking.status}/></Fact>
+        <Fact label="Status"><StatusBadge booking={@booking}/></Fact>
         <Fact label="Borrower">{@booking.tester}</Fact>
         <PlanFacts plan={@booking.plan} span={@booking.span} needs={@booking.needs}/>
       </dl>

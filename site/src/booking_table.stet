@@ -1,7 +1,7 @@
 // A table of bookings, which several screens show.
 import extra/data_table
-import ../../share/days { date_of, range_text }
-import ../../src/records { Status, Summary }
+import ../../share/days { range_text }
+import ../../src/records { Summary }
 import ./words { rollback_label, status_label, status_tone }
 
 // `action` draws a row's button, if it has one.
@@ -54,16 +54,16 @@ view Cell(booking: Summary, field: Str) {
           "{booking.needs} to {@plan.patch.installs}, {rollback_label(@plan.is_permanent)}"
         </small>
       }
-      else => {
-        <StatusBadge status={booking.status}/>
-        if booking.warning is some(warning) {
-          <a class="danger" href="/bookings/{booking.number}" data-tip={warning}>"See warning"</a>
-        }
-      }
+      else => <StatusBadge booking={booking}/>
     }
   </div>
 }
 
-pub view StatusBadge(status: Status) {
-  <span class="badge {status_tone(status)}">{status_label(status)}</span>
+// A booking that has a warning isn't shown as if all were well.
+pub view StatusBadge(booking: Summary) {
+  if booking.status is :confirmed | :due_out and booking.warning is some(warning) {
+    <span class="badge danger" data-tip={warning}>"At risk"</span>
+  } else {
+    <span class="badge {status_tone(booking.status)}">{status_label(booking.status)}</span>
+  }
 }

@@ -5,7 +5,7 @@
 .use-on_loan { background: #1d5fa8; color: white }
 .use-overdue { background: #b3261a; color: white }
 .use-out_of_service { background: #505a5f; color: white }
-.use-restoring { background: repeating-linear-gradient(135deg, light-dark(#d5d7d9, #454545) 0 3px, var(--muted) 3px 7px) }
+.use-restoring { background: repeating-linear-gradient(135deg, light-dark(#dfe1e3, #3c3c3c) 0 3px, var(--muted) 3px 7px) }
 
 .strip { display: flex; gap: 2px }
 .strip span { width: 1.5rem; min-width: 0; border: 1px solid var(--border); font-size: 0.7rem; line-height: 1.6rem; text-align: center }
@@ -15,6 +15,7 @@
 .legend li { display: flex; align-items: center; gap: 0.4rem; margin: 0 }
 .legend span { width: 1rem; height: 1rem; border: 1px solid var(--input) }
 
+header .end { --gap: 1.25rem }
 .month { display: grid; grid-template-columns: repeat(7, minmax(0, 1fr)); gap: 2px }
 .weekday { padding: 0.25rem 0.4rem; font-size: 0.875rem }
 .day { position: relative; display: flex; flex-direction: column; min-height: 5.5rem; padding: 0.3rem 0.4rem; border: 1px solid var(--border); line-height: 1.25 }
@@ -28,6 +29,7 @@
 .day :is(a, button)::after { content: ""; position: absolute; inset: 0 }
 
 @media (max-width: 40rem) {
+  .strip span { width: 1.35rem }
   .day { min-height: 4rem; padding: 0.15rem; font-size: 0.75rem }
   .day small { font-size: 0.6rem }
 }

@@ -44,7 +44,9 @@ pub view MonthCalendar(shown: Month, on.turn: time.YearMonth, on.pick: time.Date
         }
       </div>
     </header>
-    <p>"Each day shows the expected version. Choose a free day to start a booking then."</p>
+    <p>
+      "Each day shows the expected version, which during a loan is its patch's. Choose a free day to start on."
+    </p>
     <div class="month">
       for name in weekday_names { <b class="weekday" aria-hidden="true">{name}</b> }
       for _ in 1..shown.month.first_day().weekday() { <span></span> }
