@@ -1,11 +1,14 @@
 // A table of bookings, which several screens show.
 import extra/data_table
-import ../../share/days { range_text }
+import ../../share/days { range_text, short_text }
 import ../../src/records { Summary }
+import ./loan_forms { CheckOutButton }
 import ./words { rollback_label, status_label, status_tone }
 
-// `action` draws a row's button, if it has one.
-pub view BookingTable(bookings: List<Summary>, title: Str, empty: Str, action: view(Summary)) {
+// What a keeper is to do with each row.
+pub type Chore = review | check_out | check_in | resolve | restore
+
+pub view BookingTable(bookings: List<Summary>, title: Str, empty: Str, chore: Chore? = none) {
   live columns = [
     data_table.column("reference", "Booking", width: 170, cell_class: "wrap"),
     data_table.column("plan.tag", "Device", width: 220, cell_class: "wrap"),
@@ -23,7 +26,11 @@ pub view BookingTable(bookings: List<Summary>, title: Str, empty: Str, action: v
     } else {
       <data_table.Table table={@table} label={title}>
         view cell(booking, field) {
-          if field == "actions" { action(booking) } else { <Cell booking={booking} field={field}/> }
+          if field != "actions" {
+            <Cell booking={booking} field={field}/>
+          } else if chore is some(wanted) {
+            <ChoreCell booking={booking} chore={wanted}/>
+          }
         }
       </data_table.Table>
       if @table.page_count > 1 { <data_table.Footer table={@table}/> }
@@ -57,6 +64,22 @@ view Cell(booking: Summary, field: Str) {
       else => <StatusBadge booking={booking}/>
     }
   </div>
+}
+
+view ChoreCell(booking: Summary, chore: Chore) {
+  match chore {
+    :review => <OpenLink booking={booking} verb="Review"/>
+    :check_out => <CheckOutButton booking={booking}/>
+    :check_in => <OpenLink booking={booking} verb="Check in"/>
+    :resolve => <OpenLink booking={booking} verb="Resolve"/>
+    :restore => "By {short_text(booking.span.restored)}"
+  }
+}
+
+view OpenLink(booking: Summary, verb: Str) {
+  <a class="button" href="/bookings/{booking.number}" aria-label="{verb} {booking.reference}">
+    {verb}
+  </a>
 }
 
 // A booking that has a warning isn't shown as if all were well.

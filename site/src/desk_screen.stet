@@ -1,10 +1,8 @@
 // The keeper's list for the day.
 import ../../share/days { full_text, short_text }
 import ../../src/agenda
-import ../../src/records { Summary }
 import ./booking_table { BookingTable }
 import ./layout { Shell }
-import ./loan_forms { CheckOutButton }
 import ./parts { Fact }
 
 view DeskScreen() at "/desk" in Shell {
@@ -18,33 +16,34 @@ view DeskScreen() at "/desk" in Shell {
     <Fact label="Due back today">"{@work.on_loan.count(it => it.span.last == @work.today)}"</Fact>
     <Fact label="Overdue">"{@work.on_loan.count(it => it.status is :overdue)}"</Fact>
   </dl>
-  <BookingTable bookings={@work.to_approve} title="Patches to approve" empty="No patch is waiting.">
-    view action(booking) { <OpenLink booking={booking} verb="Review"/> }
-  </BookingTable>
-  <BookingTable bookings={@work.to_check_out} title="Going out" empty="Nobody is due to collect.">
-    view action(booking) { <CheckOutButton booking={booking}/> }
-  </BookingTable>
-  <BookingTable bookings={@work.on_loan} title="Out on loan" empty="Every device is in the lab.">
-    view action(booking) { <OpenLink booking={booking} verb="Check in"/> }
-  </BookingTable>
+  <BookingTable
+    bookings={@work.to_approve}
+    title="Patches to approve"
+    empty="No patch is waiting."
+    chore={:review}
+  />
+  <BookingTable
+    bookings={@work.to_check_out}
+    title="Going out"
+    empty="Nobody is due to collect."
+    chore={:check_out}
+  />
+  <BookingTable
+    bookings={@work.on_loan}
+    title="Out on loan"
+    empty="Every device is in the lab."
+    chore={:check_in}
+  />
   <BookingTable
     bookings={@work.with_problems}
     title="Bookings with a problem"
     empty="There are none."
-  >
-    view action(booking) { <OpenLink booking={booking} verb="Resolve"/> }
-  </BookingTable>
+    chore={:resolve}
+  />
   <BookingTable
     bookings={@work.restoring}
     title="Being restored"
     empty="There's nothing to restore."
-  >
-    view action(booking) { "By {short_text(booking.span.restored)}" }
-  </BookingTable>
-}
-
-view OpenLink(booking: Summary, verb: Str) {
-  <a class="button" href="/bookings/{booking.number}" aria-label="{verb} {booking.reference}">
-    {verb}
-  </a>
+    chore={:restore}
+  />
 }
