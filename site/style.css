@@ -42,6 +42,7 @@ a:where(:not(.button)), button.link { color: var(--primary-text); text-decoratio
 .form { width: 100%; max-width: 30rem }
 .form > button { justify-self: start; align-self: start }
 .answers { max-width: 48rem }
+.answers > .row { --gap: 1.25rem }
 .field-row { display: grid; grid-template-columns: 1fr 1fr auto; gap: 0.75rem; align-items: end }
 .field-row > button { align-self: end }
 .field-row > .form-error { grid-column: 1 / -1 }

@@ -63,7 +63,7 @@ test "the keeper checks in a surprise, and the next borrower takes an offer" wit
     desk.click("Check out B1001")
     desk.type("New return date", "2027-03-03")
     desk.click("Save return date")
-    expect desk.is_visible("Wed, Mar 3, 2027") and desk.is_visible("It should be back on V1.")
+    expect desk.is_visible("Wed, Mar 3, 2027") and desk.is_visible("It should be on version V1.")
     desk.type("Version it's really on", "v1.5")
     desk.type("Note (optional)", "Rollback stalled.")
     desk.click("Check in")

@@ -26,7 +26,7 @@ pub view CheckInForm(booking: Summary) {
 
   <form class="form" on.submit={await Server.desk.check_in(@decision.seen, form)}>
     <h2>"Check in {booking.plan.tag}"</h2>
-    <p>"It should be back on " <b>{booking.due_back_on}</b> "."</p>
+    <p>"It should be on version " <b>{booking.due_back_on}</b> "."</p>
     <Field
       label="Version it's really on"
       name="version"
