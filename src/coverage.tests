@@ -1,8 +1,10 @@
+import test_tabs
 import server/scenarios
 import ./account { joined }
 import ./bookings
+import ./decisions
 import ./main { play }
-import ./test_lab { for_good, open_lab }
+import ./test_lab { book, for_good, open_lab, rows_in }
 
 with scenarios
 
@@ -25,5 +27,19 @@ test "a version can't be counted twice" {
   play(() => {
     expect open_lab().count_machines([("V1", 1), ("v1", 2)]) fails e
       and e.message == "V1 is listed twice."
+  })
+}
+
+test "the inventory says when booked patches will leave a version with no device" with test_tabs {
+  play(() => {
+    (lab, ann) = (open_lab(), joined("ann"))
+    lab.count_machines([("V1", 120)])
+    tab = lab.keeper.open_tab("/inventory")
+    expect rows_in(tab, "Latitude") == ["V1 120 L1 L2 Covered", "V2 0 L3 Not in service"]
+
+    (_, last) = (book(ann, for_good("L1", 1, 2)), book(ann, for_good("L2", 8, 9)))
+    lab.keeper.send(Server.decisions.approve(lab.request(last)))
+    tab.reload()
+    expect rows_in(tab, "Latitude")[0] == "V1 120 L1 L2 None after booked patches"
   })
 }
