@@ -44,6 +44,7 @@ Approval:
 - Another device only counts as a match if it's working, is expected on that version when the loan starts, and isn't booked to leave that version later, unless a keeper has approved its leaving as the last one.
 - An approval covers just the reasons that the keeper was shown. If a new reason arises, even for a confirmed booking, the device can't be checked out until that's approved too.
 - Canceling or moving a permanent patch needs no approval, even if a later booking relied on it. That borrower is warned.
+- A patch that's moved to another device is judged as if it had never been on the first one.
 - Changing a booking takes away its approval. Declining one cancels it, and needs a reason.
 
 At the desk:

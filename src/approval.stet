@@ -5,15 +5,15 @@ import ./schedule { Schedule }
 // One device among the others of its model. `in_service` has the versions that offices still run.
 pub data Fleet { own: Schedule, others: List<Schedule>, in_service: List<Text> }
 
-// The reasons why this booking of the `own` device needs approval.
+// The reasons why this booking of the `own` device needs approval. If it's already on a schedule,
+// even another device's, it's taken to be moving from there.
 pub fn Fleet.concerns(self, booking: Booking) -> List<Concern> {
   claim if not booking.is_permanent { result.is_empty() }
 
   // With nothing to approve, a version that offices run is left on another working device.
   claim if booking.is_permanent and result.is_empty() and @in_service.has(booking.needs) {
     any other in @others {
-      other.device.condition is :working
-        and other.version_on(max(booking.span.first, other.today)) == booking.needs
+      other.device.condition is :working and other.version_for(booking) == booking.needs
     }
   }
 
@@ -21,9 +21,8 @@ pub fn Fleet.concerns(self, booking: Booking) -> List<Concern> {
   rest = @own.without(booking.number)
   spoiled = rest.bookings.filter(later => would_spoil(rest, booking, later))
   var concerns = spoiled.map(later => Concern.spoils(later.number))
-  if @in_service.has(booking.needs) and not @others.any(other => is_spare(other, booking)) {
-    concerns.push(:uses_last(booking.needs))
-  }
+  has_spare = @others.any(other => is_spare(other.without(booking.number), booking))
+  if @in_service.has(booking.needs) and not has_spare { concerns.push(:uses_last(booking.needs)) }
 
   concerns
 }

@@ -64,6 +64,48 @@ test "a confirmed patch needs approval once it turns out to use the last device"
   })
 }
 
+test "a patch that moves to another device leaves the first one as a spare" {
+  play(() => {
+    (lab, ann) = (open_lab(), joined("ann"))
+    lab.count_machines([("V1", 40)])
+    (patch, day) = (book(ann, for_good("L1", 8, 8)), each(2, 8, 15))
+    moved = for_good("L2", day, day)
+    expect ann.send(Server.bookings.quote(moved, patch)).concerns.is_empty()
+    ann.send(Server.bookings.change(lab.seen(patch), moved, "V1"))
+    expect lab.status(patch) is :confirmed
+  })
+}
+
+test "a patch that moves can't count on the version that it would have left behind" {
+  play(() => {
+    (lab, ann) = (open_lab(), joined("ann"))
+    lab.count_machines([("V2", 40)])
+    patch = book(ann, for_good("L1", 1, 2))
+    moved = Plan { ..for_good("L3", 8, 9), patch: Patch { name: "Next", installs: "V3" } }
+    expect ann.send(Server.bookings.quote(moved, patch)).concerns == [Concern.uses_last("V2")]
+    each(ann, lab.keeper).send(Server.bookings.change(lab.seen(patch), moved, "V2"))
+    expect lab.record(patch).history[0].text == "Changed to L3 on V2 for Mar 8 to Mar 9"
+    expect lab.request(patch).value.concerns == [Concern.uses_last("V2")]
+  })
+}
+
+test "an approval doesn't follow a patch to a substitute, where it would spoil another booking" {
+  play(() => {
+    (lab, ann, bo) = (open_lab(), joined("ann"), joined("bo"))
+    (_, second) = (book(bo, trial("L1", 15, 16)), book(bo, trial("L2", 15, 16)))
+    patch = book(ann, for_good("L1", 1, 2))
+    lab.keeper.send(Server.decisions.approve(lab.request(patch)))
+    lab.record_state("L1", "V1", :in_repair)
+    offer = copy lab.record(patch).substitutes[0]
+    expect offer.plan == for_good("L2", 1, 2) and offer.needs_approval
+
+    ann.send(Server.bookings.change(lab.seen(patch), offer.plan, offer.needs))
+    expect lab.request(patch).value.concerns == [Concern.spoils(second)]
+    expect lab.check_out(patch) fails e and e.message.contains("has to be approved first")
+    expect lab.record(second).summary.warning is none
+  })
+}
+
 test "a tester is told why they need approval, and the keeper decides on the page" with test_tabs {
   play(() => {
     (lab, ann) = (open_lab(), joined("ann"))

@@ -2,7 +2,7 @@ import server/scenarios
 import ../share/days { date_of, march }
 import ./account { joined }
 import ./main { play }
-import ./test_lab { book, open_lab, pass_days, trial }
+import ./test_lab { book, for_good, open_lab, pass_days, trial }
 import ./bookings
 
 with scenarios
@@ -20,6 +20,21 @@ test "a late return shortens or displaces just the bookings that are in its way"
     expect lab.status(short) is :displaced
     expect lab.record(long).summary.plan == trial("L1", 12, 12)
     expect lab.record(far).summary.plan == trial("L1", 22, 22)
+  })
+}
+
+test "a late return can put off a confirmed patch that has come to need approval" {
+  play(() => {
+    (lab, ann, bo) = (open_lab(), joined("ann"), joined("bo"))
+    (loan, patch) = (book(ann, trial("L1", 1, 1)), book(bo, for_good("L1", 4, 5)))
+    lab.check_out(loan)
+    lab.record_state("L2", "V1", :retired)
+    lab.count_machines([("V1", 9)])
+    pass_days(1)
+    lab.check_in(loan, "V1")
+    expect lab.record(patch).summary.plan == for_good("L1", 5, 5)
+    pass_days(3)
+    expect lab.check_out(patch) fails e and e.message.contains("has to be approved first")
   })
 }
 

@@ -67,13 +67,12 @@ pub State is saved_state.Stored {
     )
     proved require kept_desk
 
-    // A keeper's other changes may give a confirmed patch a new concern, which check-out then
+    // A late return may put off a confirmed patch that has a new concern, which check-out then
     // meets.
     is_approved = bookings.all_changes(before.bookings, (_, was, now) => {
       booking = now else return true
-      is_new_stage = was?.stage != booking.stage
-      is_confirming = booking.stage is :confirmed and (is_new_stage or not is_keeper)
-      is_going_out = booking.stage is :on_loan and is_new_stage
+      is_confirming = booking.stage is :confirmed and not (is_keeper and is_put_off(was, booking))
+      is_going_out = booking.stage is :on_loan and was?.stage != booking.stage
       not (is_confirming or is_going_out) or after.is_cleared(booking, tx.now)
     })
 
@@ -113,6 +112,14 @@ fn is_up_to_tester(was: Booking?, now: Booking) -> Bool {
   }
 
   now.stage is :canceled or (now.stage is :waiting | :confirmed and now.approved.is_empty())
+}
+
+// Whether it starts later, and nothing else about it has changed.
+fn is_put_off(was: Booking?, now: Booking) -> Bool {
+  earlier = was else return false
+  earlier.span.first < now.span.first
+    and (earlier.span.last, earlier.span.restored) == (now.span.last, now.span.restored)
+    and now == Booking { ..earlier, span: now.span, revision: now.revision }
 }
 
 fn State.is_cleared(self, booking: Booking, now: Moment) -> Bool {

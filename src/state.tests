@@ -86,6 +86,18 @@ test "no harmful patch is confirmed or checked out without approval" {
   expect may_save("kim", :keeper, Booking { ..patch, approved: [:spoils(1)] })
 }
 
+test "even a keeper can't make a confirmed booking harmful without approving it" {
+  expect is_allowed(
+    "kim",
+    Role.keeper.rank(),
+    db => db.bookings.put(1, permanent(booking_for(1, 8, 9))),
+  )
+  expect not is_allowed("kim", Role.keeper.rank(), db => {
+    db.set_office_counts("m", [OfficeCount { id: 0, version: "V1", machines: 1 }])
+    db.bookings.put(1, permanent(booking_for(1, each(8, 9), 9)))
+  })
+}
+
 test "a device goes to one person at a time, on the version they booked" {
   loan = Booking { ..booking_for(1, 8, 9), stage: :on_loan }
   expect not may_save("kim", :keeper, Booking { ..loan, needs: "V0" })
