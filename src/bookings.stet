@@ -59,6 +59,9 @@ export mutation change(
   check_version(planned, needs)
   db.save_booking(planned)
   history.note_booking(edit db, edit tx, planned, "Changed to {terms_text(planned)}")
+  if planned.tag != saved.tag {
+    history.note(edit db, tx, saved.tag, "B{saved.number} moved to {planned.tag}")
+  }
 }
 
 export mutation set_return(

@@ -1,8 +1,12 @@
 import test_tabs { css }
 import server/scenarios { checkpoint, kill, start, wait }
 import ./account { joined }
+import ./bookings
+import ./devices
+import ./equipment { Patch }
 import ./main { play }
-import ./test_lab { book, open_lab, pass_days, trial }
+import ./plans { Plan }
+import ./test_lab { book, for_good, open_lab, pass_days, trial }
 
 with scenarios
 
@@ -40,5 +44,17 @@ test "an overdue loan is chased, and the next borrower is told, with nobody sign
     expect ann.send(Server.inbox.list()).map(it => it.text)
       == ["L1 was due back on Mon, Mar 1. Return it or extend the loan.", "Checked out on V1"]
     expect bo.send(Server.inbox.list()).size == 1
+  })
+}
+
+test "moving a permanent patch to another device tells whoever was relying on it, at once" {
+  play(() => {
+    (lab, ann, bo) = (open_lab(), joined("ann"), joined("bo"))
+    patch = book(ann, for_good("L1", 1, 2))
+    _ = book(bo, Plan { ..trial("L1", 8, 9), patch: Patch { name: "Next", installs: "V3" } }, "V2")
+    ann.send(Server.bookings.change(lab.seen(patch), for_good("L2", 1, 2), "V1"))
+    expect bo.send(Server.inbox.list()).map(it => it.text)
+      == ["L1 is now expected to be on V1, and not V2. Open the booking to look for a substitute."]
+    expect bo.send(Server.devices.one("L1")).history[0].text == "B{patch} moved to L2"
   })
 }

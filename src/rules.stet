@@ -9,10 +9,7 @@ pub State is saved_state.Stored {
 
   // Whatever happens to a device goes in its history, so no mutation can forget to warn anyone.
   fn add_to_change(before: State, edit after: State, edit tx: saved_state.Tx) {
-    new_events = after.events.all().from(before.events.size()).values()
-    for tag in Set.of(new_events.map(it => copy it.tag)) {
-      inbox.send_warnings(edit after, edit tx, tag)
-    }
+    for tag in after.tags_noted_since(before) { inbox.send_warnings(edit after, edit tx, tag) }
   }
 
   fn rules(before: State, after: State, edit tx: saved_state.Tx) {
@@ -85,6 +82,14 @@ pub State is saved_state.Stored {
 
     tx.guard_rule("a device goes to one person at a time, on the version they booked", is_as_booked)
 
+    noted = after.tags_noted_since(before)
+    is_noted = devices.all_changes(before.devices, (tag, _, _) => noted.has(tag))
+      and bookings.all_changes(before.bookings, (_, was, now) => {
+        (was is not some(earlier) or noted.has(earlier.tag))
+          and (now is not some(booking) or noted.has(booking.tag))
+      })
+
+    tx.guard_rule("a change is in the history of each device that it affects", is_noted)
     tx.guard_rule("history is never rewritten", events.all_old_rows(before.events, _ => false))
 
     // `invariants` guards this, and here it's proved that no change needs that guard.
@@ -101,6 +106,10 @@ pub State is saved_state.Stored {
 
     checks.guard_rule("loans and restore periods never overlap", all_fit)
   }
+}
+
+fn State.tags_noted_since(self, before: State) -> Set<Text> {
+  Set.of(@events.all().from(before.events.size()).map(row => row.value().tag))
 }
 
 // Whether a tester could make this change by themselves. Once they have the device, that's only

@@ -4,18 +4,28 @@ import ../share/days { date_of, march }
 import ./booking { booking_for, permanent }
 import ./test_lab { latitude }
 
-// Returns whether the rules let `user_id` make this edit. Ann has booking 1, of L1 for March 8
-// and 9, and has canceled booking 2.
-fn is_allowed(user_id: Str, role: Int = 0, make_edit: fn(edit State)) -> Bool {
+// Returns whether the rules let `user_id` make this edit, with an entry in the history of each
+// device in `noted`. Ann has booking 1, of L1 for March 8 and 9, and has canceled booking 2.
+fn is_allowed(
+  user_id: Str,
+  role: Int = 0,
+  noted: [Str] = ["L1", "L9"],
+  make_edit: fn(edit State),
+) -> Bool {
   var before = State {}
   before.models.insert("m", Model { id: "m", details: latitude })
   before.devices.insert("L1", Device { tag: "L1", model_id: "m", added_on: 0, version: "V1" })
+  before.devices.insert("L2", Device { tag: "L2", model_id: "m", added_on: 0, version: "V0" })
   before.bookings.insert(1, booking_for(1, 8, 9))
   before.bookings.insert(2, Booking { ..booking_for(2, 15, 16), stage: :canceled })
   before.add_event(Event { day: 0, user_id: "ann", tag: "L1", booking: 2, text: "Canceled" })
   now = date_of(march(1)).start_of_day()
   var after = copy before, tx = saved_state.fake_tx(user_id, now, role)
   make_edit(edit after)
+  for tag in noted {
+    after.add_event(Event { day: 0, user_id, tag, booking: none, text: "Edited" })
+  }
+
   saved_state.run_rules(before, after, edit tx)
   tx.broken_rule is none  // It's an Error, whose text() is the rule's message, or else its name.
 }
@@ -66,7 +76,17 @@ test "loans and restore periods never overlap, even for a keeper" {
 }
 
 test "history is never rewritten" {
-  expect not is_allowed("kim", Role.keeper.rank(), db => db.events.remove(0))
+  expect not is_allowed("kim", Role.keeper.rank(), noted: [], db => db.events.remove(0))
+}
+
+test "a change is in the history of each device that it affects" {
+  (keeper, device) =
+    (Role.keeper.rank(), Device { tag: "L9", model_id: "m", added_on: 0, version: "V1" })
+  expect not is_allowed("kim", keeper, noted: ["L1"], db => db.devices.put("L9", device))
+
+  moved = Booking { ..booking_for(1, 8, 9), tag: "L2", stage: :waiting }
+  expect is_allowed("kim", keeper, noted: ["L1", "L2"], db => db.bookings.put(1, moved))
+  expect not is_allowed("kim", keeper, noted: [each("L1", "L2")], db => db.bookings.put(1, moved))
 }
 
 test "only a keeper approves, checks out or checks in" {
