@@ -1,6 +1,10 @@
 // When a permanent patch needs a keeper's approval.
+part approval_claims
+
+import ../share/days { Day }
 import ./booking { Booking, Concern }
-import ./schedule { Schedule }
+import ./schedule { Schedule, same_patches_give_same_version }
+import ./terms { is_awaited, is_lasting, is_orderly, start_of }
 
 // One device among the others of its model. `in_service` has the versions that offices still run.
 pub data Fleet { own: Schedule, others: List<Schedule>, in_service: List<Text> }
@@ -9,6 +13,7 @@ pub data Fleet { own: Schedule, others: List<Schedule>, in_service: List<Text> }
 // even another device's, it's taken to be moving from there.
 pub fn Fleet.concerns(self, booking: Booking) -> List<Concern> {
   claim if not booking.is_permanent { result.is_empty() }
+  claim every concern: Concern { result.has(concern) == @is_reason(concern, booking) }
 
   // With nothing to approve, a version that offices run is left on another working device.
   claim if booking.is_permanent and result.is_empty() and @in_service.has(booking.needs) {
@@ -29,6 +34,10 @@ pub fn Fleet.concerns(self, booking: Booking) -> List<Concern> {
 
 // The concerns that a keeper has still to approve before the device can go out.
 pub fn Fleet.unapproved(self, booking: Booking) -> List<Concern> {
+  claim every concern: Concern {
+    result.has(concern) == (@is_reason(concern, booking) and not booking.approved.has(concern))
+  }
+
   @concerns(booking).filter(concern => not booking.approved.has(concern))
 }
 

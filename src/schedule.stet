@@ -2,6 +2,7 @@
 import ../share/days { Day }
 import ./booking { Booking, Span }
 import ./equipment { Device, RestoreDays, Version }
+import ./terms { is_lasting, is_orderly, start_of }
 
 // `bookings` has those of the device's bookings that hold days, in any order.
 pub data Schedule { device: Device, restore_days: RestoreDays, bookings: List<Booking>, today: Day }
@@ -10,23 +11,46 @@ pub data Schedule { device: Device, restore_days: RestoreDays, bookings: List<Bo
 // later.
 pub fn Schedule.version_on(self, day: Day) -> Version {
   // It's what the latest permanent patch before that day installs, or else what it's on now.
-  spec patches = @bookings.filter(it => it.will_change_device(@today) and it.span.first < day)
-  claim if patches.is_empty() { result == @device.version }
-  claim patches.is_empty() or any last in patches {
-    result == last.patch.installs and every other in patches { other.span.first <= last.span.first }
+  claim if every it in @bookings { not @is_patched_by(it, day) } {
+    result == @device.version
+  } else {
+    any last in @bookings {
+      @is_patched_by(last, day) and result == last.patch.installs and every other in @bookings {
+        if @is_patched_by(other, day) { other.span.first <= last.span.first }
+      }
+    }
   }
 
   earlier = @bookings.filter(it => it.will_change_device(@today) and it.span.first < day)
   earlier.max_by(it => it.span.first)?.patch.installs else @device.version
 }
 
+pub spec fn Schedule.is_patched_by(self, booking: Booking, day: Day) -> Bool {
+  @bookings.has(booking) and is_lasting(booking, @today) and booking.span.first < day
+}
+
+// Nothing else affects the expected version, not even the order of the bookings.
+pub proof fn same_patches_give_same_version(a: Schedule, a_day: Day, b: Schedule, b_day: Day) {
+  require is_orderly(a.bookings) and a.device.version == b.device.version
+  require every it: Booking { a.is_patched_by(it, a_day) == b.is_patched_by(it, b_day) }
+
+  claim a.version_on(a_day) == b.version_on(b_day)
+}
+
 // The version that this booking's borrower will get, even if they're late to collect it.
 pub fn Schedule.version_for(self, booking: Booking) -> Version {
+  claim result == @without(booking.number).version_on(start_of(booking, @today))
+
   @without(booking.number).version_on(max(booking.span.first, @today))
 }
 
 // The schedule as it would be if that booking had never been made.
 pub fn Schedule.without(self, number: Int) -> Schedule {
+  claim result == Schedule { ..self, bookings: result.bookings }
+  claim every booking: Booking {
+    result.bookings.has(booking) == (@bookings.has(booking) and booking.number != number)
+  }
+
   Schedule { ..self, bookings: @bookings.filter(it => it.number != number) }
 }
 

@@ -5,12 +5,13 @@ import ./booking { Booking, Span }
 import ./plans { Plan }
 import ./schedule { Schedule }
 import ./state { State }
+import ./terms { is_awaited }
 
 pub type Warning = displaced | out_of_service | not_back(due: Day) | wrong_version(expected: Text)
 
 pub fn warning_on(schedule: Schedule, booking: Booking) -> Warning? {
   // Nobody is left to find out at the desk that their device is broken or on another version.
-  claim if booking.is_upcoming(schedule.today) and result is none {
+  claim if is_awaited(booking, schedule.today) and result is none {
     schedule.device.condition is :working and schedule.version_for(booking) == booking.needs
   }
 
