@@ -1,6 +1,7 @@
 // What the server saves. Rows are held in memory, and each change is synced to a log on disk before
 // the reply is sent.
 part rules
+part state_claims
 
 import calls
 import tzdata
@@ -98,6 +99,14 @@ pub fn State.save_booking(edit self, booking: Booking) {
 
 // This leaves out the bookings that were over and done with before `since`.
 pub fn State.schedule(self, device: Device, today: Day, since: Day) -> Schedule {
+  claim result.device == device and result.today == today
+  claim every booking in result.bookings { booking.tag == device.tag and @is_saved(booking) }
+  claim every number: Int {
+    if @bookings.row(number) is some(booking) and booking.tag == device.tag {
+      result.bookings.has(booking) == is_on_schedule(booking, since)
+    }
+  }
+
   var bookings = @bookings.all_with_key(it => it.device, device.tag).values()
   bookings.retain(it => it.stage.holds_days and (it.stage.is_open or it.span.restored >= since))
   Schedule { device, restore_days: @model_of(device).details.restore_days, bookings, today }
@@ -105,11 +114,38 @@ pub fn State.schedule(self, device: Device, today: Day, since: Day) -> Schedule 
 
 // The schedule of each device of a model.
 pub fn State.schedules(self, model_id: Str, today: Day) -> List<Schedule> {
+  claim every schedule in result {
+    schedule.device.model_id == model_id and @is_schedule(schedule, today)
+  }
+
+  claim every tag: Text {
+    if @devices.row(tag) is some(device) and device.model_id == model_id {
+      any schedule in result { schedule.device == device }
+    }
+  }
+
   devices = @devices.all_with_key(it => it.model, model_id).values()
   devices.map(device => @schedule(device, today, since: today))
 }
 
 pub fn State.fleet(self, tag: Str, today: Day) -> Fleet {
+  claim @devices.row(tag) == result.own.device and @is_schedule(result.own, today)
+  claim every other in result.others {
+    other.device.tag != tag
+      and other.device.model_id == result.own.device.model_id
+      and @is_schedule(other, today)
+  }
+
+  claim every key: Text {
+    if @devices.row(key) is some(device)
+        and device.model_id == result.own.device.model_id
+        and device.tag != tag {
+      any other in result.others { other.device == device }
+    }
+  }
+
+  claim result.in_service == access.versions_in_service(self, result.own.device.model_id)
+
   device = @devices.get(tag) else panic("devices are never removed")
   Fleet {
     own: @schedule(device, today, since: today),
