@@ -71,9 +71,18 @@ pub fn office_counts(db: State, _keeper: Staff, model_id: Str) -> List<OfficeCou
 
 // Anyone may learn which versions offices still run, since that's why a patch may need approval.
 pub fn versions_in_service(db: State, model_id: Str) -> List<Text> {
+  claim every version: Text { result.has(version) == is_in_service(db, model_id, version) }
+
   stored = db.offices.get(model_id) else return []
   offices = stored.read(private_rows.read_as(state.keepers)) else return []
   offices.counts.filter(it => it.machines > 0).map(it => Text(it.version))
+}
+
+// At least one office machine runs it.
+pub spec fn is_in_service(db: State, model_id: Str, version: Str) -> Bool {
+  db.offices.row(model_id) is some(stored)
+    and stored.read(private_rows.read_as(state.keepers)) is some(offices)
+    and any count in offices.counts { count.version == version and count.machines >= 1 }
 }
 
 // Returns none if the message is someone else's.

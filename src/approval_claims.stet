@@ -13,6 +13,13 @@ pub spec fn Fleet.is_reason(self, concern: Concern, patch: Booking) -> Bool {
   }
 }
 
+// Whether a keeper has approved every reason that there is.
+pub spec fn Fleet.is_agreed(self, patch: Booking) -> Bool {
+  every concern: Concern {
+    if @is_reason(concern, patch) { patch.approved.has(concern) }
+  }
+}
+
 spec fn is_spoiled(own: Schedule, later: Booking, patch: Booking) -> Bool {
   later.number != patch.number
     and is_awaited(later, own.today)
@@ -25,7 +32,7 @@ spec fn is_spoiled(own: Schedule, later: Booking, patch: Booking) -> Bool {
     }
 }
 
-spec fn is_match(other: Schedule, patch: Booking) -> Bool {
+pub spec fn is_match(other: Schedule, patch: Booking) -> Bool {
   start = start_of(patch, other.today)
   other.device.condition is :working
     and other.version_on(start) == patch.needs

@@ -10,9 +10,18 @@ import ./state { State }
 // What a keeper is asked to approve. If any of it changes before they decide, they're asked again.
 pub data Request { booking: Revision, concerns: List<Concern> }
 
+fn Request.granted(self, booking: Booking) -> Booking {
+  Booking { ..booking, stage: :confirmed, approved: booking.approved + @concerns }
+}
+
 // Returns none if there's nothing to decide. A confirmed booking may have a request too, if the
 // lab has changed since it was made.
 pub fn request_for(db: State, booking: Booking, today: Day) -> Request? {
+  // It leaves nothing out.
+  claim if result is some(request) and db.is_in_use() {
+    db.is_agreed(request.granted(booking), today)
+  }
+
   if not booking.is_permanent or not booking.is_upcoming(today) { return none }
   concerns = db.fleet(booking.tag, today).unapproved(booking)
   if concerns.is_empty() and booking.stage is :confirmed { return none }
@@ -20,9 +29,11 @@ pub fn request_for(db: State, booking: Booking, today: Day) -> Request? {
 }
 
 export mutation approve(_: Staff, edit db: State, edit tx: Tx, seen: Seen<Request>) {
-  saved = booking_to_decide(db, seen, db.day_at(tx.now))
-  approved = saved.approved + seen.value.concerns
-  db.save_booking(Booking { ..saved, stage: :confirmed, approved })
+  today = db.day_at(tx.now)
+  saved = booking_to_decide(db, seen, today)
+  confirmed = seen.value.granted(saved)
+  prove if db.is_in_use() { db.is_agreed(confirmed, today) }
+  db.save_booking(confirmed)
   history.note_booking(edit db, edit tx, saved, "Permanent patch approved")
 }
 

@@ -19,8 +19,17 @@ pub fn check_none_owed(db: State, tester_id: Str, now: Moment) {
 // Clears the days that a returned loan needs. A booking that's in the way starts later, or loses
 // its place if none of its days are left.
 pub fn make_way(edit db: State, edit tx: Tx, others: Schedule, needed: Span) {
+  claim every number: Int {
+    is_kept_or_put_back(old db.bookings.row(number), db.bookings.row(number))
+  }
+
+  spec start = db.bookings
   ready = needed.restored + 1
   for listed in others.bookings {
+    invariant every number: Int {
+      is_kept_or_put_back(start.row(number), db.bookings.row(number))
+    }
+
     booking = access.booking(db, listed.number)
     if not booking.is_reserved() or not booking.span.overlaps(needed) { continue }
     if ready <= booking.span.last {
@@ -36,4 +45,9 @@ pub fn make_way(edit db: State, edit tx: Tx, others: Schedule, needed: Span) {
       history.note_booking(edit db, edit tx, booking, "Lost its place to a late return")
     }
   }
+}
+
+pub spec fn is_kept_or_put_back(was: Booking?, now: Booking?) -> Bool {
+  was == now
+    or (now is some(booking) and (booking.stage is :displaced or state.is_put_off(was, booking)))
 }

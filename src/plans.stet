@@ -28,6 +28,11 @@ pub fn Plan.like(booking: Booking, tag: Tag, span: Span) -> Plan {
 // the schedule, this replaces it.
 pub fn Plan.booking(self, fleet: Fleet, number: Int, tester_id: Str) -> Booking {
   claim if succeeds { result.number == number and result.tester_id == tester_id }
+  claim if succeeds {
+    result.tag == @tag and result.approved.is_empty() and result.stage is :waiting | :confirmed
+  }
+
+  claim if succeeds { (result.stage is :confirmed) == fleet.is_agreed(result) }
 
   others = fleet.own.without(number)
   (first, last) = (@first_day.day_number(), @last_day.day_number())
@@ -51,7 +56,11 @@ pub fn Plan.booking(self, fleet: Fleet, number: Int, tester_id: Str) -> Booking 
     stage: :confirmed,
   }
 
-  if fleet.concerns(planned).is_empty() { planned } else { Booking { ..planned, stage: :waiting } }
+  concerns = fleet.concerns(planned)
+  if concerns.is_empty() { return planned }
+  waiting = Booking { ..planned, stage: :waiting }
+  prove fleet.is_reason(concerns[0], waiting)
+  waiting
 }
 
 pub fn check_working(schedule: Schedule) {

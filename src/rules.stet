@@ -26,7 +26,7 @@ pub State is saved_state.Stored {
       time_zone: _,
     } = after
 
-    is_keeper = tx.role >= Role.keeper.rank()
+    (is_keeper, today) = (tx.role >= Role.keeper.rank(), after.day_at(tx.now))
 
     only_own_name = names.all_changes(before.names, (member_id, _, _) => member_id == tx.user_id)
     tx.guard_rule("only a keeper can set someone else's name", is_keeper or only_own_name)
@@ -70,7 +70,7 @@ pub State is saved_state.Stored {
       booking = now else return true
       is_confirming = booking.stage is :confirmed and not (is_keeper and is_put_off(was, booking))
       is_going_out = booking.stage is :on_loan and was?.stage != booking.stage
-      not (is_confirming or is_going_out) or after.is_cleared(booking, tx.now)
+      not (is_confirming or is_going_out) or after.is_cleared(booking, today)
     })
 
     tx.guard_rule("no harmful patch is confirmed or checked out without approval", is_approved)
@@ -92,9 +92,13 @@ pub State is saved_state.Stored {
     tx.guard_rule("a change is in the history of each device that it affects", is_noted)
     tx.guard_rule("history is never rewritten", events.all_old_rows(before.events, _ => false))
 
-    // `invariants` guards this, and here it's proved that no change needs that guard.
+    // These are guarded above or in `invariants`. Here they're said again of the saved rows, and
+    // it's proved that no change could break them.
     if not tx.skips_proof {
       proved require if before.is_never_double_booked() { after.is_never_double_booked() }
+      proved require if before.is_well_filed() { after.is_well_filed() }
+      proved require if before.is_in_use() { after.hands_over_as_booked(before) }
+      proved require if before.is_in_use() { after.has_approvals(before, is_keeper, today) }
     }
   }
 
@@ -105,6 +109,16 @@ pub State is saved_state.Stored {
     })
 
     checks.guard_rule("loans and restore periods never overlap", all_fit)
+
+    is_filed = after.bookings.all_changes(
+      before.bookings,
+      (number, _, now) => now is not some(booking) or booking.number == number,
+    )
+      and after.devices.all_changes(
+        before.devices,
+        (tag, _, now) => now is not some(device) or device.tag == tag,
+      )
+    checks.guard_rule("a booking is saved under its number, and a device under its tag", is_filed)
   }
 }
 
@@ -124,15 +138,15 @@ fn is_up_to_tester(was: Booking?, now: Booking) -> Bool {
 }
 
 // Whether it starts later, and nothing else about it has changed.
-fn is_put_off(was: Booking?, now: Booking) -> Bool {
+pub fn is_put_off(was: Booking?, now: Booking) -> Bool {
   earlier = was else return false
   earlier.span.first < now.span.first
     and (earlier.span.last, earlier.span.restored) == (now.span.last, now.span.restored)
     and now == Booking { ..earlier, span: now.span, revision: now.revision }
 }
 
-fn State.is_cleared(self, booking: Booking, now: Moment) -> Bool {
-  @fleet(booking.tag, @day_at(now)).unapproved(booking).is_empty()
+fn State.is_cleared(self, booking: Booking, today: Day) -> Bool {
+  @fleet(booking.tag, today).unapproved(booking).is_empty()
 }
 
 fn State.can_hand_over(self, booking: Booking) -> Bool {
@@ -159,7 +173,9 @@ spec fn is_on_calendar(booking: Booking) -> Bool {
   booking.stage is :waiting | :confirmed | :on_loan | :returned
 }
 
-pub proof fn a_new_lab_is_never_double_booked() { claim State {}.is_never_double_booked() }
+pub proof fn a_new_lab_is_in_order() {
+  claim State {}.is_never_double_booked() and State {}.is_well_filed()
+}
 
 fn State.has_room_for(self, number: Int, booking: Booking) -> Bool {
   claim result == every key: Int {

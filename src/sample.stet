@@ -25,6 +25,8 @@ export mutation load(_: Staff, edit db: State, edit tx: Tx) {
 }
 
 fn add_model(edit db: State, edit tx: Tx, sample: SampleModel) {
+  claim if (old db).is_well_filed() { db.is_well_filed() }
+
   (id, added_on) = (tx.new_id(), db.day_at(tx.now) - 90)
   SampleModel { name, kind, software, restore_days, .. } = sample
   details = ModelDetails { name, kind, software, restore_days }
@@ -63,6 +65,8 @@ fn booking_of(db: State, loan: SampleLoan, now: Moment) -> Booking {
 
 // Writes the history that would have brought a booking to its stage.
 fn play_out(edit db: State, tx: Tx, booking: Booking, found: Text?) {
+  claim if (old db).is_well_filed() { db.is_well_filed() }
+
   booked_on = min(booking.span.first, db.day_at(tx.now)) - 6
   note(edit db, booking, booked_on, booking.tester_id, bookings.booking_text(booking))
   if booking.is_reserved() { return }

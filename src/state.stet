@@ -16,7 +16,8 @@ import ./booking { Booking }
 import ./equipment { Device, Model, OfficeCount }
 import ./inbox
 import ./roles { Role }
-import ./schedule { Schedule }
+import ./schedule { Schedule, same_patches_give_same_version }
+import ./terms { is_awaited, is_lasting, is_orderly, start_of }
 
 // A form shows the message that follows each `where`.
 pub type UserName = Text
@@ -144,7 +145,21 @@ pub fn State.fleet(self, tag: Str, today: Day) -> Fleet {
     }
   }
 
-  claim result.in_service == access.versions_in_service(self, result.own.device.model_id)
+  claim every version: Text {
+    result.in_service.has(version)
+      == access.is_in_service(self, result.own.device.model_id, version)
+  }
+
+  claim every patch: Booking {
+    if @is_never_double_booked()
+        and @is_well_filed()
+        and patch.tag == tag
+        and result.is_agreed(patch) {
+      @is_agreed(patch, today)
+    }
+  } by {
+    the_fleet_shows_all_harm(self, result, patch, today)
+  }
 
   device = @devices.get(tag) else panic("devices are never removed")
   Fleet {

@@ -75,6 +75,12 @@ test "loans and restore periods never overlap, even for a keeper" {
   expect may_save("kim", :keeper, booking_for(3, day, day)) == (day is not 7..=10)
 }
 
+test "a booking is saved under its number, and a device under its tag" {
+  device = Device { tag: "L2", model_id: "m", added_on: 0, version: "V1" }
+  expect not is_allowed("kim", Role.keeper.rank(), db => db.devices.put("L9", device))
+  expect not is_allowed("kim", Role.keeper.rank(), db => db.bookings.put(4, booking_for(3, 1, 2)))
+}
+
 test "history is never rewritten" {
   expect not is_allowed("kim", Role.keeper.rank(), noted: [], db => db.events.remove(0))
 }

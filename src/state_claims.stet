@@ -21,3 +21,228 @@ pub spec fn State.is_schedule(self, schedule: Schedule, today: Day) -> Bool {
           and is_on_schedule(booking, today))
     }
 }
+
+pub spec fn State.is_well_filed(self) -> Bool {
+  every number: Int {
+    if @bookings.row(number) is some(booking) { booking.number == number }
+  }
+    and every tag: Text {
+      if @devices.row(tag) is some(device) { device.tag == tag }
+    }
+}
+
+// This leaves out the loading of the sample lab, which only happens while there are no models.
+pub spec fn State.is_in_use(self) -> Bool {
+  @is_never_double_booked() and @is_well_filed() and any id: Text { @models.row(id) is not none }
+}
+
+// A device that has just gone out is working, is on the version that was booked, and isn't out with
+// anyone else.
+spec fn State.hands_over_as_booked(self, before: State) -> Bool {
+  every number: Int {
+    if @bookings.row(number) is some(loan)
+        and loan.stage is :on_loan
+        and before.bookings.row(number)?.stage != loan.stage {
+      @devices.row(loan.tag) is some(device)
+        and device.condition is :working
+        and device.version == loan.needs
+        and every key: Int {
+          if key != number and @bookings.row(key) is some(other) {
+            other.tag != loan.tag or other.stage is not :on_loan
+          }
+        }
+    }
+  }
+}
+
+// Each booking that has just been confirmed, changed or checked out does no harm that a keeper
+// hasn't approved.
+spec fn State.has_approvals(self, before: State, is_keeper: Bool, today: Day) -> Bool {
+  every number: Int {
+    if @bookings.row(number) is some(patch)
+        and is_going_ahead(before.bookings.row(number), patch, is_keeper) {
+      @is_agreed(patch, today)
+    }
+  }
+}
+
+spec fn is_going_ahead(was: Booking?, now: Booking, is_keeper: Bool) -> Bool {
+  match now.stage {
+    :confirmed => was != now and not (is_keeper and is_put_off(was, now))
+    :on_loan => was?.stage != now.stage
+    else => false
+  }
+}
+
+pub spec fn State.is_agreed(self, patch: Booking, today: Day) -> Bool {
+  opaque
+  not patch.is_permanent
+    or (@spoils_only_as_agreed(patch, today) and @leaves_a_device(patch, today))
+}
+
+spec fn State.spoils_only_as_agreed(self, patch: Booking, today: Day) -> Bool {
+  every number: Int {
+    if number != patch.number
+        and @bookings.row(number) is some(later)
+        and later.tag == patch.tag
+        and is_awaited(later, today)
+        and later.span.first > patch.span.first
+        and later.needs != patch.patch.installs {
+      patch.approved.has(:spoils(number)) or any key: Int {
+        @other_patch(key, patch.tag, patch, today) is some(between)
+          and patch.span.first < between.span.first < later.span.first
+      }
+    }
+  }
+}
+
+spec fn State.leaves_a_device(self, patch: Booking, today: Day) -> Bool {
+  own = @devices.row(patch.tag) else return false
+  not access.is_in_service(self, own.model_id, patch.needs)
+    or patch.approved.has(:uses_last(patch.needs))
+    or any tag: Text {
+      tag != patch.tag
+        and @devices.row(tag) is some(spare)
+        and spare.model_id == own.model_id
+        and spare.condition is :working
+        and @will_be_on_version(spare, patch, today)
+        and @will_stay_on_version(spare, patch, today)
+    }
+}
+
+// As the patch starts, the spare will be on the version that it replaces.
+spec fn State.will_be_on_version(self, spare: Device, patch: Booking, today: Day) -> Bool {
+  start = start_of(patch, today)
+  (spare.version == patch.needs and @is_unpatched(spare.tag, patch, today, Int.min_value(), start))
+    or any key: Int {
+      @other_patch(key, spare.tag, patch, today) is some(last)
+        and last.span.first < start
+        and last.patch.installs == patch.needs
+        and @is_unpatched(spare.tag, patch, today, last.span.first + 1, start)
+    }
+}
+
+// The spare's next permanent patch, if it has one, comes later and is approved as using the last.
+spec fn State.will_stay_on_version(self, spare: Device, patch: Booking, today: Day) -> Bool {
+  start = start_of(patch, today)
+  every key: Int {
+    if @other_patch(key, spare.tag, patch, today) is some(next)
+        and next.span.first >= start
+        and @is_unpatched(spare.tag, patch, today, start, next.span.first) {
+      next.span.first > start and next.approved.has(:uses_last(patch.needs))
+    }
+  }
+}
+
+// No other permanent patch starts on the device from one day until just before another.
+spec fn State.is_unpatched(
+  self,
+  tag: Str,
+  patch: Booking,
+  today: Day,
+  from: Day,
+  until: Day,
+) -> Bool {
+  every key: Int {
+    if @other_patch(key, tag, patch, today) is some(other) {
+      not (from <= other.span.first < until)
+    }
+  }
+}
+
+// The booking with this number, if it's another permanent patch that's going ahead on the device.
+spec fn State.other_patch(self, number: Int, tag: Str, patch: Booking, today: Day) -> Booking? {
+  other = try @bookings.row(number)
+  if number != patch.number and other.tag == tag and is_lasting(other, today) {
+    other
+  } else {
+    none
+  }
+}
+
+// Saving a booking doesn't change whether it's agreed, and nor does checking it out.
+proof fn only_the_other_rows_matter(
+  before: State,
+  after: State,
+  was: Booking,
+  now: Booking,
+  today: Day,
+) {
+  about before.is_agreed(was, today), after.is_agreed(now, today)
+
+  require identical(after.devices, before.devices) and identical(after.offices, before.offices)
+  require every key: Int {
+    key == was.number or after.bookings.row(key) == before.bookings.row(key)
+  }
+
+  require now == Booking { ..was, revision: now.revision, stage: now.stage }
+  require before.is_agreed(was, today)
+
+  claim after.is_agreed(now, today)
+
+  prove every key: Int {
+    every tag: Text {
+      after.other_patch(key, tag, now, today) == before.other_patch(key, tag, was, today)
+    }
+  }
+}
+
+proof fn the_fleet_shows_all_harm(db: State, fleet: Fleet, patch: Booking, today: Day) {
+  spec model_id = fleet.own.device.model_id
+
+  require db.is_never_double_booked() and db.is_well_filed()
+  require db.devices.row(patch.tag) == fleet.own.device and db.is_schedule(fleet.own, today)
+  require every other in fleet.others {
+    other.device.tag != patch.tag
+      and other.device.model_id == model_id
+      and db.is_schedule(other, today)
+  }
+
+  require fleet.in_service.has(patch.needs) == access.is_in_service(db, model_id, patch.needs)
+  require fleet.is_agreed(patch)
+
+  claim db.is_agreed(patch, today)
+
+  if not patch.is_permanent { return }
+  prove every later in fleet.own.bookings {
+    if fleet.is_reason(:spoils(later.number), patch) { patch.approved.has(:spoils(later.number)) }
+  }
+
+  prove db.spoils_only_as_agreed(patch, today)
+  prove if fleet.is_reason(:uses_last(patch.needs), patch) {
+    patch.approved.has(:uses_last(patch.needs))
+  }
+
+  if fleet.others.first_where(it => approval.is_match(it.without(patch.number), patch))
+      is some(other) {
+    a_match_is_a_spare(db, other, patch, today)
+  }
+}
+
+proof fn a_match_is_a_spare(db: State, other: Schedule, patch: Booking, today: Day) {
+  require db.is_never_double_booked() and db.is_well_filed() and db.is_schedule(other, today)
+  require approval.is_match(other.without(patch.number), patch)
+
+  claim db.will_be_on_version(other.device, patch, today)
+  claim db.will_stay_on_version(other.device, patch, today)
+
+  (rest, start, tag) = (other.without(patch.number), start_of(patch, today), other.device.tag)
+  prove is_orderly(rest.bookings)
+  prove every key: Int {
+    if db.other_patch(key, tag, patch, today) is some(it) { rest.bookings.has(it) }
+  }
+
+  prove every it in rest.bookings {
+    if is_lasting(it, today) { db.other_patch(it.number, tag, patch, today) == it }
+  }
+
+  prove every next in rest.bookings {
+    if is_lasting(next, today)
+        and next.span.first >= start
+        and db.is_unpatched(tag, patch, today, start, next.span.first) {
+      rest.version_for(next) == patch.needs
+    }
+  } by {
+    same_patches_give_same_version(rest, start, rest.without(next.number), next.span.first)
+  }
+}
