@@ -1,8 +1,12 @@
+import calls { Edit }
 import server/scenarios
 import ../share/days { date_of, march }
 import ./account { joined }
+import ./catalog
+import ./equipment { ModelDetails }
+import ./inventory
 import ./main { play }
-import ./test_lab { book, for_good, open_lab, pass_days, trial }
+import ./test_lab { book, for_good, latitude, open_lab, pass_days, trial }
 import ./bookings
 
 with scenarios
@@ -62,5 +66,21 @@ test "someone with an overdue loan can't book until they extend it, into free da
       and e.message.contains("already passed")
     ann.send(Server.bookings.set_return(seen, date_of(march(3))))
     _ = book(ann, trial("L2", 3, 3))
+  })
+}
+
+test "an overdue loan keeps the days that it held, even if restoring now takes fewer" {
+  play(() => {
+    (lab, ann, bo) = (open_lab(), joined("ann"), joined("bo"))
+    slow = ModelDetails { ..latitude, restore_days: 5 }
+    _ = lab.keeper.send(Server.inventory.update_model(lab.model_id, Edit.of(latitude, slow)))
+    lab.check_out(book(ann, trial("L1", 1, 1)))
+    _ = lab.keeper.send(Server.inventory.update_model(lab.model_id, Edit.of(slow, latitude)))
+    pass_days(1)
+    found = bo.send(Server.catalog.search("", "", none, 1))
+    expect found.listings[0].free_from == march(9)
+    expect bo.send(Server.bookings.quote(trial("L1", 8, 8), none)) fails e
+      and e.message == "L1 is overdue, and can't be ready before Tue, Mar 9."
+    _ = book(bo, trial("L1", 9, 9))
   })
 }

@@ -54,13 +54,12 @@ pub fn Schedule.without(self, number: Int) -> Schedule {
   Schedule { ..self, bookings: @bookings.filter(it => it.number != number) }
 }
 
-// The days that a booking takes up. An overdue device is treated as coming back today.
+// The days that a booking takes up. An overdue device is treated as coming back today, and keeps
+// any later days that it held when its model took longer to restore.
 pub fn Schedule.span_of(self, booking: Booking) -> Span {
-  if booking.is_overdue(@today) {
-    Span(booking.span.first, @today, @restore_days)
-  } else {
-    booking.span
-  }
+  if not booking.is_overdue(@today) { return booking.span }
+  late = Span(booking.span.first, @today, @restore_days)
+  Span { ..late, restored: max(late.restored, booking.span.restored) }
 }
 
 // The earliest booking that takes up any of these days.
