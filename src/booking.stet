@@ -8,6 +8,8 @@ pub data Span { first: Day, last: Day, restored: Day } where first <= last and l
 
 pub fn Span.new(first: Day, last: Day, restore_days: RestoreDays) -> Span {
   require first <= last
+  claim result.first == first and result.last == last
+  claim result.restored == add_working_days(last, restore_days)
 
   Span { first, last, restored: add_working_days(last, restore_days) }
 }

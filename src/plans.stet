@@ -33,6 +33,13 @@ pub fn Plan.booking(self, fleet: Fleet, number: Int, tester_id: Str) -> Booking 
   }
 
   claim if succeeds { (result.stage is :confirmed) == fleet.is_agreed(result) }
+  claim succeeds == @can_be_booked(fleet.own.without(number))
+  claim if succeeds {
+    result.span == Span(@first_day.day_number(), @last_day.day_number(), fleet.own.restore_days)
+      and result.needs == fleet.own.without(number).version_on(result.span.first)
+      and result.is_permanent == @is_permanent
+      and result.patch == Patch { ..@patch, installs: tidy_version(@patch.installs) }
+  }
 
   others = fleet.own.without(number)
   (first, last) = (@first_day.day_number(), @last_day.day_number())
@@ -63,6 +70,16 @@ pub fn Plan.booking(self, fleet: Fleet, number: Int, tester_id: Str) -> Booking 
   waiting
 }
 
+// The limits are written out, so that changing a constant doesn't change the claim too.
+spec fn Plan.can_be_booked(self, schedule: Schedule) -> Bool {
+  (first, last) = (@first_day.day_number(), @last_day.day_number())
+  schedule.device.condition is :working
+    and schedule.today <= first <= schedule.today + 365
+    and first <= last < first + 28
+    and schedule.is_free(Span(first, last, schedule.restore_days))
+    and schedule.version_on(first) != tidy_version(@patch.installs)
+}
+
 pub fn check_working(schedule: Schedule) {
   if schedule.device.condition is not :working {
     fail calls.invalid("{schedule.device.tag} is out of service, so it can't be lent.")
@@ -81,6 +98,12 @@ fn check_start(first: Day, today: Day) {
 
 // The days that such a loan would hold, if they're free.
 pub fn free_span(schedule: Schedule, first: Day, last: Day) -> Span {
+  claim succeeds
+    == (first <= last < first + 28
+      and last >= schedule.today
+      and schedule.is_free(Span(first, last, schedule.restore_days)))
+  claim if succeeds { result == Span(first, last, schedule.restore_days) }
+
   if last < first {
     fail calls.invalid("The return date can't be before the first day.", field: "last_day")
   }

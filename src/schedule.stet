@@ -1,8 +1,8 @@
 // What's going to happen to one device: which days are taken, and which version it will be on.
-import ../share/days { Day }
+import ../share/days { Day, add_working_days }
 import ./booking { Booking, Span }
 import ./equipment { Device, RestoreDays, Version }
-import ./terms { is_lasting, is_orderly, start_of }
+import ./terms { is_lasting, is_late, is_orderly, start_of }
 
 // `bookings` has those of the device's bookings that hold days, in any order.
 pub data Schedule { device: Device, restore_days: RestoreDays, bookings: List<Booking>, today: Day }
@@ -64,8 +64,21 @@ pub fn Schedule.span_of(self, booking: Booking) -> Span {
 
 // The earliest booking that takes up any of these days.
 pub fn Schedule.in_the_way(self, wanted: Span) -> Booking? {
+  claim (result is none) == @is_free(wanted)
+
   clashing = @bookings.filter(it => @span_of(it).overlaps(wanted))
   copy clashing.min_by(it => it.span.first)
+}
+
+// No loan or restore period has any of these days, and no overdue device would need them if it came
+// back today.
+pub spec fn Schedule.is_free(self, wanted: Span) -> Bool {
+  every other in @bookings {
+    wanted.restored < other.span.first
+      or (other.span.restored < wanted.first
+        and not (is_late(other, @today)
+          and wanted.first <= add_working_days(@today, @restore_days)))
+  }
 }
 
 pub fn Schedule.loan(self) -> Booking? { copy @bookings.first_where(it => it.stage is :on_loan) }
@@ -80,15 +93,32 @@ pub fn Schedule.first_opening(
   version: Str? = none,
 ) -> Span? {
   require length >= 1
+  claim if result is some(span) {
+    earliest <= span.first <= latest
+      and span == Span(span.first, span.first + length - 1, @restore_days)
+      and @is_opening(span.first, length, version)
+  }
+
+  claim every day in earliest..=latest {
+    if result is not some(span) or day < span.first { not @is_opening(day, length, version) }
+  }
 
   if @device.condition is not :working { return none }
   for first in earliest..=latest {
+    invariant every day in earliest..first { not @is_opening(day, length, version) }
+
     span = Span(first, first + length - 1, @restore_days)
     is_suitable = version is not some(wanted) or @version_on(first) == wanted
     if is_suitable and @in_the_way(span) is none { return span }
   }
 
   none
+}
+
+spec fn Schedule.is_opening(self, first: Day, length: Size, version: Str?) -> Bool {
+  @device.condition is :working
+    and (version is not some(wanted) or @version_on(first) == wanted)
+    and @is_free(Span(first, first + length - 1, @restore_days))
 }
 
 // Every version that these devices are on, or are going to be.

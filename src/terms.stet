@@ -8,6 +8,11 @@ pub spec fn is_awaited(booking: Booking, today: Day) -> Bool {
   booking.stage is :waiting | :confirmed and booking.span.last >= today
 }
 
+// Its device should have been back before today.
+pub spec fn is_late(booking: Booking, today: Day) -> Bool {
+  booking.stage is :on_loan and booking.span.last < today
+}
+
 // It's a permanent patch that's going ahead. One that's waiting for approval isn't, and nor is one
 // that was never collected.
 pub spec fn is_lasting(booking: Booking, today: Day) -> Bool {

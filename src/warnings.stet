@@ -15,6 +15,25 @@ pub fn warning_on(schedule: Schedule, booking: Booking) -> Warning? {
     schedule.device.condition is :working and schedule.version_for(booking) == booking.needs
   }
 
+  // Nor is anyone left to find that it's still out with someone who is late.
+  claim if is_awaited(booking, schedule.today)
+      and result is none
+      and schedule.loan() is some(loan) {
+    Schedule { ..schedule, bookings: [loan] }.is_free(booking.span)
+  }
+
+  // And nobody is warned for nothing.
+  claim match result {
+    none => booking.stage is not :displaced
+    some(:displaced) => booking.stage is :displaced
+    some(:out_of_service) => schedule.device.condition is not :working
+    some(:not_back(due)) => any loan in schedule.bookings {
+      loan.stage is :on_loan and loan.span.last == due
+    }
+    some(:wrong_version(expected)) =>
+      expected == schedule.version_for(booking) and expected != booking.needs
+  }
+
   if booking.stage is :displaced { return :displaced }
   if not booking.is_upcoming(schedule.today) { return none }
   if schedule.device.condition is not :working { return :out_of_service }
