@@ -6,6 +6,7 @@ import ./catalog
 import ./equipment { ModelDetails }
 import ./inventory
 import ./main { play }
+import ./people { invited }
 import ./test_lab { book, for_good, latitude, open_lab, pass_days, trial }
 import ./bookings
 
@@ -66,6 +67,22 @@ test "someone with an overdue loan can't book until they extend it, into free da
       and e.message.contains("already passed")
     ann.send(Server.bookings.set_return(seen, date_of(march(3))))
     _ = book(ann, trial("L2", 3, 3))
+  })
+}
+
+test "someone with an overdue loan can't move another booking, though a keeper can for them" {
+  play(() => {
+    lab = open_lab()
+    borrower = each(joined("ann"), invited("lee", :keeper).0)
+    (loan, other) = (book(borrower, trial("L1", 1, 1)), book(borrower, trial("L2", 8, 8)))
+    lab.check_out(loan)
+    borrower.send(Server.bookings.change(lab.seen(other), trial("L2", 9, 9), "V1"))
+    pass_days(1)
+    moving = Server.bookings.change(lab.seen(other), trial("L2", 10, 10), "V1")
+    expect borrower.send(moving) fails e
+      and e.message == "Your loan of L1 is overdue. Return it or extend it first."
+    lab.keeper.send(moving)
+    borrower.send(Server.bookings.cancel(lab.seen(other)))
   })
 }
 

@@ -64,6 +64,27 @@ pub State is saved_state.Stored {
     )
     proved require kept_desk
 
+    // Otherwise a patch could be made permanent after the check for its approval.
+    loans_are_fixed = bookings.all_changes(before.bookings, (_, was, now) => {
+      was is not some(loan)
+        or loan.stage is not :on_loan
+        or (now is some(booking) and is_same_loan(loan, booking))
+    })
+
+    kept_loans =
+      tx.keeps_rule("a loan can only be given a new return date, or ended", loans_are_fixed)
+    proved require kept_loans
+
+    takes_no_days = bookings.all_changes(
+      before.bookings,
+      (_, _, now) => now?.stage is not some(:waiting | :confirmed),
+    )
+    kept_waiting = tx.keeps_rule(
+      "a tester with an overdue loan can't make or move a booking",
+      is_keeper or takes_no_days or not before.has_overdue_loan(tx.user_id, today),
+    )
+    proved require kept_waiting
+
     // A late return may put off a confirmed patch that has a new concern, which check-out then
     // meets.
     is_approved = bookings.all_changes(before.bookings, (_, was, now) => {
@@ -135,6 +156,17 @@ fn is_up_to_tester(was: Booking?, now: Booking) -> Bool {
   }
 
   now.stage is :canceled or (now.stage is :waiting | :confirmed and now.approved.is_empty())
+}
+
+fn is_same_loan(was: Booking, now: Booking) -> Bool {
+  now.stage is :on_loan | :returned
+    and now.span.first == was.span.first
+    and now == Booking { ..was, stage: now.stage, span: now.span, revision: now.revision }
+}
+
+fn State.has_overdue_loan(self, tester_id: Str, today: Day) -> Bool {
+  own = @bookings.all_with_key(it => it.tester, tester_id).values()
+  own.any(it => it.stage is :on_loan and it.span.last < today)
 }
 
 // Whether it starts later, and nothing else about it has changed.

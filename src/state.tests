@@ -4,21 +4,27 @@ import ../share/days { date_of, march }
 import ./booking { booking_for, permanent }
 import ./test_lab { latitude }
 
-// Returns whether the rules let `user_id` make this edit, with an entry in the history of each
-// device in `noted`. Ann has booking 1, of L1 for March 8 and 9, and has canceled booking 2.
+// Ann has booking 1, of L1 for March 8 and 9, and has canceled booking 2.
+fn small_lab() -> State {
+  var db = State {}
+  db.models.insert("m", Model { id: "m", details: latitude })
+  db.devices.insert("L1", Device { tag: "L1", model_id: "m", added_on: 0, version: "V1" })
+  db.devices.insert("L2", Device { tag: "L2", model_id: "m", added_on: 0, version: "V0" })
+  db.bookings.insert(1, booking_for(1, 8, 9))
+  db.bookings.insert(2, Booking { ..booking_for(2, 15, 16), stage: :canceled })
+  db.add_event(Event { day: 0, user_id: "ann", tag: "L1", booking: 2, text: "Canceled" })
+  db
+}
+
+// Returns whether the rules let `user_id` make this edit on March 1, with an entry in the history
+// of each device in `noted`.
 fn is_allowed(
   user_id: Str,
   role: Int = 0,
-  noted: [Str] = ["L1", "L9"],
+  before: State = small_lab(),
+  noted: [Str] = ["L1", "L2", "L9"],
   make_edit: fn(edit State),
 ) -> Bool {
-  var before = State {}
-  before.models.insert("m", Model { id: "m", details: latitude })
-  before.devices.insert("L1", Device { tag: "L1", model_id: "m", added_on: 0, version: "V1" })
-  before.devices.insert("L2", Device { tag: "L2", model_id: "m", added_on: 0, version: "V0" })
-  before.bookings.insert(1, booking_for(1, 8, 9))
-  before.bookings.insert(2, Booking { ..booking_for(2, 15, 16), stage: :canceled })
-  before.add_event(Event { day: 0, user_id: "ann", tag: "L1", booking: 2, text: "Canceled" })
   now = date_of(march(1)).start_of_day()
   var after = copy before, tx = saved_state.fake_tx(user_id, now, role)
   make_edit(edit after)
@@ -122,6 +128,41 @@ test "even a keeper can't make a confirmed booking harmful without approving it"
     db.set_office_counts("m", [OfficeCount { id: 0, version: "V1", machines: 1 }])
     db.bookings.put(1, permanent(booking_for(1, each(8, 9), 9)))
   })
+}
+
+// Here booking 4 is a loan of L2 to Ann, which is due back on this day of March.
+fn may_save_during_loan(user_id: Str, role: Role, due: Int, booking: Booking) -> Bool {
+  var before = small_lab()
+  before.bookings.insert(4, loan_until(due))
+  is_allowed(user_id, role.rank(), before: before, db => db.bookings.put(booking.number, booking))
+}
+
+fn loan_until(due: Int) -> Booking {
+  Booking { ..booking_for(4, -3, due), tag: "L2", needs: "V0", stage: :on_loan }
+}
+
+test "a loan can only be given a new return date, or ended" {
+  expect may_save_during_loan("kim", :keeper, 1, each(loan_until(2), Booking {
+    ..loan_until(1),
+    stage: :returned,
+  }))
+
+  changed = each(
+    permanent(loan_until(1)),
+    Booking { ..loan_until(1), tag: "L1" },
+    Booking { ..loan_until(1), tester_id: "bo" },
+    Booking { ..loan_until(1), stage: :canceled },
+    Booking { ..loan_until(1), span: booking_for(4, -2, 1).span },
+  )
+  expect not may_save_during_loan("kim", :keeper, 1, changed)
+}
+
+test "a tester with an overdue loan can't make or move a booking" {
+  wanted = booking_for(each(1, 3), 20, 21)
+  expect may_save_during_loan("ann", :tester, 1, wanted)
+  expect not may_save_during_loan("ann", :tester, 0, wanted)
+  expect may_save_during_loan("ann", :tester, 0, Booking { ..wanted, stage: :canceled })
+  expect may_save_during_loan("kim", :keeper, 0, wanted)
 }
 
 test "a device goes to one person at a time, on the version they booked" {
