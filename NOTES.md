@@ -58,6 +58,6 @@ Overdue loans:
 - When it comes back, a booking in the way of its restore period starts later. If none of its days are left, it loses its place, and its borrower is offered substitutes.
 
 Substitutes and messages:
-- A substitute is a working device of the same model that's expected on the version that was booked. It's offered for the same days, or else for the first free run of as many days in the four weeks after.
+- A substitute is a working device of the same model that's expected on the version that was booked. It's offered for the same days, or else for the first free run of as many days in the four weeks after. The four soonest are offered, soonest first. A device that's overdue is left out.
 - A borrower gets a message, on the site and by email, when a new warning arises, their loan becomes overdue, or someone else does anything to their booking. The site shows their latest 50, and the latest 30 entries of a history.
 - The sample lab can only be loaded while the inventory is empty. Its testers have no accounts.

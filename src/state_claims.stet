@@ -246,3 +246,15 @@ proof fn a_match_is_a_spare(db: State, other: Schedule, patch: Booking, today: D
     same_patches_give_same_version(rest, start, rest.without(next.number), next.span.first)
   }
 }
+
+// Any two readings of one device's schedule expect the same versions.
+pub proof fn schedules_agree(db: State, a: Schedule, b: Schedule, without: Int, day: Day) {
+  require db.is_in_use() and a.device == b.device
+  require db.is_schedule(a, a.today) and db.is_schedule(b, a.today)
+
+  claim a.without(without).version_on(day) == b.without(without).version_on(day)
+
+  prove is_orderly(a.without(without).bookings)
+
+  same_patches_give_same_version(a.without(without), day, b.without(without), day)
+}

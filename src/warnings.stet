@@ -5,7 +5,7 @@ import ./booking { Booking, Span }
 import ./plans { Plan }
 import ./schedule { Schedule }
 import ./state { State }
-import ./terms { is_awaited }
+import ./terms { is_awaited, start_of }
 
 pub type Warning = displaced | out_of_service | not_back(due: Day) | wrong_version(expected: Text)
 
@@ -69,22 +69,52 @@ const max_substitutes = 4
 
 // The devices of the same model that will be on the version that was booked, soonest first.
 pub fn substitutes(db: State, booking: Booking, today: Day) -> List<Offer> {
+  claim if db.is_in_use() {
+    every it in result { is_substitute(db, it, booking, today) }
+  }
+
+  claim every i in 1..result.size {
+    result[i - 1].plan.first_day.day_number() <= result[i].plan.first_day.day_number()
+  }
+
   earliest = max(booking.span.first, today)
   length = booking.span.last - booking.span.first + 1
   var offers = List<Offer>()
   for schedule in db.schedules(db.device_of(booking).model_id, today) {
+    invariant if db.is_in_use() {
+      every it in offers { is_substitute(db, it, booking, today) }
+    }
+
     // Nobody knows when an overdue device will be back.
     if schedule.loan() is some(loan) and loan.is_overdue(today) { continue }
     free = schedule.without(booking.number)
     span =
       free.first_opening(earliest, earliest + max_days_later, length, booking.needs) else continue
     plan = Plan.like(booking, schedule.device.tag, span)
-    if offer(db, booking, plan, today) is some(found) { offers.push(found) }
+    found = offer(db, booking, plan, today) else continue
+    prove if db.is_in_use() { found.needs == booking.needs } by {
+      state.schedules_agree(db, schedule, db.fleet(plan.tag, today).own, booking.number, span.first)
+    }
+
+    offers.push(found)
   }
 
   offers.sort_by(it => it.plan.first_day.day_number())
   offers.truncate(min(offers.size, max_substitutes))
   offers
+}
+
+// It's the same patch for as many days, starting within four weeks, on a working device of the same
+// model that's expected on the version that was booked.
+spec fn is_substitute(db: State, offer: Offer, booking: Booking, today: Day) -> Bool {
+  (first, last) = (offer.plan.first_day.day_number(), offer.plan.last_day.day_number())
+  db.devices.row(offer.plan.tag) is some(device)
+    and device.model_id == db.devices.row(booking.tag)?.model_id
+    and device.condition is :working
+    and offer.needs == booking.needs
+    and (offer.plan.patch, offer.plan.is_permanent) == (booking.patch, booking.is_permanent)
+    and last - first == booking.span.last - booking.span.first
+    and start_of(booking, today) <= first <= start_of(booking, today) + 28
 }
 
 // The same device and days, on the version that it's now expected to have.
@@ -96,6 +126,13 @@ pub fn as_it_is(db: State, booking: Booking, today: Day) -> Offer? {
 
 // A plan is only offered if it would be accepted.
 fn offer(db: State, booking: Booking, plan: Plan, today: Day) -> Offer? {
+  claim if result is some(found) {
+    found.plan == plan
+      and found.needs == db.fleet(plan.tag, today).own
+        .without(booking.number)
+        .version_on(plan.first_day.day_number())
+  }
+
   planned = plan.booking(db.fleet(plan.tag, today), booking.number, booking.tester_id) catch _ {
     return none
   }

@@ -1,10 +1,11 @@
 import test_tabs { css }
 import server/scenarios { wait }
 import ./account { joined }
-import ./equipment { Patch }
+import ./equipment { ModelDetails, Patch }
+import ./inventory
 import ./main { play }
 import ./records
-import ./test_lab { book, for_good, open_lab, pass_days, trial }
+import ./test_lab { book, for_good, latitude, open_lab, pass_days, trial }
 import ./bookings
 
 with scenarios
@@ -41,6 +42,53 @@ test "an overdue loan warns just the borrowers whose days it has reached" {
       == "L1 was due back on Mon, Mar 1, and may not be ready in time."
     expect lab.record(next).substitutes.map(it => it.plan) == [trial("L2", 4, 4)]
     expect lab.record(far).summary.warning is none
+  })
+}
+
+test "a substitute may start up to four weeks later, and no more" {
+  play(() => {
+    (lab, ann, bo) = (open_lab(), joined("ann"), joined("bo"))
+    warned = book(ann, trial("L1", 3, 4))
+    lab.record_state("L1", "V1.5")
+
+    // L2 is then restored through March 30 or 31.
+    (last, offered) = each((26, [trial("L2", 31, 32)].list()), (29, List<Plan>()))
+    _ = book(bo, trial("L2", 2, last))
+    expect lab.record(warned).substitutes.map(it => it.plan) == offered
+  })
+}
+
+test "the four soonest substitutes are offered, soonest first" {
+  play(() => {
+    (lab, ann, bo) = (open_lab(), joined("ann"), joined("bo"))
+    for tag in ["L4", "L5", "L6", "L7"] {
+      lab.keeper.send(Server.inventory.add_device(lab.model_id, tag, "V1"))
+    }
+
+    warned = book(ann, trial("L1", 1, 1))
+    for (tag, last) in [("L2", 22), ("L4", 8), ("L5", 15), ("L7", 1)] {
+      _ = book(bo, trial(tag, 1, last))
+    }
+
+    lab.record_state("L1", "V1.5")
+    expect lab.record(warned).substitutes.map(it => it.plan)
+      == [trial("L6", 1, 1), trial("L7", 4, 4), trial("L4", 11, 11), trial("L5", 18, 18)]
+  })
+}
+
+test "a device that's overdue, broken or of another model is no substitute" {
+  play(() => {
+    (lab, ann) = (open_lab(), joined("ann"))
+    other_model =
+      lab.keeper.send(Server.inventory.add_model(ModelDetails { ..latitude, name: "XPS" }))
+    lab.keeper.send(Server.inventory.add_device(other_model, "X1", "V1"))
+    lab.record_state("L3", "V1", :in_repair)
+    warned = book(ann, trial("L1", 15, 15))
+    lab.record_state("L1", "V1.5")
+    lab.check_out(book(joined("bo"), trial("L2", 1, 1)))
+    expect lab.record(warned).substitutes.map(it => it.plan) == [trial("L2", 15, 15)]
+    pass_days(1)
+    expect lab.record(warned).substitutes.is_empty()
   })
 }
 
