@@ -1,12 +1,14 @@
+import calls { Edit }
 import test_tabs { css }
 import server/scenarios { checkpoint, kill, start, wait }
 import ./account { joined }
 import ./bookings
 import ./devices
-import ./equipment { Patch }
+import ./equipment { ModelDetails, Patch }
+import ./inventory
 import ./main { play }
 import ./plans { Plan }
-import ./test_lab { book, for_good, open_lab, pass_days, trial }
+import ./test_lab { book, for_good, latitude, open_lab, pass_days, trial }
 
 with scenarios
 
@@ -56,5 +58,20 @@ test "moving a permanent patch to another device tells whoever was relying on it
     expect bo.send(Server.inbox.list()).map(it => it.text)
       == ["L1 is now expected to be on V1, and not V2. Open the booking to look for a substitute."]
     expect bo.send(Server.devices.one("L1")).history[0].text == "B{patch} moved to L2"
+  })
+}
+
+test "a borrower is told at once if a longer restore time puts an overdue loan in their way" {
+  play(() => {
+    (lab, ann, bo) = (open_lab(), joined("ann"), joined("bo"))
+    _ = book(bo, trial("L1", 5, 5))
+    lab.check_out(book(ann, trial("L1", 1, 1)))
+    pass_days(1)
+    wait(1m)
+    expect bo.send(Server.inbox.list()).is_empty()
+    slower = Edit.of(latitude, ModelDetails { ..latitude, restore_days: 3 })
+    _ = lab.keeper.send(Server.inventory.update_model(lab.model_id, slower))
+    expect bo.send(Server.inbox.list()).count(it => it.text.contains("may not be ready in time"))
+      == 1
   })
 }

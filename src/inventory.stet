@@ -5,6 +5,7 @@ import server/backend { Staff, Tx }
 import ./access
 import ./equipment { Device, Model, ModelDetails, Patch, Tag, Version, tidy_version }
 import ./history
+import ./inbox
 import ./state { State }
 
 pub data ModelPage { details: ModelDetails, patches: List<Patch> }
@@ -23,12 +24,17 @@ export mutation add_model(_: Staff, edit db: State, edit tx: Tx, details: ModelD
 export mutation update_model(
   _: Staff,
   edit db: State,
+  edit tx: Tx,
   id: Text,
   change: Edit<ModelDetails>,
 ) -> ModelDetails {
   saved = access.model(db, id)
   details = change.over(saved.details)
   save_model(edit db, Model { ..saved, details })
+
+  // The time for restoring decides whose days an overdue loan reaches.
+  for tag in db.devices.all_with_key(it => it.model, id).keys() { inbox.send_warnings(edit db, edit tx, tag) }
+
   details
 }
 
