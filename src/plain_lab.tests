@@ -1,0 +1,287 @@
+// A slow, plain lab with one model, written from NOTES.md for histories.tests to compare the server
+// with. It borrows the server's types, but none of its logic.
+import ../share/days { Day, date_of, march }
+import ./booking { Booking, Concern, Span, Stage }
+import ./equipment { Condition, Patch, RestoreDays, Tag, Version }
+import ./plans { Plan }
+import ./records { Status }
+import ./warnings { Offer, Warning }
+
+pub type Person = ann | bo | kim  // Kim is the keeper.
+
+pub type Step =
+  | book(Person, Plan, needs: Version)
+  | change(Person, Int, Plan, needs: Version)
+  | cancel(Person, Int)
+  | set_return(Person, Int, Day)
+  | approve(Int)
+  | decline(Int)
+  | check_out(Int)
+  | check_in(Int, Version, Condition)
+  | record(Tag, Version, Condition)
+  | count_machines(List<Text>)
+  | set_restore_days(RestoreDays)
+  | next_day
+  | restart
+
+pub data PlainDevice { tag: Tag, version: Version, is_working: Bool = true }
+
+// It starts as `open_lab` does.
+pub data PlainLab {
+  today: Day = march(1),
+  restore_days: RestoreDays = 2,
+  in_service: List<Text> = [],
+  devices: List<PlainDevice> = [
+    PlainDevice { tag: "L1", version: "V1" },
+    PlainDevice { tag: "L2", version: "V1" },
+    PlainDevice { tag: "L3", version: "V2" },
+  ],
+  bookings: List<Booking> = [],  // by number, from 1001
+}
+
+// Returns whether the step is allowed. One that isn't changes nothing.
+pub fn PlainLab.take_step(edit self, step: Step) -> Bool {
+  match step {
+    :book(who, plan, needs) => {
+      booking = @planned(plan, 1001 + @bookings.size, who.name) else return false
+      if booking.needs != needs or @owes_a_device(who) { return false }
+      @bookings.push(booking)
+    }
+    :change(who, number, plan, needs) => {
+      was = @booking(number)
+      booking = @planned(plan, number, was.tester_id) else return false
+      if not may_rebook(who, was) or booking.needs != needs { return false }
+      if was.tester_id == who.name and @owes_a_device(who) { return false }
+      @save(booking)
+    }
+    :cancel(who, number) => {
+      if not may_rebook(who, @booking(number)) { return false }
+      @save(Booking { ..@booking(number), stage: :canceled })
+    }
+    :set_return(who, number, last) => {
+      loan = @booking(number)
+      if loan.stage is not :on_loan or not may_touch(who, loan) { return false }
+      @save(Booking { ..loan, span: @free_span(loan.tag, loan.span.first, last, number) else return false })
+    }
+    :approve(number) => {
+      booking = @booking(number)
+      shown = @request(booking) else return false
+      @save(Booking { ..booking, stage: :confirmed, approved: booking.approved + shown })
+    }
+    :decline(number) => {
+      if @request(@booking(number)) is none { return false }
+      @save(Booking { ..@booking(number), stage: :declined })
+    }
+    :check_out(number) => return @check_out(@booking(number))
+    :check_in(number, version, condition) => {
+      loan = @booking(number)
+      if loan.stage is not :on_loan { return false }
+      @check_in(loan)
+      @record(loan.tag, version, condition)
+    }
+    :record(tag, version, condition) => {
+      if @loan_of(tag) is not none { return false }
+      @record(tag, version, condition)
+    }
+    :count_machines(versions) => @in_service = versions
+    :set_restore_days(count) => @restore_days = count
+    :next_day => @today += 1
+    :restart => {}
+  }
+
+  true
+}
+
+fn may_touch(who: Person, booking: Booking) -> Bool { who is :kim or booking.tester_id == who.name }
+
+fn may_rebook(who: Person, booking: Booking) -> Bool {
+  may_touch(who, booking) and booking.stage is :waiting | :confirmed | :displaced
+}
+
+fn PlainLab.check_out(edit self, booking: Booking) -> Bool {
+  device = @device(booking.tag)
+  if @status(booking) is not :due_out or @loan_of(booking.tag) is not none { return false }
+  if not device.is_working or device.version != booking.needs { return false }
+  @save(Booking { ..booking, stage: :on_loan, span: Span { ..booking.span, first: @today } })
+  true
+}
+
+fn PlainLab.check_in(edit self, loan: Booking) {
+  span = Span { first: loan.span.first, last: @today, restored: @restored_after(@today) }
+  @save(Booking { ..loan, stage: :returned, span })
+  for booking in @queue(loan.tag, loan.number) {
+    if not (span.first <= booking.span.first <= span.restored) { continue }
+    if booking.span.last <= span.restored {
+      @save(Booking { ..booking, stage: :displaced })
+    } else {
+      @save(Booking { ..booking, span: Span { ..booking.span, first: span.restored + 1 } })
+    }
+  }
+}
+
+fn PlainLab.record(edit self, tag: Tag, version: Version, condition: Condition) {
+  for edit device in @devices {
+    if device.tag == tag { device = PlainDevice { tag, version, is_working: condition is :working } }
+  }
+}
+
+fn PlainLab.save(edit self, booking: Booking) { @bookings[booking.number - 1001] = booking }
+
+pub fn PlainLab.booking(self, number: Int) -> Booking { @bookings[number - 1001] }
+
+fn PlainLab.device(self, tag: Str) -> PlainDevice {
+  @devices.first_where(it => it.tag == tag) else panic("it's one of the three")
+}
+
+// The bookings that hold a device's days, earliest first, apart from the one numbered `ignoring`.
+fn PlainLab.queue(self, tag: Str, ignoring: Int) -> List<Booking> {
+  holding = @bookings.filter(it => it.stage is :waiting | :confirmed | :on_loan | :returned)
+  holding.filter(it => it.tag == tag and it.number != ignoring).sorted_by(it => it.span.first)
+}
+
+fn PlainLab.loan_of(self, tag: Str) -> Booking? {
+  copy @bookings.first_where(it => it.tag == tag and it.stage is :on_loan)
+}
+
+fn PlainLab.is_late(self, booking: Booking) -> Bool {
+  booking.stage is :on_loan and @today > booking.span.last
+}
+
+fn PlainLab.is_awaited(self, booking: Booking) -> Bool {
+  booking.stage is :waiting | :confirmed and @today <= booking.span.last
+}
+
+fn PlainLab.is_lasting(self, booking: Booking) -> Bool {
+  booking.is_permanent and (booking.stage is :on_loan or (booking.stage is :confirmed and @is_awaited(booking)))
+}
+
+fn PlainLab.owes_a_device(self, who: Person) -> Bool {
+  @bookings.any(it => it.tester_id == who.name and @is_late(it))
+}
+
+fn PlainLab.restored_after(self, last: Day) -> Day {
+  var day = last, left = Int(@restore_days)
+  while left > 0 {
+    day += 1
+    if date_of(day).weekday() <= 5 { left -= 1 }
+  }
+
+  day
+}
+
+fn PlainLab.takes_any_of(self, booking: Booking, span: Span) -> Bool {
+  late_until = if @is_late(booking) { @restored_after(@today) } else { 0 }
+  max(booking.span.first, span.first) <= min(max(booking.span.restored, late_until), span.restored)
+}
+
+fn PlainLab.free_span(self, tag: Str, first: Day, last: Day, ignoring: Int) -> Span? {
+  if last < max(first, @today) or last - first + 1 > 28 { return none }
+  span = Span { first, last, restored: @restored_after(last) }
+  if @queue(tag, ignoring).any(it => @takes_any_of(it, span)) { none } else { span }
+}
+
+pub fn PlainLab.version_on(self, tag: Str, day: Day, ignoring: Int = 0) -> Version {
+  var version = @device(tag).version
+  for booking in @queue(tag, ignoring) {
+    if booking.span.first < day and @is_lasting(booking) { version = booking.patch.installs }
+  }
+
+  version
+}
+
+fn PlainLab.planned(self, plan: Plan, number: Int, tester_id: Str) -> Booking? {
+  Plan { tag, first_day, last_day, patch, is_permanent } = plan
+  span = try @free_span(tag, first_day.day_number(), last_day.day_number(), number)
+  needs = @version_on(tag, span.first, number)
+  if not @device(tag).is_working or span.first < @today or patch.installs == needs { return none }
+  booking = Booking { number, tester_id, tag, span, needs, patch, is_permanent, stage: :confirmed }
+  if @concerns(booking).is_empty() { booking } else { Booking { ..booking, stage: :waiting } }
+}
+
+fn PlainLab.concerns(self, patch: Booking) -> List<Concern> {
+  if not patch.is_permanent { return [] }
+  var spoiled = List<Int>()
+  for later in @queue(patch.tag, patch.number) {
+    if later.span.first < patch.span.first { continue }
+    if @is_awaited(later) and later.needs != patch.patch.installs { spoiled.push(later.number) }
+    if @is_lasting(later) { break }
+  }
+
+  var concerns = spoiled.sorted().map(number => Concern.spoils(number))
+  if @in_service.has(patch.needs) and not @devices.any(it => @can_stand_in(it, patch)) {
+    concerns.push(:uses_last(patch.needs))
+  }
+
+  concerns
+}
+
+fn PlainLab.can_stand_in(self, device: PlainDevice, patch: Booking) -> Bool {
+  start = max(patch.span.first, @today)
+  var version = @version_on(device.tag, start, patch.number)
+  if device.tag == patch.tag or not device.is_working or version != patch.needs { return false }
+  for next in @queue(device.tag, patch.number) {
+    if next.span.first < start or not @is_lasting(next) { continue }
+    is_agreed = next.span.first > start and next.approved.has(:uses_last(version))
+    if version == patch.needs and not is_agreed { return false }
+    version = next.patch.installs
+  }
+
+  true
+}
+
+// What a keeper is asked to approve, if they're asked at all.
+pub fn PlainLab.request(self, booking: Booking) -> List<Concern>? {
+  if not @is_awaited(booking) { return none }
+  unapproved = @concerns(booking).filter(it => not booking.approved.has(it))
+  if booking.stage is :waiting or not unapproved.is_empty() { unapproved } else { none }
+}
+
+pub fn PlainLab.status(self, booking: Booking) -> Status {
+  if @request(booking) is not none { return :waiting }
+  if @is_late(booking) { return :overdue }
+  if booking.stage is :waiting | :confirmed and not @is_awaited(booking) { return :missed }
+  if booking.stage is :confirmed and booking.span.first <= @today { return :due_out }
+  Status.from_name(booking.stage.name) else panic("each stage is also a status")
+}
+
+pub fn PlainLab.warning(self, booking: Booking) -> Warning? {
+  if booking.stage is :displaced { return :displaced }
+  if not @is_awaited(booking) { return none }
+  if not @device(booking.tag).is_working { return :out_of_service }
+  if @loan_of(booking.tag) is some(loan) and @takes_any_of(loan, booking.span) {
+    return :not_back(loan.span.last)
+  }
+
+  version = @version_on(booking.tag, max(booking.span.first, @today), booking.number)
+  if version == booking.needs { none } else { :wrong_version(version) }
+}
+
+pub fn PlainLab.substitutes(self, booking: Booking) -> List<Offer> {
+  var offers = List<Offer>()
+  start = max(booking.span.first, @today)
+  for first in start..=start + 28 {
+    for device in @devices {
+      if offers.any(it => it.plan.tag == device.tag) { continue }
+      if @loan_of(device.tag) is some(loan) and @is_late(loan) { continue }
+      plan = plan_for(booking, device.tag, first, first + booking.span.last - booking.span.first)
+      if @offer(booking, plan) is some(offer) and offer.needs == booking.needs { offers.push(offer) }
+    }
+  }
+
+  offers
+}
+
+pub fn PlainLab.as_it_is(self, booking: Booking) -> Offer? {
+  if @warning(booking) is not some(:wrong_version(_)) { return none }
+  @offer(booking, plan_for(booking, booking.tag, max(booking.span.first, @today), booking.span.last))
+}
+
+fn PlainLab.offer(self, booking: Booking, plan: Plan) -> Offer? {
+  moved = try @planned(plan, booking.number, booking.tester_id)
+  Offer { plan, needs: moved.needs, needs_approval: moved.stage is :waiting }
+}
+
+pub fn plan_for(booking: Booking, tag: Tag, first: Day, last: Day) -> Plan {
+  (first_day, last_day) = (date_of(first), date_of(last))
+  Plan { tag, first_day, last_day, patch: booking.patch, is_permanent: booking.is_permanent }
+}
