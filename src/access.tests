@@ -1,4 +1,4 @@
-import calls { Seen }
+import calls { ExportCall, Seen }
 import server/access_test { Customer }
 import server/scenarios { TestClient, anonymous }
 import server/two_worlds
@@ -6,13 +6,17 @@ import ../share/days { date_of, march }
 import ./account { joined, signed_in }
 import ./booking { Revision }
 import ./bookings
-import ./desk
+import ./catalog
+import ./decisions { Request }
+import ./desk { Reading }
 import ./devices
-import ./equipment { ModelDetails }
+import ./equipment { ModelDetails, Patch }
 import ./inventory
 import ./main { play }
 import ./people { invited }
-import ./test_lab { for_good, latitude, open_lab, trial }
+import ./plans { Plan }
+import ./sample
+import ./test_lab { Lab, book, for_good, latitude, open_lab, trial }
 
 // This fails if a user can see or change what's another's, or use what's only for staff. It finds
 // each export by itself. What the lab is meant to share is listed here.
@@ -33,13 +37,15 @@ test "each route keeps users apart" with scenarios {
 test "only keepers can tell what a tester's email address is" with scenarios {
   set_time_limit(5m)
   two_worlds.run(play, worlds => {
-    (admin, (bo, _)) = (signed_in("admin"), invited("bo"))
+    (lab, admin, bo) = (open_lab(), signed_in("admin"), joined("bo"))
     _ = worlds.secretly_either(
       owner: admin,
-      outsiders: [bo, anonymous()],
+      outsiders: [copy bo, anonymous()],
       () => admin.post_call(Server.people.invite("Ann", "ann@example.com", :tester)),
       () => admin.post_call(Server.people.invite("Ann", "amy@example.com", :tester)),
     )
+
+    pry_during_loans(lab, bo)
   })
 }
 
@@ -55,11 +61,36 @@ test "only keepers can tell how many office machines run a version" with scenari
       () => lab.keeper.post_call(many),
     )
 
-    _ = bo.send(Server.bookings.book(for_good("L1", 1, 2), "V1"))
-    _ = bo.send(Server.bookings.quote(for_good("L2", 8, 9), none))
-    _ = bo.send(Server.bookings.book(for_good("L2", 8, 9), "V1"))
-    _ = bo.send(Server.devices.month("L2", none))
+    pry_during_loans(lab, bo)
   })
+}
+
+// Takes Bo's permanent patches through each stage. On the way, he and a visitor try each call whose
+// arguments have to agree, which two_worlds can't make up.
+fn pry_during_loans(lab: Lab, bo: TestClient) {
+  loan = book(bo, for_good("L1", 1, 2))
+  pry(bo, Server.bookings.quote(for_good("L2", 8, 9), none))
+  last = book(bo, for_good("L2", 8, 9))
+  _ = book(bo, Plan { ..trial("L1", 15, 15), patch: Patch { name: "Next", installs: "V3" } }, "V2")
+  request =
+    Seen.of(lab.record(last).request else Request { booking: lab.seen(last).value, concerns: [] })
+  pry(bo, Server.decisions.approve(request))
+  pry(bo, Server.decisions.decline(request, "No."))
+  pry(bo, Server.desk.check_out(lab.seen(loan)))
+  lab.check_out(loan)
+  pry(bo, Server.bookings.set_return(lab.seen(loan), date_of(march(3))))
+  pry(bo, Server.desk.check_in(lab.seen(loan), Reading { version: "V1", condition: :working }, ""))
+  lab.check_in(loan, "V1")
+  pry(bo, Server.bookings.change(lab.seen(last), for_good("L1", 8, 9), "V1"))
+  pry(bo, Server.devices.month("L1", date_of(march(1)).year_month()))
+  pry(bo, Server.sample.load())
+  for version in ["", "V1", "V2"] {
+    pry(bo, Server.catalog.search(lab.model_id, version, date_of(march(15)), 2))
+  }
+}
+
+fn pry<T: Owned>(tester: TestClient, call: ExportCall<T>) {
+  _ = (anonymous().post_call(call), tester.post_call(call))
 }
 
 // List what a lower role may use after `except`, so that a route that's added later is refused too.
@@ -94,7 +125,8 @@ fn use_the_lab(keeper: TestClient, tester: TestClient, name: Str) {
   model_id = keeper.send(Server.inventory.add_model(ModelDetails { ..latitude, name }))
   keeper.send(Server.inventory.add_device(model_id, tag, "V1"))
   number = tester.send(Server.bookings.book(trial(tag, 8, 9), "V1"))
-  _ = tester.send(Server.bookings.quote(trial(tag, 22, 23), number))
+  own_patch = Plan { ..trial(tag, 22, 23), patch: Patch { name, installs: "V2" } }
+  _ = tester.send(Server.bookings.quote(own_patch, number))
   tester.send(
     Server.bookings.change(Seen.of(Revision { number, revision: 1 }), trial(tag, 9, 9), "V1")
   )

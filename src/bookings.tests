@@ -73,6 +73,8 @@ test "only its tester or a keeper can change a booking, and not from a screen th
     first = Seen.of(Revision { number, revision: 1 })
     moving = Server.bookings.change(first, trial("L1", 2, 3), "V1")
     expect bo.send(moving) fails e and e.message == "You can only change your own bookings."
+    expect bo.send(Server.bookings.quote(trial("L1", 2, 3), number)) fails e
+      and e.kind is :forbidden
     expect bo.send(Server.bookings.cancel(first)) fails e and e.kind is :forbidden
 
     ann.send(moving)
