@@ -72,17 +72,38 @@ pub fn office_counts(db: State, _keeper: Staff, model_id: Str) -> List<OfficeCou
 // Anyone may learn which versions offices still run, since that's why a patch may need approval.
 pub fn versions_in_service(db: State, model_id: Str) -> List<Text> {
   claim every version: Text { result.has(version) == is_in_service(db, model_id, version) }
+  claim result == versions_run(saved_counts(db, model_id))
 
   stored = db.offices.get(model_id) else return []
   offices = stored.read(private_rows.read_as(state.keepers)) else return []
   offices.counts.filter(it => it.machines > 0).map(it => Text(it.version))
 }
 
+spec fn versions_run(counts: [OfficeCount]) -> [Text] {
+  counts.filter(it => it.machines > 0).map(it => Text(it.version))
+}
+
+// So that list is the same for any two censuses that differ only in their numbers above 0.
+pub proof fn counts_stay_hidden(a: [OfficeCount], b: [OfficeCount]) {
+  require a.size == b.size
+  require every i in 0..a.size {
+    a[i].version == b[i].version and (a[i].machines == 0) == (b[i].machines == 0)
+  }
+
+  claim versions_run(a) == versions_run(b)
+
+  if a.size > 0 { counts_stay_hidden(a[..a.size - 1], b[..b.size - 1]) }
+}
+
 // At least one office machine runs it.
 pub spec fn is_in_service(db: State, model_id: Str, version: Str) -> Bool {
-  db.offices.row(model_id) is some(stored)
-    and stored.read(private_rows.read_as(state.keepers)) is some(offices)
-    and any count in offices.counts { count.version == version and count.machines >= 1 }
+  any count in saved_counts(db, model_id) { count.version == version and count.machines >= 1 }
+}
+
+pub spec fn saved_counts(db: State, model_id: Str) -> [OfficeCount] {
+  stored = db.offices.row(model_id) else return []
+  offices = stored.read(private_rows.read_as(state.keepers)) else return []
+  offices.counts
 }
 
 // Returns none if the message is someone else's.

@@ -33,7 +33,9 @@ export mutation update_model(
   save_model(edit db, Model { ..saved, details })
 
   // The time for restoring decides whose days an overdue loan reaches.
-  for tag in db.devices.all_with_key(it => it.model, id).keys() { inbox.send_warnings(edit db, edit tx, tag) }
+  for tag in db.devices.all_with_key(it => it.model, id).keys() {
+    inbox.send_warnings(edit db, edit tx, tag)
+  }
 
   details
 }

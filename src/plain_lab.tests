@@ -61,7 +61,10 @@ pub fn PlainLab.take_step(edit self, step: Step) -> Bool {
     :set_return(who, number, last) => {
       loan = @booking(number)
       if loan.stage is not :on_loan or not may_touch(who, loan) { return false }
-      @save(Booking { ..loan, span: @free_span(loan.tag, loan.span.first, last, number) else return false })
+      @save(Booking {
+        ..loan,
+        span: @free_span(loan.tag, loan.span.first, last, number) else return false,
+      })
     }
     :approve(number) => {
       booking = @booking(number)
@@ -121,7 +124,9 @@ fn PlainLab.check_in(edit self, loan: Booking) {
 
 fn PlainLab.record(edit self, tag: Tag, version: Version, condition: Condition) {
   for edit device in @devices {
-    if device.tag == tag { device = PlainDevice { tag, version, is_working: condition is :working } }
+    if device.tag == tag {
+      device = PlainDevice { tag, version, is_working: condition is :working }
+    }
   }
 }
 
@@ -152,7 +157,8 @@ fn PlainLab.is_awaited(self, booking: Booking) -> Bool {
 }
 
 fn PlainLab.is_lasting(self, booking: Booking) -> Bool {
-  booking.is_permanent and (booking.stage is :on_loan or (booking.stage is :confirmed and @is_awaited(booking)))
+  booking.is_permanent
+    and (booking.stage is :on_loan or (booking.stage is :confirmed and @is_awaited(booking)))
 }
 
 fn PlainLab.owes_a_device(self, who: Person) -> Bool {
@@ -264,7 +270,9 @@ pub fn PlainLab.substitutes(self, booking: Booking) -> List<Offer> {
       if offers.any(it => it.plan.tag == device.tag) { continue }
       if @loan_of(device.tag) is some(loan) and @is_late(loan) { continue }
       plan = plan_for(booking, device.tag, first, first + booking.span.last - booking.span.first)
-      if @offer(booking, plan) is some(offer) and offer.needs == booking.needs { offers.push(offer) }
+      if @offer(booking, plan) is some(offer) and offer.needs == booking.needs {
+        offers.push(offer)
+      }
     }
   }
 
@@ -273,7 +281,10 @@ pub fn PlainLab.substitutes(self, booking: Booking) -> List<Offer> {
 
 pub fn PlainLab.as_it_is(self, booking: Booking) -> Offer? {
   if @warning(booking) is not some(:wrong_version(_)) { return none }
-  @offer(booking, plan_for(booking, booking.tag, max(booking.span.first, @today), booking.span.last))
+  @offer(
+    booking,
+    plan_for(booking, booking.tag, max(booking.span.first, @today), booking.span.last),
+  )
 }
 
 fn PlainLab.offer(self, booking: Booking, plan: Plan) -> Offer? {
