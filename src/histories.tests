@@ -10,7 +10,7 @@ import ./catalog
 import ./decisions { Request }
 import ./desk { Reading }
 import ./equipment { Condition, ModelDetails, Patch, Version }
-import ./inbox
+import ./inbox { Shown }
 import ./inventory
 import ./main { play }
 import ./plain_lab { Person, PlainLab, Step, plan_for }
@@ -39,8 +39,10 @@ test "the server agrees with a plain lab at each step of a long history" (seed: 
       }
 
       for who in Person.all {
-        expect_same_bookings(people[Int(who)], who, plain)
-        expect_warnings_sent(people[Int(who)], who, last_read[Int(who)], was, plain)
+        client = people[Int(who)]
+        expect_same_bookings(client, who, plain)
+        arrived = client.send(Server.inbox.list()).filter(it => it.id > last_read[Int(who)])
+        expect_told(arrived, who, step, was, plain)
       }
 
       expect_same_versions(people[0], plain, plain.today + rng.below(20))
@@ -234,20 +236,23 @@ fn warning_text(plain: PlainLab, booking: Booking) -> Text? {
   plain.warning(booking).map(it => warnings.explain(it, booking))
 }
 
-// Each new warning is sent once, in the step that causes it.
-fn expect_warnings_sent(
-  client: TestClient,
-  who: Person,
-  last_read: Str,
-  was: PlainLab,
-  plain: PlainLab,
-) {
-  arrived = client.send(Server.inbox.list()).filter(it => it.id > last_read)
+// A borrower gets one message for each new warning, for a loan that has become overdue, and for
+// anything that someone else has done to their booking. They get no others.
+fn expect_told(arrived: [Shown], who: Person, step: Step, was: PlainLab, plain: PlainLab) {
   expect arrived.all(it => plain.booking(it.booking).tester_id == who.name)
-  for booking in was.bookings.filter(it => it.tester_id == who.name) {
-    warning = warning_text(plain, plain.booking(booking.number)) else continue
-    sent = arrived.count(it => it.booking == booking.number and it.text.starts_with(warning))
-    expect sent == if warning_text(was, booking) == warning { 0 } else { 1 }
+  for earlier in was.bookings.filter(it => it.tester_id == who.name) {
+    booking = plain.booking(earlier.number)
+    (warning, sent) =
+      (warning_text(plain, booking), arrived.filter(it => it.booking == booking.number))
+    is_new_warning = warning is not none and warning != warning_text(was, earlier)
+    reasons = [
+      is_new_warning,
+      plain.is_late(booking) and not was.is_late(earlier),
+      booking.revision > earlier.revision and step.taken_by() != who,
+    ]
+
+    expect sent.size == reasons.count(it => it)
+    if is_new_warning and warning is some(text) { expect sent.any(it => it.text.starts_with(text)) }
   }
 }
 

@@ -7,6 +7,7 @@ import ./devices
 import ./equipment { ModelDetails, Patch }
 import ./inventory
 import ./main { play }
+import ./people { invited }
 import ./plans { Plan }
 import ./test_lab { book, for_good, latitude, open_lab, pass_days, trial }
 
@@ -73,5 +74,43 @@ test "a borrower is told at once if a longer restore time puts an overdue loan i
     _ = lab.keeper.send(Server.inventory.update_model(lab.model_id, slower))
     expect bo.send(Server.inbox.list()).count(it => it.text.contains("may not be ready in time"))
       == 1
+  })
+}
+
+test "the site shows the latest 50 messages, and the latest 30 entries of a history" {
+  play(() => {
+    (lab, bo) = (open_lab(), joined("bo"))
+    _ = book(bo, trial("L1", 8, 9))
+    for n in 2..=52 { lab.record_state("L1", "V{n}") }
+    messages = bo.send(Server.inbox.list())
+    expect messages.size == 50 and messages[0].text.contains("on V52,")
+    history = bo.send(Server.devices.one("L1")).history
+    expect history.size == 30 and history[0].text == "Recorded on V52, working."
+  })
+}
+
+test "a message stays new until it has been seen, and then stays read" {
+  play(() => {
+    (lab, bo) = (open_lab(), joined("bo"))
+    _ = book(bo, trial("L1", 8, 9))
+    for version in ["V2", "V3", "V4"] { lab.record_state("L1", version) }
+    ids = bo.send(Server.inbox.list()).map(it => copy it.id)
+    expect lab.keeper.send(Server.inbox.mark_read(ids[0])) fails e and e.kind is :not_found
+    bo.send(Server.inbox.mark_read(ids[1]))
+    bo.send(Server.inbox.mark_read(ids[2]))
+    expect bo.send(Server.inbox.list()).map(it => it.is_new) == [true, false, false]
+  })
+}
+
+test "someone whose account is disabled gets no more email" {
+  play(() => {
+    (lab, ann, (bo, bo_id)) = (open_lab(), joined("ann"), invited("bo"))
+    _ = (book(bo, trial("L1", 8, 9)), book(ann, trial("L1", 15, 16)))
+    lab.keeper.send(Server.people.set_disabled(bo_id, true))
+    since = checkpoint()
+    lab.record_state("L1", "V1.5")
+    wait(1m)
+    expect since.outgoing_calls("MAIL ann@example.com").size == 1
+    expect since.outgoing_calls("MAIL bo@example.com").is_empty()
   })
 }

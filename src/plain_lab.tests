@@ -24,6 +24,13 @@ pub type Step =
   | next_day
   | restart
 
+pub fn Step.taken_by(self) -> Person {
+  match self {
+    :book(who, _, _) | :change(who, _, _, _) | :cancel(who, _) | :set_return(who, _, _) => who
+    else => :kim
+  }
+}
+
 pub data PlainDevice { tag: Tag, version: Version, is_working: Bool = true }
 
 // It starts as `open_lab` does.
@@ -130,7 +137,9 @@ fn PlainLab.record(edit self, tag: Tag, version: Version, condition: Condition) 
   }
 }
 
-fn PlainLab.save(edit self, booking: Booking) { @bookings[booking.number - 1001] = booking }
+fn PlainLab.save(edit self, booking: Booking) {
+  @bookings[booking.number - 1001] = Booking { ..booking, revision: @booking(booking.number).revision + 1 }
+}
 
 pub fn PlainLab.booking(self, number: Int) -> Booking { @bookings[number - 1001] }
 
@@ -148,7 +157,7 @@ fn PlainLab.loan_of(self, tag: Str) -> Booking? {
   copy @bookings.first_where(it => it.tag == tag and it.stage is :on_loan)
 }
 
-fn PlainLab.is_late(self, booking: Booking) -> Bool {
+pub fn PlainLab.is_late(self, booking: Booking) -> Bool {
   booking.stage is :on_loan and @today > booking.span.last
 }
 
