@@ -31,3 +31,9 @@ test "past days show the version that was recorded then" {
   schedule.device.condition = :in_repair
   expect read_days(schedule, 1, 3) == "V0 unused, V1 unused, V1 out_of_service"
 }
+
+test "a booking that was never collected shows as unused, and keeps its restore period" {
+  missed = Booking { ..permanent(booking_for(1, 1, 2)), stage: each(:waiting, :confirmed) }
+  expect read_days(Schedule { ..schedule_of([missed]), today: march(3) }, 1, 4)
+    == "V1 unused, V1 unused, V1 restoring, V1 free"
+}

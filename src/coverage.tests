@@ -23,6 +23,19 @@ test "each device stands in for the office machines on its version" {
   })
 }
 
+test "a device that isn't working stands in for nothing" {
+  play(() => {
+    lab = open_lab()
+    lab.count_machines([("V1", 120)])
+    lab.record_state("L1", "V1", each(:in_repair, :retired))
+    shown = lab.keeper.send(Server.coverage.of_model(lab.model_id))
+    expect shown.devices.map(it => it.machines) == [0, 120, 0]
+    expect lab.keeper.send(Server.coverage.of_device("L1")).machines == 0
+    expect shown.versions[0]
+      == VersionCoverage { version: "V1", machines: 120, devices: ["L2"], remaining: 1 }
+  })
+}
+
 test "a version can't be counted twice" {
   play(() => {
     expect open_lab().count_machines([("V1", 1), ("v1", 2)]) fails e

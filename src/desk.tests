@@ -1,4 +1,5 @@
 import server/scenarios
+import ../share/days { date_of, march }
 import ./account { joined }
 import ./main { play }
 import ./test_lab { book, for_good, open_lab, pass_days, trial }
@@ -46,5 +47,28 @@ test "an early return frees the days after its restore period" {
     lab.check_in(loan, "V1")
     expect book(ann, trial("L1", 3, 3)) fails e and e.message.contains("through Wed, Mar 3")
     _ = book(ann, trial("L1", 4, 4))
+  })
+}
+
+test "nothing is moved, extended, checked out or checked in from a screen that's behind" {
+  play(() => {
+    (lab, ann) = (open_lab(), joined("ann"))
+    number = book(ann, trial("L1", 1, 2))
+    booked = lab.seen(number)
+    ann.send(Server.bookings.change(booked, trial("L2", 1, 2), "V1"))
+    expect lab.keeper.send(
+      each(Server.desk.check_out(booked), Server.bookings.change(booked, trial("L1", 1, 3), "V1"))
+    ) fails e and e.code == "changed_elsewhere"
+
+    lab.check_out(number)
+    collected = lab.seen(number)
+    ann.send(Server.bookings.set_return(collected, date_of(march(3))))
+    found = Reading { version: "V1", condition: :working }
+    expect lab.keeper.send(
+      each(
+        Server.desk.check_in(collected, found, ""),
+        Server.bookings.set_return(collected, date_of(march(4))),
+      )
+    ) fails e and e.code == "changed_elsewhere"
   })
 }

@@ -3,7 +3,7 @@ import server/scenarios
 import ./account { joined }
 import ./bookings
 import ./main { play }
-import ./test_lab { for_good, open_lab, rows_in, trial }
+import ./test_lab { book, for_good, open_lab, pass_days, rows_in, trial }
 
 with scenarios, test_tabs
 
@@ -34,5 +34,22 @@ test "the calendar opens at either end of time, and an unknown tag is explained"
     expect tab.count(css(".day")) == 31
     tab.visit("/devices/L9")
     expect tab.is_visible("There's no device with that tag.")
+  })
+}
+
+test "the calendar still shows a loan that's over, and the version that it left" {
+  play(() => {
+    (lab, ann) = (open_lab(), joined("ann"))
+    loan = book(ann, trial("L1", 1, 2))
+    lab.check_out(loan)
+    pass_days(1)
+    lab.check_in(loan, "V1.5")
+    pass_days(6)
+    lab.record_state("L1", "V1")
+    pass_days(1)
+    days = ann.open_tab("/devices/L1").texts(css(".day"))
+    expect days[..4].join(", ")
+      == "1 V2 On loan ann, 2 V2 On loan ann, 3 V1.5 Restoring, 4 V1.5 Restoring"
+    expect days[4..9].join(", ") == "5 V1.5, 6 V1.5, 7 V1.5, 8 V1, 9 V1 Free"
   })
 }

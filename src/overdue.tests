@@ -53,6 +53,8 @@ test "someone with an overdue loan can't book until they extend it, into free da
     expect lab.status(loan) is :overdue
     expect book(ann, trial("L2", 3, 3)) fails e
       and e.message.starts_with("Your loan of L1 is overdue.")
+    expect ann.send(Server.bookings.quote(trial("L2", 3, 3), none)) fails e
+      and e.message.starts_with("Your loan of L1 is overdue.")
     expect book(bo, trial("L1", 4, 4)) fails e
       and e.message == "L1 is overdue, and can't be ready before Fri, Mar 5."
 

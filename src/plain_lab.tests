@@ -138,7 +138,10 @@ fn PlainLab.record(edit self, tag: Tag, version: Version, condition: Condition) 
 }
 
 fn PlainLab.save(edit self, booking: Booking) {
-  @bookings[booking.number - 1001] = Booking { ..booking, revision: @booking(booking.number).revision + 1 }
+  @bookings[booking.number - 1001] = Booking {
+    ..booking,
+    revision: @booking(booking.number).revision + 1,
+  }
 }
 
 pub fn PlainLab.booking(self, number: Int) -> Booking { @bookings[number - 1001] }
