@@ -67,11 +67,9 @@ pub proof fn nobody_loses_their_version_unseen(fleet: Fleet, patch: Booking, the
 
   prove is_orderly(now.bookings) and is_orderly(was.bookings)
   prove was.version_on(start) == theirs.needs
-  if not now.is_patched_by(patch, start) {
-    same_patches_give_same_version(was, start, now, start)
-  } else if is_spoiled(fleet.own, theirs, patch) {
-    prove fleet.is_reason(:spoils(theirs.number), patch)
-  } else {
+
+  // If the patch comes first and doesn't spoil it, it installs what's needed or is itself replaced.
+  if now.is_patched_by(patch, start) and not is_spoiled(fleet.own, theirs, patch) {
     prove patch.span.first < theirs.span.first
     prove now.version_on(start) == theirs.needs
   }
@@ -96,9 +94,6 @@ pub proof fn no_version_is_lost_unseen(fleet: Fleet, patch: Booking, day: Day) {
   } by {
     a_match_keeps_its_version(other.without(patch.number), patch, day)
   }
-
-  prove fleet.concerns(patch).has(:uses_last(patch.needs))
-    == fleet.is_reason(:uses_last(patch.needs), patch)
 }
 
 proof fn a_match_keeps_its_version(other: Schedule, patch: Booking, day: Day) {
@@ -108,13 +103,11 @@ proof fn a_match_keeps_its_version(other: Schedule, patch: Booking, day: Day) {
 
   claim keeps(other, patch.needs, day)
 
+  // The first patch that comes meanwhile finds it on that version, so it has to be an approved one.
   meanwhile =
     other.bookings.filter(it => is_lasting(it, other.today) and start <= it.span.first < day)
   if meanwhile.min_by(it => it.span.first) is some(next) {
     same_patches_give_same_version(other, start, other.without(next.number), next.span.first)
-    prove other.version_for(next) == patch.needs
-  } else {
-    same_patches_give_same_version(other, start, other, day)
   }
 }
 

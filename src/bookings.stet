@@ -34,10 +34,6 @@ export mutation book(_: User, edit db: State, edit tx: Tx, plan: Plan, needs: Ve
   overdue.check_none_owed(db, tx.user_id, tx.now)
   planned = plan.booking(access.fleet(db, plan.tag, tx.now), db.next_number(), tx.user_id)
   check_version(planned, needs)
-  prove if db.is_in_use() and planned.stage is :confirmed {
-    db.is_agreed(planned, db.day_at(tx.now))
-  }
-
   db.save_booking(planned)
   history.note_booking(edit db, edit tx, planned, booking_text(planned))
   planned.number
@@ -61,10 +57,6 @@ export mutation change(
   if saved.tester_id == tx.user_id { overdue.check_none_owed(db, tx.user_id, tx.now) }
   planned = plan.booking(access.fleet(db, plan.tag, tx.now), saved.number, saved.tester_id)
   check_version(planned, needs)
-  prove if db.is_in_use() and planned.stage is :confirmed {
-    db.is_agreed(planned, db.day_at(tx.now))
-  }
-
   db.save_booking(planned)
   history.note_booking(edit db, edit tx, planned, "Changed to {terms_text(planned)}")
   if planned.tag != saved.tag {

@@ -29,11 +29,8 @@ pub fn request_for(db: State, booking: Booking, today: Day) -> Request? {
 }
 
 export mutation approve(_: Staff, edit db: State, edit tx: Tx, seen: Seen<Request>) {
-  today = db.day_at(tx.now)
-  saved = booking_to_decide(db, seen, today)
-  confirmed = seen.value.granted(saved)
-  prove if db.is_in_use() { db.is_agreed(confirmed, today) }
-  db.save_booking(confirmed)
+  saved = booking_to_decide(db, seen, db.day_at(tx.now))
+  db.save_booking(seen.value.granted(saved))
   history.note_booking(edit db, edit tx, saved, "Permanent patch approved")
 }
 

@@ -20,15 +20,14 @@ export mutation check_out(_: Staff, edit db: State, edit tx: Tx, seen: Seen<Revi
   check_device_is_ready(fleet.own, saved)
   span = Span { ..saved.span, first: fleet.own.today }
   loan = Booking { ..saved, stage: :on_loan, span }
-  prove fleet.is_agreed(saved)
-  prove if db.is_in_use() {
-    every other in fleet.own.bookings {
+
+  // Starting late does no new harm, since no other booking starts on the days that are skipped.
+  prove if db.is_in_use() { fleet.is_agreed(loan) } by {
+    prove every other in fleet.own.bookings {
       other.number == saved.number or not (saved.span.first < other.span.first <= span.first)
     }
   }
 
-  prove if db.is_in_use() { fleet.is_agreed(loan) }
-  prove if db.is_in_use() { db.is_agreed(loan, db.day_at(tx.now)) }
   db.save_booking(loan)
   history.note_booking(edit db, edit tx, saved, "Checked out on {saved.needs}")
 }

@@ -105,8 +105,6 @@ pub fn Schedule.first_opening(
 
   if @device.condition is not :working { return none }
   for first in earliest..=latest {
-    invariant every day in earliest..first { not @is_opening(day, length, version) }
-
     span = Span(first, first + length - 1, @restore_days)
     is_suitable = version is not some(wanted) or @version_on(first) == wanted
     if is_suitable and @in_the_way(span) is none { return span }

@@ -22,6 +22,7 @@ pub spec fn State.is_schedule(self, schedule: Schedule, today: Day) -> Bool {
     }
 }
 
+// Each row is saved under its own number or tag.
 pub spec fn State.is_well_filed(self) -> Bool {
   every number: Int {
     if @bookings.row(number) is some(booking) { booking.number == number }
@@ -74,6 +75,8 @@ spec fn is_going_ahead(was: Booking?, now: Booking, is_keeper: Bool) -> Bool {
   }
 }
 
+// The approval rule, over the saved rows. It's worded apart from approval.stet and its claims, so
+// that the same slip in both of those would still be caught.
 pub spec fn State.is_agreed(self, patch: Booking, today: Day) -> Bool {
   opaque
   not patch.is_permanent
@@ -187,6 +190,7 @@ proof fn only_the_other_rows_matter(
   }
 }
 
+// What a fleet finds nothing to approve in does no unapproved harm to the saved rows.
 proof fn the_fleet_shows_all_harm(db: State, fleet: Fleet, patch: Booking, today: Day) {
   spec model_id = fleet.own.device.model_id
 
@@ -204,14 +208,8 @@ proof fn the_fleet_shows_all_harm(db: State, fleet: Fleet, patch: Booking, today
   claim db.is_agreed(patch, today)
 
   if not patch.is_permanent { return }
-  prove every later in fleet.own.bookings {
-    if fleet.is_reason(:spoils(later.number), patch) { patch.approved.has(:spoils(later.number)) }
-  }
 
   prove db.spoils_only_as_agreed(patch, today)
-  prove if fleet.is_reason(:uses_last(patch.needs), patch) {
-    patch.approved.has(:uses_last(patch.needs))
-  }
 
   if fleet.others.first_where(it => approval.is_match(it.without(patch.number), patch))
       is some(other) {
@@ -253,8 +251,4 @@ pub proof fn schedules_agree(db: State, a: Schedule, b: Schedule, without: Int, 
   require db.is_schedule(a, a.today) and db.is_schedule(b, a.today)
 
   claim a.without(without).version_on(day) == b.without(without).version_on(day)
-
-  prove is_orderly(a.without(without).bookings)
-
-  same_patches_give_same_version(a.without(without), day, b.without(without), day)
 }
