@@ -44,7 +44,7 @@ Approval:
 - Another device only counts as a match if it's working, is expected on that version when the loan starts, and isn't booked to leave that version later, unless a keeper has approved its leaving as the last one.
 - An approval covers just the reasons that the keeper was shown. If a new reason arises, even for a confirmed booking, the device can't be checked out until that's approved too.
 - Canceling or moving a permanent patch needs no approval, even if a later booking relied on it. That borrower is warned.
-- A patch that's moved to another device is judged as if it had never been on the first one.
+- A patch that's moved to another device is judged as if it had never been on the first one. The move is in the history of both.
 - Changing a booking takes away its approval. Declining one cancels it, and needs a reason.
 
 At the desk:
@@ -53,11 +53,11 @@ At the desk:
 - A device that's in repair or retired can't be booked or collected. Its bookings stay, with a warning.
 
 Overdue loans:
-- A loan is overdue from the day after its return date. Its borrower can't make or move a booking until they return it or extend it, which they can if the days are free and the loan stays within 28 days.
+- A loan is overdue from the day after its return date. Its borrower can't make or move a booking until they return it or extend it, which they can if the days are free and the loan stays within 28 days. That includes taking a substitute, though they can still cancel, and a keeper can move a booking for them.
 - An overdue device is treated as coming back today. Nobody can book the days that it would then need, and those who already have are warned.
 - When it comes back, a booking in the way of its restore period starts later. If none of its days are left, it loses its place, and its borrower is offered substitutes.
 
 Substitutes and messages:
 - A substitute is a working device of the same model that's expected on the version that was booked. It's offered for the same days, or else for the first free run of as many days in the four weeks after. The four soonest are offered, soonest first. A device that's overdue is left out.
-- A borrower gets a message, on the site and by email, when a new warning arises, their loan becomes overdue, or someone else does anything to their booking. The site shows their latest 50, and the latest 30 entries of a history.
+- A borrower gets a message, on the site and by email, when a new warning arises, their loan becomes overdue, or someone else does anything to their booking. It's sent at once, or within the hour if the cause is only that a day has passed. The site shows their latest 50, and the latest 30 entries of a history.
 - The sample lab can only be loaded while the inventory is empty. Its testers have no accounts.
