@@ -103,3 +103,18 @@ test "an overdue loan keeps the days that it held, even if restoring now takes f
     _ = book(bo, trial("L1", 9, 9))
   })
 }
+
+test "a device that's back on time leaves the next booking alone, even if restoring now takes longer" {
+  play(() => {
+    (lab, ann, bo) = (open_lab(), joined("ann"), joined("bo"))
+    (loan, next) = (book(ann, trial("L1", 1, 2)), book(bo, trial("L1", 5, each(5, 12))))
+    booked = lab.record(next).summary
+    lab.check_out(loan)
+    slow = ModelDetails { ..latitude, restore_days: 5 }
+    _ = lab.keeper.send(Server.inventory.update_model(lab.model_id, Edit.of(latitude, slow)))
+    pass_days(each(0, 1))
+    lab.check_in(loan, "V1")
+    expect lab.record(next).summary == booked
+    expect lab.record(loan).summary.span.restored == march(4)
+  })
+}
