@@ -103,6 +103,16 @@ pub State is saved_state.Stored {
 
     tx.guard_rule("a device goes to one person at a time, on the version they booked", is_as_booked)
 
+    // Only a late return may put off or displace the bookings that follow it.
+    none_is_on_time = bookings.all_changes(before.bookings, (_, was, now) => {
+      loan = was else return true
+      not (loan.stage is :on_loan and today <= loan.span.last and now?.stage is some(:returned))
+    })
+
+    spares_others =
+      none_is_on_time or bookings.all_old_rows(before.bookings, it => it.stage is :on_loan)
+    tx.guard_rule("a device that's back on time costs nobody else a day", spares_others)
+
     noted = after.tags_noted_since(before)
     is_noted = devices.all_changes(before.devices, (tag, _, _) => noted.has(tag))
       and bookings.all_changes(before.bookings, (_, was, now) => {
@@ -120,6 +130,7 @@ pub State is saved_state.Stored {
       proved require if before.is_well_filed() { after.is_well_filed() }
       proved require if before.is_in_use() { after.hands_over_as_booked(before) }
       proved require if before.is_in_use() { after.has_approvals(before, is_keeper, today) }
+      proved require if before.is_in_use() { spares_others }
     }
   }
 

@@ -173,3 +173,19 @@ test "a device goes to one person at a time, on the version they booked" {
     db.bookings.put(3, Booking { ..booking_for(3, 1, 2), stage: :on_loan })
   })
 }
+
+test "a device that's back on time costs nobody else a day" {
+  (due, next) = (each(0, 1, 2), Booking { ..booking_for(5, 4, 5), tag: "L2" })
+  harmed =
+    each(Booking { ..next, stage: :displaced }, Booking { ..next, span: booking_for(5, 5, 5).span })
+
+  var before = small_lab()
+  before.bookings.insert(4, loan_until(due))
+  before.bookings.insert(5, next)
+  is_saved = is_allowed("kim", Role.keeper.rank(), before: before, db => {
+    db.bookings.put(4, Booking { ..loan_until(1), stage: :returned })
+    db.bookings.put(5, harmed)
+  })
+
+  expect is_saved == (due == 0)
+}
