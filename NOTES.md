@@ -20,6 +20,7 @@ Bookings:
 - A device's loans and restore periods never overlap, even when two people book at once.
 - Every loan is followed by time for restoring the device.
 - A device is never checked out to two people.
+- A device that's back on time costs nobody else a day.
 - A permanent patch needs a keeper's approval whenever it would spoil a later booking, or use up the last device that matches a version still in service.
 - Nobody is handed a device that's recorded as being on a different version from the one they booked.
 - When a device won't be on the version that someone booked, they're warned and offered substitutes.
@@ -49,7 +50,7 @@ Approval:
 
 At the desk:
 - A device can be collected on any day of its booking. A booking that's never collected keeps its restore period, and stays on the keeper's list, until someone cancels or moves it.
-- The restore period starts the day after the device really comes back, whether that's early or late.
+- The restore period starts the day after the device really comes back, whether that's early or late. If it isn't late, the period ends no later than it was going to, even if the model now takes longer to restore.
 - A device that's in repair or retired can't be booked or collected. Its bookings stay, with a warning.
 
 Overdue loans:

@@ -80,8 +80,14 @@ export mutation check_in(
   if saved.stage is not :on_loan { fail calls.invalid("That device hasn't been checked out.") }
 
   schedule = access.schedule(db, saved.tag, tx.now)
-  span = Span(saved.span.first, max(saved.span.first, schedule.today), schedule.restore_days)
-  overdue.make_way(edit db, edit tx, schedule.without(saved.number), span)
+  var span = Span(saved.span.first, max(saved.span.first, schedule.today), schedule.restore_days)
+  if saved.is_overdue(schedule.today) {
+    overdue.make_way(edit db, edit tx, schedule.without(saved.number), span)
+  } else {
+    // Restoring may now take longer than it did when the days after this loan were booked.
+    span.restored = min(span.restored, saved.span.restored)
+  }
+
   db.save_booking(Booking { ..saved, stage: :returned, span })
 
   recorded = record(edit db, schedule.device, found, schedule.today)

@@ -117,7 +117,8 @@ fn PlainLab.check_out(edit self, booking: Booking) -> Bool {
 }
 
 fn PlainLab.check_in(edit self, loan: Booking) {
-  span = Span { first: loan.span.first, last: @today, restored: @restored_after(@today) }
+  var span = Span { first: loan.span.first, last: @today, restored: @restored_after(@today) }
+  if not @is_late(loan) and span.restored > loan.span.restored { span.restored = loan.span.restored }
   @save(Booking { ..loan, stage: :returned, span })
   for booking in @queue(loan.tag, loan.number) {
     if not (span.first <= booking.span.first <= span.restored) { continue }
