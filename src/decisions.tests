@@ -6,7 +6,7 @@ import ./bookings
 import ./equipment { Patch }
 import ./main { play }
 import ./plans { Plan }
-import ./test_lab { book, for_good, open_lab, trial }
+import ./test_lab { book, for_good, open_lab, pass_days, trial }
 
 with scenarios
 
@@ -132,5 +132,24 @@ test "a tester is told why they need approval, and the keeper decides on the pag
       desk.click("Decline patch")
       expect desk.is_visible("Permanent patch declined: Payroll needs V1.")
     }
+  })
+}
+
+test "a device is no spare while the patch that would make it one is late to be collected" {
+  play(() => {
+    (lab, ann, bo) = (open_lab(), joined("ann"), joined("bo"))
+    lab.count_machines([("V2", 40)])
+    promised = book(ann, for_good("L1", 1, 5))
+    plan = Plan { ..for_good("L3", 2, 4), patch: Patch { name: "Next", installs: "V3" } }
+    last = book(bo, plan, "V2")
+    expect lab.status(last) is :confirmed
+
+    pass_days(1)
+    expect lab.check_out(last) fails e and e.message.contains("has to be approved first")
+    expect lab.request(last).value.concerns == [Concern.uses_last("V2")]
+
+    lab.check_out(promised)
+    pass_days(1)
+    lab.check_out(last)
   })
 }
