@@ -130,6 +130,7 @@ pub State is saved_state.Stored {
       proved require if before.is_well_filed() { after.is_well_filed() }
       proved require if before.is_in_use() { after.hands_over_as_booked(before) }
       proved require if before.is_in_use() { after.has_approvals(before, is_keeper, today) }
+      proved require if before.is_in_use() { after.keeps_real_spares(before, today) }
       proved require if before.is_in_use() { spares_others }
     }
   }

@@ -56,6 +56,51 @@ spec fn State.hands_over_as_booked(self, before: State) -> Bool {
   }
 }
 
+// As a permanent patch goes out, the lab really has another device on the version that it takes
+// away, unless no office runs that or a keeper has agreed to lose it. A mere booking doesn't count.
+spec fn State.keeps_real_spares(self, before: State, today: Day) -> Bool {
+  every number: Int {
+    if @bookings.row(number) is some(loan)
+        and loan.stage is :on_loan
+        and before.bookings.row(number)?.stage != loan.stage {
+      @has_real_spare(loan, today)
+    }
+  }
+}
+
+spec fn State.has_real_spare(self, loan: Booking, today: Day) -> Bool {
+  own = @devices.row(loan.tag) else return false
+  not loan.is_permanent
+    or not access.is_in_service(self, own.model_id, loan.needs)
+    or loan.approved.has(:uses_last(loan.needs))
+    or any tag: Text {
+      tag != loan.tag
+        and @devices.row(tag) is some(spare)
+        and spare.model_id == own.model_id
+        and spare.condition is :working
+        and @really_has(spare, loan.needs, today)
+    }
+}
+
+// It's out on a permanent patch to that version, or it's recorded on it and isn't out on any.
+spec fn State.really_has(self, device: Device, version: Str, today: Day) -> Bool {
+  any key: Int {
+    @bookings.row(key) is some(it)
+      and is_out_for_good(it, device, today)
+      and it.patch.installs == version
+  }
+    or (device.version == version and every key: Int {
+      if @bookings.row(key) is some(it) { not is_out_for_good(it, device, today) }
+    })
+}
+
+spec fn is_out_for_good(booking: Booking, device: Device, today: Day) -> Bool {
+  booking.tag == device.tag
+    and booking.stage is :on_loan
+    and booking.is_permanent
+    and booking.span.first <= today
+}
+
 // Each booking that has just been confirmed, changed or checked out does no harm that a keeper
 // hasn't approved.
 spec fn State.has_approvals(self, before: State, is_keeper: Bool, today: Day) -> Bool {
