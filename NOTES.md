@@ -42,7 +42,7 @@ Expected versions:
 Approval:
 - A patch spoils a later booking that needs any other version than the one it installs, unless another confirmed permanent patch comes between them. That includes the tester's own bookings, and those waiting for approval.
 - A version is in service while at least one office machine runs it.
-- Another device only counts as a match if it's working, is expected on that version when the loan starts, and isn't booked to leave that version later, unless a keeper has approved its leaving as the last one.
+- Another device only counts as a match if it's working, is expected on that version when the loan starts, and isn't booked to leave that version later, unless a keeper has approved its leaving as the last one. It doesn't count while a permanent patch of its own could have been collected before today and hasn't been.
 - An approval covers just the reasons that the keeper was shown. If a new reason arises, even for a confirmed booking, the device can't be checked out until that's approved too.
 - Canceling or moving a permanent patch needs no approval, even if a later booking relied on it. That borrower is warned.
 - A patch that's moved to another device is judged as if it had never been on the first one. The move is in the history of both.

@@ -118,7 +118,10 @@ fn PlainLab.check_out(edit self, booking: Booking) -> Bool {
 
 fn PlainLab.check_in(edit self, loan: Booking) {
   var span = Span { first: loan.span.first, last: @today, restored: @restored_after(@today) }
-  if not @is_late(loan) and span.restored > loan.span.restored { span.restored = loan.span.restored }
+  if not @is_late(loan) and span.restored > loan.span.restored {
+    span.restored = loan.span.restored
+  }
+
   @save(Booking { ..loan, stage: :returned, span })
   for booking in @queue(loan.tag, loan.number) {
     if not (span.first <= booking.span.first <= span.restored) { continue }
@@ -239,6 +242,7 @@ fn PlainLab.can_stand_in(self, device: PlainDevice, patch: Booking) -> Bool {
   var version = @version_on(device.tag, start, patch.number)
   if device.tag == patch.tag or not device.is_working or version != patch.needs { return false }
   for next in @queue(device.tag, patch.number) {
+    if next.span.first < @today and @is_lasting(next) and next.stage is :confirmed { return false }
     if next.span.first < start or not @is_lasting(next) { continue }
     is_agreed = next.span.first > start and next.approved.has(:uses_last(version))
     if version == patch.needs and not is_agreed { return false }

@@ -69,9 +69,10 @@ spec fn State.keeps_real_spares(self, before: State, today: Day) -> Bool {
 }
 
 spec fn State.has_real_spare(self, loan: Booking, today: Day) -> Bool {
+  opaque
+  if not loan.is_permanent { return true }
   own = @devices.row(loan.tag) else return false
-  not loan.is_permanent
-    or not access.is_in_service(self, own.model_id, loan.needs)
+  not access.is_in_service(self, own.model_id, loan.needs)
     or loan.approved.has(:uses_last(loan.needs))
     or any tag: Text {
       tag != loan.tag
@@ -153,9 +154,16 @@ spec fn State.leaves_a_device(self, patch: Booking, today: Day) -> Bool {
         and @devices.row(tag) is some(spare)
         and spare.model_id == own.model_id
         and spare.condition is :working
+        and @has_no_late_patch(spare, patch, today)
         and @will_be_on_version(spare, patch, today)
         and @will_stay_on_version(spare, patch, today)
     }
+}
+
+spec fn State.has_no_late_patch(self, spare: Device, patch: Booking, today: Day) -> Bool {
+  every key: Int {
+    if @other_patch(key, spare.tag, patch, today) is some(other) { not is_late_patch(other, today) }
+  }
 }
 
 // As the patch starts, the spare will be on the version that it replaces.
@@ -235,6 +243,16 @@ proof fn only_the_other_rows_matter(
   }
 }
 
+// On the day that a patch goes out, a spare that's expected on its version really has it.
+proof fn an_expected_spare_is_real(db: State, loan: Booking, today: Day) {
+  about db.has_real_spare(loan, today)
+
+  require db.is_well_filed() and db.bookings.row(loan.number) == loan
+  require db.is_agreed(loan, today) and loan.span.first == today
+
+  claim db.has_real_spare(loan, today)
+}
+
 // What a fleet finds nothing to approve in does no unapproved harm to the saved rows.
 proof fn the_fleet_shows_all_harm(db: State, fleet: Fleet, patch: Booking, today: Day) {
   spec model_id = fleet.own.device.model_id
@@ -266,6 +284,7 @@ proof fn a_match_is_a_spare(db: State, other: Schedule, patch: Booking, today: D
   require db.is_never_double_booked() and db.is_well_filed() and db.is_schedule(other, today)
   require approval.is_match(other.without(patch.number), patch)
 
+  claim db.has_no_late_patch(other.device, patch, today)
   claim db.will_be_on_version(other.device, patch, today)
   claim db.will_stay_on_version(other.device, patch, today)
 

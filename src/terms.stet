@@ -23,6 +23,13 @@ pub spec fn is_lasting(booking: Booking, today: Day) -> Bool {
   }
 }
 
+// It's a confirmed permanent patch that could have been collected before today, and still can be.
+pub spec fn is_late_patch(booking: Booking, today: Day) -> Bool {
+  booking.is_permanent
+    and booking.stage is :confirmed
+    and booking.span.first < today <= booking.span.last
+}
+
 // The first day on which it can still be collected.
 pub spec fn start_of(booking: Booking, today: Day) -> Day {
   if booking.span.first < today { today } else { booking.span.first }
