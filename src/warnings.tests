@@ -2,6 +2,7 @@ import test_tabs { css }
 import server/scenarios { wait }
 import ./account { joined }
 import ./equipment { ModelDetails, Patch }
+import ./inbox
 import ./inventory
 import ./main { play }
 import ./records
@@ -137,5 +138,29 @@ test "canceling a permanent patch warns whoever was relying on it" {
     ann.send(Server.bookings.cancel(lab.seen(patch)))
     expect lab.record(later).summary.warning == "L1 is now expected to be on V1, and not V2."
     expect lab.record(later).substitutes.map(it => it.plan.tag) == ["L3"]
+  })
+}
+
+test "whoever relies on a patch that can't go ahead is warned too, and offered a sound substitute" {
+  play(() => {
+    (lab, ann, bo) = (open_lab(), joined("ann"), joined("bo"))
+    (loan, patch) = (book(ann, trial("L1", 1, 1)), book(ann, for_good("L1", 8, 9)))
+    next = Plan { ..trial("L1", 12, 12), patch: Patch { name: "Next", installs: "V3" } }
+    later = book(bo, next, "V2")
+    lab.check_out(loan)
+    lab.check_in(loan, "V1.5")
+    expect bo.send(Server.inbox.list()).map(it => it.text) == [
+      "L1 may be on V1.5, and not V2, since an earlier patch can't go ahead as booked. Open the booking to look for a substitute.",
+    ]
+    expect lab.record(later).substitutes.map(it => it.plan) == [Plan { ..next, tag: "L3" }]
+
+    // Each of these leaves it on V2 after all.
+    match each("restored", "patched", "accepted") {
+      "restored" => lab.record_state("L1", "V1")
+      "patched" => lab.record_state("L1", "V2")
+      else => ann.send(Server.bookings.change(lab.seen(patch), for_good("L1", 8, 9), "V1.5"))
+    }
+
+    expect lab.record(later).summary.warning is none
   })
 }
