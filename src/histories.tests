@@ -4,7 +4,7 @@ import random { Rng }
 import server/scenarios { TestClient, kill, start, wait }
 import ../share/days { date_of }
 import ./account { joined, signed_in }
-import ./booking { Booking }
+import ./booking { Booking, Stage }
 import ./bookings
 import ./catalog
 import ./decisions { Request }
@@ -52,7 +52,47 @@ test "the server agrees with a plain lab at each step of a long history" (seed: 
 
 const history_length = 200
 
-// The test above would pass on histories in which nothing happens.
+// The plain lab could share a mistake with the server. This doesn't ask how warnings are worked
+// out, but plays on from each step to see what really happens.
+test "if all goes as booked, whoever has no warning gets their device on their days" (seed: u32) {
+  set_time_limit(5m)
+  var rng = random.new(seed), plain = PlainLab {}
+  for _ in 0..history_length {
+    _ = plain.take_step(draw_step(edit rng, plain))
+    ending = played_out(plain)
+    for booking in plain.bookings {
+      if booking.stage is not :confirmed or plain.status(booking) is :missed { continue }
+      if plain.warning(booking) is not none { continue }
+      loan = ending.booking(booking.number)
+      expect (loan.stage, loan.span.first, loan.span.last)
+        == (Stage.returned, max(booking.span.first, plain.today), booking.span.last)
+    }
+  }
+}
+
+// Everyone comes for their device as soon as they may, and returns it as they promised. An overdue
+// one comes back at once. The keeper approves what a confirmed patch has come to need, and no more.
+fn played_out(take lab: PlainLab) -> PlainLab {
+  last_day = lab.bookings.map(it => it.span.last).max() else lab.today
+  for day in lab.today..=max(last_day, lab.today) {
+    for booking in lab.bookings.filter(it => it.stage is :confirmed | :on_loan) {
+      if booking.stage is :confirmed and booking.span.first <= day <= booking.span.last {
+        _ = lab.take_step(:approve(booking.number))
+        _ = lab.take_step(:check_out(booking.number))
+      }
+
+      if booking.span.last <= day {
+        _ = lab.take_step(:check_in(booking.number, booking.version_due_back(), :working))
+      }
+    }
+
+    _ = lab.take_step(:next_day)
+  }
+
+  lab
+}
+
+// The tests above would pass on histories in which nothing happens.
 test "drawn histories reach the hard cases" {
   var reached = Set<Text>()
   for seed in 0..4 {
