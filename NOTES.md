@@ -38,6 +38,7 @@ Booking:
 Expected versions:
 - A device is expected to stay on its last recorded version until a confirmed permanent patch changes it. During a loan, the calendar shows the version that the patch installs.
 - A booking that's waiting for approval holds its days, but doesn't change what's expected. Nor does one that was never collected.
+- A confirmed permanent patch is stuck if its device won't be on the version that it needs, or an overdue loan has reached its last day. It still counts toward what's expected, since a keeper may put that right. But a later borrower who wouldn't get their version without it is warned.
 
 Approval:
 - A patch spoils a later booking that needs any other version than the one it installs, unless another confirmed permanent patch comes between them. That includes the tester's own bookings, and those waiting for approval.
@@ -59,6 +60,6 @@ Overdue loans:
 - When it comes back, a booking in the way of its restore period starts later. If none of its days are left, it loses its place, and its borrower is offered substitutes.
 
 Substitutes and messages:
-- A substitute is a working device of the same model that's expected on the version that was booked. It's offered for the same days, or else for the first free run of as many days in the four weeks after. The four soonest are offered, soonest first. A device that's overdue is left out.
+- A substitute is a working device of the same model that's expected on the version that was booked. It's offered for the same days, or else for the first free run of as many days in the four weeks after. The four soonest are offered, soonest first. A device is left out if it's overdue, or if the booking would have a warning on those days too.
 - A borrower gets a message, on the site and by email, when a new warning arises, their loan becomes overdue, or someone else does anything to their booking. It's sent at once, or within the hour if the cause is only that a day has passed. The site shows their latest 50, and the latest 30 entries of a history.
 - The sample lab can only be loaded while the inventory is empty. Its testers have no accounts.

@@ -62,8 +62,9 @@ test "if all goes as booked, whoever has no warning gets their device on their d
     ending = played_out(plain)
     for booking in plain.bookings {
       if booking.stage is not :confirmed or plain.status(booking) is :missed { continue }
-      if plain.warning(booking) is not none { continue }
-      loan = ending.booking(booking.number)
+      (warning, loan) = (plain.warning(booking), ending.booking(booking.number))
+      if warning is some(:stuck_patch(_)) { expect loan.stage is :confirmed }  // no false alarm
+      if warning is not none { continue }
       expect (loan.stage, loan.span.first, loan.span.last)
         == (Stage.returned, max(booking.span.first, plain.today), booking.span.last)
     }
@@ -110,6 +111,7 @@ test "drawn histories reach the hard cases" {
         reached.add(plain.status(booking).name)
         if plain.warning(booking) is some(:not_back(_)) { reached.add("not back") }
         if plain.warning(booking) is some(:wrong_version(_)) { reached.add("wrong version") }
+        if plain.warning(booking) is some(:stuck_patch(_)) { reached.add("stuck patch") }
         for concern in plain.request(booking) else [] {
           reached.add(
             "{booking.stage.name} {if concern is :spoils(_) { "spoils" } else { "last" }}"
@@ -120,8 +122,8 @@ test "drawn histories reach the hard cases" {
   }
 
   wanted: List<Text> = [
-    "moved waiting", "moved confirmed", "not back", "wrong version", "waiting spoils",
-    "waiting last", "confirmed spoils", "confirmed last",
+    "moved waiting", "moved confirmed", "not back", "wrong version", "stuck patch",
+    "waiting spoils", "waiting last", "confirmed spoils", "confirmed last",
   ]
 
   expect (wanted + records.Status.all.map(it => Text(it.name)))

@@ -276,20 +276,34 @@ pub fn PlainLab.warning(self, booking: Booking) -> Warning? {
   }
 
   version = @version_on(booking.tag, max(booking.span.first, @today), booking.number)
-  if version == booking.needs { none } else { :wrong_version(version) }
+  if version != booking.needs { return :wrong_version(version) }
+  left_on = @version_without_stuck_patches(booking)
+  if left_on == booking.needs { none } else { :stuck_patch(left_on) }
+}
+
+fn PlainLab.version_without_stuck_patches(self, booking: Booking) -> Version {
+  var version = @device(booking.tag).version, ready = @today
+  for earlier in @queue(booking.tag, booking.number) {
+    if earlier.span.first > booking.span.first { break }
+    if @is_late(earlier) { ready = @restored_after(@today) + 1 }
+    is_stuck = earlier.stage is :confirmed and (earlier.needs != version or earlier.span.last < ready)
+    if @is_lasting(earlier) and not is_stuck { version = earlier.patch.installs }
+  }
+
+  version
 }
 
 pub fn PlainLab.substitutes(self, booking: Booking) -> List<Offer> {
-  var offers = List<Offer>()
+  var offers = List<Offer>(), tried = Set<Text>()
   start = max(booking.span.first, @today)
   for first in start..=start + 28 {
     for device in @devices {
-      if offers.any(it => it.plan.tag == device.tag) { continue }
+      if tried.has(device.tag) { continue }
       if @loan_of(device.tag) is some(loan) and @is_late(loan) { continue }
       plan = plan_for(booking, device.tag, first, first + booking.span.last - booking.span.first)
-      if @offer(booking, plan) is some(offer) and offer.needs == booking.needs {
-        offers.push(offer)
-      }
+      if @planned(plan, booking.number, booking.tester_id)?.needs != booking.needs { continue }
+      tried.add(device.tag)
+      if @offer(booking, plan) is some(offer) { offers.push(offer) }
     }
   }
 
@@ -306,6 +320,7 @@ pub fn PlainLab.as_it_is(self, booking: Booking) -> Offer? {
 
 fn PlainLab.offer(self, booking: Booking, plan: Plan) -> Offer? {
   moved = try @planned(plan, booking.number, booking.tester_id)
+  if @warning(moved) is not none { return none }
   Offer { plan, needs: moved.needs, needs_approval: moved.stage is :waiting }
 }
 

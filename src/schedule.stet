@@ -44,6 +44,25 @@ pub fn Schedule.version_for(self, booking: Booking) -> Version {
   @without(booking.number).version_on(max(booking.span.first, @today))
 }
 
+// The same, but leaving out each permanent patch that can't go ahead unless someone steps in.
+pub fn Schedule.version_if_left_alone(self, booking: Booking) -> Version {
+  earlier =
+    @bookings.filter(it => it.will_change_device(@today) and it.span.first < booking.span.first)
+  var version = @device.version
+  for patch in earlier.sorted_by(it => it.span.first) {
+    if patch.stage is :on_loan or (patch.needs == version and not @is_crowded_out(patch)) {
+      version = patch.patch.installs
+    }
+  }
+
+  version
+}
+
+// Whether an overdue loan would leave it none of its days, even if the device came back today.
+fn Schedule.is_crowded_out(self, booking: Booking) -> Bool {
+  @loan() is some(loan) and booking.span.last <= @span_of(loan).restored
+}
+
 // The schedule as it would be if that booking had never been made.
 pub fn Schedule.without(self, number: Int) -> Schedule {
   claim result == Schedule { ..self, bookings: result.bookings }

@@ -7,7 +7,12 @@ import ./schedule { Schedule }
 import ./state { State }
 import ./terms { is_awaited, start_of }
 
-pub type Warning = displaced | out_of_service | not_back(due: Day) | wrong_version(expected: Text)
+pub type Warning =
+  | displaced
+  | out_of_service
+  | not_back(due: Day)
+  | wrong_version(expected: Text)
+  | stuck_patch(left_on: Text)
 
 pub fn warning_on(schedule: Schedule, booking: Booking) -> Warning? {
   // Nobody is left to find out at the desk that their device is broken or on another version.
@@ -32,6 +37,7 @@ pub fn warning_on(schedule: Schedule, booking: Booking) -> Warning? {
     }
     some(:wrong_version(expected)) =>
       expected == schedule.version_for(booking) and expected != booking.needs
+    some(:stuck_patch(left_on)) => left_on != booking.needs
   }
 
   if booking.stage is :displaced { return :displaced }
@@ -42,7 +48,9 @@ pub fn warning_on(schedule: Schedule, booking: Booking) -> Warning? {
   }
 
   expected = schedule.version_for(booking)
-  if expected == booking.needs { none } else { :wrong_version(expected) }
+  if expected != booking.needs { return :wrong_version(expected) }
+  left_on = schedule.version_if_left_alone(booking)
+  if left_on == booking.needs { none } else { :stuck_patch(left_on) }
 }
 
 pub fn warning_for(db: State, booking: Booking, today: Day) -> Warning? {
@@ -58,6 +66,7 @@ pub fn explain(warning: Warning, booking: Booking) -> Text {
     :not_back(due) => "{tag} was due back on {day_text(due)}, and may not be ready in time."
     :wrong_version(expected) =>
       "{tag} is now expected to be on {expected}, and not {booking.needs}."
+    :stuck_patch(left_on) => "{tag} may be on {left_on}, and not {booking.needs}, since an earlier patch can't go ahead as booked."
   }
 }
 
@@ -124,7 +133,7 @@ pub fn as_it_is(db: State, booking: Booking, today: Day) -> Offer? {
   offer(db, booking, Plan.like(booking, booking.tag, span), today)
 }
 
-// A plan is only offered if it would be accepted.
+// A plan is only offered if it would be accepted, and would have no warning of its own.
 fn offer(db: State, booking: Booking, plan: Plan, today: Day) -> Offer? {
   claim if result is some(found) {
     found.plan == plan
@@ -133,9 +142,8 @@ fn offer(db: State, booking: Booking, plan: Plan, today: Day) -> Offer? {
         .version_on(plan.first_day.day_number())
   }
 
-  planned = plan.booking(db.fleet(plan.tag, today), booking.number, booking.tester_id) catch _ {
-    return none
-  }
-
+  fleet = db.fleet(plan.tag, today)
+  planned = plan.booking(fleet, booking.number, booking.tester_id) catch _ { return none }
+  if warning_on(fleet.own.without(booking.number), planned) is not none { return none }
   Offer { plan, needs: planned.needs, needs_approval: planned.stage is :waiting }
 }

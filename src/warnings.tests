@@ -164,3 +164,18 @@ test "whoever relies on a patch that can't go ahead is warned too, and offered a
     expect lab.record(later).summary.warning is none
   })
 }
+
+test "whoever relies on a patch is warned once an overdue loan has left it no days" {
+  play(() => {
+    (lab, ann, bo) = (open_lab(), joined("ann"), joined("bo"))
+    (loan, _) = (book(ann, trial("L1", 1, 1)), book(ann, for_good("L1", 4, 5)))
+    later =
+      book(bo, Plan { ..trial("L1", 15, 15), patch: Patch { name: "Next", installs: "V3" } }, "V2")
+    lab.check_out(loan)
+    pass_days(1)
+    expect lab.record(later).summary.warning is none
+    pass_days(1)
+    expect lab.record(later).summary.warning
+      == "L1 may be on V1, and not V2, since an earlier patch can't go ahead as booked."
+  })
+}
