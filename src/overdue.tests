@@ -118,3 +118,17 @@ test "a device that's back on time leaves the next booking alone, even if restor
     expect lab.record(loan).summary.span.restored == march(4)
   })
 }
+
+test "a change that would be refused isn't quoted" {
+  play(() => {
+    (lab, ann) = (open_lab(), joined("ann"))
+    (loan, other) = (book(ann, trial("L1", 1, 1)), book(ann, trial("L2", 8, 8)))
+    lab.check_out(loan)
+    expect ann.send(Server.bookings.quote(trial("L2", 15, 15), loan)) fails e
+      and e.message.contains("only the return date")
+    pass_days(1)
+    moving = Server.bookings.quote(trial("L2", 9, 9), other)
+    expect ann.send(moving) fails e and e.message.starts_with("Your loan of L1 is overdue.")
+    _ = lab.keeper.send(moving)
+  })
+}
