@@ -30,7 +30,9 @@ test "the server agrees with a plain lab at each step of a long history" (seed: 
     for _ in 0..history_length {
       (step, was) = (draw_step(edit rng, plain), copy plain)
       last_read = people.map(it => copy it.send(Server.inbox.list()).first()?.id else "")
-      expect is_accepted(lab, people, was, step) == plain.take_step(step)
+      (quoted, is_allowed) = (is_quoted(people, step), plain.take_step(step))
+      expect quoted is none or quoted == is_allowed
+      expect is_accepted(lab, people, was, step) == is_allowed
 
       // A session lasts 30 days, and a history may be longer.
       if step is :next_day and plain.today % 14 == 0 {
@@ -202,6 +204,19 @@ fn draw_plan(edit rng: Rng, lab: PlainLab) -> Plan {
 fn draw_needs(edit rng: Rng, lab: PlainLab, plan: Plan, number: Int) -> Version {
   if rng.below(12) == 0 { return "V1" }
   lab.version_on(plan.tag, plan.first_day.day_number(), ignoring: number)
+}
+
+// Whether the page would ask the tester to confirm this step, or none if it's not a kind that's
+// quoted.
+fn is_quoted(people: [TestClient], step: Step) -> Bool? {
+  (asking, needs) = match step {
+    :book(_, plan, version) => (Server.bookings.quote(plan, none), version)
+    :change(_, number, plan, version) => (Server.bookings.quote(plan, number), version)
+    else => return none
+  }
+
+  quote = people[Int(step.taken_by())].send(asking) catch _ { return false }
+  quote.needs == needs
 }
 
 // A refusal has to be one that the server meant, and not a broken rule or a panic.
