@@ -17,8 +17,12 @@ pub data Quote { plan: Plan, needs: Version, span: Span, concerns: List<Concern>
 // `changing` is the number of the booking that the plan would replace.
 export query quote(user: User, db: State, now: Now, plan: Plan, changing: Int?) -> Quote {
   number = changing else db.next_number()
-  if changing is not none { _ = access.booking_to_change(db, user, number) }
-  if changing is none { overdue.check_none_owed(db, user.id, now) }
+  if changing is none {
+    overdue.check_none_owed(db, user.id, now)
+  } else {
+    check_can_replace(db, user.id, now, access.booking_to_change(db, user, number))
+  }
+
   fleet = access.fleet(db, plan.tag, now)
   planned = plan.booking(fleet, number, user.id)
   Quote {
@@ -50,11 +54,7 @@ export mutation change(
 ) {
   saved = access.booking_to_change(db, user, seen.value.number)
   saved.check_seen(seen)
-  if saved.stage is :on_loan {
-    fail calls.invalid("The device has been collected, so only the return date can change.")
-  }
-
-  if saved.tester_id == tx.user_id { overdue.check_none_owed(db, tx.user_id, tx.now) }
+  check_can_replace(db, tx.user_id, tx.now, saved)
   planned = plan.booking(access.fleet(db, plan.tag, tx.now), saved.number, saved.tester_id)
   check_version(planned, needs)
   db.save_booking(planned)
@@ -90,6 +90,15 @@ export mutation cancel(user: User, edit db: State, edit tx: Tx, seen: Seen<Revis
 
   db.save_booking(Booking { ..saved, stage: :canceled })
   history.note_booking(edit db, edit tx, saved, "Canceled")
+}
+
+// A keeper may move a booking for someone who has an overdue loan.
+fn check_can_replace(db: State, user_id: Str, now: Moment, saved: Booking) {
+  if saved.stage is :on_loan {
+    fail calls.invalid("The device has been collected, so only the return date can change.")
+  }
+
+  if saved.tester_id == user_id { overdue.check_none_owed(db, user_id, now) }
 }
 
 fn check_version(planned: Booking, quoted: Version) {
