@@ -48,7 +48,7 @@ pub State is saved_state.Stored {
     proved require kept_only_own
 
     past_is_fixed = bookings.all_changes(before.bookings, (_, was, now) => {
-      now is not none and (was is not some(earlier) or earlier.stage.is_open)
+      now is not none and was?.stage is not some(:returned | :declined | :canceled)
     })
 
     kept_past = tx.keeps_rule("no booking is erased, or changed after it ends", past_is_fixed)
@@ -129,6 +129,7 @@ pub State is saved_state.Stored {
       proved require if before.is_never_double_booked() { after.is_never_double_booked() }
       proved require if before.is_well_filed() { after.is_well_filed() }
       proved require if before.is_in_use() { after.hands_over_as_booked(before) }
+      proved require if before.is_in_use() { after.saves_the_real_days(before, today) }
       proved require if before.is_in_use() { after.has_approvals(before, is_keeper, today) }
       proved require if before.is_in_use() { after.keeps_real_spares(before, today) }
       proved require if before.is_in_use() { spares_others }

@@ -56,6 +56,23 @@ spec fn State.hands_over_as_booked(self, before: State) -> Bool {
   }
 }
 
+// A device goes out on one of the days that were booked, and its loan is saved as lasting from then
+// until it really comes back. Otherwise, saved days that don't overlap would say nothing of the
+// lab.
+spec fn State.saves_the_real_days(self, before: State, today: Day) -> Bool {
+  every number: Int {
+    if @bookings.row(number) is some(now) and before.bookings.row(number)?.stage != now.stage {
+      match now.stage {
+        :on_loan => before.bookings.row(number) is some(was)
+          and was.span.first <= today <= was.span.last
+          and now.span.first == today
+        :returned => now.span.last >= today
+        else => true
+      }
+    }
+  }
+}
+
 // As a permanent patch goes out, the lab really has another device on the version that it takes
 // away, unless no office runs that or a keeper has agreed to lose it. A mere booking doesn't count.
 spec fn State.keeps_real_spares(self, before: State, today: Day) -> Bool {
