@@ -5,6 +5,12 @@
 - **May a keeper approve their own permanent patch?** For now they may, since a lab may have only one keeper. It's still a separate step, and the history names who took it.
 - **May anyone sign up?** We assumed not, since the catalog shows which old versions the county runs. Keepers invite testers.
 - **Do holidays count as days for restoring?** For now they do. Only Saturdays and Sundays are skipped.
+- **Should an overdue device count as a spare?** For now it does, however late it is, until a keeper checks it in as lost. So the last device that's in the lab on a version can be patched without approval. It could be left out, as it is from substitutes.
+- **Should withdrawing a permanent patch need approval?** For now a tester may cancel one, move it or make it reversible, even if a later booking relied on it. That borrower is warned. The keeper could be asked first.
+- **Should a borrower be told when their confirmed patch comes to need approval?** For now it's on the keeper's list and on the booking's page, but no message goes to them, or to anyone who relies on the patch.
+- **Should the calendar and the search leave out a stuck patch?** For now they show its version, so someone can book that, and is then warned at once. They could show the version that the device would be left on.
+- **What happens to a disabled tester's bookings?** For now they hold their days, and can be checked out, until a keeper cancels them.
+- **Is there a limit to what one tester may book?** For now there's none, so one could hold every device for a year, or slow the site with thousands of bookings.
 
 ## Rules that must always hold
 Who may see and do what:
