@@ -52,8 +52,8 @@ fn would_spoil(rest: Schedule, patch: Booking, later: Booking) -> Bool {
 }
 
 // Whether another device will still have the version that this patch takes away. One that's booked
-// to lose it later only counts if a keeper has agreed to its being the last. Nor does one count
-// while a permanent patch of its own is late to be collected, since that may never be applied.
+// to lose it later only counts if a keeper has agreed to its being the last. One whose own
+// permanent patch is late to be collected doesn't count, since that may never be applied.
 fn is_spare(other: Schedule, patch: Booking) -> Bool {
   day = max(patch.span.first, other.today)
   other.device.condition is :working

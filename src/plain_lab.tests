@@ -286,7 +286,8 @@ fn PlainLab.version_without_stuck_patches(self, booking: Booking) -> Version {
   for earlier in @queue(booking.tag, booking.number) {
     if earlier.span.first > booking.span.first { break }
     if @is_late(earlier) { ready = @restored_after(@today) + 1 }
-    is_stuck = earlier.stage is :confirmed and (earlier.needs != version or earlier.span.last < ready)
+    is_stuck =
+      earlier.stage is :confirmed and (earlier.needs != version or earlier.span.last < ready)
     if @is_lasting(earlier) and not is_stuck { version = earlier.patch.installs }
   }
 
