@@ -1,9 +1,11 @@
 import tasks
 import test_tabs { css }
-import server/scenarios
+import server/scenarios { wait }
+import ../share/days { date_of, march }
 import ./account { joined }
 import ./bookings
 import ./equipment { Patch }
+import ./inbox
 import ./main { play }
 import ./plans { Plan }
 import ./test_lab { book, for_good, open_lab, pass_days, trial }
@@ -151,5 +153,48 @@ test "a device is no spare while the patch that would make it one is late to be 
     lab.check_out(promised)
     pass_days(1)
     lab.check_out(last)
+  })
+}
+
+test "a device that's three weeks late is no spare, whichever version it's due back on" {
+  play(() => {
+    (lab, ann, bo) = (open_lab(), joined("ann"), joined("bo"))
+    lab.count_machines([("V1", 5)])
+    back_to_v1 = Plan { ..for_good("L3", 1, 1), patch: Patch { name: "Back", installs: "V1" } }
+    (loan, needs) = each((trial("L1", 1, 1), "V1"), (back_to_v1, "V2"))
+    if loan.tag != "L1" { lab.record_state("L1", "V1", :retired) }
+    lab.check_out(book(ann, loan, needs))
+    pass_days(21)
+
+    patch = book(bo, for_good("L2", 22, 22))
+    expect lab.status(patch) is :waiting
+    expect lab.request(patch).value.concerns == [Concern.uses_last("V1")]
+    expect lab.check_out(patch) fails e and e.message.contains("has to be approved first")
+    wait(1h)
+    expect bo.send(Server.inbox.list()).is_empty()
+    lab.keeper.send(Server.decisions.approve(lab.request(patch)))
+    lab.check_out(patch)
+  })
+}
+
+test "a device on loan is a spare until it's overdue, and again once it's extended or back" {
+  play(() => {
+    (lab, ann, bo) = (open_lab(), joined("ann"), joined("bo"))
+    lab.count_machines([("V1", 5)])
+    loan = book(ann, trial("L1", 1, 2))
+    lab.check_out(loan)
+    patch = book(bo, for_good("L2", 8, 9))
+    pass_days(1)
+    expect lab.status(patch) is :confirmed
+    pass_days(1)
+    expect lab.status(patch) is :waiting
+
+    pass_days(1)
+    ann.send(Server.bookings.set_return(lab.seen(loan), date_of(march(5))))
+    expect lab.status(patch) is :confirmed
+    pass_days(4)
+    expect lab.check_out(patch) fails e and e.message.contains("has to be approved first")
+    lab.check_in(loan, "V1")
+    lab.check_out(patch)
   })
 }
