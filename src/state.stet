@@ -17,7 +17,7 @@ import ./equipment { Device, Model, OfficeCount }
 import ./inbox
 import ./roles { Role }
 import ./schedule { Schedule, same_patches_give_same_version }
-import ./terms { is_awaited, is_late_patch, is_lasting, is_orderly, start_of }
+import ./terms { is_awaited, is_late, is_late_patch, is_lasting, is_orderly, start_of }
 
 // A form shows the message that follows each `where`.
 pub type UserName = Text

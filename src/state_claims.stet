@@ -74,7 +74,8 @@ spec fn State.saves_the_real_days(self, before: State, today: Day) -> Bool {
 }
 
 // As a permanent patch goes out, the lab really has another device on the version that it takes
-// away, unless no office runs that or a keeper has agreed to lose it. A mere booking doesn't count.
+// away, unless no office runs that or a keeper has agreed to lose it. A mere booking doesn't count,
+// and nor does a device that should have been back by now.
 spec fn State.keeps_real_spares(self, before: State, today: Day) -> Bool {
   every number: Int {
     if @bookings.row(number) is some(loan)
@@ -97,7 +98,15 @@ spec fn State.has_real_spare(self, loan: Booking, today: Day) -> Bool {
         and spare.model_id == own.model_id
         and spare.condition is :working
         and @really_has(spare, loan.needs, today)
+        and not @is_owed(spare, today)
     }
+}
+
+// Someone still has it, after its return date.
+spec fn State.is_owed(self, device: Device, today: Day) -> Bool {
+  any key: Int {
+    @bookings.row(key) is some(it) and it.tag == device.tag and is_late(it, today)
+  }
 }
 
 // It's out on a permanent patch to that version, or it's recorded on it and isn't out on any.
