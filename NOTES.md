@@ -5,7 +5,6 @@
 - **May a keeper approve their own permanent patch?** For now they may, since a lab may have only one keeper. It's still a separate step, and the history names who took it.
 - **May anyone sign up?** We assumed not, since the catalog shows which old versions the county runs. Keepers invite testers.
 - **Do holidays count as days for restoring?** For now they do. Only Saturdays and Sundays are skipped.
-- **Should an overdue device count as a spare?** For now it does, however late it is, until a keeper checks it in as lost. So the last device that's in the lab on a version can be patched without approval. It could be left out, as it is from substitutes.
 - **Should withdrawing a permanent patch need approval?** For now a tester may cancel one, move it or make it reversible, even if a later booking relied on it. That borrower is warned. The keeper could be asked first.
 - **Should a borrower be told when their confirmed patch comes to need approval?** For now it's on the keeper's list and on the booking's page, but no message goes to them, or to anyone who relies on the patch.
 - **Should the calendar and the search leave out a stuck patch?** For now they show its version, so someone can book that, and is then warned at once. They could show the version that the device would be left on.
@@ -28,6 +27,7 @@ Bookings:
 - A device is never checked out to two people.
 - A device that's back on time costs nobody else a day.
 - A permanent patch needs a keeper's approval whenever it would spoil a later booking, or use up the last device that matches a version still in service.
+- A permanent patch on a version in service never goes out without approval when every other device on that version is overdue.
 - Nobody is handed a device that's recorded as being on a different version from the one they booked.
 - When a device won't be on the version that someone booked, they're warned and offered substitutes.
 - A booking is never erased, and one that has ended never changes.
@@ -50,6 +50,7 @@ Approval:
 - A patch spoils a later booking that needs any other version than the one it installs, unless another confirmed permanent patch comes between them. That includes the tester's own bookings, and those waiting for approval.
 - A version is in service while at least one office machine runs it.
 - Another device only counts as a match if it's working, is expected on that version when the loan starts, and isn't booked to leave that version later, unless a keeper has approved its leaving as the last one. It doesn't count while a permanent patch of its own could have been collected before today and hasn't been.
+- Nor does a device count while its loan is overdue, whichever version it's due back on. It counts again, by those rules, once it's checked in or the loan is extended.
 - An approval covers just the reasons that the keeper was shown. If a new reason arises, even for a confirmed booking, the device can't be checked out until that's approved too.
 - Canceling or moving a permanent patch needs no approval, even if a later booking relied on it. That borrower is warned.
 - A patch that's moved to another device is judged as if it had never been on the first one. The move is in the history of both.

@@ -4,7 +4,7 @@ part approval_claims
 import ../share/days { Day }
 import ./booking { Booking, Concern }
 import ./schedule { Schedule, same_patches_give_same_version }
-import ./terms { is_awaited, is_late_patch, is_lasting, is_orderly, start_of }
+import ./terms { is_awaited, is_late, is_late_patch, is_lasting, is_orderly, start_of }
 
 // One device among the others of its model. `in_service` has the versions that offices still run.
 pub data Fleet { own: Schedule, others: List<Schedule>, in_service: List<Text> }
@@ -53,11 +53,13 @@ fn would_spoil(rest: Schedule, patch: Booking, later: Booking) -> Bool {
 
 // Whether another device will still have the version that this patch takes away. One that's booked
 // to lose it later only counts if a keeper has agreed to its being the last. One whose own
-// permanent patch is late to be collected doesn't count, since that may never be applied.
+// permanent patch is late to be collected doesn't count, since that may never be applied. Nor does
+// one that's overdue, since it may never come back.
 fn is_spare(other: Schedule, patch: Booking) -> Bool {
   day = max(patch.span.first, other.today)
   other.device.condition is :working
     and other.version_on(day) == patch.needs
+    and not other.bookings.any(it => it.is_overdue(other.today))
     and not other.bookings.any(it => {
       it.will_change_device(other.today) and it.is_reserved() and it.span.first < other.today
     })

@@ -36,7 +36,9 @@ pub spec fn is_match(other: Schedule, patch: Booking) -> Bool {
   start = start_of(patch, other.today)
   other.device.condition is :working
     and other.version_on(start) == patch.needs
-    and every it in other.bookings { not is_late_patch(it, other.today) }
+    and every it in other.bookings {
+      not is_late(it, other.today) and not is_late_patch(it, other.today)
+    }
     and every leaving in other.bookings {
       if is_lasting(leaving, other.today) and other.version_for(leaving) == patch.needs {
         leaving.span.first < start

@@ -242,6 +242,7 @@ fn PlainLab.can_stand_in(self, device: PlainDevice, patch: Booking) -> Bool {
   var version = @version_on(device.tag, start, patch.number)
   if device.tag == patch.tag or not device.is_working or version != patch.needs { return false }
   for next in @queue(device.tag, patch.number) {
+    if @is_late(next) { return false }
     if next.span.first < @today and @is_lasting(next) and next.stage is :confirmed { return false }
     if next.span.first < start or not @is_lasting(next) { continue }
     is_agreed = next.span.first > start and next.approved.has(:uses_last(version))

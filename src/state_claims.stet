@@ -180,15 +180,18 @@ spec fn State.leaves_a_device(self, patch: Booking, today: Day) -> Bool {
         and @devices.row(tag) is some(spare)
         and spare.model_id == own.model_id
         and spare.condition is :working
-        and @has_no_late_patch(spare, patch, today)
+        and @has_nothing_late(spare, patch, today)
         and @will_be_on_version(spare, patch, today)
         and @will_stay_on_version(spare, patch, today)
     }
 }
 
-spec fn State.has_no_late_patch(self, spare: Device, patch: Booking, today: Day) -> Bool {
+// The spare isn't overdue, and no permanent patch of its own is late to be collected.
+spec fn State.has_nothing_late(self, spare: Device, patch: Booking, today: Day) -> Bool {
   every key: Int {
-    if @other_patch(key, spare.tag, patch, today) is some(other) { not is_late_patch(other, today) }
+    if key != patch.number and @bookings.row(key) is some(other) and other.tag == spare.tag {
+      not is_late(other, today) and not is_late_patch(other, today)
+    }
   }
 }
 
@@ -310,7 +313,7 @@ proof fn a_match_is_a_spare(db: State, other: Schedule, patch: Booking, today: D
   require db.is_never_double_booked() and db.is_well_filed() and db.is_schedule(other, today)
   require approval.is_match(other.without(patch.number), patch)
 
-  claim db.has_no_late_patch(other.device, patch, today)
+  claim db.has_nothing_late(other.device, patch, today)
   claim db.will_be_on_version(other.device, patch, today)
   claim db.will_stay_on_version(other.device, patch, today)
 
