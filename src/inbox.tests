@@ -1,8 +1,10 @@
 import calls { Edit }
 import test_tabs { css }
-import server/scenarios { checkpoint, kill, start, wait }
+import server/scenarios { TestClient, checkpoint, kill, start, wait }
+import ../share/days { date_of, march }
 import ./account { joined }
 import ./bookings
+import ./decisions
 import ./devices
 import ./equipment { ModelDetails, Patch }
 import ./inventory
@@ -112,5 +114,82 @@ test "someone whose account is disabled gets no more email" {
     wait(1m)
     expect since.outgoing_calls("MAIL ann@example.com").size == 1
     expect since.outgoing_calls("MAIL bo@example.com").is_empty()
+  })
+}
+
+const must_approve = "A keeper must now approve your permanent patch."
+const last_on_v1 = "It would use up the last device on V1, which offices still run."
+
+// Oldest first.
+fn texts_for(tester: TestClient) -> List<Text> {
+  tester.send(Server.inbox.list()).reversed().map(it => copy it.text)
+}
+
+test "a tester is told each time that an overdue spare makes their patch need approval" {
+  play(() => {
+    (lab, ann, bo) = (open_lab(), joined("ann"), joined("bo"))
+    lab.count_machines([("V1", 5)])
+    loan = book(ann, trial("L1", 1, 2))
+    lab.check_out(loan)
+    (patch, since) = (book(bo, for_good("L2", 8, 9)), checkpoint())
+    pass_days(1)
+    wait(1h)
+    expect texts_for(bo).is_empty()
+
+    pass_days(1)
+    wait(1h)
+    mails = since.outgoing_calls("MAIL bo@example.com")
+    expect texts_for(bo) == ["{must_approve} {last_on_v1}"]
+    expect mails.size == 1 and mails[0].contains(must_approve) and mails[0].contains("/{patch}")
+
+    kill()
+    start([])
+    pass_days(1)
+    wait(1h)
+    ann.send(Server.bookings.set_return(lab.seen(loan), date_of(march(5))))
+    expect texts_for(bo).size == 1
+
+    pass_days(2)
+    wait(1h)
+    expect texts_for(bo) == ["{must_approve} {last_on_v1}", "{must_approve} {last_on_v1}"]
+    expect since.outgoing_calls("MAIL bo@example.com").size == 2
+  })
+}
+
+test "a tester is told at once if the spare breaks, and whoever relies on them if it's declined" {
+  play(() => {
+    (lab, ann, bo) = (open_lab(), joined("ann"), joined("bo"))
+    lab.count_machines([("V1", 5)])
+    patch = book(ann, for_good("L1", 8, 9))
+    next = Plan { ..trial("L1", 15, 16), patch: Patch { name: "Next", installs: "V3" } }
+    later = book(bo, next, "V2")
+    lab.record_state("L2", "V1", :in_repair)
+    expect texts_for(ann) == ["{must_approve} {last_on_v1}"]
+    expect texts_for(bo).is_empty() and lab.record(later).summary.warning is none
+
+    lab.keeper.send(Server.decisions.decline(lab.request(patch), "It's the last."))
+    expect texts_for(bo).size == 1 and lab.record(later).summary.warning is not none
+    expect lab.record(later).substitutes.map(it => it.plan) == [Plan { ..next, tag: "L3" }]
+  })
+}
+
+test "a new reason for approval gets a message, and one that goes away doesn't" {
+  play(() => {
+    (lab, ann, bo) = (open_lab(), joined("ann"), joined("bo"))
+    lab.record_state("L2", "V1", :in_repair)
+    _ = book(ann, for_good("L1", 1, 1))
+    between =
+      book(bo, Plan { ..for_good("L1", 8, 8), patch: Patch { name: "Next", installs: "V3" } }, "V2")
+    last = book(bo, trial("L1", 15, 15), "V3")
+    spoils = "It would spoil booking B{last}, which needs another version."
+
+    lab.count_machines([("V1", 5)])
+    expect texts_for(ann) == ["{must_approve} {last_on_v1}"]
+    bo.send(Server.bookings.cancel(lab.seen(between)))
+    expect texts_for(ann)[1..] == ["{must_approve} {spoils} {last_on_v1}"]
+    lab.count_machines([("V1", 0)])
+    expect texts_for(ann).size == 2
+    lab.count_machines([("V1", 5)])
+    expect texts_for(ann)[2..] == ["{must_approve} {spoils} {last_on_v1}"]
   })
 }
