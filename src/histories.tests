@@ -111,6 +111,14 @@ test "drawn histories reach the hard cases" {
 
       for booking in plain.bookings {
         reached.add(plain.status(booking).name)
+        if is_newly_held(booking, was, plain) {
+          reached.add(match step {
+            :next_day => "held by a day"
+            :count_machines(_) => "held by a count"
+            else => "held by a change"
+          })
+        }
+
         if plain.warning(booking) is some(:not_back(_)) { reached.add("not back") }
         if plain.warning(booking) is some(:wrong_version(_)) { reached.add("wrong version") }
         if plain.warning(booking) is some(:stuck_patch(_)) { reached.add("stuck patch") }
@@ -125,7 +133,8 @@ test "drawn histories reach the hard cases" {
 
   wanted: List<Text> = [
     "moved waiting", "moved confirmed", "not back", "wrong version", "stuck patch",
-    "waiting spoils", "waiting last", "confirmed spoils", "confirmed last",
+    "waiting spoils", "waiting last", "confirmed spoils", "confirmed last", "held by a day",
+    "held by a count", "held by a change",
   ]
 
   expect (wanted + records.Status.all.map(it => Text(it.name)))
@@ -293,10 +302,23 @@ fn warning_text(plain: PlainLab, booking: Booking) -> Text? {
   plain.warning(booking).map(it => warnings.explain(it, booking))
 }
 
-// A borrower gets one message for each new warning, for a loan that has become overdue, and for
-// anything that someone else has done to their booking. They get no others.
+// A borrower gets one message for each new warning, for a loan that has become overdue, for a
+// confirmed patch that has a new reason to be approved, and for anything that someone else has done
+// to their booking. They get no others.
 fn expect_told(arrived: [Shown], who: Person, step: Step, was: PlainLab, plain: PlainLab) {
   expect arrived.all(it => plain.booking(it.booking).tester_id == who.name)
+  held = plain.bookings.filter(it => it.tester_id == who.name and is_newly_held(it, was, plain))
+  asked = arrived.filter(it => it.text.contains("must now approve"))
+  expect asked.map(it => it.booking).sorted() == held.map(it => it.number)
+  for message in asked {
+    for concern in plain.request(plain.booking(message.booking)) else [] {
+      expect message.text.contains(match concern {
+        :spoils(number) => "spoil booking B{number}"
+        :uses_last(version) => "last device on {version}"
+      })
+    }
+  }
+
   for earlier in was.bookings.filter(it => it.tester_id == who.name) {
     booking = plain.booking(earlier.number)
     (warning, sent) =
@@ -305,12 +327,21 @@ fn expect_told(arrived: [Shown], who: Person, step: Step, was: PlainLab, plain: 
     reasons = [
       is_new_warning,
       plain.is_late(booking) and not was.is_late(earlier),
+      held.has(booking),
       booking.revision > earlier.revision and step.taken_by() != who,
     ]
 
     expect sent.size == reasons.count(it => it)
     if is_new_warning and warning is some(text) { expect sent.any(it => it.text.starts_with(text)) }
   }
+}
+
+// Whether it's confirmed, and needs approval for a reason that it didn't have a step ago.
+fn is_newly_held(booking: Booking, was: PlainLab, plain: PlainLab) -> Bool {
+  reasons = plain.request(booking) else return false
+  if booking.stage is not :confirmed { return false }
+  earlier = was.request(was.booking(booking.number)) else []
+  reasons.any(it => not earlier.has(it))
 }
 
 fn expect_same_versions(client: TestClient, plain: PlainLab, day: Int) {
