@@ -6,7 +6,6 @@
 - **May anyone sign up?** We assumed not, since the catalog shows which old versions the county runs. Keepers invite testers.
 - **Do holidays count as days for restoring?** For now they do. Only Saturdays and Sundays are skipped.
 - **Should withdrawing a permanent patch need approval?** For now a tester may cancel one, move it or make it reversible, even if a later booking relied on it. That borrower is warned. The keeper could be asked first.
-- **Should a borrower be told when their confirmed patch comes to need approval?** For now it's on the keeper's list and on the booking's page, but no message goes to them, or to anyone who relies on the patch.
 - **Should the calendar and the search leave out a stuck patch?** For now they show its version, so someone can book that, and is then warned at once. They could show the version that the device would be left on.
 - **What happens to a disabled tester's bookings?** For now they hold their days, and can be checked out, until a keeper cancels them.
 - **Is there a limit to what one tester may book?** For now there's none, so one could hold every device for a year, or slow the site with thousands of bookings.
@@ -28,6 +27,7 @@ Bookings:
 - A device that's back on time costs nobody else a day.
 - A permanent patch needs a keeper's approval whenever it would spoil a later booking, or use up the last device that matches a version still in service.
 - A permanent patch on a version in service never goes out without approval when every other device on that version is overdue.
+- A tester is always told when their confirmed patch comes to need approval.
 - Nobody is handed a device that's recorded as being on a different version from the one they booked.
 - When a device won't be on the version that someone booked, they're warned and offered substitutes.
 - A booking is never erased, and one that has ended never changes.
@@ -69,4 +69,5 @@ Overdue loans:
 Substitutes and messages:
 - A substitute is a working device of the same model that's expected on the version that was booked. It's offered for the same days, or else for the first free run of as many days in the four weeks after. The four soonest are offered, soonest first. A device is left out if it's overdue, or if the booking would have a warning on those days too.
 - A borrower gets a message, on the site and by email, when a new warning arises, their loan becomes overdue, or someone else does anything to their booking. It's sent at once, or within the hour if the cause is only that a day has passed. The site shows their latest 50, and the latest 30 entries of a history.
+- They get one in the same way when their confirmed patch comes to need approval, which lists the reasons. It isn't repeated while those stand, but a new reason, or one that went away and came back, gets a new message. A booking that waits from the moment it's made or changed gets none. Whoever relies on the patch is only warned if it's then declined or never collected.
 - The sample lab can only be loaded while the inventory is empty. Its testers have no accounts.

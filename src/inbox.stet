@@ -4,7 +4,8 @@ import server/backend { Tx, User }
 import server/private_rows { Private }
 import ../share/days { Day, day_text }
 import ./access
-import ./booking { Booking }
+import ./approval { Fleet }
+import ./booking { Booking, Concern }
 import ./inbox_mail
 import ./state { Message, State }
 import ./warnings
@@ -29,9 +30,45 @@ pub fn send_warnings(edit db: State, edit tx: Tx, tag: Str) {
   }
 }
 
+// Tells the tester of each confirmed patch on a model's devices why it needs approval, if any of
+// the reasons has arisen since the last look.
+pub fn send_concerns(edit db: State, edit tx: Tx, model_id: Str) {
+  today = db.day_at(tx.now)
+  (schedules, in_service) =
+    (db.schedules(model_id, today), access.versions_in_service(db, model_id))
+  for own in schedules {
+    others = schedules.filter(it => it.device.tag != own.device.tag)
+    fleet = Fleet { own, others, in_service: copy in_service }
+    for booking in own.bookings {
+      is_confirmed = booking.stage is :confirmed and booking.is_upcoming(today)
+      concerns = if is_confirmed { fleet.unapproved(booking) } else { [] }
+      known = db.last_concerns.get(booking.number) else []
+      if concerns == known { continue }
+      db.last_concerns.put(booking.number, concerns)
+      if concerns.any(it => not known.has(it)) {
+        reasons = concerns.map(concern_text).join(" ")
+        tell_borrower(
+          edit db,
+          edit tx,
+          booking,
+          "A keeper must now approve your permanent patch. {reasons}",
+        )
+      }
+    }
+  }
+}
+
+fn concern_text(concern: Concern) -> Text {
+  match concern {
+    :spoils(number) => "It would spoil booking B{number}, which needs another version."
+    :uses_last(version) => "It would use up the last device on {version}, which offices still run."
+  }
+}
+
 // A loan becomes overdue with no change to the data, so this is run every hour.
 pub fn send_all_warnings(edit db: State, edit tx: Tx) {
   for tag in db.devices.all().keys() { send_warnings(edit db, edit tx, tag) }
+  for id in db.models.all().keys() { send_concerns(edit db, edit tx, id) }
 }
 
 fn problem_with(db: State, booking: Booking, today: Day) -> Text? {

@@ -7,9 +7,11 @@ pub State is saved_state.Stored {
   keeps_jobs = true
   staff_role = Role.keeper.rank()  // The lowest rank for an export that takes `Staff`.
 
-  // Whatever happens to a device goes in its history, so no mutation can forget to warn anyone.
+  // Whatever happens to a device goes in its history, so no mutation can forget to warn anyone. A
+  // patch can also come to need approval through another device of its model, or the offices.
   fn add_to_change(before: State, edit after: State, edit tx: saved_state.Tx) {
     for tag in after.tags_noted_since(before) { inbox.send_warnings(edit after, edit tx, tag) }
+    for id in after.models_affected_since(before) { inbox.send_concerns(edit after, edit tx, id) }
   }
 
   fn rules(before: State, after: State, edit tx: saved_state.Tx) {
@@ -23,6 +25,7 @@ pub State is saved_state.Stored {
       messages: _,
       read_through: _,
       last_warnings: _,
+      last_concerns: _,
       time_zone: _,
     } = after
 
@@ -158,6 +161,15 @@ pub State is saved_state.Stored {
 
 fn State.tags_noted_since(self, before: State) -> Set<Text> {
   Set.of(@events.all().from(before.events.size()).map(row => row.value().tag))
+}
+
+// Those with a device that something has happened to, or whose offices have been counted again.
+fn State.models_affected_since(self, before: State) -> List<Text> {
+  noted = @tags_noted_since(before)
+  @models.all().keys().filter(id => {
+    @devices.all_with_key(it => it.model, id).keys().any(tag => noted.has(tag))
+      or access.versions_in_service(self, id) != access.versions_in_service(before, id)
+  })
 }
 
 // Whether a tester could make this change by themselves. Once they have the device, that's only

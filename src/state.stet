@@ -12,7 +12,7 @@ import server/store
 import ../share/days { Day }
 import ./access
 import ./approval { Fleet }
-import ./booking { Booking }
+import ./booking { Booking, Concern }
 import ./equipment { Device, Model, OfficeCount }
 import ./inbox
 import ./roles { Role }
@@ -34,6 +34,7 @@ pub type State {
   pub messages: store.Table<(Text, Text), Private<Message>> = store.Table(),  // by user and id
   pub read_through: store.Table<Text, Text> = store.Table(),  // the newest message each user read
   pub last_warnings: store.Table<Int, Text> = store.Table(),  // by booking number
+  pub last_concerns: store.Table<Int, List<Concern>> = store.Table(),  // by booking number
   pub time_zone: Text = "UTC",
 }
 
