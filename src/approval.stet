@@ -26,7 +26,17 @@ pub fn Fleet.concerns(self, booking: Booking) -> List<Concern> {
   rest = @own.without(booking.number)
   spoiled = rest.bookings.filter(later => would_spoil(rest, booking, later))
   var concerns = spoiled.map(later => Concern.spoils(later.number))
-  has_spare = @others.any(other => is_spare(other.without(booking.number), booking))
+
+  // Each save judges every patch on its model, so a schedule is only copied if it has to be.
+  has_spare = @others.any(other => {
+    is_moving = other.bookings.any(it => it.number == booking.number)
+    if is_moving {
+      is_spare(other.without(booking.number), booking)
+    } else {
+      is_spare(other, booking)
+    }
+  })
+
   if @in_service.has(booking.needs) and not has_spare { concerns.push(:uses_last(booking.needs)) }
 
   concerns
@@ -66,7 +76,7 @@ fn is_spare(other: Schedule, patch: Booking) -> Bool {
     and not other.bookings.any(it => {
       it.will_change_device(other.today)
         and it.span.first >= day
-        and other.version_for(it) == patch.needs
+        and other.version_on(it.span.first) == patch.needs
         and not (it.span.first > day and it.approved.has(:uses_last(patch.needs)))
     })
 }

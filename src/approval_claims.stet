@@ -40,7 +40,7 @@ pub spec fn is_match(other: Schedule, patch: Booking) -> Bool {
       not is_late(it, other.today) and not is_late_patch(it, other.today)
     }
     and every leaving in other.bookings {
-      if is_lasting(leaving, other.today) and other.version_for(leaving) == patch.needs {
+      if is_lasting(leaving, other.today) and other.version_on(leaving.span.first) == patch.needs {
         leaving.span.first < start
           or (leaving.span.first > start and leaving.approved.has(:uses_last(patch.needs)))
       }
@@ -110,7 +110,7 @@ proof fn a_match_keeps_its_version(other: Schedule, patch: Booking, day: Day) {
   meanwhile =
     other.bookings.filter(it => is_lasting(it, other.today) and start <= it.span.first < day)
   if meanwhile.min_by(it => it.span.first) is some(next) {
-    same_patches_give_same_version(other, start, other.without(next.number), next.span.first)
+    same_patches_give_same_version(other, start, other, next.span.first)
   }
 }
 

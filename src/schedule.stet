@@ -21,8 +21,16 @@ pub fn Schedule.version_on(self, day: Day) -> Version {
     }
   }
 
-  earlier = @bookings.filter(it => it.will_change_device(@today) and it.span.first < day)
-  earlier.max_by(it => it.span.first)?.patch.installs else @device.version
+  latest = @bookings.max_by(it => (@is_earlier_patch(it, day), it.span.first))
+  if latest is some(last) and @is_earlier_patch(last, day) {
+    last.patch.installs
+  } else {
+    @device.version
+  }
+}
+
+fn Schedule.is_earlier_patch(self, booking: Booking, day: Day) -> Bool {
+  booking.will_change_device(@today) and booking.span.first < day
 }
 
 pub spec fn Schedule.is_patched_by(self, booking: Booking, day: Day) -> Bool {

@@ -331,10 +331,10 @@ proof fn a_match_is_a_spare(db: State, other: Schedule, patch: Booking, today: D
     if is_lasting(next, today)
         and next.span.first >= start
         and db.is_unpatched(tag, patch, today, start, next.span.first) {
-      rest.version_for(next) == patch.needs
+      rest.version_on(next.span.first) == patch.needs
     }
   } by {
-    same_patches_give_same_version(rest, start, rest.without(next.number), next.span.first)
+    same_patches_give_same_version(rest, start, rest, next.span.first)
   }
 }
 
