@@ -13,6 +13,7 @@ import ./equipment { Condition, ModelDetails, Patch, Version }
 import ./inbox { Shown }
 import ./inventory
 import ./main { play }
+import ./people { id_of }
 import ./plain_lab { Person, PlainLab, Step, plan_for }
 import ./plans { Plan }
 import ./records
@@ -34,8 +35,8 @@ test "the server agrees with a plain lab at each step of a long history" (seed: 
       expect quoted is none or quoted == is_allowed
       expect is_accepted(lab, people, was, step) == is_allowed
 
-      // A session lasts 30 days, and a history may be longer.
-      if step is :next_day and plain.today % 14 == 0 {
+      // A session lasts 30 days, or until its account is disabled, and a history may be longer.
+      if step is :disable_and_enable(_) or (step is :next_day and plain.today % 14 == 0) {
         people = Person.all.map(who => signed_in(who.name))
         lab.keeper = people[Int(Person.kim)]
       }
@@ -109,6 +110,10 @@ test "drawn histories reach the hard cases" {
         }
       }
 
+      if step is :disable_and_enable(who) and not was.uncollected(who).is_empty() {
+        reached.add("disabled")
+      }
+
       for booking in plain.bookings {
         reached.add(plain.status(booking).name)
         if is_newly_held(booking, was, plain) {
@@ -134,7 +139,7 @@ test "drawn histories reach the hard cases" {
   wanted: List<Text> = [
     "moved waiting", "moved confirmed", "not back", "wrong version", "stuck patch",
     "waiting spoils", "waiting last", "confirmed spoils", "confirmed last", "held by a day",
-    "held by a count", "held by a change",
+    "held by a count", "held by a change", "disabled",
   ]
 
   expect (wanted + records.Status.all.map(it => Text(it.name)))
@@ -188,6 +193,7 @@ fn draw_step(edit rng: Rng, lab: PlainLab) -> Step {
     79..=81 => :count_machines(versions.filter(_ => rng.below(4) > 0).map(it => Text(it)))
     82 => :set_restore_days(1 + rng.below(3))
     83 => :restart
+    84 => :disable_and_enable(if anyone is :ann { :ann } else { :bo })
     else => :next_day
   }
 }
@@ -259,6 +265,11 @@ fn send_step(lab: Lab, people: [TestClient], was: PlainLab, step: Step) {
       details = ModelDetails { ..latitude, restore_days: was.restore_days }
       change = Edit.of(details, ModelDetails { ..latitude, restore_days })
       _ = keeper.send(Server.inventory.update_model(lab.model_id, change))
+    }
+    :disable_and_enable(who) => {
+      id = id_of(keeper, who.name)
+      keeper.send(Server.people.set_disabled(id, true))
+      keeper.send(Server.people.set_disabled(id, false))
     }
     :next_day => {
       pass_days(1)

@@ -21,6 +21,7 @@ pub type Step =
   | record(Tag, Version, Condition)
   | count_machines(List<Text>)
   | set_restore_days(RestoreDays)
+  | disable_and_enable(Person)
   | next_day
   | restart
 
@@ -95,6 +96,9 @@ pub fn PlainLab.take_step(edit self, step: Step) -> Bool {
     }
     :count_machines(versions) => @in_service = versions
     :set_restore_days(count) => @restore_days = count
+    :disable_and_enable(who) => for booking in @uncollected(who) {
+      @save(Booking { ..booking, stage: :canceled })
+    }
     :next_day => @today += 1
     :restart => {}
   }
@@ -106,6 +110,10 @@ fn may_touch(who: Person, booking: Booking) -> Bool { who is :kim or booking.tes
 
 fn may_rebook(who: Person, booking: Booking) -> Bool {
   may_touch(who, booking) and booking.stage is :waiting | :confirmed | :displaced
+}
+
+pub fn PlainLab.uncollected(self, who: Person) -> List<Booking> {
+  @bookings.filter(it => it.tester_id == who.name and it.stage is :waiting | :confirmed | :displaced)
 }
 
 fn PlainLab.check_out(edit self, booking: Booking) -> Bool {

@@ -106,6 +106,15 @@ pub State is saved_state.Stored {
 
     tx.guard_rule("a device goes to one person at a time, on the version they booked", is_as_booked)
 
+    has_borrower = bookings.all_changes(before.bookings, (_, was, now) => {
+      booking = now else return true
+      booking.stage is not :on_loan
+        or was?.stage == booking.stage
+        or tx.members.get(booking.tester_id)?.disabled != true
+    })
+
+    tx.guard_rule("no device is checked out to someone whose account is disabled", has_borrower)
+
     // Only a late return may put off or displace the bookings that follow it.
     none_is_on_time = bookings.all_changes(before.bookings, (_, was, now) => {
       loan = was else return true
@@ -136,6 +145,7 @@ pub State is saved_state.Stored {
       proved require if before.is_in_use() { after.has_approvals(before, is_keeper, today) }
       proved require if before.is_in_use() { after.keeps_real_spares(before, today) }
       proved require if before.is_in_use() { spares_others }
+      proved require if before.is_in_use() { has_borrower }
     }
   }
 
