@@ -7,7 +7,6 @@
 - **Do holidays count as days for restoring?** For now they do. Only Saturdays and Sundays are skipped.
 - **Should withdrawing a permanent patch need approval?** For now a tester may cancel one, move it or make it reversible, even if a later booking relied on it. That borrower is warned. The keeper could be asked first.
 - **Should the calendar and the search leave out a stuck patch?** For now they show its version, so someone can book that, and is then warned at once. They could show the version that the device would be left on.
-- **What happens to a disabled tester's bookings?** For now they hold their days, and can be checked out, until a keeper cancels them.
 - **Is there a limit to what one tester may book?** For now there's none, so one could hold every device for a year, or slow the site with thousands of bookings.
 
 ## Rules that must always hold
@@ -24,6 +23,7 @@ Bookings:
 - A device's loans and restore periods never overlap, even when two people book at once.
 - Every loan is followed by time for restoring the device.
 - A device is never checked out to two people.
+- No device is checked out to someone whose account is disabled.
 - A device that's back on time costs nobody else a day.
 - A permanent patch needs a keeper's approval whenever it would spoil a later booking, or use up the last device that matches a version still in service.
 - A permanent patch on a version in service never goes out without approval when every other device on that version is overdue.
@@ -65,6 +65,12 @@ Overdue loans:
 - A loan is overdue from the day after its return date. Its borrower can't make or move a booking until they return it or extend it, which they can if the days are free and the loan stays within 28 days. That includes taking a substitute, though they can still cancel, and a keeper can move a booking for them.
 - An overdue device is treated as coming back today. Nobody can book the days that it would then need, and those who already have are warned.
 - When it comes back, a booking in the way of its restore period starts later. If none of its days are left, it loses its place, and its borrower is offered substitutes.
+
+People who have left:
+- Disabling an account cancels all of its open bookings that haven't been collected, including missed ones and those that lost their place. Each history says who did it, and why. Later borrowers are warned, as after any cancellation.
+- If there are any, the People page first says how many, and asks for confirmation. If that number changes meanwhile, nothing is done.
+- A device that they already have stays on loan, and can be checked in. They get no email, and enabling the account brings nothing back.
+- An account that an earlier release disabled keeps its bookings until a keeper cancels them. Check-out is refused, with the reason.
 
 Substitutes and messages:
 - A substitute is a working device of the same model that's expected on the version that was booked. It's offered for the same days, or else for the first free run of as many days in the four weeks after. The four soonest are offered, soonest first. A device is left out if it's overdue, or if the booking would have a warning on those days too.

@@ -96,7 +96,7 @@ fn pry<T: Owned>(tester: TestClient, call: ExportCall<T>) {
 // List what a lower role may use after `except`, so that a route that's added later is refused too.
 const only_for_admins = """
   /_calls/people/* except /_calls/people/list /_calls/people/invite /_calls/people/withdraw
-  /_calls/people/set_disabled
+  /_calls/people/disable /_calls/people/enable
   """
 
 // This is called for each of two users, on one server. If the test can't make an export work, it
@@ -115,7 +115,7 @@ fn set_up_users(name: Str) -> Customer {
       "/_calls/desk/*", "/_calls/agenda/*", "/_calls/sample/*",
     ],
     refused: [(signed_out, "/_calls/account/my_name"), (clerk, only_for_admins)],
-    leavers: [(leaver, admin.new_call(Server.people.set_disabled(leaver_id, true)))],
+    leavers: [(leaver, admin.new_call(Server.people.disable(leaver_id, Seen.of(0))))],
   }
 }
 

@@ -84,12 +84,17 @@ export mutation set_return(
 export mutation cancel(user: User, edit db: State, edit tx: Tx, seen: Seen<Revision>) {
   saved = access.booking_to_change(db, user, seen.value.number)
   saved.check_seen(seen)
+  save_canceled(edit db, edit tx, saved, "Canceled")
+}
+
+// `text` is what its history will say.
+pub fn save_canceled(edit db: State, edit tx: Tx, saved: Booking, text: Str) {
   if saved.stage is :on_loan {
     fail calls.invalid("The device has been collected. Return it to the lab desk instead.")
   }
 
   db.save_booking(Booking { ..saved, stage: :canceled })
-  history.note_booking(edit db, edit tx, saved, "Canceled")
+  history.note_booking(edit db, edit tx, saved, text)
 }
 
 // A keeper may move a booking for someone who has an overdue loan.

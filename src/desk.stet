@@ -3,6 +3,7 @@ import calls { Edit, Seen }
 import server/backend { Staff, Tx }
 import ../share/days { Day, day_text }
 import ./access
+import ./account { name_of }
 import ./approval { Fleet }
 import ./booking { Booking, Revision, Span }
 import ./equipment { Condition, Device, PastVersion, Version, tidy_version }
@@ -15,6 +16,11 @@ import ./state { State }
 export mutation check_out(_: Staff, edit db: State, edit tx: Tx, seen: Seen<Revision>) {
   saved = access.open_booking(db, seen.value.number)
   saved.check_seen(seen)
+  if tx.members.get(saved.tester_id)?.disabled == true {
+    name = name_of(db, saved.tester_id)
+    fail calls.invalid("That booking can't be collected, since {name}'s account is disabled.")
+  }
+
   fleet = access.fleet(db, saved.tag, tx.now)
   check_is_due(fleet, saved)
   check_device_is_ready(fleet.own, saved)

@@ -268,8 +268,8 @@ fn send_step(lab: Lab, people: [TestClient], was: PlainLab, step: Step) {
     }
     :disable_and_enable(who) => {
       id = id_of(keeper, who.name)
-      keeper.send(Server.people.set_disabled(id, true))
-      keeper.send(Server.people.set_disabled(id, false))
+      keeper.send(Server.people.disable(id, Seen.of(was.uncollected(who).size)))
+      keeper.send(Server.people.enable(id))
     }
     :next_day => {
       pass_days(1)

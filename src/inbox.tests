@@ -1,4 +1,4 @@
-import calls { Edit }
+import calls { Edit, Seen }
 import test_tabs { css }
 import server/scenarios { TestClient, checkpoint, kill, start, wait }
 import ../share/days { date_of, march }
@@ -108,8 +108,8 @@ test "someone whose account is disabled gets no more email" {
   play(() => {
     (lab, ann, (bo, bo_id)) = (open_lab(), joined("ann"), invited("bo"))
     _ = (book(bo, trial("L1", 8, 9)), book(ann, trial("L1", 15, 16)))
-    lab.keeper.send(Server.people.set_disabled(bo_id, true))
     since = checkpoint()
+    lab.keeper.send(Server.people.disable(bo_id, Seen.of(1)))
     lab.record_state("L1", "V1.5")
     wait(1m)
     expect since.outgoing_calls("MAIL ann@example.com").size == 1

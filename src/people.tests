@@ -1,9 +1,10 @@
+import tasks
 import test_tabs { css, open_tab }
 import server/rules
 import server/saved_state
-import server/scenarios { TestClient, anonymous, checkpoint, kill, main_host, start }
+import server/scenarios { TestClient, anonymous, checkpoint, kill, main_host, start, wait }
 import ./account { joined, mailed_code, signed_in }
-import ./bookings
+import ./desk
 import ./equipment { Patch }
 import ./inbox
 import ./main { play }
@@ -54,7 +55,8 @@ test "keepers can't give a role, or change their equals or an admin" with scenar
     inviting = Server.people.invite("cy", "cy@example.com", :keeper)
     expect ann.send(inviting) fails e and e.kind is :forbidden
     for person in ann.send(Server.people.list()) {
-      expect ann.send(Server.people.set_disabled(person.id, true)) fails e and e.kind is :forbidden
+      expect ann.send(Server.people.disable(person.id, Seen.of(0))) fails e and e.kind is :forbidden
+      expect ann.send(Server.people.enable(person.id)) fails e and e.kind is :forbidden
     }
   })
 }
@@ -62,9 +64,9 @@ test "keepers can't give a role, or change their equals or an admin" with scenar
 test "an admin can disable another, even the first, but not themselves" with scenarios {
   play(() => {
     ((ann, ann_id), first) = (invited("ann", :admin), signed_in("admin"))
-    ann.send(Server.people.set_disabled(id_of(ann, "admin"), true))
+    ann.send(Server.people.disable(id_of(ann, "admin"), Seen.of(0)))
     expect first.send(Server.people.list()) fails e and e.kind is :signed_out
-    expect ann.send(Server.people.set_disabled(ann_id, true)) fails e and e.kind is :forbidden
+    expect ann.send(Server.people.disable(ann_id, Seen.of(0))) fails e and e.kind is :forbidden
   })
 }
 
@@ -115,8 +117,46 @@ test "disabling a tester also cancels what's waiting, was missed or lost its pla
     lab.check_in(loan, "V1")
     expect own.map(it => lab.status(it).name).join(" ") == "displaced missed waiting"
 
-    lab.keeper.send(Server.people.set_disabled(ann_id, true))
+    lab.keeper.send(Server.people.disable(ann_id, Seen.of(3)))
     expect own.all(it => lab.status(it) is :canceled) and lab.status(kept) is :confirmed
+  })
+}
+
+test "a booking that's made while the keeper is deciding isn't canceled unseen"
+    with scenarios, test_tabs {
+  play(() => {
+    (lab, ann) = (open_lab(), joined("ann"))
+    tab = lab.keeper.open_tab("/people")
+    _ = book(ann, trial("L1", 8, 9))
+    wait(5s)
+    tab.click("Disable ann@example.com")
+    second = book(ann, trial("L2", 8, 9))
+    wait(5s)
+    tab.click("Yes, disable it")
+    expect tab.screen().contains("Their bookings have changed")
+    expect ann.send(Server.records.mine()).open.size == 2
+
+    tab.click("Disable ann@example.com")
+    expect tab.has_text(css("dialog"), "2 bookings will be canceled")
+    tab.click("Yes, disable it")
+    expect lab.status(second) is :canceled
+  })
+}
+
+test "if a tester is disabled as they book or collect, just one of the two happens" with scenarios {
+  play(() => {
+    (lab, (ann, ann_id)) = (open_lab(), invited("ann"))
+    seen = lab.seen(book(ann, trial("L1", 1, 2)))
+    rival = each(
+      ann.new_call(Server.bookings.book(trial("L2", 1, 2), "V1")),
+      lab.keeper.new_call(Server.desk.check_out(seen)),
+    )
+    racing = [rival, lab.keeper.new_call(Server.people.disable(ann_id, Seen.of(1)))]
+    simulate(only: [], () => {
+      replies = tasks.map_index(2, i => racing[i].send())
+      expect replies.count(reply => reply.status() < 300) == 1
+      expect replies.all(reply => reply.status() < 500)
+    })
   })
 }
 

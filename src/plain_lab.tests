@@ -113,7 +113,9 @@ fn may_rebook(who: Person, booking: Booking) -> Bool {
 }
 
 pub fn PlainLab.uncollected(self, who: Person) -> List<Booking> {
-  @bookings.filter(it => it.tester_id == who.name and it.stage is :waiting | :confirmed | :displaced)
+  @bookings.filter(
+    it => it.tester_id == who.name and it.stage is :waiting | :confirmed | :displaced
+  )
 }
 
 fn PlainLab.check_out(edit self, booking: Booking) -> Bool {

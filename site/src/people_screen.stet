@@ -1,4 +1,6 @@
 // The keepers' list of accounts. For anyone else the query is refused, and they get the error page.
+import calls { Seen }
+import widgets/dialog
 import ../../src/account
 import ../../src/people { Person }
 import ../../src/roles { Role }
@@ -60,7 +62,13 @@ view PersonRow(person: Person, is_admin: Bool) {
       verb = if person.is_disabled { "Enable" } else { "Disable" }
       <button
         aria-label="{verb} {person.email}"
-        on.click={await Server.people.set_disabled(person.id, not person.is_disabled)}
+        on.click={
+          if person.is_disabled {
+            await Server.people.enable(person.id)
+          } else {
+            await disable(person)
+          }
+        }
       >
         {verb}
       </button>
@@ -74,4 +82,20 @@ view PersonRow(person: Person, is_admin: Bool) {
       }
     }
   </li>
+}
+
+fn disable(take person: Person) {
+  is_confirmed = person.to_cancel == 0
+    or await dialog.confirm(
+      "Disable {person.name}'s account?",
+      detail: "{person.to_cancel.with_noun("booking", "bookings")} will be canceled. Enabling the account again brings nothing back. Any device that they already have stays on loan.",
+      accept: "Yes, disable it",
+      decline: "Keep the account",
+      is_destructive: true,
+    )
+
+  // allow(unchecked-edit): this is a copy, so it's still the number that the keeper has just read.
+  if is_confirmed {
+    await Server.people.disable(person.id, Seen.of(person.to_cancel))
+  }
 }
