@@ -5,7 +5,7 @@ import ./account { joined }
 import ./bookings
 import ./main { play }
 import ./records
-import ./test_lab { for_good, open_lab, trial }
+import ./test_lab { book, for_good, open_lab, trial }
 
 with scenarios, test_tabs
 
@@ -76,5 +76,43 @@ test "a tester is told if the days or the version go while they check their answ
     tab.click("Confirm booking")
     expect tab.has_text(css(".answers"), "L1 is booked for Mar 16 to Mar 17")
     expect ann.send(Server.records.mine()).open.is_empty()
+  })
+}
+
+const stuck = "L1 may be on V1.5, and not V2, since an earlier patch can't go ahead as booked."
+
+test "a tester who books behind a stuck patch reads the warning first, and may still confirm" {
+  play(() => {
+    (lab, ann, bo) = (open_lab(), joined("ann"), joined("bo"))
+    lab.count_machines([("V1", 5)])
+    _ = book(ann, for_good("L1", 8, 9))
+    lab.record_state("L1", "V1.5")
+    tab = bo.open_tab("/?version=V2&from=2027-03-15&days=2")
+    expect tab.texts(css("tbody a b")) == ["L1", "L3"]
+
+    (tag, warning) = each(("L1", some(stuck)), ("L3", none))
+    tab.click("Book {tag}")
+    tab.click("Another patch")
+    tab.type("Patch name", "Next")
+    tab.type("Version it installs", "V3")
+    tab.click(reversible)
+    tab.click("Continue")
+    expect tab.texts(css(".answers .urgent b")).first() == warning
+    tab.click("Confirm booking")
+    expect lab.record(1002).summary.warning == warning
+  })
+}
+
+test "so does one who moves a booking behind it" {
+  play(() => {
+    (lab, ann, bo) = (open_lab(), joined("ann"), joined("bo"))
+    _ = book(ann, for_good("L1", 8, 9))
+    number = book(bo, Plan { ..trial("L1", 2, 2), patch: Patch { name: "Next", installs: "V3" } })
+    lab.record_state("L1", "V1.5")
+    tab = bo.open_tab("/bookings/{number}/change")
+    tab.type("First day", "2027-03-15")
+    tab.type("Return date", "2027-03-16")
+    tab.click("Continue")
+    expect tab.texts(css(".answers .urgent b")) == [stuck]
   })
 }
