@@ -12,7 +12,7 @@ import ./plans { Plan }
 import ./state { State }
 
 // What a plan comes to, for the tester to check before they book it.
-pub data Quote { plan: Plan, needs: Version, span: Span, concerns: List<Concern> }
+pub data Quote { plan: Plan, needs: Version, span: Span, concerns: List<Concern>, warning: Text? }
 
 // `changing` is the number of the booking that the plan would replace.
 export query quote(user: User, db: State, now: Now, plan: Plan, changing: Int?) -> Quote {
@@ -30,6 +30,7 @@ export query quote(user: User, db: State, now: Now, plan: Plan, changing: Int?) 
     needs: planned.needs,
     span: planned.span,
     concerns: fleet.concerns(planned),
+    warning: none,
   }
 }
 

@@ -5,7 +5,7 @@ import server/scenarios { TestClient, kill, start, wait }
 import ../share/days { date_of }
 import ./account { joined, signed_in }
 import ./booking { Booking, Stage }
-import ./bookings
+import ./bookings { Quote }
 import ./catalog
 import ./decisions { Request }
 import ./desk { Reading }
@@ -31,8 +31,12 @@ test "the server agrees with a plain lab at each step of a long history" (seed: 
     for _ in 0..history_length {
       (step, was) = (draw_step(edit rng, plain), copy plain)
       last_read = people.map(it => copy it.send(Server.inbox.list()).first()?.id else "")
-      (quoted, is_allowed) = (is_quoted(people, step), plain.take_step(step))
-      expect quoted is none or quoted == is_allowed
+      (quote, is_allowed) = (quote_for(people, step), plain.take_step(step))
+      if step is :book(_, _, _) | :change(_, _, _, _) { expect (quote is not none) == is_allowed }
+      if quote is some(shown) {
+        expect shown.warning == warning_text(plain, saved_by(step, plain))
+      }
+
       expect is_accepted(lab, people, was, step) == is_allowed
 
       // A session lasts 30 days, or until its account is disabled, and a history may be longer.
@@ -103,7 +107,12 @@ test "drawn histories reach the hard cases" {
     var rng = random.new(seed), plain = PlainLab {}
     for _ in 0..history_length {
       (step, was) = (draw_step(edit rng, plain), copy plain)
-      if plain.take_step(step) and step is :change(_, number, plan, _) {
+      is_allowed = plain.take_step(step)
+      if is_allowed and step is :book(_, _, _) | :change(_, _, _, _) {
+        if plain.warning(saved_by(step, plain)) is not none { reached.add("warned at once") }
+      }
+
+      if is_allowed and step is :change(_, number, plan, _) {
         moved = plain.booking(number)
         if moved.is_permanent and plan.tag != was.booking(number).tag {
           reached.add("moved {moved.stage.name}")
@@ -139,7 +148,7 @@ test "drawn histories reach the hard cases" {
   wanted: List<Text> = [
     "moved waiting", "moved confirmed", "not back", "wrong version", "stuck patch",
     "waiting spoils", "waiting last", "confirmed spoils", "confirmed last", "held by a day",
-    "held by a count", "held by a change", "disabled",
+    "held by a count", "held by a change", "disabled", "warned at once",
   ]
 
   expect (wanted + records.Status.all.map(it => Text(it.name)))
@@ -221,17 +230,21 @@ fn draw_needs(edit rng: Rng, lab: PlainLab, plan: Plan, number: Int) -> Version 
   lab.version_on(plan.tag, plan.first_day.day_number(), ignoring: number)
 }
 
-// Whether the page would ask the tester to confirm this step, or none if it's not a kind that's
-// quoted.
-fn is_quoted(people: [TestClient], step: Step) -> Bool? {
+// What the page would ask the tester to confirm for this step, if it would ask at all.
+fn quote_for(people: [TestClient], step: Step) -> Quote? {
   (asking, needs) = match step {
     :book(_, plan, version) => (Server.bookings.quote(plan, none), version)
     :change(_, number, plan, version) => (Server.bookings.quote(plan, number), version)
     else => return none
   }
 
-  quote = people[Int(step.taken_by())].send(asking) catch _ { return false }
-  quote.needs == needs
+  quote = people[Int(step.taken_by())].send(asking) catch _ { return none }
+  if quote.needs == needs { quote } else { none }
+}
+
+// The booking that a step has just made or changed.
+fn saved_by(step: Step, plain: PlainLab) -> Booking {
+  plain.booking(if step is :change(_, number, _, _) { number } else { 1000 + plain.bookings.size })
 }
 
 // A refusal has to be one that the server meant, and not a broken rule or a panic.
