@@ -6,7 +6,6 @@
 - **May anyone sign up?** We assumed not, since the catalog shows which old versions the county runs. Keepers invite testers.
 - **Do holidays count as days for restoring?** For now they do. Only Saturdays and Sundays are skipped.
 - **Should withdrawing a permanent patch need approval?** For now a tester may cancel one, move it or make it reversible, even if a later booking relied on it. That borrower is warned. The keeper could be asked first.
-- **Should the calendar and the search leave out a stuck patch?** For now they show its version, so someone can book that, and is then warned at once. They could show the version that the device would be left on.
 - **Is there a limit to what one tester may book?** For now there's none, so one could hold every device for a year, or slow the site with thousands of bookings.
 
 ## Rules that must always hold
@@ -37,6 +36,7 @@ Booking:
 - Loans are in whole days, by the lab's time zone. One lasts up to 28 days, and starts between today and a year from now.
 - Each model takes 1 to 5 working days to restore. Changing that number leaves the days that are already held alone.
 - A booking is for the version that the device is expected to be on at its start. If that changes while the tester is checking their answers, the booking is refused.
+- The page where a tester checks their answers shows any warning that the booking would have, whether it's new or changed. They may still confirm.
 - A patch has to install a different version from the one that the device starts on.
 - Versions and asset tags are kept in capitals, without stray spaces, so "24h2" is "24H2".
 - Once a device is collected, only the return date can change.
@@ -44,7 +44,7 @@ Booking:
 Expected versions:
 - A device is expected to stay on its last recorded version until a confirmed permanent patch changes it. During a loan, the calendar shows the version that the patch installs.
 - A booking that's waiting for approval holds its days, but doesn't change what's expected. Nor does one that was never collected.
-- A confirmed permanent patch is stuck if its device won't be on the version that it needs, or an overdue loan has reached its last day. It still counts toward what's expected, since a keeper may put that right. But a later borrower who wouldn't get their version without it is warned.
+- A confirmed permanent patch is stuck if its device won't be on the version that it needs, or an overdue loan has reached its last day. It still counts toward what the search and the calendar expect, since a keeper may put that right. But a later borrower who wouldn't get their version without it is warned.
 
 Approval:
 - A patch spoils a later booking that needs any other version than the one it installs, unless another confirmed permanent patch comes between them. That includes the tester's own bookings, and those waiting for approval.

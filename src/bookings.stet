@@ -10,6 +10,7 @@ import ./history
 import ./overdue
 import ./plans { Plan }
 import ./state { State }
+import ./warnings
 
 // What a plan comes to, for the tester to check before they book it.
 pub data Quote { plan: Plan, needs: Version, span: Span, concerns: List<Concern>, warning: Text? }
@@ -25,12 +26,13 @@ export query quote(user: User, db: State, now: Now, plan: Plan, changing: Int?) 
 
   fleet = access.fleet(db, plan.tag, now)
   planned = plan.booking(fleet, number, user.id)
+  warning = warnings.warning_on(fleet.own.without(number), planned)
   Quote {
     plan: Plan { ..plan, patch: planned.patch },
     needs: planned.needs,
     span: planned.span,
     concerns: fleet.concerns(planned),
-    warning: none,
+    warning: warning.map(it => warnings.explain(it, planned)),
   }
 }
 

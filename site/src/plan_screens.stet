@@ -10,6 +10,7 @@ import ../../src/records
 import ./booking_notices { ApprovalNotice }
 import ./booking_screen { PlanFacts }
 import ./layout { Shell }
+import ./parts { Notice }
 import ./plan_form { PlanForm }
 
 view BookScreen(
@@ -84,6 +85,12 @@ view CheckAnswers(quote: Quote, on.back) {
   <p class="inset">
     "{quote.plan.tag} is expected to be on " <b>{quote.needs}</b> " when you collect it."
   </p>
+  if quote.warning is some(warning) {
+    <Notice title="There's a problem with this booking" is_urgent={true}>
+      <p><b>{warning}</b></p>
+      <p>"You can still book it, or choose other days or another device."</p>
+    </Notice>
+  }
   if not quote.concerns.is_empty() { <ApprovalNotice concerns={quote.concerns}/> }
   <dl class="facts"><PlanFacts plan={quote.plan} span={quote.span} needs={quote.needs}/></dl>
   <div class="row">
