@@ -53,3 +53,24 @@ test "the calendar still shows a loan that's over, and the version that it left"
     expect days[4..9].join(", ") == "5 V1.5, 6 V1.5, 7 V1.5, 8 V1, 9 V1 Free"
   })
 }
+
+test "the day that a device is checked in shows as returned, on the version last recorded" {
+  play(() => {
+    (lab, ann) = (open_lab(), joined("ann"))
+    loan = book(ann, trial("L1", 1, 2))
+    lab.check_out(loan)
+    pass_days(1)
+    lab.check_in(loan, "V1.5")
+    tab = ann.open_tab("/devices/L1")
+    expect tab.texts(css(".day"))[..5].join(", ")
+      == "1 V2 On loan ann, 2 V1.5 Returned ann, 3 V1.5 Restoring, 4 V1.5 Restoring, 5 V1.5 Free"
+    expect tab.texts(css(".facts dd"))
+      == ["Windows", "V1.5", "Working", "Returned", "2 working days"]
+    expect book(ann, trial("L1", 2, 2), "V1.5") fails e and e.message.starts_with("L1 is booked")
+
+    lab.record_state("L1", "V1")
+    tab.visit("/")
+    expect tab.attribute(css(".strip .use-returned"), "aria-label") == "Tue, Mar 2: Returned, V1"
+    expect tab.texts(css(".availability"))[0] == "Free from Fri, Mar 5"
+  })
+}
