@@ -53,6 +53,7 @@ test "the server agrees with a plain lab at each step of a long history" (seed: 
       }
 
       expect_same_versions(people[0], plain, plain.today + rng.below(20))
+      expect_same_whereabouts(people[0], plain)
     }
   })
 }
@@ -372,4 +373,16 @@ fn expect_same_versions(client: TestClient, plain: PlainLab, day: Int) {
   listings = client.send(Server.catalog.search("", "", date_of(day), 1)).listings
   expect listings.map(it => it.version)
     == plain.devices.map(it => Text(plain.version_on(it.tag, day)))
+}
+
+// Today's square says that a device is out just when someone has it. If it came back today, it says
+// that, with the version that it's really on.
+fn expect_same_whereabouts(client: TestClient, plain: PlainLab) {
+  for i, listing in client.send(Server.catalog.search("", "", none, 1)).listings {
+    (square, own) = (listing.strip[0], plain.bookings.filter(it => it.tag == listing.tag))
+    is_back = own.any(it => it.stage is :returned and it.span.last == plain.today)
+    expect (square.use is :on_loan | :overdue) == own.any(it => it.stage is :on_loan)
+    expect (square.use.name == "returned") == is_back
+    if is_back { expect square.version == plain.devices[i].version }
+  }
 }
