@@ -43,6 +43,7 @@ Booking:
 
 Expected versions:
 - A device is expected to stay on its last recorded version until a confirmed permanent patch changes it. During a loan, the calendar shows the version that the patch installs.
+- Once a device is checked in, that day says "Returned", with the version last recorded that day. It still can't be booked for that day.
 - A booking that's waiting for approval holds its days, but doesn't change what's expected. Nor does one that was never collected.
 - A confirmed permanent patch is stuck if its device won't be on the version that it needs, or an overdue loan has reached its last day. It still counts toward what the search and the calendar expect, since a keeper may put that right. But a later borrower who wouldn't get their version without it is warned.
 

@@ -4,7 +4,16 @@ import ./booking { Booking }
 import ./equipment { Version }
 import ./schedule { Schedule }
 
-pub type Use = free | waiting | booked | on_loan | overdue | restoring | out_of_service | unused
+pub type Use =
+  | free
+  | waiting
+  | booked
+  | on_loan
+  | overdue
+  | returned
+  | restoring
+  | out_of_service
+  | unused
 
 // `version` is none before the device was added.
 pub data CalendarDay { key day: Day, version: Version?, use: Use, booking: Int? }
@@ -40,6 +49,7 @@ fn use_on(schedule: Schedule, day: Day, holder: Booking?) -> Use {
   match booking.stage {
     :waiting => :waiting
     :confirmed => if day < schedule.today { :unused } else { :booked }
+    :returned if day == booking.span.last => :returned
     else => :on_loan
   }
 }

@@ -49,7 +49,7 @@ test "the calendar still shows a loan that's over, and the version that it left"
     pass_days(1)
     days = ann.open_tab("/devices/L1").texts(css(".day"))
     expect days[..4].join(", ")
-      == "1 V2 On loan ann, 2 V2 On loan ann, 3 V1.5 Restoring, 4 V1.5 Restoring"
+      == "1 V2 On loan ann, 2 V1.5 Returned ann, 3 V1.5 Restoring, 4 V1.5 Restoring"
     expect days[4..9].join(", ") == "5 V1.5, 6 V1.5, 7 V1.5, 8 V1, 9 V1 Free"
   })
 }

@@ -382,7 +382,7 @@ fn expect_same_whereabouts(client: TestClient, plain: PlainLab) {
     (square, own) = (listing.strip[0], plain.bookings.filter(it => it.tag == listing.tag))
     is_back = own.any(it => it.stage is :returned and it.span.last == plain.today)
     expect (square.use is :on_loan | :overdue) == own.any(it => it.stage is :on_loan)
-    expect (square.use.name == "returned") == is_back
+    expect (square.use is :returned) == is_back
     if is_back { expect square.version == plain.devices[i].version }
   }
 }

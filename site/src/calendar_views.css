@@ -4,6 +4,7 @@
 .use-booked { background: light-dark(#c9def2, #1c3d5e) }
 .use-on_loan { background: #1d5fa8; color: white }
 .use-overdue { background: #b3261a; color: white }
+.use-returned { background: light-dark(#cce2d8, #1b4332) }
 .use-out_of_service { background: #505a5f; color: white }
 .use-restoring { background: repeating-linear-gradient(135deg, light-dark(#dfe1e3, #3c3c3c) 0 3px, var(--muted) 3px 7px) }
 

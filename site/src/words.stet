@@ -9,6 +9,7 @@ pub table use_label(use: Use) -> Str {
   :booked         => "Booked"
   :on_loan        => "On loan"
   :overdue        => "Overdue"
+  :returned       => "Returned"
   :restoring      => "Restoring"
   :out_of_service => "Out of service"
   :unused         => "Not lent"
