@@ -1,8 +1,9 @@
+import test_tabs { BrowserTab }
 import server/scenarios
 import ../share/days { date_of, march }
 import ./account { joined }
 import ./main { play }
-import ./test_lab { book, for_good, open_lab, pass_days, trial }
+import ./test_lab { Lab, book, for_good, open_lab, pass_days, trial }
 import ./bookings
 
 with scenarios
@@ -70,5 +71,27 @@ test "nothing is moved, extended, checked out or checked in from a screen that's
         Server.bookings.set_return(collected, date_of(march(4))),
       )
     ) fails e and e.code == "changed_elsewhere"
+  })
+}
+
+// The keeper's page for a loan that's due back on this version.
+fn check_in_page(lab: Lab, due_back_on: Version) -> BrowserTab {
+  lab.record_state("L1", due_back_on)
+  loan = book(joined("ann"), trial("L1", 1, 2), due_back_on)
+  lab.check_out(loan)
+  lab.keeper.open_tab("/bookings/{loan}")
+}
+
+fn is_hinted(tab: BrowserTab, typed: Str) -> Bool {
+  tab.type("Version it's really on", typed)
+  tab.press("tab")
+  tab.is_visible("That's unexpected. Later borrowers who need another version will be warned.")
+}
+
+test "the check-in form says when a version is unexpected, even if it's a prefix" with test_tabs {
+  play(() => {
+    tab = check_in_page(open_lab(), "23H2.1")
+    expect is_hinted(tab, "23H2") and is_hinted(tab, "23H2.10")
+    expect not is_hinted(tab, " 23h2.1 ") and not is_hinted(tab, "") and not is_hinted(tab, "  ")
   })
 }
