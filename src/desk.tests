@@ -95,3 +95,15 @@ test "the check-in form says when a version is unexpected, even if it's a prefix
     expect not is_hinted(tab, " 23h2.1 ") and not is_hinted(tab, "") and not is_hinted(tab, "  ")
   })
 }
+
+test "the form's hint is shown exactly when the check-in then counts as a surprise" with test_tabs {
+  play(() => {
+    lab = open_lab()
+    tab = check_in_page(lab, "24H2 SP1")
+    spelling: Str = each("24H2 SP10", " 24h2  sp1 0")
+    was_hinted = is_hinted(tab, spelling[..each(2..=spelling.size)])
+    tab.click("Check in")
+    expect lab.status(1001) is :returned
+    expect was_hinted == lab.record(1001).history[0].text.contains("It was expected on")
+  })
+}
