@@ -60,6 +60,7 @@ Approval:
 At the desk:
 - A device can be collected on any day of its booking. A booking that's never collected keeps its restore period, and stays on the keeper's list, until someone cancels or moves it.
 - The restore period starts the day after the device really comes back, whether that's early or late. If it isn't late, the period ends no later than it was going to, even if the model now takes longer to restore.
+- As the keeper types at check-in, a hint is shown for any version that differs from the expected one, apart from case and stray spaces. A blank shows none.
 - A device that's in repair or retired can't be booked or collected. Its bookings stay, with a warning.
 
 Overdue loans:

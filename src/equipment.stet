@@ -1,5 +1,6 @@
 // What the lab owns. A form shows the message that follows each `where`.
 import ../share/days { Day }
+import ../share/versions
 
 pub type Name = Text
   where not it.is_blank() and it.char_count() <= 80, "Enter a name of up to 80 characters."
@@ -13,9 +14,7 @@ pub type Version = Text
     "Enter a version of up to 24 plain characters, such as 23H2 or 5.7.1."
 
 // Versions are compared as text, so each one that's typed goes through this.
-pub fn tidy_version(typed: Version) -> Version {
-  typed.upper_ascii().split(' ').list().filter(word => not word.is_empty()).join(" ")
-}
+pub fn tidy_version(typed: Version) -> Version { versions.tidy(typed) }
 
 pub type Kind = laptop | printer | router
 pub type RestoreDays = Int where 1 <= it <= 5, "Enter from 1 to 5 working days."

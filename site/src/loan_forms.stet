@@ -1,5 +1,6 @@
 // The forms for a device that's going out, is out or is coming back.
 import calls
+import ../../share/versions
 import ../../src/bookings
 import ../../src/desk
 import ../../src/equipment { Condition }
@@ -34,7 +35,8 @@ pub view CheckInForm(booking: Summary) {
       autocomplete="off"
       on.input={@typed = value}
     />
-    if not booking.due_back_on.starts_with(@typed.trim().upper_ascii()) {
+    // This doesn't wait for the focus to move, since the keeper's next step may be to submit.
+    if not @typed.is_blank() and versions.tidy(@typed) != booking.due_back_on {
       <p class="inset">
         "That's unexpected. Later borrowers who need another version will be warned."
       </p>
