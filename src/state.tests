@@ -189,3 +189,18 @@ test "a device that's back on time costs nobody else a day" {
 
   expect is_saved == (due == 0)
 }
+
+test "no device is checked out to someone whose account is disabled" {
+  var tx = saved_state.fake_tx("kim", date_of(march(1)).start_of_day(), Role.keeper.rank())
+  tester_id = copy members.add_account(edit tx, "cy", members.no_password(), database).id
+  is_disabled = each(true, false)
+  if is_disabled {
+    members.disable(edit tx, tester_id, members.allowed_by_app(), database)
+  }
+
+  var after = small_lab()
+  after.bookings.put(3, Booking { ..booking_for(3, 1, 2), tester_id, stage: :on_loan })
+  after.add_event(Event { day: 0, user_id: "kim", tag: "L1", booking: 3, text: "Checked out" })
+  saved_state.run_rules(small_lab(), after, edit tx)
+  expect (tx.broken_rule is not none) == is_disabled
+}
