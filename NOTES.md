@@ -1,13 +1,5 @@
 # Notes
 
-## Open questions for the owner
-- **Who rolls a patch back?** We took it to be the borrower, before they return the device. So a device that comes back still patched is on an unexpected version, until the keeper records that it's been put right.
-- **May a keeper approve their own permanent patch?** For now they may, since a lab may have only one keeper. It's still a separate step, and the history names who took it.
-- **May anyone sign up?** We assumed not, since the catalog shows which old versions the county runs. Keepers invite testers.
-- **Do holidays count as days for restoring?** For now they do. Only Saturdays and Sundays are skipped.
-- **Should withdrawing a permanent patch need approval?** For now a tester may cancel one, move it or make it reversible, even if a later booking relied on it. That borrower is warned. The keeper could be asked first.
-- **Is there a limit to what one tester may book?** For now there's none, so one could hold every device for a year, or slow the site with thousands of bookings.
-
 ## Rules that must always hold
 Who may see and do what:
 - A visitor sees nothing but the forms for signing in.
@@ -34,7 +26,8 @@ Bookings:
 ## Other rules that a user would notice
 Booking:
 - Loans are in whole days, by the lab's time zone. One lasts up to 28 days, and starts between today and a year from now.
-- Each model takes 1 to 5 working days to restore. Changing that number leaves the days that are already held alone.
+- There's no limit on how much a tester may book.
+- Each model takes 1 to 5 working days to restore. Only Saturdays and Sundays are skipped, so a holiday counts. Changing that number leaves the days that are already held alone.
 - A booking is for the version that the device is expected to be on at its start. If that changes while the tester is checking their answers, the booking is refused.
 - The page where a tester checks their answers shows any warning that the booking would have, whether it's new or changed. They may still confirm.
 - A patch has to install a different version from the one that the device starts on.
@@ -42,6 +35,7 @@ Booking:
 - Once a device is collected, only the return date can change.
 
 Expected versions:
+- The borrower rolls a reversible patch back, before they return the device. One that comes back still patched is on an unexpected version, until a keeper records that it's been put right.
 - A device is expected to stay on its last recorded version until a confirmed permanent patch changes it. During a loan, the calendar shows the version that the patch installs.
 - Once a device is checked in, that day says "Returned", with the version last recorded that day. It still can't be booked for that day.
 - A booking that's waiting for approval holds its days, but doesn't change what's expected. Nor does one that was never collected.
@@ -53,7 +47,8 @@ Approval:
 - Another device only counts as a match if it's working, is expected on that version when the loan starts, and isn't booked to leave that version later, unless a keeper has approved its leaving as the last one. It doesn't count while a permanent patch of its own could have been collected before today and hasn't been.
 - Nor does a device count while its loan is overdue, whichever version it's due back on. It counts again, by those rules, once it's checked in or the loan is extended.
 - An approval covers just the reasons that the keeper was shown. If a new reason arises, even for a confirmed booking, the device can't be checked out until that's approved too.
-- Canceling or moving a permanent patch needs no approval, even if a later booking relied on it. That borrower is warned.
+- A keeper may approve their own patch. It's still a separate step, and the history names who took it.
+- Withdrawing a permanent patch, by canceling it, moving it or making it reversible, needs no approval, even if a later booking relied on it. That borrower is warned.
 - A patch that's moved to another device is judged as if it had never been on the first one. The move is in the history of both.
 - Changing a booking takes away its approval. Declining one cancels it, and needs a reason.
 
@@ -68,10 +63,11 @@ Overdue loans:
 - An overdue device is treated as coming back today. Nobody can book the days that it would then need, and those who already have are warned.
 - When it comes back, a booking in the way of its restore period starts later. If none of its days are left, it loses its place, and its borrower is offered substitutes.
 
-People who have left:
+Accounts:
+- Joining is by a keeper's invitation.
 - Disabling an account cancels all of its open bookings that haven't been collected, including missed ones and those that lost their place. Each history says who did it, and why. Later borrowers are warned, as after any cancellation.
 - If there are any, the People page first says how many, and asks for confirmation. If that number changes meanwhile, nothing is done.
-- A device that they already have stays on loan, and can be checked in. They get no email, and enabling the account brings nothing back.
+- A device that they already have stays on loan, and can be checked in. A disabled account gets no email, and enabling it brings nothing back.
 - An account that an earlier release disabled keeps its bookings until a keeper cancels them. Check-out is refused, with the reason.
 
 Substitutes and messages:
