@@ -73,5 +73,5 @@ Accounts:
 Substitutes and messages:
 - A substitute is a working device of the same model that's expected on the version that was booked. It's offered for the same days, or else for the first free run of as many days in the four weeks after. The four soonest are offered, soonest first. A device is left out if it's overdue, or if the booking would have a warning on those days too.
 - A borrower gets a message, on the site and by email, when a new warning arises, their loan becomes overdue, or someone else does anything to their booking. It's sent at once, or within the hour if the cause is only that a day has passed. The site shows their latest 50, and the latest 30 entries of a history.
-- They get one in the same way when their confirmed patch comes to need approval, which lists the reasons. It isn't repeated while those stand, but a new reason, or one that went away and came back, gets a new message. A booking that waits from the moment it's made or changed gets none. Whoever relies on the patch is only warned if it's then declined or never collected.
+- They get one in the same way when their confirmed patch comes to need approval, which lists the reasons. It isn't repeated while those stand, but a new reason, or one that went away and came back, gets a new message. A booking that waits from the moment it's made or changed gets none. Whoever relies on the patch isn't warned while it waits, but is if it's declined or never collected.
 - The sample lab can only be loaded while the inventory is empty. Its testers have no accounts.

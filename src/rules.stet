@@ -173,7 +173,7 @@ fn State.tags_noted_since(self, before: State) -> Set<Text> {
   Set.of(@events.all().from(before.events.size()).map(row => row.value().tag))
 }
 
-// Those with a device that something has happened to, or whose offices have been counted again.
+// Those with a device that something has happened to, or whose versions in service have changed.
 fn State.models_affected_since(self, before: State) -> List<Text> {
   noted = @tags_noted_since(before)
   @models.all().keys().filter(id => {
