@@ -1,12 +1,17 @@
 # Notes
 
+## Open questions
+- Should rewording an old failure's note make it stand again? The ticket goes by the day that a failure was last recorded, so for now it does, even if a later loan had passed. The patch then says Failed until a loan that's collected after that day passes. Nobody is sent a message about the failure, since the result was already Failed.
+
 ## Rules that must always hold
 Who may see and do what:
 - A visitor sees nothing but the forms for signing in.
 - A tester sees every device, calendar and booking, and can book a device.
 - A tester can change or cancel only their own bookings, and can't book in someone else's name.
 - Only a keeper checks a device out or in, records its state, approves or declines a patch, or changes the inventory. A keeper can also book, and can change or cancel anyone's booking.
-- Only a keeper sees how many office machines run a version. A tester can tell only that some do.
+- Only a loan's borrower or a keeper records its result. Everyone who is signed in sees every result and every patch.
+- Only a keeper leaves a version out of a patch's rollout, or puts it back.
+- Only a keeper sees how many office machines run a version, or any total of them. A tester can tell only that some do.
 - Nobody reads anyone else's messages.
 - An admin is a keeper who can also give out roles.
 
@@ -22,6 +27,11 @@ Bookings:
 - Nobody is handed a device that's recorded as being on a different version from the one they booked.
 - When a device won't be on the version that someone booked, they're warned and offered substitutes.
 - A booking is never erased, and one that has ended never changes.
+
+Results:
+- Only a collected loan has a result. Recording one leaves the booking as it was, and goes in its history.
+- A patch is never shown as Ready unless every version that it needs has a pass from a loan collected on that version, and no failure that stands.
+- Results never block a booking, or change what needs approval.
 
 ## Other rules that a user would notice
 Booking:
@@ -62,6 +72,27 @@ Overdue loans:
 - A loan is overdue from the day after its return date. Its borrower can't make or move a booking until they return it or extend it, which they can if the days are free and the loan stays within 28 days. That includes taking a substitute, though they can still cancel, and a keeper can move a booking for them.
 - An overdue device is treated as coming back today. Nobody can book the days that it would then need, and those who already have are warned.
 - When it comes back, a booking in the way of its restore period starts later. If none of its days are left, it loses its place, and its borrower is offered substitutes.
+
+Results:
+- A result is Passed, Failed or Not tested. It can be recorded at any time after collection, and counts for the version that the device was collected on.
+- Its note has up to 500 characters. Failed needs one that isn't blank.
+- Recording again replaces the result, even with the same words. That's refused if anyone has recorded it since the page showed it. A result can't be removed.
+- "Results to record" has a borrower's returned loans that have no result. Not tested counts as one. The message about a check-in asks for a result if there's none.
+- When a result becomes Failed, each other booking of that patch and version that's upcoming or on loan gets its borrower one message, unless they recorded it. Recording Failed over Failed sends none, but changing it away and back does.
+- The page where a tester checks their answers says if a failure stands for that patch and version, even one that's left out or isn't in service. It isn't a warning, and brings no substitutes.
+
+Patches:
+- Two patches are the same if they share a model, the version installed and a name, ignoring case and stray spaces, including doubled ones.
+- A patch is listed while it's on its model's list, or has a booking that wasn't canceled or declined. It's spelled as on that list, or else as in the first such booking.
+- Its results are listed by when each was last recorded, newest first.
+- It has a row for each version that's in service or has a result, except the one that it installs. Numbers in a version sort by value, so 5.9 comes before 5.10.
+- A row says the first of these that fits: Left out, with who and why; Failed, while a failure stands; Passed, if a loan has passed; Awaiting result, if a collected loan has none; Booked, if a booking is upcoming, even one that waits for approval; Not tried, with a link to the search.
+- A booking is upcoming until it's collected or its last day has gone by. One that lost its place isn't.
+- A failure stands unless that patch and version has a pass from a loan collected after the day that the failure was last recorded.
+- A patch needs each version in service, except the one that it installs and those left out. It's Failed if a needed version has a failure that stands, Ready if it needs at least one and all say Passed, and otherwise Not ready.
+- On a patch's page, keepers also see each row's office machines, and how many of those on needed versions are on one that says Passed.
+- Any version that has a row can be left out, with a reason of up to 500 characters, which testers can read. It stays out until it's put back, even if its row or its patch goes away and returns. Either step is refused if the row has changed since the page showed it.
+- A keeper who reviews a patch that uses the last device on a version is shown the model's other patches that need that version and don't say Passed for it.
 
 Accounts:
 - Joining is by a keeper's invitation.
