@@ -63,6 +63,23 @@ pub fn open_booking(db: State, number: Int) -> Booking {
   saved
 }
 
+pub fn may_record(user: User, saved: Booking) -> Bool {
+  saved.was_collected() and (saved.tester_id == user.id or is_keeper(user))
+}
+
+pub fn loan_to_record(db: State, user: User, number: Int) -> Booking {
+  saved = booking(db, number)
+  if not saved.was_collected() {
+    fail calls.invalid("Only a loan that has been collected can have a result.")
+  }
+
+  if not may_record(user, saved) {
+    fail calls.forbidden("You can only record the results of your own loans.")
+  }
+
+  saved
+}
+
 // Only the server can supply a `Staff`, and it does so only for a keeper.
 pub fn office_counts(db: State, _keeper: Staff, model_id: Str) -> List<OfficeCount> {
   stored = db.offices.get(model_id) else return []

@@ -15,6 +15,7 @@ import ./inventory
 import ./main { play }
 import ./people { invited }
 import ./plans { Plan }
+import ./results { Recording }
 import ./sample
 import ./test_lab { Lab, book, for_good, latitude, open_lab, trial }
 
@@ -81,6 +82,7 @@ fn pry_during_loans(lab: Lab, bo: TestClient) {
   pry(bo, Server.bookings.set_return(lab.seen(loan), date_of(march(3))))
   pry(bo, Server.desk.check_in(lab.seen(loan), Reading { version: "V1", condition: :working }, ""))
   lab.check_in(loan, "V1")
+  pry(bo, lab.reporting(loan, :passed, ""))
   pry(bo, Server.bookings.change(lab.seen(last), for_good("L1", 8, 9), "V1"))
   pry(bo, Server.devices.month("L1", date_of(march(1)).year_month()))
   pry(bo, Server.sample.load())
@@ -136,4 +138,5 @@ fn use_the_lab(keeper: TestClient, tester: TestClient, name: Str) {
   keeper.send(Server.desk.check_out(Seen.of(Revision { number: loan, revision: 1 })))
   collected = Seen.of(Revision { number: loan, revision: 2 })
   tester.send(Server.bookings.set_return(collected, date_of(march(2))))
+  tester.send(Server.results.record(Seen.of(Recording { number: loan, entry: none }), :passed, ""))
 }

@@ -62,6 +62,8 @@ pub fn Booking.is_overdue(self, today: Day) -> Bool { @stage is :on_loan and @sp
 // Whether it holds its days, and hasn't been collected.
 pub fn Booking.is_reserved(self) -> Bool { @stage is :waiting | :confirmed }
 
+pub fn Booking.was_collected(self) -> Bool { @stage is :on_loan | :returned }
+
 // Whether all of its days have gone by without its being collected.
 pub fn Booking.is_missed(self, today: Day) -> Bool { @is_reserved() and @span.last < today }
 

@@ -8,6 +8,7 @@ import ./booking { Booking, Revision, Span }
 import ./decisions { Request, request_for }
 import ./history { Entry }
 import ./plans { Plan }
+import ./results { Recording, ShownResult }
 import ./state { State }
 import ./warnings { Offer }
 
@@ -96,6 +97,9 @@ pub data Record {
   request: Request?,
   substitutes: List<Offer>,
   as_it_is: Offer?,
+  test_result: ShownResult?,
+  recording: Recording,
+  may_record: Bool,
   history: List<Entry>,
 }
 
@@ -110,6 +114,9 @@ export query one(user: User, db: State, now: Now, number: Int) -> Record {
     request: request_for(db, booking, today),
     substitutes: if has_offers { warnings.substitutes(db, booking, today) } else { [] },
     as_it_is: if has_offers { warnings.as_it_is(db, booking, today) } else { none },
+    test_result: db.results.get(number).map(it => results.shown(db, it)),
+    recording: results.latest_recording(db, number),
+    may_record: access.may_record(user, booking),
     history: history.of_booking(db, number),
   }
 }

@@ -17,6 +17,7 @@ import ./inventory
 import ./people
 import ./records
 import ./reset
+import ./results
 import ./sample
 import ./state { database }
 
@@ -42,6 +43,7 @@ pub fn add(edit router: backend.Router) {
   people.add_routes(edit router)
   records.add_routes(edit router)
   reset.add_routes(edit router)
+  results.add_routes(edit router)
   sample.add_routes(edit router)
   backend.add_sign_out(edit router, database)
   router.background(() => account_mail.send_codes(database))

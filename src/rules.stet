@@ -26,6 +26,7 @@ pub State is saved_state.Stored {
       read_through: _,
       last_warnings: _,
       last_concerns: _,
+      results,
       time_zone: _,
     } = after
 
@@ -125,6 +126,20 @@ pub State is saved_state.Stored {
       none_is_on_time or bookings.all_old_rows(before.bookings, it => it.stage is :on_loan)
     tx.guard_rule("a device that's back on time costs nobody else a day", spares_others)
 
+    own_results = results.all_changes(
+      before.results,
+      (number, _, _) => bookings.get(number)?.tester_id == tx.user_id,
+    )
+    tx.guard_rule("only its borrower or a keeper records a loan's result", is_keeper or own_results)
+
+    results_are_noted = results.all_changes(before.results, (number, _, now) => {
+      now is some(it)
+        and it.entry >= before.events.size()
+        and events.get(it.entry)?.booking == number
+    })
+
+    tx.guard_rule("each recording is in the history, and no result is erased", results_are_noted)
+
     noted = after.tags_noted_since(before)
     is_noted = devices.all_changes(before.devices, (tag, _, _) => noted.has(tag))
       and bookings.all_changes(before.bookings, (_, was, now) => {
@@ -166,6 +181,14 @@ pub State is saved_state.Stored {
         (tag, _, now) => now is not some(device) or device.tag == tag,
       )
     checks.guard_rule("a booking is saved under its number, and a device under its tag", is_filed)
+
+    // The rules above keep a loan from becoming anything else.
+    are_of_loans = after.results.all_changes(
+      before.results,
+      (number, _, now) => now is none
+        or after.bookings.get(number)?.stage is some(:on_loan | :returned),
+    )
+    checks.guard_rule("only a collected loan has a result", are_of_loans)
   }
 }
 

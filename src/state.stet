@@ -15,6 +15,7 @@ import ./approval { Fleet }
 import ./booking { Booking, Concern }
 import ./equipment { Device, Model, OfficeCount }
 import ./inbox
+import ./outcome { TestResult }
 import ./roles { Role }
 import ./schedule { Schedule, same_patches_give_same_version }
 import ./terms { is_awaited, is_late, is_late_patch, is_lasting, is_orderly, start_of }
@@ -35,6 +36,7 @@ pub type State {
   pub read_through: store.Table<Text, Text> = store.Table(),  // the newest message each user read
   pub last_warnings: store.Table<Int, Text> = store.Table(),  // by booking number
   pub last_concerns: store.Table<Int, List<Concern>> = store.Table(),  // by booking number
+  pub results: store.Table<Int, TestResult> = store.Table(),  // by booking number
   pub time_zone: Text = "UTC",
 }
 

@@ -204,3 +204,39 @@ test "no device is checked out to someone whose account is disabled" {
   saved_state.run_rules(small_lab(), after, edit tx)
   expect (tx.broken_rule is not none) == is_disabled
 }
+
+// Here booking 4 is Ann's loan. The result's entry in the history is about booking `noted`.
+fn may_record(user_id: Str, role: Role, number: Int, noted: Int?) -> Bool {
+  var before = small_lab()
+  before.bookings.insert(4, loan_until(2))
+  is_allowed(user_id, role.rank(), before: before, db => {
+    db.results.put(number, pass_at(db.events.size()))
+    db.add_event(Event { day: 0, user_id, tag: "L2", booking: noted, text: "Passed" })
+  })
+}
+
+fn pass_at(entry: Int) -> TestResult {
+  TestResult { outcome: :passed, note: "", day: 0, user_id: "ann", entry }
+}
+
+test "only its borrower or a keeper records a loan's result" {
+  expect may_record("ann", :tester, 4, 4) and may_record("kim", :keeper, 4, 4)
+  expect not may_record("bo", :tester, 4, 4)
+}
+
+test "only a collected loan has a result" {
+  number = each(1, 2, 9)
+  expect not may_record("kim", :keeper, number, number)
+}
+
+test "each recording is in the history, and no result is erased" {
+  expect not may_record("kim", :keeper, 4, each(none, some(1)))
+
+  var before = small_lab()
+  before.bookings.insert(4, loan_until(2))
+  before.results.insert(4, pass_at(1))
+  before.add_event(Event { day: 0, user_id: "ann", tag: "L2", booking: 4, text: "Passed" })
+  failure = TestResult { ..pass_at(1), outcome: :failed, note: "VPN drops" }
+  expect not is_allowed("ann", before: before, db => db.results.put(4, failure))
+  expect not is_allowed("ann", before: before, db => db.results.remove(4))
+}

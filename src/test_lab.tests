@@ -10,10 +10,13 @@ import ./decisions { Request }
 import ./desk { Reading }
 import ./devices
 import ./equipment { Condition, ModelDetails, OfficeCount, Patch, Tag, Version }
+import ./history { Remark }
 import ./inventory
+import ./outcome { Outcome }
 import ./people { invited }
 import ./plans { Plan }
 import ./records { Record, Status }
+import ./results
 
 pub data Lab { keeper: TestClient, model_id: Text }
 
@@ -76,6 +79,21 @@ pub fn Lab.request(self, number: Int) -> Seen<Request> {
 }
 
 pub fn Lab.check_out(self, number: Int) { @keeper.send(Server.desk.check_out(@seen(number))) }
+
+// Books it and checks it out, and returns its number.
+pub fn Lab.collect(self, tester: TestClient, plan: Plan, needs: Version = "V1") -> Int {
+  number = book(tester, plan, needs)
+  @check_out(number)
+  number
+}
+
+pub fn Lab.reporting(self, number: Int, outcome: Outcome, note: Remark) -> ExportCall<()> {
+  Server.results.record(Seen.of(@record(number).recording), outcome, note)
+}
+
+pub fn Lab.report(self, client: TestClient, number: Int, outcome: Outcome, note: Remark = "") {
+  client.send(@reporting(number, outcome, note))
+}
 
 pub fn Lab.check_in(self, number: Int, version: Version) {
   @keeper.send(Server.desk.check_in(@seen(number), Reading { version, condition: :working }, ""))

@@ -12,6 +12,7 @@ import ./booking_table { StatusBadge }
 import ./layout { Shell }
 import ./loan_forms { CheckInForm, CheckOutButton, ReturnDateForm }
 import ./parts { Fact, History, Notice }
+import ./result_panel { ResultPanel }
 
 view BookingScreen(number: Int) at "/bookings/{number}" in Shell {
   live record = await Server.records.one(number)
@@ -33,6 +34,7 @@ view BookingScreen(number: Int) at "/bookings/{number}" in Shell {
         <Fact label="Borrower">{@booking.tester}</Fact>
         <PlanFacts plan={@booking.plan} span={@booking.span} needs={@booking.needs}/>
       </dl>
+      if @is_out or @booking.status is :returned { <ResultPanel record={@record}/> }
       if @record.may_change {
         if @is_out {
           <ReturnDateForm booking={@booking}/>

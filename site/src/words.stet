@@ -1,6 +1,7 @@
 // What the page calls each of the server's cases.
 import ../../src/calendar { Use }
 import ../../src/equipment { Condition }
+import ../../src/outcome { Outcome }
 import ../../src/records { Status }
 
 pub table use_label(use: Use) -> Str {
@@ -40,6 +41,12 @@ pub table status_tone(status: Status) -> Literal {
   :on_loan                            => "primary"
   :missed or :overdue or :displaced   => "danger"
   :returned or :declined or :canceled => "muted"
+}
+
+pub table outcome_tone(outcome: Outcome) -> Literal {
+  :passed     => "success"
+  :failed     => "danger"
+  :not_tested => "muted"
 }
 
 pub fn rollback_label(is_permanent: Bool) -> Str {
