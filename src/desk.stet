@@ -97,7 +97,9 @@ export mutation check_in(
   db.save_booking(Booking { ..saved, stage: :returned, span })
 
   recorded = record(edit db, schedule.device, found, schedule.today)
-  history.note_booking(edit db, edit tx, saved, "{check_in_text(saved, recorded)} {note}".trim())
+  text: Text = "{check_in_text(saved, recorded)} {note}"
+  asking = if db.results.has(saved.number) { "" } else { "Open the booking to record your result." }
+  history.note_booking(edit db, edit tx, saved, text.trim(), asking: asking)
 }
 
 pub fn check_in_text(loan: Booking, found: Reading) -> Text {

@@ -8,10 +8,22 @@ import ./state { Event, State }
 
 pub type Remark = Text where it.char_count() <= 500, "Keep it to 500 characters."
 
-// The borrower is told too, unless it was their own doing.
-pub fn note_booking(edit db: State, edit tx: Tx, about: Booking, text: Str) {
+// The borrower is told too, unless it was their own doing. `asking` is only for their message.
+pub fn note_booking(edit db: State, edit tx: Tx, about: Booking, text: Str, asking: Str = "") {
   note(edit db, tx, about.tag, text, booking: about.number)
-  if about.tester_id != tx.user_id { inbox.tell_borrower(edit db, edit tx, about, text) }
+  if about.tester_id != tx.user_id {
+    inbox.tell_borrower(edit db, edit tx, about, followed_by(text, asking))
+  }
+}
+
+// The text may end with someone's note, which needn't end with a period.
+fn followed_by(text: Str, sentence: Str) -> Text {
+  if sentence.is_empty() { return text }
+  if text.bytes.last() is some('.' | '!' | '?') {
+    "{text} {sentence}"
+  } else {
+    "{text}. {sentence}"
+  }
 }
 
 pub fn note(edit db: State, tx: Tx, tag: Str, text: Str, booking: Int? = none) {

@@ -79,13 +79,16 @@ fn status_of(booking: Booking, today: Day) -> Status {
   }
 }
 
-pub data OwnBookings { open: List<Summary>, ended: List<Summary> }
+// Those in `to_record` are in `ended` too.
+pub data OwnBookings { open: List<Summary>, to_record: List<Summary>, ended: List<Summary> }
 
 export query mine(user: User, db: State, now: Now) -> OwnBookings {
   (own, today) = (access.own_bookings(db, user), db.day_at(now))
+  ended = summaries(db, own.filter(it => not it.stage.is_open), today).reversed()
   OwnBookings {
     open: summaries(db, own.filter(it => it.stage.is_open), today),
-    ended: summaries(db, own.filter(it => not it.stage.is_open), today).reversed(),
+    to_record: ended.filter(it => it.status is :returned and not db.results.has(it.number)),
+    ended,
   }
 }
 

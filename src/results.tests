@@ -3,10 +3,11 @@ import test_tabs { css }
 import server/scenarios { kill, start, wait }
 import ./account { joined }
 import ./bookings
+import ./desk { Reading }
 import ./inbox
 import ./main { play }
 import ./records
-import ./test_lab { book, open_lab, pass_days, trial }
+import ./test_lab { book, open_lab, pass_days, rows_in, trial }
 
 with scenarios, test_tabs
 
@@ -116,5 +117,40 @@ test "if a borrower and a keeper record at once, just one of them succeeds" {
       winner = if replies[0].status() < 300 { "ann" } else { "kim" }
       expect lab.record(loan).test_result?.recorded_by == winner
     })
+  })
+}
+
+test "a borrower's returned loans are listed until they have a result of any kind" {
+  play(() => {
+    (lab, ann, bo) = (open_lab(), joined("ann"), joined("bo"))
+    (back, _) = (lab.collect(ann, trial("L1", 1, 2)), lab.collect(ann, trial("L2", 1, 2)))
+    ann.send(Server.bookings.cancel(lab.seen(book(ann, trial("L1", 15, 15)))))
+    lab.check_in(back, "V1")
+    expect rows_in(bo.open_tab("/bookings"), "Results to record").is_empty()
+    tab = ann.open_tab("/bookings")
+    expect rows_in(tab, "Results to record")
+      == ["B1001 ann L1 Latitude Mar 1 2027 Upgrade V1 to V2, reversible Returned Record"]
+
+    tab.click("Record B1001")
+    tab.click(each("Passed", "Not tested"))
+    tab.click("Record result")
+    tab.click("Your bookings")
+    expect rows_in(tab, "Results to record").is_empty() and rows_in(tab, "Ended").size == 2
+  })
+}
+
+test "the message about a check-in asks for a result if there's none, and the history doesn't" {
+  play(() => {
+    (lab, ann) = (open_lab(), joined("ann"))
+    (silent, tested) = (lab.collect(ann, trial("L1", 1, 2)), lab.collect(ann, trial("L2", 1, 2)))
+    lab.report(ann, tested, :not_tested)
+    found = Reading { version: "V1", condition: :working }
+    lab.keeper.send(Server.desk.check_in(lab.seen(silent), found, "No charger"))
+    lab.check_in(tested, "V1")
+    expect ann.send(Server.inbox.list())[..2].map(it => it.text) == [
+      "Checked in on V1, working.",
+      "Checked in on V1, working. No charger. Open the booking to record your result.",
+    ]
+    expect lab.record(silent).history[0].text == "Checked in on V1, working. No charger"
   })
 }

@@ -5,8 +5,8 @@ import ../../src/records { Summary }
 import ./loan_forms { CheckOutButton }
 import ./words { rollback_label, status_label, status_tone }
 
-// What a keeper is to do with each row.
-pub type Chore = review | check_out | check_in | resolve | restore
+// What someone is to do with each row.
+pub type Chore = review | check_out | check_in | resolve | restore | record
 
 pub view BookingTable(bookings: List<Summary>, title: Str, empty: Str, chore: Chore? = none) {
   live columns = [
@@ -72,6 +72,7 @@ view ChoreCell(booking: Summary, chore: Chore) {
     :check_out => <CheckOutButton booking={booking}/>
     :check_in => <OpenLink booking={booking} verb="Check in"/>
     :resolve => <OpenLink booking={booking} verb="Resolve"/>
+    :record => <OpenLink booking={booking} verb="Record"/>
     :restore => "By {short_text(booking.span.restored)}"
   }
 }

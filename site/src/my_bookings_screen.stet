@@ -12,5 +12,11 @@ view MyBookingsScreen() at "/bookings" in Shell {
   <h1>"Your bookings"</h1>
   <BookingTable bookings={@own.open} title="Current and upcoming" empty="You have nothing booked."/>
   <p><a class="button primary" href="/">"Book a device"</a></p>
+  <BookingTable
+    bookings={@own.to_record}
+    title="Results to record"
+    empty="There are none."
+    chore={:record}
+  />
   <BookingTable bookings={@own.ended} title="Ended" empty="None of your bookings has ended yet."/>
 }
