@@ -10,14 +10,15 @@ import ./catalog
 import ./decisions { Request }
 import ./desk { Reading }
 import ./devices
-import ./equipment { ModelDetails, Patch }
+import ./equipment { ModelDetails, Patch, PatchId }
 import ./inventory
 import ./main { play }
+import ./patches
 import ./people { invited }
 import ./plans { Plan }
 import ./results { Recording }
 import ./sample
-import ./test_lab { Lab, book, for_good, latitude, open_lab, trial }
+import ./test_lab { Lab, book, for_good, latitude, open_lab, trial, upgrade }
 
 // This fails if a user can see or change what's another's, or use what's only for staff. It finds
 // each export by itself. What the lab is meant to share is listed here.
@@ -28,6 +29,8 @@ test "each route keeps users apart" with scenarios {
     :shared("/_calls/reset/*"),
     :shared("/_calls/catalog/*"),
     :shared("/_calls/devices/*"),
+    :shared("/_calls/patches/all"),
+    :shared("/_calls/patches/one"),
     :shared("/_calls/records/one"),
     :shared_input("/_calls/bookings/*", "tag"),  // Any tester may book any device.
   ])
@@ -83,6 +86,8 @@ fn pry_during_loans(lab: Lab, bo: TestClient) {
   pry(bo, Server.desk.check_in(lab.seen(loan), Reading { version: "V1", condition: :working }, ""))
   lab.check_in(loan, "V1")
   pry(bo, lab.reporting(loan, :passed, ""))
+  pry(bo, Server.patches.all())
+  pry(bo, Server.patches.one(PatchId(lab.model_id, upgrade)))
   pry(bo, Server.bookings.change(lab.seen(last), for_good("L1", 8, 9), "V1"))
   pry(bo, Server.devices.month("L1", date_of(march(1)).year_month()))
   pry(bo, Server.sample.load())
@@ -139,4 +144,5 @@ fn use_the_lab(keeper: TestClient, tester: TestClient, name: Str) {
   collected = Seen.of(Revision { number: loan, revision: 2 })
   tester.send(Server.bookings.set_return(collected, date_of(march(2))))
   tester.send(Server.results.record(Seen.of(Recording { number: loan, entry: none }), :passed, ""))
+  _ = tester.send(Server.patches.one(PatchId(model_id, upgrade)))
 }

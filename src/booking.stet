@@ -64,6 +64,8 @@ pub fn Booking.is_reserved(self) -> Bool { @stage is :waiting | :confirmed }
 
 pub fn Booking.was_collected(self) -> Bool { @stage is :on_loan | :returned }
 
+pub fn Booking.was_called_off(self) -> Bool { @stage is :canceled | :declined }
+
 // Whether all of its days have gone by without its being collected.
 pub fn Booking.is_missed(self, today: Day) -> Bool { @is_reserved() and @span.last < today }
 

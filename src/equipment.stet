@@ -1,4 +1,5 @@
 // What the lab owns. A form shows the message that follows each `where`.
+import unicode
 import ../share/days { Day }
 import ../share/versions
 
@@ -23,6 +24,18 @@ pub type RestoreDays = Int where 1 <= it <= 5, "Enter from 1 to 5 working days."
 pub data ModelDetails { name: Name, kind: Kind, software: Name, restore_days: RestoreDays }
 
 pub data Patch { name: Name, installs: Version }
+
+// Two patches are the same just when these are.
+pub data PatchId { model_id: Text, name_key: Text, installs: Text }
+
+pub fn PatchId.new(model_id: Str, patch: Patch) -> PatchId {
+  PatchId { model_id, name_key: patch.name_key(), installs: patch.installs }
+}
+
+pub fn Patch.name_key(self) -> Text { unicode.name_key(tidy_name(@name)) }
+
+// Without stray spaces.
+pub fn tidy_name(typed: Str) -> Text { unicode.words(typed).join(" ") }
 
 // `patches` are offered to testers, who may also name one of their own.
 pub data Model { key id: Text, details: ModelDetails, patches: List<Patch> = [] }

@@ -14,6 +14,7 @@ import ./devices
 import ./inbox
 import ./inbox_mail
 import ./inventory
+import ./patches
 import ./people
 import ./records
 import ./reset
@@ -40,6 +41,7 @@ pub fn add(edit router: backend.Router) {
   devices.add_routes(edit router)
   inbox.add_routes(edit router)
   inventory.add_routes(edit router)
+  patches.add_routes(edit router)
   people.add_routes(edit router)
   records.add_routes(edit router)
   reset.add_routes(edit router)

@@ -48,11 +48,13 @@ pub DeviceIndexes is store.Indexes<Text, Device> {
   fn add_keys(edit self, _tag: Text, device: Device) { @model.add(device.model_id) }
 }
 
-// `matters_through` is the last day on which a booking is of any concern to a keeper.
+// `matters_through` is the last day on which a booking is of any concern to a keeper. `patch`
+// has a name's key and the version that it installs, which patches of several models may share.
 pub data BookingIndexes {
   device: store.Index<Text>,
   tester: store.Index<Text>,
   matters_through: store.Index<Day>,
+  patch: store.Index<(Text, Text)>,
 }
 
 pub BookingIndexes is store.Indexes<Int, Booking> {
@@ -61,6 +63,9 @@ pub BookingIndexes is store.Indexes<Int, Booking> {
     @tester.add(booking.tester_id)
     if booking.stage.is_open { @matters_through.add(Int.max_value()) }
     if booking.stage is :returned { @matters_through.add(booking.span.restored) }
+    if not booking.was_called_off() {
+      @patch.add((booking.patch.name_key(), booking.patch.installs))
+    }
   }
 }
 

@@ -9,10 +9,11 @@ import ./coverage { Census }
 import ./decisions { Request }
 import ./desk { Reading }
 import ./devices
-import ./equipment { Condition, ModelDetails, OfficeCount, Patch, Tag, Version }
+import ./equipment { Condition, ModelDetails, OfficeCount, Patch, PatchId, Tag, Version }
 import ./history { Remark }
 import ./inventory
 import ./outcome { Outcome }
+import ./patches { PatchPage }
 import ./people { invited }
 import ./plans { Plan }
 import ./records { Record, Status }
@@ -31,14 +32,37 @@ pub const upgrade = Patch { name: "Upgrade", installs: "V2" }
 
 // Kim keeps three laptops, which take two working days to restore. L1 and L2 are on V1, and L3 is
 // on V2.
-pub fn open_lab() -> Lab {
+pub fn open_lab(listed: Patch = upgrade) -> Lab {
   (keeper, _) = invited("kim", :keeper)
   model_id = keeper.send(Server.inventory.add_model(latitude))
-  keeper.send(Server.inventory.add_patch(model_id, upgrade))
+  keeper.send(Server.inventory.add_patch(model_id, listed))
   keeper.send(Server.inventory.add_device(model_id, "L1", "V1"))
   keeper.send(Server.inventory.add_device(model_id, "L2", "V1"))
   keeper.send(Server.inventory.add_device(model_id, "L3", "V2"))
   Lab { keeper, model_id }
+}
+
+pub const rollup = Patch { name: "Rollup", installs: "V3" }
+
+// Here the model's one patch is the rollup. Five office machines run V1, and three run V2.
+pub fn open_rollup_lab() -> Lab {
+  lab = open_lab(listed: rollup)
+  lab.count_machines([("V1", 5), ("V2", 3)])
+  lab
+}
+
+pub fn rollup_trial(tag: Tag, first: Int, last: Int) -> Plan {
+  Plan { ..trial(tag, first, last), patch: rollup }
+}
+
+pub fn Lab.patch_page(self, patch: Patch = rollup) -> PatchPage {
+  @keeper.send(Server.patches.one(PatchId(@model_id, patch)))
+}
+
+// As in "not_ready: V1 passed, V2 booked".
+pub fn Lab.rollout(self, patch: Patch = rollup) -> Text {
+  shown = @patch_page(patch).patch
+  "{shown.readiness.name}: {shown.rows.map(it => "{it.version} {it.standing.name}").join(", ")}"
 }
 
 pub fn Lab.counting(self, counts: [(Str, Int)]) -> ExportCall<Census> {

@@ -1,0 +1,78 @@
+// The patches as the page shows them. Everyone who is signed in may read any of them.
+import calls
+import fields
+import extra/text_order
+import server/backend { Now, User }
+import ../share/days { Day }
+import ./access
+import ./account { name_of }
+import ./equipment { Model, ModelDetails, PatchId, tidy_name }
+import ./results { ShownResult }
+import ./rollout { Readiness, Row }
+import ./state { State }
+
+// Each of a model's patches, with its name as it's spelled on the model's list, or else in its
+// first booking.
+fn names(db: State, model: Model) -> Map<PatchId, Text> {
+  tags = db.devices.all_with_key(it => it.model, model.id).keys()
+  bookings = tags.flat_map(tag => db.bookings.all_with_key(it => it.device, tag).values())
+  booked = bookings.filter(it => not it.was_called_off()).sorted_by(it => it.number)
+  var found = Map<PatchId, Text>()
+  for patch in model.patches + booked.map(it => copy it.patch) {
+    id = PatchId(model.id, patch)
+    if not found.has(id) { found[id] = tidy_name(patch.name) }
+  }
+
+  found
+}
+
+pub data Listed { id: PatchId, name: Text, readiness: Readiness, rows: List<Row> }
+
+pub Listed is fields.Fields
+
+fn listed(db: State, id: PatchId, name: Str, today: Day) -> Listed {
+  rows = rollout.rows(db, id, today)
+  Listed { id, name, readiness: rollout.readiness(rows), rows }
+}
+
+fn all_of(db: State, model: Model, today: Day) -> List<Listed> {
+  patches = names(db, model).map((id, name) => listed(db, id, name, today))
+  patches.sorted_by(it => (text_order.sort_key(it.name), text_order.sort_key(it.id.installs)))
+}
+
+pub fn find(db: State, id: PatchId, today: Day) -> Listed {
+  known = names(db, access.model(db, id.model_id))
+  listed(db, id, known.get(id) else fail calls.not_found("There's no such patch."), today)
+}
+
+pub data ModelPatches { key id: Text, details: ModelDetails, patches: List<Listed> }
+
+export query all(_: User, db: State, now: Now) -> List<ModelPatches> {
+  today = db.day_at(now)
+  db.sorted_models().map(model => {
+    ModelPatches { id: model.id, details: model.details, patches: all_of(db, model, today) }
+  })
+}
+
+pub data LoanResult { key number: Int, tester: Text, tag: Text, version: Text, found: ShownResult }
+
+pub LoanResult is fields.Fields
+
+// The results come newest first.
+pub data PatchPage { patch: Listed, model: ModelDetails, results: List<LoanResult> }
+
+export query one(_: User, db: State, now: Now, id: PatchId) -> PatchPage {
+  patch = find(db, id, db.day_at(now))
+  recorded = rollout.trials(db, id).filter_map(it => some((copy it.booking, copy try it.recorded)))
+  PatchPage {
+    patch,
+    model: access.model(db, id.model_id).details,
+    results: recorded.sorted_by(it => -it.1.entry).map(((loan, saved)) => LoanResult {
+      number: loan.number,
+      tester: name_of(db, loan.tester_id),
+      tag: loan.tag,
+      version: loan.needs,
+      found: results.shown(db, saved),
+    }),
+  }
+}
