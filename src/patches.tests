@@ -1,17 +1,18 @@
 // The ticket's cases about a patch's rows and its readiness.
 import calls { Seen }
-import server/scenarios { checkpoint, kill, start, wait }
+import test_tabs { css }
+import server/scenarios { anonymous, checkpoint, kill, start, wait }
 import ./account { joined }
 import ./bookings
 import ./decisions
-import ./equipment { Patch }
+import ./equipment { Name, Patch }
 import ./inbox
 import ./inventory
 import ./main { play }
 import ./people { invited }
 import ./plans { Plan }
 import ./records
-import ./test_lab { Lab, book, latitude, open_rollup_lab, pass_days, rollup, rollup_trial }
+import ./test_lab { Lab, book, latitude, open_rollup_lab, pass_days, rollup, rollup_trial, rows_in }
 
 with scenarios
 
@@ -185,5 +186,45 @@ test "a loan from before results were kept awaits one, even if its borrower has 
     lab.report(lab.keeper, loan, :passed)
     expect lab.rollout() == "not_ready: V1 passed, V2 not_tried"
     expect lab.record(loan).history[0].name == "kim"
+  })
+}
+
+test "a tester reads a patch's rows and results, and searches for an untried version"
+    with test_tabs {
+  play(() => {
+    (lab, ann, bo) = (open_rollup_lab(), joined("ann"), joined("bo"))
+    tab = bo.open_tab("/")
+    tab.click("Patches")
+    expect rows_in(tab, "Latitude") == ["Rollup V3 Not ready"]
+    tab.click("Rollup")
+    expect tab.is_visible("No result has been recorded.")
+
+    lab.count_machines([("V0 A&B", 2), ("V1", 5), ("V3", 4)])
+    lab.report(ann, lab.collect(ann, rollup_trial("L1", 1, 2)), :failed, "VPN drops")
+    lab.report(lab.keeper, lab.collect(bo, rollup_trial("L3", 1, 2), "V2"), :passed)
+    tab.reload()
+    expect tab.texts(css(".facts dd")) == ["Failed", "Windows V3"]
+    expect rows_in(tab, "Versions")
+      == ["V0 A&B Not tried Find a device on V0 A&B", "V1 Failed", "V2 Not needed Passed"]
+    expect rows_in(tab, "Results") == [
+      "B1002 bo V2 L3 Passed Mon, Mar 1, 2027 by kim",
+      "B1001 ann V1 L1 Failed VPN drops Mon, Mar 1, 2027 by ann",
+    ]
+
+    tab.click("Find a device on V0 A&B")
+    expect tab.value("Model") == lab.model_id and tab.value("Installed version") == "V0 A&B"
+    expect tab.is_visible("0 devices, 0 free for Mar 1")
+    expect anonymous().send(Server.patches.all()) fails e and e.kind is :signed_out
+  })
+}
+
+test "a patch has a page, whatever it's called" with test_tabs {
+  play(() => {
+    (_, ann) = (open_rollup_lab(), joined("ann"))
+    name = Name(each("..", "50% a/b?c=d&e+f #1", "\u{1d160}".repeat(80)))
+    _ = book(ann, Plan { ..rollup_trial("L1", 8, 9), patch: Patch { name, installs: "../+ &" } })
+    tab = ann.open_tab("/patches")
+    tab.click(name)
+    expect tab.texts(css("h1")) == [name] and rows_in(tab, "Versions")[0] == "V1 Booked"
   })
 }

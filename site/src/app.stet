@@ -11,6 +11,8 @@ import ./layout { Layout }
 import ./messages_screen
 import ./model_screens
 import ./my_bookings_screen
+import ./patch_screen
+import ./patches_screen
 import ./people_screen
 import ./plan_screens
 import ./reset_screens

@@ -50,6 +50,7 @@ pub view Shell(children: view()) in Layout {
       <nav aria-label="Service">
         <NavLink section="">"Find a device"</NavLink>
         <NavLink section="bookings">"Your bookings"</NavLink>
+        <NavLink section="patches">"Patches"</NavLink>
         <NavLink section="messages">
           if @unread > 0 { "Messages ({@unread})" } else { "Messages" }
         </NavLink>

@@ -1,8 +1,11 @@
 // Small pieces that several screens use.
 import icons { Icon }
 import ../../share/days { full_text }
-import ../../src/equipment { Kind }
+import ../../src/equipment { Kind, PatchId }
 import ../../src/history { Entry }
+import ../../src/outcome { Outcome }
+import ../../src/rollout { Readiness }
+import ./words { outcome_tone, readiness_label, readiness_tone }
 
 // An input and its label. If what's typed is refused, Stet puts the reason after the label, inside
 // the div.
@@ -14,6 +17,18 @@ pub view KindIcon(kind: Kind) {
     :printer => <Icon name={icons.printer}/>
     :router => <Icon name={icons.router}/>
   }
+}
+
+pub view OutcomeBadge(outcome: Outcome) {
+  <span class="badge {outcome_tone(outcome)}">{outcome.label}</span>
+}
+
+pub view ReadinessBadge(readiness: Readiness) {
+  <span class="badge {readiness_tone(readiness)}">{readiness_label(readiness)}</span>
+}
+
+pub view PatchLink(id: PatchId, children: view()) {
+  <a href="/patches/{id.model_id}?name={id.name_key}&installs={id.installs}">children()</a>
 }
 
 // One entry of a `<dl>`.

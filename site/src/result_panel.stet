@@ -5,7 +5,7 @@ import ../../share/days { full_text }
 import ../../src/outcome { Outcome }
 import ../../src/records { Record }
 import ../../src/results { Recording, ShownResult }
-import ./words { outcome_tone }
+import ./parts { OutcomeBadge }
 
 pub view ResultPanel(record: Record) {
   <section class="stack" aria-label="Test result">
@@ -27,10 +27,6 @@ pub view ResultPanel(record: Record) {
       />
     }
   </section>
-}
-
-pub view OutcomeBadge(outcome: Outcome) {
-  <span class="badge {outcome_tone(outcome)}">{outcome.label}</span>
 }
 
 view ResultForm(recording: Recording, saved: ShownResult?, needs: Str) {

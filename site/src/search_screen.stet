@@ -43,6 +43,10 @@ view SearchScreen(
       <select value={edit @version}>
         <option value="">"Any version"</option>
         for choice in @results.versions { <option value={choice}>{choice}</option> }
+        // A patch's page may link to a version that no device has.
+        if not @version.is_empty() and not @results.versions.has(@version) {
+          <option value={@version}>{@version}</option>
+        }
       </select>
     </label>
     <Field

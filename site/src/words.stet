@@ -3,6 +3,7 @@ import ../../src/calendar { Use }
 import ../../src/equipment { Condition }
 import ../../src/outcome { Outcome }
 import ../../src/records { Status }
+import ../../src/rollout { Readiness, Standing }
 
 pub table use_label(use: Use) -> Str {
   :free           => "Free"
@@ -47,6 +48,33 @@ pub table outcome_tone(outcome: Outcome) -> Literal {
   :passed     => "success"
   :failed     => "danger"
   :not_tested => "muted"
+}
+
+pub table standing_label(standing: Standing) -> Str {
+  :failed          => "Failed"
+  :passed          => "Passed"
+  :awaiting_result => "Awaiting result"
+  :booked          => "Booked"
+  :not_tried       => "Not tried"
+}
+
+pub table standing_tone(standing: Standing) -> Literal {
+  :failed                     => "danger"
+  :passed                     => "success"
+  :awaiting_result or :booked => "primary"
+  :not_tried                  => "warning"
+}
+
+pub table readiness_label(readiness: Readiness) -> Str {
+  :ready     => "Ready"
+  :failed    => "Failed"
+  :not_ready => "Not ready"
+}
+
+pub table readiness_tone(readiness: Readiness) -> Literal {
+  :ready     => "success"
+  :failed    => "danger"
+  :not_ready => "warning"
 }
 
 pub fn rollback_label(is_permanent: Bool) -> Str {

@@ -1,0 +1,108 @@
+// One patch: how it stands on each version, and its results.
+import extra/data_table
+import ../../share/days { full_text }
+import ../../src/equipment { PatchId }
+import ../../src/patches { Listed, LoanResult }
+import ../../src/rollout { Row }
+import ./layout { Shell }
+import ./parts { Fact, OutcomeBadge, ReadinessBadge }
+import ./words { standing_label, standing_tone }
+
+// A name may be anything, even "..", so it can't be a segment of the path.
+view PatchScreen(
+  model_id: Text,
+  name: Text = "",
+  installs: Text = "",
+) at "/patches/{model_id}" in Shell {
+  live page = await Server.patches.one(PatchId { model_id, name_key: name, installs })
+  live patch = @page.patch
+
+  <title>{@patch.name}</title>
+  <hgroup><p>"Patch for {@page.model.name}"</p><h1>{@patch.name}</h1></hgroup>
+  <dl class="facts">
+    <Fact label="Status"><ReadinessBadge readiness={@patch.readiness}/></Fact>
+    <Fact label="Installs">"{@page.model.software} {installs}"</Fact>
+  </dl>
+  <VersionTable patch={@patch}/>
+  <ResultTable results={@page.results}/>
+}
+
+view VersionTable(patch: Listed) {
+  live columns = [
+    data_table.column("version", "Version", sortable: false, width: 220),
+    data_table.column("standing", "Status", width: 480, cell_class: "wrap", has_data: false),
+  ]
+  live table = data_table.table(patch.rows, it => it.version, @columns)
+
+  <section class="stack" aria-label="Versions">
+    <h2>"Versions"</h2>
+    <data_table.Table
+      table={@table}
+      label="Versions"
+      empty="The offices run no version that needs this patch."
+    >
+      view cell(row, field) {
+        <div class="lines">
+          match field {
+            "version" => {
+              <b>{row.version}</b>
+              if not row.is_needed { <small>"Not needed"</small> }
+            }
+            else => <StandingCell model_id={patch.id.model_id} row={row}/>
+          }
+        </div>
+      }
+    </data_table.Table>
+    if @table.page_count > 1 { <data_table.Footer table={@table}/> }
+  </section>
+}
+
+view StandingCell(model_id: Str, row: Row) {
+  <div class="row">
+    <span class="badge {standing_tone(row.standing)}">{standing_label(row.standing)}</span>
+    if row.standing is :not_tried {
+      <a href="/?model={model_id}&version={row.version}">"Find a device on {row.version}"</a>
+    }
+  </div>
+}
+
+view ResultTable(results: List<LoanResult>) {
+  live columns = [
+    data_table.column("number", "Booking", width: 200, cell_class: "wrap", has_data: false),
+    data_table.column("version", "Tested on", width: 170, has_data: false),
+    data_table.column("found", "Result", width: 500, cell_class: "wrap", has_data: false),
+    data_table.column("recorded", "Recorded", width: 220, cell_class: "wrap", has_data: false),
+  ]
+  live table = data_table.table(results, it => "B{it.number}", @columns)
+
+  <section class="stack" aria-label="Results">
+    <h2>"Results"</h2>
+    <data_table.Table table={@table} label="Results" empty="No result has been recorded.">
+      view cell(loan, field) { <ResultCell loan={loan} field={field}/> }
+    </data_table.Table>
+    if @table.page_count > 1 { <data_table.Footer table={@table}/> }
+  </section>
+}
+
+view ResultCell(loan: LoanResult, field: Str) {
+  <div class="lines" class.test-result={field == "found"}>
+    match field {
+      "number" => {
+        <a href="/bookings/{loan.number}"><b>"B{loan.number}"</b></a>
+        <small>{loan.tester}</small>
+      }
+      "version" => {
+        <span>{loan.version}</span>
+        <small>{loan.tag}</small>
+      }
+      "found" => {
+        <OutcomeBadge outcome={loan.found.outcome}/>
+        if not loan.found.note.is_empty() { <p>{loan.found.note}</p> }
+      }
+      else => {
+        <span>{full_text(loan.found.day)}</span>
+        <small>"by {loan.found.recorded_by}"</small>
+      }
+    }
+  </div>
+}
