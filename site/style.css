@@ -85,7 +85,7 @@ input:not([type=radio], [type=checkbox]), select, textarea { border: 2px solid v
 .figures dt { color: var(--foreground); font-size: 1rem }
 .figures dd { margin: 0; font-size: 2.25rem; font-weight: 700; line-height: 1.2 }
 .test-result { gap: 0.4rem }
-.test-result p { margin: 0; white-space: pre-line; overflow-wrap: anywhere }
+.remark { margin: 0; white-space: pre-line; overflow-wrap: anywhere }
 .history { display: grid; gap: 0.75rem; padding: 0; list-style: none }
 .history p { margin: 0 }
 .history li { margin: 0; padding-inline-start: 0.75rem; border-inline-start: 4px solid var(--border); overflow-wrap: anywhere }

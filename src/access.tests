@@ -86,6 +86,9 @@ fn pry_during_loans(lab: Lab, bo: TestClient) {
   pry(bo, Server.desk.check_in(lab.seen(loan), Reading { version: "V1", condition: :working }, ""))
   lab.check_in(loan, "V1")
   pry(bo, lab.reporting(loan, :passed, ""))
+  pry(bo, lab.leaving_out("V1", "Retiring", upgrade))
+  lab.keeper.send(lab.leaving_out("V1", "Retiring", upgrade))
+  pry(bo, lab.putting_back("V1", upgrade))
   pry(bo, Server.patches.all())
   pry(bo, Server.patches.one(PatchId(lab.model_id, upgrade)))
   pry(bo, Server.bookings.change(lab.seen(last), for_good("L1", 8, 9), "V1"))
@@ -119,7 +122,7 @@ fn set_up_users(name: Str) -> Customer {
     staff: [copy admin, copy clerk],  // They may see every user's data.
     staff_only: [
       "/_calls/people/*", "/_calls/inventory/*", "/_calls/coverage/*", "/_calls/decisions/*",
-      "/_calls/desk/*", "/_calls/agenda/*", "/_calls/sample/*",
+      "/_calls/desk/*", "/_calls/agenda/*", "/_calls/sample/*", "/_calls/exclusions/*",
     ],
     refused: [(signed_out, "/_calls/account/my_name"), (clerk, only_for_admins)],
     leavers: [(leaver, admin.new_call(Server.people.disable(leaver_id, Seen.of(0))))],

@@ -32,6 +32,11 @@ pub fn PatchId.new(model_id: Str, patch: Patch) -> PatchId {
   PatchId { model_id, name_key: patch.name_key(), installs: patch.installs }
 }
 
+// The key of a row about this patch on one version.
+pub fn PatchId.on(self, version: Str) -> (Text, Text, Text, Text) {
+  (@model_id, @name_key, @installs, version)
+}
+
 pub fn Patch.name_key(self) -> Text { unicode.name_key(tidy_name(@name)) }
 
 // Without stray spaces.

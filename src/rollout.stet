@@ -3,6 +3,7 @@ import fields
 import extra/text_order
 import ../share/days { Day }
 import ./access
+import ./account { name_of }
 import ./booking { Booking }
 import ./equipment { PatchId }
 import ./outcome { TestResult }
@@ -31,7 +32,13 @@ pub fn failure_stands(trials: [Trial], version: Str) -> Bool {
   })
 }
 
-pub type Standing = failed | passed | awaiting_result | booked | not_tried
+pub type Standing =
+  | left_out(keeper: Text, reason: Text)
+  | failed
+  | passed
+  | awaiting_result
+  | booked
+  | not_tried
 
 fn standing(trials: [Trial], version: Str, today: Day) -> Standing {
   own = trials.filter(it => it.booking.needs == version)
@@ -55,10 +62,17 @@ pub fn rows(db: State, patch: PatchId, today: Day) -> List<Row> {
   }
 
   versions.sort_by(it => (text_order.sort_key(it), copy it))
-  versions.map(version => Row {
-    version,
-    standing: standing(tried, version, today),
-    is_needed: in_service.has(version),
+  versions.map(version => match db.exclusions.get(patch.on(version)) {
+    some(it) => Row {
+      version,
+      standing: :left_out(name_of(db, it.user_id), it.reason),
+      is_needed: false,
+    }
+    none => Row {
+      version,
+      standing: standing(tried, version, today),
+      is_needed: in_service.has(version),
+    }
   })
 }
 

@@ -11,6 +11,7 @@ import ./coverage
 import ./decisions
 import ./desk
 import ./devices
+import ./exclusions
 import ./inbox
 import ./inbox_mail
 import ./inventory
@@ -39,6 +40,7 @@ pub fn add(edit router: backend.Router) {
   decisions.add_routes(edit router)
   desk.add_routes(edit router)
   devices.add_routes(edit router)
+  exclusions.add_routes(edit router)
   inbox.add_routes(edit router)
   inventory.add_routes(edit router)
   patches.add_routes(edit router)

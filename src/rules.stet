@@ -27,6 +27,7 @@ pub State is saved_state.Stored {
       last_warnings: _,
       last_concerns: _,
       results,
+      exclusions,
       time_zone: _,
     } = after
 
@@ -139,6 +140,12 @@ pub State is saved_state.Stored {
     })
 
     tx.guard_rule("each recording is in the history, and no result is erased", results_are_noted)
+
+    same_exclusions = exclusions.all_changes(before.exclusions, (_, _, _) => false)
+    tx.guard_rule(
+      "only a keeper leaves a version out, or puts it back",
+      is_keeper or same_exclusions,
+    )
 
     noted = after.tags_noted_since(before)
     is_noted = devices.all_changes(before.devices, (tag, _, _) => noted.has(tag))

@@ -13,7 +13,7 @@ import ../share/days { Day }
 import ./access
 import ./approval { Fleet }
 import ./booking { Booking, Concern }
-import ./equipment { Device, Model, OfficeCount }
+import ./equipment { Device, Model, OfficeCount, PatchId }
 import ./inbox
 import ./outcome { TestResult }
 import ./roles { Role }
@@ -37,6 +37,8 @@ pub type State {
   pub last_warnings: store.Table<Int, Text> = store.Table(),  // by booking number
   pub last_concerns: store.Table<Int, List<Concern>> = store.Table(),  // by booking number
   pub results: store.Table<Int, TestResult> = store.Table(),  // by booking number
+  // by PatchId.on
+  pub exclusions: store.Table<(Text, Text, Text, Text), Exclusion> = store.Table(),
   pub time_zone: Text = "UTC",
 }
 
@@ -77,6 +79,9 @@ pub const keepers = "keepers"
 pub fn State.set_office_counts(edit self, model_id: Str, counts: [OfficeCount]) {
   @offices.put(model_id, Private(keepers, Offices { counts }))
 }
+
+// Who left a version out of a patch's rollout, and why.
+pub data Exclusion { user_id: Text, reason: Text }
 
 pub data Message { day: Day, booking: Int, text: Text }
 

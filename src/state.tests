@@ -2,7 +2,7 @@
 // would notice if a rule were weakened or removed.
 import ../share/days { date_of, march }
 import ./booking { booking_for, permanent }
-import ./test_lab { latitude }
+import ./test_lab { latitude, upgrade }
 
 // Ann has booking 1, of L1 for March 8 and 9, and has canceled booking 2.
 fn small_lab() -> State {
@@ -239,4 +239,15 @@ test "each recording is in the history, and no result is erased" {
   failure = TestResult { ..pass_at(1), outcome: :failed, note: "VPN drops" }
   expect not is_allowed("ann", before: before, db => db.results.put(4, failure))
   expect not is_allowed("ann", before: before, db => db.results.remove(4))
+}
+
+test "only a keeper leaves a version out, or puts it back" {
+  (role, patch) = (each(Role.tester, Role.keeper), PatchId("m", upgrade))
+  exclusion = Exclusion { user_id: "ann", reason: "Retiring" }
+  var before = small_lab()
+  before.exclusions.insert(patch.on("V0"), exclusion)
+  may_add = is_allowed("ann", role.rank(), db => db.exclusions.put(patch.on("V1"), exclusion))
+  may_remove =
+    is_allowed("ann", role.rank(), before: before, db => db.exclusions.remove(patch.on("V0")))
+  expect may_add == (role is :keeper) and may_remove == (role is :keeper)
 }

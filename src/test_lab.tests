@@ -10,6 +10,7 @@ import ./decisions { Request }
 import ./desk { Reading }
 import ./devices
 import ./equipment { Condition, ModelDetails, OfficeCount, Patch, PatchId, Tag, Version }
+import ./exclusions
 import ./history { Remark }
 import ./inventory
 import ./outcome { Outcome }
@@ -18,6 +19,7 @@ import ./people { invited }
 import ./plans { Plan }
 import ./records { Record, Status }
 import ./results
+import ./rollout { Row }
 
 pub data Lab { keeper: TestClient, model_id: Text }
 
@@ -57,6 +59,24 @@ pub fn rollup_trial(tag: Tag, first: Int, last: Int) -> Plan {
 
 pub fn Lab.patch_page(self, patch: Patch = rollup) -> PatchPage {
   @keeper.send(Server.patches.one(PatchId(@model_id, patch)))
+}
+
+pub fn Lab.row(self, version: Str, patch: Patch = rollup) -> Seen<Row> {
+  rows = @patch_page(patch).patch.rows
+  Seen.of(copy rows.first_where(it => it.version == version) else panic("there's no such row"))
+}
+
+pub fn Lab.leaving_out(
+  self,
+  version: Str,
+  reason: Remark,
+  patch: Patch = rollup,
+) -> ExportCall<()> {
+  Server.exclusions.leave_out(PatchId(@model_id, patch), @row(version, patch), reason)
+}
+
+pub fn Lab.putting_back(self, version: Str, patch: Patch = rollup) -> ExportCall<()> {
+  Server.exclusions.put_back(PatchId(@model_id, patch), @row(version, patch))
 }
 
 // As in "not_ready: V1 passed, V2 booked".

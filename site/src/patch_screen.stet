@@ -1,9 +1,11 @@
 // One patch: how it stands on each version, and its results.
 import extra/data_table
 import ../../share/days { full_text }
+import ../../src/account
 import ../../src/equipment { PatchId }
 import ../../src/patches { Listed, LoanResult }
 import ../../src/rollout { Row }
+import ./exclusion_form { ExclusionForm }
 import ./layout { Shell }
 import ./parts { Fact, OutcomeBadge, ReadinessBadge }
 import ./words { standing_label, standing_tone }
@@ -15,6 +17,7 @@ view PatchScreen(
   installs: Text = "",
 ) at "/patches/{model_id}" in Shell {
   live page = await Server.patches.one(PatchId { model_id, name_key: name, installs })
+  live is_keeper = await Server.account.is_keeper()
   live patch = @page.patch
 
   <title>{@patch.name}</title>
@@ -23,14 +26,22 @@ view PatchScreen(
     <Fact label="Status"><ReadinessBadge readiness={@patch.readiness}/></Fact>
     <Fact label="Installs">"{@page.model.software} {installs}"</Fact>
   </dl>
-  <VersionTable patch={@patch}/>
+  <VersionTable patch={@patch} is_keeper={@is_keeper} key={@patch.id}/>
   <ResultTable results={@page.results}/>
 }
 
-view VersionTable(patch: Listed) {
+view VersionTable(patch: Listed, is_keeper: Bool) {
   live columns = [
     data_table.column("version", "Version", sortable: false, width: 220),
     data_table.column("standing", "Status", width: 480, cell_class: "wrap", has_data: false),
+    data_table.column(
+      "rollout",
+      "Rollout",
+      hidden: not is_keeper,
+      width: 260,
+      cell_class: "wrap",
+      has_data: false,
+    ),
   ]
   live table = data_table.table(patch.rows, it => it.version, @columns)
 
@@ -48,6 +59,7 @@ view VersionTable(patch: Listed) {
               <b>{row.version}</b>
               if not row.is_needed { <small>"Not needed"</small> }
             }
+            "rollout" => <ExclusionForm patch={patch.id} row={row}/>
             else => <StandingCell model_id={patch.id.model_id} row={row}/>
           }
         </div>
@@ -64,6 +76,7 @@ view StandingCell(model_id: Str, row: Row) {
       <a href="/?model={model_id}&version={row.version}">"Find a device on {row.version}"</a>
     }
   </div>
+  if row.standing is :left_out(keeper, reason) { <p class="remark">"By {keeper}: {reason}"</p> }
 }
 
 view ResultTable(results: List<LoanResult>) {
@@ -85,7 +98,7 @@ view ResultTable(results: List<LoanResult>) {
 }
 
 view ResultCell(loan: LoanResult, field: Str) {
-  <div class="lines" class.test-result={field == "found"}>
+  <div class="lines">
     match field {
       "number" => {
         <a href="/bookings/{loan.number}"><b>"B{loan.number}"</b></a>
@@ -97,7 +110,7 @@ view ResultCell(loan: LoanResult, field: Str) {
       }
       "found" => {
         <OutcomeBadge outcome={loan.found.outcome}/>
-        if not loan.found.note.is_empty() { <p>{loan.found.note}</p> }
+        if not loan.found.note.is_empty() { <p class="remark">{loan.found.note}</p> }
       }
       else => {
         <span>{full_text(loan.found.day)}</span>

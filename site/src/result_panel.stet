@@ -13,7 +13,7 @@ pub view ResultPanel(record: Record) {
     if record.test_result is some(shown) {
       <div class="lines test-result">
         <OutcomeBadge outcome={shown.outcome}/>
-        if not shown.note.is_empty() { <p>{shown.note}</p> }
+        if not shown.note.is_empty() { <p class="remark">{shown.note}</p> }
         <small>"{full_text(shown.day)}, by {shown.recorded_by}"</small>
       </div>
     } else {

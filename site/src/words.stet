@@ -51,6 +51,7 @@ pub table outcome_tone(outcome: Outcome) -> Literal {
 }
 
 pub table standing_label(standing: Standing) -> Str {
+  :left_out(_, _)  => "Left out"
   :failed          => "Failed"
   :passed          => "Passed"
   :awaiting_result => "Awaiting result"
@@ -59,6 +60,7 @@ pub table standing_label(standing: Standing) -> Str {
 }
 
 pub table standing_tone(standing: Standing) -> Literal {
+  :left_out(_, _)             => "muted"
   :failed                     => "danger"
   :passed                     => "success"
   :awaiting_result or :booked => "primary"
