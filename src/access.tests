@@ -7,6 +7,7 @@ import ./account { joined, signed_in }
 import ./booking { Revision }
 import ./bookings
 import ./catalog
+import ./coverage
 import ./decisions { Request }
 import ./desk { Reading }
 import ./devices
@@ -89,6 +90,7 @@ fn pry_during_loans(lab: Lab, bo: TestClient) {
   pry(bo, lab.leaving_out("V1", "Retiring", upgrade))
   lab.keeper.send(lab.leaving_out("V1", "Retiring", upgrade))
   pry(bo, lab.putting_back("V1", upgrade))
+  pry(bo, Server.coverage.of_patch(PatchId(lab.model_id, upgrade)))
   pry(bo, Server.patches.all())
   pry(bo, Server.patches.one(PatchId(lab.model_id, upgrade)))
   pry(bo, Server.bookings.change(lab.seen(last), for_good("L1", 8, 9), "V1"))

@@ -5,8 +5,9 @@ import server/backend { Now, Staff }
 import ../share/days { Day }
 import ./access
 import ./equipment {
-  Condition, Device, MachineCount, Model, ModelDetails, OfficeCount, Version, tidy_version,
+  Condition, Device, MachineCount, Model, ModelDetails, OfficeCount, PatchId, Version, tidy_version,
 }
+import ./patches
 import ./schedule { Schedule, versions_of }
 import ./state { State }
 
@@ -74,6 +75,20 @@ fn stand_in(device: Device, offices: [OfficeCount]) -> StandIn {
 
 fn machines_on(offices: [OfficeCount], version: Str) -> Int {
   offices.first_where(it => it.version == version)?.machines else 0
+}
+
+// `needed` is how many machines run a version that the patch needs, and `passed` is how many of
+// those run one that says Passed.
+pub data PatchCoverage { offices: List<OfficeCount>, passed: Int, needed: Int }
+
+export query of_patch(staff: Staff, db: State, now: Now, id: PatchId) -> PatchCoverage {
+  needed = patches.find(db, id, db.day_at(now)).rows.filter(it => it.is_needed)
+  offices = access.office_counts(db, staff, id.model_id)
+  PatchCoverage {
+    offices,
+    passed: needed.filter(it => it.standing is :passed).sum(it => machines_on(offices, it.version)),
+    needed: needed.sum(it => machines_on(offices, it.version)),
+  }
 }
 
 pub data Census { rows: List<OfficeCount> }

@@ -26,6 +26,7 @@ test "a keeper leaves a version out with a reason, and puts it back" with test_t
     tab.type("Why leave out V0?", "Being replaced")
     tab.click("Leave it out")
     expect lab.rollout() == "ready: V0 left_out, V1 passed, V2 passed"
+    expect tab.is_visible("8 of 8 machines")
     onlooker = ann.open_tab(tab.address())
     expect rows_in(onlooker, "Versions")
       == ["V0 Not needed Left out By kim: Being replaced", "V1 Passed", "V2 Passed"]
@@ -33,7 +34,7 @@ test "a keeper leaves a version out with a reason, and puts it back" with test_t
 
     tab.click("Put back V0")
     expect lab.rollout() == "not_ready: V0 not_tried, V1 passed, V2 passed"
-    expect tab.is_visible("Leave out V0")
+    expect tab.is_visible("Leave out V0") and tab.is_visible("8 of 10 machines")
   })
 }
 

@@ -33,6 +33,7 @@ test "a version goes from not tried to passed, whichever version the device come
     lab.report(ann, loan, :passed)
     now = ann.send(Server.records.mine())
     expect now.to_record.is_empty() and now.ended == was.ended
+    expect lab.machines_passed() == "5 of 8"
     expect lab.rollout() == "not_ready: V1 passed, V2 not_tried"
   })
 }
@@ -45,10 +46,11 @@ test "readiness follows the office counts, and needs at least one version" {
     expect lab.rollout() == "ready: V1 passed, V2 passed"
     lab.count_machines([("V1", 5), ("V2", 3), ("V0", 2)])
     expect lab.rollout() == "not_ready: V0 not_tried, V1 passed, V2 passed"
+    expect lab.machines_passed() == "8 of 10"
     lab.count_machines([("V1", 5), ("V2", 3), ("V0", 0), ("V3", 4)])
-    expect lab.rollout() == "ready: V1 passed, V2 passed"
+    expect lab.rollout() == "ready: V1 passed, V2 passed" and lab.machines_passed() == "8 of 8"
     lab.count_machines([("V1", 0), ("V2", 0), ("V0", 0), ("V3", 4)])
-    expect lab.rollout() == "not_ready: V1 passed, V2 passed"
+    expect lab.rollout() == "not_ready: V1 passed, V2 passed" and lab.machines_passed() == "0 of 0"
   })
 }
 
@@ -226,5 +228,26 @@ test "a patch has a page, whatever it's called" with test_tabs {
     tab = ann.open_tab("/patches")
     tab.click(name)
     expect tab.texts(css("h1")) == [name] and rows_in(tab, "Versions")[0] == "V1 Booked"
+  })
+}
+
+test "a keeper sees each row's office machines and their total, and a tester doesn't"
+    with test_tabs {
+  play(() => {
+    (lab, ann) = (open_rollup_lab(), joined("ann"))
+    lab.report(ann, lab.collect(ann, rollup_trial("L1", 1, 2)), :passed)
+    tab = lab.keeper.open_tab("/patches")
+    tab.click("Rollup")
+    expect tab.texts(css(".figures dd")) == ["5 of 8 machines"]
+    expect rows_in(tab, "Versions")
+      == ["V1 Passed 5 Leave out", "V2 Not tried Find a device on V2 3 Leave out"]
+
+    onlooker = ann.open_tab(tab.address())
+    expect rows_in(onlooker, "Versions") == ["V1 Passed", "V2 Not tried Find a device on V2"]
+    expect not onlooker.screen().contains("machine")
+
+    lab.count_machines([("V1", 1200), ("V2", 300)])
+    wait(10s)
+    expect tab.texts(css(".figures dd")) == ["1,200 of 1,500 machines"]
   })
 }

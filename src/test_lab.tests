@@ -79,6 +79,12 @@ pub fn Lab.putting_back(self, version: Str, patch: Patch = rollup) -> ExportCall
   Server.exclusions.put_back(PatchId(@model_id, patch), @row(version, patch))
 }
 
+// As in "5 of 8".
+pub fn Lab.machines_passed(self, patch: Patch = rollup) -> Text {
+  covered = @keeper.send(Server.coverage.of_patch(PatchId(@model_id, patch)))
+  "{covered.passed} of {covered.needed}"
+}
+
 // As in "not_ready: V1 passed, V2 booked".
 pub fn Lab.rollout(self, patch: Patch = rollup) -> Text {
   shown = @patch_page(patch).patch

@@ -2,6 +2,7 @@
 import extra/data_table
 import ../../share/days { full_text }
 import ../../src/account
+import ../../src/coverage { PatchCoverage }
 import ../../src/equipment { PatchId }
 import ../../src/patches { Listed, LoanResult }
 import ../../src/rollout { Row }
@@ -26,18 +27,44 @@ view PatchScreen(
     <Fact label="Status"><ReadinessBadge readiness={@patch.readiness}/></Fact>
     <Fact label="Installs">"{@page.model.software} {installs}"</Fact>
   </dl>
-  <VersionTable patch={@patch} is_keeper={@is_keeper} key={@patch.id}/>
+  if @is_keeper {
+    <KeeperVersions patch={@patch} key={@patch.id}/>
+  } else {
+    <VersionTable patch={@patch} covered={none}/>
+  }
   <ResultTable results={@page.results}/>
 }
 
-view VersionTable(patch: Listed, is_keeper: Bool) {
+view KeeperVersions(patch: Listed) {
+  live covered = Server.coverage.of_patch(patch.id)
+
+  if @covered is some(found) {
+    <dl class="figures">
+      <Fact label="Office machines on needed versions that have passed">
+        "{found.passed.with_commas()} of {found.needed.with_noun("machine", "machines")}"
+      </Fact>
+    </dl>
+    <VersionTable patch={patch} covered={found}/>
+  }
+}
+
+// Only a keeper has `covered`.
+view VersionTable(patch: Listed, covered: PatchCoverage?) {
   live columns = [
     data_table.column("version", "Version", sortable: false, width: 220),
     data_table.column("standing", "Status", width: 480, cell_class: "wrap", has_data: false),
     data_table.column(
+      "machines",
+      "Office machines",
+      hidden: covered is none,
+      width: 160,
+      numeric: true,
+      has_data: false,
+    ),
+    data_table.column(
       "rollout",
       "Rollout",
-      hidden: not is_keeper,
+      hidden: covered is none,
       width: 260,
       cell_class: "wrap",
       has_data: false,
@@ -58,6 +85,11 @@ view VersionTable(patch: Listed, is_keeper: Bool) {
             "version" => {
               <b>{row.version}</b>
               if not row.is_needed { <small>"Not needed"</small> }
+            }
+            "machines" => if covered is some(found) {
+              machines: Int =
+                found.offices.first_where(it => it.version == row.version)?.machines else 0
+              "{machines.with_commas()}"
             }
             "rollout" => <ExclusionForm patch={patch.id} row={row}/>
             else => <StandingCell model_id={patch.id.model_id} row={row}/>
