@@ -9,11 +9,20 @@ import ./equipment { Version }
 import ./history
 import ./overdue
 import ./plans { Plan }
+import ./rollout
 import ./state { State }
 import ./warnings
 
-// What a plan comes to, for the tester to check before they book it.
-pub data Quote { plan: Plan, needs: Version, span: Span, concerns: List<Concern>, warning: Text? }
+// What a plan comes to, for the tester to check before they book it. `has_failed` says that a
+// failure stands for its patch and version.
+pub data Quote {
+  plan: Plan,
+  needs: Version,
+  span: Span,
+  concerns: List<Concern>,
+  warning: Text?,
+  has_failed: Bool,
+}
 
 // `changing` is the number of the booking that the plan would replace.
 export query quote(user: User, db: State, now: Now, plan: Plan, changing: Int?) -> Quote {
@@ -33,6 +42,7 @@ export query quote(user: User, db: State, now: Now, plan: Plan, changing: Int?) 
     span: planned.span,
     concerns: fleet.concerns(planned),
     warning: warning.map(it => warnings.explain(it, planned)),
+    has_failed: rollout.failure_stands(rollout.trials(db, db.patch_of(planned)), planned.needs),
   }
 }
 

@@ -5,8 +5,12 @@ import server/backend { Tx, User }
 import ../share/days { Day }
 import ./access
 import ./account { name_of }
+import ./booking { Booking }
+import ./equipment { tidy_name }
 import ./history { Remark }
+import ./inbox
 import ./outcome { Outcome, TestResult }
+import ./rollout
 import ./state { State }
 
 // A result as the page shows it.
@@ -41,6 +45,22 @@ export mutation record(
 
   (day, entry) = (db.day_at(tx.now), db.events.size())
   recorded = TestResult { outcome, note: trimmed, day, user_id: tx.user_id, entry }
+  had_failed = db.results.get(loan.number)?.outcome is some(:failed)
   db.results.put(loan.number, recorded)
   history.note_booking(edit db, edit tx, loan, recorded.text())
+  if outcome is :failed and not had_failed { tell_of_failure(edit db, edit tx, loan, trimmed) }
+}
+
+// Tells whoever else is trying that patch on that version, or is about to.
+fn tell_of_failure(edit db: State, edit tx: Tx, failed: Booking, note: Str) {
+  today = db.day_at(tx.now)
+  text: Text = "{tidy_name(failed.patch.name)} has failed on {failed.needs}, in booking B{failed.number}: {note}"
+  for trial in rollout.trials(db, db.patch_of(failed)) {
+    other = trial.booking
+    is_affected =
+      other.needs == failed.needs and (other.is_upcoming(today) or other.stage is :on_loan)
+    if is_affected and other.number != failed.number and other.tester_id != tx.user_id {
+      inbox.tell_borrower(edit db, edit tx, other, text)
+    }
+  }
 }

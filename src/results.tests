@@ -1,13 +1,14 @@
 import tasks
-import test_tabs { css }
-import server/scenarios { kill, start, wait }
+import test_tabs { BrowserTab, css }
+import server/scenarios { TestClient, checkpoint, kill, start, wait }
 import ./account { joined }
 import ./bookings
 import ./desk { Reading }
 import ./inbox
 import ./main { play }
+import ./plans { Plan }
 import ./records
-import ./test_lab { book, open_lab, pass_days, rows_in, trial }
+import ./test_lab { book, open_lab, open_rollup_lab, pass_days, rollup_trial, rows_in, trial }
 
 with scenarios, test_tabs
 
@@ -152,5 +153,92 @@ test "the message about a check-in asks for a result if there's none, and the hi
       "Checked in on V1, working. No charger. Open the booking to record your result.",
     ]
     expect lab.record(silent).history[0].text == "Checked in on V1, working. No charger"
+  })
+}
+
+// The booking that each of someone's messages about a failure is for, oldest first.
+fn told_of_failure(client: TestClient) -> List<Int> {
+  messages = client.send(Server.inbox.list()).reversed()
+  messages.filter(it => it.text.contains("has failed on")).map(it => it.booking)
+}
+
+test "others who are trying a patch hear once when it fails, and have no warning" {
+  play(() => {
+    (lab, ann, bo, cy) = (open_rollup_lab(), joined("ann"), joined("bo"), joined("cy"))
+    (anns, bos) =
+      (lab.collect(ann, rollup_trial("L1", 1, 2)), lab.collect(bo, rollup_trial("L2", 1, 2)))
+    cys = book(cy, rollup_trial("L1", 8, 9))
+    wait(1m)
+    since = checkpoint()
+    lab.report(ann, anns, :failed, "VPN drops")
+    lab.report(ann, anns, :failed, "The VPN drops")
+    wait(1m)
+    expect told_of_failure(bo) == [bos] and told_of_failure(ann).is_empty()
+    text = "Rollup has failed on V1, in booking B1001: VPN drops"
+    expect cy.send(Server.inbox.list()).map(it => (it.booking, it.text[..])) == [(cys, text)]
+    for name in ["bo", "cy"] {
+      mails = since.outgoing_calls("MAIL {name}@example.com")
+      expect mails.size == 1 and mails[0].contains(text)
+    }
+
+    expect lab.status(cys) is :confirmed and lab.record(cys).summary.warning is none
+    lab.report(ann, anns, :passed)
+    lab.report(ann, anns, :failed, "It dropped again")
+    expect told_of_failure(cy) == [cys, cys]
+  })
+}
+
+test "a failure is told for each other open booking of that patch and version, but not to its recorder" {
+  play(() => {
+    (lab, ann, bo) = (open_rollup_lab(), joined("ann"), joined("bo"))
+    failing = lab.collect(ann, rollup_trial("L1", 1, 2))
+    anns = book(ann, rollup_trial("L1", 8, 8))
+    _ = book(lab.keeper, rollup_trial("L1", 15, 15))
+    _ = book(bo, rollup_trial("L2", 1, 1))  // It's missed by tomorrow.
+    _ = (book(bo, rollup_trial("L3", 8, 8), "V2"), book(bo, trial("L2", 22, 22)))
+    bo.send(Server.bookings.cancel(lab.seen(book(bo, rollup_trial("L2", 8, 8)))))
+    waiting = book(bo, Plan { ..rollup_trial("L2", 15, 15), is_permanent: true })
+    expect lab.status(waiting) is :waiting
+    pass_days(1)
+    lab.report(lab.keeper, failing, :failed, "VPN drops")
+    expect told_of_failure(ann) == [anns] and told_of_failure(bo) == [waiting]
+    expect told_of_failure(lab.keeper).is_empty()
+  })
+}
+
+// The page where someone checks their answers, to try the rollup on March 8 and 9.
+fn answers_page(tester: TestClient, tag: Str) -> BrowserTab {
+  tab = tester.open_tab("/devices/{tag}/book?from=2027-03-08&to=2027-03-09")
+  tab.click("Rollup Installs V3")
+  tab.click("Yes, I'll roll it back before returning the device")
+  tab.click("Continue")
+  expect tab.is_visible("Check your answers")
+  tab
+}
+
+test "a tester reads of a failure that stands before they confirm, even on a version that's left out" {
+  play(() => {
+    (lab, ann, bo, cy) = (open_rollup_lab(), joined("ann"), joined("bo"), joined("cy"))
+    lab.report(ann, lab.collect(ann, rollup_trial("L1", 1, 2)), :failed, "VPN drops")
+    tab = answers_page(bo, "L2")
+    expect tab.is_visible("Rollup has failed on V1.") and tab.count(css(".attention")) == 0
+    tab.click("Confirm booking")
+    record = bo.send(Server.records.one(1002))
+    expect record.summary.status is :confirmed and record.summary.warning is none
+    expect record.substitutes.is_empty()
+
+    expect not answers_page(cy, "L3").screen().contains("has failed")
+    lab.report(cy, lab.collect(cy, rollup_trial("L3", 1, 2), "V2"), :passed)
+    expect lab.rollout() == "failed: V1 failed, V2 passed"
+    lab.keeper.send(lab.leaving_out("V1", "Being replaced"))
+    expect lab.rollout() == "ready: V1 left_out, V2 passed" and lab.machines_passed() == "3 of 3"
+    expect lab.patch_page().results.map(it => it.found.note) == ["", "VPN drops"]
+    expect bo.send(Server.bookings.quote(rollup_trial("L2", 9, 9), 1002)).has_failed
+    expect not bo.send(Server.bookings.quote(trial("L2", 9, 9), 1002)).has_failed
+
+    pass_days(7)
+    lab.check_out(1002)
+    lab.report(bo, 1002, :passed)
+    expect not bo.send(Server.bookings.quote(rollup_trial("L2", 22, 22), none)).has_failed
   })
 }

@@ -186,6 +186,10 @@ pub fn State.device_of(self, booking: Booking) -> Device {
   @devices.get(booking.tag) else panic("devices are never removed")
 }
 
+pub fn State.patch_of(self, booking: Booking) -> PatchId {
+  PatchId(@device_of(booking).model_id, booking.patch)
+}
+
 pub fn State.model_of(self, device: Device) -> Model {
   @models.get(device.model_id) else panic("models are never removed")
 }

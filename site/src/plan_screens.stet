@@ -85,6 +85,12 @@ view CheckAnswers(quote: Quote, on.back) {
   <p class="inset">
     "{quote.plan.tag} is expected to be on " <b>{quote.needs}</b> " when you collect it."
   </p>
+  if quote.has_failed {
+    <p class="inset">
+      <b>"{quote.plan.patch.name} has failed on {quote.needs}."</b>
+      " You can still try it. Its results are under Patches."
+    </p>
+  }
   if quote.warning is some(warning) {
     <Notice title="There's a problem with this booking" is_urgent={true}>
       <p><b>{warning}</b></p>
