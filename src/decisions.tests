@@ -8,7 +8,7 @@ import ./equipment { Patch }
 import ./inbox
 import ./main { play }
 import ./plans { Plan }
-import ./test_lab { book, for_good, open_lab, pass_days, trial }
+import ./test_lab { book, for_good, open_lab, open_rollup_lab, pass_days, rollup_trial, trial }
 
 with scenarios
 
@@ -196,5 +196,41 @@ test "a device on loan is a spare until it's overdue, and again once it's extend
     expect lab.check_out(patch) fails e and e.message.contains("has to be approved first")
     lab.check_in(loan, "V1")
     lab.check_out(patch)
+  })
+}
+
+const rebuild = Patch { name: "Rebuild", installs: "V4" }
+
+test "a keeper reads which other patches still need a pass on the last device's version"
+    with test_tabs {
+  play(() => {
+    (lab, ann, bo) = (open_rollup_lab(), joined("ann"), joined("bo"))
+    patch = book(bo, Plan { ..for_good("L3", 8, 9), patch: rebuild }, "V2")
+    request = lab.request(patch)
+    expect request.value.concerns == [Concern.uses_last("V2")]
+    tab = lab.keeper.open_tab("/bookings/{patch}")
+    expect tab.texts(css(".stranded")) == ["Rollup still needs a pass on V2. It installs V3."]
+    expect bo.open_tab("/bookings/{patch}").count(css(".stranded")) == 0
+
+    loan = lab.collect(ann, rollup_trial("L3", 1, 2), "V2")
+    lab.report(ann, loan, :passed)
+    tab.reload()
+    expect tab.count(css(".stranded")) == 0 and lab.status(patch) is :waiting
+    lab.report(ann, loan, :failed, "VPN drops")
+    expect lab.record(patch).stranded.map(it => it.name) == ["Rollup"]
+    lab.keeper.send(lab.leaving_out("V2", "Being replaced"))
+    expect lab.record(patch).stranded.is_empty()
+    lab.keeper.send(Server.decisions.approve(request))
+  })
+}
+
+test "other patches are named just when the one under review uses the last device" {
+  play(() => {
+    (lab, ann) = (open_rollup_lab(), joined("ann"))
+    _ = book(ann, rollup_trial("L1", 15, 15))
+    spoiling = book(ann, Plan { ..for_good("L1", 8, 9), patch: rebuild })
+    expect lab.status(spoiling) is :waiting and lab.record(spoiling).stranded.is_empty()
+    lab.record_state("L2", "V1", :in_repair)
+    expect lab.record(spoiling).stranded.map(it => it.name) == ["Rollup"]
   })
 }

@@ -6,6 +6,7 @@ import server/backend { Now, User }
 import ../share/days { Day }
 import ./access
 import ./account { name_of }
+import ./booking { Booking }
 import ./equipment { Model, ModelDetails, PatchId, tidy_name }
 import ./results { ShownResult }
 import ./rollout { Readiness, Row }
@@ -43,6 +44,16 @@ fn all_of(db: State, model: Model, today: Day) -> List<Listed> {
 pub fn find(db: State, id: PatchId, today: Day) -> Listed {
   known = names(db, access.model(db, id.model_id))
   listed(db, id, known.get(id) else fail calls.not_found("There's no such patch."), today)
+}
+
+// If this booking uses the last device on a version, the other patches that still need a pass on it.
+pub fn stranded_by(db: State, booking: Booking, today: Day) -> List<Listed> {
+  if not db.fleet(booking.tag, today).concerns(booking).has(:uses_last(booking.needs)) { return [] }
+  own = db.patch_of(booking)
+  all_of(db, db.model_of(db.device_of(booking)), today).filter(other => {
+    other.id != own
+      and other.rows.any(it => it.version == booking.needs and it.is_needed and it.standing is not :passed)
+  })
 }
 
 pub data ModelPatches { key id: Text, details: ModelDetails, patches: List<Listed> }

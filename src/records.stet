@@ -7,6 +7,7 @@ import ./account { name_of }
 import ./booking { Booking, Revision, Span }
 import ./decisions { Request, request_for }
 import ./history { Entry }
+import ./patches { Listed }
 import ./plans { Plan }
 import ./results { Recording, ShownResult }
 import ./state { State }
@@ -92,12 +93,15 @@ export query mine(user: User, db: State, now: Now) -> OwnBookings {
   }
 }
 
-// `substitutes` and `as_it_is` are only offered to someone who could take them.
+// `substitutes` and `as_it_is` are only offered to someone who could take them. `stranded` is
+// only for a keeper, and isn't part of the request, so that no result gets in the way of approving
+// it.
 pub data Record {
   summary: Summary,
   today: Day,
   may_change: Bool,
   request: Request?,
+  stranded: List<Listed>,
   substitutes: List<Offer>,
   as_it_is: Offer?,
   test_result: ShownResult?,
@@ -110,11 +114,14 @@ export query one(user: User, db: State, now: Now, number: Int) -> Record {
   (booking, today) = (access.booking(db, number), db.day_at(now))
   (shown, may_change) = (summary(db, booking, today), access.may_change(user, booking))
   has_offers = may_change and shown.warning is not none
+  request = request_for(db, booking, today)
+  is_reviewing = request is not none and access.is_keeper(user)
   Record {
     summary: shown,
     today,
     may_change,
-    request: request_for(db, booking, today),
+    request,
+    stranded: if is_reviewing { patches.stranded_by(db, booking, today) } else { [] },
     substitutes: if has_offers { warnings.substitutes(db, booking, today) } else { [] },
     as_it_is: if has_offers { warnings.as_it_is(db, booking, today) } else { none },
     test_result: db.results.get(number).map(it => results.shown(db, it)),

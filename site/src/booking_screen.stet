@@ -11,7 +11,7 @@ import ./booking_notices { ApprovalNotice, DecisionForm, WarningNotice }
 import ./booking_table { StatusBadge }
 import ./layout { Shell }
 import ./loan_forms { CheckInForm, CheckOutButton, ReturnDateForm }
-import ./parts { Fact, History, Notice }
+import ./parts { Fact, History, Notice, PatchLink }
 import ./result_panel { ResultPanel }
 
 view BookingScreen(number: Int) at "/bookings/{number}" in Shell {
@@ -56,6 +56,12 @@ view Notices(record: Record, is_keeper: Bool) {
   if record.summary.warning is some(warning) { <WarningNotice record={record} warning={warning}/> }
   if record.request is some(request) {
     <ApprovalNotice concerns={request.concerns}>
+      for other in record.stranded key other.id {
+        <p class="stranded">
+          <PatchLink id={other.id}>{other.name}</PatchLink>
+          " still needs a pass on {record.summary.needs}. It installs {other.id.installs}."
+        </p>
+      }
       if is_keeper { <DecisionForm request={request}/> }
     </ApprovalNotice>
   }
