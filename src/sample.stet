@@ -7,7 +7,8 @@ import ./booking { Booking, Span }
 import ./bookings
 import ./desk { Reading }
 import ./equipment { Device, Model, ModelDetails, OfficeCount, Patch }
-import ./sample_data { SampleLoan, SampleModel }
+import ./outcome { TestResult }
+import ./sample_data { SampleLoan, SampleModel, SampleResult }
 import ./state { Event, State }
 
 export mutation load(_: Staff, edit db: State, edit tx: Tx) {
@@ -22,6 +23,8 @@ export mutation load(_: Staff, edit db: State, edit tx: Tx) {
     db.save_booking(booking)
     play_out(edit db, tx, booking, loan.found)
   }
+
+  for sample in sample_data.results { add_result(edit db, sample) }
 }
 
 fn add_model(edit db: State, edit tx: Tx, sample: SampleModel) {
@@ -77,6 +80,18 @@ fn play_out(edit db: State, tx: Tx, booking: Booking, found: Text?) {
   reading = Reading { version: found else booking.version_due_back(), condition: :working }
   note(edit db, booking, booking.span.last, tx.user_id, desk.check_in_text(booking, reading))
   _ = desk.record(edit db, db.device_of(booking), reading, booking.span.last)
+}
+
+// Its borrower records it on the day that they return the device.
+fn add_result(edit db: State, sample: SampleResult) {
+  loan = access.booking(db, sample.number)
+  if loan.stage is not :returned { panic("each result is for a returned loan") }
+  (day, user_id, entry) = (loan.span.last, loan.tester_id, db.events.size())
+
+  // allow(slow-guard): it only reads a few short notes, once.
+  recorded = TestResult { outcome: sample.outcome, note: sample.note, day, user_id, entry }
+  db.results.put(loan.number, recorded)
+  note(edit db, loan, day, user_id, recorded.text())
 }
 
 fn note(edit db: State, about: Booking, day: Day, user_id: Str, text: Str) {

@@ -1,6 +1,7 @@
 // An invented lab, to try the app with. Its days are counted from the day that it's loaded.
 import ./booking { Stage }
 import ./equipment { Kind }
+import ./outcome { Outcome }
 
 pub data SampleModel {
   name: Text,
@@ -99,4 +100,14 @@ pub const loans: List<SampleLoan> = [
   loan("Marcus Webb", "LT-101", (9, 11), ("23H2", "24H2"), :confirmed, is_permanent: true),
   loan("Priya Raman", "PR-302", (10, 11), ("5.6", "5.7"), :confirmed),
   loan("Dana Okafor", "LT-101", (21, 24), ("24H2", "25H2"), :confirmed),
+]
+
+// The loans above are numbered from 1001. These are oldest first.
+pub data SampleResult { number: Int, outcome: Outcome, note: Text = "" }
+
+pub const results: List<SampleResult> = [
+  SampleResult { number: 1001, outcome: :passed },
+  SampleResult { number: 1002, outcome: :passed },
+  SampleResult { number: 1003, outcome: :passed, note: "Every badge released its jobs." },
+  SampleResult { number: 1006, outcome: :failed, note: "The VPN drops, and the rollback stalled." },
 ]
