@@ -46,13 +46,16 @@ pub fn find(db: State, id: PatchId, today: Day) -> Listed {
   listed(db, id, known.get(id) else fail calls.not_found("There's no such patch."), today)
 }
 
-// If this booking uses the last device on a version, the other patches that still need a pass on it.
+// If this booking uses the last device on a version, the other patches that still need a pass on
+// it.
 pub fn stranded_by(db: State, booking: Booking, today: Day) -> List<Listed> {
   if not db.fleet(booking.tag, today).concerns(booking).has(:uses_last(booking.needs)) { return [] }
   own = db.patch_of(booking)
   all_of(db, db.model_of(db.device_of(booking)), today).filter(other => {
     other.id != own
-      and other.rows.any(it => it.version == booking.needs and it.is_needed and it.standing is not :passed)
+      and other.rows.any(
+        it => it.version == booking.needs and it.is_needed and it.standing is not :passed
+      )
   })
 }
 

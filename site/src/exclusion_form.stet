@@ -1,5 +1,6 @@
 // How a keeper leaves a version out of a patch's rollout, or puts it back.
 import calls
+import widgets/dialog
 import ../../src/equipment { PatchId }
 import ../../src/exclusions
 import ../../src/rollout { Row }
@@ -16,22 +17,24 @@ pub view ExclusionForm(patch: PatchId, row: Row) {
     >
       "Put back"
     </button>
-  } else if @is_asking {
-    <form
-      class="form"
-      on.submit={
-        await Server.exclusions.leave_out(patch, @decision.seen, form)
-        @is_asking = false
-      }
-    >
-      <Field label="Why leave out {row.version}?" name="reason" required autofocus/>
-      <small>"Testers can read this too."</small>
-      <div class="row">
-        <button>"Leave it out"</button>
-        <button type="button" class="link" on.click={@is_asking = false}>"Back"</button>
-      </div>
-    </form>
   } else {
     <button aria-label="Leave out {row.version}" on.click={@is_asking = true}>"Leave out"</button>
+  }
+  if @is_asking {
+    <dialog.Dialog aria-label="Leave a version out" on.close={@is_asking = false}>
+      <form
+        on.submit={
+          await Server.exclusions.leave_out(patch, @decision.seen, form)
+          @is_asking = false
+        }
+      >
+        <Field label="Why leave out {row.version}?" name="reason" required autofocus/>
+        <small class="muted">"Testers can read this too."</small>
+        <div class="row">
+          <button class="primary">"Leave it out"</button>
+          <button type="button" class="link" on.click={@is_asking = false}>"Back"</button>
+        </div>
+      </form>
+    </dialog.Dialog>
   }
 }

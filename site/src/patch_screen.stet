@@ -65,7 +65,7 @@ view VersionTable(patch: Listed, covered: PatchCoverage?) {
       "rollout",
       "Rollout",
       hidden: covered is none,
-      width: 260,
+      width: 200,
       cell_class: "wrap",
       has_data: false,
     ),
@@ -80,21 +80,18 @@ view VersionTable(patch: Listed, covered: PatchCoverage?) {
       empty="The offices run no version that needs this patch."
     >
       view cell(row, field) {
-        <div class="lines">
-          match field {
-            "version" => {
-              <b>{row.version}</b>
-              if not row.is_needed { <small>"Not needed"</small> }
-            }
-            "machines" => if covered is some(found) {
-              machines: Int =
-                found.offices.first_where(it => it.version == row.version)?.machines else 0
-              "{machines.with_commas()}"
-            }
-            "rollout" => <ExclusionForm patch={patch.id} row={row}/>
-            else => <StandingCell model_id={patch.id.model_id} row={row}/>
+        match field {
+          "version" => <div class="lines">
+            <b>{row.version}</b>
+            if not row.is_needed { <small>"Not needed"</small> }
+          </div>
+          "machines" => if covered is some(found) {
+            machines: Int = found.offices.first_where(it => it.version == row.version)?.machines else 0
+            "{machines.with_commas()}"
           }
-        </div>
+          "rollout" => <ExclusionForm patch={patch.id} row={row}/>
+          else => <StandingCell model_id={patch.id.model_id} row={row}/>
+        }
       }
     </data_table.Table>
     if @table.page_count > 1 { <data_table.Footer table={@table}/> }
