@@ -9,14 +9,21 @@ import ./bookings { Quote }
 import ./catalog
 import ./decisions { Request }
 import ./desk { Reading }
-import ./equipment { Condition, ModelDetails, Patch, Version }
+import ./equipment { Condition, ModelDetails, Name, Patch, PatchId, Version }
+import ./exclusions
 import ./inbox { Shown }
 import ./inventory
 import ./main { play }
+import ./outcome { Outcome }
+import ./patches
 import ./people { id_of }
-import ./plain_lab { Person, PlainLab, Step, plan_for }
+import ./plain_lab { Person, PlainLab, PlainResult, Step, plan_for }
+import ./plain_patches {
+  has_standing_failure, listed_patches, named_at_review, readiness_of, rows_of, same_patch,
+}
 import ./plans { Plan }
 import ./records
+import ./rollout { Row }
 import ./test_lab { Lab, latitude, open_lab, pass_days }
 import ./warnings
 
@@ -24,17 +31,28 @@ with scenarios
 
 test "the server agrees with a plain lab at each step of a long history" (seed: u32) {
   set_time_limit(5m)
+  compare_history(seed, history_length, (rng, plain) => draw_step(edit rng, plain))
+}
+
+test "they also agree in a history that's mostly trials of a few patches" (seed: u32) {
+  set_time_limit(5m)
+  compare_history(seed, trials_length, (rng, plain) => draw_trial_step(edit rng, plain))
+}
+
+fn compare_history(seed: u32, length: Int, draw: concurrent fn(edit Rng, PlainLab) -> Step) {
   play(() => {
     var lab = open_lab()
     var people: List<TestClient> = [joined("ann"), joined("bo"), lab.keeper]
     var rng = random.new(seed), plain = PlainLab {}
-    for _ in 0..history_length {
-      (step, was) = (draw_step(edit rng, plain), copy plain)
+    for _ in 0..length {
+      (step, was) = (draw(edit rng, plain), copy plain)
       last_read = people.map(it => copy it.send(Server.inbox.list()).first()?.id else "")
       (quote, is_allowed) = (quote_for(people, step), plain.take_step(step))
       if step is :book(_, _, _) | :change(_, _, _, _) { expect (quote is not none) == is_allowed }
       if quote is some(shown) {
-        expect shown.warning == warning_text(plain, saved_by(step, plain))
+        saved = saved_by(step, plain)
+        expect shown.warning == warning_text(plain, saved)
+        expect shown.has_failed == has_standing_failure(plain, saved.patch, saved.needs)
       }
 
       expect is_accepted(lab, people, was, step) == is_allowed
@@ -49,16 +67,18 @@ test "the server agrees with a plain lab at each step of a long history" (seed: 
         client = people[Int(who)]
         expect_same_bookings(client, who, plain)
         arrived = client.send(Server.inbox.list()).filter(it => it.id > last_read[Int(who)])
-        expect_told(arrived, who, step, was, plain)
+        expect_told(arrived, who, step, is_allowed, was, plain)
       }
 
       expect_same_versions(people[0], plain, plain.today + rng.below(20))
       expect_same_whereabouts(people[0], plain)
+      expect_same_patches(lab, people[0], plain)
     }
   })
 }
 
 const history_length = 200
+const trials_length = 120
 
 // The plain lab could share a mistake with the server. This doesn't ask how warnings are worked
 // out, but plays on from each step to see what really happens.
@@ -157,6 +177,39 @@ test "drawn histories reach the hard cases" {
     .is_empty()
 }
 
+test "drawn trials reach the hard cases" {
+  var reached = Set<Text>()
+  for seed in 0..4 {
+    var rng = random.new(seed), plain = PlainLab {}
+    for _ in 0..trials_length {
+      (step, was) = (draw_trial_step(edit rng, plain), copy plain)
+      _ = plain.take_step(step)
+      for booking in plain.bookings {
+        if hears_of_failure(booking, step, was, plain) { reached.add("told {booking.stage.name}") }
+        if not named_at_review(plain, booking).is_empty() { reached.add("named") }
+        stands = has_standing_failure(plain, booking.patch, booking.needs)
+        if plain.outcome(booking.number) == Outcome.failed and not stands {
+          reached.add("answered")
+        }
+
+        if plain.outcome(booking.number) == Outcome.passed and stands { reached.add("outweighed") }
+      }
+
+      for patch in listed_patches(plain) {
+        reached.add("is {readiness_of(plain, patch).name}")
+        for row in rows_of(plain, patch) { reached.add(row.standing.name) }
+      }
+    }
+  }
+
+  wanted: List<Text> = [
+    "told confirmed", "told on_loan", "named", "answered", "outweighed", "is ready", "is failed",
+    "is not_ready", "left_out", "failed", "passed", "awaiting_result", "booked", "not_tried",
+  ]
+
+  expect wanted.filter(it => not reached.has(it)) == []
+}
+
 const versions: List<Version> = ["V1", "V2", "V3"]
 
 // Most steps are ones that someone might really take, so that the lab gets busy. The rest are taken
@@ -208,6 +261,49 @@ fn draw_step(edit rng: Rng, lab: PlainLab) -> Step {
   }
 }
 
+const spellings: List<Name> = ["Patch", " patch ", "PATCH", "Other"]
+
+// Short loans of one or two patches, so that their results meet. A fifth of the steps are as above.
+fn draw_trial_step(edit rng: Rng, lab: PlainLab) -> Step {
+  roll = rng.below(100)
+  (patch, version) =
+    (Patch { name: spellings[rng.below(4)], installs: "V3" }, versions[rng.below(2)])
+  anyone = Person.all[rng.below(3)]
+  if lab.in_service.is_empty() { return :count_machines(["V1", "V2"]) }
+  if roll < 22 or lab.bookings.is_empty() {
+    day = date_of(lab.today + rng.below(4) / 3)
+    plan = Plan {
+      ..draw_plan(edit rng, lab),
+      first_day: day,
+      last_day: day,
+      patch,
+      is_permanent: roll < 2,
+    }
+
+    return :book(anyone, plan, draw_needs(edit rng, lab, plan, 0))
+  }
+
+  booking = draw_booking(edit rng, lab, it => match roll {
+    22..=34 => lab.status(it) is :due_out
+    35..=45 => it.stage is :on_loan
+    else => it.stage is :on_loan | :returned
+  })
+
+  owner = Person.from_name(booking.tester_id) else panic("it's one of the three")
+  outcome = [Outcome.passed, :passed, :failed, :failed, :not_tested][rng.below(5)]
+  match roll {
+    22..=34 => :check_out(booking.number)
+    35..=45 => :check_in(booking.number, booking.needs, :working)
+    46 => :report(owner, booking.number, outcome, " ")
+    47..=51 => :report(anyone, booking.number, outcome, "Noted")
+    52..=63 => :report(owner, booking.number, outcome, "Noted")
+    64..=65 => :leave_out(patch, version)
+    66..=68 => :put_back(patch, version)
+    69..=79 => :next_day
+    else => draw_step(edit rng, lab)
+  }
+}
+
 fn draw_booking(edit rng: Rng, lab: PlainLab, is_likely: fn(Booking) -> Bool) -> Booking {
   likely = lab.bookings.filter(is_likely)
   choices = if likely.is_empty() or rng.below(8) == 0 { copy lab.bookings } else { likely }
@@ -251,7 +347,14 @@ fn saved_by(step: Step, plain: PlainLab) -> Booking {
 // A refusal has to be one that the server meant, and not a broken rule or a panic.
 fn is_accepted(lab: Lab, people: [TestClient], was: PlainLab, step: Step) -> Bool {
   send_step(lab, people, was, step) catch refusal {
-    expect refusal.kind is :invalid | :forbidden
+    is_unlisted = step is :leave_out(patch, _) | :put_back(patch, _)
+      and not listed_patches(was).any(it => same_patch(it, patch))
+    expect if is_unlisted {
+      refusal.kind is :not_found
+    } else {
+      refusal.kind is :invalid | :forbidden
+    }
+
     return false
   }
 
@@ -285,6 +388,17 @@ fn send_step(lab: Lab, people: [TestClient], was: PlainLab, step: Step) {
       keeper.send(Server.people.disable(id, Seen.of(was.uncollected(who).size)))
       keeper.send(Server.people.enable(id))
     }
+    :report(who, number, outcome, note) => lab.report(people[Int(who)], number, outcome, note)
+    :leave_out(patch, version) => keeper.send(
+      Server.exclusions.leave_out(
+        PatchId(lab.model_id, patch),
+        any_row(was, patch, version),
+        "Retiring",
+      )
+    )
+    :put_back(patch, version) => keeper.send(
+      Server.exclusions.put_back(PatchId(lab.model_id, patch), any_row(was, patch, version))
+    )
     :next_day => {
       pass_days(1)
       wait(3s)  // for the hourly job to notice
@@ -302,11 +416,44 @@ fn any_request(lab: Lab, number: Int) -> Seen<Request> {
   Seen.of(record.request else Request { booking: record.summary.seen, concerns: [] })
 }
 
+// The same goes for a version that has no row.
+fn any_row(plain: PlainLab, patch: Patch, version: Str) -> Seen<Row> {
+  made_up = Row { version, standing: :not_tried, is_needed: false }
+  Seen.of(copy rows_of(plain, patch).first_where(it => it.version == version) else made_up)
+}
+
+fn expect_same_patches(lab: Lab, tester: TestClient, plain: PlainLab) {
+  (shown, listed) = (copy tester.send(Server.patches.all())[0].patches, listed_patches(plain))
+  expect shown.size == listed.size
+  for patch in listed {
+    found = shown.first_where(
+      it => it.name == patch.name.trim() and it.id.installs == patch.installs
+    ) else panic("{patch.name} isn't listed")
+    expect (found.rows, found.readiness) == (rows_of(plain, patch), readiness_of(plain, patch))
+    own = plain.results.reversed().filter(it => same_patch(plain.booking(it.number).patch, patch))
+    if own.is_empty() { continue }
+    results = tester.send(Server.patches.one(found.id)).results
+    expect results.map(it => PlainResult {
+      number: it.number,
+      outcome: it.found.outcome,
+      day: it.found.day,
+    }) == own
+  }
+
+  for booking in plain.bookings.filter(it => plain.request(it) is not none) {
+    named = lab.record(booking.number).stranded.map(it => "{it.name} {it.id.installs}")
+    expect named.sorted()
+      == named_at_review(plain, booking).map(it => "{it.name.trim()} {it.installs}").sorted()
+  }
+}
+
 fn expect_same_bookings(client: TestClient, who: Person, plain: PlainLab) {
   mine = client.send(Server.records.mine())
   shown = (mine.open + mine.ended).sorted_by(it => it.number)
   expect shown.map(it => it.number)
     == plain.bookings.filter(it => it.tester_id == who.name).map(it => it.number)
+  unrecorded = shown.filter(it => it.status is :returned and plain.outcome(it.number) is none)
+  expect mine.to_record.sorted_by(it => it.number) == unrecorded
   for summary in shown {
     booking = plain.booking(summary.number)
     plan = plan_for(booking, booking.tag, booking.span.first, booking.span.last)
@@ -328,9 +475,17 @@ fn warning_text(plain: PlainLab, booking: Booking) -> Text? {
 }
 
 // A borrower gets one message for each new warning, for a loan that has become overdue, for a
-// confirmed patch that has a new reason to be approved, and for anything that someone else has done
-// to their booking. They get no others.
-fn expect_told(arrived: [Shown], who: Person, step: Step, was: PlainLab, plain: PlainLab) {
+// confirmed patch that has a new reason to be approved, for anything that someone else has done to
+// their booking or its result, and for a failure of the patch that they're trying. They get no
+// others.
+fn expect_told(
+  arrived: [Shown],
+  who: Person,
+  step: Step,
+  is_allowed: Bool,
+  was: PlainLab,
+  plain: PlainLab,
+) {
   expect arrived.all(it => plain.booking(it.booking).tester_id == who.name)
   held = plain.bookings.filter(it => it.tester_id == who.name and is_newly_held(it, was, plain))
   asked = arrived.filter(it => it.text.contains("must now approve"))
@@ -354,11 +509,31 @@ fn expect_told(arrived: [Shown], who: Person, step: Step, was: PlainLab, plain: 
       plain.is_late(booking) and not was.is_late(earlier),
       held.has(booking),
       booking.revision > earlier.revision and step.taken_by() != who,
+      step is :report(:kim, number, _, _)
+        and number == booking.number
+        and who is not :kim
+        and is_allowed,
+      hears_of_failure(booking, step, was, plain),
     ]
 
     expect sent.size == reasons.count(it => it)
     if is_new_warning and warning is some(text) { expect sent.any(it => it.text.starts_with(text)) }
+    is_back = earlier.stage is :on_loan and booking.stage is :returned
+    expect sent.any(it => it.text.contains("record your result"))
+      == (is_back and who is not :kim and plain.outcome(booking.number) is none)
   }
+}
+
+fn hears_of_failure(booking: Booking, step: Step, was: PlainLab, plain: PlainLab) -> Bool {
+  :report(recorder, number, _, _) = step else return false
+  failed = plain.booking(number)
+  plain.outcome(number) == Outcome.failed
+    and was.outcome(number) != Outcome.failed
+    and booking.number != number
+    and same_patch(booking.patch, failed.patch)
+    and booking.needs == failed.needs
+    and (booking.stage is :on_loan or plain.is_awaited(booking))
+    and booking.tester_id != recorder.name
 }
 
 // Whether it's confirmed, and needs approval for a reason that it didn't have a step ago.

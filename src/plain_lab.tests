@@ -3,6 +3,9 @@
 import ../share/days { Day, date_of, march }
 import ./booking { Booking, Concern, Span, Stage }
 import ./equipment { Condition, Patch, RestoreDays, Tag, Version }
+import ./history { Remark }
+import ./outcome { Outcome }
+import ./plain_patches { listed_patches, rows_of, same_patch }
 import ./plans { Plan }
 import ./records { Status }
 import ./warnings { Offer, Warning }
@@ -22,17 +25,23 @@ pub type Step =
   | count_machines(List<Text>)
   | set_restore_days(RestoreDays)
   | disable_and_enable(Person)
+  | report(Person, Int, Outcome, note: Remark)
+  | leave_out(Patch, Version)
+  | put_back(Patch, Version)
   | next_day
   | restart
 
 pub fn Step.taken_by(self) -> Person {
   match self {
     :book(who, _, _) | :change(who, _, _, _) | :cancel(who, _) | :set_return(who, _, _) => who
+    :report(who, _, _, _) => who
     else => :kim
   }
 }
 
 pub data PlainDevice { tag: Tag, version: Version, is_working: Bool = true }
+
+pub data PlainResult { number: Int, outcome: Outcome, day: Day }
 
 // It starts as `open_lab` does.
 pub data PlainLab {
@@ -44,7 +53,9 @@ pub data PlainLab {
     PlainDevice { tag: "L2", version: "V1" },
     PlainDevice { tag: "L3", version: "V2" },
   ],
-  bookings: List<Booking> = [],  // by number, from 1001
+  bookings: List<Booking> = [],     // by number, from 1001
+  results: List<PlainResult> = [],  // oldest first
+  left_out: List<(Patch, Version)> = [],
 }
 
 // Returns whether the step is allowed. One that isn't changes nothing.
@@ -98,6 +109,19 @@ pub fn PlainLab.take_step(edit self, step: Step) -> Bool {
     :set_restore_days(count) => @restore_days = count
     :disable_and_enable(who) => for booking in @uncollected(who) {
       @save(Booking { ..booking, stage: :canceled })
+    }
+    :report(who, number, outcome, note) => {
+      loan = @booking(number)
+      if loan.stage is not :on_loan | :returned or not may_touch(who, loan) { return false }
+      if outcome is :failed and note.is_blank() { return false }
+      @results.retain(it => it.number != number)
+      @results.push(PlainResult { number, outcome, day: @today })
+    }
+    :leave_out(patch, version) | :put_back(patch, version) => {
+      if not listed_patches(self).any(it => same_patch(it, patch)) { return false }
+      if not rows_of(self, patch).any(it => it.version == version) { return false }
+      @left_out.retain(it => not same_patch(it.0, patch) or it.1 != version)
+      if step is :leave_out(_, _) { @left_out.push((patch, version)) }
     }
     :next_day => @today += 1
     :restart => {}
@@ -160,6 +184,10 @@ fn PlainLab.save(edit self, booking: Booking) {
 
 pub fn PlainLab.booking(self, number: Int) -> Booking { @bookings[number - 1001] }
 
+pub fn PlainLab.outcome(self, number: Int) -> Outcome? {
+  @results.first_where(it => it.number == number)?.outcome
+}
+
 fn PlainLab.device(self, tag: Str) -> PlainDevice {
   @devices.first_where(it => it.tag == tag) else panic("it's one of the three")
 }
@@ -178,7 +206,7 @@ pub fn PlainLab.is_late(self, booking: Booking) -> Bool {
   booking.stage is :on_loan and @today > booking.span.last
 }
 
-fn PlainLab.is_awaited(self, booking: Booking) -> Bool {
+pub fn PlainLab.is_awaited(self, booking: Booking) -> Bool {
   booking.stage is :waiting | :confirmed and @today <= booking.span.last
 }
 
@@ -230,7 +258,7 @@ fn PlainLab.planned(self, plan: Plan, number: Int, tester_id: Str) -> Booking? {
   if @concerns(booking).is_empty() { booking } else { Booking { ..booking, stage: :waiting } }
 }
 
-fn PlainLab.concerns(self, patch: Booking) -> List<Concern> {
+pub fn PlainLab.concerns(self, patch: Booking) -> List<Concern> {
   if not patch.is_permanent { return [] }
   var spoiled = List<Int>()
   for later in @queue(patch.tag, patch.number) {

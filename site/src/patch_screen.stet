@@ -86,7 +86,8 @@ view VersionTable(patch: Listed, covered: PatchCoverage?) {
             if not row.is_needed { <small>"Not needed"</small> }
           </div>
           "machines" => if covered is some(found) {
-            machines: Int = found.offices.first_where(it => it.version == row.version)?.machines else 0
+            machines: Int =
+              found.offices.first_where(it => it.version == row.version)?.machines else 0
             "{machines.with_commas()}"
           }
           "rollout" => <ExclusionForm patch={patch.id} row={row}/>
