@@ -82,7 +82,7 @@ fn machines_on(offices: [OfficeCount], version: Str) -> Int {
 pub data PatchCoverage { offices: List<OfficeCount>, passed: Int, needed: Int }
 
 export query of_patch(staff: Staff, db: State, now: Now, id: PatchId) -> PatchCoverage {
-  needed = patches.find(db, id, db.day_at(now)).rows.filter(it => it.is_needed)
+  needed = patches.rows_for(db, id, db.day_at(now)).filter(it => it.is_needed)
   offices = access.office_counts(db, staff, id.model_id)
   PatchCoverage {
     offices,

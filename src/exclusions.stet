@@ -35,7 +35,7 @@ export mutation put_back(_: Staff, edit db: State, edit tx: Tx, patch: PatchId, 
 
 // A keeper mustn't leave out a failure that they haven't seen, or undo another keeper's decision.
 fn check_row(db: State, now: Moment, patch: PatchId, seen: Seen<Row>) {
-  rows = patches.find(db, patch, db.day_at(now)).rows
+  rows = patches.rows_for(db, patch, db.day_at(now))
   row = rows.first_where(it => it.version == seen.value.version)
     else fail calls.invalid("This patch has no row for that version.")
   seen.check_unchanged(row)

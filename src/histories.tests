@@ -429,11 +429,11 @@ fn expect_same_patches(lab: Lab, tester: TestClient, plain: PlainLab) {
     found = shown.first_where(
       it => it.name == patch.name.trim() and it.id.installs == patch.installs
     ) else panic("{patch.name} isn't listed")
-    expect (found.rows, found.readiness) == (rows_of(plain, patch), readiness_of(plain, patch))
+    page = tester.send(Server.patches.one(found.id))
+    expect page.patch == found
+    expect (page.rows, found.readiness) == (rows_of(plain, patch), readiness_of(plain, patch))
     own = plain.results.reversed().filter(it => same_patch(plain.booking(it.number).patch, patch))
-    if own.is_empty() { continue }
-    results = tester.send(Server.patches.one(found.id)).results
-    expect results.map(it => PlainResult {
+    expect page.results.map(it => PlainResult {
       number: it.number,
       outcome: it.found.outcome,
       day: it.found.day,

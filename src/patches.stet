@@ -27,13 +27,12 @@ fn names(db: State, model: Model) -> Map<PatchId, Text> {
   found
 }
 
-pub data Listed { id: PatchId, name: Text, readiness: Readiness, rows: List<Row> }
+pub data Listed { id: PatchId, name: Text, readiness: Readiness }
 
 pub Listed is fields.Fields
 
 fn listed(db: State, id: PatchId, name: Str, today: Day) -> Listed {
-  rows = rollout.rows(db, id, today)
-  Listed { id, name, readiness: rollout.readiness(rows), rows }
+  Listed { id, name, readiness: rollout.readiness(db, id, today) }
 }
 
 fn all_of(db: State, model: Model, today: Day) -> List<Listed> {
@@ -41,9 +40,15 @@ fn all_of(db: State, model: Model, today: Day) -> List<Listed> {
   patches.sorted_by(it => (text_order.sort_key(it.name), text_order.sort_key(it.id.installs)))
 }
 
-pub fn find(db: State, id: PatchId, today: Day) -> Listed {
-  known = names(db, access.model(db, id.model_id))
-  listed(db, id, known.get(id) else fail calls.not_found("There's no such patch."), today)
+// These two refuse a patch that isn't listed.
+fn name_for(db: State, id: PatchId) -> Text {
+  names(db, access.model(db, id.model_id)).get(id)
+    else fail calls.not_found("There's no such patch.")
+}
+
+pub fn rows_for(db: State, id: PatchId, today: Day) -> List<Row> {
+  _ = name_for(db, id)
+  rollout.rows(db, id, today)
 }
 
 // If this booking uses the last device on a version, the other patches that still need a pass on
@@ -53,9 +58,8 @@ pub fn stranded_by(db: State, booking: Booking, today: Day) -> List<Listed> {
   own = db.patch_of(booking)
   all_of(db, db.model_of(db.device_of(booking)), today).filter(other => {
     other.id != own
-      and other.rows.any(
-        it => it.version == booking.needs and it.is_needed and it.standing is not :passed
-      )
+      and rollout.rows(db, other.id, today)
+        .any(it => it.version == booking.needs and it.is_needed and it.standing is not :passed)
   })
 }
 
@@ -73,14 +77,20 @@ pub data LoanResult { key number: Int, tester: Text, tag: Text, version: Text, f
 pub LoanResult is fields.Fields
 
 // The results come newest first.
-pub data PatchPage { patch: Listed, model: ModelDetails, results: List<LoanResult> }
+pub data PatchPage {
+  patch: Listed,
+  model: ModelDetails,
+  rows: List<Row>,
+  results: List<LoanResult>,
+}
 
 export query one(_: User, db: State, now: Now, id: PatchId) -> PatchPage {
-  patch = find(db, id, db.day_at(now))
+  today = db.day_at(now)
   recorded = rollout.trials(db, id).filter_map(it => some((copy it.booking, copy try it.recorded)))
   PatchPage {
-    patch,
+    patch: listed(db, id, name_for(db, id), today),
     model: access.model(db, id.model_id).details,
+    rows: rollout.rows(db, id, today),
     results: recorded.sorted_by(it => -it.1.entry).map(((loan, saved)) => LoanResult {
       number: loan.number,
       tester: name_of(db, loan.tester_id),

@@ -78,8 +78,8 @@ pub fn rows(db: State, patch: PatchId, today: Day) -> List<Row> {
 
 pub type Readiness = ready | failed | not_ready
 
-pub fn readiness(rows: [Row]) -> Readiness {
-  needed = rows.filter(it => it.is_needed)
+pub fn readiness(db: State, patch: PatchId, today: Day) -> Readiness {
+  needed = rows(db, patch, today).filter(it => it.is_needed)
   if needed.any(it => it.standing is :failed) { return :failed }
   if not needed.is_empty() and needed.all(it => it.standing is :passed) {
     :ready

@@ -62,7 +62,7 @@ pub fn Lab.patch_page(self, patch: Patch = rollup) -> PatchPage {
 }
 
 pub fn Lab.row(self, version: Str, patch: Patch = rollup) -> Seen<Row> {
-  rows = @patch_page(patch).patch.rows
+  rows = @patch_page(patch).rows
   Seen.of(copy rows.first_where(it => it.version == version) else panic("there's no such row"))
 }
 
@@ -87,8 +87,8 @@ pub fn Lab.machines_passed(self, patch: Patch = rollup) -> Text {
 
 // As in "not_ready: V1 passed, V2 booked".
 pub fn Lab.rollout(self, patch: Patch = rollup) -> Text {
-  shown = @patch_page(patch).patch
-  "{shown.readiness.name}: {shown.rows.map(it => "{it.version} {it.standing.name}").join(", ")}"
+  shown = @patch_page(patch)
+  "{shown.patch.readiness.name}: {shown.rows.map(it => "{it.version} {it.standing.name}").join(", ")}"
 }
 
 pub fn Lab.counting(self, counts: [(Str, Int)]) -> ExportCall<Census> {

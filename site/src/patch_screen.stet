@@ -4,7 +4,7 @@ import ../../share/days { full_text }
 import ../../src/account
 import ../../src/coverage { PatchCoverage }
 import ../../src/equipment { PatchId }
-import ../../src/patches { Listed, LoanResult }
+import ../../src/patches { LoanResult }
 import ../../src/rollout { Row }
 import ./exclusion_form { ExclusionForm }
 import ./layout { Shell }
@@ -28,15 +28,15 @@ view PatchScreen(
     <Fact label="Installs">"{@page.model.software} {installs}"</Fact>
   </dl>
   if @is_keeper {
-    <KeeperVersions patch={@patch} key={@patch.id}/>
+    <KeeperVersions patch={@patch.id} rows={@page.rows} key={@patch.id}/>
   } else {
-    <VersionTable patch={@patch} covered={none}/>
+    <VersionTable patch={@patch.id} rows={@page.rows} covered={none}/>
   }
   <ResultTable results={@page.results}/>
 }
 
-view KeeperVersions(patch: Listed) {
-  live covered = Server.coverage.of_patch(patch.id)
+view KeeperVersions(patch: PatchId, rows: List<Row>) {
+  live covered = Server.coverage.of_patch(patch)
 
   if @covered is some(found) {
     <dl class="figures">
@@ -44,12 +44,12 @@ view KeeperVersions(patch: Listed) {
         "{found.passed.with_commas()} of {found.needed.with_noun("machine", "machines")}"
       </Fact>
     </dl>
-    <VersionTable patch={patch} covered={found}/>
+    <VersionTable patch={patch} rows={rows} covered={found}/>
   }
 }
 
 // Only a keeper has `covered`.
-view VersionTable(patch: Listed, covered: PatchCoverage?) {
+view VersionTable(patch: PatchId, rows: List<Row>, covered: PatchCoverage?) {
   live columns = [
     data_table.column("version", "Version", sortable: false, width: 220),
     data_table.column("standing", "Status", width: 480, cell_class: "wrap", has_data: false),
@@ -70,7 +70,7 @@ view VersionTable(patch: Listed, covered: PatchCoverage?) {
       has_data: false,
     ),
   ]
-  live table = data_table.table(patch.rows, it => it.version, @columns)
+  live table = data_table.table(rows, it => it.version, @columns)
 
   <section class="stack" aria-label="Versions">
     <h2>"Versions"</h2>
@@ -90,8 +90,8 @@ view VersionTable(patch: Listed, covered: PatchCoverage?) {
               found.offices.first_where(it => it.version == row.version)?.machines else 0
             "{machines.with_commas()}"
           }
-          "rollout" => <ExclusionForm patch={patch.id} row={row}/>
-          else => <StandingCell model_id={patch.id.model_id} row={row}/>
+          "rollout" => <ExclusionForm patch={patch} row={row}/>
+          else => <StandingCell model_id={patch.model_id} row={row}/>
         }
       }
     </data_table.Table>
