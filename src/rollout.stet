@@ -1,4 +1,6 @@
 // Whether a patch is ready for the offices, going by the bookings that were made to try it.
+part rollout_claims
+
 import fields
 import extra/text_order
 import ../share/days { Day }
@@ -14,6 +16,8 @@ pub data Trial { booking: Booking, recorded: TestResult? }
 
 // These leave out the bookings that were canceled or declined.
 pub fn trials(db: State, patch: PatchId) -> List<Trial> {
+  claim if db.is_well_filed() { are_trials(db, patch, result) }
+
   alike = db.bookings.all_with_key(it => it.patch, (patch.name_key, patch.installs)).values()
   own = alike.filter(it => db.device_of(it).model_id == patch.model_id)
   own.map(booking => Trial { booking, recorded: db.results.get(booking.number) })
@@ -54,31 +58,94 @@ pub data Row { key version: Text, standing: Standing, is_needed: Bool }
 pub Row is fields.Fields
 
 pub fn rows(db: State, patch: PatchId, today: Day) -> List<Row> {
-  (tried, in_service) = (trials(db, patch), access.versions_in_service(db, patch.model_id))
-  with_results = tried.filter(it => it.recorded is not none).map(it => Text(it.booking.needs))
-  var versions = List<Text>()
-  for version in in_service + with_results {
-    if version != patch.installs and not versions.has(version) { versions.push(version) }
+  claim every version: Text {
+    if needs(db, patch, version) {
+      any row in result { row.version == version }
+    }
   }
 
-  versions.sort_by(it => (text_order.sort_key(it), copy it))
-  versions.map(version => match db.exclusions.get(patch.on(version)) {
-    some(it) => Row {
+  claim if db.is_well_filed() {
+    every row in result { is_true_row(db, patch, row) }
+  }
+
+  (tried, in_service) = (trials(db, patch), access.versions_in_service(db, patch.model_id))
+  with_results = tried.filter(it => it.recorded is not none).map(it => Text(it.booking.needs))
+  versions = in_order((in_service + with_results).filter(it => it != patch.installs))
+  versions.map(version => row(db, patch, tried, version, in_service.has(version), today))
+}
+
+// Each comes once, and 5.9 comes before 5.10.
+fn in_order(versions: [Text]) -> List<Text> {
+  claim every version: Text { result.has(version) == versions.has(version) }
+
+  var distinct = List<Text>()
+  for done, version in versions {
+    invariant every it: Text { distinct.has(it) == versions[..done].has(it) }
+
+    if not distinct.has(version) { distinct.push(version) }
+  }
+
+  distinct.sorted_by(it => (text_order.sort_key(it), copy it))
+}
+
+fn row(
+  db: State,
+  patch: PatchId,
+  tried: [Trial],
+  version: Str,
+  is_in_service: Bool,
+  today: Day,
+) -> Row {
+  claim result.version == version
+  claim if are_trials(db, patch, tried)
+      and version != patch.installs
+      and is_in_service == access.is_in_service(db, patch.model_id, version) {
+    is_true_row(db, patch, result)
+  } by {
+    trials_show_each_failure(db, patch, tried, version)
+  }
+
+  if db.exclusions.get(patch.on(version)) is some(it) {
+    return Row {
       version,
       standing: :left_out(name_of(db, it.user_id), it.reason),
       is_needed: false,
     }
-    none => Row {
-      version,
-      standing: standing(tried, version, today),
-      is_needed: in_service.has(version),
-    }
-  })
+  }
+
+  Row { version, standing: standing(tried, version, today), is_needed: is_in_service }
 }
 
 pub type Readiness = ready | failed | not_ready
 
 pub fn readiness(db: State, patch: PatchId, today: Day) -> Readiness {
+  claim if db.is_well_filed() {
+    (result is :failed) == any version: Text {
+      needs(db, patch, version) and has_standing_failure(db, patch, version)
+    }
+  }
+
+  claim if db.is_well_filed() {
+    (result is :ready)
+      == (any version: Text { needs(db, patch, version) } and every version: Text {
+        if needs(db, patch, version) {
+          has_pass(db, patch, version) and not has_standing_failure(db, patch, version)
+        }
+      })
+  }
+
+  claim if result is :ready and db.is_well_filed() and db.has_results_only_for_loans() {
+    every version: Text {
+      if needs(db, patch, version) { is_seen_to_work(db, patch, version) }
+    }
+  } by {
+    prove every version: Text {
+      if needs(db, patch, version) { is_seen_to_work(db, patch, version) }
+    } by {
+      the_latest_pass_answers_all(db, patch, trials(db, patch), version)
+    }
+  }
+
   needed = rows(db, patch, today).filter(it => it.is_needed)
   if needed.any(it => it.standing is :failed) { return :failed }
   if not needed.is_empty() and needed.all(it => it.standing is :passed) {

@@ -131,7 +131,15 @@ pub State is saved_state.Stored {
       before.results,
       (number, _, _) => bookings.get(number)?.tester_id == tx.user_id,
     )
-    tx.guard_rule("only its borrower or a keeper records a loan's result", is_keeper or own_results)
+    kept_results = tx.keeps_rule(
+      "only its borrower or a keeper records a loan's result",
+      is_keeper or own_results,
+    )
+    proved require kept_results
+
+    leaves_bookings_alone = results.all_changes(before.results, (_, _, _) => false)
+      or bookings.all_old_rows(before.bookings, _ => false)
+    tx.guard_rule("recording a result changes no booking", leaves_bookings_alone)
 
     results_are_noted = results.all_changes(before.results, (number, _, now) => {
       now is some(it)
@@ -142,10 +150,11 @@ pub State is saved_state.Stored {
     tx.guard_rule("each recording is in the history, and no result is erased", results_are_noted)
 
     same_exclusions = exclusions.all_changes(before.exclusions, (_, _, _) => false)
-    tx.guard_rule(
+    kept_exclusions = tx.keeps_rule(
       "only a keeper leaves a version out, or puts it back",
       is_keeper or same_exclusions,
     )
+    proved require kept_exclusions
 
     noted = after.tags_noted_since(before)
     is_noted = devices.all_changes(before.devices, (tag, _, _) => noted.has(tag))
@@ -162,12 +171,14 @@ pub State is saved_state.Stored {
     if not tx.skips_proof {
       proved require if before.is_never_double_booked() { after.is_never_double_booked() }
       proved require if before.is_well_filed() { after.is_well_filed() }
+      proved require if before.has_results_only_for_loans() { after.has_results_only_for_loans() }
       proved require if before.is_in_use() { after.hands_over_as_booked(before) }
       proved require if before.is_in_use() { after.saves_the_real_days(before, today) }
       proved require if before.is_in_use() { after.has_approvals(before, is_keeper, today) }
       proved require if before.is_in_use() { after.keeps_real_spares(before, today) }
       proved require if before.is_in_use() { spares_others }
       proved require if before.is_in_use() { has_borrower }
+      proved require if before.is_in_use() { leaves_bookings_alone }
     }
   }
 
@@ -272,6 +283,7 @@ spec fn is_on_calendar(booking: Booking) -> Bool {
 
 pub proof fn a_new_lab_is_in_order() {
   claim State {}.is_never_double_booked() and State {}.is_well_filed()
+  claim State {}.has_results_only_for_loans()
 }
 
 fn State.has_room_for(self, number: Int, booking: Booking) -> Bool {

@@ -251,3 +251,16 @@ test "only a keeper leaves a version out, or puts it back" {
     is_allowed("ann", role.rank(), before: before, db => db.exclusions.remove(patch.on("V0")))
   expect may_add == (role is :keeper) and may_remove == (role is :keeper)
 }
+
+test "recording a result changes no booking" {
+  var before = small_lab()
+  before.bookings.insert(4, loan_until(2))
+  due = each(2, 3)
+  is_saved = is_allowed("ann", before: before, db => {
+    db.results.put(4, pass_at(db.events.size()))
+    db.add_event(Event { day: 0, user_id: "ann", tag: "L2", booking: 4, text: "Passed" })
+    if due != 2 { db.bookings.put(4, loan_until(due)) }
+  })
+
+  expect is_saved == (due == 2)
+}

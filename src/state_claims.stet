@@ -32,6 +32,14 @@ pub spec fn State.is_well_filed(self) -> Bool {
     }
 }
 
+pub spec fn State.has_results_only_for_loans(self) -> Bool {
+  every number: Int {
+    if @results.row(number) is not none {
+      @bookings.row(number)?.stage is some(:on_loan | :returned)
+    }
+  }
+}
+
 // This leaves out the loading of the sample lab, which only happens while there are no models.
 pub spec fn State.is_in_use(self) -> Bool {
   @is_never_double_booked() and @is_well_filed() and any id: Text { @models.row(id) is not none }
