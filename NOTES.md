@@ -1,7 +1,7 @@
 # Notes
 
 ## Open questions
-- Should rewording an old failure's note make it stand again? The ticket goes by the day that a failure was last recorded, so for now it does, even if a later loan had passed. The patch then says Failed until a loan that's collected after that day passes. Nobody is sent a message about the failure, since the result was already Failed.
+- Who should give way when a new holiday would push a restore period into the device's next booking? The ticket doesn't say, and the two may never overlap. For now the holiday is added, the next booking keeps its days, and the period is cut short on the day before it. Keepers are shown which those are, but unless they move the next booking, that device has too little time to be restored.
 
 ## Rules that must always hold
 Who may see and do what:
@@ -9,6 +9,7 @@ Who may see and do what:
 - A tester sees every device, calendar and booking, and can book a device.
 - A tester can change or cancel only their own bookings, and can't book in someone else's name.
 - Only a keeper checks a device out or in, records its state, approves or declines a patch, or changes the inventory. A keeper can also book, and can change or cancel anyone's booking.
+- Only a keeper changes the holidays.
 - Only a loan's borrower or a keeper records its result. Everyone who is signed in sees every result and every patch.
 - Only a keeper leaves a version out of a patch's rollout, or puts it back.
 - Only a keeper sees how many office machines run a version, or any total of them. A tester can tell only that some do.
@@ -18,6 +19,7 @@ Who may see and do what:
 Bookings:
 - A device's loans and restore periods never overlap, even when two people book at once.
 - Every loan is followed by time for restoring the device.
+- A new booking gets its model's full number of working days for restoring, and no listed holiday is counted among them.
 - A device is never checked out to two people.
 - No device is checked out to someone whose account is disabled.
 - A device that's back on time costs nobody else a day.
@@ -31,18 +33,27 @@ Bookings:
 Results:
 - Only a collected loan has a result. Recording one leaves the booking as it was, and goes in its history.
 - A patch is never shown as Ready unless every version that it needs has a pass from a loan collected on that version, and no failure that stands.
+- Rewording a returned loan's failure never changes whether a patch is Ready.
 - Results never block a booking, or change what needs approval.
 
 ## Other rules that a user would notice
 Booking:
 - Loans are in whole days, by the lab's time zone. One lasts up to 28 days, and starts between today and a year from now.
 - There's no limit on how much a tester may book.
-- Each model takes 1 to 5 working days to restore. Only Saturdays and Sundays are skipped, so a holiday counts. Changing that number leaves the days that are already held alone.
+- Each model takes 1 to 5 working days to restore. Saturdays, Sundays and listed holidays are skipped, though a loan may start, end or run on one. Changing that number leaves the days that are already held alone.
 - A booking is for the version that the device is expected to be on at its start. If that changes while the tester is checking their answers, the booking is refused.
 - The page where a tester checks their answers shows any warning that the booking would have, whether it's new or changed. They may still confirm.
 - A patch has to install a different version from the one that the device starts on.
 - Versions and asset tags are kept in capitals, without stray spaces, so "24h2" is "24H2".
 - Once a device is collected, only the return date can change.
+
+Holidays:
+- Keepers list them under Inventory, by date. Each has a date that isn't already listed, and a name of up to 60 characters that isn't blank. Every device's calendar shows the name.
+- One can only be added or removed before its day. Removing it is refused if it has changed since the page showed it.
+- When one is added, each booking that's upcoming or on loan, and whose restore period includes that day, has the period counted again, by the number of days that its model now takes. It never gets shorter. If it gets longer, the history says so and names the holiday. The booking keeps its approval, and its borrower gets no message.
+- That leaves out a loan that's already checked in, and a booking that was never collected. For an overdue loan, it's the period after its return date. The further days that it would need skip the holiday too, with no entry in its history, and whoever they reach is warned at once.
+- A period that would reach the device's next booking is cut short on the day before. Its history says so, and it's listed beside the holidays until it's checked in or gets its days. If the next booking goes away, those days aren't held until the period is counted again: at check-in, by a change to the booking, or by another holiday in it.
+- Removing a holiday leaves the days that are already held alone.
 
 Expected versions:
 - The borrower rolls a reversible patch back, before they return the device. One that comes back still patched is on an unexpected version, until a keeper records that it's been put right.
@@ -64,7 +75,7 @@ Approval:
 
 At the desk:
 - A device can be collected on any day of its booking. A booking that's never collected keeps its restore period, and stays on the keeper's list, until someone cancels or moves it.
-- The restore period starts the day after the device really comes back, whether that's early or late. If it isn't late, the period ends no later than it was going to, even if the model now takes longer to restore.
+- The restore period starts the day after the device really comes back, whether that's early or late. If it isn't late, the period ends no later than it was going to, even if the model now takes longer to restore. One that a holiday left cut short is the exception, and takes as many of its days as are now free.
 - As the keeper types at check-in, a hint is shown for any version that differs from the expected one, apart from case and stray spaces. A blank shows none.
 - A device that's in repair or retired can't be booked or collected. Its bookings stay, with a warning.
 
@@ -77,6 +88,7 @@ Results:
 - A result is Passed, Failed or Not tested. It can be recorded at any time after collection, and counts for the version that the device was collected on.
 - Its note has up to 500 characters. Failed needs one that isn't blank.
 - Recording again replaces the result, even with the same words. That's refused if anyone has recorded it since the page showed it. A result can't be removed.
+- Once the device is back, recording Failed over Failed only rewords the note. The failure keeps its day and who recorded it, and the history has both recordings. While the device is still out, it counts from the new day.
 - "Results to record" has a borrower's returned loans that have no result. Not tested counts as one. The message about a check-in asks for a result if there's none.
 - When a result becomes Failed, each other booking of that patch and version that's upcoming or on loan gets its borrower one message, unless they recorded it. Recording Failed over Failed sends none, but changing it away and back does.
 - The page where a tester checks their answers says if a failure stands for that patch and version, even one that's left out or isn't in service. It isn't a warning, and brings no substitutes.
@@ -84,11 +96,11 @@ Results:
 Patches:
 - Two patches are the same if they share a model, the version installed and a name, ignoring case and stray spaces, including doubled ones.
 - A patch is listed while it's on its model's list, or has a booking that wasn't canceled or declined. It's spelled as on that list, or else as in the first such booking.
-- Its results are listed by when each was last recorded, newest first.
+- Its results are listed by their days, newest first. Within a day, the one that was last recorded or reworded comes first.
 - It has a row for each version that's in service or has a result, except the one that it installs. Numbers in a version sort by value, so 5.9 comes before 5.10.
 - A row says the first of these that fits: Left out, with who and why; Failed, while a failure stands; Passed, if a loan has passed; Awaiting result, if a collected loan has none; Booked, if a booking is upcoming, even one that waits for approval; Not tried, with a link to the search.
 - A booking is upcoming until it's collected or its last day has gone by. One that lost its place isn't.
-- A failure stands unless that patch and version has a pass from a loan collected after the day that the failure was last recorded.
+- A failure stands unless that patch and version has a pass from a loan collected after the failure's day.
 - A patch needs each version in service, except the one that it installs and those left out. It's Failed if a needed version has a failure that stands, Ready if it needs at least one and all say Passed, and otherwise Not ready.
 - On a patch's page, keepers also see each row's office machines, and how many of those on needed versions are on one that says Passed.
 - Any version that has a row can be left out, with a reason of up to 500 characters, which testers can read. It stays out until it's put back, even if its row or its patch goes away and returns. Either step is refused if the row has changed since the page showed it.
@@ -105,4 +117,4 @@ Substitutes and messages:
 - A substitute is a working device of the same model that's expected on the version that was booked. It's offered for the same days, or else for the first free run of as many days in the four weeks after. The four soonest are offered, soonest first. A device is left out if it's overdue, or if the booking would have a warning on those days too.
 - A borrower gets a message, on the site and by email, when a new warning arises, their loan becomes overdue, or someone else does anything to their booking. It's sent at once, or within the hour if the cause is only that a day has passed. The site shows their latest 50, and the latest 30 entries of a history.
 - They get one in the same way when their confirmed patch comes to need approval, which lists the reasons. It isn't repeated while those stand, but a new reason, or one that went away and came back, gets a new message. A booking that waits from the moment it's made or changed gets none. Whoever relies on the patch isn't warned while it waits, but is if it's declined or never collected.
-- The sample lab can only be loaded while the inventory is empty. Its testers have no accounts.
+- The sample lab can only be loaded while the inventory is empty. Its testers have no accounts. If holidays are already listed, its bookings start later where they have to.
