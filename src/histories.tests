@@ -183,7 +183,11 @@ test "drawn trials reach the hard cases" {
     var rng = random.new(seed), plain = PlainLab {}
     for _ in 0..trials_length {
       (step, was) = (draw_trial_step(edit rng, plain), copy plain)
-      _ = plain.take_step(step)
+      if plain.take_step(step) and step is :report(_, number, _, _) {
+        is_backdated = plain.results.any(it => it.number == number and it.day < plain.today)
+        if is_backdated { reached.add("reworded") }
+      }
+
       for booking in plain.bookings {
         if hears_of_failure(booking, step, was, plain) { reached.add("told {booking.stage.name}") }
         if not named_at_review(plain, booking).is_empty() { reached.add("named") }
@@ -205,6 +209,7 @@ test "drawn trials reach the hard cases" {
   wanted: List<Text> = [
     "told confirmed", "told on_loan", "named", "answered", "outweighed", "is ready", "is failed",
     "is not_ready", "left_out", "failed", "passed", "awaiting_result", "booked", "not_tried",
+    "reworded",
   ]
 
   expect wanted.filter(it => not reached.has(it)) == []

@@ -91,7 +91,7 @@ export query one(_: User, db: State, now: Now, id: PatchId) -> PatchPage {
     patch: listed(db, id, name_for(db, id), today),
     model: access.model(db, id.model_id).details,
     rows: rollout.rows(db, id, today),
-    results: recorded.sorted_by(it => -it.1.entry).map(((loan, saved)) => LoanResult {
+    results: recorded.sorted_by(it => (-it.1.day, -it.1.entry)).map(((loan, saved)) => LoanResult {
       number: loan.number,
       tester: name_of(db, loan.tester_id),
       tag: loan.tag,

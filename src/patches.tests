@@ -2,6 +2,7 @@
 import calls { Seen }
 import test_tabs { css }
 import server/scenarios { anonymous, checkpoint, kill, start, wait }
+import ../share/days { short_text }
 import ./account { joined }
 import ./bookings
 import ./decisions
@@ -78,11 +79,63 @@ test "a failure stands until a loan that's collected on a later day passes" {
     expect cy.send(Server.inbox.list())[0].text == "Result recorded: Not tested."
     expect lab.record(cys).history[..2].map(it => it.name) == ["kim", "cy"]
 
-    // It's the day that a failure was last recorded that counts.
+    // Ann's device is back, so this only rewords her failure.
     lab.report(cy, cys, :passed)
     lab.report(ann, anns, :failed, "The VPN drops")
+    expect lab.rollout() == "not_ready: V1 passed, V2 not_tried"
+    expect lab.patch_page().results.map(it => it.tester) == ["cy", "bo", "ann"]
+  })
+}
+
+test "a returned loan's failure keeps its day when it's reworded" with test_tabs {
+  play(() => {
+    (lab, ann, bo, cy) = (open_rollup_lab(), joined("ann"), joined("bo"), joined("cy"))
+    anns = lab.collect(ann, rollup_trial("L1", 1, 2))
+    lab.report(ann, anns, :failed, "VPN dorps")
+    pass_days(1)
+    lab.check_in(anns, "V1")
+    pass_days(6)
+    lab.report(cy, lab.collect(cy, rollup_trial("L1", 8, 9)), :passed)
+    lab.report(bo, lab.collect(bo, rollup_trial("L3", 8, 9), "V2"), :passed)
+    expect lab.rollout() == "ready: V1 passed, V2 passed"
+
+    pass_days(1)
+    (behind, (name, writer)) =
+      (lab.reporting(anns, :passed, ""), each(("ann", ann), ("kim", lab.keeper)))
+    lab.report(writer, anns, :failed, "VPN drops")
+    expect lab.rollout() == "ready: V1 passed, V2 passed"
+    expect ann.send(behind) fails e and e.code == "changed_elsewhere"
+    tab = bo.open_tab("/patches")
+    tab.click("Rollup")
+    expect rows_in(tab, "Results") == [
+      "B1003 bo V2 L3 Passed Mon, Mar 8, 2027 by bo",
+      "B1002 cy V1 L1 Passed Mon, Mar 8, 2027 by cy",
+      "B1001 ann V1 L1 Failed VPN drops Mon, Mar 1, 2027 by ann",
+    ]
+    recordings = lab.record(anns).history.filter(it => it.text.starts_with("Result"))
+    expect recordings.map(it => "{short_text(it.day)}, {it.name}: {it.text}") == [
+      "Mar 9, {name}: Result recorded: Failed. VPN drops",
+      "Mar 1, ann: Result recorded: Failed. VPN dorps",
+    ]
+
+    lab.report(ann, anns, :not_tested)
+    lab.report(ann, anns, :failed, "VPN drops")
+    expect lab.rollout() == "failed: V1 failed, V2 passed"
+  })
+}
+
+test "while the device is still out, a failure that's recorded again counts from the new day" {
+  play(() => {
+    (lab, ann, bo) = (open_rollup_lab(), joined("ann"), joined("bo"))
+    anns = lab.collect(ann, rollup_trial("L1", 1, each(12, 2)))  // The second will be overdue.
+    lab.report(ann, anns, :failed, "VPN drops")
+    pass_days(1)
+    lab.report(bo, lab.collect(bo, rollup_trial("L2", 2, 3)), :passed)
+    expect lab.rollout() == "not_ready: V1 passed, V2 not_tried"
+    pass_days(1)
+    lab.report(ann, anns, :failed, "VPN drops")
     expect lab.rollout() == "failed: V1 failed, V2 not_tried"
-    expect lab.patch_page().results.map(it => it.tester) == ["ann", "cy", "bo"]
+    expect lab.patch_page().results.map(it => it.tester) == ["ann", "bo"]
   })
 }
 

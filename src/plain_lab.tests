@@ -114,8 +114,13 @@ pub fn PlainLab.take_step(edit self, step: Step) -> Bool {
       loan = @booking(number)
       if loan.stage is not :on_loan | :returned or not may_touch(who, loan) { return false }
       if outcome is :failed and note.is_blank() { return false }
+      var day = @today
+      for earlier in @results.filter(it => it.number == number and it.outcome is :failed) {
+        if outcome is :failed and loan.stage is :returned { day = earlier.day }
+      }
+
       @results.retain(it => it.number != number)
-      @results.push(PlainResult { number, outcome, day: @today })
+      @results.insert(@results.count(it => it.day <= day), PlainResult { number, outcome, day })
     }
     :leave_out(patch, version) | :put_back(patch, version) => {
       if not listed_patches(self).any(it => same_patch(it, patch)) { return false }

@@ -44,8 +44,17 @@ export mutation record(
   }
 
   (day, entry) = (db.day_at(tx.now), db.events.size())
-  recorded = TestResult { outcome, note: trimmed, day, user_id: tx.user_id, entry }
-  had_failed = db.results.get(loan.number)?.outcome is some(:failed)
+  earlier = db.results.get(loan.number)
+  had_failed = earlier?.outcome is some(:failed)
+
+  // A device that's back can't have failed again, so that only rewords the note.
+  is_rewording = had_failed and outcome is :failed and loan.stage is :returned
+  recorded = if is_rewording and earlier is some(failure) {
+    TestResult { ..failure, note: trimmed, entry }
+  } else {
+    TestResult { outcome, note: trimmed, day, user_id: tx.user_id, entry }
+  }
+
   db.results.put(loan.number, recorded)
   history.note_booking(edit db, edit tx, loan, recorded.text())
   if outcome is :failed and not had_failed { tell_of_failure(edit db, edit tx, loan, trimmed) }

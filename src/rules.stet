@@ -149,6 +149,15 @@ pub State is saved_state.Stored {
 
     tx.guard_rule("each recording is in the history, and no result is erased", results_are_noted)
 
+    failures_keep_days = results.all_changes(before.results, (number, was, now) => {
+      is_rewording = was?.outcome is some(:failed)
+        and now?.outcome is some(:failed)
+        and before.bookings.get(number)?.stage is some(:returned)
+      not is_rewording or was?.day == now?.day
+    })
+
+    tx.guard_rule("a returned loan's failure keeps its day when it's reworded", failures_keep_days)
+
     same_exclusions = exclusions.all_changes(before.exclusions, (_, _, _) => false)
     kept_exclusions = tx.keeps_rule(
       "only a keeper leaves a version out, or puts it back",

@@ -241,6 +241,24 @@ test "each recording is in the history, and no result is erased" {
   expect not is_allowed("ann", before: before, db => db.results.remove(4))
 }
 
+test "a returned loan's failure keeps its day when it's reworded" {
+  (is_back, day) = (each(true, false), each(0, 1))
+  failure = TestResult { ..pass_at(0), outcome: :failed, note: "VPN dorps" }
+  var before = small_lab()
+  before.bookings.insert(4, Booking {
+    ..loan_until(1),
+    stage: if is_back { :returned } else { :on_loan },
+  })
+
+  before.results.insert(4, failure)
+  is_saved = is_allowed("ann", before: before, db => {
+    db.results.put(4, TestResult { ..failure, note: "VPN drops", day, entry: db.events.size() })
+    db.add_event(Event { day: 0, user_id: "ann", tag: "L2", booking: 4, text: "Failed" })
+  })
+
+  expect is_saved == (day == 0 or not is_back)
+}
+
 test "only a keeper leaves a version out, or puts it back" {
   (role, patch) = (each(Role.tester, Role.keeper), PatchId("m", upgrade))
   exclusion = Exclusion { user_id: "ann", reason: "Retiring" }
