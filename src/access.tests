@@ -19,7 +19,7 @@ import ./people { invited }
 import ./plans { Plan }
 import ./results { Recording }
 import ./sample
-import ./test_lab { Lab, book, for_good, latitude, open_lab, trial, upgrade }
+import ./test_lab { Lab, book, for_good, latitude, open_lab, removing_holiday, trial, upgrade }
 
 // This fails if a user can see or change what's another's, or use what's only for staff. It finds
 // each export by itself. What the lab is meant to share is listed here.
@@ -96,6 +96,8 @@ fn pry_during_loans(lab: Lab, bo: TestClient) {
   pry(bo, Server.bookings.change(lab.seen(last), for_good("L1", 8, 9), "V1"))
   pry(bo, Server.devices.month("L1", date_of(march(1)).year_month()))
   pry(bo, Server.sample.load())
+  lab.add_holiday(24)
+  pry(bo, removing_holiday(24))
   for version in ["", "V1", "V2"] {
     pry(bo, Server.catalog.search(lab.model_id, version, date_of(march(15)), 2))
   }
@@ -125,6 +127,7 @@ fn set_up_users(name: Str) -> Customer {
     staff_only: [
       "/_calls/people/*", "/_calls/inventory/*", "/_calls/coverage/*", "/_calls/decisions/*",
       "/_calls/desk/*", "/_calls/agenda/*", "/_calls/sample/*", "/_calls/exclusions/*",
+      "/_calls/holidays/*",
     ],
     refused: [(signed_out, "/_calls/account/my_name"), (clerk, only_for_admins)],
     leavers: [(leaver, admin.new_call(Server.people.disable(leaver_id, Seen.of(0))))],

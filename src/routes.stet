@@ -12,6 +12,7 @@ import ./decisions
 import ./desk
 import ./devices
 import ./exclusions
+import ./holidays
 import ./inbox
 import ./inbox_mail
 import ./inventory
@@ -41,6 +42,7 @@ pub fn add(edit router: backend.Router) {
   desk.add_routes(edit router)
   devices.add_routes(edit router)
   exclusions.add_routes(edit router)
+  holidays.add_routes(edit router)
   inbox.add_routes(edit router)
   inventory.add_routes(edit router)
   patches.add_routes(edit router)

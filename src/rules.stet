@@ -28,6 +28,7 @@ pub State is saved_state.Stored {
       last_concerns: _,
       results,
       exclusions,
+      holidays,
       time_zone: _,
     } = after
 
@@ -164,6 +165,14 @@ pub State is saved_state.Stored {
       is_keeper or same_exclusions,
     )
     proved require kept_exclusions
+
+    same_holidays = holidays.all_changes(before.holidays, (_, _, _) => false)
+    kept_holidays = tx.keeps_rule("only a keeper changes the holidays", is_keeper or same_holidays)
+    proved require kept_holidays
+
+    are_to_come = holidays.all_changes(before.holidays, (day, _, _) => day > today)
+    kept_to_come = tx.keeps_rule("a holiday is only added or removed before its day", are_to_come)
+    proved require kept_to_come
 
     noted = after.tags_noted_since(before)
     is_noted = devices.all_changes(before.devices, (tag, _, _) => noted.has(tag))

@@ -24,6 +24,9 @@ import ./terms { is_awaited, is_late, is_late_patch, is_lasting, is_orderly, sta
 pub type UserName = Text
   where not it.is_blank() and it.char_count() <= 100, "Enter a name of up to 100 characters."
 
+pub type HolidayName = Text
+  where not it.is_blank() and it.char_count() <= 60, "Enter a name of up to 60 characters."
+
 pub type State {
   // By user id. Show these to others, and not email addresses.
   pub names: store.Table<Text, UserName> = store.Table(),
@@ -39,6 +42,7 @@ pub type State {
   pub results: store.Table<Int, TestResult> = store.Table(),  // by booking number
   // by PatchId.on
   pub exclusions: store.Table<(Text, Text, Text, Text), Exclusion> = store.Table(),
+  pub holidays: store.Table<Day, HolidayName> = store.Table(),
   pub time_zone: Text = "UTC",
 }
 

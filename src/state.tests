@@ -282,3 +282,12 @@ test "recording a result changes no booking" {
 
   expect is_saved == (due == 2)
 }
+
+test "only a keeper changes the holidays, and only before their days" {
+  (role, day) = (each(Role.tester, Role.keeper), march(each(0, 1, 2)))
+  var before = small_lab()
+  before.holidays.insert(day, "Fair")
+  may_add = is_allowed("ann", role.rank(), db => db.holidays.put(day, "Fair"))
+  may_remove = is_allowed("ann", role.rank(), before: before, db => db.holidays.remove(day))
+  expect may_add == (role is :keeper and day == march(2)) and may_remove == may_add
+}

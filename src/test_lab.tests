@@ -12,6 +12,7 @@ import ./devices
 import ./equipment { Condition, ModelDetails, OfficeCount, Patch, PatchId, Tag, Version }
 import ./exclusions
 import ./history { Remark }
+import ./holidays { Holiday }
 import ./inventory
 import ./outcome { Outcome }
 import ./patches { PatchPage }
@@ -20,6 +21,7 @@ import ./plans { Plan }
 import ./records { Record, Status }
 import ./results
 import ./rollout { Row }
+import ./state { HolidayName }
 
 pub data Lab { keeper: TestClient, model_id: Text }
 
@@ -154,5 +156,20 @@ pub fn Lab.record_state(self, tag: Tag, version: Version, condition: Condition =
   was = Reading { version: saved.version, condition: saved.condition }
   _ = @keeper.send(Server.desk.record_state(tag, Edit.of(was, Reading { version, condition }), ""))
 }
+
+// These take a day of March.
+pub fn adding_holiday(day: Int, name: HolidayName = "Founders Day") -> ExportCall<()> {
+  Server.holidays.add(date_of(march(day)), name)
+}
+
+pub fn removing_holiday(day: Int) -> ExportCall<()> {
+  Server.holidays.remove(Seen.of(Holiday { day: march(day), name: "Founders Day" }))
+}
+
+pub fn Lab.add_holiday(self, day: Int, name: HolidayName = "Founders Day") {
+  @keeper.send(adding_holiday(day, name))
+}
+
+pub fn Lab.remove_holiday(self, day: Int) { @keeper.send(removing_holiday(day)) }
 
 pub fn pass_days(count: Int) { scenarios.move_clock(24h * count) }

@@ -6,6 +6,7 @@ import ./account_screen
 import ./booking_screen
 import ./desk_screen
 import ./device_screen
+import ./holidays_screen
 import ./inventory_screen
 import ./layout { Layout }
 import ./messages_screen

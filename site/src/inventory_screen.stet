@@ -13,7 +13,8 @@ view InventoryScreen() at "/inventory" in Shell {
   <title>"Inventory"</title>
   <header class="row">
     <h1>"Inventory"</h1>
-    <a class="button primary end" href="/inventory/new">"Add a model"</a>
+    <a class="button end" href="/inventory/holidays">"Holidays"</a>
+    <a class="button primary" href="/inventory/new">"Add a model"</a>
   </header>
   if @models.is_empty() {
     <p class="inset">
