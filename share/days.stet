@@ -11,20 +11,23 @@ fn weekday(day: Day) -> Int { (day.floor_mod(7) + 3) % 7 }
 
 pub fn is_weekend(day: Day) -> Bool { weekday(day) >= 5 }
 
+pub type HolidayName = Text
+  where not it.is_blank() and it.char_count() <= 60, "Enter a name of up to 60 characters."
+
+pub type Holidays = Map<Day, HolidayName>
+
 // Returns the last of the `count` working days that follow `day`.
-pub fn add_working_days(day: Day, count: Size) -> Day {
+pub fn add_working_days(day: Day, count: Size, holidays: Holidays) -> Day {
   claim result >= day + count
   claim count == 0 or not is_weekend(result)
 
-  var last = day
-  for done in 0..count {
-    invariant last >= day + done and (done == 0 or not is_weekend(last))
+  var last = day, done = 0
+  while done < count {
+    invariant last >= day + done and done <= count
+    invariant if done == count { count == 0 or not is_weekend(last) }
 
-    last += match weekday(last) {
-      4 => 3
-      5 => 2
-      else => 1
-    }
+    last += 1
+    if not is_weekend(last) and not holidays.has(last) { done += 1 }
   }
 
   last

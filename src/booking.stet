@@ -1,17 +1,17 @@
 // A booking, from when it's made until the device has been restored.
 import calls { Seen }
-import ../share/days { Day, add_working_days }
+import ../share/days { Day, Holidays, add_working_days }
 import ./equipment { Patch, RestoreDays, Tag, Version }
 
 // The loan runs from `first` through `last`, and the device is then restored through `restored`.
 pub data Span { first: Day, last: Day, restored: Day } where first <= last and last < restored
 
-pub fn Span.new(first: Day, last: Day, restore_days: RestoreDays) -> Span {
+pub fn Span.new(first: Day, last: Day, restore_days: RestoreDays, holidays: Holidays) -> Span {
   require first <= last
   claim result.first == first and result.last == last
-  claim result.restored == add_working_days(last, restore_days)
+  claim result.restored == add_working_days(last, restore_days, holidays)
 
-  Span { first, last, restored: add_working_days(last, restore_days) }
+  Span { first, last, restored: add_working_days(last, restore_days, holidays) }
 }
 
 pub fn Span.overlaps(self, other: Span) -> Bool {

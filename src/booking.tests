@@ -20,5 +20,5 @@ pub fn permanent(booking: Booking, installs: Version = "V2") -> Booking {
 }
 
 test "a loan that ends on a Friday is restored in the next week" {
-  expect Span(march(1), march(5), 2).restored == march(9)
+  expect Span(march(1), march(5), 2, Map()).restored == march(9)
 }

@@ -15,8 +15,8 @@ pub type Use =
   | out_of_service
   | unused
 
-// `version` is none before the device was added.
-pub data CalendarDay { key day: Day, version: Version?, use: Use, booking: Int? }
+// `version` is none before the device was added. `holiday` has its name, if the day is one.
+pub data CalendarDay { key day: Day, version: Version?, use: Use, booking: Int?, holiday: Text? }
 
 pub fn between(schedule: Schedule, first: Day, last: Day) -> List<CalendarDay> {
   var calendar = List<CalendarDay>()
@@ -25,7 +25,8 @@ pub fn between(schedule: Schedule, first: Day, last: Day) -> List<CalendarDay> {
     use = use_on(schedule, day, holder)
     is_patched = use is :booked | :on_loan | :overdue
     version = if is_patched { holder?.patch.installs } else { shelf_version(schedule, day) }
-    calendar.push(CalendarDay { day, version, use, booking: holder?.number })
+    holiday = copy schedule.holidays.get(day)
+    calendar.push(CalendarDay { day, version, use, booking: holder?.number, holiday })
   }
 
   calendar

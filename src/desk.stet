@@ -86,7 +86,7 @@ export mutation check_in(
   if saved.stage is not :on_loan { fail calls.invalid("That device hasn't been checked out.") }
 
   schedule = access.schedule(db, saved.tag, tx.now)
-  var span = Span(saved.span.first, max(saved.span.first, schedule.today), schedule.restore_days)
+  var span = schedule.full_span(saved.span.first, max(saved.span.first, schedule.today))
   if saved.is_overdue(schedule.today) {
     overdue.make_way(edit db, edit tx, schedule.without(saved.number), span)
   } else {

@@ -4,8 +4,9 @@ import fields
 import time
 import unicode
 import server/backend { Now, Staff, Tx }
-import ../share/days { Day }
-import ./state { HolidayName, State }
+import ../share/days { Day, HolidayName }
+import ./inbox
+import ./state { State }
 
 pub data Holiday { key day: Day, name: Text }
 
@@ -34,6 +35,7 @@ export mutation add(_: Staff, edit db: State, edit tx: Tx, date: time.Date, name
   }
 
   db.holidays.insert(day, trimmed)
+  warn_of_overdue_loans(edit db, edit tx)
 }
 
 export mutation remove(_: Staff, edit db: State, edit tx: Tx, seen: Seen<Holiday>) {
@@ -45,4 +47,13 @@ export mutation remove(_: Staff, edit db: State, edit tx: Tx, seen: Seen<Holiday
   }
 
   db.holidays.remove(day)
+  warn_of_overdue_loans(edit db, edit tx)
+}
+
+// The holidays decide whose days an overdue loan reaches, though no booking changes.
+fn warn_of_overdue_loans(edit db: State, edit tx: Tx) {
+  today = db.day_at(tx.now)
+  for loan in db.current_bookings(today).filter(it => it.is_overdue(today)) {
+    inbox.send_warnings(edit db, edit tx, loan.tag)
+  }
 }

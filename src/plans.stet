@@ -35,7 +35,12 @@ pub fn Plan.booking(self, fleet: Fleet, number: Int, tester_id: Str) -> Booking 
   claim if succeeds { (result.stage is :confirmed) == fleet.is_agreed(result) }
   claim succeeds == @can_be_booked(fleet.own.without(number))
   claim if succeeds {
-    result.span == Span(@first_day.day_number(), @last_day.day_number(), fleet.own.restore_days)
+    result.span == Span(
+      @first_day.day_number(),
+      @last_day.day_number(),
+      fleet.own.restore_days,
+      fleet.own.holidays,
+    )
       and result.needs == fleet.own.without(number).version_on(result.span.first)
       and result.is_permanent == @is_permanent
       and result.patch == Patch { ..@patch, installs: tidy_version(@patch.installs) }
@@ -76,7 +81,7 @@ spec fn Plan.can_be_booked(self, schedule: Schedule) -> Bool {
   schedule.device.condition is :working
     and schedule.today <= first <= schedule.today + 365
     and first <= last < first + 28
-    and schedule.is_free(Span(first, last, schedule.restore_days))
+    and schedule.is_free(Span(first, last, schedule.restore_days, schedule.holidays))
     and schedule.version_on(first) != tidy_version(@patch.installs)
 }
 
@@ -101,8 +106,10 @@ pub fn free_span(schedule: Schedule, first: Day, last: Day) -> Span {
   claim succeeds
     == (first <= last < first + 28
       and last >= schedule.today
-      and schedule.is_free(Span(first, last, schedule.restore_days)))
-  claim if succeeds { result == Span(first, last, schedule.restore_days) }
+      and schedule.is_free(Span(first, last, schedule.restore_days, schedule.holidays)))
+  claim if succeeds {
+    result == Span(first, last, schedule.restore_days, schedule.holidays)
+  }
 
   if last < first {
     fail calls.invalid("The return date can't be before the first day.", field: "last_day")
@@ -116,7 +123,7 @@ pub fn free_span(schedule: Schedule, first: Day, last: Day) -> Span {
     fail calls.invalid("A loan can last up to {max_loan_days} days.", field: "last_day")
   }
 
-  span = Span(first, last, schedule.restore_days)
+  span = schedule.full_span(first, last)
   if schedule.in_the_way(span) is some(other) {
     fail calls.invalid(clash_text(schedule, span, other))
   }

@@ -3,7 +3,7 @@ import calls
 import server/backend { Staff, Tx }
 import ../share/days { Day }
 import ./access
-import ./booking { Booking, Span }
+import ./booking { Booking }
 import ./bookings
 import ./desk { Reading }
 import ./equipment { Device, Model, ModelDetails, OfficeCount, Patch }
@@ -52,13 +52,17 @@ fn add_model(edit db: State, edit tx: Tx, sample: SampleModel) {
 
 fn booking_of(db: State, loan: SampleLoan, now: Moment) -> Booking {
   schedule = access.schedule(db, loan.tag, now)
-  (first, last) = (schedule.today + loan.days.0, schedule.today + loan.days.1)
+
+  // The sample leaves no room for holidays, so a loan may have to wait for the one before it.
+  planned = schedule.today + loan.days.0
+  first = max(planned, schedule.bookings.map(it => it.span.restored + 1).max() else planned)
+  last = first + loan.days.1 - loan.days.0
   patches = db.model_of(schedule.device).patches
   Booking {
     number: db.next_number(),
     tester_id: "sample {loan.tester}",
     tag: loan.tag,
-    span: Span(first, last, schedule.restore_days),
+    span: schedule.full_span(first, last),
     needs: loan.versions.0,
     patch: patches.first_where(it => it.installs == loan.versions.1) else panic("it's listed"),
     is_permanent: loan.is_permanent,

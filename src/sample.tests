@@ -1,10 +1,12 @@
 import test_tabs { css }
 import server/scenarios
+import ../share/days { march }
 import ./account { signed_in }
 import ./agenda
 import ./main { play }
 import ./patches
-import ./test_lab { pass_days }
+import ./records
+import ./test_lab { adding_holiday, pass_days }
 
 test "the sample lab loads on any day of the week, and only once" with scenarios, test_tabs {
   play(() => {
@@ -22,5 +24,18 @@ test "the sample lab loads on any day of the week, and only once" with scenarios
         .map(it => "{it.name}: {it.readiness.name}")
       == ["Monthly security rollup: failed", "Badge release fix: ready"]
     expect admin.send(Server.sample.load()) fails e and e.message.contains("inventory is empty")
+  })
+}
+
+test "the sample lab's bookings make room for the holidays that are already listed" with scenarios {
+  play(() => {
+    admin = signed_in("admin")
+    for day in 8..=12 { admin.send(adding_holiday(day)) }
+    admin.send(Server.sample.load())
+
+    // These are PR-302's two bookings. The second was to start on March 11.
+    spans = [1011, 1015].map(number => admin.send(Server.records.one(number)).summary.span)
+    expect spans.map(it => (it.first, it.last, it.restored))
+      == [(march(5), march(6), march(15)), (march(16), march(17), march(18))]
   })
 }

@@ -1,11 +1,24 @@
 // What's going to happen to one device: which days are taken, and which version it will be on.
-import ../share/days { Day, add_working_days }
+import ../share/days { Day, Holidays, add_working_days }
 import ./booking { Booking, Span }
 import ./equipment { Device, RestoreDays, Version }
 import ./terms { is_lasting, is_late, is_orderly, start_of }
 
 // `bookings` has those of the device's bookings that hold days, in any order.
-pub data Schedule { device: Device, restore_days: RestoreDays, bookings: List<Booking>, today: Day }
+pub data Schedule {
+  device: Device,
+  restore_days: RestoreDays,
+  holidays: Holidays,
+  bookings: List<Booking>,
+  today: Day,
+}
+
+// The days that a loan of this device would hold, with all of its time for restoring.
+pub fn Schedule.full_span(self, first: Day, last: Day) -> Span {
+  require first <= last
+
+  Span(first, last, @restore_days, @holidays)
+}
 
 // The version that someone would get if they collected the device on `day`, which is today or
 // later.
@@ -85,7 +98,7 @@ pub fn Schedule.without(self, number: Int) -> Schedule {
 // any later days that it held when its model took longer to restore.
 pub fn Schedule.span_of(self, booking: Booking) -> Span {
   if not booking.is_overdue(@today) { return booking.span }
-  late = Span(booking.span.first, @today, @restore_days)
+  late = @full_span(booking.span.first, @today)
   Span { ..late, restored: max(late.restored, booking.span.restored) }
 }
 
@@ -104,7 +117,7 @@ pub spec fn Schedule.is_free(self, wanted: Span) -> Bool {
     wanted.restored < other.span.first
       or (other.span.restored < wanted.first
         and not (is_late(other, @today)
-          and wanted.first <= add_working_days(@today, @restore_days)))
+          and wanted.first <= add_working_days(@today, @restore_days, @holidays)))
   }
 }
 
@@ -122,7 +135,7 @@ pub fn Schedule.first_opening(
   require length >= 1
   claim if result is some(span) {
     earliest <= span.first <= latest
-      and span == Span(span.first, span.first + length - 1, @restore_days)
+      and span == Span(span.first, span.first + length - 1, @restore_days, @holidays)
       and @is_opening(span.first, length, version)
   }
 
@@ -132,7 +145,7 @@ pub fn Schedule.first_opening(
 
   if @device.condition is not :working { return none }
   for first in earliest..=latest {
-    span = Span(first, first + length - 1, @restore_days)
+    span = @full_span(first, first + length - 1)
     is_suitable = version is not some(wanted) or @version_on(first) == wanted
     if is_suitable and @in_the_way(span) is none { return span }
   }
@@ -143,7 +156,7 @@ pub fn Schedule.first_opening(
 spec fn Schedule.is_opening(self, first: Day, length: Size, version: Str?) -> Bool {
   @device.condition is :working
     and (version is not some(wanted) or @version_on(first) == wanted)
-    and @is_free(Span(first, first + length - 1, @restore_days))
+    and @is_free(Span(first, first + length - 1, @restore_days, @holidays))
 }
 
 // Every version that these devices are on, or are going to be.

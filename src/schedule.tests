@@ -5,7 +5,7 @@ import ./equipment { Tag }
 // A device that's on V1 on March 1, and takes a day to restore.
 pub fn schedule_of(bookings: [Booking], tag: Tag = "L1") -> Schedule {
   device = Device { tag, model_id: "m", added_on: march(1), version: "V1" }
-  Schedule { device, restore_days: 1, bookings, today: march(1) }
+  Schedule { device, restore_days: 1, holidays: Map(), bookings, today: march(1) }
 }
 
 test "a patch that's rolled back, waiting or never collected changes nothing" {

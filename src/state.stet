@@ -9,7 +9,7 @@ import server/members
 import server/private_rows { Private }
 import server/saved_state
 import server/store
-import ../share/days { Day }
+import ../share/days { Day, HolidayName }
 import ./access
 import ./approval { Fleet }
 import ./booking { Booking, Concern }
@@ -23,9 +23,6 @@ import ./terms { is_awaited, is_late, is_late_patch, is_lasting, is_orderly, sta
 // A form shows the message that follows each `where`.
 pub type UserName = Text
   where not it.is_blank() and it.char_count() <= 100, "Enter a name of up to 100 characters."
-
-pub type HolidayName = Text
-  where not it.is_blank() and it.char_count() <= 60, "Enter a name of up to 60 characters."
 
 pub type State {
   // By user id. Show these to others, and not email addresses.
@@ -115,6 +112,11 @@ pub fn State.save_booking(edit self, booking: Booking) {
   @bookings.put(booking.number, Booking { ..booking, revision })
 }
 
+// Those that are open, or whose devices are still being restored.
+pub fn State.current_bookings(self, today: Day) -> List<Booking> {
+  @bookings.all_by(it => it.matters_through).from(today).values()
+}
+
 // This leaves out the bookings that were over and done with before `since`.
 pub fn State.schedule(self, device: Device, today: Day, since: Day) -> Schedule {
   claim result.device == device and result.today == today
@@ -127,7 +129,8 @@ pub fn State.schedule(self, device: Device, today: Day, since: Day) -> Schedule 
 
   var bookings = @bookings.all_with_key(it => it.device, device.tag).values()
   bookings.retain(it => it.stage.holds_days and (it.stage.is_open or it.span.restored >= since))
-  Schedule { device, restore_days: @model_of(device).details.restore_days, bookings, today }
+  restore_days = @model_of(device).details.restore_days
+  Schedule { device, restore_days, holidays: @holidays.all().to_map(), bookings, today }
 }
 
 // The schedule of each device of a model.

@@ -2,7 +2,7 @@
 import calls { Edit, ExportCall, Seen }
 import test_tabs { BrowserTab, css }
 import server/scenarios { TestClient }
-import ../share/days { date_of, march }
+import ../share/days { HolidayName, date_of, march }
 import ./booking { Revision }
 import ./bookings
 import ./coverage { Census }
@@ -21,7 +21,6 @@ import ./plans { Plan }
 import ./records { Record, Status }
 import ./results
 import ./rollout { Row }
-import ./state { HolidayName }
 
 pub data Lab { keeper: TestClient, model_id: Text }
 

@@ -10,7 +10,7 @@
 
 .strip { display: flex; gap: 2px }
 .strip span { width: 1.5rem; min-width: 0; border: 1px solid var(--border); font-size: 0.7rem; line-height: 1.6rem; text-align: center }
-.strip .weekend { border-bottom: 2px solid var(--input) }
+.strip .day-off { border-bottom: 2px solid var(--input) }
 
 .legend { display: flex; flex-wrap: wrap; gap: 0.25rem 1.25rem; padding: 0; list-style: none; font-size: 0.875rem }
 .legend li { display: flex; align-items: center; gap: 0.4rem; margin: 0 }
@@ -22,6 +22,7 @@ header .end { --gap: 1.25rem }
 .day { position: relative; display: flex; flex-direction: column; min-height: 5.5rem; padding: 0.3rem 0.4rem; border: 1px solid var(--border); line-height: 1.25 }
 .day b { overflow-wrap: anywhere }
 .day small { overflow: hidden; color: inherit; font-size: 0.8rem; text-overflow: ellipsis; white-space: nowrap }
+.day .holiday { font-style: italic; white-space: normal; overflow-wrap: anywhere }
 .day:not(.use-free) a { color: inherit }
 .day:is([aria-current], :has(a:hover, button:hover)) { outline: 3px solid var(--foreground); outline-offset: -2px }
 

@@ -9,10 +9,11 @@ import ./words { use_label }
 pub view Strip(days: List<CalendarDay>) {
   <div class="strip">
     for shown in days {
-      text = "{day_text(shown.day)}: {use_label(shown.use)}, {shown.version else ""}"
+      named: Text = if shown.holiday is some(name) { ", {name}" } else { "" }
+      text = "{day_text(shown.day)}{named}: {use_label(shown.use)}, {shown.version else ""}"
       <span
         class="use-{shown.use.name}"
-        class.weekend={is_weekend(shown.day)}
+        class.day-off={is_weekend(shown.day) or shown.holiday is not none}
         role="img"
         aria-label={text}
         data-tip={text}
@@ -84,5 +85,6 @@ view DayCell(shown: CalendarDay, month: Month, on.pick) {
     if shown.use is not :restoring | :unused and @holder is some(name) {
       <small class="wide-only">{name}</small>
     }
+    if shown.holiday is some(name) { <small class="holiday">{name}</small> }
   </div>
 }
