@@ -4,7 +4,8 @@ import ../share/days { Day, Holidays, add_working_days }
 import ./equipment { Patch, RestoreDays, Tag, Version }
 
 // The loan runs from `first` through `last`, and the device is then restored through `restored`.
-pub data Span { first: Day, last: Day, restored: Day } where first <= last and last < restored
+// It `is_cut_short` if a holiday that was added later would have taken it into the next booking.
+pub data Span { first: Day, last: Day, restored: Day, is_cut_short: Bool = false } where first <= last and last < restored
 
 pub fn Span.new(first: Day, last: Day, restore_days: RestoreDays, holidays: Holidays) -> Span {
   require first <= last
@@ -70,6 +71,8 @@ pub fn Booking.was_called_off(self) -> Bool { @stage is :canceled | :declined }
 pub fn Booking.is_missed(self, today: Day) -> Bool { @is_reserved() and @span.last < today }
 
 pub fn Booking.is_upcoming(self, today: Day) -> Bool { @is_reserved() and today <= @span.last }
+
+pub fn Booking.is_upcoming_or_out(self, today: Day) -> Bool { @is_upcoming(today) or @stage is :on_loan }
 
 // Whether it's expected to leave the device on its patch's version.
 pub fn Booking.will_change_device(self, today: Day) -> Bool {

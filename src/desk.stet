@@ -90,8 +90,10 @@ export mutation check_in(
   if saved.is_overdue(schedule.today) {
     overdue.make_way(edit db, edit tx, schedule.without(saved.number), span)
   } else {
-    // Restoring may now take longer than it did when the days after this loan were booked.
-    span.restored = min(span.restored, saved.span.restored)
+    // Restoring may now take longer than it did when the days after this loan were booked. Days
+    // that it couldn't have for a holiday may have come free.
+    held = if saved.span.is_cut_short { schedule.recounted(saved.span) } else { saved.span }
+    span.restored = min(span.restored, held.restored)
   }
 
   db.save_booking(Booking { ..saved, stage: :returned, span })

@@ -4,29 +4,45 @@ import fields
 import time
 import unicode
 import server/backend { Now, Staff, Tx }
-import ../share/days { Day, HolidayName }
+import ../share/days { Day, HolidayName, day_text }
+import ./access
+import ./booking { Booking }
+import ./history
 import ./inbox
+import ./records { Summary }
 import ./state { State }
 
 pub data Holiday { key day: Day, name: Text }
 
 pub Holiday is fields.Fields
 
-// The holidays come by date.
-pub data HolidaysPage { today: Day, holidays: List<Holiday> }
+// The holidays come by date. `cut_short` has the bookings that they leave too little restore time.
+pub data HolidaysPage { today: Day, holidays: List<Holiday>, cut_short: List<Summary> }
 
 export query list(_: Staff, db: State, now: Now) -> HolidaysPage {
+  today = db.day_at(now)
+  cut_short = db.current_bookings(today).filter(it => is_still_short(db, it, now))
   HolidaysPage {
-    today: db.day_at(now),
+    today,
     holidays: db.holidays.all().map(row => Holiday { day: row.key(), name: row.value() }),
+    cut_short: records.summaries(db, cut_short, today),
   }
 }
 
+// The holiday may have been removed since.
+fn is_still_short(db: State, booking: Booking, now: Moment) -> Bool {
+  held = booking.span
+  held.is_cut_short
+    and booking.is_upcoming_or_out(db.day_at(now))
+    and held.restored
+      < access.schedule(db, booking.tag, now).full_span(held.first, held.last).restored
+}
+
 export mutation add(_: Staff, edit db: State, edit tx: Tx, date: time.Date, name: HolidayName) {
-  day = date.day_number()
+  (day, today) = (date.day_number(), db.day_at(tx.now))
   trimmed = HolidayName.of(unicode.trim(name))
     else fail calls.invalid("Enter a name of up to 60 characters.", field: "name")
-  if day <= db.day_at(tx.now) {
+  if day <= today {
     fail calls.invalid("A holiday can only be added before its day.", field: "date")
   }
 
@@ -35,7 +51,29 @@ export mutation add(_: Staff, edit db: State, edit tx: Tx, date: time.Date, name
   }
 
   db.holidays.insert(day, trimmed)
+  for booking in db.current_bookings(today) {
+    if booking.is_upcoming_or_out(today) and booking.span.last < day <= booking.span.restored {
+      recount(edit db, tx, booking, trimmed)
+    }
+  }
+
   warn_of_overdue_loans(edit db, edit tx)
+}
+
+// The loan itself stays as it was, so its borrower isn't told.
+fn recount(edit db: State, tx: Tx, saved: Booking, holiday: Str) {
+  span = access.schedule(db, saved.tag, tx.now).recounted(saved.span)
+  if span == saved.span { return }
+  db.save_booking(Booking { ..saved, span })
+
+  change: Text = if span.restored > saved.span.restored {
+    "Restoring extended through {day_text(span.restored)} for {holiday}"
+  } else {
+    "Restoring not extended for {holiday}"
+  }
+
+  limit = if span.is_cut_short { ". The next booking leaves too little time" } else { "" }
+  history.note(edit db, tx, saved.tag, "{change}{limit}", booking: saved.number)
 }
 
 export mutation remove(_: Staff, edit db: State, edit tx: Tx, seen: Seen<Holiday>) {

@@ -1,16 +1,22 @@
+import calls { Edit }
 import tasks
 import test_tabs { css }
-import server/scenarios { kill, start }
+import server/scenarios { checkpoint, kill, start, wait }
 import ../share/days { date_of, march }
 import ./account { joined }
 import ./bookings
 import ./catalog
+import ./decisions
+import ./equipment { ModelDetails, RestoreDays }
 import ./inbox
+import ./inventory
 import ./main { play }
 import ./people { invited }
+import ./plans { Plan }
 import ./records
 import ./test_lab {
-  Lab, adding_holiday, book, open_rollup_lab, pass_days, removing_holiday, rollup_trial, rows_in,
+  Lab, adding_holiday, book, latitude, open_rollup_lab, pass_days, removing_holiday, rollup_trial,
+  rows_in,
 }
 
 with scenarios
@@ -197,5 +203,163 @@ test "whoever an overdue loan reaches because of a new holiday is warned at once
       expect bo.send(Server.inbox.list()).count(it => it.text.contains("may not be ready")) == times
       lab.remove_holiday(4)
     }
+  })
+}
+
+fn last_entry(lab: Lab, number: Int) -> Text { lab.record(number).history[0].text }
+
+test "a new holiday lengthens the restore periods that include it, once and with no message" {
+  play(() => {
+    (lab, ann, bo, cy) = (open_rollup_lab(), joined("ann"), joined("bo"), joined("cy"))
+    anns = lab.collect(ann, rollup_trial("L1", 1, 2))
+    (bos, cys) = (book(bo, rollup_trial("L2", 2, 3)), book(cy, rollup_trial("L3", 3, 5), "V2"))
+    expect restored(lab, [anns, bos, cys]) == [4, 5, 9]
+    wait(1m)
+    (since, untouched) = (checkpoint(), lab.record(cys))
+    inboxes = [ann.send(Server.inbox.list()), bo.send(Server.inbox.list())]
+
+    lab.add_holiday(4)
+    wait(1m)
+    expect restored(lab, [anns, bos]) == [5, 8] and lab.record(cys) == untouched
+    expect last_entry(lab, anns) == "Restoring extended through Fri, Mar 5 for Founders Day"
+    expect last_entry(lab, bos) == "Restoring extended through Mon, Mar 8 for Founders Day"
+    expect [ann.send(Server.inbox.list()), bo.send(Server.inbox.list())] == inboxes
+    for name in ["ann", "bo"] {
+      expect since.outgoing_calls("MAIL {name}@example.com").is_empty()
+    }
+
+    was = [anns, bos, cys].map(number => lab.record(number))
+    lab.remove_holiday(4)
+    expect [anns, bos, cys].map(number => lab.record(number)) == was
+    lab.add_holiday(4)
+    expect [anns, bos, cys].map(number => lab.record(number)) == was
+  })
+}
+
+test "a booking that's counted again keeps its approval" {
+  play(() => {
+    (lab, bo) = (open_rollup_lab(), joined("bo"))
+    bos = book(bo, Plan { ..rollup_trial("L3", 8, 9), is_permanent: true }, "V2")
+    lab.keeper.send(Server.decisions.approve(lab.request(bos)))
+    lab.add_holiday(10)
+    expect restored(lab, [bos]) == [12] and lab.status(bos) is :confirmed
+    pass_days(7)
+    lab.check_out(bos)
+    expect lab.status(bos) is :on_loan
+  })
+}
+
+test "a patch that needs approval is counted again too, and still needs it" {
+  play(() => {
+    (lab, bo) = (open_rollup_lab(), joined("bo"))
+    waiting = book(bo, Plan { ..rollup_trial("L3", 8, 9), is_permanent: true }, "V2")
+    confirmed = book(bo, Plan { ..rollup_trial("L1", 8, 9), is_permanent: true })
+    lab.record_state("L2", "V1", condition: :in_repair)
+    messages = bo.send(Server.inbox.list())
+    lab.add_holiday(10)
+    expect restored(lab, [waiting, confirmed]) == [12, 12]
+    expect bo.send(Server.inbox.list()) == messages
+    pass_days(7)
+    expect lab.check_out(each(waiting, confirmed)) fails e and e.message.contains("approved first")
+  })
+}
+
+test "an overdue loan is counted again, but not one that's back or was never collected" {
+  play(() => {
+    (lab, ann) = (open_rollup_lab(), joined("ann"))
+    (kept, back) =
+      (lab.collect(ann, rollup_trial("L1", 1, 1)), lab.collect(ann, rollup_trial("L2", 1, 1)))
+    missed = book(ann, rollup_trial("L3", 1, 1), "V2")
+    lab.check_in(back, "V1")
+    pass_days(1)
+    lab.add_holiday(3)
+    expect restored(lab, [kept, back, missed]) == [4, 3, 3]
+  })
+}
+
+fn set_restore_days(lab: Lab, restore_days: RestoreDays) {
+  change = Edit.of(latitude, ModelDetails { ..latitude, restore_days })
+  _ = lab.keeper.send(Server.inventory.update_model(lab.model_id, change))
+}
+
+test "a period is counted again by the days that its model now takes, but never gets shorter" {
+  play(() => {
+    lab = open_rollup_lab()
+    anns = book(joined("ann"), rollup_trial("L1", 1, 2))
+    (restore_days, through) = each((1, 4), (3, 8))
+    set_restore_days(lab, restore_days)
+    lab.add_holiday(4)
+    expect restored(lab, [anns]) == [through]
+    expect last_entry(lab, anns).contains("Founders Day") == (through > 4)
+  })
+}
+
+test "a period that had all of its days gets no more at check-in, though its model takes longer" {
+  play(() => {
+    lab = open_rollup_lab()
+    loan = lab.collect(joined("ann"), rollup_trial("L1", 1, 1))
+    lab.add_holiday(2)
+    set_restore_days(lab, 5)
+    lab.check_in(loan, "V1")
+    expect restored(lab, [loan]) == [4]
+  })
+}
+
+test "a period stops before the next booking, which keeps its days, and keepers are shown that"
+    with test_tabs {
+  play(() => {
+    (lab, ann, bo) = (open_rollup_lab(), joined("ann"), joined("bo"))
+    (tight, partial) = (book(ann, rollup_trial("L1", 1, 2)), book(ann, rollup_trial("L2", 1, 3)))
+    bos = [book(bo, rollup_trial("L1", 5, 5)), book(bo, rollup_trial("L2", 7, 7))]
+    was = bos.map(number => lab.record(number))
+    tab = lab.keeper.open_tab("/inventory/holidays")
+    tab.type("Holiday date", "2027-03-04")
+    tab.type("Holiday name", "Fair")
+    tab.click("Add holiday")
+
+    expect restored(lab, [tight, partial]) == [4, 6]
+    expect bos.map(number => lab.record(number)) == was
+    expect last_entry(lab, tight)
+      == "Restoring not extended for Fair. The next booking leaves too little time"
+    expect last_entry(lab, partial)
+      == "Restoring extended through Sat, Mar 6 for Fair. The next booking leaves too little time"
+    expect rows_in(tab, "Restore periods cut short") == [
+      "B1001 ann L1 Latitude Mar 1 to Mar 2 2027 Rollup V1 to V3, reversible Due to collect By Mar 4",
+      "B1002 ann L2 Latitude Mar 1 to Mar 3 2027 Rollup V1 to V3, reversible Due to collect By Mar 6",
+    ]
+
+    tab.click("Remove Thu, Mar 4, 2027")
+    expect not tab.screen().contains("cut short") and restored(lab, [tight, partial]) == [4, 6]
+  })
+}
+
+test "a period that was cut short takes its days at check-in, only if they've come free" {
+  play(() => {
+    (lab, ann, bo) = (open_rollup_lab(), joined("ann"), joined("bo"))
+    (loan, bos) = (lab.collect(ann, rollup_trial("L1", 1, 2)), book(bo, rollup_trial("L1", 5, 5)))
+    lab.add_holiday(3)
+    is_freed = each(true, false)
+    if is_freed { bo.send(Server.bookings.cancel(lab.seen(bos))) }
+    was = lab.record(bos).summary
+    pass_days(1)
+    lab.check_in(loan, "V1")
+    expect restored(lab, [loan]) == [if is_freed { 5 } else { 4 }]
+    expect lab.record(bos).summary == was
+    expect lab.keeper.send(Server.holidays.list()).cut_short.is_empty()
+  })
+}
+
+test "if a holiday is added as someone books, the booking skips it either way" {
+  play(() => {
+    (lab, ann) = (open_rollup_lab(), joined("ann"))
+    racing = [
+      lab.keeper.new_call(adding_holiday(3)),
+      ann.new_call(Server.bookings.book(rollup_trial("L1", 1, 2), "V1")),
+    ]
+
+    simulate(only: [], () => {
+      expect tasks.map_index(2, i => racing[i].send()).all(reply => reply.status() < 300)
+      expect restored(lab, [1001]) == [5]
+    })
   })
 }

@@ -66,8 +66,7 @@ fn tell_of_failure(edit db: State, edit tx: Tx, failed: Booking, note: Str) {
   text: Text = "{tidy_name(failed.patch.name)} has failed on {failed.needs}, in booking B{failed.number}: {note}"
   for trial in rollout.trials(db, db.patch_of(failed)) {
     other = trial.booking
-    is_affected =
-      other.needs == failed.needs and (other.is_upcoming(today) or other.stage is :on_loan)
+    is_affected = other.needs == failed.needs and other.is_upcoming_or_out(today)
     if is_affected and other.number != failed.number and other.tester_id != tx.user_id {
       inbox.tell_borrower(edit db, edit tx, other, text)
     }

@@ -91,11 +91,12 @@ pub State is saved_state.Stored {
     )
     proved require kept_waiting
 
-    // A late return may put off a confirmed patch that has a new concern, which check-out then
-    // meets.
+    // A late return may put off a confirmed patch that has a new concern, and a holiday may
+    // lengthen its restore period. Check-out then meets that concern.
     is_approved = bookings.all_changes(before.bookings, (_, was, now) => {
       booking = now else return true
-      is_confirming = booking.stage is :confirmed and not (is_keeper and is_put_off(was, booking))
+      is_confirming = booking.stage is :confirmed
+        and not (is_keeper and (is_put_off(was, booking) or is_recounted(was, booking)))
       is_going_out = booking.stage is :on_loan and was?.stage != booking.stage
       not (is_confirming or is_going_out) or after.is_cleared(booking, today)
     })
@@ -268,6 +269,15 @@ pub fn is_put_off(was: Booking?, now: Booking) -> Bool {
   earlier = was else return false
   earlier.span.first < now.span.first
     and (earlier.span.last, earlier.span.restored) == (now.span.last, now.span.restored)
+    and now == Booking { ..earlier, span: now.span, revision: now.revision }
+}
+
+// Whether its restore period has changed and is no shorter, and nothing else about it has changed.
+fn is_recounted(was: Booking?, now: Booking) -> Bool {
+  earlier = was else return false
+  earlier.span != now.span
+    and (earlier.span.first, earlier.span.last) == (now.span.first, now.span.last)
+    and earlier.span.restored <= now.span.restored
     and now == Booking { ..earlier, span: now.span, revision: now.revision }
 }
 

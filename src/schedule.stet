@@ -102,6 +102,15 @@ pub fn Schedule.span_of(self, booking: Booking) -> Span {
   Span { ..late, restored: max(late.restored, booking.span.restored) }
 }
 
+// The same loan, with its restore period counted again. That never gets shorter, and stops before
+// the next booking.
+pub fn Schedule.recounted(self, held: Span) -> Span {
+  wanted = @full_span(held.first, held.last).restored
+  next = @bookings.filter(it => it.span.first > held.restored).map(it => it.span.first).min()
+  restored = max(held.restored, if next is some(day) { min(wanted, day - 1) } else { wanted })
+  Span { ..held, restored, is_cut_short: restored < wanted }
+}
+
 // The earliest booking that takes up any of these days.
 pub fn Schedule.in_the_way(self, wanted: Span) -> Booking? {
   claim (result is none) == @is_free(wanted)

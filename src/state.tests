@@ -1,7 +1,7 @@
 // These tests break each rule in `State.rules` on purpose. The mutations never do, so nothing else
 // would notice if a rule were weakened or removed.
 import ../share/days { date_of, march }
-import ./booking { booking_for, permanent }
+import ./booking { Span, booking_for, permanent }
 import ./test_lab { latitude, upgrade }
 
 // Ann has booking 1, of L1 for March 8 and 9, and has canceled booking 2.
@@ -128,6 +128,18 @@ test "even a keeper can't make a confirmed booking harmful without approving it"
     db.set_office_counts("m", [OfficeCount { id: 0, version: "V1", machines: 1 }])
     db.bookings.put(1, permanent(booking_for(1, each(8, 9), 9)))
   })
+}
+
+test "a keeper may lengthen the restore period of a patch that has come to need approval, and no more" {
+  patch = permanent(booking_for(1, 8, 9))
+  var before = small_lab()
+  before.bookings.put(1, patch)
+  before.set_office_counts("m", [OfficeCount { id: 0, version: "V1", machines: 1 }])
+  longer = Booking { ..patch, span: Span { ..patch.span, restored: march(12) } }
+  changed = each(longer, permanent(longer, "V3"), permanent(booking_for(1, 8, 10)))
+  role = each(Role.tester, Role.keeper)
+  is_saved = is_allowed("ann", role.rank(), before: before, db => db.bookings.put(1, changed))
+  expect is_saved == (role is :keeper and changed == longer)
 }
 
 // Here booking 4 is a loan of L2 to Ann, which is due back on this day of March.

@@ -149,7 +149,8 @@ spec fn State.has_approvals(self, before: State, is_keeper: Bool, today: Day) ->
 
 spec fn is_going_ahead(was: Booking?, now: Booking, is_keeper: Bool) -> Bool {
   match now.stage {
-    :confirmed => was != now and not (is_keeper and is_put_off(was, now))
+    :confirmed =>
+      was != now and not (is_keeper and (is_put_off(was, now) or is_recounted(was, now)))
     :on_loan => was?.stage != now.stage
     else => false
   }

@@ -4,6 +4,7 @@ import extra/data_table
 import widgets/toasts
 import ../../share/days { full_text }
 import ../../src/holidays { Holiday, HolidaysPage }
+import ./booking_table { BookingTable }
 import ./layout { Shell }
 import ./parts { Field }
 
@@ -27,6 +28,12 @@ view HolidaysScreen() at "/inventory/holidays" in Shell {
     <Field label="Holiday name" name="name" required/>
     <button class="primary">"Add holiday"</button>
   </form>
+  if not @shown.cut_short.is_empty() {
+    <p class="inset" role="status">
+      "A holiday leaves too little time to restore the device after each booking below. Its next booking has kept its days, so move that one if the device can't be ready."
+    </p>
+    <BookingTable bookings={@shown.cut_short} title="Restore periods cut short" empty="" chore={:restore}/>
+  }
   <HolidayTable shown={@shown}/>
 }
 
