@@ -2,7 +2,7 @@
 import calls { Edit, Seen }
 import random { Rng }
 import server/scenarios { TestClient, kill, start, wait }
-import ../share/days { date_of }
+import ../share/days { date_of, march }
 import ./account { joined, signed_in }
 import ./booking { Booking, Stage }
 import ./bookings { Quote }
@@ -37,6 +37,11 @@ test "the server agrees with a plain lab at each step of a long history" (seed: 
 test "they also agree in a history that's mostly trials of a few patches" (seed: u32) {
   set_time_limit(5m)
   compare_history(seed, trials_length, (rng, plain) => draw_trial_step(edit rng, plain))
+}
+
+test "they also agree in a history in which holidays come and go" (seed: u32) {
+  set_time_limit(5m)
+  compare_history(seed, holidays_length, (rng, plain) => draw_holiday_step(edit rng, plain))
 }
 
 fn compare_history(seed: u32, length: Int, draw: concurrent fn(edit Rng, PlainLab) -> Step) {
@@ -79,6 +84,7 @@ fn compare_history(seed: u32, length: Int, draw: concurrent fn(edit Rng, PlainLa
 
 const history_length = 200
 const trials_length = 120
+const holidays_length = 150
 
 // The plain lab could share a mistake with the server. This doesn't ask how warnings are worked
 // out, but plays on from each step to see what really happens.
@@ -215,6 +221,34 @@ test "drawn trials reach the hard cases" {
   expect wanted.filter(it => not reached.has(it)) == []
 }
 
+test "drawn holidays reach the hard cases" {
+  var reached = Set<Text>()
+  for seed in 0..8 {
+    var rng = random.new(seed), plain = PlainLab {}
+    for _ in 0..holidays_length {
+      (step, was) = (draw_holiday_step(edit rng, plain), copy plain)
+      is_allowed = plain.take_step(step)
+      if step is not :add_holiday(_) | :remove_holiday(_) { continue }
+      reached.add("{step.name} {is_allowed}")
+      for booking in plain.bookings {
+        earlier = was.booking(booking.number)
+        if plain.warning(booking) != was.warning(earlier) { reached.add("warned") }
+        if booking == earlier { continue }
+        reached.add(if booking.span.is_cut_short { "cut short" } else { "in full" })
+        reached.add("{booking.stage.name} {plain.status(booking).name}")
+      }
+    }
+  }
+
+  wanted: List<Text> = [
+    "add_holiday true", "add_holiday false", "remove_holiday true", "remove_holiday false",
+    "warned", "cut short", "in full", "confirmed confirmed", "confirmed waiting", "waiting waiting",
+    "on_loan on_loan",
+  ]
+
+  expect wanted.filter(it => not reached.has(it)) == []
+}
+
 const versions: List<Version> = ["V1", "V2", "V3"]
 
 // Most steps are ones that someone might really take, so that the lab gets busy. The rest are taken
@@ -309,6 +343,20 @@ fn draw_trial_step(edit rng: Rng, lab: PlainLab) -> Step {
   }
 }
 
+// A sixth of the steps add or remove a holiday in the next few days.
+fn draw_holiday_step(edit rng: Rng, lab: PlainLab) -> Step {
+  day = lab.today + rng.below(8)
+  match rng.below(12) {
+    0 => :add_holiday(day)
+    1 => if lab.holidays.has(day) or day == lab.today {
+      :remove_holiday(day)
+    } else {
+      :add_holiday(day)
+    }
+    else => draw_step(edit rng, lab)
+  }
+}
+
 fn draw_booking(edit rng: Rng, lab: PlainLab, is_likely: fn(Booking) -> Bool) -> Booking {
   likely = lab.bookings.filter(is_likely)
   choices = if likely.is_empty() or rng.below(8) == 0 { copy lab.bookings } else { likely }
@@ -388,6 +436,8 @@ fn send_step(lab: Lab, people: [TestClient], was: PlainLab, step: Step) {
       change = Edit.of(details, ModelDetails { ..latitude, restore_days })
       _ = keeper.send(Server.inventory.update_model(lab.model_id, change))
     }
+    :add_holiday(day) => lab.add_holiday(day - march(0))
+    :remove_holiday(day) => lab.remove_holiday(day - march(0))
     :disable_and_enable(who) => {
       id = id_of(keeper, who.name)
       keeper.send(Server.people.disable(id, Seen.of(was.uncollected(who).size)))
@@ -481,8 +531,8 @@ fn warning_text(plain: PlainLab, booking: Booking) -> Text? {
 
 // A borrower gets one message for each new warning, for a loan that has become overdue, for a
 // confirmed patch that has a new reason to be approved, for anything that someone else has done to
-// their booking or its result, and for a failure of the patch that they're trying. They get no
-// others.
+// their booking or its result, apart from counting its restore period again, and for a failure of
+// the patch that they're trying. They get no others.
 fn expect_told(
   arrived: [Shown],
   who: Person,
@@ -513,7 +563,9 @@ fn expect_told(
       is_new_warning,
       plain.is_late(booking) and not was.is_late(earlier),
       held.has(booking),
-      booking.revision > earlier.revision and step.taken_by() != who,
+      booking.revision > earlier.revision
+        and step.taken_by() != who
+        and step is not :add_holiday(_),
       step is :report(:kim, number, _, _)
         and number == booking.number
         and who is not :kim
@@ -563,6 +615,7 @@ fn expect_same_whereabouts(client: TestClient, plain: PlainLab) {
     is_back = own.any(it => it.stage is :returned and it.span.last == plain.today)
     expect (square.use is :on_loan | :overdue) == own.any(it => it.stage is :on_loan)
     expect (square.use is :returned) == is_back
+    expect listing.strip.all(it => (it.holiday is not none) == plain.holidays.has(it.day))
     if is_back { expect square.version == plain.devices[i].version }
   }
 }

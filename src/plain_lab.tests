@@ -24,6 +24,8 @@ pub type Step =
   | record(Tag, Version, Condition)
   | count_machines(List<Text>)
   | set_restore_days(RestoreDays)
+  | add_holiday(Day)
+  | remove_holiday(Day)
   | disable_and_enable(Person)
   | report(Person, Int, Outcome, note: Remark)
   | leave_out(Patch, Version)
@@ -47,6 +49,7 @@ pub data PlainResult { number: Int, outcome: Outcome, day: Day }
 pub data PlainLab {
   today: Day = march(1),
   restore_days: RestoreDays = 2,
+  holidays: List<Day> = [],
   in_service: List<Text> = [],
   devices: List<PlainDevice> = [
     PlainDevice { tag: "L1", version: "V1" },
@@ -107,6 +110,19 @@ pub fn PlainLab.take_step(edit self, step: Step) -> Bool {
     }
     :count_machines(versions) => @in_service = versions
     :set_restore_days(count) => @restore_days = count
+    :add_holiday(day) => {
+      if day <= @today or @holidays.has(day) { return false }
+      @holidays.push(day)
+      for booking in @bookings.filter(it => @is_awaited(it) or it.stage is :on_loan) {
+        span = @counted_again(booking)
+        is_included = day > booking.span.last and day <= booking.span.restored
+        if is_included and span != booking.span { @save(Booking { ..booking, span }) }
+      }
+    }
+    :remove_holiday(day) => {
+      if day <= @today or not @holidays.has(day) { return false }
+      @holidays.retain(it => it != day)
+    }
     :disable_and_enable(who) => for booking in @uncollected(who) {
       @save(Booking { ..booking, stage: :canceled })
     }
@@ -157,9 +173,8 @@ fn PlainLab.check_out(edit self, booking: Booking) -> Bool {
 
 fn PlainLab.check_in(edit self, loan: Booking) {
   var span = Span { first: loan.span.first, last: @today, restored: @restored_after(@today) }
-  if not @is_late(loan) and span.restored > loan.span.restored {
-    span.restored = loan.span.restored
-  }
+  latest = if loan.span.is_cut_short { @counted_again(loan).restored } else { loan.span.restored }
+  if not @is_late(loan) and span.restored > latest { span.restored = latest }
 
   @save(Booking { ..loan, stage: :returned, span })
   for booking in @queue(loan.tag, loan.number) {
@@ -228,10 +243,24 @@ fn PlainLab.restored_after(self, last: Day) -> Day {
   var day = last, left = Int(@restore_days)
   while left > 0 {
     day += 1
-    if date_of(day).weekday() <= 5 { left -= 1 }
+    if date_of(day).weekday() <= 5 and not @holidays.has(day) { left -= 1 }
   }
 
   day
+}
+
+// It grows a day at a time, until it has all that it needs or meets another booking.
+fn PlainLab.counted_again(self, booking: Booking) -> Span {
+  var span = Span { ..booking.span, is_cut_short: false }
+  while span.restored < @restored_after(span.last) {
+    if @queue(booking.tag, booking.number).any(it => it.span.first == span.restored + 1) {
+      return Span { ..span, is_cut_short: true }
+    }
+
+    span.restored += 1
+  }
+
+  span
 }
 
 fn PlainLab.takes_any_of(self, booking: Booking, span: Span) -> Bool {
