@@ -30,9 +30,14 @@ view HolidaysScreen() at "/inventory/holidays" in Shell {
   </form>
   if not @shown.cut_short.is_empty() {
     <p class="inset" role="status">
-      "A holiday leaves too little time to restore the device after each booking below. Its next booking has kept its days, so move that one if the device can't be ready."
+      "A holiday leaves too little time to restore the device after each booking below. Its next booking has kept its days, so move that one if the device can't be ready. Days that come free are taken for restoring at check-in."
     </p>
-    <BookingTable bookings={@shown.cut_short} title="Restore periods cut short" empty="" chore={:restore}/>
+    <BookingTable
+      bookings={@shown.cut_short}
+      title="Restore periods cut short"
+      empty=""
+      chore={:restore}
+    />
   }
   <HolidayTable shown={@shown}/>
 }
