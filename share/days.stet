@@ -19,18 +19,29 @@ pub type Holidays = Map<Day, HolidayName>
 // Returns the last of the `count` working days that follow `day`.
 pub fn add_working_days(day: Day, count: Size, holidays: Holidays) -> Day {
   claim result >= day + count
-  claim count == 0 or not is_weekend(result)
+  claim count == 0 or is_working_day(result, holidays)
+  claim working_days_between(day, result, holidays) == count
 
   var last = day, done = 0
   while done < count {
     invariant last >= day + done and done <= count
-    invariant if done == count { count == 0 or not is_weekend(last) }
+    invariant if done == count { count == 0 or is_working_day(last, holidays) }
+    invariant working_days_between(day, last, holidays) == done
 
     last += 1
     if not is_weekend(last) and not holidays.has(last) { done += 1 }
   }
 
   last
+}
+
+// Day 2 was a Saturday.
+pub spec fn is_working_day(day: Day, holidays: Holidays) -> Bool {
+  day.floor_mod(7) is not 2 | 3 and not holidays.has(day)
+}
+
+pub spec fn working_days_between(after: Day, through: Day, holidays: Holidays) -> Int {
+  range_list(after + 1, through + 1).count(day => is_working_day(day, holidays))
 }
 
 pub const weekday_names: [Str; 7] = ["Mon", "Tue", "Wed", "Thu", "Fri", "Sat", "Sun"]

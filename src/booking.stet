@@ -5,7 +5,8 @@ import ./equipment { Patch, RestoreDays, Tag, Version }
 
 // The loan runs from `first` through `last`, and the device is then restored through `restored`.
 // It `is_cut_short` if a holiday that was added later would have taken it into the next booking.
-pub data Span { first: Day, last: Day, restored: Day, is_cut_short: Bool = false } where first <= last and last < restored
+pub data Span { first: Day, last: Day, restored: Day, is_cut_short: Bool = false }
+  where first <= last and last < restored
 
 pub fn Span.new(first: Day, last: Day, restore_days: RestoreDays, holidays: Holidays) -> Span {
   require first <= last
@@ -72,7 +73,9 @@ pub fn Booking.is_missed(self, today: Day) -> Bool { @is_reserved() and @span.la
 
 pub fn Booking.is_upcoming(self, today: Day) -> Bool { @is_reserved() and today <= @span.last }
 
-pub fn Booking.is_upcoming_or_out(self, today: Day) -> Bool { @is_upcoming(today) or @stage is :on_loan }
+pub fn Booking.is_upcoming_or_out(self, today: Day) -> Bool {
+  @is_upcoming(today) or @stage is :on_loan
+}
 
 // Whether it's expected to leave the device on its patch's version.
 pub fn Booking.will_change_device(self, today: Day) -> Bool {

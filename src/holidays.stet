@@ -6,7 +6,7 @@ import unicode
 import server/backend { Now, Staff, Tx }
 import ../share/days { Day, HolidayName, day_text }
 import ./access
-import ./booking { Booking }
+import ./booking { Booking, Span }
 import ./history
 import ./inbox
 import ./records { Summary }
@@ -39,10 +39,10 @@ fn is_still_short(db: State, booking: Booking, now: Moment) -> Bool {
 }
 
 export mutation add(_: Staff, edit db: State, edit tx: Tx, date: time.Date, name: HolidayName) {
-  (day, today) = (date.day_number(), db.day_at(tx.now))
+  day = date.day_number()
   trimmed = HolidayName.of(unicode.trim(name))
     else fail calls.invalid("Enter a name of up to 60 characters.", field: "name")
-  if day <= today {
+  if day <= db.day_at(tx.now) {
     fail calls.invalid("A holiday can only be added before its day.", field: "date")
   }
 
@@ -51,29 +51,53 @@ export mutation add(_: Staff, edit db: State, edit tx: Tx, date: time.Date, name
   }
 
   db.holidays.insert(day, trimmed)
-  for booking in db.current_bookings(today) {
-    if booking.is_upcoming_or_out(today) and booking.span.last < day <= booking.span.restored {
-      recount(edit db, tx, booking, trimmed)
-    }
-  }
-
+  recount_periods(edit db, tx, day, trimmed)
   warn_of_overdue_loans(edit db, edit tx)
 }
 
-// The loan itself stays as it was, so its borrower isn't told.
-fn recount(edit db: State, tx: Tx, saved: Booking, holiday: Str) {
-  span = access.schedule(db, saved.tag, tx.now).recounted(saved.span)
-  if span == saved.span { return }
-  db.save_booking(Booking { ..saved, span })
-
-  change: Text = if span.restored > saved.span.restored {
-    "Restoring extended through {day_text(span.restored)} for {holiday}"
-  } else {
-    "Restoring not extended for {holiday}"
+// The loans themselves stay as they were, so their borrowers aren't told.
+fn recount_periods(edit db: State, tx: Tx, day: Day, holiday: Str) {
+  claim every number: Int {
+    is_kept_or_recounted(old db.bookings.row(number), db.bookings.row(number))
   }
 
-  limit = if span.is_cut_short { ". The next booking leaves too little time" } else { "" }
-  history.note(edit db, tx, saved.tag, "{change}{limit}", booking: saved.number)
+  spec start = db.bookings
+  today = db.day_at(tx.now)
+  for listed in db.current_bookings(today) {
+    invariant every number: Int {
+      is_kept_or_recounted(start.row(number), db.bookings.row(number))
+    }
+
+    saved = access.booking(db, listed.number)
+    is_in_period = saved.span.last < day <= saved.span.restored
+    if not is_in_period or not saved.is_upcoming_or_out(today) { continue }
+    span = access.schedule(db, saved.tag, tx.now).recounted(saved.span)
+    if span == saved.span { continue }
+    db.save_booking(Booking { ..saved, span })
+    history.note(
+      edit db,
+      tx,
+      saved.tag,
+      recount_text(saved.span, span, holiday),
+      booking: saved.number,
+    )
+  }
+}
+
+spec fn is_kept_or_recounted(was: Booking?, now: Booking?) -> Bool {
+  was == now
+    or (now is some(booking)
+      and booking.stage is :waiting | :confirmed | :on_loan
+      and state.is_recounted(was, booking))
+}
+
+fn recount_text(was: Span, now: Span, holiday: Str) -> Text {
+  limit = if now.is_cut_short { ". The next booking leaves too little time" } else { "" }
+  if now.restored > was.restored {
+    "Restoring extended through {day_text(now.restored)} for {holiday}{limit}"
+  } else {
+    "Restoring not extended for {holiday}{limit}"
+  }
 }
 
 export mutation remove(_: Staff, edit db: State, edit tx: Tx, seen: Seen<Holiday>) {

@@ -36,6 +36,14 @@ export mutation record(
   outcome: Outcome,
   note: Remark,
 ) {
+  // Rewording a returned loan's failure changes nothing that a patch's readiness depends on.
+  claim if succeeds
+      and outcome is :failed
+      and old db.results.row(seen.value.number)?.outcome is some(:failed)
+      and old db.bookings.row(seen.value.number)?.stage is some(:returned) {
+    rollout.is_only_reworded(old db, db)
+  }
+
   loan = access.loan_to_record(db, user, seen.value.number)
   seen.check_unchanged(latest_recording(db, loan.number))
   trimmed = unicode.trim(note)

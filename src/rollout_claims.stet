@@ -106,3 +106,31 @@ proof fn the_latest_pass_answers_all(db: State, patch: PatchId, tried: [Trial], 
   prove passes.max_by(it => it.booking.span.first) is some(latest)
     and not has_pass_after(db, patch, version, latest.booking.span.first)
 }
+
+// Each result has the outcome and the day that it had, and the lab is otherwise as it was, apart
+// from tables that say nothing of a rollout.
+pub spec fn is_only_reworded(before: State, after: State) -> Bool {
+  identical(after.bookings, before.bookings)
+    and identical(after.devices, before.devices)
+    and identical(after.offices, before.offices)
+    and identical(after.exclusions, before.exclusions)
+    and every number: Int {
+      after.results.row(number)?.outcome == before.results.row(number)?.outcome
+        and after.results.row(number)?.day == before.results.row(number)?.day
+    }
+}
+
+pub proof fn rewording_keeps_readiness(before: State, after: State, patch: PatchId, today: Day) {
+  require before.is_well_filed() and is_only_reworded(before, after)
+
+  claim if readiness(before, patch, today) returns was {
+    if readiness(after, patch, today) returns now { now == was }
+  }
+
+  prove every version: Text {
+    needs(after, patch, version) == needs(before, patch, version)
+      and has_pass(after, patch, version) == has_pass(before, patch, version)
+      and has_standing_failure(after, patch, version)
+        == has_standing_failure(before, patch, version)
+  }
+}

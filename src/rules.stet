@@ -198,6 +198,8 @@ pub State is saved_state.Stored {
       proved require if before.is_in_use() { spares_others }
       proved require if before.is_in_use() { has_borrower }
       proved require if before.is_in_use() { leaves_bookings_alone }
+      proved require if before.is_in_use() { failures_keep_days }
+      proved require if before.is_in_use() { after.gives_time_to_restore(before) }
     }
   }
 
@@ -272,11 +274,10 @@ pub fn is_put_off(was: Booking?, now: Booking) -> Bool {
     and now == Booking { ..earlier, span: now.span, revision: now.revision }
 }
 
-// Whether its restore period has changed and is no shorter, and nothing else about it has changed.
-fn is_recounted(was: Booking?, now: Booking) -> Bool {
+// Whether its restore period is no shorter, and nothing else about it has changed.
+pub fn is_recounted(was: Booking?, now: Booking) -> Bool {
   earlier = was else return false
-  earlier.span != now.span
-    and (earlier.span.first, earlier.span.last) == (now.span.first, now.span.last)
+  (earlier.span.first, earlier.span.last) == (now.span.first, now.span.last)
     and earlier.span.restored <= now.span.restored
     and now == Booking { ..earlier, span: now.span, revision: now.revision }
 }

@@ -105,6 +105,17 @@ pub fn Schedule.span_of(self, booking: Booking) -> Span {
 // The same loan, with its restore period counted again. That never gets shorter, and stops before
 // the next booking.
 pub fn Schedule.recounted(self, held: Span) -> Span {
+  spec full = add_working_days(held.last, @restore_days, @holidays)
+  claim result.first == held.first and result.last == held.last
+  claim held.restored <= result.restored <= max(held.restored, full)
+  claim result.is_cut_short == (result.restored < full)
+
+  // It takes nobody's days, and only another booking keeps it from having all of its own.
+  claim every other in @bookings { not (held.restored < other.span.first <= result.restored) }
+  claim if result.is_cut_short {
+    any next in @bookings { next.span.first == result.restored + 1 }
+  }
+
   wanted = @full_span(held.first, held.last).restored
   next = @bookings.filter(it => it.span.first > held.restored).map(it => it.span.first).min()
   restored = max(held.restored, if next is some(day) { min(wanted, day - 1) } else { wanted })

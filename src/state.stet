@@ -9,7 +9,7 @@ import server/members
 import server/private_rows { Private }
 import server/saved_state
 import server/store
-import ../share/days { Day, HolidayName }
+import ../share/days { Day, HolidayName, working_days_between }
 import ./access
 import ./approval { Fleet }
 import ./booking { Booking, Concern }
@@ -120,6 +120,8 @@ pub fn State.current_bookings(self, today: Day) -> List<Booking> {
 // This leaves out the bookings that were over and done with before `since`.
 pub fn State.schedule(self, device: Device, today: Day, since: Day) -> Schedule {
   claim result.device == device and result.today == today
+  claim result.restore_days == @models.row(device.model_id)?.details.restore_days
+  claim every day: Day { result.holidays.has(day) == (@holidays.row(day) is not none) }
   claim every booking in result.bookings { booking.tag == device.tag and @is_saved(booking) }
   claim every number: Int {
     if @bookings.row(number) is some(booking) and booking.tag == device.tag {

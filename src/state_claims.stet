@@ -81,6 +81,18 @@ spec fn State.saves_the_real_days(self, before: State, today: Day) -> Bool {
   }
 }
 
+// A new booking has as many working days for restoring as its model takes.
+spec fn State.gives_time_to_restore(self, before: State) -> Bool {
+  every number: Int {
+    if @bookings.row(number) is some(booking) and before.bookings.row(number) is none {
+      @devices.row(booking.tag) is some(device)
+        and @models.row(device.model_id) is some(model)
+        and working_days_between(booking.span.last, booking.span.restored, @holidays.all().to_map())
+          == model.details.restore_days
+    }
+  }
+}
+
 // As a permanent patch goes out, the lab really has another device on the version that it takes
 // away, unless no office runs that or a keeper has agreed to lose it. A mere booking doesn't count,
 // and nor does a device that should have been back by now.
