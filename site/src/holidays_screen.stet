@@ -44,8 +44,8 @@ view HolidaysScreen() at "/inventory/holidays" in Shell {
 
 view HolidayTable(shown: HolidaysPage) {
   live columns = [
-    data_table.column("day", "Date", width: 220),
-    data_table.column("name", "Name", width: 600, cell_class: "wrap"),
+    data_table.column("date", "Date", width: 220, has_data: false),
+    data_table.column("name", "Name", sortable: false, width: 600, cell_class: "wrap"),
     data_table.actions_column("Action", width: 130),
   ]
   live table = data_table.table(shown.holidays, it => full_text(it.day), @columns)
@@ -55,7 +55,7 @@ view HolidayTable(shown: HolidaysPage) {
     <data_table.Table table={@table} label="Listed holidays" empty="There are none yet.">
       view cell(holiday, field) {
         match field {
-          "day" => "{full_text(holiday.day)}"
+          "date" => "{full_text(holiday.day)}"
           "name" => <p class="remark">{holiday.name}</p>
           else => if holiday.day > shown.today { <RemoveButton holiday={holiday}/> }
         }
