@@ -37,3 +37,39 @@ I saw each of these. They start on Monday, March 1, 2027, in the tests' lab. Kim
 8. **A search that's out of range answers for other days, without saying so.** Search from January 1, 2029.
    - Expected: it says that bookings only go a year ahead.
    - Seen: the results are for "Feb 29", with no year, while the field keeps the date that was typed. A search for 40 days is answered for 28.
+
+## January 9, 2027, at 35906ad
+
+I found one bug, and looked where the review above didn't.
+
+### The bug
+**"Find a device", the first link in the menu, doesn't work.**
+- Input: sign in as anyone, open any page with the menu, such as Your bookings, and click "Find a device".
+- Right answer: the search opens, as each other link in the menu opens its page. The search is where SPEC.md has a tester start.
+- Seen: with the built server in Chromium, the page stays as it was, and nothing says why. The browser's console has "this link has data that doesn't fit in its address, such as an empty part of its path". It's the same on all nine pages that I tried, as a tester or an admin, and Enter doesn't work either. In a scene, `ann.open_tab("/bookings").click("Find a device")` panics with those words. The site's title, in the black bar, still leads to the search.
+
+### What I tried
+- The built server in Chromium, with a mouse and a keyboard: every address that the links lead to (123), double clicks on Check out, Remove and the People page's buttons, a reload in the middle of a form, typed dates, the office counts, and approving or changing a booking while someone else acts. No other link lacks an address, and nine pages fit a phone's width.
+- Mail through a relay that refused one address, put off another and then went down, with a restart meanwhile. All but the refused mail arrived, once each.
+- Data saved by the builds at a327119 and 71ddf54, opened by this one. Its bookings, histories, results and messages were kept.
+- 40 devices with 10,000 canceled bookings and 400 permanent patches to come. The slowest call that I timed took 1.4 seconds.
+- A desk left open overnight, a reset link used after its account was disabled, a page's HTML fetched by a visitor, and bookings whose days run out through no fault of their borrowers.
+
+### For the owner to decide, worst first
+I saw each of these. They start on Monday, March 1, 2027, in the same lab as above.
+
+1. **A patch stays Ready after it fails on a version that was left out.** Rollup passes on V1. Kim leaves V2 out, with "no device free". Bo then collects L3, and records Failed.
+   - Expected: Kim is told, or the patch's status shows it, since offices run V2 and the reason was given before the failure.
+   - Seen: Rollup is still Ready, V2 still says "Left out", and Kim gets no message. The failure is among the patch's results. NOTES.md allows this.
+2. **A booking that an overdue loan outlasts loses its warning, and blocks that loan's extension.** Ann has L1 for March 1 to 2, and keeps it. Bo has it booked for March 5, and is warned and offered a substitute. It's now March 15.
+   - Expected: Bo is still offered a substitute, and Ann can extend to March 17, since no day to come is booked.
+   - Seen: Bo's booking says "Not collected", with no warning or substitute, though his message says to open it for one. Ann is refused with "L1 is booked for Mar 5, and held for restoring through Tue, Mar 9." A booking whose device was on the wrong version also ends as "Not collected", with no offer.
+3. **A late return can leave a booking almost nothing, with no substitute.** Ann has L1 for March 1 to 2, and Bo books it for March 5 to 13. Kim checks it in on March 10.
+   - Expected: Bo is offered L2, which is free, since he has lost eight of his nine days.
+   - Seen: he gets the message "Start moved to Sat, Mar 13 by a late return". His booking is Confirmed for that Saturday alone, with no warning or substitute. NOTES.md only offers one if no day is left.
+4. **The pages can't move a booking to another device unless it has a warning.** Ann has L1 for March 1 to 2, Bo books it for March 5, and Kim adds a holiday on March 3. The Holidays page tells her to move the next booking.
+   - Expected: she can put Bo on L2, which is free that day.
+   - Seen: Bo's booking offers no substitute, and "Change booking" has no choice of device. She can only change his days, or cancel it and have him book again.
+5. **A request that no keeper answers runs out in silence.** Ann books L3 for a permanent patch on March 2 to 3, which needs approval. Nobody decides.
+   - Expected: Ann is told that it ran out unapproved.
+   - Seen: on March 4 it says "Not collected", as if she hadn't come. Neither she nor Kim has had any message about it.
