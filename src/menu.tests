@@ -20,3 +20,41 @@ test "the menu's first link opens the search" with test_tabs {
     }
   })
 }
+
+// The links are read from the page, so one that's added later is clicked too.
+test "every link in the menu opens the page that it names, from every page" with test_tabs {
+  play(() => {
+    (lab, ann) = (open_rollup_lab(), joined("ann"))
+    number = book(ann, rollup_trial("L1", 1, 2))
+    var pages: List<Text> = [
+      "/",
+      "/bookings",
+      "/patches",
+      "/messages",
+      "/account",
+      "/devices/L1",
+      "/devices/L1/book",
+      "/bookings/{number}",
+      "/bookings/{number}/change",
+      "/patches/{lab.model_id}?name=rollup&installs=V3",
+    ]
+
+    is_keeper = each(true, false)
+    if is_keeper {
+      pages.append(["/desk", "/people", "/inventory", "/inventory/new", "/inventory/holidays"])
+      pages.push("/inventory/models/{lab.model_id}")
+    }
+
+    tab = if is_keeper { lab.keeper.open_tab("/") } else { ann.open_tab("/") }
+    links = tab.texts(css("nav a"))
+    expect links.size >= if is_keeper { 7 } else { 4 }
+    for page in pages {
+      for link in links {
+        tab.visit(page)
+        tab.click(css("nav a", text: link))
+        expect tab.texts(css("h1")) == [link]
+          and tab.texts(css("nav [aria-current=page]")) == [link]
+      }
+    }
+  })
+}
