@@ -15,6 +15,7 @@ Who may see and do what:
 - Only a keeper sees how many office machines run a version, or any total of them. A tester can tell only that some do.
 - Nobody reads anyone else's messages.
 - An admin is a keeper who can also give out roles.
+- Every link in the menu opens its page.
 
 Bookings:
 - A device's loans and restore periods never overlap, even when two people book at once.

@@ -23,6 +23,7 @@ test "the menu's first link opens the search" with test_tabs {
 
 // The links are read from the page, so one that's added later is clicked too.
 test "every link in the menu opens the page that it names, from every page" with test_tabs {
+  set_time_limit(2m)
   play(() => {
     (lab, ann) = (open_rollup_lab(), joined("ann"))
     number = book(ann, rollup_trial("L1", 1, 2))

@@ -75,7 +75,9 @@ pub view VisitorShell(children: view()) in Layout { <main class="width page">chi
 view NavLink(section: Str, children: view()) {
   live is_current = (router.segments().first() else "") == section
 
-  <a href="/{section}" aria-current={if @is_current { "page" }}>
+  // A hole in a path can't be empty.
+  address: Href = if section.is_empty() { "/" } else { "/{section}" }
+  <a href={address} aria-current={if @is_current { "page" }}>
     children()
   </a>
 }
