@@ -2,15 +2,16 @@
 import calls { Edit, Seen }
 import random { Rng }
 import server/scenarios { TestClient, kill, start, wait }
-import ../share/days { date_of, march }
+import ../share/days { Day, date_of, march }
 import ./account { joined, signed_in }
 import ./booking { Booking, Stage }
 import ./bookings { Quote }
 import ./catalog
 import ./decisions { Request }
 import ./desk { Reading }
-import ./equipment { Condition, ModelDetails, Name, Patch, PatchId, Version }
+import ./equipment { Condition, ModelDetails, Name, Patch, PatchId, Tag, Version }
 import ./exclusions
+import ./holidays
 import ./inbox { Shown }
 import ./inventory
 import ./main { play }
@@ -42,6 +43,13 @@ test "they also agree in a history that's mostly trials of a few patches" (seed:
 test "they also agree in a history in which holidays come and go" (seed: u32) {
   set_time_limit(5m)
   compare_history(seed, holidays_length, (rng, plain) => draw_holiday_step(edit rng, plain))
+}
+
+test "they also agree in a history in which holidays keep cutting restore periods short" (
+  seed: u32,
+) {
+  set_time_limit(5m)
+  compare_history(seed, tight_length, (rng, plain) => draw_tight_step(edit rng, plain))
 }
 
 fn compare_history(seed: u32, length: Int, draw: concurrent fn(edit Rng, PlainLab) -> Step) {
@@ -78,6 +86,7 @@ fn compare_history(seed: u32, length: Int, draw: concurrent fn(edit Rng, PlainLa
       expect_same_versions(people[0], plain, plain.today + rng.below(20))
       expect_same_whereabouts(people[0], plain)
       expect_same_patches(lab, people[0], plain)
+      expect_same_short_periods(lab, plain)
     }
   })
 }
@@ -85,6 +94,7 @@ fn compare_history(seed: u32, length: Int, draw: concurrent fn(edit Rng, PlainLa
 const history_length = 200
 const trials_length = 120
 const holidays_length = 150
+const tight_length = 120
 
 // The plain lab could share a mistake with the server. This doesn't ask how warnings are worked
 // out, but plays on from each step to see what really happens.
@@ -125,6 +135,34 @@ fn played_out(take lab: PlainLab) -> PlainLab {
   }
 
   lab
+}
+
+// Nor does this, which only counts working days. It leaves out the two steps that NOTES.md doesn't
+// have a period counted again for: a new restore time, and a holiday after a check-in with no
+// shortage.
+test "whoever has no warning gets a device that has had its working days" (seed: u32) {
+  var rng = random.new(seed), plain = PlainLab {}
+  for _ in 0..tight_length {
+    step = draw_tight_step(edit rng, plain)
+    is_uncounted = step is :add_holiday(day)
+      and plain.bookings.any(
+        it => it.stage is :returned and not it.span.is_cut_short and day <= it.span.restored
+      )
+    if is_uncounted or step is :set_restore_days(_) { continue }
+    _ = plain.take_step(step)
+    for booking in plain.bookings.filter(it => plain.is_awaited(it) and plain.warning(it) is none) {
+      start = max(booking.span.first, plain.today)
+      for earlier in plain.bookings.filter(it => it.tag == booking.tag and it.span.last < start) {
+        if not earlier.was_collected() and not plain.is_awaited(earlier) { continue }
+        var working_days = 0
+        for day in earlier.span.last + 1..start {
+          if date_of(day).weekday() <= 5 and not plain.holidays.has(day) { working_days += 1 }
+        }
+
+        expect working_days >= 2
+      }
+    }
+  }
 }
 
 // The tests above would pass on histories in which nothing happens.
@@ -249,6 +287,31 @@ test "drawn holidays reach the hard cases" {
   expect wanted.filter(it => not reached.has(it)) == []
 }
 
+test "drawn short periods reach the hard cases" {
+  var reached = Set<Text>()
+  for seed in 0..16 {
+    var rng = random.new(seed), plain = PlainLab {}
+    for _ in 0..tight_length {
+      (step, was) = (draw_tight_step(edit rng, plain), copy plain)
+      _ = plain.take_step(step)
+      for earlier in was.bookings {
+        booking = plain.booking(earlier.number)
+        if plain.is_listed_as_short(booking) { reached.add("short {booking.stage.name}") }
+        if was.is_listed_as_short(earlier) and not plain.is_listed_as_short(booking) {
+          reached.add("ended by {step.name}")
+        }
+      }
+    }
+  }
+
+  wanted: List<Text> = [
+    "short confirmed", "short on_loan", "short returned", "ended by cancel", "ended by check_in",
+    "ended by check_out", "ended by remove_holiday", "ended by next_day",
+  ]
+
+  expect wanted.filter(it => not reached.has(it)) == []
+}
+
 const versions: List<Version> = ["V1", "V2", "V3"]
 
 // Most steps are ones that someone might really take, so that the lab gets busy. The rest are taken
@@ -354,6 +417,71 @@ fn draw_holiday_step(edit rng: Rng, lab: PlainLab) -> Step {
       :add_holiday(day)
     }
     else => draw_step(edit rng, lab)
+  }
+}
+
+// Short bookings follow closely on each other, and holidays fall between them. A device that's due
+// out or back usually goes, or comes. A tenth of the other steps are as in a long history.
+fn draw_tight_step(edit rng: Rng, lab: PlainLab) -> Step {
+  for due in lab.bookings {
+    is_due_back = due.stage is :on_loan and due.span.last <= lab.today
+    if lab.status(due) is :due_out and rng.below(4) == 0 { return :check_out(due.number) }
+    if is_due_back and rng.below(if is_followed(due, lab) { 3 } else { 8 }) == 0 {
+      return :check_in(due.number, due.needs, :working)
+    }
+  }
+
+  (roll, anyone) = (rng.below(100), Person.all[rng.below(3)])
+  if roll < 8 or lab.bookings.is_empty() {
+    plan = draw_short_plan(edit rng, lab.devices[rng.below(2)].tag, lab.today)
+    return :book(anyone, plan, draw_needs(edit rng, lab, plan, 0))
+  }
+
+  booking = draw_booking(edit rng, lab, it => match roll {
+    8..=29 => is_near(it, lab) and not is_followed(it, lab)
+    30..=47 => is_near(it, lab) and is_followed(it, lab) and not it.span.is_cut_short
+    48..=52 => it.stage is :on_loan
+    else => (it.span.is_cut_short and it.is_reserved()) or lab.warning(it) is not none
+  })
+
+  (number, span) = (booking.number, booking.span)
+  match roll {
+    8..=29 => {
+      plan = draw_short_plan(edit rng, booking.tag, span.restored + 1 + rng.below(4) / 3)
+      :book(anyone, plan, draw_needs(edit rng, lab, plan, 0))
+    }
+    30..=47 => :add_holiday(span.last + 1 + rng.below(span.restored - span.last + 1))
+    48..=52 => :set_return(:kim, number, span.last + rng.below(4) - 2)
+    53..=57 => :cancel(:kim, number)
+    58..=64 => {
+      (first, last) = (span.first + [-1, 0, 0, 1][rng.below(4)], span.last + rng.below(3) - 1)
+      plan = plan_for(booking, booking.tag, min(first, last), last)
+      :change(:kim, number, plan, draw_needs(edit rng, lab, plan, number))
+    }
+    65..=68 => :remove_holiday(lab.holidays.filter(it => it > lab.today).min() else lab.today)
+    69..=70 => :set_restore_days(1 + rng.below(3))
+    71..=89 => :next_day
+    else => draw_step(edit rng, lab)
+  }
+}
+
+fn is_near(booking: Booking, lab: PlainLab) -> Bool {
+  booking.is_upcoming_or_out(lab.today) and booking.span.first <= lab.today + 1
+}
+
+fn is_followed(booking: Booking, lab: PlainLab) -> Bool {
+  lab.bookings.any(it => {
+    it.tag == booking.tag and it.is_reserved() and it.span.first == booking.span.restored + 1
+  })
+}
+
+fn draw_short_plan(edit rng: Rng, tag: Tag, first: Day) -> Plan {
+  Plan {
+    tag,
+    first_day: date_of(first),
+    last_day: date_of(first + rng.below(2)),
+    patch: Patch { name: "Patch", installs: "V3" },
+    is_permanent: false,
   }
 }
 
@@ -523,6 +651,11 @@ fn expect_same_bookings(client: TestClient, who: Person, plain: PlainLab) {
     expect record.substitutes == plain.substitutes(booking)
     expect record.as_it_is == plain.as_it_is(booking)
   }
+}
+
+fn expect_same_short_periods(lab: Lab, plain: PlainLab) {
+  expect lab.keeper.send(Server.holidays.list()).cut_short.map(it => it.number).sorted()
+    == plain.bookings.filter(it => plain.is_listed_as_short(it)).map(it => it.number)
 }
 
 fn warning_text(plain: PlainLab, booking: Booking) -> Text? {

@@ -174,7 +174,9 @@ fn PlainLab.check_out(edit self, booking: Booking) -> Bool {
 fn PlainLab.check_in(edit self, loan: Booking) {
   var span = Span { first: loan.span.first, last: @today, restored: @restored_after(@today) }
   latest = if loan.span.is_cut_short { @counted_again(loan).restored } else { loan.span.restored }
-  if not @is_late(loan) and span.restored > latest { span.restored = latest }
+  if not @is_late(loan) and span.restored > latest {
+    span = Span { ..span, restored: latest, is_cut_short: loan.span.is_cut_short }
+  }
 
   @save(Booking { ..loan, stage: :returned, span })
   for booking in @queue(loan.tag, loan.number) {
@@ -261,6 +263,25 @@ fn PlainLab.counted_again(self, booking: Booking) -> Span {
   }
 
   span
+}
+
+// Whether a holiday has left its restore period without this day. Once the device has gone out
+// again, it's the later loan that has to be restored.
+fn PlainLab.lacks(self, booking: Booking, day: Day) -> Bool {
+  span = booking.span
+  if not span.is_cut_short or day <= span.restored { return false }
+  full = @restored_after(span.last)
+  day <= full
+    and (booking.stage is :on_loan | :returned or @is_awaited(booking))
+    and @holidays.any(it => span.last < it <= full)
+    and not @queue(booking.tag, booking.number)
+      .any(it => it.stage is :on_loan | :returned and span.last < it.span.first <= day)
+}
+
+// Whether someone is waiting to collect the device on a day that this booking's period lacks.
+pub fn PlainLab.is_listed_as_short(self, booking: Booking) -> Bool {
+  @queue(booking.tag, booking.number)
+    .any(it => @is_awaited(it) and @lacks(booking, max(it.span.first, @today)))
 }
 
 fn PlainLab.takes_any_of(self, booking: Booking, span: Span) -> Bool {
@@ -351,7 +372,10 @@ pub fn PlainLab.warning(self, booking: Booking) -> Warning? {
   version = @version_on(booking.tag, max(booking.span.first, @today), booking.number)
   if version != booking.needs { return :wrong_version(version) }
   left_on = @version_without_stuck_patches(booking)
-  if left_on == booking.needs { none } else { :stuck_patch(left_on) }
+  if left_on != booking.needs { return :stuck_patch(left_on) }
+  is_in_the_way =
+    @queue(booking.tag, booking.number).any(it => @lacks(it, max(booking.span.first, @today)))
+  if is_in_the_way { :unrestored } else { none }
 }
 
 fn PlainLab.version_without_stuck_patches(self, booking: Booking) -> Version {
@@ -377,7 +401,7 @@ pub fn PlainLab.substitutes(self, booking: Booking) -> List<Offer> {
       plan = plan_for(booking, device.tag, first, first + booking.span.last - booking.span.first)
       if @planned(plan, booking.number, booking.tester_id)?.needs != booking.needs { continue }
       tried.add(device.tag)
-      if @offer(booking, plan) is some(offer) { offers.push(offer) }
+      if @offer(booking, plan, may_be_unrestored: false) is some(offer) { offers.push(offer) }
     }
   }
 
@@ -389,12 +413,16 @@ pub fn PlainLab.as_it_is(self, booking: Booking) -> Offer? {
   @offer(
     booking,
     plan_for(booking, booking.tag, max(booking.span.first, @today), booking.span.last),
+    may_be_unrestored: true,
   )
 }
 
-fn PlainLab.offer(self, booking: Booking, plan: Plan) -> Offer? {
+fn PlainLab.offer(self, booking: Booking, plan: Plan, may_be_unrestored: Bool) -> Offer? {
   moved = try @planned(plan, booking.number, booking.tester_id)
-  if @warning(moved) is not none { return none }
+  if @warning(moved) is some(warning) and not (may_be_unrestored and warning is :unrestored) {
+    return none
+  }
+
   Offer { plan, needs: moved.needs, needs_approval: moved.stage is :waiting }
 }
 

@@ -13,6 +13,7 @@ pub type Warning =
   | not_back(due: Day)
   | wrong_version(expected: Text)
   | stuck_patch(left_on: Text)
+  | unrestored
 
 pub fn warning_on(schedule: Schedule, booking: Booking) -> Warning? {
   // Nobody is left to find out at the desk that their device is broken or on another version.
@@ -38,6 +39,7 @@ pub fn warning_on(schedule: Schedule, booking: Booking) -> Warning? {
     some(:wrong_version(expected)) =>
       expected == schedule.version_for(booking) and expected != booking.needs
     some(:stuck_patch(left_on)) => left_on != booking.needs
+    some(:unrestored) => any earlier in schedule.bookings { earlier.span.is_cut_short }
   }
 
   if booking.stage is :displaced { return :displaced }
@@ -67,6 +69,7 @@ pub fn explain(warning: Warning, booking: Booking) -> Text {
     :wrong_version(expected) =>
       "{tag} is now expected to be on {expected}, and not {booking.needs}."
     :stuck_patch(left_on) => "{tag} may be on {left_on}, and not {booking.needs}, since an earlier patch can't go ahead as booked."
+    :unrestored => "{tag} may not be restored in time, because of a holiday."
   }
 }
 
