@@ -1,7 +1,7 @@
 # Notes
 
 ## Open questions
-- Who should give way when a new holiday would push a restore period into the device's next booking? The ticket doesn't say, and the two may never overlap. For now the holiday is added, the next booking keeps its days, and the period is cut short on the day before it. Keepers are shown which those are, but unless they move the next booking, that device has too little time to be restored.
+- Should a holiday count if it's added after a check-in that left the device all of its days? For now it doesn't, so that device can lose a working day with no warning.
 
 ## Rules that must always hold
 Who may see and do what:
@@ -21,6 +21,7 @@ Bookings:
 - A device's loans and restore periods never overlap, even when two people book at once.
 - Every loan is followed by time for restoring the device.
 - A new booking gets its model's full number of working days for restoring, and no listed holiday is counted among them.
+- Where a holiday has cut a restore period short, whoever is waiting to collect on a day that it needs is warned.
 - A device is never checked out to two people.
 - No device is checked out to someone whose account is disabled.
 - A device that's back on time costs nobody else a day.
@@ -53,7 +54,9 @@ Holidays:
 - One can only be added or removed before its day. Removing it is refused if it has changed since the page showed it.
 - When one is added, each booking that's upcoming or on loan, and whose restore period includes that day, has the period counted again, by the number of days that its model now takes. It never gets shorter. If it gets longer, the history says so and names the holiday. The booking keeps its approval, and its borrower gets no message.
 - That leaves out a loan that's already checked in, and a booking that was never collected. For an overdue loan, it's the period after its return date. The further days that it would need skip the holiday too, with no entry in its history, and whoever they reach is warned at once.
-- A period that would reach the device's next booking is cut short on the day before. Its history says so, and it's listed beside the holidays until it's checked in or gets its days. If the next booking goes away, those days aren't held until the period is counted again: at check-in, by a change to the booking, or by another holiday in it.
+- A period that would reach the device's next booking is cut short on the day before. Its history says so. If the next booking goes away, those days aren't held until the period is counted again: at check-in, by a change to the booking, or by another holiday in it.
+- A short period still needs its model's working days, by the holidays that are listed now, even after check-in. It needs no more once none of those days is a holiday, once the device has gone out again, or if its own booking is canceled, loses its place or ends uncollected.
+- A booking that's in the way of those days keeps its own, and can be collected. It has the warning "L1 may not be restored in time, because of a holiday.", unless it has any other. That lasts until it's collected, or the first day on which it could still be collected isn't needed. The short period is listed beside the holidays for as long.
 - Removing a holiday leaves the days that are already held alone.
 
 Expected versions:

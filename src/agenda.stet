@@ -22,6 +22,6 @@ export query for_today(_: Staff, db: State, now: Now) -> Agenda {
     to_check_out: current.filter(it => it.status is :due_out),
     on_loan: current.filter(it => it.status is :on_loan | :overdue).sorted_by(it => it.span.last),
     with_problems: current.filter(it => it.warning is not none or it.status is :missed),
-    restoring: current.filter(it => it.status is :returned),
+    restoring: current.filter(it => it.status is :returned and it.span.restored >= today),
   }
 }

@@ -93,7 +93,9 @@ export mutation check_in(
     // Restoring may now take longer than it did when the days after this loan were booked. Days
     // that it couldn't have for a holiday may have come free.
     held = if saved.span.is_cut_short { schedule.recounted(saved.span) } else { saved.span }
-    span.restored = min(span.restored, held.restored)
+    if held.restored < span.restored {
+      span = Span { ..span, restored: held.restored, is_cut_short: saved.span.is_cut_short }
+    }
   }
 
   db.save_booking(Booking { ..saved, stage: :returned, span })

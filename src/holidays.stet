@@ -29,13 +29,12 @@ export query list(_: Staff, db: State, now: Now) -> HolidaysPage {
   }
 }
 
-// The holiday may have been removed since.
+// It's short for as long as someone is waiting to collect the device on a day that it needs.
 fn is_still_short(db: State, booking: Booking, now: Moment) -> Bool {
-  held = booking.span
-  held.is_cut_short
-    and booking.is_upcoming_or_out(db.day_at(now))
-    and held.restored
-      < access.schedule(db, booking.tag, now).full_span(held.first, held.last).restored
+  if not booking.span.is_cut_short { return false }
+  schedule = access.schedule(db, booking.tag, now)
+  shortfall = schedule.shortfalls.first_where(it => it.number == booking.number) else return false
+  schedule.bookings.any(it => schedule.is_in_way_of(shortfall, it))
 }
 
 export mutation add(_: Staff, edit db: State, edit tx: Tx, date: time.Date, name: HolidayName) {
@@ -52,7 +51,7 @@ export mutation add(_: Staff, edit db: State, edit tx: Tx, date: time.Date, name
 
   db.holidays.insert(day, trimmed)
   recount_periods(edit db, tx, day, trimmed)
-  warn_of_overdue_loans(edit db, edit tx)
+  warn_those_reached(edit db, edit tx)
 }
 
 // The loans themselves stay as they were, so their borrowers aren't told.
@@ -109,13 +108,13 @@ export mutation remove(_: Staff, edit db: State, edit tx: Tx, seen: Seen<Holiday
   }
 
   db.holidays.remove(day)
-  warn_of_overdue_loans(edit db, edit tx)
+  warn_those_reached(edit db, edit tx)
 }
 
-// The holidays decide whose days an overdue loan reaches, though no booking changes.
-fn warn_of_overdue_loans(edit db: State, edit tx: Tx) {
+// The holidays decide whose days an overdue loan or a short restore period reaches, even if no
+// booking changes.
+fn warn_those_reached(edit db: State, edit tx: Tx) {
   today = db.day_at(tx.now)
-  for loan in db.current_bookings(today).filter(it => it.is_overdue(today)) {
-    inbox.send_warnings(edit db, edit tx, loan.tag)
-  }
+  reaching = db.current_bookings(today).filter(it => it.is_overdue(today) or it.span.is_cut_short)
+  for tag in Set.of(reaching.map(it => copy it.tag)) { inbox.send_warnings(edit db, edit tx, tag) }
 }

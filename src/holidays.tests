@@ -13,7 +13,7 @@ import ./inventory
 import ./main { play }
 import ./people { invited }
 import ./plans { Plan }
-import ./records
+import ./records { Summary }
 import ./test_lab {
   Lab, adding_holiday, book, latitude, open_rollup_lab, pass_days, removing_holiday, rollup_trial,
   rows_in,
@@ -318,7 +318,12 @@ test "a period stops before the next booking, which keeps its days, and keepers 
     tab.click("Add holiday")
 
     expect restored(lab, [tight, partial]) == [4, 6]
-    expect bos.map(number => lab.record(number)) == was
+    for i, number in bos {
+      warning = "L{i + 1} may not be restored in time, because of a holiday."
+      expect lab.record(number).summary == Summary { ..was[i].summary, warning }
+      expect lab.record(number).history == was[i].history
+    }
+
     expect last_entry(lab, tight)
       == "Restoring not extended for Fair. The next booking leaves too little time"
     expect last_entry(lab, partial)
@@ -345,7 +350,7 @@ test "a period that was cut short takes its days at check-in, only if they've co
     lab.check_in(loan, "V1")
     expect restored(lab, [loan]) == [if is_freed { 5 } else { 4 }]
     expect lab.record(bos).summary == was
-    expect lab.keeper.send(Server.holidays.list()).cut_short.is_empty()
+    expect lab.keeper.send(Server.holidays.list()).cut_short.is_empty() == is_freed
   })
 }
 

@@ -32,7 +32,7 @@ export mutation update_model(
   details = change.over(saved.details)
   save_model(edit db, Model { ..saved, details })
 
-  // The time for restoring decides whose days an overdue loan reaches.
+  // The time for restoring decides whose days an overdue loan or a short restore period reaches.
   for tag in db.devices.all_with_key(it => it.model, id).keys() {
     inbox.send_warnings(edit db, edit tx, tag)
   }

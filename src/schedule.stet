@@ -2,6 +2,7 @@
 import ../share/days { Day, Holidays, add_working_days }
 import ./booking { Booking, Span }
 import ./equipment { Device, RestoreDays, Version }
+import ./shortfall { Shortfall }
 import ./terms { is_lasting, is_late, is_orderly, start_of }
 
 // `bookings` has those of the device's bookings that hold days, in any order.
@@ -10,6 +11,7 @@ pub data Schedule {
   restore_days: RestoreDays,
   holidays: Holidays,
   bookings: List<Booking>,
+  shortfalls: List<Shortfall> = [],
   today: Day,
 }
 
@@ -86,12 +88,25 @@ fn Schedule.is_crowded_out(self, booking: Booking) -> Bool {
 
 // The schedule as it would be if that booking had never been made.
 pub fn Schedule.without(self, number: Int) -> Schedule {
-  claim result == Schedule { ..self, bookings: result.bookings }
+  claim result == Schedule { ..self, bookings: result.bookings, shortfalls: result.shortfalls }
   claim every booking: Booking {
     result.bookings.has(booking) == (@bookings.has(booking) and booking.number != number)
   }
 
-  Schedule { ..self, bookings: @bookings.filter(it => it.number != number) }
+  claim every it: Shortfall {
+    result.shortfalls.has(it) == (@shortfalls.has(it) and it.number != number)
+  }
+
+  Schedule {
+    ..self,
+    bookings: @bookings.filter(it => it.number != number),
+    shortfalls: @shortfalls.filter(it => it.number != number),
+  }
+}
+
+// Whether its borrower is waiting to collect the device on a day that this restore period lacks.
+pub fn Schedule.is_in_way_of(self, shortfall: Shortfall, booking: Booking) -> Bool {
+  booking.is_upcoming(@today) and shortfall.has(max(booking.span.first, @today))
 }
 
 // The days that a booking takes up. An overdue device is treated as coming back today, and keeps

@@ -18,6 +18,7 @@ import ./inbox
 import ./outcome { TestResult }
 import ./roles { Role }
 import ./schedule { Schedule, same_patches_give_same_version }
+import ./shortfall { shortfall_of }
 import ./terms { is_awaited, is_late, is_late_patch, is_lasting, is_orderly, start_of }
 
 // A form shows the message that follows each `where`.
@@ -51,8 +52,9 @@ pub DeviceIndexes is store.Indexes<Text, Device> {
   fn add_keys(edit self, _tag: Text, device: Device) { @model.add(device.model_id) }
 }
 
-// `matters_through` is the last day on which a booking is of any concern to a keeper. `patch`
-// has a name's key and the version that it installs, which patches of several models may share.
+// `matters_through` is the last day on which a booking may be of concern to a keeper. For a restore
+// period that was cut short, that depends on the holidays, which an index can't see. `patch` has a
+// name's key and the version that it installs, which patches of several models may share.
 pub data BookingIndexes {
   device: store.Index<Text>,
   tester: store.Index<Text>,
@@ -65,7 +67,10 @@ pub BookingIndexes is store.Indexes<Int, Booking> {
     @device.add(booking.tag)
     @tester.add(booking.tester_id)
     if booking.stage.is_open { @matters_through.add(Int.max_value()) }
-    if booking.stage is :returned { @matters_through.add(booking.span.restored) }
+    if booking.stage is :returned {
+      @matters_through.add(if booking.span.is_cut_short { Int.max_value() } else { booking.span.restored })
+    }
+
     if not booking.was_called_off() {
       @patch.add((booking.patch.name_key(), booking.patch.installs))
     }
@@ -112,7 +117,7 @@ pub fn State.save_booking(edit self, booking: Booking) {
   @bookings.put(booking.number, Booking { ..booking, revision })
 }
 
-// Those that are open, or whose devices are still being restored.
+// Those that are open, or whose devices may still need restoring.
 pub fn State.current_bookings(self, today: Day) -> List<Booking> {
   @bookings.all_by(it => it.matters_through).from(today).values()
 }
@@ -130,9 +135,10 @@ pub fn State.schedule(self, device: Device, today: Day, since: Day) -> Schedule 
   }
 
   var bookings = @bookings.all_with_key(it => it.device, device.tag).values()
+  (restore_days, holidays) = (@model_of(device).details.restore_days, @holidays.all().to_map())
+  shortfalls = bookings.filter_map(it => shortfall_of(it, bookings, restore_days, holidays, today, since))
   bookings.retain(it => it.stage.holds_days and (it.stage.is_open or it.span.restored >= since))
-  restore_days = @model_of(device).details.restore_days
-  Schedule { device, restore_days, holidays: @holidays.all().to_map(), bookings, today }
+  Schedule { device, restore_days, holidays, bookings, shortfalls, today }
 }
 
 // The schedule of each device of a model.

@@ -25,7 +25,14 @@ pub fn warning_on(schedule: Schedule, booking: Booking) -> Warning? {
   claim if is_awaited(booking, schedule.today)
       and result is none
       and schedule.loan() is some(loan) {
-    Schedule { ..schedule, bookings: [loan] }.is_free(booking.span)
+    Schedule { ..schedule, bookings: [loan], shortfalls: [] }.is_free(booking.span)
+  }
+
+  // Or that a holiday has left no time to restore it.
+  claim if is_awaited(booking, schedule.today) and result is none {
+    every it in schedule.shortfalls {
+      not (it.first <= start_of(booking, schedule.today) <= it.last)
+    }
   }
 
   // And nobody is warned for nothing.
@@ -39,7 +46,9 @@ pub fn warning_on(schedule: Schedule, booking: Booking) -> Warning? {
     some(:wrong_version(expected)) =>
       expected == schedule.version_for(booking) and expected != booking.needs
     some(:stuck_patch(left_on)) => left_on != booking.needs
-    some(:unrestored) => any earlier in schedule.bookings { earlier.span.is_cut_short }
+    some(:unrestored) => any it in schedule.shortfalls {
+      it.first <= start_of(booking, schedule.today) <= it.last
+    }
   }
 
   if booking.stage is :displaced { return :displaced }
@@ -52,7 +61,8 @@ pub fn warning_on(schedule: Schedule, booking: Booking) -> Warning? {
   expected = schedule.version_for(booking)
   if expected != booking.needs { return :wrong_version(expected) }
   left_on = schedule.version_if_left_alone(booking)
-  if left_on == booking.needs { none } else { :stuck_patch(left_on) }
+  if left_on != booking.needs { return :stuck_patch(left_on) }
+  if schedule.shortfalls.any(it => schedule.is_in_way_of(it, booking)) { :unrestored } else { none }
 }
 
 pub fn warning_for(db: State, booking: Booking, today: Day) -> Warning? {
@@ -129,15 +139,17 @@ spec fn is_substitute(db: State, offer: Offer, booking: Booking, today: Day) -> 
     and start_of(booking, today) <= first <= start_of(booking, today) + 28
 }
 
-// The same device and days, on the version that it's now expected to have.
+// The same device and days, on the version that it's now expected to have. A short restore period
+// before it doesn't rule that out.
 pub fn as_it_is(db: State, booking: Booking, today: Day) -> Offer? {
   if warning_for(db, booking, today) is not some(:wrong_version(_)) { return none }
   span = Span { ..booking.span, first: max(booking.span.first, today) }
-  offer(db, booking, Plan.like(booking, booking.tag, span), today)
+  offer(db, booking, Plan.like(booking, booking.tag, span), today, excused: :unrestored)
 }
 
-// A plan is only offered if it would be accepted, and would have no warning of its own.
-fn offer(db: State, booking: Booking, plan: Plan, today: Day) -> Offer? {
+// A plan is only offered if it would be accepted, and would have no warning of its own, other than
+// one that's `excused`.
+fn offer(db: State, booking: Booking, plan: Plan, today: Day, excused: Warning? = none) -> Offer? {
   claim if result is some(found) {
     found.plan == plan
       and found.needs == db.fleet(plan.tag, today).own
@@ -147,6 +159,7 @@ fn offer(db: State, booking: Booking, plan: Plan, today: Day) -> Offer? {
 
   fleet = db.fleet(plan.tag, today)
   planned = plan.booking(fleet, booking.number, booking.tester_id) catch _ { return none }
-  if warning_on(fleet.own.without(booking.number), planned) is not none { return none }
+  warning = warning_on(fleet.own.without(booking.number), planned)
+  if warning is not none and warning != excused { return none }
   Offer { plan, needs: planned.needs, needs_approval: planned.stage is :waiting }
 }

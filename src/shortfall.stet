@@ -1,0 +1,40 @@
+// The days that a holiday has left a restore period without. They're worked out afresh each time,
+// and never saved: they outlast the check-in, after which a booking can't change, and a tester who
+// frees them can't change someone else's.
+import ../share/days { Day, Holidays, add_working_days }
+import ./booking { Booking }
+import ./equipment { RestoreDays }
+
+// The booking with this number needs the days from `first` through `last`, which follow its saved
+// restore period. Later bookings may hold some of them.
+pub data Shortfall { number: Int, first: Day, last: Day }
+
+pub fn Shortfall.has(self, day: Day) -> Bool { @first <= day <= @last }
+
+// `all` has every booking that the device has had. A period that was over before `since` has none.
+pub fn shortfall_of(
+  booking: Booking,
+  all: [Booking],
+  restore_days: RestoreDays,
+  holidays: Holidays,
+  today: Day,
+  since: Day,
+) -> Shortfall? {
+  span = booking.span
+  if not span.is_cut_short or not (booking.is_upcoming(today) or booking.was_collected()) {
+    return none
+  }
+
+  wanted = add_working_days(span.last, restore_days, holidays)
+  if wanted < since { return none }
+
+  // The holiday may have been removed.
+  if not holidays.any((day, _) => span.last < day <= wanted) { return none }
+
+  // Once the device has gone out again, it's restored after that loan instead.
+  next_loan =
+    all.filter(it => it.was_collected() and it.span.first > span.last).min_by(it => it.span.first)
+  last = if next_loan is some(loan) { min(wanted, loan.span.first - 1) } else { wanted }
+  if last <= span.restored { return none }
+  Shortfall { number: booking.number, first: span.restored + 1, last }
+}
