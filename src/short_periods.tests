@@ -1,12 +1,17 @@
 // Restore periods that a holiday has cut short, and the bookings that are in their way.
+import calls { Seen }
+import tasks
 import test_tabs { css }
 import server/scenarios { TestClient, kill, start, wait }
-import ../share/days { march }
+import ../share/days { date_of, march }
 import ./account { joined }
+import ./agenda
 import ./bookings
+import ./catalog
 import ./holidays
 import ./inbox
 import ./main { play }
+import ./people { id_of }
 import ./records
 import ./test_lab { Lab, book, open_rollup_lab, pass_days, rollup_trial, rows_in }
 
@@ -117,5 +122,113 @@ test "any other warning comes first, and this one doesn't stop the offer to keep
     offer = bo.send(Server.records.one(bos)).as_it_is else panic("it's offered")
     bo.send(Server.bookings.change(lab.seen(bos), offer.plan, offer.needs))
     expect warning(lab, bos) == unrestored
+  })
+}
+
+// The day of March from which a search for one day finds L1 free.
+fn free_from(client: TestClient, day: Int) -> Int {
+  found = client.send(Server.catalog.search("", "", date_of(march(day)), 1)).listings[0]
+  (found.free_from else panic("it's free sometime")) - march(0)
+}
+
+test "a day that a short period needs is for restoring as soon as it comes free, however it does"
+    with test_tabs {
+  play(() => {
+    ((lab, _, bo), cy) = (tight_lab([3]), joined("cy"))
+    is_back = each(false, true)
+    if is_back {
+      pass_days(1)
+      lab.check_in(anns, "V1")
+    }
+
+    was = lab.record(anns)
+    match each("substitute", "canceled", "put off", "disabled") {
+      "substitute" => bo.open_tab("/bookings/{bos}").click("Switch to L2")
+      "canceled" => bo.send(Server.bookings.cancel(lab.seen(bos)))
+      "put off" => bo.send(Server.bookings.change(lab.seen(bos), rollup_trial("L1", 22, 22), "V1"))
+      else => lab.keeper.send(Server.people.disable(id_of(lab.keeper, "bo"), Seen.of(1)))
+    }
+
+    expect book(cy, rollup_trial("L1", 5, 5)) fails e
+      and e.message == "L1 is held for restoring through Fri, Mar 5."
+    expect cy.open_tab("/devices/L1").texts(css(".day"))[4..6] == ["5 V1 Restoring", "6 V1 Free"]
+    expect listed_as_short(lab) == [] and free_from(cy, 5) == 6
+    expect if is_back { lab.record(anns) == was } else { restored(lab, anns) == 5 }
+    expect warning(lab, book(cy, rollup_trial("L1", 6, 6))) is none
+    expect lab.record(anns).summary.seen == was.summary.seen
+    expect lab.record(anns).history == was.history
+  })
+}
+
+test "the desk is told to restore a returned device on the days that came free" with test_tabs {
+  play(() => {
+    ((lab, _, bo), cy) = (tight_lab([3, 4]), joined("cy"))
+    pass_days(1)
+    lab.check_in(anns, "V1")
+    ended = lab.record(anns).summary
+    bo.send(Server.bookings.cancel(lab.seen(bos)))
+    for day in [5, 8] {
+      expect book(cy, rollup_trial("L1", day, day)) fails e and e.kind is :invalid
+    }
+
+    expect warning(lab, book(cy, rollup_trial("L1", 9, 9))) is none
+
+    pass_days(3)
+    desk = lab.keeper.open_tab("/desk")
+    expect rows_in(desk, "Being restored")
+      == ["B1001 ann L1 Latitude Mar 1 to Mar 2 2027 Rollup V1 to V3, reversible Returned By Mar 8"]
+    expect lab.record(anns).summary == ended and ended.status is :returned
+    pass_days(4)
+    desk.reload()
+    expect rows_in(desk, "Being restored").is_empty()
+  })
+}
+
+test "whoever is in the way isn't offered another of the days that it needs, and can't move to one" {
+  play(() => {
+    (lab, _, bo) = tight_lab([3, 4])
+    offers = bo.send(Server.records.one(bos)).substitutes
+    expect offers.map(it => "{it.plan.tag} {it.plan.first_day.day}") == ["L2 5", "L1 9"]
+    moving = Server.bookings.change(lab.seen(bos), rollup_trial("L1", each(5, 6, 8), 8), "V1")
+    expect bo.send(moving) fails e and e.message == "L1 is held for restoring through Mon, Mar 8."
+  })
+}
+
+test "a period takes the days that come free beyond a booking that was never collected" {
+  play(() => {
+    ((lab, _, _), cy) = (tight_lab([]), joined("cy"))
+    cys = book(cy, rollup_trial("L1", 10, 10))
+    for day in [3, 4, 5, 8, 9] { lab.add_holiday(day) }
+    lab.check_in(anns, "V1")
+    pass_days(5)
+    expect lab.status(bos) is :missed and warning(lab, cys) == unrestored
+    cy.send(Server.bookings.cancel(lab.seen(cys)))
+    expect free_from(cy, 6) == 11
+    expect lab.keeper.send(Server.agenda.for_today()).restoring.map(it => it.span.restored)
+      == [march(10)]
+  })
+}
+
+test "a holiday on a day that came free has the period counted again" {
+  play(() => {
+    (lab, _, bo) = tight_lab([3])
+    bo.send(Server.bookings.cancel(lab.seen(bos)))
+    lab.add_holiday(5, "Fair")
+    expect lab.record(anns).history[0].text == "Restoring extended through Mon, Mar 8 for Fair"
+  })
+}
+
+test "nobody gets a needed day by booking it just as it's canceled" {
+  play(() => {
+    ((lab, _, bo), cy) = (tight_lab([3]), joined("cy"))
+    racing = [
+      bo.new_call(Server.bookings.cancel(lab.seen(bos))),
+      cy.new_call(Server.bookings.book(rollup_trial("L1", 5, 5), "V1")),
+    ]
+
+    simulate(only: [], () => {
+      replies = tasks.map_index(2, i => racing[i].send())
+      expect replies.map(reply => reply.status() < 300) == [true, false]
+    })
   })
 }

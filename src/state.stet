@@ -68,7 +68,9 @@ pub BookingIndexes is store.Indexes<Int, Booking> {
     @tester.add(booking.tester_id)
     if booking.stage.is_open { @matters_through.add(Int.max_value()) }
     if booking.stage is :returned {
-      @matters_through.add(if booking.span.is_cut_short { Int.max_value() } else { booking.span.restored })
+      @matters_through.add(
+        if booking.span.is_cut_short { Int.max_value() } else { booking.span.restored }
+      )
     }
 
     if not booking.was_called_off() {
@@ -136,7 +138,8 @@ pub fn State.schedule(self, device: Device, today: Day, since: Day) -> Schedule 
 
   var bookings = @bookings.all_with_key(it => it.device, device.tag).values()
   (restore_days, holidays) = (@model_of(device).details.restore_days, @holidays.all().to_map())
-  shortfalls = bookings.filter_map(it => shortfall_of(it, bookings, restore_days, holidays, today, since))
+  shortfalls =
+    bookings.filter_map(it => shortfall_of(it, bookings, restore_days, holidays, today, since))
   bookings.retain(it => it.stage.holds_days and (it.stage.is_open or it.span.restored >= since))
   Schedule { device, restore_days, holidays, bookings, shortfalls, today }
 }

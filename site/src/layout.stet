@@ -77,6 +77,7 @@ view NavLink(section: Str, children: view()) {
 
   // A hole in a path can't be empty.
   address: Href = if section.is_empty() { "/" } else { "/{section}" }
+
   <a href={address} aria-current={if @is_current { "page" }}>
     children()
   </a>
