@@ -4,6 +4,7 @@ import random { Rng }
 import server/scenarios { TestClient, kill, start, wait }
 import ../share/days { Day, date_of, march }
 import ./account { joined, signed_in }
+import ./agenda
 import ./booking { Booking, Stage }
 import ./bookings { Quote }
 import ./catalog
@@ -289,7 +290,7 @@ test "drawn holidays reach the hard cases" {
 
 test "drawn short periods reach the hard cases" {
   var reached = Set<Text>()
-  for seed in 0..16 {
+  for seed in 0..32 {
     var rng = random.new(seed), plain = PlainLab {}
     for _ in 0..tight_length {
       (step, was) = (draw_tight_step(edit rng, plain), copy plain)
@@ -297,6 +298,7 @@ test "drawn short periods reach the hard cases" {
       for earlier in was.bookings {
         booking = plain.booking(earlier.number)
         if plain.is_listed_as_short(booking) { reached.add("short {booking.stage.name}") }
+        if plain.held_by(booking) != booking.span { reached.add("freed {booking.stage.name}") }
         if was.is_listed_as_short(earlier) and not plain.is_listed_as_short(booking) {
           reached.add("ended by {step.name}")
         }
@@ -305,8 +307,17 @@ test "drawn short periods reach the hard cases" {
   }
 
   wanted: List<Text> = [
-    "short confirmed", "short on_loan", "short returned", "ended by cancel", "ended by check_in",
-    "ended by check_out", "ended by remove_holiday", "ended by next_day",
+    "short confirmed",
+    "short on_loan",
+    "short returned",
+    "ended by cancel",
+    "ended by check_in",
+    "ended by check_out",
+    "ended by remove_holiday",
+    "ended by next_day",
+    "freed confirmed",
+    "freed on_loan",
+    "freed returned",
   ]
 
   expect wanted.filter(it => not reached.has(it)) == []
@@ -441,6 +452,7 @@ fn draw_tight_step(edit rng: Rng, lab: PlainLab) -> Step {
     8..=29 => is_near(it, lab) and not is_followed(it, lab)
     30..=47 => is_near(it, lab) and is_followed(it, lab) and not it.span.is_cut_short
     48..=52 => it.stage is :on_loan
+    53..=55 => lab.warning(it) is some(:unrestored)
     else => (it.span.is_cut_short and it.is_reserved()) or lab.warning(it) is not none
   })
 
@@ -640,8 +652,9 @@ fn expect_same_bookings(client: TestClient, who: Person, plain: PlainLab) {
   for summary in shown {
     booking = plain.booking(summary.number)
     plan = plan_for(booking, booking.tag, booking.span.first, booking.span.last)
+    span = if booking.stage is :returned { booking.span } else { plain.held_by(booking) }
     expect (summary.plan, summary.span, summary.needs, summary.status)
-      == (plan, booking.span, booking.needs, plain.status(booking))
+      == (plan, span, booking.needs, plain.status(booking))
     expect summary.warning == warning_text(plain, booking)
     if summary.warning is none and summary.status is not :waiting { continue }
 
@@ -656,6 +669,12 @@ fn expect_same_bookings(client: TestClient, who: Person, plain: PlainLab) {
 fn expect_same_short_periods(lab: Lab, plain: PlainLab) {
   expect lab.keeper.send(Server.holidays.list()).cut_short.map(it => it.number).sorted()
     == plain.bookings.filter(it => plain.is_listed_as_short(it)).map(it => it.number)
+
+  shown =
+    lab.keeper.send(Server.agenda.for_today()).restoring.map(it => (it.number, it.span.restored))
+  returned = plain.bookings.filter(it => it.stage is :returned)
+  expect shown.sorted()
+    == returned.map(it => (it.number, plain.held_by(it).restored)).filter(it => it.1 >= plain.today)
 }
 
 fn warning_text(plain: PlainLab, booking: Booking) -> Text? {
@@ -749,6 +768,9 @@ fn expect_same_whereabouts(client: TestClient, plain: PlainLab) {
     expect (square.use is :on_loan | :overdue) == own.any(it => it.stage is :on_loan)
     expect (square.use is :returned) == is_back
     expect listing.strip.all(it => (it.holiday is not none) == plain.holidays.has(it.day))
+    expect listing.strip.all(
+      it => (it.use is :free | :out_of_service) == plain.is_vacant(listing.tag, it.day)
+    )
     if is_back { expect square.version == plain.devices[i].version }
   }
 }

@@ -112,11 +112,12 @@ pub fn PlainLab.take_step(edit self, step: Step) -> Bool {
     :set_restore_days(count) => @restore_days = count
     :add_holiday(day) => {
       if day <= @today or @holidays.has(day) { return false }
+      earlier = copy self
       @holidays.push(day)
       for booking in @bookings.filter(it => @is_awaited(it) or it.stage is :on_loan) {
-        span = @counted_again(booking)
-        is_included = day > booking.span.last and day <= booking.span.restored
-        if is_included and span != booking.span { @save(Booking { ..booking, span }) }
+        (held, span) = (earlier.held_by(booking), @counted_again(booking))
+        is_included = day > held.last and day <= held.restored
+        if is_included and span != held { @save(Booking { ..booking, span }) }
       }
     }
     :remove_holiday(day) => {
@@ -278,21 +279,52 @@ fn PlainLab.lacks(self, booking: Booking, day: Day) -> Bool {
       .any(it => it.stage is :on_loan | :returned and span.last < it.span.first <= day)
 }
 
+// Its saved days, and those that it lacks and that have come free. They stop at the next booking,
+// unless that was never collected.
+pub fn PlainLab.held_by(self, booking: Booking) -> Span {
+  var span = booking.span, day = booking.span.restored + 1
+  while @lacks(booking, day) {
+    holders = @queue(booking.tag, 0).filter(it => it.span.first <= day <= it.span.restored)
+    if holders.any(it => @status(it) is not :missed) { break }
+    if holders.is_empty() { span = Span { ..span, restored: day, is_cut_short: @lacks(booking, day + 1) } }
+    day += 1
+  }
+
+  span
+}
+
+// Whether no loan or restore period has this day, or needs it.
+pub fn PlainLab.is_vacant(self, tag: Str, day: Day) -> Bool {
+  not @queue(tag, 0).any(it => @takes_any_of(it, day, day) or @lacks(it, day))
+}
+
 // Whether someone is waiting to collect the device on a day that this booking's period lacks.
 pub fn PlainLab.is_listed_as_short(self, booking: Booking) -> Bool {
   @queue(booking.tag, booking.number)
     .any(it => @is_awaited(it) and @lacks(booking, max(it.span.first, @today)))
 }
 
-fn PlainLab.takes_any_of(self, booking: Booking, span: Span) -> Bool {
+fn PlainLab.takes_any_of(self, booking: Booking, from: Day, through: Day) -> Bool {
   late_until = if @is_late(booking) { @restored_after(@today) } else { 0 }
-  max(booking.span.first, span.first) <= min(max(booking.span.restored, late_until), span.restored)
+  max(booking.span.first, from) <= min(max(booking.span.restored, late_until), through)
 }
 
 fn PlainLab.free_span(self, tag: Str, first: Day, last: Day, ignoring: Int) -> Span? {
   if last < max(first, @today) or last - first + 1 > 28 { return none }
   span = Span { first, last, restored: @restored_after(last) }
-  if @queue(tag, ignoring).any(it => @takes_any_of(it, span)) { none } else { span }
+  if @queue(tag, ignoring).any(it => @takes_any_of(it, first, span.restored)) { return none }
+  if @keeps_to_its_days(ignoring, tag, first, last) { return span }
+  for day in first..=span.restored {
+    if @queue(tag, ignoring).any(it => @lacks(it, day)) { return none }
+  }
+
+  span
+}
+
+// Whether the booking with this number holds that device, and would start no earlier and end no
+// later.
+fn PlainLab.keeps_to_its_days(self, number: Int, tag: Str, first: Day, last: Day) -> Bool {
+  @queue(tag, 0).any(it => it.number == number and first >= it.span.first and last <= it.span.last)
 }
 
 pub fn PlainLab.version_on(self, tag: Str, day: Day, ignoring: Int = 0) -> Version {
@@ -365,7 +397,7 @@ pub fn PlainLab.warning(self, booking: Booking) -> Warning? {
   if booking.stage is :displaced { return :displaced }
   if not @is_awaited(booking) { return none }
   if not @device(booking.tag).is_working { return :out_of_service }
-  if @loan_of(booking.tag) is some(loan) and @takes_any_of(loan, booking.span) {
+  if @loan_of(booking.tag) is some(loan) and @takes_any_of(loan, booking.span.first, booking.span.restored) {
     return :not_back(loan.span.last)
   }
 
@@ -394,12 +426,16 @@ fn PlainLab.version_without_stuck_patches(self, booking: Booking) -> Version {
 pub fn PlainLab.substitutes(self, booking: Booking) -> List<Offer> {
   var offers = List<Offer>(), tried = Set<Text>()
   start = max(booking.span.first, @today)
+
+  // A substitute's days have to be free, as they would for a new booking.
+  var given_up = copy self
+  given_up.save(Booking { ..booking, stage: :canceled })
   for first in start..=start + 28 {
     for device in @devices {
       if tried.has(device.tag) { continue }
       if @loan_of(device.tag) is some(loan) and @is_late(loan) { continue }
       plan = plan_for(booking, device.tag, first, first + booking.span.last - booking.span.first)
-      if @planned(plan, booking.number, booking.tester_id)?.needs != booking.needs { continue }
+      if given_up.planned(plan, booking.number, booking.tester_id)?.needs != booking.needs { continue }
       tried.add(device.tag)
       if @offer(booking, plan, may_be_unrestored: false) is some(offer) { offers.push(offer) }
     }

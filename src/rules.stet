@@ -119,6 +119,15 @@ pub State is saved_state.Stored {
 
     tx.guard_rule("no device is checked out to someone whose account is disabled", has_borrower)
 
+    spares_needed_days = bookings.all_changes(before.bookings, (_, was, now) => {
+      booking = now else return true
+      not booking.is_reserved()
+        or is_within(was, booking)
+        or not after.is_on_needed_day(booking, today)
+    })
+
+    tx.guard_rule("nobody newly books a day that a short restore period needs", spares_needed_days)
+
     // Only a late return may put off or displace the bookings that follow it.
     none_is_on_time = bookings.all_changes(before.bookings, (_, was, now) => {
       loan = was else return true
@@ -280,6 +289,20 @@ pub fn is_recounted(was: Booking?, now: Booking) -> Bool {
   (earlier.span.first, earlier.span.last) == (now.span.first, now.span.last)
     and earlier.span.restored <= now.span.restored
     and now == Booking { ..earlier, span: now.span, revision: now.revision }
+}
+
+// Whether all of its loan's days were already its own.
+fn is_within(was: Booking?, now: Booking) -> Bool {
+  earlier = was else return false
+  earlier.tag == now.tag
+    and earlier.stage.holds_days
+    and earlier.span.first <= now.span.first
+    and now.span.last <= earlier.span.last
+}
+
+fn State.is_on_needed_day(self, booking: Booking, today: Day) -> Bool {
+  shortfalls = @schedule(@device_of(booking), today, since: today).shortfalls
+  shortfalls.any(it => it.first <= booking.span.last and booking.span.first <= it.last)
 }
 
 fn State.is_cleared(self, booking: Booking, today: Day) -> Bool {

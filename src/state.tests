@@ -303,3 +303,19 @@ test "only a keeper changes the holidays, and only before their days" {
   may_remove = is_allowed("ann", role.rank(), before: before, db => db.holidays.remove(day))
   expect may_add == (role is :keeper and day == march(2)) and may_remove == may_add
 }
+
+test "nobody newly books a day that a short restore period needs" {
+  var before = small_lab()
+  short = Span { first: march(1), last: march(1), restored: march(2), is_cut_short: true }
+  before.bookings.insert(3, Booking { ..booking_for(3, 1, 1), span: short })
+  before.holidays.insert(march(2), "Fair")
+  day = each(3..=5)
+  wanted = booking_for(4, day, day)
+  was_held = each(true, false)
+  if was_held {
+    before.bookings.insert(4, Booking { ..wanted, stage: :waiting })
+  }
+
+  is_saved = is_allowed("kim", Role.keeper.rank(), before: before, db => db.bookings.put(4, wanted))
+  expect is_saved == (day == 5 or was_held)
+}
