@@ -88,8 +88,8 @@ export mutation set_return(
   saved.check_seen(seen)
   if saved.stage is not :on_loan { fail calls.invalid("That device isn't on loan yet.") }
 
-  others = access.schedule(db, saved.tag, tx.now).without(saved.number)
-  span = plans.free_span(others, saved.span.first, last_day.day_number())
+  schedule = access.schedule(db, saved.tag, tx.now)
+  span = plans.free_span(schedule, saved.number, saved.span.first, last_day.day_number())
   db.save_booking(Booking { ..saved, span })
   history.note_booking(edit db, edit tx, saved, "Return date changed to {day_text(span.last)}")
 }

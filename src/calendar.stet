@@ -25,8 +25,9 @@ pub fn between(schedule: Schedule, first: Day, last: Day) -> List<CalendarDay> {
     use = use_on(schedule, day, holder)
     is_patched = use is :booked | :on_loan | :overdue
     version = if is_patched { holder?.patch.installs } else { shelf_version(schedule, day) }
+    booking = holder?.number else schedule.shortfall_in(day, day)?.number
     holiday = copy schedule.holidays.get(day)
-    calendar.push(CalendarDay { day, version, use, booking: holder?.number, holiday })
+    calendar.push(CalendarDay { day, version, use, booking, holiday })
   }
 
   calendar
@@ -40,6 +41,7 @@ fn holder_on(schedule: Schedule, day: Day) -> Booking? {
 
 fn use_on(schedule: Schedule, day: Day, holder: Booking?) -> Use {
   booking = holder else {
+    if schedule.shortfall_in(day, day) is not none { return :restoring }
     if day < schedule.today { return :unused }
     return if schedule.device.condition is :working { :free } else { :out_of_service }
   }

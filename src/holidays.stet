@@ -33,15 +33,15 @@ export query list(_: Staff, db: State, now: Now) -> HolidaysPage {
 fn is_still_short(db: State, booking: Booking, now: Moment) -> Bool {
   if not booking.span.is_cut_short { return false }
   schedule = access.schedule(db, booking.tag, now)
-  shortfall = schedule.shortfalls.first_where(it => it.number == booking.number) else return false
+  shortfall = schedule.shortfall_of(booking) else return false
   schedule.bookings.any(it => schedule.is_in_way_of(shortfall, it))
 }
 
 export mutation add(_: Staff, edit db: State, edit tx: Tx, date: time.Date, name: HolidayName) {
-  day = date.day_number()
+  (day, today) = (date.day_number(), db.day_at(tx.now))
   trimmed = HolidayName.of(unicode.trim(name))
     else fail calls.invalid("Enter a name of up to 60 characters.", field: "name")
-  if day <= db.day_at(tx.now) {
+  if day <= today {
     fail calls.invalid("A holiday can only be added before its day.", field: "date")
   }
 
@@ -49,35 +49,36 @@ export mutation add(_: Staff, edit db: State, edit tx: Tx, date: time.Date, name
     fail calls.invalid("That date is already listed.", field: "date")
   }
 
+  including = db.current_bookings(today).filter(it => it.span.last < day <= it.span.restored)
   db.holidays.insert(day, trimmed)
-  recount_periods(edit db, tx, day, trimmed)
+  recount_periods(edit db, tx, including, trimmed)
   warn_those_reached(edit db, edit tx)
 }
 
-// The loans themselves stay as they were, so their borrowers aren't told.
-fn recount_periods(edit db: State, tx: Tx, day: Day, holiday: Str) {
+// `including` has the bookings whose restore periods include the holiday, with the days that they
+// held before it. The loans themselves stay as they were, so their borrowers aren't told.
+fn recount_periods(edit db: State, tx: Tx, including: [Booking], holiday: Str) {
   claim every number: Int {
     is_kept_or_recounted(old db.bookings.row(number), db.bookings.row(number))
   }
 
   spec start = db.bookings
   today = db.day_at(tx.now)
-  for listed in db.current_bookings(today) {
+  for listed in including {
     invariant every number: Int {
       is_kept_or_recounted(start.row(number), db.bookings.row(number))
     }
 
     saved = access.booking(db, listed.number)
-    is_in_period = saved.span.last < day <= saved.span.restored
-    if not is_in_period or not saved.is_upcoming_or_out(today) { continue }
+    if not saved.is_upcoming_or_out(today) { continue }
     span = access.schedule(db, saved.tag, tx.now).recounted(saved.span)
-    if span == saved.span { continue }
+    if span == listed.span { continue }
     db.save_booking(Booking { ..saved, span })
     history.note(
       edit db,
       tx,
       saved.tag,
-      recount_text(saved.span, span, holiday),
+      recount_text(listed.span, span, holiday),
       booking: saved.number,
     )
   }

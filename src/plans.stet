@@ -33,7 +33,7 @@ pub fn Plan.booking(self, fleet: Fleet, number: Int, tester_id: Str) -> Booking 
   }
 
   claim if succeeds { (result.stage is :confirmed) == fleet.is_agreed(result) }
-  claim succeeds == @can_be_booked(fleet.own.without(number))
+  claim succeeds == @can_be_booked(fleet.own, number)
   claim if succeeds {
     result.span == Span(
       @first_day.day_number(),
@@ -50,7 +50,7 @@ pub fn Plan.booking(self, fleet: Fleet, number: Int, tester_id: Str) -> Booking 
   (first, last) = (@first_day.day_number(), @last_day.day_number())
   check_working(others)
   check_start(first, others.today)
-  span = free_span(others, first, last)
+  span = free_span(fleet.own, number, first, last)
   needs = others.version_on(first)
   patch = Patch { name: @patch.name, installs: tidy_version(@patch.installs) }
   if patch.installs == needs {
@@ -76,13 +76,22 @@ pub fn Plan.booking(self, fleet: Fleet, number: Int, tester_id: Str) -> Booking 
 }
 
 // The limits are written out, so that changing a constant doesn't change the claim too.
-spec fn Plan.can_be_booked(self, schedule: Schedule) -> Bool {
+spec fn Plan.can_be_booked(self, schedule: Schedule, number: Int) -> Bool {
   (first, last) = (@first_day.day_number(), @last_day.day_number())
   schedule.device.condition is :working
     and schedule.today <= first <= schedule.today + 365
     and first <= last < first + 28
-    and schedule.is_free(Span(first, last, schedule.restore_days, schedule.holidays))
-    and schedule.version_on(first) != tidy_version(@patch.installs)
+    and may_hold(schedule, number, first, last)
+    and schedule.without(number).version_on(first) != tidy_version(@patch.installs)
+}
+
+// Nobody else has the days, and no short restore period needs any that are new to this booking.
+spec fn may_hold(schedule: Schedule, number: Int, first: Day, last: Day) -> Bool {
+  others = schedule.without(number)
+  others.is_free(Span(first, last, schedule.restore_days, schedule.holidays))
+    and (others.is_unneeded(first, last) or any was in schedule.bookings {
+      was.number == number and was.span.first <= first and last <= was.span.last
+    })
 }
 
 pub fn check_working(schedule: Schedule) {
@@ -101,12 +110,13 @@ fn check_start(first: Day, today: Day) {
   }
 }
 
-// The days that such a loan would hold, if they're free.
-pub fn free_span(schedule: Schedule, first: Day, last: Day) -> Span {
+// The days that such a loan would hold, if they're free. If `number` is already on the schedule,
+// this replaces it.
+pub fn free_span(schedule: Schedule, number: Int, first: Day, last: Day) -> Span {
   claim succeeds
     == (first <= last < first + 28
       and last >= schedule.today
-      and schedule.is_free(Span(first, last, schedule.restore_days, schedule.holidays)))
+      and may_hold(schedule, number, first, last))
   claim if succeeds {
     result == Span(first, last, schedule.restore_days, schedule.holidays)
   }
@@ -123,9 +133,19 @@ pub fn free_span(schedule: Schedule, first: Day, last: Day) -> Span {
     fail calls.invalid("A loan can last up to {max_loan_days} days.", field: "last_day")
   }
 
-  span = schedule.full_span(first, last)
-  if schedule.in_the_way(span) is some(other) {
+  (others, span) = (schedule.without(number), schedule.full_span(first, last))
+  if others.in_the_way(span) is some(other) {
     fail calls.invalid(clash_text(schedule, span, other))
+  }
+
+  // A booking that's in the way of a short restore period may keep any of its own days.
+  is_within = schedule.bookings.any(
+    it => it.number == number and it.span.first <= first and last <= it.span.last
+  )
+  if not is_within and others.shortfall_in(first, last) is some(lacking) {
+    fail calls.invalid(
+      "{schedule.device.tag} is held for restoring through {day_text(lacking.last)}."
+    )
   }
 
   span

@@ -42,6 +42,7 @@ pub data Summary {
 
 pub Summary is fields.Fields
 
+// One that has ended is shown as it's given, so that its own page never changes.
 pub fn summary(db: State, booking: Booking, today: Day) -> Summary {
   Summary {
     number: booking.number,
@@ -55,7 +56,7 @@ pub fn summary(db: State, booking: Booking, today: Day) -> Summary {
     tester: name_of(db, booking.tester_id),
     model: db.model_of(db.device_of(booking)).details.name,
     plan: Plan.like(booking, booking.tag, booking.span),
-    span: booking.span,
+    span: if booking.stage.is_open { db.held_by(booking, today) } else { booking.span },
     needs: booking.needs,
     due_back_on: booking.version_due_back(),
     warning: warnings.warning_for(db, booking, today).map(it => warnings.explain(it, booking)),

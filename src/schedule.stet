@@ -117,6 +117,36 @@ pub fn Schedule.span_of(self, booking: Booking) -> Span {
   Span { ..late, restored: max(late.restored, booking.span.restored) }
 }
 
+// Its saved days, and any that a short restore period needs and that have come free. Those stop at
+// the next booking, unless it was never collected.
+pub fn Schedule.held_by(self, booking: Booking) -> Span {
+  var span = booking.span
+  lacking = @shortfall_of(booking) else return span
+  for day in lacking.first..=lacking.last {
+    match @bookings.first_where(it => it.span.first <= day <= it.span.restored) {
+      none => span = Span { ..span, restored: day, is_cut_short: day < lacking.last }
+      some(holder) => if not holder.is_missed(@today) { break }
+    }
+  }
+
+  span
+}
+
+pub fn Schedule.shortfall_of(self, booking: Booking) -> Shortfall? {
+  copy @shortfalls.first_where(it => it.number == booking.number)
+}
+
+// A short restore period that needs any of the days from `first` through `last`.
+pub fn Schedule.shortfall_in(self, first: Day, last: Day) -> Shortfall? {
+  claim (result is none) == @is_unneeded(first, last)
+
+  copy @shortfalls.first_where(it => it.first <= last and first <= it.last)
+}
+
+pub spec fn Schedule.is_unneeded(self, first: Day, last: Day) -> Bool {
+  every it in @shortfalls { last < it.first or it.last < first }
+}
+
 // The same loan, with its restore period counted again. That never gets shorter, and stops before
 // the next booking.
 pub fn Schedule.recounted(self, held: Span) -> Span {
@@ -182,7 +212,7 @@ pub fn Schedule.first_opening(
   for first in earliest..=latest {
     span = @full_span(first, first + length - 1)
     is_suitable = version is not some(wanted) or @version_on(first) == wanted
-    if is_suitable and @in_the_way(span) is none { return span }
+    if is_suitable and @in_the_way(span) is none and @shortfall_in(first, span.last) is none { return span }
   }
 
   none
@@ -192,6 +222,7 @@ spec fn Schedule.is_opening(self, first: Day, length: Size, version: Str?) -> Bo
   @device.condition is :working
     and (version is not some(wanted) or @version_on(first) == wanted)
     and @is_free(Span(first, first + length - 1, @restore_days, @holidays))
+    and @is_unneeded(first, first + length - 1)
 }
 
 // Every version that these devices are on, or are going to be.

@@ -32,9 +32,9 @@ pub fn shortfall_of(
   if not holidays.any((day, _) => span.last < day <= wanted) { return none }
 
   // Once the device has gone out again, it's restored after that loan instead.
-  next_loan =
-    all.filter(it => it.was_collected() and it.span.first > span.last).min_by(it => it.span.first)
-  last = if next_loan is some(loan) { min(wanted, loan.span.first - 1) } else { wanted }
+  later_loans = all.filter(it => it.was_collected() and it.span.first > span.last)
+  next = later_loans.map(it => it.span.first).min()
+  last = if next is some(day) { min(wanted, day - 1) } else { wanted }
   if last <= span.restored { return none }
   Shortfall { number: booking.number, first: span.restored + 1, last }
 }

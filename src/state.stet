@@ -12,7 +12,7 @@ import server/store
 import ../share/days { Day, HolidayName, working_days_between }
 import ./access
 import ./approval { Fleet }
-import ./booking { Booking, Concern }
+import ./booking { Booking, Concern, Span }
 import ./equipment { Device, Model, OfficeCount, PatchId }
 import ./inbox
 import ./outcome { TestResult }
@@ -119,9 +119,17 @@ pub fn State.save_booking(edit self, booking: Booking) {
   @bookings.put(booking.number, Booking { ..booking, revision })
 }
 
-// Those that are open, or whose devices may still need restoring.
+// Those that are open, or whose devices may still need restoring. Each has all the days that it now
+// holds, which may be more than were saved.
 pub fn State.current_bookings(self, today: Day) -> List<Booking> {
-  @bookings.all_by(it => it.matters_through).from(today).values()
+  var current = @bookings.all_by(it => it.matters_through).from(today).values()
+  for edit booking in current { booking.span = @held_by(booking, today) }
+  current
+}
+
+pub fn State.held_by(self, booking: Booking, today: Day) -> Span {
+  if not booking.span.is_cut_short { return booking.span }
+  @schedule(@device_of(booking), today, since: today).held_by(booking)
 }
 
 // This leaves out the bookings that were over and done with before `since`.

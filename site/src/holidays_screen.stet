@@ -30,7 +30,7 @@ view HolidaysScreen() at "/inventory/holidays" in Shell {
   </form>
   if not @shown.cut_short.is_empty() {
     <p class="inset" role="status">
-      "A holiday leaves too little time to restore the device after each booking below. Its next borrower has kept their days, and has been warned. Move that booking if the device can't be ready. Days that come free are taken for restoring at check-in."
+      "A holiday leaves too little time to restore the device after each booking below. Its next borrower has kept their days, and has been warned. Move that booking if the device can't be ready. Days that come free are taken for restoring at once."
     </p>
     <BookingTable
       bookings={@shown.cut_short}
