@@ -55,10 +55,10 @@ Holidays:
 - When one is added, each booking that's upcoming or on loan, and whose restore period includes that day, has the period counted again, by the number of days that its model now takes. It never gets shorter. If it gets longer, the history says so and names the holiday. The booking keeps its approval, and its borrower gets no message.
 - That leaves out a loan that's already checked in, and a booking that was never collected. For an overdue loan, it's the period after its return date. The further days that it would need skip the holiday too, with no entry in its history, and whoever they reach is warned at once.
 - A period that would reach the device's next booking is cut short on the day before. Its history says so.
-- A short period still needs its model's working days, by the holidays that are listed now, even after check-in. It needs no more once none of those days is a holiday, once the device has gone out again, or if its own booking is canceled, loses its place or ends uncollected.
+- A short period still needs its model's working days, by the holidays that are listed now, even after check-in, though then never more days than the model took at check-in. It needs no more once none of those days is a holiday, once the device has gone out again, or if its own booking is canceled, loses its place or ends uncollected.
 - A booking that's in the way of those days keeps its own, and can be collected. It has the warning "L1 may not be restored in time, because of a holiday.", unless it has any other. That lasts until it's collected, or the first day on which it could still be collected isn't needed. The short period is listed beside the holidays for as long.
-- Days that a short period needs are restoring days as soon as they come free, for any reason, and the search, calendars, substitutes and desk all say so. Nothing goes in its history. If its loan has been checked in, the booking's own page still shows the period as it was then.
-- Removing a holiday leaves the days that are already held alone. Days that came free for a short period are the exception: until it's next counted or checked in, it only has those for as long as it needs them.
+- Days that a short period needs are restoring days as soon as they come free, for any reason, and the search, calendars, substitutes and desk all say so. If its loan has been checked in, the booking's own page still shows the period as it was then.
+- Removing a holiday leaves the days that are already held alone. That includes days that came free for a short period, as it does when the restore time changes. If the booking is still open, its history then says that it keeps them.
 
 Expected versions:
 - The borrower rolls a reversible patch back, before they return the device. One that comes back still patched is on an unexpected version, until a keeper records that it's been put right.

@@ -717,7 +717,7 @@ fn expect_told(
       held.has(booking),
       booking.revision > earlier.revision
         and step.taken_by() != who
-        and step is not :add_holiday(_),
+        and step is not :add_holiday(_) | :remove_holiday(_) | :set_restore_days(_),
       step is :report(:kim, number, _, _)
         and number == booking.number
         and who is not :kim

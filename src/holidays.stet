@@ -10,6 +10,7 @@ import ./booking { Booking, Span }
 import ./history
 import ./inbox
 import ./records { Summary }
+import ./shortfall { Kept }
 import ./state { State }
 
 pub data Holiday { key day: Day, name: Text }
@@ -49,10 +50,14 @@ export mutation add(_: Staff, edit db: State, edit tx: Tx, date: time.Date, name
     fail calls.invalid("That date is already listed.", field: "date")
   }
 
-  including = db.current_bookings(today).filter(it => it.span.last < day <= it.span.restored)
+  including = periods_including(db, day, today)
   db.holidays.insert(day, trimmed)
   recount_periods(edit db, tx, including, trimmed)
   warn_those_reached(edit db, edit tx)
+}
+
+fn periods_including(db: State, day: Day, today: Day) -> List<Booking> {
+  db.current_bookings(today).filter(it => it.span.last < day <= it.span.restored)
 }
 
 // `including` has the bookings whose restore periods include the holiday, with the days that they
@@ -101,15 +106,44 @@ fn recount_text(was: Span, now: Span, holiday: Str) -> Text {
 }
 
 export mutation remove(_: Staff, edit db: State, edit tx: Tx, seen: Seen<Holiday>) {
-  day = seen.value.day
+  (day, today) = (seen.value.day, db.day_at(tx.now))
   name = db.holidays.get(day) else fail calls.invalid("That date is no longer listed.")
   seen.check_unchanged(Holiday { day, name })
-  if day <= db.day_at(tx.now) {
+  if day <= today {
     fail calls.invalid("A holiday can only be removed before its day.")
   }
 
+  keep_freed_days(edit db, tx, periods_including(db, day, today))
   db.holidays.remove(day)
   warn_those_reached(edit db, edit tx)
+}
+
+// Saves the days that have come free for these `current` bookings. Call it before a change to what
+// their restore periods need, which would otherwise take those days away.
+pub fn keep_freed_days(edit db: State, tx: Tx, current: [Booking]) {
+  claim every number: Int {
+    is_kept_or_recounted(old db.bookings.row(number), db.bookings.row(number))
+  }
+
+  spec start = db.bookings
+  for listed in current {
+    invariant every number: Int {
+      is_kept_or_recounted(start.row(number), db.bookings.row(number))
+    }
+
+    saved = access.booking(db, listed.number)
+    if not saved.span.is_cut_short { continue }
+    schedule = access.schedule(db, saved.tag, tx.now)
+    if saved.stage is :returned {
+      restore_days = db.kept_periods.get(saved.number)?.restore_days else schedule.restore_days
+      db.kept_periods.put(saved.number, Kept { through: listed.span.restored, restore_days })
+    } else if saved.is_upcoming_or_out(schedule.today) and listed.span != saved.span {
+      span = schedule.recounted(saved.span)
+      db.save_booking(Booking { ..saved, span })
+      text = "Restoring keeps the days that came free, through {day_text(span.restored)}"
+      history.note(edit db, tx, saved.tag, text, booking: saved.number)
+    }
+  }
 }
 
 // The holidays decide whose days an overdue loan or a short restore period reaches, even if no

@@ -277,17 +277,12 @@ test "an overdue loan is counted again, but not one that's back or was never col
   })
 }
 
-fn set_restore_days(lab: Lab, restore_days: RestoreDays) {
-  change = Edit.of(latitude, ModelDetails { ..latitude, restore_days })
-  _ = lab.keeper.send(Server.inventory.update_model(lab.model_id, change))
-}
-
 test "a period is counted again by the days that its model now takes, but never gets shorter" {
   play(() => {
     lab = open_rollup_lab()
     anns = book(joined("ann"), rollup_trial("L1", 1, 2))
     (restore_days, through) = each((1, 4), (3, 8))
-    set_restore_days(lab, restore_days)
+    lab.set_restore_days(restore_days)
     lab.add_holiday(4)
     expect restored(lab, [anns]) == [through]
     expect last_entry(lab, anns).contains("Founders Day") == (through > 4)
@@ -299,7 +294,7 @@ test "a period that had all of its days gets no more at check-in, though its mod
     lab = open_rollup_lab()
     loan = lab.collect(joined("ann"), rollup_trial("L1", 1, 1))
     lab.add_holiday(2)
-    set_restore_days(lab, 5)
+    lab.set_restore_days(5)
     lab.check_in(loan, "V1")
     expect restored(lab, [loan]) == [4]
   })

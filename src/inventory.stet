@@ -5,6 +5,7 @@ import server/backend { Staff, Tx }
 import ./access
 import ./equipment { Device, Model, ModelDetails, Patch, Tag, Version, tidy_version }
 import ./history
+import ./holidays
 import ./inbox
 import ./state { State }
 
@@ -30,12 +31,16 @@ export mutation update_model(
 ) -> ModelDetails {
   saved = access.model(db, id)
   details = change.over(saved.details)
+  tags = db.devices.all_with_key(it => it.model, id).keys()
+  if details.restore_days != saved.details.restore_days {
+    current = db.current_bookings(db.day_at(tx.now)).filter(it => tags.has(it.tag))
+    holidays.keep_freed_days(edit db, tx, current)
+  }
+
   save_model(edit db, Model { ..saved, details })
 
   // The time for restoring decides whose days an overdue loan or a short restore period reaches.
-  for tag in db.devices.all_with_key(it => it.model, id).keys() {
-    inbox.send_warnings(edit db, edit tx, tag)
-  }
+  for tag in tags { inbox.send_warnings(edit db, edit tx, tag) }
 
   details
 }

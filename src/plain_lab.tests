@@ -58,6 +58,8 @@ pub data PlainLab {
   ],
   bookings: List<Booking> = [],     // by number, from 1001
   results: List<PlainResult> = [],  // oldest first
+  held_through: Map<Int, Day> = Map(),  // the most that each returned loan has had
+  days_at_return: Map<Int, RestoreDays> = Map(),
   left_out: List<(Patch, Version)> = [],
 }
 
@@ -109,7 +111,10 @@ pub fn PlainLab.take_step(edit self, step: Step) -> Bool {
       @record(tag, version, condition)
     }
     :count_machines(versions) => @in_service = versions
-    :set_restore_days(count) => @restore_days = count
+    :set_restore_days(count) => {
+      if count != @restore_days { @keep_freed_days(copy @bookings) }
+      @restore_days = count
+    }
     :add_holiday(day) => {
       if day <= @today or @holidays.has(day) { return false }
       earlier = copy self
@@ -122,6 +127,7 @@ pub fn PlainLab.take_step(edit self, step: Step) -> Bool {
     }
     :remove_holiday(day) => {
       if day <= @today or not @holidays.has(day) { return false }
+      @keep_freed_days(@bookings.filter(it => it.span.last < day <= @held_by(it).restored))
       @holidays.retain(it => it != day)
     }
     :disable_and_enable(who) => for booking in @uncollected(who) {
@@ -180,6 +186,7 @@ fn PlainLab.check_in(edit self, loan: Booking) {
   }
 
   @save(Booking { ..loan, stage: :returned, span })
+  @days_at_return[loan.number] = @restore_days
   for booking in @queue(loan.tag, loan.number) {
     if not (span.first <= booking.span.first <= span.restored) { continue }
     if booking.span.last <= span.restored {
@@ -242,8 +249,8 @@ fn PlainLab.owes_a_device(self, who: Person) -> Bool {
   @bookings.any(it => it.tester_id == who.name and @is_late(it))
 }
 
-fn PlainLab.restored_after(self, last: Day) -> Day {
-  var day = last, left = Int(@restore_days)
+fn PlainLab.restored_after(self, last: Day, at_most: Int = 5) -> Day {
+  var day = last, left = min(Int(@restore_days), at_most)
   while left > 0 {
     day += 1
     if date_of(day).weekday() <= 5 and not @holidays.has(day) { left -= 1 }
@@ -271,7 +278,8 @@ fn PlainLab.counted_again(self, booking: Booking) -> Span {
 fn PlainLab.lacks(self, booking: Booking, day: Day) -> Bool {
   span = booking.span
   if not span.is_cut_short or day <= span.restored { return false }
-  full = @restored_after(span.last)
+  if @held_through.get(booking.number) is some(through) and day <= through { return true }
+  full = @restored_after(span.last, at_most: @days_at_return.get(booking.number) else 5)
   day <= full
     and (booking.stage is :on_loan | :returned or @is_awaited(booking))
     and @holidays.any(it => span.last < it <= full)
@@ -291,6 +299,17 @@ pub fn PlainLab.held_by(self, booking: Booking) -> Span {
   }
 
   span
+}
+
+fn PlainLab.keep_freed_days(edit self, bookings: [Booking]) {
+  for booking in bookings.filter(it => @held_by(it) != it.span) {
+    span = @held_by(booking)
+    if booking.stage is :returned {
+      @held_through[booking.number] = span.restored
+    } else {
+      @save(Booking { ..booking, span: @counted_again(booking) })
+    }
+  }
 }
 
 // Whether no loan or restore period has this day, or needs it.

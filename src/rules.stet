@@ -29,6 +29,7 @@ pub State is saved_state.Stored {
       results,
       exclusions,
       holidays,
+      kept_periods: _,
       time_zone: _,
     } = after
 

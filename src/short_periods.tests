@@ -232,3 +232,38 @@ test "nobody gets a needed day by booking it just as it's canceled" {
     })
   })
 }
+
+test "days that came free stay held if the holiday is removed, or the restore time is changed" {
+  play(() => {
+    (lab, _, bo) = tight_lab([3])
+    if each(false, true) {
+      pass_days(1)
+      lab.check_in(anns, "V1")
+    }
+
+    bo.send(Server.bookings.cancel(lab.seen(bos)))
+    match each("removed", "shorter", "longer") {
+      "removed" => lab.remove_holiday(3)
+      "shorter" => lab.set_restore_days(1)
+      else => lab.set_restore_days(5)
+    }
+
+    kill()
+    start([])
+    expect free_from(bo, 5) == 6
+  })
+}
+
+test "a shorter restore time ends the warning, and a longer one gives a returned loan no more days" {
+  play(() => {
+    (lab, _, bo) = tight_lab([3])
+    pass_days(1)
+    lab.check_in(anns, "V1")
+    lab.set_restore_days(1)
+    expect warning(lab, bos) is none and listed_as_short(lab) == []
+    lab.set_restore_days(5)
+    expect warning(lab, bos) == unrestored
+    bo.send(Server.bookings.cancel(lab.seen(bos)))
+    expect free_from(bo, 5) == 6
+  })
+}

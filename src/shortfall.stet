@@ -1,5 +1,5 @@
 // The days that a holiday has left a restore period without. They're worked out afresh each time,
-// and never saved: they outlast the check-in, after which a booking can't change, and a tester who
+// since they outlast the check-in, after which a booking can't change, and a tester who
 // frees them can't change someone else's.
 import ../share/days { Day, Holidays, add_working_days }
 import ./booking { Booking }
@@ -11,9 +11,14 @@ pub data Shortfall { number: Int, first: Day, last: Day }
 
 pub fn Shortfall.has(self, day: Day) -> Bool { @first <= day <= @last }
 
+// What a returned loan's short period had before a holiday was removed, or its model's restore time
+// changed. It keeps its days `through` that one, and never needs more than its `restore_days`.
+pub data Kept { through: Day, restore_days: RestoreDays }
+
 // `all` has every booking that the device has had. A period that was over before `since` has none.
 pub fn shortfall_of(
   booking: Booking,
+  kept: Kept?,
   all: [Booking],
   restore_days: RestoreDays,
   holidays: Holidays,
@@ -25,16 +30,20 @@ pub fn shortfall_of(
     return none
   }
 
-  wanted = add_working_days(span.last, restore_days, holidays)
-  if wanted < since { return none }
+  (through, most) = (kept?.through else span.restored, kept?.restore_days else restore_days)
+  wanted = add_working_days(span.last, min(restore_days, most), holidays)
+  if max(through, wanted) < since { return none }
 
   // The holiday may have been removed.
-  if not holidays.any((day, _) => span.last < day <= wanted) { return none }
-
-  // Once the device has gone out again, it's restored after that loan instead.
-  later_loans = all.filter(it => it.was_collected() and it.span.first > span.last)
-  next = later_loans.map(it => it.span.first).min()
-  last = if next is some(day) { min(wanted, day - 1) } else { wanted }
+  has_holiday = holidays.any((day, _) => span.last < day <= wanted)
+  last = if has_holiday { max(through, before_next_loan(booking, all, wanted)) } else { through }
   if last <= span.restored { return none }
   Shortfall { number: booking.number, first: span.restored + 1, last }
+}
+
+// Once the device has gone out again, it's restored after that loan instead.
+fn before_next_loan(booking: Booking, all: [Booking], wanted: Day) -> Day {
+  later_loans = all.filter(it => it.was_collected() and it.span.first > booking.span.last)
+  next = later_loans.map(it => it.span.first).min()
+  if next is some(day) { min(wanted, day - 1) } else { wanted }
 }

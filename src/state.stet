@@ -18,7 +18,7 @@ import ./inbox
 import ./outcome { TestResult }
 import ./roles { Role }
 import ./schedule { Schedule, same_patches_give_same_version }
-import ./shortfall { shortfall_of }
+import ./shortfall { Kept, shortfall_of }
 import ./terms { is_awaited, is_late, is_late_patch, is_lasting, is_orderly, start_of }
 
 // A form shows the message that follows each `where`.
@@ -41,6 +41,7 @@ pub type State {
   // by PatchId.on
   pub exclusions: store.Table<(Text, Text, Text, Text), Exclusion> = store.Table(),
   pub holidays: store.Table<Day, HolidayName> = store.Table(),
+  pub kept_periods: store.Table<Int, Kept> = store.Table(),  // by booking number
   pub time_zone: Text = "UTC",
 }
 
@@ -129,7 +130,7 @@ pub fn State.current_bookings(self, today: Day) -> List<Booking> {
 
 pub fn State.held_by(self, booking: Booking, today: Day) -> Span {
   if not booking.span.is_cut_short { return booking.span }
-  @schedule(@device_of(booking), today, since: today).held_by(booking)
+  @schedule(@device_of(booking), today, since: min(today, booking.span.last)).held_by(booking)
 }
 
 // This leaves out the bookings that were over and done with before `since`.
@@ -147,7 +148,7 @@ pub fn State.schedule(self, device: Device, today: Day, since: Day) -> Schedule 
   var bookings = @bookings.all_with_key(it => it.device, device.tag).values()
   (restore_days, holidays) = (@model_of(device).details.restore_days, @holidays.all().to_map())
   shortfalls =
-    bookings.filter_map(it => shortfall_of(it, bookings, restore_days, holidays, today, since))
+    bookings.filter_map(it => shortfall_of(it, @kept_periods.get(it.number), bookings, restore_days, holidays, today, since))
   bookings.retain(it => it.stage.holds_days and (it.stage.is_open or it.span.restored >= since))
   Schedule { device, restore_days, holidays, bookings, shortfalls, today }
 }

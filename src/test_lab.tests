@@ -9,7 +9,7 @@ import ./coverage { Census }
 import ./decisions { Request }
 import ./desk { Reading }
 import ./devices
-import ./equipment { Condition, ModelDetails, OfficeCount, Patch, PatchId, Tag, Version }
+import ./equipment { Condition, ModelDetails, OfficeCount, Patch, PatchId, RestoreDays, Tag, Version }
 import ./exclusions
 import ./history { Remark }
 import ./holidays { Holiday }
@@ -154,6 +154,12 @@ pub fn Lab.record_state(self, tag: Tag, version: Version, condition: Condition =
   saved = @keeper.send(Server.devices.one(tag))
   was = Reading { version: saved.version, condition: saved.condition }
   _ = @keeper.send(Server.desk.record_state(tag, Edit.of(was, Reading { version, condition }), ""))
+}
+
+pub fn Lab.set_restore_days(self, restore_days: RestoreDays) {
+  saved = @keeper.send(Server.inventory.model(@model_id)).details
+  change = Edit.of(saved, ModelDetails { ..saved, restore_days })
+  _ = @keeper.send(Server.inventory.update_model(@model_id, change))
 }
 
 // These take a day of March.
