@@ -1,13 +1,18 @@
 import calls { Edit }
-import server/scenarios
+import test_tabs { css }
+import server/scenarios { kill, start, wait }
 import ../share/days { date_of, march }
 import ./account { joined }
 import ./catalog
 import ./equipment { ModelDetails }
+import ./inbox
 import ./inventory
 import ./main { play }
 import ./people { invited }
-import ./test_lab { book, for_good, latitude, open_lab, pass_days, trial }
+import ./records
+import ./test_lab {
+  book, for_good, latitude, open_lab, open_rollup_lab, pass_days, rollup_trial, trial,
+}
 import ./bookings
 
 with scenarios
@@ -130,5 +135,68 @@ test "a change that would be refused isn't quoted" {
     moving = Server.bookings.quote(trial("L2", 9, 9), other)
     expect ann.send(moving) fails e and e.message.starts_with("Your loan of L1 is overdue.")
     _ = lab.keeper.send(moving)
+  })
+}
+
+const not_returned = "L1 wasn't returned in time for this booking."
+
+test "a booking that an overdue loan outlasts loses its place, and frees its days" with test_tabs {
+  play(() => {
+    (lab, ann, bo, cy) = (open_rollup_lab(), joined("ann"), joined("bo"), joined("cy"))
+    (loan, bos) = (lab.collect(ann, rollup_trial("L1", 1, 2)), book(bo, rollup_trial("L1", 5, 5)))
+    (_, missed) = (book(cy, rollup_trial("L1", 22, 23)), book(bo, rollup_trial("L2", 2, 2)))
+    pass_days(4)
+    wait(14h + 50m)
+    expect lab.status(bos) is :due_out
+    expect ann.send(Server.bookings.set_return(lab.seen(loan), date_of(march(5)))) fails e
+      and e.message.starts_with("L1 is booked for Mar 5")
+
+    wait(1h)
+    tab = bo.open_tab("/bookings/{bos}")
+    expect tab.is_visible("Lost its place") and tab.is_visible(not_returned)
+    expect tab.texts(css(".history li"))[0] == "Lost its place to an overdue loan Sat, Mar 6, 2027"
+    told = bo.send(Server.inbox.list())
+    expect told.filter(it => it.day == march(6)).map(it => it.text) == [
+      "{not_returned} Open the booking to look for a substitute.",
+      "Lost its place to an overdue loan",
+    ]
+    expect lab.status(missed) is :missed and lab.record(missed).summary.warning is none
+
+    pass_days(9)
+    wait(2h)
+    tab.reload()
+    expect tab.texts(css(".offers li div")) == ["L2 on V1 Mar 15"]
+    expect ann.send(Server.bookings.set_return(lab.seen(loan), date_of(march(18)))) fails e
+      and e.message.starts_with("L1 is booked from Mon, Mar 22")
+    ann.send(Server.bookings.set_return(lab.seen(loan), date_of(march(17))))
+    expect lab.record(loan).summary.span.restored == march(19)
+    if each(false, true) { lab.check_in(loan, "V1") }
+    expect lab.record(bos).summary.warning == not_returned and bo.send(Server.inbox.list()) == told
+    tab.reload()
+    tab.click("Switch to L2")
+    expect lab.record(bos).summary.plan == rollup_trial("L2", 15, 15)
+      and lab.status(bos) is :due_out
+  })
+}
+
+test "every booking that was outlasted while the server was down loses its place, and no other" {
+  play(() => {
+    (lab, ann, bo) = (open_lab(), joined("ann"), joined("bo"))
+    earlier = book(bo, trial("L1", 1, 1))
+    pass_days(3)
+    _ = lab.collect(ann, trial("L1", 4, 4))
+    later = [
+      book(bo, trial("L1", 17, 18)),
+      book(bo, trial("L1", 12, 12)),
+      book(bo, for_good("L1", 9, 9)),
+    ]
+
+    expect lab.status(later[2]) is :waiting
+    kill()
+    pass_days(14)
+    start([])
+    wait(1m)
+    expect later.map(number => lab.status(number)) == [:due_out, :displaced, :displaced]
+    expect lab.status(earlier) is :missed
   })
 }
