@@ -20,7 +20,7 @@ pub fn Span.overlaps(self, other: Span) -> Bool {
   @first <= other.restored and other.first <= @restored
 }
 
-// A booking that's `displaced` has lost all of its days to a late return.
+// A booking that's `displaced` has lost all of its days to a loan that was late.
 pub table Stage | holds_days: Bool | is_open: Bool {
   waiting       | true             | true
   confirmed     | true             | true
@@ -46,6 +46,7 @@ pub data Booking {
   is_permanent: Bool,
   stage: Stage,
   approved: List<Concern> = [],
+  was_outlasted: Bool = false,  // it lost its place while that loan was still out
 }
 
 // A booking as it was when someone decided what to do about it.

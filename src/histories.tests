@@ -166,6 +166,21 @@ test "whoever has no warning gets a device that has had its working days" (seed:
   }
 }
 
+// This one asks only where each device was as a day ended.
+test "nobody is a no-show for a device that someone else still had" (seed: u32) {
+  var rng = random.new(seed), plain = PlainLab {}
+  for _ in 0..history_length {
+    was = copy plain
+    _ = plain.take_step(draw_step(edit rng, plain))
+    for earlier in was.bookings.filter(it => was.is_awaited(it)) {
+      booking = plain.booking(earlier.number)
+      is_out = was.bookings.any(it => it.tag == booking.tag and it.stage is :on_loan)
+      if plain.status(booking) is :missed { expect not is_out }
+      if plain.warning(booking) is some(:outlasted) { expect is_out }
+    }
+  }
+}
+
 // The tests above would pass on histories in which nothing happens.
 test "drawn histories reach the hard cases" {
   var reached = Set<Text>()
@@ -199,6 +214,8 @@ test "drawn histories reach the hard cases" {
           })
         }
 
+        if plain.warning(booking) is some(:outlasted) { reached.add("outlasted") }
+        if plain.warning(booking) is some(:displaced) { reached.add("back too late") }
         if plain.warning(booking) is some(:not_back(_)) { reached.add("not back") }
         if plain.warning(booking) is some(:wrong_version(_)) { reached.add("wrong version") }
         if plain.warning(booking) is some(:stuck_patch(_)) { reached.add("stuck patch") }
@@ -214,7 +231,8 @@ test "drawn histories reach the hard cases" {
   wanted: List<Text> = [
     "moved waiting", "moved confirmed", "not back", "wrong version", "stuck patch",
     "waiting spoils", "waiting last", "confirmed spoils", "confirmed last", "held by a day",
-    "held by a count", "held by a change", "disabled", "warned at once",
+    "held by a count", "held by a change", "disabled", "warned at once", "outlasted",
+    "back too late",
   ]
 
   expect (wanted + records.Status.all.map(it => Text(it.name)))
@@ -716,7 +734,7 @@ fn expect_told(
       plain.is_late(booking) and not was.is_late(earlier),
       held.has(booking),
       booking.revision > earlier.revision
-        and step.taken_by() != who
+        and (step.taken_by() != who or step is :next_day)
         and step is not :add_holiday(_) | :remove_holiday(_) | :set_restore_days(_),
       step is :report(:kim, number, _, _)
         and number == booking.number

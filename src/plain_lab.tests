@@ -151,7 +151,15 @@ pub fn PlainLab.take_step(edit self, step: Step) -> Bool {
       @left_out.retain(it => not same_patch(it.0, patch) or it.1 != version)
       if step is :leave_out(_, _) { @left_out.push((patch, version)) }
     }
-    :next_day => @today += 1
+    :next_day => {
+      for booking in @bookings.filter(it => @is_awaited(it) and it.span.last == @today) {
+        if @loan_of(booking.tag) is some(loan) and @is_late(loan) {
+          @save(Booking { ..booking, stage: :displaced, was_outlasted: true })
+        }
+      }
+
+      @today += 1
+    }
     :restart => {}
   }
 
@@ -413,7 +421,7 @@ pub fn PlainLab.status(self, booking: Booking) -> Status {
 }
 
 pub fn PlainLab.warning(self, booking: Booking) -> Warning? {
-  if booking.stage is :displaced { return :displaced }
+  if booking.stage is :displaced { return if booking.was_outlasted { :outlasted } else { :displaced } }
   if not @is_awaited(booking) { return none }
   if not @device(booking.tag).is_working { return :out_of_service }
   if @loan_of(booking.tag) is some(loan) and @takes_any_of(loan, booking.span.first, booking.span.restored) {

@@ -9,6 +9,7 @@ import ./terms { is_awaited, start_of }
 
 pub type Warning =
   | displaced
+  | outlasted
   | out_of_service
   | not_back(due: Day)
   | wrong_version(expected: Text)
@@ -38,7 +39,8 @@ pub fn warning_on(schedule: Schedule, booking: Booking) -> Warning? {
   // And nobody is warned for nothing.
   claim match result {
     none => booking.stage is not :displaced
-    some(:displaced) => booking.stage is :displaced
+    some(:displaced) => booking.stage is :displaced and not booking.was_outlasted
+    some(:outlasted) => booking.stage is :displaced and booking.was_outlasted
     some(:out_of_service) => schedule.device.condition is not :working
     some(:not_back(due)) => any loan in schedule.bookings {
       loan.stage is :on_loan and loan.span.last == due
@@ -74,6 +76,7 @@ pub fn explain(warning: Warning, booking: Booking) -> Text {
   tag = booking.tag
   match warning {
     :displaced => "{tag} came back too late to be restored for this booking."
+    :outlasted => "{tag} wasn't returned in time for this booking."
     :out_of_service => "{tag} has been taken out of service."
     :not_back(due) => "{tag} was due back on {day_text(due)}, and may not be ready in time."
     :wrong_version(expected) =>
