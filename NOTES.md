@@ -79,7 +79,7 @@ Approval:
 - Changing a booking takes away its approval. Declining one cancels it, and needs a reason.
 
 At the desk:
-- A device can be collected on any day of its booking. A booking that's never collected keeps its restore period, and stays on the keeper's list, until someone cancels or moves it.
+- A device can be collected on any day of its booking. A booking that's never collected, and that no overdue loan outlasted, keeps its restore period, and stays on the keeper's list, until someone cancels or moves it.
 - The restore period starts the day after the device really comes back, whether that's early or late. If it isn't late, the period ends no later than it was going to, even if the model now takes longer to restore. One that a holiday left cut short is the exception, and takes as many of its days as are now free.
 - As the keeper types at check-in, a hint is shown for any version that differs from the expected one, apart from case and stray spaces. A blank shows none.
 - A device that's in repair or retired can't be booked or collected. Its bookings stay, with a warning.
@@ -87,7 +87,8 @@ At the desk:
 Overdue loans:
 - A loan is overdue from the day after its return date. Its borrower can't make or move a booking until they return it or extend it, which they can if the days are free and the loan stays within 28 days. That includes taking a substitute, though they can still cancel, and a keeper can move a booking for them.
 - An overdue device is treated as coming back today. Nobody can book the days that it would then need, and those who already have are warned.
-- When it comes back, a booking in the way of its restore period starts later. If none of its days are left, it loses its place, and its borrower is offered substitutes.
+- A booking whose last day ends while its device is still out on an overdue loan loses its place within the hour, even if it was waiting for approval. It then holds no days, its history says why and names nobody, and its borrower is told and offered substitutes. Its warning says that the device wasn't returned in time, even once it's back.
+- When the device comes back, a booking in the way of its restore period starts later. If none of its days are left, it loses its place, and its borrower is offered substitutes.
 
 Results:
 - A result is Passed, Failed or Not tested. It can be recorded at any time after collection, and counts for the version that the device was collected on.

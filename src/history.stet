@@ -30,6 +30,7 @@ pub fn note(edit db: State, tx: Tx, tag: Str, text: Str, booking: Int? = none) {
   db.add_event(Event { day: db.day_at(tx.now), user_id: tx.user_id, tag, booking, text })
 }
 
+// `name` is empty if nobody did it, and a day just passed.
 pub data Entry { day: Day, name: Text, booking: Int?, text: Text }
 
 const max_entries = 30

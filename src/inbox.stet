@@ -65,7 +65,6 @@ fn concern_text(concern: Concern) -> Text {
   }
 }
 
-// A loan becomes overdue with no change to the data, so this is run every hour.
 pub fn send_all_warnings(edit db: State, edit tx: Tx) {
   for tag in db.devices.all().keys() { send_warnings(edit db, edit tx, tag) }
   for id in db.models.all().keys() { send_concerns(edit db, edit tx, id) }

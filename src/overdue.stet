@@ -5,6 +5,7 @@ import ../share/days { day_text }
 import ./access
 import ./booking { Booking, Span }
 import ./history
+import ./inbox
 import ./schedule { Schedule }
 import ./state { State }
 
@@ -13,6 +14,26 @@ pub fn check_none_owed(db: State, tester_id: Str, now: Moment) {
   (own, today) = (db.bookings.all_with_key(it => it.tester, tester_id).values(), db.day_at(now))
   if own.first_where(it => it.is_overdue(today)) is some(loan) {
     fail calls.invalid("Your loan of {loan.tag} is overdue. Return it or extend it first.")
+  }
+}
+
+// A day can pass with no change to the data, so this is run every hour.
+pub fn catch_up(edit db: State, edit tx: Tx) {
+  displace_outlasted(edit db, edit tx) catch _ {
+    panic("giving up a booking's days can't be refused")
+  }
+
+  inbox.send_all_warnings(edit db, edit tx)
+}
+
+// Its borrower never had the chance to collect, so it isn't left as a no-show.
+fn displace_outlasted(edit db: State, edit tx: Tx) {
+  today = db.day_at(tx.now)
+  for listed in db.current_bookings(today).filter(it => it.is_missed(today)) {
+    booking = access.booking(db, listed.number)
+    if not db.is_outlasted(booking, today) { continue }
+    db.save_booking(Booking { ..booking, stage: :displaced, was_outlasted: true })
+    history.note_booking(edit db, edit tx, booking, "Lost its place to an overdue loan")
   }
 }
 

@@ -16,6 +16,7 @@ import ./holidays
 import ./inbox
 import ./inbox_mail
 import ./inventory
+import ./overdue
 import ./patches
 import ./people
 import ./records
@@ -55,7 +56,7 @@ pub fn add(edit router: backend.Router) {
   router.background(() => account_mail.send_codes(database))
   router.background(() => account_mail.send_links(database))
   router.background(() => inbox_mail.send_queued())
-  router.background(() => jobs.every(database, "warnings", 1h, inbox.send_all_warnings))
+  router.background(() => jobs.every(database, "warnings", 1h, overdue.catch_up))
 }
 
 // Says who sent each request.

@@ -45,13 +45,22 @@ pub State is saved_state.Stored {
       tx.keeps_rule("only a keeper changes the inventory", is_keeper or same_inventory)
     proved require kept_inventory
 
+    // This is all that the hourly job, which has no user, may do to a booking.
+    is_lapse = tx.user_id.is_empty() and bookings.all_changes(before.bookings, (_, was, now) => {
+      was is some(earlier)
+        and before.is_outlasted(earlier, today)
+        and now is some(booking)
+        and is_lapsed(earlier, booking)
+    })
+
     only_own = bookings.all_old_rows(before.bookings, booking => booking.tester_id == tx.user_id)
       and bookings.all_new_values(
         before.bookings,
         booking => booking.tester_id,
         id => id == tx.user_id,
       )
-    kept_only_own = tx.keeps_rule("testers change only their own bookings", is_keeper or only_own)
+    kept_only_own =
+      tx.keeps_rule("testers change only their own bookings", is_keeper or only_own or is_lapse)
     proved require kept_only_own
 
     past_is_fixed = bookings.all_changes(before.bookings, (_, was, now) => {
@@ -67,7 +76,7 @@ pub State is saved_state.Stored {
 
     kept_desk = tx.keeps_rule(
       "only a keeper approves, checks out or checks in",
-      is_keeper or leaves_desk_alone,
+      is_keeper or leaves_desk_alone or is_lapse,
     )
     proved require kept_desk
 
@@ -290,6 +299,11 @@ pub fn is_recounted(was: Booking?, now: Booking) -> Bool {
   (earlier.span.first, earlier.span.last) == (now.span.first, now.span.last)
     and earlier.span.restored <= now.span.restored
     and now == Booking { ..earlier, span: now.span, revision: now.revision }
+}
+
+// Whether it has lost its place to a loan that's still out, and nothing else about it has changed.
+pub fn is_lapsed(was: Booking, now: Booking) -> Bool {
+  now == Booking { ..was, stage: :displaced, was_outlasted: true, revision: now.revision }
 }
 
 // Whether all of its loan's days were already its own.

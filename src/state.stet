@@ -133,6 +133,15 @@ pub fn State.held_by(self, booking: Booking, today: Day) -> Span {
   @schedule(@device_of(booking), today, since: min(today, booking.span.last)).held_by(booking)
 }
 
+// Whether its last day has ended with its device still out on an earlier loan.
+pub fn State.is_outlasted(self, booking: Booking, today: Day) -> Bool {
+  booking.is_missed(today)
+    and @bookings
+      .all_with_key(it => it.device, booking.tag)
+      .values()
+      .any(it => it.stage is :on_loan and it.span.last < booking.span.last)
+}
+
 // This leaves out the bookings that were over and done with before `since`.
 pub fn State.schedule(self, device: Device, today: Day, since: Day) -> Schedule {
   claim result.device == device and result.today == today
@@ -147,8 +156,17 @@ pub fn State.schedule(self, device: Device, today: Day, since: Day) -> Schedule 
 
   var bookings = @bookings.all_with_key(it => it.device, device.tag).values()
   (restore_days, holidays) = (@model_of(device).details.restore_days, @holidays.all().to_map())
-  shortfalls =
-    bookings.filter_map(it => shortfall_of(it, @kept_periods.get(it.number), bookings, restore_days, holidays, today, since))
+  shortfalls = bookings.filter_map(
+    it => shortfall_of(
+      it,
+      @kept_periods.get(it.number),
+      bookings,
+      restore_days,
+      holidays,
+      today,
+      since,
+    )
+  )
   bookings.retain(it => it.stage.holds_days and (it.stage.is_open or it.span.restored >= since))
   Schedule { device, restore_days, holidays, bookings, shortfalls, today }
 }

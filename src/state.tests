@@ -319,3 +319,14 @@ test "nobody newly books a day that a short restore period needs" {
   is_saved = is_allowed("kim", Role.keeper.rank(), before: before, db => db.bookings.put(4, wanted))
   expect is_saved == (day == 5 or was_held)
 }
+
+test "the hourly job only displaces a booking that an overdue loan has outlasted" {
+  (user_id, (first, last)) = (each("", "bo"), each((-6, -6), (-1, 0), (0, 1)))
+  waiting = Booking { ..booking_for(5, first, last), tag: "L2" }
+  var before = small_lab()
+  before.bookings.insert(4, loan_until(-3))
+  before.bookings.insert(5, waiting)
+  changed = Booking { ..waiting, stage: each(:displaced, :canceled), was_outlasted: true }
+  is_saved = is_allowed(user_id, before: before, db => db.bookings.put(5, changed))
+  expect is_saved == (user_id.is_empty() and last == 0 and changed.stage is :displaced)
+}

@@ -44,7 +44,10 @@ pub view History(entries: List<Entry>) {
             if entry.booking is some(number) { <a href="/bookings/{number}">"B{number}"</a> ": " }
             {entry.text}
           </p>
-          <small class="muted">"{full_text(entry.day)}, by {entry.name}"</small>
+          <small class="muted">
+            "{full_text(entry.day)}"
+            if not entry.name.is_empty() { ", by {entry.name}" }
+          </small>
         </li>
       }
     </ol>
