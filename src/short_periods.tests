@@ -8,10 +8,12 @@ import ./account { joined }
 import ./agenda
 import ./bookings
 import ./catalog
+import ./equipment { Patch }
 import ./holidays
 import ./inbox
 import ./main { play }
 import ./people { id_of }
+import ./plans { Plan }
 import ./records
 import ./test_lab { Lab, book, open_rollup_lab, pass_days, rollup_trial, rows_in }
 
@@ -265,5 +267,67 @@ test "a shorter restore time ends the warning, and a longer one gives a returned
     expect warning(lab, bos) == unrestored
     bo.send(Server.bookings.cancel(lab.seen(bos)))
     expect free_from(bo, 5) == 6
+  })
+}
+
+test "a loan that was cut short can be ended sooner, and takes the days that are free" {
+  play(() => {
+    (lab, ann, bo) = (open_rollup_lab(), joined("ann"), joined("bo"))
+    _ = (lab.collect(ann, rollup_trial("L1", 1, 3)), book(bo, rollup_trial("L1", 8, 8)))
+    for day in [4, 5] { lab.add_holiday(day) }
+    ann.send(Server.bookings.set_return(lab.seen(anns), date_of(march(2))))
+    expect restored(lab, anns) == 7 and warning(lab, bos) == unrestored
+    expect ann.send(Server.bookings.set_return(lab.seen(anns), date_of(march(3)))) fails e
+      and e.message.contains("too little time")
+    ann.send(Server.bookings.set_return(lab.seen(anns), date_of(march(1))))
+    expect restored(lab, anns) == 3 and warning(lab, bos) is none
+  })
+}
+
+// Ann books L1 for March 8 to 9, Bo books it for March 12, and Kim adds March 10.
+fn lab_next_week() -> (Lab, TestClient, TestClient) {
+  (lab, ann, bo) = (open_rollup_lab(), joined("ann"), joined("bo"))
+  _ = (book(ann, rollup_trial("L1", 8, 9)), book(bo, rollup_trial("L1", 12, 12)))
+  lab.add_holiday(10)
+  (lab, ann, bo)
+}
+
+test "both bookings can change their patches, and keep the device on another version"
+    with test_tabs {
+  play(() => {
+    (lab, ann, bo) = lab_next_week()
+    patch = Patch { name: "Next", installs: "V4" }
+    ann.send(
+      Server.bookings.change(lab.seen(anns), Plan { ..rollup_trial("L1", 8, 9), patch }, "V1")
+    )
+    expect restored(lab, anns) == 11
+
+    tab = bo.open_tab("/bookings/{bos}/change")
+    tab.click("Another patch")
+    tab.type("Patch name", "Next")
+    tab.type("Version it installs", "V4")
+    tab.click("Continue")
+    expect tab.is_visible("Check your answers") and tab.is_visible(unrestored)
+    tab.click("Confirm booking")
+    expect lab.record(bos).summary.plan.patch == patch and warning(lab, bos) == unrestored
+
+    lab.record_state("L1", "V2")
+    expect warning(lab, bos) == "L1 is now expected to be on V2, and not V1."
+    ann.open_tab("/bookings/{anns}").click("Keep it on V2")
+    expect lab.record(anns).summary.needs == "V2" and warning(lab, anns) is none
+    expect restored(lab, anns) == 11
+  })
+}
+
+test "a change that starts earlier or ends later is judged as a new booking is" {
+  play(() => {
+    (lab, ann, bo) = lab_next_week()
+    (client, number, plan) = each(
+      (ann, anns, rollup_trial("L1", 7, 9)),
+      (ann, anns, rollup_trial("L1", 9, 10)),
+      (bo, bos, rollup_trial("L1", 12, 13)),
+    )
+    expect client.send(Server.bookings.change(lab.seen(number), plan, "V1")) fails e
+      and e.kind is :invalid
   })
 }
