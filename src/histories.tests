@@ -166,6 +166,31 @@ test "whoever has no warning gets a device that has had its working days" (seed:
   }
 }
 
+// Only the device's being late or broken, or taking longer to restore, may get in the way.
+test "no holiday stops a tester from keeping their own days, or giving some up" (seed: u32) {
+  var rng = random.new(seed), plain = PlainLab {}
+  for _ in 0..tight_length {
+    step = draw_tight_step(edit rng, plain)
+    if step is not :set_restore_days(_) { _ = plain.take_step(step) }
+    for booking in plain.bookings.filter(it => plain.is_awaited(it)) {
+      if plain.warning(booking) is some(:not_back(_) | :out_of_service) { continue }
+      start = max(booking.span.first, plain.today)
+      first = start + rng.below(booking.span.last - start + 1)
+      last = first + rng.below(booking.span.last - first + 1)
+      patch = Patch { name: "Another", installs: "V9" }
+      plan = Plan { ..plan_for(booking, booking.tag, first, last), patch }
+      needs = plain.version_on(booking.tag, first, ignoring: booking.number)
+      var tried = copy plain
+      if booking.tester_id == "kim"
+          and plain.bookings.any(it => it.tester_id == "kim" and plain.is_late(it)) {
+        continue
+      }
+
+      expect tried.take_step(:change(:kim, booking.number, plan, needs))
+    }
+  }
+}
+
 // This one asks only where each device was as a day ended.
 test "nobody is a no-show for a device that someone else still had" (seed: u32) {
   var rng = random.new(seed), plain = PlainLab {}
@@ -316,6 +341,10 @@ test "drawn short periods reach the hard cases" {
       for earlier in was.bookings {
         booking = plain.booking(earlier.number)
         if plain.is_listed_as_short(booking) { reached.add("short {booking.stage.name}") }
+        if booking.span.is_cut_short and booking.revision > earlier.revision {
+          reached.add("short after {step.name}")
+        }
+
         if plain.held_by(booking) != booking.span { reached.add("freed {booking.stage.name}") }
         if was.is_listed_as_short(earlier) and not plain.is_listed_as_short(booking) {
           reached.add("ended by {step.name}")
@@ -336,6 +365,8 @@ test "drawn short periods reach the hard cases" {
     "freed confirmed",
     "freed on_loan",
     "freed returned",
+    "short after change",
+    "short after set_return",
   ]
 
   expect wanted.filter(it => not reached.has(it)) == []
@@ -455,6 +486,10 @@ fn draw_tight_step(edit rng: Rng, lab: PlainLab) -> Step {
   for due in lab.bookings {
     is_due_back = due.stage is :on_loan and due.span.last <= lab.today
     if lab.status(due) is :due_out and rng.below(4) == 0 { return :check_out(due.number) }
+    if due.stage is :on_loan and due.span.is_cut_short and rng.below(12) == 0 {
+      return :set_return(:kim, due.number, due.span.last - rng.below(2))
+    }
+
     if is_due_back and rng.below(if is_followed(due, lab) { 3 } else { 8 }) == 0 {
       return :check_in(due.number, due.needs, :working)
     }

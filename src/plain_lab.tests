@@ -338,9 +338,14 @@ fn PlainLab.takes_any_of(self, booking: Booking, from: Day, through: Day) -> Boo
 
 fn PlainLab.free_span(self, tag: Str, first: Day, last: Day, ignoring: Int) -> Span? {
   if last < max(first, @today) or last - first + 1 > 28 { return none }
-  span = Span { first, last, restored: @restored_after(last) }
+  var span = Span { first, last, restored: @restored_after(last) }
+  is_harmless = @keeps_to_its_days(ignoring, tag, first, last)
+  if is_harmless and @booking(ignoring).span.is_cut_short {
+    span = @counted_again(Booking { ..@booking(ignoring), span: Span { first, last, restored: last + 1 } })
+  }
+
   if @queue(tag, ignoring).any(it => @takes_any_of(it, first, span.restored)) { return none }
-  if @keeps_to_its_days(ignoring, tag, first, last) { return span }
+  if is_harmless { return span }
   for day in first..=span.restored {
     if @queue(tag, ignoring).any(it => @lacks(it, day)) { return none }
   }
