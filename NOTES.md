@@ -58,6 +58,7 @@ Holidays:
 - A short period still needs its model's working days, by the holidays that are listed now, even after check-in, though then never more days than the model took at check-in. It needs no more once none of those days is a holiday, once the device has gone out again, or if its own booking is canceled, loses its place or ends uncollected.
 - A booking that's in the way of those days keeps its own, and can be collected. It has the warning "L1 may not be restored in time, because of a holiday.", unless it has any other. That lasts until it's collected, or the first day on which it could still be collected isn't needed. The short period is listed beside the holidays for as long.
 - Days that a short period needs are restoring days as soon as they come free, for any reason, and the search, calendars, substitutes and desk all say so. If its loan has been checked in, the booking's own page still shows the period as it was then.
+- For a booking that was cut short, and any in its way, the shortage is no reason to refuse a change that keeps the device, starts no earlier and ends no later. That includes "Keep it on" another version. The short period then takes as many of its days as are free. Other changes are judged as new bookings are.
 - Removing a holiday leaves the days that are already held alone. That includes days that came free for a short period, as it does when the restore time changes. If the booking is still open, its history then says that it keeps them.
 
 Expected versions:

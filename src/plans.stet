@@ -35,12 +35,7 @@ pub fn Plan.booking(self, fleet: Fleet, number: Int, tester_id: Str) -> Booking 
   claim if succeeds { (result.stage is :confirmed) == fleet.is_agreed(result) }
   claim succeeds == @can_be_booked(fleet.own, number)
   claim if succeeds {
-    result.span == Span(
-      @first_day.day_number(),
-      @last_day.day_number(),
-      fleet.own.restore_days,
-      fleet.own.holidays,
-    )
+    is_span_for(result.span, fleet.own, number, @first_day.day_number(), @last_day.day_number())
       and result.needs == fleet.own.without(number).version_on(result.span.first)
       and result.is_permanent == @is_permanent
       and result.patch == Patch { ..@patch, installs: tidy_version(@patch.installs) }
@@ -85,13 +80,38 @@ spec fn Plan.can_be_booked(self, schedule: Schedule, number: Int) -> Bool {
     and schedule.without(number).version_on(first) != tidy_version(@patch.installs)
 }
 
-// Nobody else has the days, and no short restore period needs any that are new to this booking.
+// Nobody else has the days, and no short restore period needs any that are new to this booking. If
+// it was cut short itself and keeps to its days, one day for restoring will do.
 spec fn may_hold(schedule: Schedule, number: Int, first: Day, last: Day) -> Bool {
   others = schedule.without(number)
-  others.is_free(Span(first, last, schedule.restore_days, schedule.holidays))
-    and (others.is_unneeded(first, last) or any was in schedule.bookings {
-      was.number == number and was.span.first <= first and last <= was.span.last
-    })
+  is_within = any was in schedule.bookings { keeps_to(was, number, first, last) }
+  (is_within or others.is_unneeded(first, last))
+    and if stays_short(schedule, number, first, last) {
+      others.is_free(Span { first, last, restored: last + 1 })
+    } else {
+      others.is_free(Span(first, last, schedule.restore_days, schedule.holidays))
+    }
+}
+
+spec fn keeps_to(was: Booking, number: Int, first: Day, last: Day) -> Bool {
+  was.number == number and was.span.first <= first and last <= was.span.last
+}
+
+spec fn stays_short(schedule: Schedule, number: Int, first: Day, last: Day) -> Bool {
+  any was in schedule.bookings { keeps_to(was, number, first, last) and was.span.is_cut_short }
+}
+
+// It has all of its time for restoring, or else it was already cut short, and has every day up to
+// the next booking.
+spec fn is_span_for(span: Span, schedule: Schedule, number: Int, first: Day, last: Day) -> Bool {
+  full = Span(first, last, schedule.restore_days, schedule.holidays)
+  span == full
+    or (stays_short(schedule, number, first, last)
+      and span == Span { ..full, restored: span.restored, is_cut_short: true }
+      and span.restored < full.restored
+      and any next in schedule.bookings {
+        next.number != number and next.span.first == span.restored + 1
+      })
 }
 
 pub fn check_working(schedule: Schedule) {
@@ -117,9 +137,7 @@ pub fn free_span(schedule: Schedule, number: Int, first: Day, last: Day) -> Span
     == (first <= last < first + 28
       and last >= schedule.today
       and may_hold(schedule, number, first, last))
-  claim if succeeds {
-    result == Span(first, last, schedule.restore_days, schedule.holidays)
-  }
+  claim if succeeds { is_span_for(result, schedule, number, first, last) }
 
   if last < first {
     fail calls.invalid("The return date can't be before the first day.", field: "last_day")
@@ -133,16 +151,24 @@ pub fn free_span(schedule: Schedule, number: Int, first: Day, last: Day) -> Span
     fail calls.invalid("A loan can last up to {max_loan_days} days.", field: "last_day")
   }
 
-  (others, span) = (schedule.without(number), schedule.full_span(first, last))
+  // A shortage is no reason to refuse a change that keeps to the booking's own days, whether it's
+  // the one that was cut short or the one in the way.
+  own = schedule.bookings.filter(
+    it => it.number == number and it.span.first <= first and last <= it.span.last
+  )
+
+  others = schedule.without(number)
+  span = if own.any(it => it.span.is_cut_short) {
+    others.recounted(Span { first, last, restored: last + 1 })
+  } else {
+    others.full_span(first, last)
+  }
+
   if others.in_the_way(span) is some(other) {
     fail calls.invalid(clash_text(schedule, span, other))
   }
 
-  // A booking that's in the way of a short restore period may keep any of its own days.
-  is_within = schedule.bookings.any(
-    it => it.number == number and it.span.first <= first and last <= it.span.last
-  )
-  if not is_within and others.shortfall_in(first, last) is some(lacking) {
+  if own.is_empty() and others.shortfall_in(first, last) is some(lacking) {
     fail calls.invalid(
       "{schedule.device.tag} is held for restoring through {day_text(lacking.last)}."
     )
