@@ -44,6 +44,15 @@ pub spec fn working_days_between(after: Day, through: Day, holidays: Holidays) -
   range_list(after + 1, through + 1).count(day => is_working_day(day, holidays))
 }
 
+// Counting up to a working day gives fewer on each day before it, and no fewer from then on.
+pub proof fn only_earlier_days_count(after: Day, working: Day, through: Day, holidays: Holidays) {
+  require after < working and is_working_day(working, holidays)
+
+  claim (through < working)
+    == (working_days_between(after, through, holidays)
+      < working_days_between(after, working, holidays))
+}
+
 pub const weekday_names: [Str; 7] = ["Mon", "Tue", "Wed", "Thu", "Fri", "Sat", "Sun"]
 
 // As in "Mar 1".

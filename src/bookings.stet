@@ -49,8 +49,12 @@ export query quote(user: User, db: State, now: Now, plan: Plan, changing: Int?) 
 // `needs` is the version that the tester was quoted. This returns the booking's number.
 export mutation book(_: User, edit db: State, edit tx: Tx, plan: Plan, needs: Version) -> Int {
   overdue.check_none_owed(db, tx.user_id, tx.now)
-  planned = plan.booking(access.fleet(db, plan.tag, tx.now), db.next_number(), tx.user_id)
+  fleet = access.fleet(db, plan.tag, tx.now)
+  planned = plan.booking(fleet, db.next_number(), tx.user_id)
   check_version(planned, needs)
+
+  // Its number is new, so it has all of its time for restoring.
+  prove if db.is_in_use() { not fleet.own.has_number(planned.number) }
   db.save_booking(planned)
   history.note_booking(edit db, edit tx, planned, booking_text(planned))
   planned.number

@@ -7,9 +7,7 @@ import ./account { joined }
 import ./bookings
 import ./catalog
 import ./decisions
-import ./equipment { ModelDetails, RestoreDays }
 import ./inbox
-import ./inventory
 import ./main { play }
 import ./people { invited }
 import ./plans { Plan }

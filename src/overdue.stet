@@ -1,7 +1,7 @@
 // What happens when a device isn't back on time.
 import calls
 import server/backend { Tx }
-import ../share/days { day_text }
+import ../share/days { Day, day_text }
 import ./access
 import ./booking { Booking, Span }
 import ./history
@@ -28,13 +28,31 @@ pub fn catch_up(edit db: State, edit tx: Tx) {
 
 // Its borrower never had the chance to collect, so it isn't left as a no-show.
 fn displace_outlasted(edit db: State, edit tx: Tx) {
+  spec start = old db
+  claim every number: Int {
+    is_kept_or_lapsed(start, db, number, start.day_at(old tx.now))
+  }
+
   today = db.day_at(tx.now)
-  for listed in db.current_bookings(today).filter(it => it.is_missed(today)) {
-    booking = access.booking(db, listed.number)
-    if not db.is_outlasted(booking, today) { continue }
+  current = db.current_bookings(today).map(it => it.number)
+  outlasted =
+    current.filter(number => db.bookings.get(number) is some(it) and db.is_outlasted(it, today))
+  for number in outlasted {
+    invariant every key: Int { is_kept_or_lapsed(start, db, key, today) }
+
+    booking = access.booking(db, number)
     db.save_booking(Booking { ..booking, stage: :displaced, was_outlasted: true })
     history.note_booking(edit db, edit tx, booking, "Lost its place to an overdue loan")
   }
+}
+
+spec fn is_kept_or_lapsed(before: State, after: State, number: Int, today: Day) -> Bool {
+  (was, now) = (before.bookings.row(number), after.bookings.row(number))
+  was == now
+    or (was is some(earlier)
+      and before.is_outlasted(earlier, today)
+      and now is some(booking)
+      and state.is_lapsed(earlier, booking))
 }
 
 // Clears the days that a returned loan needs. A booking that's in the way starts later, or loses

@@ -9,7 +9,6 @@ import ./inbox
 import ./inventory
 import ./main { play }
 import ./people { invited }
-import ./records
 import ./test_lab {
   book, for_good, latitude, open_lab, open_rollup_lab, pass_days, rollup_trial, trial,
 }

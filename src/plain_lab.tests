@@ -56,8 +56,8 @@ pub data PlainLab {
     PlainDevice { tag: "L2", version: "V1" },
     PlainDevice { tag: "L3", version: "V2" },
   ],
-  bookings: List<Booking> = [],     // by number, from 1001
-  results: List<PlainResult> = [],  // oldest first
+  bookings: List<Booking> = [],         // by number, from 1001
+  results: List<PlainResult> = [],      // oldest first
   held_through: Map<Int, Day> = Map(),  // the most that each returned loan has had
   days_at_return: Map<Int, RestoreDays> = Map(),
   left_out: List<(Patch, Version)> = [],
@@ -302,7 +302,10 @@ pub fn PlainLab.held_by(self, booking: Booking) -> Span {
   while @lacks(booking, day) {
     holders = @queue(booking.tag, 0).filter(it => it.span.first <= day <= it.span.restored)
     if holders.any(it => @status(it) is not :missed) { break }
-    if holders.is_empty() { span = Span { ..span, restored: day, is_cut_short: @lacks(booking, day + 1) } }
+    if holders.is_empty() {
+      span = Span { ..span, restored: day, is_cut_short: @lacks(booking, day + 1) }
+    }
+
     day += 1
   }
 
@@ -341,7 +344,10 @@ fn PlainLab.free_span(self, tag: Str, first: Day, last: Day, ignoring: Int) -> S
   var span = Span { first, last, restored: @restored_after(last) }
   is_harmless = @keeps_to_its_days(ignoring, tag, first, last)
   if is_harmless and @booking(ignoring).span.is_cut_short {
-    span = @counted_again(Booking { ..@booking(ignoring), span: Span { first, last, restored: last + 1 } })
+    span = @counted_again(Booking {
+      ..@booking(ignoring),
+      span: Span { first, last, restored: last + 1 },
+    })
   }
 
   if @queue(tag, ignoring).any(it => @takes_any_of(it, first, span.restored)) { return none }
@@ -426,10 +432,14 @@ pub fn PlainLab.status(self, booking: Booking) -> Status {
 }
 
 pub fn PlainLab.warning(self, booking: Booking) -> Warning? {
-  if booking.stage is :displaced { return if booking.was_outlasted { :outlasted } else { :displaced } }
+  if booking.stage is :displaced {
+    return if booking.was_outlasted { :outlasted } else { :displaced }
+  }
+
   if not @is_awaited(booking) { return none }
   if not @device(booking.tag).is_working { return :out_of_service }
-  if @loan_of(booking.tag) is some(loan) and @takes_any_of(loan, booking.span.first, booking.span.restored) {
+  if @loan_of(booking.tag) is some(loan)
+      and @takes_any_of(loan, booking.span.first, booking.span.restored) {
     return :not_back(loan.span.last)
   }
 
@@ -467,7 +477,10 @@ pub fn PlainLab.substitutes(self, booking: Booking) -> List<Offer> {
       if tried.has(device.tag) { continue }
       if @loan_of(device.tag) is some(loan) and @is_late(loan) { continue }
       plan = plan_for(booking, device.tag, first, first + booking.span.last - booking.span.first)
-      if given_up.planned(plan, booking.number, booking.tester_id)?.needs != booking.needs { continue }
+      if given_up.planned(plan, booking.number, booking.tester_id)?.needs != booking.needs {
+        continue
+      }
+
       tried.add(device.tag)
       if @offer(booking, plan, may_be_unrestored: false) is some(offer) { offers.push(offer) }
     }

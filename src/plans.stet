@@ -1,11 +1,12 @@
 // Turns what a tester asks for into a booking, or tells them why it can't be one.
 import calls
 import time
-import ../share/days { Day, date_of, day_text, range_text }
+import ../share/days { Day, add_working_days, date_of, day_text, range_text }
 import ./approval { Fleet }
 import ./booking { Booking, Span }
 import ./equipment { Patch, Tag, tidy_version }
 import ./schedule { Schedule }
+import ./terms { keeps_to }
 
 pub const max_loan_days = 28
 pub const max_days_ahead = 365
@@ -34,6 +35,11 @@ pub fn Plan.booking(self, fleet: Fleet, number: Int, tester_id: Str) -> Booking 
 
   claim if succeeds { (result.stage is :confirmed) == fleet.is_agreed(result) }
   claim succeeds == @can_be_booked(fleet.own, number)
+  claim if succeeds and not fleet.own.has_number(number) {
+    result.span.restored
+      == add_working_days(result.span.last, fleet.own.restore_days, fleet.own.holidays)
+  }
+
   claim if succeeds {
     is_span_for(result.span, fleet.own, number, @first_day.day_number(), @last_day.day_number())
       and result.needs == fleet.own.without(number).version_on(result.span.first)
@@ -84,17 +90,12 @@ spec fn Plan.can_be_booked(self, schedule: Schedule, number: Int) -> Bool {
 // it was cut short itself and keeps to its days, one day for restoring will do.
 spec fn may_hold(schedule: Schedule, number: Int, first: Day, last: Day) -> Bool {
   others = schedule.without(number)
-  is_within = any was in schedule.bookings { keeps_to(was, number, first, last) }
-  (is_within or others.is_unneeded(first, last))
+  schedule.may_take(number, first, last)
     and if stays_short(schedule, number, first, last) {
       others.is_free(Span { first, last, restored: last + 1 })
     } else {
       others.is_free(Span(first, last, schedule.restore_days, schedule.holidays))
     }
-}
-
-spec fn keeps_to(was: Booking, number: Int, first: Day, last: Day) -> Bool {
-  was.number == number and was.span.first <= first and last <= was.span.last
 }
 
 spec fn stays_short(schedule: Schedule, number: Int, first: Day, last: Day) -> Bool {

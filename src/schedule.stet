@@ -3,7 +3,7 @@ import ../share/days { Day, Holidays, add_working_days }
 import ./booking { Booking, Span }
 import ./equipment { Device, RestoreDays, Version }
 import ./shortfall { Shortfall }
-import ./terms { is_lasting, is_late, is_orderly, start_of }
+import ./terms { is_lasting, is_late, is_orderly, keeps_to, start_of }
 
 // `bookings` has those of the device's bookings that hold days, in any order.
 pub data Schedule {
@@ -147,6 +147,19 @@ pub spec fn Schedule.is_unneeded(self, first: Day, last: Day) -> Bool {
   every it in @shortfalls { last < it.first or it.last < first }
 }
 
+pub spec fn Schedule.has_number(self, number: Int) -> Bool {
+  opaque
+  any it in @bookings { it.number == number }
+}
+
+// The booking with this number already has these days, or no other's short restore period needs
+// any.
+pub spec fn Schedule.may_take(self, number: Int, first: Day, last: Day) -> Bool {
+  opaque
+  any was in @bookings { keeps_to(was, number, first, last) }
+    or every it in @shortfalls { it.number == number or last < it.first or it.last < first }
+}
+
 // The same loan, with its restore period counted again. That never gets shorter, and stops before
 // the next booking.
 pub fn Schedule.recounted(self, held: Span) -> Span {
@@ -212,7 +225,9 @@ pub fn Schedule.first_opening(
   for first in earliest..=latest {
     span = @full_span(first, first + length - 1)
     is_suitable = version is not some(wanted) or @version_on(first) == wanted
-    if is_suitable and @in_the_way(span) is none and @shortfall_in(first, span.last) is none { return span }
+    if is_suitable and @in_the_way(span) is none and @shortfall_in(first, span.last) is none {
+      return span
+    }
   }
 
   none

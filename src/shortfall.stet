@@ -1,9 +1,10 @@
 // The days that a holiday has left a restore period without. They're worked out afresh each time,
 // since they outlast the check-in, after which a booking can't change, and a tester who
 // frees them can't change someone else's.
-import ../share/days { Day, Holidays, add_working_days }
+import ../share/days { Day, Holidays, add_working_days, working_days_between }
 import ./booking { Booking }
 import ./equipment { RestoreDays }
+import ./terms { is_awaited }
 
 // The booking with this number needs the days from `first` through `last`, which follow its saved
 // restore period. Later bookings may hold some of them.
@@ -25,6 +26,14 @@ pub fn shortfall_of(
   today: Day,
   since: Day,
 ) -> Shortfall? {
+  claim if result is some(found) { found.number == booking.number }
+  claim every day: Day {
+    if day >= since {
+      (result is some(found) and found.first <= day <= found.last)
+        == is_lacking(booking, day, kept, all, restore_days, holidays, today)
+    }
+  }
+
   span = booking.span
   if not span.is_cut_short or not (booking.is_upcoming(today) or booking.was_collected()) {
     return none
@@ -32,6 +41,13 @@ pub fn shortfall_of(
 
   (through, most) = (kept?.through else span.restored, kept?.restore_days else restore_days)
   wanted = add_working_days(span.last, min(restore_days, most), holidays)
+  prove every day: Day {
+    (day <= wanted)
+      == (working_days_between(span.last, day - 1, holidays) < min(restore_days, most))
+  } by {
+    days.only_earlier_days_count(span.last, wanted, day - 1, holidays)
+  }
+
   if max(through, wanted) < since { return none }
 
   // The holiday may have been removed.
@@ -39,6 +55,41 @@ pub fn shortfall_of(
   last = if has_holiday { max(through, before_next_loan(booking, all, wanted)) } else { through }
   if last <= span.restored { return none }
   Shortfall { number: booking.number, first: span.restored + 1, last }
+}
+
+// The rule, as NOTES.md words it: the booking's short period needs this day, and didn't save it.
+pub spec fn is_lacking(
+  booking: Booking,
+  day: Day,
+  kept: Kept?,
+  all: [Booking],
+  restore_days: RestoreDays,
+  holidays: Holidays,
+  today: Day,
+) -> Bool {
+  span = booking.span
+  count = if kept is some(it) and it.restore_days < restore_days {
+    it.restore_days
+  } else {
+    restore_days
+  }
+
+  is_needed = working_days_between(span.last, day - 1, holidays) < count
+    and any holiday: Day {
+      holidays.has(holiday)
+        and span.last < holiday
+        and working_days_between(span.last, holiday - 1, holidays) < count
+    }
+    and every loan in all {
+      if loan.stage is :on_loan | :returned {
+        loan.span.first <= span.last or day < loan.span.first
+      }
+    }
+
+  span.is_cut_short
+    and (booking.stage is :on_loan | :returned or is_awaited(booking, today))
+    and span.restored < day
+    and (is_needed or (kept is some(it) and day <= it.through))
 }
 
 // Once the device has gone out again, it's restored after that loan instead.

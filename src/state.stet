@@ -18,7 +18,7 @@ import ./inbox
 import ./outcome { TestResult }
 import ./roles { Role }
 import ./schedule { Schedule, same_patches_give_same_version }
-import ./shortfall { Kept, shortfall_of }
+import ./shortfall { Kept, is_lacking, shortfall_of }
 import ./terms { is_awaited, is_late, is_late_patch, is_lasting, is_orderly, start_of }
 
 // A form shows the message that follows each `where`.
@@ -154,6 +154,8 @@ pub fn State.schedule(self, device: Device, today: Day, since: Day) -> Schedule 
     }
   }
 
+  claim @has_all_shortfalls(result, since)
+
   var bookings = @bookings.all_with_key(it => it.device, device.tag).values()
   (restore_days, holidays) = (@model_of(device).details.restore_days, @holidays.all().to_map())
   shortfalls = bookings.filter_map(
@@ -189,6 +191,7 @@ pub fn State.schedules(self, model_id: Str, today: Day) -> List<Schedule> {
 
 pub fn State.fleet(self, tag: Str, today: Day) -> Fleet {
   claim @devices.row(tag) == result.own.device and @is_schedule(result.own, today)
+  claim @has_all_shortfalls(result.own, today)
   claim every other in result.others {
     other.device.tag != tag
       and other.device.model_id == result.own.device.model_id
@@ -217,6 +220,10 @@ pub fn State.fleet(self, tag: Str, today: Day) -> Fleet {
     }
   } by {
     the_fleet_shows_all_harm(self, result, patch, today)
+  }
+
+  claim every number: Int {
+    if @is_well_filed() and @bookings.row(number) is none { not result.own.has_number(number) }
   }
 
   device = @devices.get(tag) else panic("devices are never removed")

@@ -93,6 +93,35 @@ spec fn State.gives_time_to_restore(self, before: State) -> Bool {
   }
 }
 
+// A holiday has left this booking of the device without that day for restoring.
+spec fn State.lacks(self, booking: Booking, device: Device, day: Day, today: Day) -> Bool {
+  @models.row(device.model_id) is some(model)
+    and is_lacking(
+      booking,
+      day,
+      @kept_periods.row(booking.number),
+      @bookings.all_with_key(it => it.device, device.tag).values(),
+      model.details.restore_days,
+      @holidays.all().to_map(),
+      today,
+    )
+}
+
+// It has every day that one of its device's short restore periods lacks, from `since` on.
+spec fn State.has_all_shortfalls(self, schedule: Schedule, since: Day) -> Bool {
+  opaque
+  every number: Int {
+    every day: Day {
+      if @bookings.row(number) is some(booking)
+          and booking.tag == schedule.device.tag
+          and day >= since
+          and @lacks(booking, schedule.device, day, schedule.today) {
+        any it in schedule.shortfalls { it.number == booking.number and it.first <= day <= it.last }
+      }
+    }
+  }
+}
+
 // As a permanent patch goes out, the lab really has another device on the version that it takes
 // away, unless no office runs that or a keeper has agreed to lose it. A mere booking doesn't count,
 // and nor does a device that should have been back by now.

@@ -44,3 +44,8 @@ pub spec fn is_orderly(bookings: [Booking]) -> Bool {
     }
   }
 }
+
+// It has this number, and already has all of the days from `first` through `last`.
+pub spec fn keeps_to(was: Booking, number: Int, first: Day, last: Day) -> Bool {
+  was.number == number and was.span.first <= first and last <= was.span.last
+}

@@ -9,7 +9,9 @@ import ./coverage { Census }
 import ./decisions { Request }
 import ./desk { Reading }
 import ./devices
-import ./equipment { Condition, ModelDetails, OfficeCount, Patch, PatchId, RestoreDays, Tag, Version }
+import ./equipment {
+  Condition, ModelDetails, OfficeCount, Patch, PatchId, RestoreDays, Tag, Version,
+}
 import ./exclusions
 import ./history { Remark }
 import ./holidays { Holiday }

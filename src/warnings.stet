@@ -53,7 +53,10 @@ pub fn warning_on(schedule: Schedule, booking: Booking) -> Warning? {
     }
   }
 
-  if booking.stage is :displaced { return if booking.was_outlasted { :outlasted } else { :displaced } }
+  if booking.stage is :displaced {
+    return if booking.was_outlasted { :outlasted } else { :displaced }
+  }
+
   if not booking.is_upcoming(schedule.today) { return none }
   if schedule.device.condition is not :working { return :out_of_service }
   if schedule.loan() is some(loan) and schedule.span_of(loan).overlaps(booking.span) {
