@@ -135,6 +135,13 @@ pub fn State.held_by(self, booking: Booking, today: Day) -> Span {
 
 // Whether its last day has ended with its device still out on an earlier loan.
 pub fn State.is_outlasted(self, booking: Booking, today: Day) -> Bool {
+  claim result
+    == (booking.stage is :waiting | :confirmed and booking.span.last < today and any key: Int {
+      @bookings.row(key) is some(loan)
+        and loan.tag == booking.tag
+        and is_late(loan, booking.span.last)
+    })
+
   booking.is_missed(today)
     and @bookings
       .all_with_key(it => it.device, booking.tag)
