@@ -1,94 +1,80 @@
 # Notes
 
-## Open questions
-- Should a holiday count if it's added after a check-in that left the device all of its days? For now it doesn't, so that device can lose a working day with no warning.
-
 ## Rules that must always hold
 Who may see and do what:
 - A visitor sees nothing but the forms for signing in.
-- A tester sees every device, calendar and booking, and can book a device.
-- A tester can change or cancel only their own bookings, and can't book in someone else's name.
-- Only a keeper checks a device out or in, records its state, approves or declines a patch, or changes the inventory. A keeper can also book, and can change or cancel anyone's booking.
-- Only a keeper changes the holidays.
-- Only a loan's borrower or a keeper records its result. Everyone who is signed in sees every result and every patch.
-- Only a keeper leaves a version out of a patch's rollout, or puts it back.
-- Only a keeper sees how many office machines run a version, or any total of them. A tester can tell only that some do.
-- Nobody reads anyone else's messages.
+- Everyone who is signed in sees every device, calendar, booking, result and patch, and can book a device. Nobody reads anyone else's messages.
+- A tester changes or cancels only their own bookings, records only their own loans' results, and can't book in someone else's name. A keeper can change or cancel anyone's booking, and record any loan's result.
+- Only a keeper checks a device out or in, records its state, approves or declines a patch, changes the inventory or the holidays, leaves a version out of a patch's rollout or puts it back, or sees how many office machines run a version, or any total of them. A tester can tell only that some do.
 - An admin is a keeper who can also give out roles.
 - Every link in the menu opens its page.
 
 Bookings:
 - A device's loans and restore periods never overlap, even when two people book at once.
-- Every loan is followed by time for restoring the device.
-- A new booking gets its model's full number of working days for restoring, and no listed holiday is counted among them.
+- Every loan is followed by time for restoring the device. A new booking gets its model's full number of working days for that, and no listed holiday is counted among them.
 - Where a holiday has cut a restore period short, nobody newly books a day that it needs, and whoever is waiting to collect on such a day is warned.
-- A device is never checked out to two people.
-- No device is checked out to someone whose account is disabled.
+- A device is never checked out to two people, to someone whose account is disabled, or while it's recorded as being on a different version from the one that was booked.
 - A device that's back on time costs nobody else a day.
-- A permanent patch needs a keeper's approval whenever it would spoil a later booking, or use up the last device that matches a version still in service.
-- A permanent patch on a version in service never goes out without approval when every other device on that version is overdue.
+- A permanent patch needs a keeper's approval whenever it would spoil a later booking, or use up the last device that matches a version still in service. An overdue device is never a match.
 - A tester is always told when their confirmed patch comes to need approval.
-- Nobody is handed a device that's recorded as being on a different version from the one they booked.
 - When a device won't be on the version that someone booked, they're warned and offered substitutes.
 - A booking is never erased, and one that has ended never changes.
 
 Results:
-- Only a collected loan has a result. Recording one leaves the booking as it was, and goes in its history.
+- Only a collected loan has a result, and each recording goes in its history.
+- Results never change or block a booking, or change what needs approval.
 - A patch is never shown as Ready unless every version that it needs has a pass from a loan collected on that version, and no failure that stands.
 - Rewording a returned loan's failure never changes whether a patch is Ready.
-- Results never block a booking, or change what needs approval.
 
 ## Other rules that a user would notice
 Booking:
-- Loans are in whole days, by the lab's time zone. One lasts up to 28 days, and starts between today and a year from now.
-- There's no limit on how much a tester may book.
-- Each model takes 1 to 5 working days to restore. Saturdays, Sundays and listed holidays are skipped, though a loan may start, end or run on one. Changing that number leaves the days that are already held alone.
-- A booking is for the version that the device is expected to be on at its start. If that changes while the tester is checking their answers, the booking is refused.
-- The page where a tester checks their answers shows any warning that the booking would have, whether it's new or changed. They may still confirm.
-- A patch has to install a different version from the one that the device starts on.
-- Versions and asset tags are kept in capitals, without stray spaces, so "24h2" is "24H2".
+- Loans are in whole days. One lasts up to 28 days, and starts between today and a year from now. A tester may have any number.
+- Each model takes 1 to 5 working days to restore. Saturdays, Sundays and listed holidays are skipped, though a loan may start, end or run on one.
+- A booking is upcoming until it's collected or its last day has gone by. One that lost its place isn't.
+- A booking is for the version that the device is expected to be on at its start, and its patch has to install a different one. If that version changes while the tester is checking their answers, the booking is refused.
+- The page where a tester checks their answers shows any warning that the booking would have, whether it's new or changed, and lets them confirm anyway.
+- Versions and asset tags are saved in capitals, without stray spaces, so "24h2" is "24H2".
 - Once a device is collected, only the return date can change.
 
 Holidays:
-- Keepers list them under Inventory, by date. Each has a date that isn't already listed, and a name of up to 60 characters that isn't blank. Every device's calendar shows the name.
+- They're listed by date. Each has a date that isn't already listed, and a name of up to 60 characters that isn't blank. Every device's calendar shows the name.
 - One can only be added or removed before its day. Removing it is refused if it has changed since the page showed it.
 - When one is added, each booking that's upcoming or on loan, and whose restore period includes that day, has the period counted again, by the number of days that its model now takes. It never gets shorter. If it gets longer, the history says so and names the holiday. The booking keeps its approval, and its borrower gets no message.
-- That leaves out a loan that's already checked in, and a booking that was never collected. For an overdue loan, it's the period after its return date. The further days that it would need skip the holiday too, with no entry in its history, and whoever they reach is warned at once.
-- A period that would reach the device's next booking is cut short on the day before. Its history says so.
+- For an overdue loan, that's the period after its return date. The further days that it would need skip the holiday too, with no entry in its history, and whoever they reach is warned at once.
+
+Short restore periods:
+- A period that a holiday would take into the device's next booking is cut short on the day before. Its history says so.
 - A short period still needs its model's working days, by the holidays that are listed now, even after check-in, though then never more days than the model took at check-in. It needs no more once none of those days is a holiday, once the device has gone out again, or if its own booking is canceled, loses its place or ends uncollected.
 - A booking that's in the way of those days keeps its own, and can be collected. It has the warning "L1 may not be restored in time, because of a holiday.", unless it has any other. That lasts until it's collected, or the first day on which it could still be collected isn't needed. The short period is listed beside the holidays for as long.
-- Days that a short period needs are restoring days as soon as they come free, for any reason, and the search, calendars, substitutes and desk all say so. If its loan has been checked in, the booking's own page still shows the period as it was then.
-- For a booking that was cut short, and any in its way, the shortage is no reason to refuse a change that keeps the device, starts no earlier and ends no later. That includes "Keep it on" another version. The short period then takes as many of its days as are free. Other changes are judged as new bookings are.
-- Removing a holiday leaves the days that are already held alone. That includes days that came free for a short period, as it does when the restore time changes. If the booking is still open, its history then says that it keeps them.
+- The shortage is no reason to refuse a change to either booking that keeps the device, starts no earlier and ends no later. That includes "Keep it on" another version.
+- A short period takes the days that it needs as soon as they come free, for any reason, including such a change or its own check-in. The search, calendars, substitutes and desk all show them as restoring days, though once its loan is checked in, the booking's own page shows the period as it was then.
+- Removing a holiday or changing a model's restore time takes away no day that any restore period holds, even one that came free. If a booking with such days is still open, its history then says that it keeps them.
 
 Expected versions:
 - The borrower rolls a reversible patch back, before they return the device. One that comes back still patched is on an unexpected version, until a keeper records that it's been put right.
-- A device is expected to stay on its last recorded version until a confirmed permanent patch changes it. During a loan, the calendar shows the version that the patch installs.
-- Once a device is checked in, that day says "Returned", with the version last recorded that day. It still can't be booked for that day.
-- A booking that's waiting for approval holds its days, but doesn't change what's expected. Nor does one that was never collected.
+- A device is expected to stay on its last recorded version until a confirmed permanent patch changes it. A booking that's waiting for approval holds its days, but doesn't change what's expected. Nor does one that was never collected.
+- During a loan, the calendar shows the version that the patch installs. The day of check-in says "Returned", with the version last recorded that day.
 - A confirmed permanent patch is stuck if its device won't be on the version that it needs, or an overdue loan has reached its last day. It still counts toward what the search and the calendar expect, since a keeper may put that right. But a later borrower who wouldn't get their version without it is warned.
 
 Approval:
 - A patch spoils a later booking that needs any other version than the one it installs, unless another confirmed permanent patch comes between them. That includes the tester's own bookings, and those waiting for approval.
-- A version is in service while at least one office machine runs it.
-- Another device only counts as a match if it's working, is expected on that version when the loan starts, and isn't booked to leave that version later, unless a keeper has approved its leaving as the last one. It doesn't count while a permanent patch of its own could have been collected before today and hasn't been.
-- Nor does a device count while its loan is overdue, whichever version it's due back on. It counts again, by those rules, once it's checked in or the loan is extended.
+- Another device only counts as a match if it's working, is expected on that version when the loan starts, and isn't booked to leave that version later, unless a keeper has approved its leaving as the last one. It doesn't count while its loan is overdue, whichever version it's due back on, or while a permanent patch of its own could have been collected before today and hasn't been.
 - An approval covers just the reasons that the keeper was shown. If a new reason arises, even for a confirmed booking, the device can't be checked out until that's approved too.
-- A keeper may approve their own patch. It's still a separate step, and the history names who took it.
+- A keeper may approve their own patch, as a separate step. The history names who took it.
 - Withdrawing a permanent patch, by canceling it, moving it or making it reversible, needs no approval, even if a later booking relied on it. That borrower is warned.
 - A patch that's moved to another device is judged as if it had never been on the first one. The move is in the history of both.
 - Changing a booking takes away its approval. Declining one cancels it, and needs a reason.
 
 At the desk:
 - A device can be collected on any day of its booking. A booking that's never collected, and that no overdue loan outlasted, keeps its restore period, and stays on the keeper's list, until someone cancels or moves it.
-- The restore period starts the day after the device really comes back, whether that's early or late. If it isn't late, the period ends no later than it was going to, even if the model now takes longer to restore. One that a holiday left cut short is the exception, and takes as many of its days as are now free.
+- The restore period starts the day after the device really comes back, whether that's early or late. If it isn't late or cut short, the period ends no later than it was going to, even if the model now takes longer to restore.
 - As the keeper types at check-in, a hint is shown for any version that differs from the expected one, apart from case and stray spaces. A blank shows none.
 - A device that's in repair or retired can't be booked or collected. Its bookings stay, with a warning.
 
 Overdue loans:
-- A loan is overdue from the day after its return date. Its borrower can't make or move a booking until they return it or extend it, which they can if the days are free and the loan stays within 28 days. That includes taking a substitute, though they can still cancel, and a keeper can move a booking for them.
+- A loan is overdue from the day after its return date. Its borrower can't make or move a booking until they return it or extend it, which they can if the days are free and the loan stays within 28 days. That includes taking a substitute, though they can cancel, and a keeper can move a booking for them.
 - An overdue device is treated as coming back today. Nobody can book the days that it would then need, and those who already have are warned.
-- A booking whose last day ends while its device is still out on an overdue loan loses its place within the hour, even if it was waiting for approval. It then holds no days, its history says why and names nobody, and its borrower is told and offered substitutes. Its warning says that the device wasn't returned in time, even once it's back.
+- A booking is outlasted if its last day ends while its device is still out on an overdue loan. It loses its place within the hour, even if it was waiting for approval. It then holds no days, its history says why and names nobody, and its borrower is told and offered substitutes. Its warning says that the device wasn't returned in time, even once it's back.
 - When the device comes back, a booking in the way of its restore period starts later. If none of its days are left, it loses its place, and its borrower is offered substitutes.
 
 Results:
@@ -106,22 +92,23 @@ Patches:
 - Its results are listed by their days, newest first. Within a day, the one that was last recorded or reworded comes first.
 - It has a row for each version that's in service or has a result, except the one that it installs. Numbers in a version sort by value, so 5.9 comes before 5.10.
 - A row says the first of these that fits: Left out, with who and why; Failed, while a failure stands; Passed, if a loan has passed; Awaiting result, if a collected loan has none; Booked, if a booking is upcoming, even one that waits for approval; Not tried, with a link to the search.
-- A booking is upcoming until it's collected or its last day has gone by. One that lost its place isn't.
-- A failure stands unless that patch and version has a pass from a loan collected after the failure's day.
-- A patch needs each version in service, except the one that it installs and those left out. It's Failed if a needed version has a failure that stands, Ready if it needs at least one and all say Passed, and otherwise Not ready.
 - On a patch's page, keepers also see each row's office machines, and how many of those on needed versions are on one that says Passed.
 - Any version that has a row can be left out, with a reason of up to 500 characters, which testers can read. It stays out until it's put back, even if its row or its patch goes away and returns. Either step is refused if the row has changed since the page showed it.
 - A keeper who reviews a patch that uses the last device on a version is shown the model's other patches that need that version and don't say Passed for it.
+- A version is in service while at least one office machine runs it.
+- A failure stands unless that patch and version has a pass from a loan collected after the failure's day.
+- A patch needs each version in service, except the one that it installs and those left out. It's Failed if a needed version has a failure that stands, Ready if it needs at least one and all say Passed, and otherwise Not ready.
 
 Accounts:
 - Joining is by a keeper's invitation.
-- Disabling an account cancels all of its open bookings that haven't been collected, including missed ones and those that lost their place. Each history says who did it, and why. Later borrowers are warned, as after any cancellation.
+- Disabling an account cancels all of its open bookings that haven't been collected, including missed ones and those that lost their place. Each history says who did it, and why.
 - If there are any, the People page first says how many, and asks for confirmation. If that number changes meanwhile, nothing is done.
-- A device that they already have stays on loan, and can be checked in. A disabled account gets no email, and enabling it brings nothing back.
-- An account that an earlier release disabled keeps its bookings until a keeper cancels them. Check-out is refused, with the reason.
+- A disabled account gets no email, and enabling it brings nothing back. One that an earlier release disabled has its bookings until a keeper cancels them, and their check-out is refused with the reason.
 
 Substitutes and messages:
 - A substitute is a working device of the same model that's expected on the version that was booked. It's offered for the same days, or else for the first free run of as many days in the four weeks after. The four soonest are offered, soonest first. A device is left out if it's overdue, or if the booking would have a warning on those days too.
 - A borrower gets a message, on the site and by email, when a new warning arises, their loan becomes overdue, or someone else does anything to their booking. It's sent at once, or within the hour if the cause is only that a day has passed. The site shows their latest 50, and the latest 30 entries of a history.
 - They get one in the same way when their confirmed patch comes to need approval, which lists the reasons. It isn't repeated while those stand, but a new reason, or one that went away and came back, gets a new message. A booking that waits from the moment it's made or changed gets none. Whoever relies on the patch isn't warned while it waits, but is if it's declined or never collected.
-- The sample lab can only be loaded while the inventory is empty. Its testers have no accounts. If holidays are already listed, its bookings start later where they have to.
+
+The sample lab:
+- It can only be loaded while the inventory is empty. Its testers have no accounts. If holidays are already listed, its bookings start later where they have to.
