@@ -5,10 +5,11 @@ import ../share/days { date_of, march }
 import ./account { joined }
 import ./bookings
 import ./equipment { Patch }
-import ./inbox
 import ./main { play }
 import ./plans { Plan }
-import ./test_lab { book, for_good, open_lab, open_rollup_lab, pass_days, rollup_trial, trial }
+import ./test_lab {
+  book, for_good, messages, open_lab, open_rollup_lab, pass_days, rollup_trial, trial,
+}
 
 with scenarios
 
@@ -171,7 +172,7 @@ test "a device that's three weeks late is no spare, whichever version it's due b
     expect lab.request(patch).value.concerns == [Concern.uses_last("V1")]
     expect lab.check_out(patch) fails e and e.message.contains("has to be approved first")
     wait(1h)
-    expect bo.send(Server.inbox.list()).is_empty()
+    expect messages(bo).is_empty()
     lab.keeper.send(Server.decisions.approve(lab.request(patch)))
     lab.check_out(patch)
   })

@@ -6,7 +6,7 @@ import ./inventory
 import ./equipment { Patch }
 import ./main { play }
 import ./people { invited }
-import ./test_lab { open_rollup_lab, rollup, rollup_trial, rows_in }
+import ./test_lab { open_rollup_lab, rollup_trial, rows_in }
 
 with scenarios
 

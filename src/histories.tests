@@ -1,5 +1,5 @@
 // Plays long drawn histories on the server and on plain_lab.tests, and compares them at each step.
-import calls { Edit, Seen }
+import calls { Seen }
 import random { Rng }
 import server/scenarios { TestClient, kill, start, wait }
 import ../share/days { Day, date_of, march }
@@ -14,7 +14,6 @@ import ./equipment { Condition, ModelDetails, Name, Patch, PatchId, Tag, Version
 import ./exclusions
 import ./holidays
 import ./inbox { Shown }
-import ./inventory
 import ./main { play }
 import ./outcome { Outcome }
 import ./patches
@@ -26,7 +25,7 @@ import ./plain_patches {
 import ./plans { Plan }
 import ./records
 import ./rollout { Row }
-import ./test_lab { Lab, latitude, open_lab, pass_days }
+import ./test_lab { Lab, inbox_of, latitude, open_lab, pass_days }
 import ./warnings
 
 with scenarios
@@ -60,13 +59,17 @@ fn compare_history(seed: u32, length: Int, draw: concurrent fn(edit Rng, PlainLa
     var rng = random.new(seed), plain = PlainLab {}
     for _ in 0..length {
       (step, was) = (draw(edit rng, plain), copy plain)
-      last_read = people.map(it => copy it.send(Server.inbox.list()).first()?.id else "")
+      last_read = people.map(it => copy inbox_of(it).first()?.id else "")
       (quote, is_allowed) = (quote_for(people, step), plain.take_step(step))
       if step is :book(_, _, _) | :change(_, _, _, _) { expect (quote is not none) == is_allowed }
       if quote is some(shown) {
         saved = saved_by(step, plain)
         expect shown.warning == warning_text(plain, saved)
         expect shown.has_failed == has_standing_failure(plain, saved.patch, saved.needs)
+      }
+
+      if step is :set_restore_days(_) {
+        expect lab.model() == ModelDetails { ..latitude, restore_days: was.restore_days }
       }
 
       expect is_accepted(lab, people, was, step) == is_allowed
@@ -80,7 +83,7 @@ fn compare_history(seed: u32, length: Int, draw: concurrent fn(edit Rng, PlainLa
       for who in Person.all {
         client = people[Int(who)]
         expect_same_bookings(client, who, plain)
-        arrived = client.send(Server.inbox.list()).filter(it => it.id > last_read[Int(who)])
+        arrived = inbox_of(client).filter(it => it.id > last_read[Int(who)])
         expect_told(arrived, who, step, is_allowed, was, plain)
       }
 
@@ -624,11 +627,7 @@ fn send_step(lab: Lab, people: [TestClient], was: PlainLab, step: Step) {
     :record(tag, version, condition) => lab.record_state(tag, version, condition)
     :count_machines(in_service) =>
       lab.count_machines(versions.map(it => (it[..], in_service.count(other => other == it))))
-    :set_restore_days(restore_days) => {
-      details = ModelDetails { ..latitude, restore_days: was.restore_days }
-      change = Edit.of(details, ModelDetails { ..latitude, restore_days })
-      _ = keeper.send(Server.inventory.update_model(lab.model_id, change))
-    }
+    :set_restore_days(count) => lab.set_restore_days(count)
     :add_holiday(day) => lab.add_holiday(day - march(0))
     :remove_holiday(day) => lab.remove_holiday(day - march(0))
     :disable_and_enable(who) => {

@@ -1,4 +1,3 @@
-import calls { Edit }
 import tasks
 import test_tabs { css }
 import server/scenarios { checkpoint, kill, start, wait }
@@ -7,14 +6,12 @@ import ./account { joined }
 import ./bookings
 import ./catalog
 import ./decisions
-import ./inbox
 import ./main { play }
 import ./people { invited }
 import ./plans { Plan }
-import ./records { Summary }
 import ./test_lab {
-  Lab, adding_holiday, book, latitude, open_rollup_lab, pass_days, removing_holiday, rollup_trial,
-  rows_in,
+  Lab, adding_holiday, book, inbox_of, messages, open_rollup_lab, pass_days, removing_holiday,
+  rollup_trial, rows_in,
 }
 
 with scenarios
@@ -84,14 +81,14 @@ test "only a keeper changes the holidays, and only before their days" {
     expect ann.send(adding_holiday(4)) fails e and e.kind is :forbidden
     expect ann.send(removing_holiday(10)) fails e and e.kind is :forbidden
     anns = book(ann, rollup_trial("L1", 8, 9))
-    expect restored(lab, [anns]) == [12]
+    expect lab.restored([anns]) == [12]
     pass_days(each(2, 3))
     expect lab.remove_holiday(3) fails e
       and e.message == "A holiday can only be removed before its day."
     lab.remove_holiday(10)
     expect listed(lab) == ["3 Founders Day"]
     bos = book(joined("bo"), rollup_trial("L2", 8, 9))
-    expect restored(lab, [anns, bos]) == [12, 11]
+    expect lab.restored([anns, bos]) == [12, 11]
   })
 }
 
@@ -119,16 +116,11 @@ test "if two keepers add a date at once, it has the name from the one who succee
   })
 }
 
-// The day of March through which each of these bookings is restoring.
-fn restored(lab: Lab, numbers: [Int]) -> List<Int> {
-  numbers.map(number => lab.record(number).summary.span.restored - march(0))
-}
-
 test "a restore period skips a holiday, and every calendar names it" with test_tabs {
   play(() => {
     (lab, ann, bo) = (open_rollup_lab(), joined("ann"), joined("bo"))
     lab.add_holiday(3)
-    expect restored(lab, [book(ann, rollup_trial("L1", 1, 2))]) == [5]
+    expect lab.restored([book(ann, rollup_trial("L1", 1, 2))]) == [5]
     expect book(bo, rollup_trial("L1", 5, 5)) fails e and e.message.ends_with("through Fri, Mar 5.")
     _ = book(bo, rollup_trial("L1", 8, 9))
 
@@ -149,7 +141,7 @@ test "holidays may run on from a weekend, and a loan may start or end on one" {
       book(cy, rollup_trial("L3", 3, 4), "V2"),
     ]
 
-    expect restored(lab, numbers) == [11, 11, 10]
+    expect lab.restored(numbers) == [11, 11, 10]
   })
 }
 
@@ -162,7 +154,7 @@ test "an overdue loan, its check-in and a search all skip a holiday" {
     expect book(bo, rollup_trial("L1", 8, 8)) fails e
       and e.message == "L1 is overdue, and can't be ready before Tue, Mar 9."
     lab.check_in(loan, "V1")
-    expect restored(lab, [loan]) == [8]
+    expect lab.restored([loan]) == [8]
     found = bo.send(Server.catalog.search("", "", date_of(march(4)), 1)).listings[0]
     expect found.tag == "L1" and found.free_from == march(9)
   })
@@ -174,9 +166,9 @@ test "a new return date, an early return and a substitute all skip a holiday" {
     lab.add_holiday(3)
     loan = lab.collect(ann, rollup_trial("L1", 1, 5))
     ann.send(Server.bookings.set_return(lab.seen(loan), date_of(march(2))))
-    expect restored(lab, [loan]) == [5]
+    expect lab.restored([loan]) == [5]
     lab.check_in(loan, "V1")
-    expect restored(lab, [loan]) == [4]
+    expect lab.restored([loan]) == [4]
 
     // L3 would be restored in time for its next booking, if March 10 weren't a holiday.
     lab.add_holiday(10)
@@ -198,7 +190,7 @@ test "whoever an overdue loan reaches because of a new holiday is warned at once
     for times in 1..=2 {
       expect lab.record(bos).summary.warning is none
       lab.add_holiday(4)
-      expect bo.send(Server.inbox.list()).count(it => it.text.contains("may not be ready")) == times
+      expect messages(bo).count(it => it.contains("may not be ready")) == times
       lab.remove_holiday(4)
     }
   })
@@ -211,17 +203,17 @@ test "a new holiday lengthens the restore periods that include it, once and with
     (lab, ann, bo, cy) = (open_rollup_lab(), joined("ann"), joined("bo"), joined("cy"))
     anns = lab.collect(ann, rollup_trial("L1", 1, 2))
     (bos, cys) = (book(bo, rollup_trial("L2", 2, 3)), book(cy, rollup_trial("L3", 3, 5), "V2"))
-    expect restored(lab, [anns, bos, cys]) == [4, 5, 9]
+    expect lab.restored([anns, bos, cys]) == [4, 5, 9]
     wait(1m)
     (since, untouched) = (checkpoint(), lab.record(cys))
-    inboxes = [ann.send(Server.inbox.list()), bo.send(Server.inbox.list())]
+    inboxes = [inbox_of(ann), inbox_of(bo)]
 
     lab.add_holiday(4)
     wait(1m)
-    expect restored(lab, [anns, bos]) == [5, 8] and lab.record(cys) == untouched
+    expect lab.restored([anns, bos]) == [5, 8] and lab.record(cys) == untouched
     expect last_entry(lab, anns) == "Restoring extended through Fri, Mar 5 for Founders Day"
     expect last_entry(lab, bos) == "Restoring extended through Mon, Mar 8 for Founders Day"
-    expect [ann.send(Server.inbox.list()), bo.send(Server.inbox.list())] == inboxes
+    expect [inbox_of(ann), inbox_of(bo)] == inboxes
     for name in ["ann", "bo"] {
       expect since.outgoing_calls("MAIL {name}@example.com").is_empty()
     }
@@ -240,7 +232,7 @@ test "a booking that's counted again keeps its approval" {
     bos = book(bo, Plan { ..rollup_trial("L3", 8, 9), is_permanent: true }, "V2")
     lab.keeper.send(Server.decisions.approve(lab.request(bos)))
     lab.add_holiday(10)
-    expect restored(lab, [bos]) == [12] and lab.status(bos) is :confirmed
+    expect lab.restored([bos]) == [12] and lab.status(bos) is :confirmed
     pass_days(7)
     lab.check_out(bos)
     expect lab.status(bos) is :on_loan
@@ -253,10 +245,10 @@ test "a patch that needs approval is counted again too, and still needs it" {
     waiting = book(bo, Plan { ..rollup_trial("L3", 8, 9), is_permanent: true }, "V2")
     confirmed = book(bo, Plan { ..rollup_trial("L1", 8, 9), is_permanent: true })
     lab.record_state("L2", "V1", condition: :in_repair)
-    messages = bo.send(Server.inbox.list())
+    told = inbox_of(bo)
     lab.add_holiday(10)
-    expect restored(lab, [waiting, confirmed]) == [12, 12]
-    expect bo.send(Server.inbox.list()) == messages
+    expect lab.restored([waiting, confirmed]) == [12, 12]
+    expect inbox_of(bo) == told
     pass_days(7)
     expect lab.check_out(each(waiting, confirmed)) fails e and e.message.contains("approved first")
   })
@@ -265,13 +257,13 @@ test "a patch that needs approval is counted again too, and still needs it" {
 test "an overdue loan is counted again, but not one that's back or was never collected" {
   play(() => {
     (lab, ann) = (open_rollup_lab(), joined("ann"))
-    (kept, back) =
+    (late, back) =
       (lab.collect(ann, rollup_trial("L1", 1, 1)), lab.collect(ann, rollup_trial("L2", 1, 1)))
     missed = book(ann, rollup_trial("L3", 1, 1), "V2")
     lab.check_in(back, "V1")
     pass_days(1)
     lab.add_holiday(3)
-    expect restored(lab, [kept, back, missed]) == [4, 3, 3]
+    expect lab.restored([late, back, missed]) == [4, 3, 3]
   })
 }
 
@@ -282,7 +274,7 @@ test "a period is counted again by the days that its model now takes, but never 
     (restore_days, through) = each((1, 4), (3, 8))
     lab.set_restore_days(restore_days)
     lab.add_holiday(4)
-    expect restored(lab, [anns]) == [through]
+    expect lab.restored([anns]) == [through]
     expect last_entry(lab, anns).contains("Founders Day") == (through > 4)
   })
 }
@@ -294,56 +286,7 @@ test "a period that had all of its days gets no more at check-in, though its mod
     lab.add_holiday(2)
     lab.set_restore_days(5)
     lab.check_in(loan, "V1")
-    expect restored(lab, [loan]) == [4]
-  })
-}
-
-test "a period stops before the next booking, which keeps its days, and keepers are shown that"
-    with test_tabs {
-  play(() => {
-    (lab, ann, bo) = (open_rollup_lab(), joined("ann"), joined("bo"))
-    (tight, partial) = (book(ann, rollup_trial("L1", 1, 2)), book(ann, rollup_trial("L2", 1, 3)))
-    bos = [book(bo, rollup_trial("L1", 5, 5)), book(bo, rollup_trial("L2", 7, 7))]
-    was = bos.map(number => lab.record(number))
-    tab = lab.keeper.open_tab("/inventory/holidays")
-    tab.type("Holiday date", "2027-03-04")
-    tab.type("Holiday name", "Fair")
-    tab.click("Add holiday")
-
-    expect restored(lab, [tight, partial]) == [4, 6]
-    for i, number in bos {
-      warning = "L{i + 1} may not be restored in time, because of a holiday."
-      expect lab.record(number).summary == Summary { ..was[i].summary, warning }
-      expect lab.record(number).history == was[i].history
-    }
-
-    expect last_entry(lab, tight)
-      == "Restoring not extended for Fair. The next booking leaves too little time"
-    expect last_entry(lab, partial)
-      == "Restoring extended through Sat, Mar 6 for Fair. The next booking leaves too little time"
-    expect rows_in(tab, "Restore periods cut short") == [
-      "B1001 ann L1 Latitude Mar 1 to Mar 2 2027 Rollup V1 to V3, reversible Due to collect By Mar 4",
-      "B1002 ann L2 Latitude Mar 1 to Mar 3 2027 Rollup V1 to V3, reversible Due to collect By Mar 6",
-    ]
-
-    tab.click("Remove Thu, Mar 4, 2027")
-    expect not tab.screen().contains("cut short") and restored(lab, [tight, partial]) == [4, 6]
-  })
-}
-
-test "a period that was cut short takes its days at check-in, only if they've come free" {
-  play(() => {
-    (lab, ann, bo) = (open_rollup_lab(), joined("ann"), joined("bo"))
-    (loan, bos) = (lab.collect(ann, rollup_trial("L1", 1, 2)), book(bo, rollup_trial("L1", 5, 5)))
-    lab.add_holiday(3)
-    is_freed = each(true, false)
-    if is_freed { bo.send(Server.bookings.cancel(lab.seen(bos))) }
-    was = lab.record(bos).summary
-    pass_days(1)
-    lab.check_in(loan, "V1")
-    expect restored(lab, [loan]) == [if is_freed { 5 } else { 4 }]
-    expect lab.record(bos).summary == was
-    expect lab.keeper.send(Server.holidays.list()).cut_short.is_empty() == is_freed
+    expect lab.restored([loan]) == [4]
   })
 }
 
@@ -357,7 +300,7 @@ test "if a holiday is added as someone books, the booking skips it either way" {
 
     simulate(only: [], () => {
       expect tasks.map_index(2, i => racing[i].send()).all(reply => reply.status() < 300)
-      expect restored(lab, [1001]) == [5]
+      expect lab.restored([1001]) == [5]
     })
   })
 }

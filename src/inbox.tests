@@ -1,17 +1,16 @@
-import calls { Edit, Seen }
+import calls { Seen }
 import test_tabs { css }
-import server/scenarios { TestClient, checkpoint, kill, start, wait }
+import server/scenarios { checkpoint, kill, start, wait }
 import ../share/days { date_of, march }
 import ./account { joined }
 import ./bookings
 import ./decisions
 import ./devices
-import ./equipment { ModelDetails, Patch }
-import ./inventory
+import ./equipment { Patch }
 import ./main { play }
 import ./people { invited }
 import ./plans { Plan }
-import ./test_lab { book, for_good, latitude, open_lab, pass_days, trial }
+import ./test_lab { book, for_good, inbox_of, messages, open_lab, pass_days, trial }
 
 with scenarios
 
@@ -24,7 +23,7 @@ test "a borrower is told of a problem once, on the site and by email" with test_
     wait(1m)
     mails = since.outgoing_calls("MAIL bo@example.com")
     expect mails.size == 1 and mails[0].contains("https://app.example/bookings/1001")
-    expect each(ann, lab.keeper).send(Server.inbox.list()).is_empty()
+    expect messages(each(ann, lab.keeper)).is_empty()
 
     tab = bo.open_tab("/")
     expect tab.is_visible("B1001: L1 is now expected to be on V1.5, and not V1.")
@@ -46,9 +45,9 @@ test "an overdue loan is chased, and the next borrower is told, with nobody sign
     start([])
     pass_days(1)
     wait(3h)
-    expect ann.send(Server.inbox.list()).map(it => it.text)
+    expect messages(ann)
       == ["L1 was due back on Mon, Mar 1. Return it or extend the loan.", "Checked out on V1"]
-    expect bo.send(Server.inbox.list()).size == 1
+    expect messages(bo).size == 1
   })
 }
 
@@ -58,7 +57,7 @@ test "moving a permanent patch to another device tells whoever was relying on it
     patch = book(ann, for_good("L1", 1, 2))
     _ = book(bo, Plan { ..trial("L1", 8, 9), patch: Patch { name: "Next", installs: "V3" } }, "V2")
     ann.send(Server.bookings.change(lab.seen(patch), for_good("L2", 1, 2), "V1"))
-    expect bo.send(Server.inbox.list()).map(it => it.text)
+    expect messages(bo)
       == ["L1 is now expected to be on V1, and not V2. Open the booking to look for a substitute."]
     expect bo.send(Server.devices.one("L1")).history[0].text == "B{patch} moved to L2"
   })
@@ -71,11 +70,9 @@ test "a borrower is told at once if a longer restore time puts an overdue loan i
     lab.check_out(book(ann, trial("L1", 1, 1)))
     pass_days(1)
     wait(1m)
-    expect bo.send(Server.inbox.list()).is_empty()
-    slower = Edit.of(latitude, ModelDetails { ..latitude, restore_days: 3 })
-    _ = lab.keeper.send(Server.inventory.update_model(lab.model_id, slower))
-    expect bo.send(Server.inbox.list()).count(it => it.text.contains("may not be ready in time"))
-      == 1
+    expect messages(bo).is_empty()
+    lab.set_restore_days(3)
+    expect messages(bo).count(it => it.contains("may not be ready in time")) == 1
   })
 }
 
@@ -84,8 +81,8 @@ test "the site shows the latest 50 messages, and the latest 30 entries of a hist
     (lab, bo) = (open_lab(), joined("bo"))
     _ = book(bo, trial("L1", 8, 9))
     for n in 2..=52 { lab.record_state("L1", "V{n}") }
-    messages = bo.send(Server.inbox.list())
-    expect messages.size == 50 and messages[0].text.contains("on V52,")
+    told = messages(bo)
+    expect told.size == 50 and told[0].contains("on V52,")
     history = bo.send(Server.devices.one("L1")).history
     expect history.size == 30 and history[0].text == "Recorded on V52, working."
   })
@@ -96,11 +93,11 @@ test "a message stays new until it has been seen, and then stays read" {
     (lab, bo) = (open_lab(), joined("bo"))
     _ = book(bo, trial("L1", 8, 9))
     for version in ["V2", "V3", "V4"] { lab.record_state("L1", version) }
-    ids = bo.send(Server.inbox.list()).map(it => copy it.id)
+    ids = inbox_of(bo).map(it => copy it.id)
     expect lab.keeper.send(Server.inbox.mark_read(ids[0])) fails e and e.kind is :not_found
     bo.send(Server.inbox.mark_read(ids[1]))
     bo.send(Server.inbox.mark_read(ids[2]))
-    expect bo.send(Server.inbox.list()).map(it => it.is_new) == [true, false, false]
+    expect inbox_of(bo).map(it => it.is_new) == [true, false, false]
   })
 }
 
@@ -120,11 +117,6 @@ test "someone whose account is disabled gets no more email" {
 const must_approve = "A keeper must now approve your permanent patch."
 const last_on_v1 = "It would use up the last device on V1, which offices still run."
 
-// Oldest first.
-fn texts_for(tester: TestClient) -> List<Text> {
-  tester.send(Server.inbox.list()).reversed().map(it => copy it.text)
-}
-
 test "a tester is told each time that an overdue spare makes their patch need approval" {
   play(() => {
     (lab, ann, bo) = (open_lab(), joined("ann"), joined("bo"))
@@ -134,12 +126,12 @@ test "a tester is told each time that an overdue spare makes their patch need ap
     (patch, since) = (book(bo, for_good("L2", 8, 9)), checkpoint())
     pass_days(1)
     wait(1h)
-    expect texts_for(bo).is_empty()
+    expect messages(bo).is_empty()
 
     pass_days(1)
     wait(1h)
     mails = since.outgoing_calls("MAIL bo@example.com")
-    expect texts_for(bo) == ["{must_approve} {last_on_v1}"]
+    expect messages(bo) == ["{must_approve} {last_on_v1}"]
     expect mails.size == 1 and mails[0].contains(must_approve) and mails[0].contains("/{patch}")
 
     kill()
@@ -147,11 +139,11 @@ test "a tester is told each time that an overdue spare makes their patch need ap
     pass_days(1)
     wait(1h)
     ann.send(Server.bookings.set_return(lab.seen(loan), date_of(march(5))))
-    expect texts_for(bo).size == 1
+    expect messages(bo).size == 1
 
     pass_days(2)
     wait(1h)
-    expect texts_for(bo) == ["{must_approve} {last_on_v1}", "{must_approve} {last_on_v1}"]
+    expect messages(bo) == ["{must_approve} {last_on_v1}", "{must_approve} {last_on_v1}"]
     expect since.outgoing_calls("MAIL bo@example.com").size == 2
   })
 }
@@ -164,11 +156,11 @@ test "a tester is told at once if the spare breaks, and whoever relies on them i
     next = Plan { ..trial("L1", 15, 16), patch: Patch { name: "Next", installs: "V3" } }
     later = book(bo, next, "V2")
     lab.record_state("L2", "V1", :in_repair)
-    expect texts_for(ann) == ["{must_approve} {last_on_v1}"]
-    expect texts_for(bo).is_empty() and lab.record(later).summary.warning is none
+    expect messages(ann) == ["{must_approve} {last_on_v1}"]
+    expect messages(bo).is_empty() and lab.record(later).summary.warning is none
 
     lab.keeper.send(Server.decisions.decline(lab.request(patch), "It's the last."))
-    expect texts_for(bo).size == 1 and lab.record(later).summary.warning is not none
+    expect messages(bo).size == 1 and lab.record(later).summary.warning is not none
     expect lab.record(later).substitutes.map(it => it.plan) == [Plan { ..next, tag: "L3" }]
   })
 }
@@ -182,14 +174,16 @@ test "a new reason for approval gets a message, and one that goes away doesn't" 
       book(bo, Plan { ..for_good("L1", 8, 8), patch: Patch { name: "Next", installs: "V3" } }, "V2")
     last = book(bo, trial("L1", 15, 15), "V3")
     spoils = "It would spoil booking B{last}, which needs another version."
+    one: Text = "{must_approve} {last_on_v1}"
+    both: Text = "{must_approve} {spoils} {last_on_v1}"
 
     lab.count_machines([("V1", 5)])
-    expect texts_for(ann) == ["{must_approve} {last_on_v1}"]
+    expect messages(ann) == [one]
     bo.send(Server.bookings.cancel(lab.seen(between)))
-    expect texts_for(ann)[1..] == ["{must_approve} {spoils} {last_on_v1}"]
+    expect messages(ann) == [both, one]
     lab.count_machines([("V1", 0)])
-    expect texts_for(ann).size == 2
+    expect messages(ann).size == 2
     lab.count_machines([("V1", 5)])
-    expect texts_for(ann)[2..] == ["{must_approve} {spoils} {last_on_v1}"]
+    expect messages(ann) == [both, both, one]
   })
 }

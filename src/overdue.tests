@@ -1,16 +1,12 @@
-import calls { Edit }
 import test_tabs { css }
 import server/scenarios { kill, start, wait }
 import ../share/days { date_of, march }
 import ./account { joined }
 import ./catalog
-import ./equipment { ModelDetails }
-import ./inbox
-import ./inventory
 import ./main { play }
 import ./people { invited }
 import ./test_lab {
-  book, for_good, latitude, open_lab, open_rollup_lab, pass_days, rollup_trial, trial,
+  book, for_good, inbox_of, open_lab, open_rollup_lab, pass_days, rollup_trial, trial,
 }
 import ./bookings
 
@@ -95,10 +91,9 @@ test "someone with an overdue loan can't move another booking, though a keeper c
 test "an overdue loan keeps the days that it held, even if restoring now takes fewer" {
   play(() => {
     (lab, ann, bo) = (open_lab(), joined("ann"), joined("bo"))
-    slow = ModelDetails { ..latitude, restore_days: 5 }
-    _ = lab.keeper.send(Server.inventory.update_model(lab.model_id, Edit.of(latitude, slow)))
+    lab.set_restore_days(5)
     lab.check_out(book(ann, trial("L1", 1, 1)))
-    _ = lab.keeper.send(Server.inventory.update_model(lab.model_id, Edit.of(slow, latitude)))
+    lab.set_restore_days(2)
     pass_days(1)
     found = bo.send(Server.catalog.search("", "", none, 1))
     expect found.listings[0].free_from == march(9)
@@ -114,12 +109,11 @@ test "a device that's back on time leaves the next booking alone, even if restor
     (loan, next) = (book(ann, trial("L1", 1, 2)), book(bo, trial("L1", 5, each(5, 12))))
     booked = lab.record(next).summary
     lab.check_out(loan)
-    slow = ModelDetails { ..latitude, restore_days: 5 }
-    _ = lab.keeper.send(Server.inventory.update_model(lab.model_id, Edit.of(latitude, slow)))
+    lab.set_restore_days(5)
     pass_days(each(0, 1))
     lab.check_in(loan, "V1")
     expect lab.record(next).summary == booked
-    expect lab.record(loan).summary.span.restored == march(4)
+    expect lab.restored([loan]) == [4]
   })
 }
 
@@ -154,7 +148,7 @@ test "a booking that an overdue loan outlasts loses its place, and frees its day
     tab = bo.open_tab("/bookings/{bos}")
     expect tab.is_visible("Lost its place") and tab.is_visible(not_returned)
     expect tab.texts(css(".history li"))[0] == "Lost its place to an overdue loan Sat, Mar 6, 2027"
-    told = bo.send(Server.inbox.list())
+    told = inbox_of(bo)
     expect told.filter(it => it.day == march(6)).map(it => it.text) == [
       "{not_returned} Open the booking to look for a substitute.",
       "Lost its place to an overdue loan",
@@ -168,9 +162,9 @@ test "a booking that an overdue loan outlasts loses its place, and frees its day
     expect ann.send(Server.bookings.set_return(lab.seen(loan), date_of(march(18)))) fails e
       and e.message.starts_with("L1 is booked from Mon, Mar 22")
     ann.send(Server.bookings.set_return(lab.seen(loan), date_of(march(17))))
-    expect lab.record(loan).summary.span.restored == march(19)
+    expect lab.restored([loan]) == [19]
     if each(false, true) { lab.check_in(loan, "V1") }
-    expect lab.record(bos).summary.warning == not_returned and bo.send(Server.inbox.list()) == told
+    expect lab.record(bos).summary.warning == not_returned and inbox_of(bo) == told
     tab.reload()
     tab.click("Switch to L2")
     expect lab.record(bos).summary.plan == rollup_trial("L2", 15, 15)

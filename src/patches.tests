@@ -7,13 +7,15 @@ import ./account { joined }
 import ./bookings
 import ./decisions
 import ./equipment { Name, Patch }
-import ./inbox
 import ./inventory
 import ./main { play }
 import ./people { invited }
 import ./plans { Plan }
 import ./records
-import ./test_lab { Lab, book, latitude, open_rollup_lab, pass_days, rollup, rollup_trial, rows_in }
+import ./test_lab {
+  Lab, book, inbox_of, latitude, messages, open_rollup_lab, pass_days, rollup, rollup_trial,
+  rows_in,
+}
 
 with scenarios
 
@@ -28,7 +30,7 @@ test "a version goes from not tried to passed, whichever version the device come
 
     pass_days(1)
     lab.check_in(loan, "V1.5")
-    expect ann.send(Server.inbox.list())[0].text.ends_with("record your result.")
+    expect messages(ann)[0].ends_with("record your result.")
     was = ann.send(Server.records.mine())
     expect was.to_record.map(it => it.number) == [loan]
     lab.report(ann, loan, :passed)
@@ -76,7 +78,7 @@ test "a failure stands until a loan that's collected on a later day passes" {
 
     lab.report(lab.keeper, cys, :not_tested)
     expect lab.rollout() == "failed: V1 failed, V2 not_tried"
-    expect cy.send(Server.inbox.list())[0].text == "Result recorded: Not tested."
+    expect messages(cy)[0] == "Result recorded: Not tested."
     expect lab.record(cys).history[..2].map(it => it.name) == ["kim", "cy"]
 
     // Ann's device is back, so this only rewords her failure.
@@ -228,11 +230,11 @@ test "a loan from before results were kept awaits one, even if its borrower has 
     loan = lab.collect(ann, rollup_trial("L1", 1, 2))
     lab.check_in(loan, "V1")
     wait(1m)
-    (messages, since) = (ann.send(Server.inbox.list()), checkpoint())
+    (told, since) = (inbox_of(ann), checkpoint())
     kill()
     start([])
     wait(2h)
-    expect ann.send(Server.inbox.list()) == messages
+    expect inbox_of(ann) == told
     expect since.outgoing_calls("MAIL ann@example.com").is_empty()
     expect lab.rollout() == "not_ready: V1 awaiting_result, V2 not_tried"
     expect ann.send(Server.records.mine()).to_record.map(it => it.number) == [loan]

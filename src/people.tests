@@ -6,14 +6,13 @@ import server/scenarios { TestClient, anonymous, checkpoint, kill, main_host, st
 import ./account { joined, mailed_code, signed_in }
 import ./desk
 import ./equipment { Patch }
-import ./inbox
 import ./main { play }
 import ./people
 import ./plans { Plan }
 import ./reset
 import ./roles { Role }
 import ./state
-import ./test_lab { book, for_good, open_lab, pass_days, trial }
+import ./test_lab { book, for_good, messages, open_lab, pass_days, trial }
 import ./records
 
 // Returns someone whom the admin has invited, and their account's id.
@@ -97,7 +96,7 @@ test "disabling a tester cancels what they haven't collected, once the keeper ha
     expect lab.record(later).summary.warning == "L1 is now expected to be on V1, and not V2."
     expect lab.record(later).substitutes.map(it => it.plan)
       == [Plan { ..trial("L3", 15, 16), patch: next_patch }]
-    expect bo.send(Server.inbox.list()).size == 1
+    expect messages(bo).size == 1
     _ = book(bo, trial("L1", 8, 8))
 
     expect lab.status(loan) is :on_loan

@@ -1,7 +1,7 @@
 // A slow, plain lab with one model, written from NOTES.md for histories.tests to compare the server
 // with. It borrows the server's types, but none of its logic.
 import ../share/days { Day, date_of, march }
-import ./booking { Booking, Concern, Span, Stage }
+import ./booking { Booking, Concern, Span }
 import ./equipment { Condition, Patch, RestoreDays, Tag, Version }
 import ./history { Remark }
 import ./outcome { Outcome }

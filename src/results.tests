@@ -4,11 +4,12 @@ import server/scenarios { TestClient, checkpoint, kill, start, wait }
 import ./account { joined }
 import ./bookings
 import ./desk { Reading }
-import ./inbox
 import ./main { play }
 import ./plans { Plan }
 import ./records
-import ./test_lab { book, open_lab, open_rollup_lab, pass_days, rollup_trial, rows_in, trial }
+import ./test_lab {
+  book, inbox_of, messages, open_lab, open_rollup_lab, pass_days, rollup_trial, rows_in, trial,
+}
 
 with scenarios, test_tabs
 
@@ -73,7 +74,7 @@ test "a result can be recorded long after the return, and the booking stays as i
     lab.report(lab.keeper, loan, :not_tested)
     expect lab.record(loan).history[..2].map(it => "{it.name}: {it.text}")
       == ["kim: Result recorded: Not tested.", "ann: Result recorded: Failed. VPN drops"]
-    expect ann.send(Server.inbox.list())[0].text == "Result recorded: Not tested."
+    expect messages(ann)[0] == "Result recorded: Not tested."
   })
 }
 
@@ -148,7 +149,7 @@ test "the message about a check-in asks for a result if there's none, and the hi
     found = Reading { version: "V1", condition: :working }
     lab.keeper.send(Server.desk.check_in(lab.seen(silent), found, "No charger"))
     lab.check_in(tested, "V1")
-    expect ann.send(Server.inbox.list())[..2].map(it => it.text) == [
+    expect messages(ann)[..2] == [
       "Checked in on V1, working.",
       "Checked in on V1, working. No charger. Open the booking to record your result.",
     ]
@@ -156,10 +157,9 @@ test "the message about a check-in asks for a result if there's none, and the hi
   })
 }
 
-// The booking that each of someone's messages about a failure is for, oldest first.
+// The booking that each of someone's messages about a failure is for, newest first.
 fn told_of_failure(client: TestClient) -> List<Int> {
-  messages = client.send(Server.inbox.list()).reversed()
-  messages.filter(it => it.text.contains("has failed on")).map(it => it.booking)
+  inbox_of(client).filter(it => it.text.contains("has failed on")).map(it => it.booking)
 }
 
 test "others who are trying a patch hear once when it fails, and have no warning" {
@@ -175,7 +175,7 @@ test "others who are trying a patch hear once when it fails, and have no warning
     wait(1m)
     expect told_of_failure(bo) == [bos] and told_of_failure(ann).is_empty()
     text = "Rollup has failed on V1, in booking B1001: VPN drops"
-    expect cy.send(Server.inbox.list()).map(it => (it.booking, it.text[..])) == [(cys, text)]
+    expect inbox_of(cy).map(it => (it.booking, it.text[..])) == [(cys, text)]
     for name in ["bo", "cy"] {
       mails = since.outgoing_calls("MAIL {name}@example.com")
       expect mails.size == 1 and mails[0].contains(text)

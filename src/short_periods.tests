@@ -10,12 +10,11 @@ import ./bookings
 import ./catalog
 import ./equipment { Patch }
 import ./holidays
-import ./inbox
 import ./main { play }
 import ./people { id_of }
 import ./plans { Plan }
-import ./records
-import ./test_lab { Lab, book, open_rollup_lab, pass_days, rollup_trial, rows_in }
+import ./records { Summary }
+import ./test_lab { Lab, book, messages, open_rollup_lab, pass_days, rollup_trial, rows_in }
 
 with scenarios
 
@@ -35,15 +34,41 @@ fn tight_lab(holidays: [Int]) -> (Lab, TestClient, TestClient) {
 
 fn warning(lab: Lab, number: Int) -> Text? { lab.record(number).summary.warning }
 
-// The day of March through which it's restoring.
-fn restored(lab: Lab, number: Int) -> Int { lab.record(number).summary.span.restored - march(0) }
-
 fn listed_as_short(lab: Lab) -> List<Int> {
   lab.keeper.send(Server.holidays.list()).cut_short.map(it => it.number)
 }
 
-fn messages(client: TestClient) -> List<Text> {
-  client.send(Server.inbox.list()).map(it => it.text)
+test "a period stops before the next booking, which keeps its days, and keepers are shown that"
+    with test_tabs {
+  play(() => {
+    (lab, ann, bo) = (open_rollup_lab(), joined("ann"), joined("bo"))
+    (tight, partial) = (book(ann, rollup_trial("L1", 1, 2)), book(ann, rollup_trial("L2", 1, 3)))
+    later = [book(bo, rollup_trial("L1", 5, 5)), book(bo, rollup_trial("L2", 7, 7))]
+    was = later.map(number => lab.record(number))
+    tab = lab.keeper.open_tab("/inventory/holidays")
+    tab.type("Holiday date", "2027-03-04")
+    tab.type("Holiday name", "Fair")
+    tab.click("Add holiday")
+
+    expect lab.restored([tight, partial]) == [4, 6]
+    for i, number in later {
+      text = "L{i + 1} may not be restored in time, because of a holiday."
+      expect lab.record(number).summary == Summary { ..was[i].summary, warning: text }
+      expect lab.record(number).history == was[i].history
+    }
+
+    expect lab.record(tight).history[0].text
+      == "Restoring not extended for Fair. The next booking leaves too little time"
+    expect lab.record(partial).history[0].text
+      == "Restoring extended through Sat, Mar 6 for Fair. The next booking leaves too little time"
+    expect rows_in(tab, "Restore periods cut short") == [
+      "B1001 ann L1 Latitude Mar 1 to Mar 2 2027 Rollup V1 to V3, reversible Due to collect By Mar 4",
+      "B1002 ann L2 Latitude Mar 1 to Mar 3 2027 Rollup V1 to V3, reversible Due to collect By Mar 6",
+    ]
+
+    tab.click("Remove Thu, Mar 4, 2027")
+    expect not tab.screen().contains("cut short") and lab.restored([tight, partial]) == [4, 6]
+  })
 }
 
 test "the next borrower is warned once, through check-in and until they collect" with test_tabs {
@@ -80,12 +105,26 @@ test "the next borrower is warned once, through check-in and until they collect"
   })
 }
 
+test "a period that was cut short takes its days at check-in, only if they've come free" {
+  play(() => {
+    (lab, _, bo) = tight_lab([3])
+    is_freed = each(true, false)
+    if is_freed { bo.send(Server.bookings.cancel(lab.seen(bos))) }
+    was = lab.record(bos).summary
+    pass_days(1)
+    lab.check_in(anns, "V1")
+    expect lab.restored([anns]) == [if is_freed { 5 } else { 4 }]
+    expect lab.record(bos).summary == was
+    expect listed_as_short(lab).is_empty() == is_freed
+  })
+}
+
 test "the warning goes if the device comes back early enough" {
   play(() => {
     (lab, _, _) = tight_lab([3])
     expect warning(lab, bos) == unrestored
     lab.check_in(anns, "V1")
-    expect restored(lab, anns) == 4 and warning(lab, bos) is none and listed_as_short(lab) == []
+    expect lab.restored([anns]) == [4] and warning(lab, bos) is none and listed_as_short(lab) == []
   })
 }
 
@@ -155,7 +194,7 @@ test "a day that a short period needs is for restoring as soon as it comes free,
       and e.message == "L1 is held for restoring through Fri, Mar 5."
     expect cy.open_tab("/devices/L1").texts(css(".day"))[4..6] == ["5 V1 Restoring", "6 V1 Free"]
     expect listed_as_short(lab) == [] and free_from(cy, 5) == 6
-    expect if is_back { lab.record(anns) == was } else { restored(lab, anns) == 5 }
+    expect if is_back { lab.record(anns) == was } else { lab.restored([anns]) == [5] }
     expect warning(lab, book(cy, rollup_trial("L1", 6, 6))) is none
     expect lab.record(anns).summary.seen == was.summary.seen
     expect lab.record(anns).history == was.history
@@ -276,11 +315,11 @@ test "a loan that was cut short can be ended sooner, and takes the days that are
     _ = (lab.collect(ann, rollup_trial("L1", 1, 3)), book(bo, rollup_trial("L1", 8, 8)))
     for day in [4, 5] { lab.add_holiday(day) }
     ann.send(Server.bookings.set_return(lab.seen(anns), date_of(march(2))))
-    expect restored(lab, anns) == 7 and warning(lab, bos) == unrestored
+    expect lab.restored([anns]) == [7] and warning(lab, bos) == unrestored
     expect ann.send(Server.bookings.set_return(lab.seen(anns), date_of(march(3)))) fails e
       and e.message.contains("too little time")
     ann.send(Server.bookings.set_return(lab.seen(anns), date_of(march(1))))
-    expect restored(lab, anns) == 3 and warning(lab, bos) is none
+    expect lab.restored([anns]) == [3] and warning(lab, bos) is none
   })
 }
 
@@ -300,7 +339,7 @@ test "both bookings can change their patches, and keep the device on another ver
     ann.send(
       Server.bookings.change(lab.seen(anns), Plan { ..rollup_trial("L1", 8, 9), patch }, "V1")
     )
-    expect restored(lab, anns) == 11
+    expect lab.restored([anns]) == [11]
 
     tab = bo.open_tab("/bookings/{bos}/change")
     tab.click("Another patch")
@@ -315,7 +354,7 @@ test "both bookings can change their patches, and keep the device on another ver
     expect warning(lab, bos) == "L1 is now expected to be on V2, and not V1."
     ann.open_tab("/bookings/{anns}").click("Keep it on V2")
     expect lab.record(anns).summary.needs == "V2" and warning(lab, anns) is none
-    expect restored(lab, anns) == 11
+    expect lab.restored([anns]) == [11]
   })
 }
 

@@ -15,6 +15,7 @@ import ./equipment {
 import ./exclusions
 import ./history { Remark }
 import ./holidays { Holiday }
+import ./inbox { Shown }
 import ./inventory
 import ./outcome { Outcome }
 import ./patches { PatchPage }
@@ -127,6 +128,11 @@ pub fn Lab.record(self, number: Int) -> Record { @keeper.send(Server.records.one
 pub fn Lab.status(self, number: Int) -> Status { @record(number).summary.status }
 pub fn Lab.seen(self, number: Int) -> Seen<Revision> { Seen.of(@record(number).summary.seen) }
 
+// The day of March through which each of these bookings is restoring, as its own page says.
+pub fn Lab.restored(self, numbers: [Int]) -> List<Int> {
+  numbers.map(number => @record(number).summary.span.restored - march(0))
+}
+
 pub fn Lab.request(self, number: Int) -> Seen<Request> {
   Seen.of(@record(number).request else panic("there's nothing to approve"))
 }
@@ -158,8 +164,10 @@ pub fn Lab.record_state(self, tag: Tag, version: Version, condition: Condition =
   _ = @keeper.send(Server.desk.record_state(tag, Edit.of(was, Reading { version, condition }), ""))
 }
 
+pub fn Lab.model(self) -> ModelDetails { @keeper.send(Server.inventory.model(@model_id)).details }
+
 pub fn Lab.set_restore_days(self, restore_days: RestoreDays) {
-  saved = @keeper.send(Server.inventory.model(@model_id)).details
+  saved = @model()
   change = Edit.of(saved, ModelDetails { ..saved, restore_days })
   _ = @keeper.send(Server.inventory.update_model(@model_id, change))
 }
@@ -178,5 +186,10 @@ pub fn Lab.add_holiday(self, day: Int, name: HolidayName = "Founders Day") {
 }
 
 pub fn Lab.remove_holiday(self, day: Int) { @keeper.send(removing_holiday(day)) }
+
+// These two give someone's messages as the page does, newest first.
+pub fn inbox_of(client: TestClient) -> List<Shown> { client.send(Server.inbox.list()) }
+
+pub fn messages(client: TestClient) -> List<Text> { inbox_of(client).map(it => copy it.text) }
 
 pub fn pass_days(count: Int) { scenarios.move_clock(24h * count) }

@@ -2,11 +2,10 @@ import test_tabs { css }
 import server/scenarios { wait }
 import ./account { joined }
 import ./equipment { ModelDetails, Patch }
-import ./inbox
 import ./inventory
 import ./main { play }
 import ./records
-import ./test_lab { book, for_good, latitude, open_lab, pass_days, trial }
+import ./test_lab { book, for_good, latitude, messages, open_lab, pass_days, trial }
 import ./bookings
 
 with scenarios
@@ -149,7 +148,7 @@ test "whoever relies on a patch that can't go ahead is warned too, and offered a
     later = book(bo, next, "V2")
     lab.check_out(loan)
     lab.check_in(loan, "V1.5")
-    expect bo.send(Server.inbox.list()).map(it => it.text) == [
+    expect messages(bo) == [
       "L1 may be on V1.5, and not V2, since an earlier patch can't go ahead as booked. Open the booking to look for a substitute.",
     ]
     expect lab.record(later).substitutes.map(it => it.plan) == [Plan { ..next, tag: "L3" }]
