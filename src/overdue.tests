@@ -3,10 +3,13 @@ import server/scenarios { kill, start, wait }
 import ../share/days { date_of, march }
 import ./account { joined }
 import ./catalog
+import ./equipment { Patch }
 import ./main { play }
 import ./people { invited }
+import ./plans { Plan }
+import ./records
 import ./test_lab {
-  book, for_good, inbox_of, open_lab, open_rollup_lab, pass_days, rollup_trial, trial,
+  book, for_good, inbox_of, messages, open_lab, open_rollup_lab, pass_days, rollup_trial, trial,
 }
 import ./bookings
 
@@ -191,5 +194,50 @@ test "every booking that was outlasted while the server was down loses its place
     wait(1m)
     expect later.map(number => lab.status(number)) == [:due_out, :displaced, :displaced]
     expect lab.status(earlier) is :missed
+  })
+}
+
+test "a booking that was outlasted, and then loses its substitute too, is told the new reason" {
+  play(() => {
+    (lab, ann, bo, cy) = (open_rollup_lab(), joined("ann"), joined("bo"), joined("cy"))
+    (_, bos) = (lab.collect(ann, rollup_trial("L1", 1, 2)), book(bo, rollup_trial("L1", 5, 5)))
+    cys = lab.collect(cy, rollup_trial("L2", 1, 8))
+    pass_days(7)
+    wait(1h)
+    shown = bo.send(Server.records.one(bos))
+    expect shown.summary.warning == not_returned
+    expect shown.substitutes.map(it => it.plan) == [rollup_trial("L2", 11, 11)]
+    bo.send(Server.bookings.change(lab.seen(bos), shown.substitutes[0].plan, "V1"))
+    expect lab.record(bos).summary.warning is none
+
+    pass_days(1)
+    lab.check_in(cys, "V1")
+    expect lab.status(bos) is :displaced
+    expect lab.record(bos).summary.warning
+      == "L2 came back too late to be restored for this booking."
+  })
+}
+
+test "whoever relies on a permanent patch is warned as it gets stuck, and again as it's outlasted"
+    with test_tabs {
+  play(() => {
+    (lab, ann, bo, cy) = (open_rollup_lab(), joined("ann"), joined("bo"), joined("cy"))
+    _ = lab.collect(ann, rollup_trial("L1", 1, 2))
+    bos = book(bo, Plan { ..rollup_trial("L1", 5, 5), is_permanent: true })
+    next = Patch { name: "Next", installs: "V4" }
+    cys = book(cy, Plan { ..rollup_trial("L1", 22, 22), patch: next }, "V3")
+    expect lab.record(cys).summary.warning is none
+
+    pass_days(4)
+    wait(1h)
+    stuck = "L1 may be on V1, and not V3, since an earlier patch can't go ahead as booked."
+    expect lab.record(cys).summary.warning == stuck
+
+    wait(14h + 58m)  // until just before 1 a.m.
+    unpatched = "L1 is now expected to be on V1, and not V3."
+    expect lab.status(bos) is :displaced and lab.record(cys).summary.warning == unpatched
+    expect messages(cy)
+      == [unpatched, stuck].map(it => "{it} Open the booking to look for a substitute.")
+    expect cy.open_tab("/bookings/{cys}").is_visible("Keep it on V1")
   })
 }

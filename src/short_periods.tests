@@ -8,13 +8,16 @@ import ./account { joined }
 import ./agenda
 import ./bookings
 import ./catalog
+import ./devices
 import ./equipment { Patch }
 import ./holidays
 import ./main { play }
 import ./people { id_of }
 import ./plans { Plan }
 import ./records { Summary }
-import ./test_lab { Lab, book, messages, open_rollup_lab, pass_days, rollup_trial, rows_in }
+import ./test_lab {
+  Lab, book, inbox_of, messages, open_rollup_lab, pass_days, rollup_trial, rows_in,
+}
 
 with scenarios
 
@@ -368,5 +371,126 @@ test "a change that starts earlier or ends later is judged as a new booking is" 
     )
     expect client.send(Server.bookings.change(lab.seen(number), plan, "V1")) fails e
       and e.kind is :invalid
+  })
+}
+
+// The rows of the desk's list of devices to restore, as in "B1001 By Mar 8".
+fn to_restore(lab: Lab) -> List<Text> {
+  rows = rows_in(lab.keeper.open_tab("/desk"), "Being restored")
+  rows.map(it => "{it.first_bytes(5)} {it.cut_text(" Returned ").1 else panic("it's back")}")
+}
+
+// What L1's calendar says from one day of March through another, as in "restoring 1001".
+fn calendar_of(client: TestClient, first: Int, last: Int) -> List<Text> {
+  days = client.send(Server.devices.month("L1", date_of(march(1)).year_month())).days
+  days[first - 1..last].map(it => match it.booking {
+    some(number) => "{it.use.name} {number}"
+    none => Text(it.use.name)
+  })
+}
+
+test "an open booking's history says that it keeps its freed days, until check-in counts them again" {
+  play(() => {
+    (lab, ann, bo) = tight_lab([3])
+    bo.send(Server.bookings.cancel(lab.seen(bos)))
+    told = inbox_of(ann)
+    lab.remove_holiday(3)
+    entry = lab.record(anns).history[0]
+    expect entry.text == "Restoring keeps the days that came free, through Fri, Mar 5"
+    expect entry.name == "kim" and inbox_of(ann) == told and free_from(bo, 5) == 6
+
+    pass_days(1)
+    lab.check_in(anns, "V1")
+    expect lab.restored([anns]) == [4] and free_from(bo, 5) == 5
+  })
+}
+
+test "a returned loan keeps its freed days at the desk and on the calendar, but not on its own page"
+    with test_tabs {
+  play(() => {
+    (lab, _, bo) = tight_lab([3, 4])
+    pass_days(1)
+    lab.check_in(anns, "V1")
+    ended = lab.record(anns)
+    bo.send(Server.bookings.cancel(lab.seen(bos)))
+    restoring = List.filled(6, Text("restoring {anns}"))
+    expect calendar_of(bo, 3, 8) == restoring
+    expect bo.open_tab("/devices/L1").count(css(".use-restoring a[href='/bookings/1001']")) == 6
+
+    for day in [3, 4] { lab.remove_holiday(day) }
+    lab.set_restore_days(1)
+    expect to_restore(lab) == ["B1001 By Mar 8"] and free_from(bo, 3) == 9
+    expect lab.restored([anns]) == [4] and lab.record(anns) == ended
+
+    pass_days(13)
+    expect to_restore(lab).is_empty() and calendar_of(bo, 3, 8) == restoring
+  })
+}
+
+test "a holiday on a returned loan's freed day gives it another, with no entry in its history"
+    with test_tabs {
+  play(() => {
+    ((lab, _, bo), cy) = (tight_lab([3]), joined("cy"))
+    pass_days(1)
+    lab.check_in(anns, "V1")
+    bo.send(Server.bookings.cancel(lab.seen(bos)))
+    expect to_restore(lab) == ["B1001 By Mar 5"]
+    history = lab.record(anns).history
+    lab.add_holiday(5)
+    expect to_restore(lab) == ["B1001 By Mar 8"] and lab.record(anns).history == history
+    expect book(cy, rollup_trial("L1", 8, 8)) fails e
+      and e.message == "L1 is held for restoring through Mon, Mar 8."
+  })
+}
+
+test "canceling a booking between two short periods ends both shortages" {
+  play(() => {
+    ((lab, _, bo), cy) = (tight_lab([]), joined("cy"))
+    cys = book(cy, rollup_trial("L1", 10, 10))
+    for day in [3, 8] { lab.add_holiday(day) }
+    expect warning(lab, bos) == unrestored and warning(lab, cys) == unrestored
+    expect listed_as_short(lab) == [anns, bos]
+
+    bo.send(Server.bookings.cancel(lab.seen(bos)))
+    expect warning(lab, cys) is none and listed_as_short(lab) == []
+    expect calendar_of(cy, 3, 5) == List.filled(3, Text("restoring {anns}"))
+    expect calendar_of(cy, 6, 9) == List.filled(4, Text("free"))
+  })
+}
+
+test "a loan that was cut short and comes back late gets all of its days" {
+  play(() => {
+    (lab, _, bo) = tight_lab([3])
+    pass_days(2)
+    wait(1h)
+    not_back = "L1 was due back on Tue, Mar 2, and may not be ready in time."
+    expect warning(lab, bos) == not_back and listed_as_short(lab) == [anns]
+    expect messages(bo)
+      == [not_back, unrestored].map(it => "{it} Open the booking to look for a substitute.")
+
+    pass_days(1)
+    lab.check_in(anns, "V1")
+    expect lab.restored([anns]) == [8] and listed_as_short(lab) == []
+    expect lab.status(bos) is :displaced
+    expect warning(lab, bos) == "L1 came back too late to be restored for this booking."
+    offers = bo.send(Server.records.one(bos)).substitutes
+    expect offers.map(it => it.plan) == [rollup_trial("L2", 5, 5), rollup_trial("L1", 9, 9)]
+  })
+}
+
+test "a holiday doesn't count after a check-in that left the device all of its days"
+    with test_tabs {
+  play(() => {
+    (lab, _, bo) = tight_lab([])
+    pass_days(1)
+    lab.check_in(anns, "V1")
+    lab.add_holiday(3)
+    expect to_restore(lab) == ["B1001 By Mar 4"] and listed_as_short(lab) == []
+
+    pass_days(3)
+    wait(1h)
+    expect warning(lab, bos) is none and messages(bo).is_empty()
+    lab.check_out(bos)
+    expect lab.status(bos) is :on_loan
   })
 }
