@@ -24,95 +24,141 @@ pub fn History.draw_step(self, edit rng: Rng, lab: PlainLab) -> Step {
   }
 }
 
+// A move is a kind of step, and is drawn as often as its `share` of the total.
+fn draw_move<Move: Copy>(edit rng: Rng, moves: [Move], share: fn(Move) -> Int) -> Move {
+  var roll = rng.below(moves.sum(share))
+  for move in moves {
+    roll -= share(move)
+    if roll < 0 { return move }
+  }
+
+  panic("the roll is below the total")
+}
+
+table EverydayMove   | share: Int {
+  book               | 26
+  change             | 10
+  take_offer         | 6
+  cancel             | 3
+  set_return         | 3
+  approve            | 8
+  decline            | 1
+  check_out          | 12
+  check_in_as_due    | 4
+  check_in_anyhow    | 2
+  record             | 4
+  count_machines     | 3
+  set_restore_days   | 1
+  restart            | 1
+  disable_and_enable | 1
+  next_day           | 15
+}
+
 // Most steps are ones that someone might really take, so that the lab gets busy. The rest are taken
 // by anyone, on any booking.
 fn draw_everyday_step(edit rng: Rng, lab: PlainLab) -> Step {
-  roll = rng.below(100)
+  move = draw_move(edit rng, EverydayMove.all, it => it.share)
   (anyone, version) = (Person.all[rng.below(3)], all_versions[rng.below(3)])
   condition: Condition = if rng.below(6) == 0 { :in_repair } else { :working }
-  if roll < 26 or lab.bookings.is_empty() {
+  if move is :book or lab.bookings.is_empty() {
     plan = draw_plan(edit rng, lab)
     return :book(anyone, plan, draw_needs(edit rng, lab, plan, 0))
   }
 
-  booking = draw_booking(edit rng, lab, it => match roll {
-    26..=35 => it.stage is :waiting | :confirmed | :displaced
-    36..=41 => lab.warning(it) is not none
-    42..=44 => it.stage.is_open
-    45..=47 => it.stage is :on_loan
-    48..=56 => lab.request(it) is not none
-    57..=68 => lab.status(it) is :due_out
+  booking = draw_booking(edit rng, lab, it => match move {
+    :change => it.stage is :waiting | :confirmed | :displaced
+    :take_offer => lab.warning(it) is not none
+    :cancel => it.stage.is_open
+    :approve | :decline => lab.request(it) is not none
+    :check_out => lab.status(it) is :due_out
     else => it.stage is :on_loan
   })
 
   number = booking.number
   owner = Person.from_name(booking.tester_id) else panic("it's one of the three")
   who = if rng.below(4) == 0 { anyone } else { owner }
-  match roll {
-    26..=35 => {
+  match move {
+    :change => {
       plan = draw_plan(edit rng, lab)
       :change(who, number, plan, draw_needs(edit rng, lab, plan, number))
     }
-    36..=41 => {
+    :take_offer => {
       offer = copy lab.substitutes(booking).first() else lab.as_it_is(booking) else return :next_day
       :change(who, number, offer.plan, offer.needs)
     }
-    42..=44 => :cancel(who, number)
-    45..=47 => :set_return(who, number, lab.today + rng.below(5) - 1)
-    48..=55 => :approve(number)
-    56 => :decline(number)
-    57..=68 => :check_out(number)
-    69..=72 => :check_in(number, booking.version_due_back(), :working)
-    73..=74 => :check_in(number, version, condition)
-    75..=78 => :record(lab.devices[rng.below(3)].tag, version, condition)
-    79..=81 => :count_machines(all_versions.filter(_ => rng.below(4) > 0).map(it => Text(it)))
-    82 => :set_restore_days(1 + rng.below(3))
-    83 => :restart
-    84 => :disable_and_enable(if anyone is :ann { :ann } else { :bo })
-    else => :next_day
+    :cancel => :cancel(who, number)
+    :set_return => :set_return(who, number, lab.today + rng.below(5) - 1)
+    :approve => :approve(number)
+    :decline => :decline(number)
+    :check_out => :check_out(number)
+    :check_in_as_due => :check_in(number, booking.version_due_back(), :working)
+    :check_in_anyhow => :check_in(number, version, condition)
+    :record => :record(lab.devices[rng.below(3)].tag, version, condition)
+    :count_machines =>
+      :count_machines(all_versions.filter(_ => rng.below(4) > 0).map(it => Text(it)))
+    :set_restore_days => :set_restore_days(1 + rng.below(3))
+    :restart => :restart
+    :disable_and_enable => :disable_and_enable(if anyone is :ann { :ann } else { :bo })
+    :next_day => :next_day
+    :book => never
   }
+}
+
+table TrialMove    | share: Int {
+  book_for_good    | 2
+  book             | 20
+  check_out        | 13
+  check_in         | 11
+  report_blank     | 1
+  report_by_anyone | 5
+  report           | 12
+  leave_out        | 2
+  put_back         | 3
+  next_day         | 11
+  everyday         | 20
 }
 
 const spellings: List<Name> = ["Patch", " patch ", "PATCH", "Other"]
 
 // Short loans of one or two patches, so that their results meet. A fifth are everyday steps.
 fn draw_trial_step(edit rng: Rng, lab: PlainLab) -> Step {
-  roll = rng.below(100)
+  move = draw_move(edit rng, TrialMove.all, it => it.share)
   (patch, version) =
     (Patch { name: spellings[rng.below(4)], installs: "V3" }, all_versions[rng.below(2)])
   anyone = Person.all[rng.below(3)]
   if lab.in_service.is_empty() { return :count_machines(["V1", "V2"]) }
-  if roll < 22 or lab.bookings.is_empty() {
+  if move is :book | :book_for_good or lab.bookings.is_empty() {
     day = date_of(lab.today + rng.below(4) / 3)
     plan = Plan {
       ..draw_plan(edit rng, lab),
       first_day: day,
       last_day: day,
       patch,
-      is_permanent: roll < 2,
+      is_permanent: move is :book_for_good,
     }
 
     return :book(anyone, plan, draw_needs(edit rng, lab, plan, 0))
   }
 
-  booking = draw_booking(edit rng, lab, it => match roll {
-    22..=34 => lab.status(it) is :due_out
-    35..=45 => it.stage is :on_loan
+  booking = draw_booking(edit rng, lab, it => match move {
+    :check_out => lab.status(it) is :due_out
+    :check_in => it.stage is :on_loan
     else => it.stage is :on_loan | :returned
   })
 
   owner = Person.from_name(booking.tester_id) else panic("it's one of the three")
   outcome = [Outcome.passed, :passed, :failed, :failed, :not_tested][rng.below(5)]
-  match roll {
-    22..=34 => :check_out(booking.number)
-    35..=45 => :check_in(booking.number, booking.needs, :working)
-    46 => :report(owner, booking.number, outcome, " ")
-    47..=51 => :report(anyone, booking.number, outcome, "Noted")
-    52..=63 => :report(owner, booking.number, outcome, "Noted")
-    64..=65 => :leave_out(patch, version)
-    66..=68 => :put_back(patch, version)
-    69..=79 => :next_day
-    else => draw_everyday_step(edit rng, lab)
+  match move {
+    :check_out => :check_out(booking.number)
+    :check_in => :check_in(booking.number, booking.needs, :working)
+    :report_blank => :report(owner, booking.number, outcome, " ")
+    :report_by_anyone => :report(anyone, booking.number, outcome, "Noted")
+    :report => :report(owner, booking.number, outcome, "Noted")
+    :leave_out => :leave_out(patch, version)
+    :put_back => :put_back(patch, version)
+    :next_day => :next_day
+    :everyday => draw_everyday_step(edit rng, lab)
+    :book | :book_for_good => never
   }
 }
 
@@ -130,6 +176,20 @@ fn draw_holiday_step(edit rng: Rng, lab: PlainLab) -> Step {
   }
 }
 
+table TightMove     | share: Int {
+  book              | 8
+  book_next         | 22
+  add_holiday       | 18
+  set_return        | 5
+  cancel_in_the_way | 3
+  cancel            | 2
+  change            | 7
+  remove_holiday    | 4
+  set_restore_days  | 2
+  next_day          | 19
+  everyday          | 10
+}
+
 // Short bookings follow closely on each other, and holidays fall between them. A device that's due
 // out or back usually goes, or comes. A tenth of the rest are everyday steps.
 fn draw_tight_step(edit rng: Rng, lab: PlainLab) -> Step {
@@ -145,38 +205,41 @@ fn draw_tight_step(edit rng: Rng, lab: PlainLab) -> Step {
     }
   }
 
-  (roll, anyone) = (rng.below(100), Person.all[rng.below(3)])
-  if roll < 8 or lab.bookings.is_empty() {
+  move = draw_move(edit rng, TightMove.all, it => it.share)
+  anyone = Person.all[rng.below(3)]
+  if move is :book or lab.bookings.is_empty() {
     plan = draw_short_plan(edit rng, lab.devices[rng.below(2)].tag, lab.today)
     return :book(anyone, plan, draw_needs(edit rng, lab, plan, 0))
   }
 
-  booking = draw_booking(edit rng, lab, it => match roll {
-    8..=29 => is_near(it, lab) and not is_followed(it, lab)
-    30..=47 => is_near(it, lab) and is_followed(it, lab) and not it.span.is_cut_short
-    48..=52 => it.stage is :on_loan
-    53..=55 => lab.warning(it) is some(:unrestored)
+  booking = draw_booking(edit rng, lab, it => match move {
+    :book_next => is_near(it, lab) and not is_followed(it, lab)
+    :add_holiday => is_near(it, lab) and is_followed(it, lab) and not it.span.is_cut_short
+    :set_return => it.stage is :on_loan
+    :cancel_in_the_way => lab.warning(it) is some(:unrestored)
     else => (it.span.is_cut_short and it.is_reserved()) or lab.warning(it) is not none
   })
 
   (number, span) = (booking.number, booking.span)
-  match roll {
-    8..=29 => {
+  match move {
+    :book_next => {
       plan = draw_short_plan(edit rng, booking.tag, span.restored + 1 + rng.below(4) / 3)
       :book(anyone, plan, draw_needs(edit rng, lab, plan, 0))
     }
-    30..=47 => :add_holiday(span.last + 1 + rng.below(span.restored - span.last + 1))
-    48..=52 => :set_return(:kim, number, span.last + rng.below(4) - 2)
-    53..=57 => :cancel(:kim, number)
-    58..=64 => {
+    :add_holiday => :add_holiday(span.last + 1 + rng.below(span.restored - span.last + 1))
+    :set_return => :set_return(:kim, number, span.last + rng.below(4) - 2)
+    :cancel_in_the_way | :cancel => :cancel(:kim, number)
+    :change => {
       (first, last) = (span.first + [-1, 0, 0, 1][rng.below(4)], span.last + rng.below(3) - 1)
       plan = plan_for(booking, booking.tag, min(first, last), last)
       :change(:kim, number, plan, draw_needs(edit rng, lab, plan, number))
     }
-    65..=68 => :remove_holiday(lab.holidays.filter(it => it > lab.today).min() else lab.today)
-    69..=70 => :set_restore_days(1 + rng.below(3))
-    71..=89 => :next_day
-    else => draw_everyday_step(edit rng, lab)
+    :remove_holiday =>
+      :remove_holiday(lab.holidays.filter(it => it > lab.today).min() else lab.today)
+    :set_restore_days => :set_restore_days(1 + rng.below(3))
+    :next_day => :next_day
+    :everyday => draw_everyday_step(edit rng, lab)
+    :book => never
   }
 }
 
