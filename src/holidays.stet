@@ -10,7 +10,7 @@ import ./booking { Booking, Span }
 import ./history
 import ./inbox
 import ./records { Summary }
-import ./shortfall { Kept }
+import ./shortfall { KeptPeriod }
 import ./state { State }
 
 pub data Holiday { key day: Day, name: Text }
@@ -64,14 +64,14 @@ fn periods_including(db: State, day: Day, today: Day) -> List<Booking> {
 // held before it. The loans themselves stay as they were, so their borrowers aren't told.
 fn recount_periods(edit db: State, tx: Tx, including: [Booking], holiday: Str) {
   claim every number: Int {
-    is_kept_or_recounted(old db.bookings.row(number), db.bookings.row(number))
+    is_unchanged_or_recounted(old db.bookings.row(number), db.bookings.row(number))
   }
 
   spec start = db.bookings
   today = db.day_at(tx.now)
   for listed in including {
     invariant every number: Int {
-      is_kept_or_recounted(start.row(number), db.bookings.row(number))
+      is_unchanged_or_recounted(start.row(number), db.bookings.row(number))
     }
 
     saved = access.booking(db, listed.number)
@@ -89,7 +89,7 @@ fn recount_periods(edit db: State, tx: Tx, including: [Booking], holiday: Str) {
   }
 }
 
-spec fn is_kept_or_recounted(was: Booking?, now: Booking?) -> Bool {
+spec fn is_unchanged_or_recounted(was: Booking?, now: Booking?) -> Bool {
   was == now
     or (now is some(booking)
       and booking.stage is :waiting | :confirmed | :on_loan
@@ -122,13 +122,13 @@ export mutation remove(_: Staff, edit db: State, edit tx: Tx, seen: Seen<Holiday
 // their restore periods need, which would otherwise take those days away.
 pub fn keep_freed_days(edit db: State, tx: Tx, current: [Booking]) {
   claim every number: Int {
-    is_kept_or_recounted(old db.bookings.row(number), db.bookings.row(number))
+    is_unchanged_or_recounted(old db.bookings.row(number), db.bookings.row(number))
   }
 
   spec start = db.bookings
   for listed in current {
     invariant every number: Int {
-      is_kept_or_recounted(start.row(number), db.bookings.row(number))
+      is_unchanged_or_recounted(start.row(number), db.bookings.row(number))
     }
 
     saved = access.booking(db, listed.number)
@@ -136,7 +136,7 @@ pub fn keep_freed_days(edit db: State, tx: Tx, current: [Booking]) {
     schedule = access.schedule(db, saved.tag, tx.now)
     if saved.stage is :returned {
       restore_days = db.kept_periods.get(saved.number)?.restore_days else schedule.restore_days
-      db.kept_periods.put(saved.number, Kept { through: listed.span.restored, restore_days })
+      db.kept_periods.put(saved.number, KeptPeriod { through: listed.span.restored, restore_days })
     } else if saved.is_upcoming_or_out(schedule.today) and listed.span != saved.span {
       span = schedule.recounted(saved.span)
       db.save_booking(Booking { ..saved, span })

@@ -65,7 +65,7 @@ fn concern_text(concern: Concern) -> Text {
   }
 }
 
-pub fn send_all_warnings(edit db: State, edit tx: Tx) {
+pub fn send_all_warnings_and_concerns(edit db: State, edit tx: Tx) {
   for tag in db.devices.all().keys() { send_warnings(edit db, edit tx, tag) }
   for id in db.models.all().keys() { send_concerns(edit db, edit tx, id) }
 }

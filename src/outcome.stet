@@ -7,7 +7,7 @@ pub table Outcome | label: Str {
   not_tested      | "Not tested"
 }
 
-// It's kept apart from its booking, which never changes once it has ended. `entry` is its place in
+// It's saved apart from its booking, which never changes once it has ended. `entry` is its place in
 // the lab's history, so a later recording always has a higher one, even if it keeps the old `day`.
 pub data TestResult { outcome: Outcome, note: Text, day: Day, user_id: Text, entry: Int }
   where outcome is not :failed or not note.is_blank()

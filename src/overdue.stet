@@ -23,14 +23,14 @@ pub fn catch_up(edit db: State, edit tx: Tx) {
     panic("giving up a booking's days can't be refused")
   }
 
-  inbox.send_all_warnings(edit db, edit tx)
+  inbox.send_all_warnings_and_concerns(edit db, edit tx)
 }
 
 // Its borrower never had the chance to collect, so it isn't left as a no-show.
 fn displace_outlasted(edit db: State, edit tx: Tx) {
   spec start = old db
   claim every number: Int {
-    is_kept_or_lapsed(start, db, number, start.day_at(old tx.now))
+    is_unchanged_or_outlasted(start, db, number, start.day_at(old tx.now))
   }
 
   today = db.day_at(tx.now)
@@ -38,7 +38,7 @@ fn displace_outlasted(edit db: State, edit tx: Tx) {
   outlasted =
     current.filter(number => db.bookings.get(number) is some(it) and db.is_outlasted(it, today))
   for number in outlasted {
-    invariant every key: Int { is_kept_or_lapsed(start, db, key, today) }
+    invariant every key: Int { is_unchanged_or_outlasted(start, db, key, today) }
 
     booking = access.booking(db, number)
     db.save_booking(Booking { ..booking, stage: :displaced, was_outlasted: true })
@@ -46,27 +46,27 @@ fn displace_outlasted(edit db: State, edit tx: Tx) {
   }
 }
 
-spec fn is_kept_or_lapsed(before: State, after: State, number: Int, today: Day) -> Bool {
+spec fn is_unchanged_or_outlasted(before: State, after: State, number: Int, today: Day) -> Bool {
   (was, now) = (before.bookings.row(number), after.bookings.row(number))
   was == now
     or (was is some(earlier)
       and before.is_outlasted(earlier, today)
       and now is some(booking)
-      and state.is_lapsed(earlier, booking))
+      and state.is_marked_outlasted(earlier, booking))
 }
 
 // Clears the days that a returned loan needs. A booking that's in the way starts later, or loses
 // its place if none of its days are left.
 pub fn make_way(edit db: State, edit tx: Tx, others: Schedule, needed: Span) {
   claim every number: Int {
-    is_kept_or_put_back(old db.bookings.row(number), db.bookings.row(number))
+    is_unchanged_or_out_of_the_way(old db.bookings.row(number), db.bookings.row(number))
   }
 
   spec start = db.bookings
   ready = needed.restored + 1
   for listed in others.bookings {
     invariant every number: Int {
-      is_kept_or_put_back(start.row(number), db.bookings.row(number))
+      is_unchanged_or_out_of_the_way(start.row(number), db.bookings.row(number))
     }
 
     booking = access.booking(db, listed.number)
@@ -86,7 +86,7 @@ pub fn make_way(edit db: State, edit tx: Tx, others: Schedule, needed: Span) {
   }
 }
 
-pub spec fn is_kept_or_put_back(was: Booking?, now: Booking?) -> Bool {
+pub spec fn is_unchanged_or_out_of_the_way(was: Booking?, now: Booking?) -> Bool {
   was == now
     or (now is some(booking) and (booking.stage is :displaced or state.is_put_off(was, booking)))
 }

@@ -109,7 +109,7 @@ test "disabling a tester cancels what they haven't collected, once the keeper ha
 test "disabling a tester also cancels what's waiting, was missed or lost its place" with scenarios {
   play(() => {
     (lab, (ann, ann_id), bo) = (open_lab(), invited("ann"), joined("bo"))
-    (loan, kept) = (book(bo, trial("L1", 1, 1)), book(bo, trial("L2", 22, 22)))
+    (loan, untouched) = (book(bo, trial("L1", 1, 1)), book(bo, trial("L2", 22, 22)))
     own = [trial("L1", 4, 4), trial("L2", 1, 1), for_good("L2", 15, 15)].map(it => book(ann, it))
     lab.check_out(loan)
     pass_days(2)
@@ -117,7 +117,7 @@ test "disabling a tester also cancels what's waiting, was missed or lost its pla
     expect own.map(it => lab.status(it).name).join(" ") == "displaced missed waiting"
 
     lab.keeper.send(Server.people.disable(ann_id, Seen.of(3)))
-    expect own.all(it => lab.status(it) is :canceled) and lab.status(kept) is :confirmed
+    expect own.all(it => lab.status(it) is :canceled) and lab.status(untouched) is :confirmed
   })
 }
 

@@ -41,17 +41,18 @@ pub State is saved_state.Stored {
     same_inventory = models.all_changes(before.models, (_, _, _) => false)
       and devices.all_changes(before.devices, (_, _, _) => false)
       and offices.all_changes(before.offices, (_, _, _) => false)
-    kept_inventory =
+    inventory_rule =
       tx.keeps_rule("only a keeper changes the inventory", is_keeper or same_inventory)
-    proved require kept_inventory
+    proved require inventory_rule
 
     // This is all that the hourly job, which has no user, may do to a booking.
-    is_lapse = tx.user_id.is_empty() and bookings.all_changes(before.bookings, (_, was, now) => {
-      was is some(earlier)
-        and before.is_outlasted(earlier, today)
-        and now is some(booking)
-        and is_lapsed(earlier, booking)
-    })
+    only_marks_outlasted = tx.user_id.is_empty()
+      and bookings.all_changes(before.bookings, (_, was, now) => {
+        was is some(earlier)
+          and before.is_outlasted(earlier, today)
+          and now is some(booking)
+          and is_marked_outlasted(earlier, booking)
+      })
 
     only_own = bookings.all_old_rows(before.bookings, booking => booking.tester_id == tx.user_id)
       and bookings.all_new_values(
@@ -59,26 +60,28 @@ pub State is saved_state.Stored {
         booking => booking.tester_id,
         id => id == tx.user_id,
       )
-    kept_only_own =
-      tx.keeps_rule("testers change only their own bookings", is_keeper or only_own or is_lapse)
-    proved require kept_only_own
+    own_bookings_rule = tx.keeps_rule(
+      "testers change only their own bookings",
+      is_keeper or only_own or only_marks_outlasted,
+    )
+    proved require own_bookings_rule
 
     past_is_fixed = bookings.all_changes(before.bookings, (_, was, now) => {
       now is not none and was?.stage is not some(:returned | :declined | :canceled)
     })
 
-    kept_past = tx.keeps_rule("no booking is erased, or changed after it ends", past_is_fixed)
-    proved require kept_past
+    past_rule = tx.keeps_rule("no booking is erased, or changed after it ends", past_is_fixed)
+    proved require past_rule
 
     leaves_desk_alone = bookings.all_changes(before.bookings, (_, was, now) => {
       now is not some(booking) or is_up_to_tester(was, booking)
     })
 
-    kept_desk = tx.keeps_rule(
+    desk_rule = tx.keeps_rule(
       "only a keeper approves, checks out or checks in",
-      is_keeper or leaves_desk_alone or is_lapse,
+      is_keeper or leaves_desk_alone or only_marks_outlasted,
     )
-    proved require kept_desk
+    proved require desk_rule
 
     // Otherwise a patch could be made permanent after the check for its approval.
     loans_are_fixed = bookings.all_changes(before.bookings, (_, was, now) => {
@@ -87,19 +90,19 @@ pub State is saved_state.Stored {
         or (now is some(booking) and is_same_loan(loan, booking))
     })
 
-    kept_loans =
+    loans_rule =
       tx.keeps_rule("a loan can only be given a new return date, or ended", loans_are_fixed)
-    proved require kept_loans
+    proved require loans_rule
 
     takes_no_days = bookings.all_changes(
       before.bookings,
       (_, _, now) => now?.stage is not some(:waiting | :confirmed),
     )
-    kept_waiting = tx.keeps_rule(
+    overdue_rule = tx.keeps_rule(
       "a tester with an overdue loan can't make or move a booking",
       is_keeper or takes_no_days or not before.has_overdue_loan(tx.user_id, today),
     )
-    proved require kept_waiting
+    proved require overdue_rule
 
     // A late return may put off a confirmed patch that has a new concern, and a holiday may
     // lengthen its restore period. Check-out then meets that concern.
@@ -129,14 +132,14 @@ pub State is saved_state.Stored {
 
     tx.guard_rule("no device is checked out to someone whose account is disabled", has_borrower)
 
-    spares_needed_days = bookings.all_changes(before.bookings, (_, was, now) => {
+    takes_no_needed_day = bookings.all_changes(before.bookings, (_, was, now) => {
       booking = now else return true
       not booking.is_reserved()
         or is_within(was, booking)
         or not after.is_on_needed_day(booking, today)
     })
 
-    tx.guard_rule("nobody newly books a day that a short restore period needs", spares_needed_days)
+    tx.guard_rule("nobody newly books a day that a short restore period needs", takes_no_needed_day)
 
     // Only a late return may put off or displace the bookings that follow it.
     none_is_on_time = bookings.all_changes(before.bookings, (_, was, now) => {
@@ -144,19 +147,19 @@ pub State is saved_state.Stored {
       not (loan.stage is :on_loan and today <= loan.span.last and now?.stage is some(:returned))
     })
 
-    spares_others =
+    costs_nobody_a_day =
       none_is_on_time or bookings.all_old_rows(before.bookings, it => it.stage is :on_loan)
-    tx.guard_rule("a device that's back on time costs nobody else a day", spares_others)
+    tx.guard_rule("a device that's back on time costs nobody else a day", costs_nobody_a_day)
 
     own_results = results.all_changes(
       before.results,
       (number, _, _) => bookings.get(number)?.tester_id == tx.user_id,
     )
-    kept_results = tx.keeps_rule(
+    results_rule = tx.keeps_rule(
       "only its borrower or a keeper records a loan's result",
       is_keeper or own_results,
     )
-    proved require kept_results
+    proved require results_rule
 
     leaves_bookings_alone = results.all_changes(before.results, (_, _, _) => false)
       or bookings.all_old_rows(before.bookings, _ => false)
@@ -180,19 +183,20 @@ pub State is saved_state.Stored {
     tx.guard_rule("a returned loan's failure keeps its day when it's reworded", failures_keep_days)
 
     same_exclusions = exclusions.all_changes(before.exclusions, (_, _, _) => false)
-    kept_exclusions = tx.keeps_rule(
+    exclusions_rule = tx.keeps_rule(
       "only a keeper leaves a version out, or puts it back",
       is_keeper or same_exclusions,
     )
-    proved require kept_exclusions
+    proved require exclusions_rule
 
     same_holidays = holidays.all_changes(before.holidays, (_, _, _) => false)
-    kept_holidays = tx.keeps_rule("only a keeper changes the holidays", is_keeper or same_holidays)
-    proved require kept_holidays
+    holidays_rule = tx.keeps_rule("only a keeper changes the holidays", is_keeper or same_holidays)
+    proved require holidays_rule
 
     are_to_come = holidays.all_changes(before.holidays, (day, _, _) => day > today)
-    kept_to_come = tx.keeps_rule("a holiday is only added or removed before its day", are_to_come)
-    proved require kept_to_come
+    holiday_dates_rule =
+      tx.keeps_rule("a holiday is only added or removed before its day", are_to_come)
+    proved require holiday_dates_rule
 
     noted = after.tags_noted_since(before)
     is_noted = devices.all_changes(before.devices, (tag, _, _) => noted.has(tag))
@@ -214,7 +218,7 @@ pub State is saved_state.Stored {
       proved require if before.is_in_use() { after.saves_the_real_days(before, today) }
       proved require if before.is_in_use() { after.has_approvals(before, is_keeper, today) }
       proved require if before.is_in_use() { after.keeps_real_spares(before, today) }
-      proved require if before.is_in_use() { spares_others }
+      proved require if before.is_in_use() { costs_nobody_a_day }
       proved require if before.is_in_use() { has_borrower }
       proved require if before.is_in_use() { leaves_bookings_alone }
       proved require if before.is_in_use() { failures_keep_days }
@@ -301,8 +305,8 @@ pub fn is_recounted(was: Booking?, now: Booking) -> Bool {
     and now == Booking { ..earlier, span: now.span, revision: now.revision }
 }
 
-// Whether it has lost its place to a loan that's still out, and nothing else about it has changed.
-pub fn is_lapsed(was: Booking, now: Booking) -> Bool {
+// Whether it has lost its place to a loan that outlasted it, and nothing else about it has changed.
+pub fn is_marked_outlasted(was: Booking, now: Booking) -> Bool {
   now == Booking { ..was, stage: :displaced, was_outlasted: true, revision: now.revision }
 }
 

@@ -14,12 +14,12 @@ pub fn Shortfall.has(self, day: Day) -> Bool { @first <= day <= @last }
 
 // What a returned loan's short period had before a holiday was removed, or its model's restore time
 // changed. It keeps its days `through` that one, and never needs more than its `restore_days`.
-pub data Kept { through: Day, restore_days: RestoreDays }
+pub data KeptPeriod { through: Day, restore_days: RestoreDays }
 
 // `all` has every booking that the device has had. A period that was over before `since` has none.
 pub fn shortfall_of(
   booking: Booking,
-  kept: Kept?,
+  kept: KeptPeriod?,
   all: [Booking],
   restore_days: RestoreDays,
   holidays: Holidays,
@@ -61,7 +61,7 @@ pub fn shortfall_of(
 pub spec fn is_lacking(
   booking: Booking,
   day: Day,
-  kept: Kept?,
+  kept: KeptPeriod?,
   all: [Booking],
   restore_days: RestoreDays,
   holidays: Holidays,

@@ -18,7 +18,7 @@ import ./inbox
 import ./outcome { TestResult }
 import ./roles { Role }
 import ./schedule { Schedule, same_patches_give_same_version }
-import ./shortfall { Kept, is_lacking, shortfall_of }
+import ./shortfall { KeptPeriod, is_lacking, shortfall_of }
 import ./terms { is_awaited, is_late, is_late_patch, is_lasting, is_orderly, start_of }
 
 // A form shows the message that follows each `where`.
@@ -41,7 +41,7 @@ pub type State {
   // by PatchId.on
   pub exclusions: store.Table<(Text, Text, Text, Text), Exclusion> = store.Table(),
   pub holidays: store.Table<Day, HolidayName> = store.Table(),
-  pub kept_periods: store.Table<Int, Kept> = store.Table(),  // by booking number
+  pub kept_periods: store.Table<Int, KeptPeriod> = store.Table(),  // by booking number
   pub time_zone: Text = "UTC",
 }
 
@@ -269,8 +269,7 @@ pub const store_options: saved_state.Options = saved_state.Options {
   members: members.Options {
     token_transport: :cookie,
     names: :confirmed_emails,
-    // So that an admin who leaves can be removed by another. Any admin can then demote or disable
-    // the rest, so say that in your README.
+    // Any admin can demote or disable another, so that one who leaves can be removed.
     top_role: Role.admin.rank(),
   },
 }
