@@ -15,7 +15,7 @@ pub data Agenda {
 
 export query for_today(_: Staff, db: State, now: Now) -> Agenda {
   today = db.day_at(now)
-  current = records.summaries(db, db.current_bookings(today), today)
+  current = records.summaries_for_desk(db, db.current_bookings(today), today)
   Agenda {
     today,
     to_approve: current.filter(it => it.status is :waiting),

@@ -1,12 +1,16 @@
 // A booking, from when it's made until the device has been restored.
 import calls { Seen }
+import server/store
 import ../share/days { Day, Holidays, add_working_days }
 import ./equipment { Patch, RestoreDays, Tag, Version }
 
-// The loan runs from `first` through `last`, and the device is then restored through `restored`.
-// It `is_cut_short` if a holiday that was added later would have taken it into the next booking.
-pub data Span { first: Day, last: Day, restored: Day, is_cut_short: Bool = false }
+// The days that a booking is saved with. The loan runs from `first` through `last`, and the device
+// is then restored through `restored`. It `was_cut_short` if a holiday would have taken that into
+// the next booking, which may since have gone.
+pub data Span { first: Day, last: Day, restored: Day, was_cut_short: Bool = false }
   where first <= last and last < restored
+
+pub Span is store.Row { was_cut_short as "is_cut_short" }
 
 pub fn Span.new(first: Day, last: Day, restore_days: RestoreDays, holidays: Holidays) -> Span {
   require first <= last
@@ -18,6 +22,17 @@ pub fn Span.new(first: Day, last: Day, restore_days: RestoreDays, holidays: Holi
 
 pub fn Span.overlaps(self, other: Span) -> Bool {
   @first <= other.restored and other.first <= @restored
+}
+
+// The days that a booking holds now, which are never saved: its Span's, and any that have since
+// come free for a short restore period. One that was cut short `is_cut_short` until those make it
+// up.
+pub data HeldDays { first: Day, last: Day, restored: Day, is_cut_short: Bool = false }
+  where first <= last and last < restored
+
+// Just these days, with none that have come free.
+pub fn Span.as_held(self) -> HeldDays {
+  HeldDays { first: @first, last: @last, restored: @restored, is_cut_short: @was_cut_short }
 }
 
 // A booking that's `displaced` has lost all of its days to a loan that was late.

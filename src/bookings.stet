@@ -4,7 +4,7 @@ import time
 import server/backend { Now, Tx, User }
 import ../share/days { day_text, range_text }
 import ./access
-import ./booking { Booking, Concern, Revision, Span }
+import ./booking { Booking, Concern, HeldDays, Revision }
 import ./equipment { Version }
 import ./history
 import ./overdue
@@ -18,7 +18,7 @@ import ./warnings
 pub data Quote {
   plan: Plan,
   needs: Version,
-  span: Span,
+  span: HeldDays,
   concerns: List<Concern>,
   warning: Text?,
   has_failed: Bool,
@@ -39,7 +39,7 @@ export query quote(user: User, db: State, now: Now, plan: Plan, changing: Int?) 
   Quote {
     plan: Plan { ..plan, patch: planned.patch },
     needs: planned.needs,
-    span: planned.span,
+    span: planned.span.as_held(),
     concerns: fleet.concerns(planned),
     warning: warning.map(it => warnings.explain(it, planned)),
     has_failed: rollout.failure_stands(rollout.trials(db, db.patch_of(planned)), planned.needs),

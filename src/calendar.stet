@@ -35,7 +35,8 @@ pub fn between(schedule: Schedule, first: Day, last: Day) -> List<CalendarDay> {
 
 // If an overdue loan has run into the next booking's days, the loan is what's shown.
 fn holder_on(schedule: Schedule, day: Day) -> Booking? {
-  holders = schedule.bookings.filter(it => it.span.first <= day <= schedule.span_of(it).restored)
+  holders =
+    schedule.bookings.filter(it => it.span.first <= day <= schedule.span_if_back_today(it).restored)
   copy holders.min_by(it => it.span.first)
 }
 
@@ -46,7 +47,7 @@ fn use_on(schedule: Schedule, day: Day, holder: Booking?) -> Use {
     return if schedule.device.condition is :working { :free } else { :out_of_service }
   }
 
-  if day > schedule.span_of(booking).last { return :restoring }
+  if day > schedule.span_if_back_today(booking).last { return :restoring }
   if day > booking.span.last { return :overdue }
   if booking.is_missed(schedule.today) { return :unused }
   match booking.stage {

@@ -92,9 +92,9 @@ export mutation check_in(
   } else {
     // Restoring may now take longer than it did when the days after this loan were booked. Days
     // that it couldn't have for a holiday may have come free.
-    held = if saved.span.is_cut_short { schedule.recounted(saved.span) } else { saved.span }
+    held = if saved.span.was_cut_short { schedule.recounted(saved.span) } else { saved.span }
     if held.restored < span.restored {
-      span = Span { ..span, restored: held.restored, is_cut_short: saved.span.is_cut_short }
+      span = Span { ..span, restored: held.restored, was_cut_short: saved.span.was_cut_short }
     }
   }
 

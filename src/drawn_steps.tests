@@ -196,7 +196,7 @@ fn draw_tight_step(edit rng: Rng, lab: PlainLab) -> Step {
   for due in lab.bookings {
     is_due_back = due.stage is :on_loan and due.span.last <= lab.today
     if lab.status(due) is :due_out and rng.below(4) == 0 { return :check_out(due.number) }
-    if due.stage is :on_loan and due.span.is_cut_short and rng.below(12) == 0 {
+    if due.stage is :on_loan and due.span.was_cut_short and rng.below(12) == 0 {
       return :set_return(:kim, due.number, due.span.last - rng.below(2))
     }
 
@@ -214,10 +214,10 @@ fn draw_tight_step(edit rng: Rng, lab: PlainLab) -> Step {
 
   booking = draw_booking(edit rng, lab, it => match move {
     :book_next => is_near(it, lab) and not is_followed(it, lab)
-    :add_holiday => is_near(it, lab) and is_followed(it, lab) and not it.span.is_cut_short
+    :add_holiday => is_near(it, lab) and is_followed(it, lab) and not it.span.was_cut_short
     :set_return => it.stage is :on_loan
     :cancel_in_the_way => lab.warning(it) is some(:unrestored)
-    else => (it.span.is_cut_short and it.is_reserved()) or lab.warning(it) is not none
+    else => (it.span.was_cut_short and it.is_reserved()) or lab.warning(it) is not none
   })
 
   (number, span) = (booking.number, booking.span)

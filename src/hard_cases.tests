@@ -3,7 +3,7 @@ import random
 import ./drawn_steps { History }
 import ./outcome { Outcome }
 import ./plain_changes { hears_of_failure, is_newly_held, saved_by }
-import ./plain_lab { PlainLab, Step }
+import ./plain_lab { PlainLab, Step, saved_days }
 import ./plain_patches {
   has_standing_failure, listed_patches, named_at_review, readiness_of, rows_of,
 }
@@ -131,7 +131,7 @@ fn note_holiday_cases(edit reached: Set<Text>, turn: Turn) {
     earlier = was.booking(booking.number)
     if plain.warning(booking) != was.warning(earlier) { reached.add("warned") }
     if booking == earlier { continue }
-    reached.add(if booking.span.is_cut_short { "cut short" } else { "in full" })
+    reached.add(if booking.span.was_cut_short { "cut short" } else { "in full" })
     reached.add("{booking.stage.name} {plain.status(booking).name}")
   }
 }
@@ -161,11 +161,14 @@ fn note_tight_cases(edit reached: Set<Text>, turn: Turn) {
   for earlier in was.bookings {
     booking = plain.booking(earlier.number)
     if plain.is_listed_as_short(booking) { reached.add("short {booking.stage.name}") }
-    if booking.span.is_cut_short and booking.revision > earlier.revision {
+    if booking.span.was_cut_short and booking.revision > earlier.revision {
       reached.add("short after {step.name}")
     }
 
-    if plain.held_by(booking) != booking.span { reached.add("freed {booking.stage.name}") }
+    if plain.days_held(booking) != saved_days(booking.span) {
+      reached.add("freed {booking.stage.name}")
+    }
+
     if was.is_listed_as_short(earlier) and not plain.is_listed_as_short(booking) {
       reached.add("ended by {step.name}")
     }

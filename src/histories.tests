@@ -14,7 +14,7 @@ import ./inbox { Shown }
 import ./main { play }
 import ./patches
 import ./plain_changes { hears_of_failure, is_newly_held, saved_by }
-import ./plain_lab { Person, PlainLab, PlainResult, Step, plan_for }
+import ./plain_lab { Person, PlainLab, PlainResult, Step, plan_for, saved_days }
 import ./plain_patches {
   has_standing_failure, listed_patches, named_at_review, readiness_of, rows_of, same_patch,
 }
@@ -125,7 +125,12 @@ fn expect_same_bookings(client: TestClient, who: Person, plain: PlainLab) {
   for summary in shown {
     booking = plain.booking(summary.number)
     plan = plan_for(booking, booking.tag, booking.span.first, booking.span.last)
-    span = if booking.stage is :returned { booking.span } else { plain.held_by(booking) }
+    span = if booking.stage is :returned {
+      saved_days(booking.span)
+    } else {
+      plain.days_held(booking)
+    }
+
     expect (summary.plan, summary.span, summary.needs, summary.status)
       == (plan, span, booking.needs, plain.status(booking))
     expect summary.warning == warning_text(plain, booking)
@@ -146,8 +151,9 @@ fn expect_same_short_periods(lab: Lab, plain: PlainLab) {
   shown =
     lab.keeper.send(Server.agenda.for_today()).restoring.map(it => (it.number, it.span.restored))
   returned = plain.bookings.filter(it => it.stage is :returned)
-  expect shown.sorted()
-    == returned.map(it => (it.number, plain.held_by(it).restored)).filter(it => it.1 >= plain.today)
+  expect shown.sorted() == returned
+    .map(it => (it.number, plain.days_held(it).restored))
+    .filter(it => it.1 >= plain.today)
 }
 
 fn warning_text(plain: PlainLab, booking: Booking) -> Text? {

@@ -6,7 +6,7 @@ import unicode
 import server/backend { Now, Staff, Tx }
 import ../share/days { Day, HolidayName, day_text }
 import ./access
-import ./booking { Booking, Span }
+import ./booking { Booking, HeldDays, Span }
 import ./history
 import ./inbox
 import ./records { Summary }
@@ -26,13 +26,13 @@ export query list(_: Staff, db: State, now: Now) -> HolidaysPage {
   HolidaysPage {
     today,
     holidays: db.holidays.all().map(row => Holiday { day: row.key(), name: row.value() }),
-    cut_short: records.summaries(db, cut_short, today),
+    cut_short: records.summaries_for_desk(db, cut_short, today),
   }
 }
 
 // It's short for as long as someone is waiting to collect the device on a day that it needs.
 fn is_still_short(db: State, booking: Booking, now: Moment) -> Bool {
-  if not booking.span.is_cut_short { return false }
+  if not booking.span.was_cut_short { return false }
   schedule = access.schedule(db, booking.tag, now)
   shortfall = schedule.shortfall_of(booking) else return false
   schedule.bookings.any(it => schedule.is_in_way_of(shortfall, it))
@@ -56,34 +56,41 @@ export mutation add(_: Staff, edit db: State, edit tx: Tx, date: time.Date, name
   warn_those_reached(edit db, edit tx)
 }
 
-fn periods_including(db: State, day: Day, today: Day) -> List<Booking> {
-  db.current_bookings(today).filter(it => it.span.last < day <= it.span.restored)
+// A booking as it's saved, with the days that it `held` before a keeper's change.
+pub data Period { booking: Booking, held: HeldDays }
+
+pub fn periods_of(db: State, bookings: [Booking], today: Day) -> List<Period> {
+  bookings.map(booking => Period { booking, held: db.days_held(booking, today) })
 }
 
-// `including` has the bookings whose restore periods include the holiday, with the days that they
-// held before it. The loans themselves stay as they were, so their borrowers aren't told.
-fn recount_periods(edit db: State, tx: Tx, including: [Booking], holiday: Str) {
+fn periods_including(db: State, day: Day, today: Day) -> List<Period> {
+  periods = periods_of(db, db.current_bookings(today), today)
+  periods.filter(it => it.held.last < day <= it.held.restored)
+}
+
+// The loans themselves stay as they were, so their borrowers aren't told.
+fn recount_periods(edit db: State, tx: Tx, including: [Period], holiday: Str) {
   claim every number: Int {
     is_unchanged_or_recounted(old db.bookings.row(number), db.bookings.row(number))
   }
 
   spec start = db.bookings
   today = db.day_at(tx.now)
-  for listed in including {
+  for period in including {
     invariant every number: Int {
       is_unchanged_or_recounted(start.row(number), db.bookings.row(number))
     }
 
-    saved = access.booking(db, listed.number)
+    saved = access.booking(db, period.booking.number)
     if not saved.is_upcoming_or_out(today) { continue }
     span = access.schedule(db, saved.tag, tx.now).recounted(saved.span)
-    if span == listed.span { continue }
+    if span.as_held() == period.held { continue }
     db.save_booking(Booking { ..saved, span })
     history.note(
       edit db,
       tx,
       saved.tag,
-      recount_text(listed.span, span, holiday),
+      recount_text(period.held, span, holiday),
       booking: saved.number,
     )
   }
@@ -96,8 +103,8 @@ spec fn is_unchanged_or_recounted(was: Booking?, now: Booking?) -> Bool {
       and state.is_recounted(was, booking))
 }
 
-fn recount_text(was: Span, now: Span, holiday: Str) -> Text {
-  limit = if now.is_cut_short { ". The next booking leaves too little time" } else { "" }
+fn recount_text(was: HeldDays, now: Span, holiday: Str) -> Text {
+  limit = if now.was_cut_short { ". The next booking leaves too little time" } else { "" }
   if now.restored > was.restored {
     "Restoring extended through {day_text(now.restored)} for {holiday}{limit}"
   } else {
@@ -118,26 +125,26 @@ export mutation remove(_: Staff, edit db: State, edit tx: Tx, seen: Seen<Holiday
   warn_those_reached(edit db, edit tx)
 }
 
-// Saves the days that have come free for these `current` bookings. Call it before a change to what
-// their restore periods need, which would otherwise take those days away.
-pub fn keep_freed_days(edit db: State, tx: Tx, current: [Booking]) {
+// Saves the days that have come free for these periods. Call it before a change to what
+// they need, which would otherwise take those days away.
+pub fn keep_freed_days(edit db: State, tx: Tx, periods: [Period]) {
   claim every number: Int {
     is_unchanged_or_recounted(old db.bookings.row(number), db.bookings.row(number))
   }
 
   spec start = db.bookings
-  for listed in current {
+  for period in periods {
     invariant every number: Int {
       is_unchanged_or_recounted(start.row(number), db.bookings.row(number))
     }
 
-    saved = access.booking(db, listed.number)
-    if not saved.span.is_cut_short { continue }
+    saved = access.booking(db, period.booking.number)
+    if not saved.span.was_cut_short { continue }
     schedule = access.schedule(db, saved.tag, tx.now)
     if saved.stage is :returned {
       restore_days = db.kept_periods.get(saved.number)?.restore_days else schedule.restore_days
-      db.kept_periods.put(saved.number, KeptPeriod { through: listed.span.restored, restore_days })
-    } else if saved.is_upcoming_or_out(schedule.today) and listed.span != saved.span {
+      db.kept_periods.put(saved.number, KeptPeriod { through: period.held.restored, restore_days })
+    } else if saved.is_upcoming_or_out(schedule.today) and period.held != saved.span.as_held() {
       span = schedule.recounted(saved.span)
       db.save_booking(Booking { ..saved, span })
       text = "Restoring keeps the days that came free, through {day_text(span.restored)}"
@@ -150,6 +157,7 @@ pub fn keep_freed_days(edit db: State, tx: Tx, current: [Booking]) {
 // booking changes.
 fn warn_those_reached(edit db: State, edit tx: Tx) {
   today = db.day_at(tx.now)
-  reaching = db.current_bookings(today).filter(it => it.is_overdue(today) or it.span.is_cut_short)
+  reaching = db.current_bookings(today)
+    .filter(it => it.is_overdue(today) or db.days_held(it, today).is_cut_short)
   for tag in Set.of(reaching.map(it => copy it.tag)) { inbox.send_warnings(edit db, edit tx, tag) }
 }

@@ -33,8 +33,9 @@ export mutation update_model(
   details = change.over(saved.details)
   tags = db.devices.all_with_key(it => it.model, id).keys()
   if details.restore_days != saved.details.restore_days {
-    current = db.current_bookings(db.day_at(tx.now)).filter(it => tags.has(it.tag))
-    holidays.keep_freed_days(edit db, tx, current)
+    today = db.day_at(tx.now)
+    current = db.current_bookings(today).filter(it => tags.has(it.tag))
+    holidays.keep_freed_days(edit db, tx, holidays.periods_of(db, current, today))
   }
 
   save_model(edit db, Model { ..saved, details })

@@ -2,6 +2,7 @@ import test_tabs { css }
 import server/scenarios { kill, start, wait }
 import ../share/days { date_of, march }
 import ./account { joined }
+import ./booking { HeldDays }
 import ./catalog
 import ./equipment { Patch }
 import ./main { play }
@@ -24,7 +25,7 @@ test "a late return shortens or displaces just the bookings that are in its way"
     pass_days(8)
     lab.check_in(loan, "V1")
     expect lab.record(loan).summary.span
-      == Span { first: march(1), last: march(9), restored: march(11) }
+      == HeldDays { first: march(1), last: march(9), restored: march(11) }
     expect lab.status(short) is :displaced
     expect lab.record(long).summary.plan == trial("L1", 12, 12)
     expect lab.record(far).summary.plan == trial("L1", 22, 22)

@@ -1,7 +1,7 @@
 // A slow, plain lab with one model, written from NOTES.md for histories.tests to compare the server
 // with. It borrows the server's types, but none of its logic.
 import ../share/days { Day, date_of, march }
-import ./booking { Booking, Concern, Span }
+import ./booking { Booking, Concern, HeldDays, Span }
 import ./equipment { Condition, Patch, RestoreDays, Tag, Version }
 import ./history { Remark }
 import ./outcome { Outcome }
@@ -120,14 +120,14 @@ pub fn PlainLab.take_step(edit self, step: Step) -> Bool {
       earlier = copy self
       @holidays.push(day)
       for booking in @bookings.filter(it => @is_awaited(it) or it.stage is :on_loan) {
-        (held, span) = (earlier.held_by(booking), @counted_again(booking))
+        (held, span) = (earlier.days_held(booking), @counted_again(booking))
         is_included = day > held.last and day <= held.restored
-        if is_included and span != held { @save(Booking { ..booking, span }) }
+        if is_included and saved_days(span) != held { @save(Booking { ..booking, span }) }
       }
     }
     :remove_holiday(day) => {
       if day <= @today or not @holidays.has(day) { return false }
-      @keep_freed_days(@bookings.filter(it => it.span.last < day <= @held_by(it).restored))
+      @keep_freed_days(@bookings.filter(it => it.span.last < day <= @days_held(it).restored))
       @holidays.retain(it => it != day)
     }
     :disable_and_enable(who) => for booking in @uncollected(who) {
@@ -188,9 +188,9 @@ fn PlainLab.check_out(edit self, booking: Booking) -> Bool {
 
 fn PlainLab.check_in(edit self, loan: Booking) {
   var span = Span { first: loan.span.first, last: @today, restored: @restored_after(@today) }
-  latest = if loan.span.is_cut_short { @counted_again(loan).restored } else { loan.span.restored }
+  latest = if loan.span.was_cut_short { @counted_again(loan).restored } else { loan.span.restored }
   if not @is_late(loan) and span.restored > latest {
-    span = Span { ..span, restored: latest, is_cut_short: loan.span.is_cut_short }
+    span = Span { ..span, restored: latest, was_cut_short: loan.span.was_cut_short }
   }
 
   @save(Booking { ..loan, stage: :returned, span })
@@ -269,10 +269,10 @@ fn PlainLab.restored_after(self, last: Day, at_most: Int = 5) -> Day {
 
 // It grows a day at a time, until it has all that it needs or meets another booking.
 fn PlainLab.counted_again(self, booking: Booking) -> Span {
-  var span = Span { ..booking.span, is_cut_short: false }
+  var span = Span { ..booking.span, was_cut_short: false }
   while span.restored < @restored_after(span.last) {
     if @queue(booking.tag, booking.number).any(it => it.span.first == span.restored + 1) {
-      return Span { ..span, is_cut_short: true }
+      return Span { ..span, was_cut_short: true }
     }
 
     span.restored += 1
@@ -285,7 +285,7 @@ fn PlainLab.counted_again(self, booking: Booking) -> Span {
 // again, it's the later loan that has to be restored.
 fn PlainLab.lacks(self, booking: Booking, day: Day) -> Bool {
   span = booking.span
-  if not span.is_cut_short or day <= span.restored { return false }
+  if not span.was_cut_short or day <= span.restored { return false }
   if @held_through.get(booking.number) is some(through) and day <= through { return true }
   full = @restored_after(span.last, at_most: @days_at_return.get(booking.number) else 5)
   day <= full
@@ -297,26 +297,30 @@ fn PlainLab.lacks(self, booking: Booking, day: Day) -> Bool {
 
 // Its saved days, and those that it lacks and that have come free. They stop at the next booking,
 // unless that was never collected.
-pub fn PlainLab.held_by(self, booking: Booking) -> Span {
-  var span = booking.span, day = booking.span.restored + 1
+pub fn PlainLab.days_held(self, booking: Booking) -> HeldDays {
+  var held = saved_days(booking.span), day = booking.span.restored + 1
   while @lacks(booking, day) {
     holders = @queue(booking.tag, 0).filter(it => it.span.first <= day <= it.span.restored)
     if holders.any(it => @status(it) is not :missed) { break }
     if holders.is_empty() {
-      span = Span { ..span, restored: day, is_cut_short: @lacks(booking, day + 1) }
+      held = HeldDays { ..held, restored: day, is_cut_short: @lacks(booking, day + 1) }
     }
 
     day += 1
   }
 
-  span
+  held
+}
+
+pub fn saved_days(span: Span) -> HeldDays {
+  Span { first, last, restored, was_cut_short } = span
+  HeldDays { first, last, restored, is_cut_short: was_cut_short }
 }
 
 fn PlainLab.keep_freed_days(edit self, bookings: [Booking]) {
-  for booking in bookings.filter(it => @held_by(it) != it.span) {
-    span = @held_by(booking)
+  for booking in bookings.filter(it => @days_held(it) != saved_days(it.span)) {
     if booking.stage is :returned {
-      @held_through[booking.number] = span.restored
+      @held_through[booking.number] = @days_held(booking).restored
     } else {
       @save(Booking { ..booking, span: @counted_again(booking) })
     }
@@ -343,7 +347,7 @@ fn PlainLab.free_span(self, tag: Str, first: Day, last: Day, ignoring: Int) -> S
   if last < max(first, @today) or last - first + 1 > 28 { return none }
   var span = Span { first, last, restored: @restored_after(last) }
   is_harmless = @keeps_to_its_days(ignoring, tag, first, last)
-  if is_harmless and @booking(ignoring).span.is_cut_short {
+  if is_harmless and @booking(ignoring).span.was_cut_short {
     span = @counted_again(Booking {
       ..@booking(ignoring),
       span: Span { first, last, restored: last + 1 },

@@ -57,7 +57,7 @@ test "whoever has no warning gets a device that has had its working days" (seed:
     step = History.tight.draw_step(edit rng, plain)
     is_uncounted = step is :add_holiday(day)
       and plain.bookings.any(
-        it => it.stage is :returned and not it.span.is_cut_short and day <= it.span.restored
+        it => it.stage is :returned and not it.span.was_cut_short and day <= it.span.restored
       )
     if is_uncounted or step is :set_restore_days(_) { continue }
     _ = plain.take_step(step)

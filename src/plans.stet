@@ -99,7 +99,9 @@ spec fn may_hold(schedule: Schedule, number: Int, first: Day, last: Day) -> Bool
 }
 
 spec fn stays_short(schedule: Schedule, number: Int, first: Day, last: Day) -> Bool {
-  any was in schedule.bookings { keeps_to(was, number, first, last) and was.span.is_cut_short }
+  any was in schedule.bookings {
+    keeps_to(was, number, first, last) and was.span.was_cut_short
+  }
 }
 
 // It has all of its time for restoring, or else it was already cut short, and has every day up to
@@ -108,7 +110,7 @@ spec fn is_span_for(span: Span, schedule: Schedule, number: Int, first: Day, las
   full = Span(first, last, schedule.restore_days, schedule.holidays)
   span == full
     or (stays_short(schedule, number, first, last)
-      and span == Span { ..full, restored: span.restored, is_cut_short: true }
+      and span == Span { ..full, restored: span.restored, was_cut_short: true }
       and span.restored < full.restored
       and any next in schedule.bookings {
         next.number != number and next.span.first == span.restored + 1
@@ -159,7 +161,7 @@ pub fn free_span(schedule: Schedule, number: Int, first: Day, last: Day) -> Span
   )
 
   others = schedule.without(number)
-  span = if own.any(it => it.span.is_cut_short) {
+  span = if own.any(it => it.span.was_cut_short) {
     others.recounted(Span { first, last, restored: last + 1 })
   } else {
     others.full_span(first, last)
@@ -179,7 +181,7 @@ pub fn free_span(schedule: Schedule, number: Int, first: Day, last: Day) -> Span
 }
 
 fn clash_text(schedule: Schedule, wanted: Span, other: Booking) -> Text {
-  taken = schedule.span_of(other)
+  taken = schedule.span_if_back_today(other)
   if other.is_overdue(schedule.today) {
     "{other.tag} is overdue, and can't be ready before {day_text(taken.restored + 1)}."
   } else if wanted.last < taken.first {

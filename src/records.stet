@@ -1,10 +1,10 @@
 // Bookings as the page shows them. Everyone who is signed in may read any of them.
 import fields
 import server/backend { Now, User }
-import ../share/days { Day, date_of }
+import ../share/days { Day }
 import ./access
 import ./account { name_of }
-import ./booking { Booking, Revision, Span }
+import ./booking { Booking, HeldDays, Revision }
 import ./decisions { Request, request_for }
 import ./history { Entry }
 import ./patches { Listed }
@@ -34,7 +34,7 @@ pub data Summary {
   tester: Text,
   model: Text,
   plan: Plan,
-  span: Span,
+  span: HeldDays,
   needs: Text,
   due_back_on: Text,  // the version that the device should be on when it's returned
   warning: Text?,
@@ -42,8 +42,13 @@ pub data Summary {
 
 pub Summary is fields.Fields
 
-// One that has ended is shown as it's given, so that its own page never changes.
-pub fn summary(db: State, booking: Booking, today: Day) -> Summary {
+// As its own page shows it. One that has ended has just its saved days, so that page never changes.
+fn summary(db: State, booking: Booking, today: Day) -> Summary {
+  span = if booking.stage.is_open { db.days_held(booking, today) } else { booking.span.as_held() }
+  summary_with(db, booking, span, today)
+}
+
+fn summary_with(db: State, booking: Booking, span: HeldDays, today: Day) -> Summary {
   Summary {
     number: booking.number,
     reference: "B{booking.number}",
@@ -56,7 +61,7 @@ pub fn summary(db: State, booking: Booking, today: Day) -> Summary {
     tester: name_of(db, booking.tester_id),
     model: db.model_of(db.device_of(booking)).details.name,
     plan: Plan.like(booking, booking.tag, booking.span),
-    span: if booking.stage.is_open { db.held_by(booking, today) } else { booking.span },
+    span,
     needs: booking.needs,
     due_back_on: booking.version_due_back(),
     warning: warnings.warning_for(db, booking, today).map(it => warnings.explain(it, booking)),
@@ -66,6 +71,13 @@ pub fn summary(db: State, booking: Booking, today: Day) -> Summary {
 // The earliest comes first.
 pub fn summaries(db: State, bookings: [Booking], today: Day) -> List<Summary> {
   bookings.sorted_by(it => it.span.first).map(booking => summary(db, booking, today))
+}
+
+// The same, but a returned loan also has the days that have come free since its check-in, since a
+// keeper has to restore the device on those.
+pub fn summaries_for_desk(db: State, bookings: [Booking], today: Day) -> List<Summary> {
+  in_order = bookings.sorted_by(it => it.span.first)
+  in_order.map(booking => summary_with(db, booking, db.days_held(booking, today), today))
 }
 
 fn status_of(booking: Booking, today: Day) -> Status {

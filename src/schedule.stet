@@ -1,6 +1,6 @@
 // What's going to happen to one device: which days are taken, and which version it will be on.
 import ../share/days { Day, Holidays, add_working_days }
-import ./booking { Booking, Span }
+import ./booking { Booking, HeldDays, Span }
 import ./equipment { Device, RestoreDays, Version }
 import ./shortfall { Shortfall }
 import ./terms { is_lasting, is_late, is_orderly, keeps_to, start_of }
@@ -83,7 +83,7 @@ pub fn Schedule.version_if_left_alone(self, booking: Booking) -> Version {
 
 // Whether an overdue loan would leave it none of its days, even if the device came back today.
 fn Schedule.is_crowded_out(self, booking: Booking) -> Bool {
-  @loan() is some(loan) and booking.span.last <= @span_of(loan).restored
+  @loan() is some(loan) and booking.span.last <= @span_if_back_today(loan).restored
 }
 
 // The schedule as it would be if that booking had never been made.
@@ -109,9 +109,9 @@ pub fn Schedule.is_in_way_of(self, shortfall: Shortfall, booking: Booking) -> Bo
   booking.is_upcoming(@today) and shortfall.has(max(booking.span.first, @today))
 }
 
-// The days that a booking takes up. An overdue device is treated as coming back today, and keeps
-// any later days that it held when its model took longer to restore.
-pub fn Schedule.span_of(self, booking: Booking) -> Span {
+// A booking's saved days, unless it's overdue. Then they run on as if the device came back today,
+// and include any later days that it was given when its model took longer to restore.
+pub fn Schedule.span_if_back_today(self, booking: Booking) -> Span {
   if not booking.is_overdue(@today) { return booking.span }
   late = @full_span(booking.span.first, @today)
   Span { ..late, restored: max(late.restored, booking.span.restored) }
@@ -119,17 +119,17 @@ pub fn Schedule.span_of(self, booking: Booking) -> Span {
 
 // Its saved days, and any that a short restore period needs and that have come free. Those stop at
 // the next booking, unless it was never collected.
-pub fn Schedule.held_by(self, booking: Booking) -> Span {
-  var span = booking.span
-  lacking = @shortfall_of(booking) else return span
+pub fn Schedule.days_held(self, booking: Booking) -> HeldDays {
+  var held = booking.span.as_held()
+  lacking = @shortfall_of(booking) else return held
   for day in lacking.first..=lacking.last {
     match @bookings.first_where(it => it.span.first <= day <= it.span.restored) {
-      none => span = Span { ..span, restored: day, is_cut_short: day < lacking.last }
+      none => held = HeldDays { ..held, restored: day, is_cut_short: day < lacking.last }
       some(holder) => if not holder.is_missed(@today) { break }
     }
   }
 
-  span
+  held
 }
 
 pub fn Schedule.shortfall_of(self, booking: Booking) -> Shortfall? {
@@ -166,25 +166,25 @@ pub fn Schedule.recounted(self, held: Span) -> Span {
   spec full = add_working_days(held.last, @restore_days, @holidays)
   claim result.first == held.first and result.last == held.last
   claim held.restored <= result.restored <= max(held.restored, full)
-  claim result.is_cut_short == (result.restored < full)
+  claim result.was_cut_short == (result.restored < full)
 
   // It takes nobody's days, and only another booking keeps it from having all of its own.
   claim every other in @bookings { not (held.restored < other.span.first <= result.restored) }
-  claim if result.is_cut_short {
+  claim if result.was_cut_short {
     any next in @bookings { next.span.first == result.restored + 1 }
   }
 
   wanted = @full_span(held.first, held.last).restored
   next = @bookings.filter(it => it.span.first > held.restored).map(it => it.span.first).min()
   restored = max(held.restored, if next is some(day) { min(wanted, day - 1) } else { wanted })
-  Span { ..held, restored, is_cut_short: restored < wanted }
+  Span { ..held, restored, was_cut_short: restored < wanted }
 }
 
 // The earliest booking that takes up any of these days.
 pub fn Schedule.in_the_way(self, wanted: Span) -> Booking? {
   claim (result is none) == @is_free(wanted)
 
-  clashing = @bookings.filter(it => @span_of(it).overlaps(wanted))
+  clashing = @bookings.filter(it => @span_if_back_today(it).overlaps(wanted))
   copy clashing.min_by(it => it.span.first)
 }
 

@@ -35,7 +35,7 @@ pub fn shortfall_of(
   }
 
   span = booking.span
-  if not span.is_cut_short or not (booking.is_upcoming(today) or booking.was_collected()) {
+  if not span.was_cut_short or not (booking.is_upcoming(today) or booking.was_collected()) {
     return none
   }
 
@@ -86,7 +86,7 @@ pub spec fn is_lacking(
       }
     }
 
-  span.is_cut_short
+  span.was_cut_short
     and (booking.stage is :on_loan | :returned or is_awaited(booking, today))
     and span.restored < day
     and (is_needed or (kept is some(it) and day <= it.through))

@@ -12,7 +12,7 @@ import server/store
 import ../share/days { Day, HolidayName, working_days_between }
 import ./access
 import ./approval { Fleet }
-import ./booking { Booking, Concern, Span }
+import ./booking { Booking, Concern, HeldDays }
 import ./equipment { Device, Model, OfficeCount, PatchId }
 import ./inbox
 import ./outcome { TestResult }
@@ -70,7 +70,7 @@ pub BookingIndexes is store.Indexes<Int, Booking> {
     if booking.stage.is_open { @matters_through.add(Int.max_value()) }
     if booking.stage is :returned {
       @matters_through.add(
-        if booking.span.is_cut_short { Int.max_value() } else { booking.span.restored }
+        if booking.span.was_cut_short { Int.max_value() } else { booking.span.restored }
       )
     }
 
@@ -120,17 +120,14 @@ pub fn State.save_booking(edit self, booking: Booking) {
   @bookings.put(booking.number, Booking { ..booking, revision })
 }
 
-// Those that are open, or whose devices may still need restoring. Each has all the days that it now
-// holds, which may be more than were saved.
+// Those that are open, or whose devices may still need restoring.
 pub fn State.current_bookings(self, today: Day) -> List<Booking> {
-  var current = @bookings.all_by(it => it.matters_through).from(today).values()
-  for edit booking in current { booking.span = @held_by(booking, today) }
-  current
+  @bookings.all_by(it => it.matters_through).from(today).values()
 }
 
-pub fn State.held_by(self, booking: Booking, today: Day) -> Span {
-  if not booking.span.is_cut_short { return booking.span }
-  @schedule(@device_of(booking), today, since: min(today, booking.span.last)).held_by(booking)
+pub fn State.days_held(self, booking: Booking, today: Day) -> HeldDays {
+  if not booking.span.was_cut_short { return booking.span.as_held() }
+  @schedule(@device_of(booking), today, since: min(today, booking.span.last)).days_held(booking)
 }
 
 // Whether its last day has ended with its device still out on an earlier loan.

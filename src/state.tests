@@ -306,7 +306,7 @@ test "only a keeper changes the holidays, and only before their days" {
 
 test "nobody newly books a day that a short restore period needs" {
   var before = small_lab()
-  short = Span { first: march(1), last: march(1), restored: march(2), is_cut_short: true }
+  short = Span { first: march(1), last: march(1), restored: march(2), was_cut_short: true }
   before.bookings.insert(3, Booking { ..booking_for(3, 1, 1), span: short })
   before.holidays.insert(march(2), "Fair")
   day = each(3..=5)

@@ -59,7 +59,7 @@ pub fn warning_on(schedule: Schedule, booking: Booking) -> Warning? {
 
   if not booking.is_upcoming(schedule.today) { return none }
   if schedule.device.condition is not :working { return :out_of_service }
-  if schedule.loan() is some(loan) and schedule.span_of(loan).overlaps(booking.span) {
+  if schedule.loan() is some(loan) and schedule.span_if_back_today(loan).overlaps(booking.span) {
     return :not_back(loan.span.last)
   }
 

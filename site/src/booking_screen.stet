@@ -3,7 +3,7 @@ import calls
 import widgets/dialog
 import ../../share/days { full_text }
 import ../../src/account
-import ../../src/booking { Span }
+import ../../src/booking { HeldDays }
 import ../../src/bookings
 import ../../src/plans { Plan }
 import ../../src/records { Record, Summary }
@@ -67,7 +67,7 @@ view Notices(record: Record, is_keeper: Bool) {
   }
 }
 
-pub view PlanFacts(plan: Plan, span: Span, needs: Str) {
+pub view PlanFacts(plan: Plan, span: HeldDays, needs: Str) {
   <Fact label="Device"><a href="/devices/{plan.tag}">{plan.tag}</a></Fact>
   <Fact label="Collect on">{full_text(span.first)}</Fact>
   <Fact label="Return on">{full_text(span.last)}</Fact>
