@@ -11,6 +11,7 @@ import ./history { Remark }
 import ./overdue
 import ./plans { check_working }
 import ./schedule { Schedule }
+import ./short_periods
 import ./state { State }
 
 export mutation check_out(_: Staff, edit db: State, edit tx: Tx, seen: Seen<Revision>) {
@@ -86,16 +87,9 @@ export mutation check_in(
   if saved.stage is not :on_loan { fail calls.invalid("That device hasn't been checked out.") }
 
   schedule = access.schedule(db, saved.tag, tx.now)
-  var span = schedule.full_span(saved.span.first, max(saved.span.first, schedule.today))
+  span = short_periods.span_at_check_in(schedule, saved)
   if saved.is_overdue(schedule.today) {
     overdue.make_way(edit db, edit tx, schedule.without(saved.number), span)
-  } else {
-    // Restoring may now take longer than it did when the days after this loan were booked. Days
-    // that it couldn't have for a holiday may have come free.
-    held = if saved.span.was_cut_short { schedule.recounted(saved.span) } else { saved.span }
-    if held.restored < span.restored {
-      span = Span { ..span, restored: held.restored, was_cut_short: saved.span.was_cut_short }
-    }
   }
 
   db.save_booking(Booking { ..saved, stage: :returned, span })

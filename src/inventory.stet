@@ -5,8 +5,8 @@ import server/backend { Staff, Tx }
 import ./access
 import ./equipment { Device, Model, ModelDetails, Patch, Tag, Version, tidy_version }
 import ./history
-import ./holidays
 import ./inbox
+import ./short_periods
 import ./state { State }
 
 pub data ModelPage { details: ModelDetails, patches: List<Patch> }
@@ -33,9 +33,8 @@ export mutation update_model(
   details = change.over(saved.details)
   tags = db.devices.all_with_key(it => it.model, id).keys()
   if details.restore_days != saved.details.restore_days {
-    today = db.day_at(tx.now)
-    current = db.current_bookings(today).filter(it => tags.has(it.tag))
-    holidays.keep_freed_days(edit db, tx, holidays.periods_of(db, current, today))
+    periods = short_periods.on_devices(db, tags, db.day_at(tx.now))
+    short_periods.keep_freed_days(edit db, tx, periods)
   }
 
   save_model(edit db, Model { ..saved, details })

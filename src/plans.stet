@@ -6,6 +6,7 @@ import ./approval { Fleet }
 import ./booking { Booking, Span }
 import ./equipment { Patch, Tag, tidy_version }
 import ./schedule { Schedule }
+import ./short_periods
 import ./terms { keeps_to }
 
 pub const max_loan_days = 28
@@ -162,7 +163,7 @@ pub fn free_span(schedule: Schedule, number: Int, first: Day, last: Day) -> Span
 
   others = schedule.without(number)
   span = if own.any(it => it.span.was_cut_short) {
-    others.recounted(Span { first, last, restored: last + 1 })
+    short_periods.span_for_own_days(others, first, last)
   } else {
     others.full_span(first, last)
   }

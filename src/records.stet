@@ -10,6 +10,7 @@ import ./history { Entry }
 import ./patches { Listed }
 import ./plans { Plan }
 import ./results { Recording, ShownResult }
+import ./short_periods { days_held }
 import ./state { State }
 import ./warnings { Offer }
 
@@ -44,7 +45,7 @@ pub Summary is fields.Fields
 
 // As its own page shows it. One that has ended has just its saved days, so that page never changes.
 fn summary(db: State, booking: Booking, today: Day) -> Summary {
-  span = if booking.stage.is_open { db.days_held(booking, today) } else { booking.span.as_held() }
+  span = if booking.stage.is_open { days_held(db, booking, today) } else { booking.span.as_held() }
   summary_with(db, booking, span, today)
 }
 
@@ -77,7 +78,7 @@ pub fn summaries(db: State, bookings: [Booking], today: Day) -> List<Summary> {
 // keeper has to restore the device on those.
 pub fn summaries_for_desk(db: State, bookings: [Booking], today: Day) -> List<Summary> {
   in_order = bookings.sorted_by(it => it.span.first)
-  in_order.map(booking => summary_with(db, booking, db.days_held(booking, today), today))
+  in_order.map(booking => summary_with(db, booking, days_held(db, booking, today), today))
 }
 
 fn status_of(booking: Booking, today: Day) -> Status {

@@ -1,8 +1,8 @@
 // What's going to happen to one device: which days are taken, and which version it will be on.
 import ../share/days { Day, Holidays, add_working_days }
-import ./booking { Booking, HeldDays, Span }
+import ./booking { Booking, Span }
 import ./equipment { Device, RestoreDays, Version }
-import ./shortfall { Shortfall }
+import ./short_periods { Shortfall }
 import ./terms { is_lasting, is_late, is_orderly, keeps_to, start_of }
 
 // `bookings` has those of the device's bookings that hold days, in any order.
@@ -104,36 +104,12 @@ pub fn Schedule.without(self, number: Int) -> Schedule {
   }
 }
 
-// Whether its borrower is waiting to collect the device on a day that this restore period lacks.
-pub fn Schedule.is_in_way_of(self, shortfall: Shortfall, booking: Booking) -> Bool {
-  booking.is_upcoming(@today) and shortfall.has(max(booking.span.first, @today))
-}
-
 // A booking's saved days, unless it's overdue. Then they run on as if the device came back today,
 // and include any later days that it was given when its model took longer to restore.
 pub fn Schedule.span_if_back_today(self, booking: Booking) -> Span {
   if not booking.is_overdue(@today) { return booking.span }
   late = @full_span(booking.span.first, @today)
   Span { ..late, restored: max(late.restored, booking.span.restored) }
-}
-
-// Its saved days, and any that a short restore period needs and that have come free. Those stop at
-// the next booking, unless it was never collected.
-pub fn Schedule.days_held(self, booking: Booking) -> HeldDays {
-  var held = booking.span.as_held()
-  lacking = @shortfall_of(booking) else return held
-  for day in lacking.first..=lacking.last {
-    match @bookings.first_where(it => it.span.first <= day <= it.span.restored) {
-      none => held = HeldDays { ..held, restored: day, is_cut_short: day < lacking.last }
-      some(holder) => if not holder.is_missed(@today) { break }
-    }
-  }
-
-  held
-}
-
-pub fn Schedule.shortfall_of(self, booking: Booking) -> Shortfall? {
-  copy @shortfalls.first_where(it => it.number == booking.number)
 }
 
 // A short restore period that needs any of the days from `first` through `last`.
@@ -158,26 +134,6 @@ pub spec fn Schedule.may_take(self, number: Int, first: Day, last: Day) -> Bool 
   opaque
   any was in @bookings { keeps_to(was, number, first, last) }
     or every it in @shortfalls { it.number == number or last < it.first or it.last < first }
-}
-
-// The same loan, with its restore period counted again. That never gets shorter, and stops before
-// the next booking.
-pub fn Schedule.recounted(self, held: Span) -> Span {
-  spec full = add_working_days(held.last, @restore_days, @holidays)
-  claim result.first == held.first and result.last == held.last
-  claim held.restored <= result.restored <= max(held.restored, full)
-  claim result.was_cut_short == (result.restored < full)
-
-  // It takes nobody's days, and only another booking keeps it from having all of its own.
-  claim every other in @bookings { not (held.restored < other.span.first <= result.restored) }
-  claim if result.was_cut_short {
-    any next in @bookings { next.span.first == result.restored + 1 }
-  }
-
-  wanted = @full_span(held.first, held.last).restored
-  next = @bookings.filter(it => it.span.first > held.restored).map(it => it.span.first).min()
-  restored = max(held.restored, if next is some(day) { min(wanted, day - 1) } else { wanted })
-  Span { ..held, restored, was_cut_short: restored < wanted }
 }
 
 // The earliest booking that takes up any of these days.

@@ -12,13 +12,13 @@ import server/store
 import ../share/days { Day, HolidayName, working_days_between }
 import ./access
 import ./approval { Fleet }
-import ./booking { Booking, Concern, HeldDays }
+import ./booking { Booking, Concern }
 import ./equipment { Device, Model, OfficeCount, PatchId }
 import ./inbox
 import ./outcome { TestResult }
 import ./roles { Role }
 import ./schedule { Schedule, same_patches_give_same_version }
-import ./shortfall { KeptPeriod, is_lacking, shortfall_of }
+import ./short_periods { KeptPeriod, is_lacking, work_out_shortfall }
 import ./terms { is_awaited, is_late, is_late_patch, is_lasting, is_orderly, start_of }
 
 // A form shows the message that follows each `where`.
@@ -125,11 +125,6 @@ pub fn State.current_bookings(self, today: Day) -> List<Booking> {
   @bookings.all_by(it => it.matters_through).from(today).values()
 }
 
-pub fn State.days_held(self, booking: Booking, today: Day) -> HeldDays {
-  if not booking.span.was_cut_short { return booking.span.as_held() }
-  @schedule(@device_of(booking), today, since: min(today, booking.span.last)).days_held(booking)
-}
-
 // Whether its last day has ended with its device still out on an earlier loan.
 pub fn State.is_outlasted(self, booking: Booking, today: Day) -> Bool {
   claim result
@@ -163,7 +158,7 @@ pub fn State.schedule(self, device: Device, today: Day, since: Day) -> Schedule 
   var bookings = @bookings.all_with_key(it => it.device, device.tag).values()
   (restore_days, holidays) = (@model_of(device).details.restore_days, @holidays.all().to_map())
   shortfalls = bookings.filter_map(
-    it => shortfall_of(
+    it => work_out_shortfall(
       it,
       @kept_periods.get(it.number),
       bookings,

@@ -67,7 +67,11 @@ pub fn warning_on(schedule: Schedule, booking: Booking) -> Warning? {
   if expected != booking.needs { return :wrong_version(expected) }
   left_on = schedule.version_if_left_alone(booking)
   if left_on != booking.needs { return :stuck_patch(left_on) }
-  if schedule.shortfalls.any(it => schedule.is_in_way_of(it, booking)) { :unrestored } else { none }
+  if schedule.shortfalls.any(it => it.is_blocked_by(booking, schedule.today)) {
+    :unrestored
+  } else {
+    none
+  }
 }
 
 pub fn warning_for(db: State, booking: Booking, today: Day) -> Warning? {
