@@ -22,6 +22,24 @@ pub spec fn State.is_schedule(self, schedule: Schedule, today: Day) -> Bool {
     }
 }
 
+// No device is lent or restored for two bookings on the same day. This is worded without the
+// helpers that the code uses, so that it doesn't share their mistakes.
+spec fn State.is_never_double_booked(self) -> Bool {
+  every one: Int {
+    every other: Int {
+      if one != other and @bookings.row(one) is some(a) and @bookings.row(other) is some(b) {
+        if a.tag == b.tag and is_on_calendar(a) and is_on_calendar(b) {
+          a.span.restored < b.span.first or b.span.restored < a.span.first
+        }
+      }
+    }
+  }
+}
+
+spec fn is_on_calendar(booking: Booking) -> Bool {
+  booking.stage is :waiting | :confirmed | :on_loan | :returned
+}
+
 // Each row is saved under its own number or tag.
 pub spec fn State.is_well_filed(self) -> Bool {
   every number: Int {
@@ -38,6 +56,11 @@ pub spec fn State.has_results_only_for_loans(self) -> Bool {
       @bookings.row(number)?.stage is some(:on_loan | :returned)
     }
   }
+}
+
+pub proof fn a_new_lab_is_in_order() {
+  claim State {}.is_never_double_booked() and State {}.is_well_filed()
+  claim State {}.has_results_only_for_loans()
 }
 
 // This leaves out the loading of the sample lab, which only happens while there are no models.
