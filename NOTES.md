@@ -1,5 +1,7 @@
 # Notes
 
+README.md explains the words used here, such as upcoming, spoil, in service, stands and Ready.
+
 ## Rules that must always hold
 Who may see and do what:
 - A visitor sees nothing but the forms for signing in.
@@ -29,8 +31,7 @@ Results:
 ## Other rules that a user would notice
 Booking:
 - Loans are in whole days. One lasts up to 28 days, and starts between today and a year from now. A tester may have any number.
-- Each model takes 1 to 5 working days to restore. Saturdays, Sundays and listed holidays are skipped, though a loan may start, end or run on one.
-- A booking is upcoming until it's collected or its last day has gone by. One that lost its place isn't.
+- Each model takes 1 to 5 working days to restore. A loan may start, end or run on a weekend or a holiday.
 - A booking is for the version that the device is expected to be on at its start, and its patch has to install a different one. If that version changes while the tester is checking their answers, the booking is refused.
 - The page where a tester checks their answers shows any warning that the booking would have, whether it's new or changed, and lets them confirm anyway.
 - Versions and asset tags are saved in capitals, without stray spaces, so "24h2" is "24H2".
@@ -57,7 +58,7 @@ Expected versions:
 - A confirmed permanent patch is stuck if its device won't be on the version that it needs, or an overdue loan has reached its last day. It still counts toward what the search and the calendar expect, since a keeper may put that right. But a later borrower who wouldn't get their version without it is warned.
 
 Approval:
-- A patch spoils a later booking that needs any other version than the one it installs, unless another confirmed permanent patch comes between them. That includes the tester's own bookings, and those waiting for approval.
+- The bookings that a patch can spoil include the tester's own, and those waiting for approval.
 - Another device only counts as a match if it's working, is expected on that version when the loan starts, and isn't booked to leave that version later, unless a keeper has approved its leaving as the last one. It doesn't count while its loan is overdue, whichever version it's due back on, or while a permanent patch of its own could have been collected before today and hasn't been.
 - An approval covers just the reasons that the keeper was shown. If a new reason arises, even for a confirmed booking, the device can't be checked out until that's approved too.
 - A keeper may approve their own patch, as a separate step. The history names who took it.
@@ -72,7 +73,7 @@ At the desk:
 - A device that's in repair or retired can't be booked or collected. Its bookings stay, with a warning.
 
 Overdue loans:
-- A loan is overdue from the day after its return date. Its borrower can't make or move a booking until they return it or extend it, which they can if the days are free and the loan stays within 28 days. That includes taking a substitute, though they can cancel, and a keeper can move a booking for them.
+- An overdue loan's borrower can't make or move a booking until they return it or extend it, which they can if the days are free and the loan stays within 28 days. That includes taking a substitute, though they can cancel, and a keeper can move a booking for them.
 - An overdue device is treated as coming back today. Nobody can book the days that it would then need, and those who already have are warned.
 - A booking is outlasted if its last day ends while its device is still out on an overdue loan. It loses its place within the hour, even if it was waiting for approval. It then holds no days, its history says why and names nobody, and its borrower is told and offered substitutes. Its warning says that the device wasn't returned in time, even once it's back.
 - When the device comes back, a booking in the way of its restore period starts later. If none of its days are left, it loses its place, and its borrower is offered substitutes.
@@ -95,12 +96,8 @@ Patches:
 - On a patch's page, keepers also see each row's office machines, and how many of those on needed versions are on one that says Passed.
 - Any version that has a row can be left out, with a reason of up to 500 characters, which testers can read. It stays out until it's put back, even if its row or its patch goes away and returns. Either step is refused if the row has changed since the page showed it.
 - A keeper who reviews a patch that uses the last device on a version is shown the model's other patches that need that version and don't say Passed for it.
-- A version is in service while at least one office machine runs it.
-- A failure stands unless that patch and version has a pass from a loan collected after the failure's day.
-- A patch needs each version in service, except the one that it installs and those left out. It's Failed if a needed version has a failure that stands, Ready if it needs at least one and all say Passed, and otherwise Not ready.
 
 Accounts:
-- Joining is by a keeper's invitation.
 - Disabling an account cancels all of its open bookings that haven't been collected, including missed ones and those that lost their place. Each history says who did it, and why.
 - If there are any, the People page first says how many, and asks for confirmation. If that number changes meanwhile, nothing is done.
 - A disabled account gets no email, and enabling it brings nothing back. One that an earlier release disabled has its bookings until a keeper cancels them, and their check-out is refused with the reason.

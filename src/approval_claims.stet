@@ -1,7 +1,7 @@
 // What approval.stet is proved to do. None of this runs.
 part of approval
 
-// The rule, as NOTES.md words it.
+// The rule, as NOTES.md and README.md word it.
 pub spec fn Fleet.is_reason(self, concern: Concern, patch: Booking) -> Bool {
   patch.is_permanent and match concern {
     :spoils(number) => any later in @own.bookings {

@@ -1,5 +1,5 @@
-// A slow, plain lab with one model, written from NOTES.md for histories.tests to compare the server
-// with. It borrows the server's types, but none of its logic.
+// A slow, plain lab with one model, written from NOTES.md and README.md for histories.tests to
+// compare the server with. It borrows the server's types, but none of its logic.
 import ../share/days { Day, date_of, march }
 import ./booking { Booking, Concern, HeldDays, Span }
 import ./equipment { Condition, Patch, RestoreDays, Tag, Version }

@@ -1,5 +1,5 @@
-// What the plain lab's patch pages should say, written from NOTES.md with none of the server's
-// logic.
+// What the plain lab's patch pages should say, written from NOTES.md and README.md with none of
+// the server's logic.
 import ./booking { Booking }
 import ./equipment { Patch, Version }
 import ./outcome { Outcome }

@@ -1,5 +1,6 @@
-// The words that the claims about a rollout are written in, taken from NOTES.md. None of this runs.
-// It shares only a name's key, and the key of an exclusion, with the code that it judges.
+// The words that the claims about a rollout are written in, taken from NOTES.md and README.md. None
+// of this runs. It shares only a name's key, and the key of an exclusion, with the code that it
+// judges.
 part of rollout
 
 spec fn is_of_patch(db: State, booking: Booking, patch: PatchId) -> Bool {

@@ -1,5 +1,5 @@
-// The words that the claims are written in, taken from NOTES.md. None of this runs, and it calls
-// none of the code that it judges, so a slip in that code can't change what a claim means.
+// The words that the claims are written in, taken from NOTES.md and README.md. None of this runs,
+// and it calls none of the code that it judges, so a slip there can't change what a claim means.
 import ../share/days { Day }
 import ./booking { Booking }
 
