@@ -24,9 +24,8 @@ pub fn Span.overlaps(self, other: Span) -> Bool {
   @first <= other.restored and other.first <= @restored
 }
 
-// The days that a booking holds now, which are never saved: its Span's, and any that have since
-// come free for a short restore period. One that was cut short `is_cut_short` until those make it
-// up.
+// The days that a booking holds now: its saved Span, and any that have since come free for a short
+// restore period. If that Span was cut short, this `is_cut_short` until freed days make up for it.
 pub data HeldDays { first: Day, last: Day, restored: Day, is_cut_short: Bool = false }
   where first <= last and last < restored
 

@@ -56,6 +56,7 @@ fn save_recounted(edit db: State, tx: Tx, periods: [Period], cause: Cause) {
       is_unchanged_or_recounted(start.row(number), db.bookings.row(number))
     }
 
+    // The claim is about the store's rows, so each save starts from the row itself.
     saved = access.booking(db, period.booking.number)
     if not saved.is_upcoming_or_out(today) { continue }
     span = recounted(access.schedule(db, saved.tag, tx.now), saved.span)
